@@ -1,0 +1,31 @@
+# Notes
+
+## Open questions
+- **Where do the "two levels" start?** We count the app's own lookups. The editor chooses a substitution, the app may replace a missing ingredient of that, and may replace a missing ingredient of the replacement, and there it stops. If the editor's substitution was meant to be the first level, `max_depth` in src/plan.stet should be 1.
+- **May a draft pass through an avoided ingredient on its way to something else?** We take "never uses" strictly, so no. If a cook avoids sake, "sake and sugar" isn't offered for mirin, even when there's a substitution for sake. The editor writes one without it.
+- **May cooks read the answers that others got?** No, since an answer shows what someone has at home and hints at what they avoid.
+
+## Rules that always hold
+Who may see and do what:
+- A visitor can only join, sign in or reset a password. Whoever joins is a cook.
+- A cook sees the ingredients, their own lists, their own questions, and the answers that were sent to them. They never see a draft, or anything of another cook's.
+- Only a cook changes their own lists, and asks or withdraws their own questions. Not even an admin can do that for them.
+- Editors see every question, draft and answer, and the lists of each cook who has asked. Only they change the ingredients and the saved substitutions, make drafts and send answers.
+- An admin is an editor who also gives out roles.
+
+Drafts and answers:
+- A draft ends only in ingredients that the cook has.
+- A draft never uses an ingredient that the cook avoids, or the one being replaced, at any level.
+- A draft goes at most two levels below the editor's substitution.
+- A substitution reaches a cook only when an editor approves that very draft, and it goes out in that editor's name.
+- Once a cook changes their lists, no draft from before the change can be sent, even if they change them back.
+- A question gets one answer, which is never changed or taken back.
+
+## Other rules
+- Avoiding wins over having. A cook can tick both, and the ingredient isn't used.
+- A cook can avoid a whole kind of food, such as fish. That covers every ingredient that editors mark as containing it, now or later.
+- Nothing is taken for granted in a kitchen, not even water.
+- Each part of a substitution has its own job, and a missing part is only replaced by a substitution for that job.
+- Where several saved substitutions would do, the app takes the one that needs the fewest further swaps, then the one that's been sent most often, then the oldest.
+- A saved substitution can't be edited. It's retired, or replaced by a revision, and a draft that uses a retired one can't be sent.
+- A teaspoon is 5 ml and a tablespoon is 15 ml. There are no cups, since a Japanese cup and an American one differ.
