@@ -1,0 +1,4 @@
+// The first screen that someone sees once they've signed in.
+import ./layout { Shell }
+
+view HomeScreen() at "/" in Shell { <h1>"What can I use instead?"</h1> }

@@ -1,0 +1,79 @@
+// The dialogs in which an editor adds or corrects an ingredient.
+import editing { Draft }
+import widgets/dialog
+import ../../share/amounts { Measure }
+import ../../share/food { Ingredient, Kind, Shelf }
+import ../../src/ingredients { ListedIngredient }
+import ./layout { Field }
+
+pub view NewIngredientDialog(on.close) {
+  var draft = Draft<Ingredient>.blank()
+
+  <dialog.Dialog aria-label="New ingredient" on.close={on.close()}>
+    <form
+      edits={edit @draft}
+      key={1}
+      on.submit={
+        _ = await Server.ingredients.add(form)
+        form.reset()
+        on.close()
+      }
+    >
+      <h2>"New ingredient"</h2>
+      <IngredientFields details={edit @draft} is_new={true} on.cancel={on.close()}/>
+    </form>
+  </dialog.Dialog>
+}
+
+pub view EditIngredientDialog(listed: ListedIngredient, on.close) {
+  var draft = Draft.of(listed.details)
+
+  <dialog.Dialog aria-label="Edit ingredient" on.close={on.close()}>
+    <form
+      edits={edit @draft}
+      key={listed.id}
+      on.submit={
+        await Server.ingredients.update(listed.id, form)
+        on.close()
+      }
+    >
+      <h2>{listed.details.name}</h2>
+      <p class="muted">"Cooks may have ticked this already, so don't turn it into another food."</p>
+      <IngredientFields details={edit @draft} is_new={false} on.cancel={on.close()}/>
+    </form>
+  </dialog.Dialog>
+}
+
+view IngredientFields(edit details: Draft<Ingredient>, is_new: Bool, on.cancel) {
+  <Field label="Name" value={edit @details.name} required autofocus/>
+  <Field label="What it is" value={edit @details.description} placeholder="Sweet rice wine"/>
+  <div class="field-pair">
+    <label>
+      "Shelf"
+      <select value={edit @details.shelf}>
+        for shelf in Shelf.all { <option value={shelf.name}>{shelf.label}</option> }
+      </select>
+    </label>
+    <label>
+      "How it's measured"
+      <select value={edit @details.measure} disabled={not is_new}>
+        for measure in Measure.all { <option value={measure.name}>{measure.label}</option> }
+      </select>
+    </label>
+  </div>
+  <fieldset>
+    <legend>"It usually contains"</legend>
+    <div class="chips">
+      for kind in Kind.all {
+        <label class="tick avoid">
+          <input type="checkbox" value={kind.name} checked={edit @details.contains}/>
+          {kind.label}
+        </label>
+      }
+    </div>
+  </fieldset>
+  <footer>
+    <button type="button" on.click={on.cancel()}>"Cancel"</button>
+    <button class="primary">"Save"</button>
+  </footer>
+}

@@ -1,0 +1,46 @@
+// The ingredients that cooks tick and that substitutions are made of. Editors keep the list.
+import calls { Edit }
+import unicode
+import server/backend { Staff, Tx, User }
+import ../share/food { Ingredient }
+import ./state { SavedIngredient, State }
+
+pub data ListedIngredient { key id: Text, details: Ingredient }
+
+export query list(_: User, db: State) -> List<ListedIngredient> {
+  db.ingredients
+    .all_by(it => it.name)
+    .map(row => ListedIngredient { id: row.key(), details: row.value().details })
+}
+
+export mutation add(editor: Staff, edit db: State, edit tx: Tx, details: Ingredient) -> Text {
+  id = tx.new_id()
+  check_name_is_free(db, id, details.name)
+  db.ingredients.insert(id, SavedIngredient { details, editor_id: editor.id })
+  id
+}
+
+export mutation update(
+  editor: Staff,
+  edit db: State,
+  id: Text,
+  change: Edit<Ingredient>,
+) -> Ingredient {
+  saved = db.ingredient(id)
+  details = change.over(saved)
+  check_name_is_free(db, id, details.name)
+  if details.measure != saved.measure {
+    fail calls.invalid("Saved amounts depend on this, so it can't be changed.", field: "measure")
+  }
+
+  db.ingredients.put(id, SavedIngredient { details, editor_id: editor.id })
+  details
+}
+
+// With two ingredients of one name, a cook could avoid one and be given the other.
+fn check_name_is_free(db: State, id: Str, name: Str) {
+  if db.ingredients.find(it => it.name, unicode.name_key(name)) is some((other_id, other))
+      and other_id != id {
+    fail calls.invalid("{other.details.name} is already on the list.", field: "name")
+  }
+}
