@@ -3,9 +3,11 @@
 import calls
 import unicode
 import server/members
+import server/private_rows { Private }
 import server/saved_state
 import server/store
 import ../share/food { Ingredient }
+import ../share/ticks { Ticks }
 import ./roles { Role }
 
 // A form shows the message that follows each `where`.
@@ -23,11 +25,15 @@ pub IngredientIndexes is store.Indexes<Text, SavedIngredient> {
   }
 }
 
+// `revision` goes up with each change, so lists that are changed and changed back still differ.
+pub data Kitchen { ticks: Ticks = Ticks {}, revision: Int = 0 }
+
 pub type State {
   // By user id. Show these to others, and not email addresses.
   pub names: store.Table<Text, UserName> = store.Table(),
   pub ingredients: store.Table<Text, SavedIngredient, store.InMemory, IngredientIndexes> =
     store.Table(),
+  pub kitchens: store.Table<Text, Private<Kitchen>> = store.Table(),  // by cook
 }
 
 pub State is store.Tables
@@ -58,7 +64,7 @@ pub State is saved_state.Stored {
   // nothing is saved.
   fn rules(before: State, after: State, edit tx: saved_state.Tx) {
     // A new table won't compile until it's listed here. Give it a rule, or write `name: _`.
-    State { names, ingredients } = after
+    State { names, ingredients, kitchens } = after
     is_editor = tx.role >= Role.editor.rank()
 
     only_own_name = names.all_changes(before.names, (member_id, _, _) => member_id == tx.user_id)
@@ -72,5 +78,20 @@ pub State is saved_state.Stored {
     })
 
     tx.guard_rule("an ingredient stays on the list, and keeps its measure", measures_stay)
+
+    own_kitchen =
+      kitchens.all_changes(before.kitchens, (id, _, now) => id == tx.user_id and now?.owner == id)
+    tx.guard_rule("only a cook changes their own lists", own_kitchen)
+
+    is_counted = kitchens.all_changes(before.kitchens, (id, _, _) => {
+      after.kitchen_for_rules(id).revision > before.kitchen_for_rules(id).revision
+    })
+
+    tx.guard_rule("each change to a cook's lists makes a new revision", is_counted)
   }
+}
+
+fn State.kitchen_for_rules(self, cook_id: Str) -> Kitchen {
+  stored = @kitchens.get(cook_id) else return Kitchen {}
+  stored.read(private_rows.read_as(stored.owner)) else never
 }

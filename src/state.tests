@@ -6,6 +6,7 @@
 fn broken_rule(user_id: Str, make_edit: fn(edit State)) -> Text? {
   var before = State {}
   before.ingredients.insert("sake", by_eri(Ingredient { name: "Sake" }))
+  before.kitchens.insert("ann", kitchen_at(1))
   role = if user_id == "eri" { Role.editor.rank() } else { Role.cook.rank() }
   var after = copy before, tx = saved_state.fake_tx(user_id, Moment.epoch(), role)
   make_edit(edit after)
@@ -34,4 +35,22 @@ test "an ingredient stays on the list, and keeps its measure" {
   weighed = by_eri(Ingredient { name: "Sake", measure: :weight })
   expect broken_rule("eri", db => db.ingredients.put("sake", weighed)) == rule
   expect broken_rule("eri", db => db.ingredients.remove("sake")) == rule
+}
+
+fn kitchen_at(revision: Int, owner: Str = "ann") -> Private<Kitchen> {
+  Private(owner, Kitchen { ticks: Ticks { has: ["sake"] }, revision })
+}
+
+test "only a cook changes their own lists" {
+  rule = "only a cook changes their own lists"
+  expect broken_rule("ann", db => db.kitchens.put("ann", kitchen_at(2))) is none
+  expect broken_rule(each("bo", "eri"), db => db.kitchens.put("ann", kitchen_at(2))) == rule
+  expect broken_rule("ann", db => db.kitchens.put("ann", kitchen_at(2, owner: "bo"))) == rule
+  expect broken_rule("eri", db => db.kitchens.remove("ann")) == rule
+}
+
+test "each change to a cook's lists makes a new revision" {
+  emptied = Private("ann", Kitchen { revision: each(0, 1) })
+  expect broken_rule("ann", db => db.kitchens.put("ann", emptied))
+    == "each change to a cook's lists makes a new revision"
 }

@@ -39,6 +39,8 @@ pub view Shell(children: view()) in Layout {
       <nav>
         if @me.is_editor {
           <NavLink section="ingredients" icon={icons.carrot} label="Ingredients"/>
+        } else {
+          <NavLink section="kitchen" icon={icons.refrigerator} label="My kitchen"/>
         }
       </nav>
       <div class="row"><AccountMenu me={@me}/></div>
