@@ -22,6 +22,12 @@ pub type Number = Hundredths where 0.01 <= it <= 9999, "Enter a number from 0.01
 // An amount as someone wrote it.
 pub data Amount { number: Number, unit: Unit }
 
+// The number as it would be typed, with no zeros after the point.
+pub fn Amount.number_text(self) -> Text {
+  text = @number.text()
+  text.strip_suffix(".00") else text.strip_suffix("0") else text
+}
+
 // An amount that can be scaled, in milliliters, grams or pieces. It's only rounded when it's shown.
 pub data Portion { size: F64, measure: Measure }
 

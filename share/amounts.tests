@@ -24,3 +24,7 @@ test "no amount is shown as nothing" (amount: Amount, divisor: u8) {
   text = amount.portion().times(1.0 / (F64(divisor) + 1.0)).text()
   expect not text.starts_with("0 ") and not text.starts_with(" ")
 }
+
+test "a number reads back from its text" (amount: Amount) {
+  expect Hundredths.read(amount.number_text()) == amount.number
+}

@@ -7,6 +7,7 @@ import server/private_rows { Private }
 import server/saved_state
 import server/store
 import ../share/food { Ingredient }
+import ../share/recipes { Recipe }
 import ../share/ticks { Ticks }
 import ./roles { Role }
 
@@ -25,6 +26,17 @@ pub IngredientIndexes is store.Indexes<Text, SavedIngredient> {
   }
 }
 
+pub data Substitution { recipe: Recipe, author_id: Text, is_retired: Bool = false }
+
+// `in_use` has those that aren't retired, by the ingredient that they replace.
+pub data SubstitutionIndexes { in_use: store.Index<Text> }
+
+pub SubstitutionIndexes is store.Indexes<Text, Substitution> {
+  fn add_keys(edit self, _id: Text, saved: Substitution) {
+    if not saved.is_retired { @in_use.add(saved.recipe.replaces.ingredient) }
+  }
+}
+
 // `revision` goes up with each change, so lists that are changed and changed back still differ.
 pub data Kitchen { ticks: Ticks = Ticks {}, revision: Int = 0 }
 
@@ -32,6 +44,8 @@ pub type State {
   // By user id. Show these to others, and not email addresses.
   pub names: store.Table<Text, UserName> = store.Table(),
   pub ingredients: store.Table<Text, SavedIngredient, store.InMemory, IngredientIndexes> =
+    store.Table(),
+  pub substitutions: store.Table<Text, Substitution, store.InMemory, SubstitutionIndexes> =
     store.Table(),
   pub kitchens: store.Table<Text, Private<Kitchen>> = store.Table(),  // by cook
 }
@@ -64,7 +78,7 @@ pub State is saved_state.Stored {
   // nothing is saved.
   fn rules(before: State, after: State, edit tx: saved_state.Tx) {
     // A new table won't compile until it's listed here. Give it a rule, or write `name: _`.
-    State { names, ingredients, kitchens } = after
+    State { names, ingredients, substitutions, kitchens } = after
     is_editor = tx.role >= Role.editor.rank()
 
     only_own_name = names.all_changes(before.names, (member_id, _, _) => member_id == tx.user_id)
@@ -78,6 +92,13 @@ pub State is saved_state.Stored {
     })
 
     tx.guard_rule("an ingredient stays on the list, and keeps its measure", measures_stay)
+
+    only_retired = substitutions.all_changes(before.substitutions, (_, was, now) => {
+      previous = was else return is_editor and now?.author_id == tx.user_id
+      is_editor and now == Substitution { ..previous, is_retired: true }
+    })
+
+    tx.guard_rule("editors sign their substitutions, and can then only retire them", only_retired)
 
     own_kitchen =
       kitchens.all_changes(before.kitchens, (id, _, now) => id == tx.user_id and now?.owner == id)

@@ -1,5 +1,7 @@
 // These tests break each rule in `State.rules` on purpose. The mutations never do, so nothing else
 // would notice if a rule were weakened or removed.
+import ../share/amounts { Amount }
+import ../share/recipes { Part }
 
 // Returns the rule that stops `user_id` from making this edit, if any does. Eri is an editor, and
 // everyone else is a cook.
@@ -7,6 +9,7 @@ fn broken_rule(user_id: Str, make_edit: fn(edit State)) -> Text? {
   var before = State {}
   before.ingredients.insert("sake", by_eri(Ingredient { name: "Sake" }))
   before.kitchens.insert("ann", kitchen_at(1))
+  before.substitutions.insert("first", sake_for_mirin())
   role = if user_id == "eri" { Role.editor.rank() } else { Role.cook.rank() }
   var after = copy before, tx = saved_state.fake_tx(user_id, Moment.epoch(), role)
   make_edit(edit after)
@@ -53,4 +56,24 @@ test "each change to a cook's lists makes a new revision" {
   emptied = Private("ann", Kitchen { revision: each(0, 1) })
   expect broken_rule("ann", db => db.kitchens.put("ann", emptied))
     == "each change to a cook's lists makes a new revision"
+}
+
+fn spoon_of(ingredient: Str) -> Part {
+  Part { ingredient, job: :aroma, amount: Amount { number: 1, unit: :tbsp } }
+}
+
+fn sake_for_mirin(author_id: Str = "eri", is_retired: Bool = false) -> Substitution {
+  recipe = Recipe { replaces: spoon_of("mirin"), parts: [spoon_of("sake")] }
+  Substitution { recipe, author_id, is_retired }
+}
+
+test "editors sign their substitutions, and can then only retire them" {
+  rule = "editors sign their substitutions, and can then only retire them"
+  (retired, anns) = (sake_for_mirin(is_retired: true), sake_for_mirin(author_id: "ann"))
+  expect broken_rule("eri", db => db.substitutions.put("new", sake_for_mirin())) is none
+  expect broken_rule("eri", db => db.substitutions.put("first", retired)) is none
+  expect broken_rule("ann", db => db.substitutions.put("first", retired)) == rule
+  expect broken_rule(each("ann", "eri"), db => db.substitutions.put(each("first", "new"), anns))
+    == rule
+  expect broken_rule("eri", db => db.substitutions.remove("first")) == rule
 }

@@ -7,6 +7,7 @@ import ./account_screen
 import ./home_screen
 import ./ingredients_screen
 import ./kitchen_screen
+import ./library_screen
 import ./people_screen
 import ./reset_screens
 import ./sign_in { SignInForm }

@@ -1,0 +1,74 @@
+// The saved substitutions, which only editors see. One is never edited, so that a draft or an
+// answer that was built from it keeps saying what the editor read.
+import calls
+import server/backend { Staff, Tx }
+import ../share/amounts { Amount }
+import ../share/recipes { Recipe }
+import ./account
+import ./state { State, Substitution }
+
+pub data ListedSubstitution { key id: Text, recipe: Recipe, author: Text }
+
+// Leaves out those that are retired.
+export query list(_: Staff, db: State) -> List<ListedSubstitution> {
+  db.substitutions.all_by(it => it.in_use).map(row => listed(db, row.key(), row.value()))
+}
+
+pub fn listed(db: State, id: Str, saved: Substitution) -> ListedSubstitution {
+  ListedSubstitution { id, recipe: saved.recipe, author: account.name_of(db, saved.author_id) }
+}
+
+export mutation add(editor: Staff, edit db: State, edit tx: Tx, recipe: Recipe) -> Text {
+  check_recipe(db, recipe)
+  id = tx.new_id()
+  db.substitutions.insert(id, Substitution { recipe, author_id: editor.id })
+  id
+}
+
+// Retires one substitution, and adds another in its place.
+export mutation revise(editor: Staff, edit db: State, edit tx: Tx, id: Text, recipe: Recipe) {
+  saved = in_use(db, id)
+  if recipe == saved.recipe { return }
+  check_recipe(db, recipe)
+  db.substitutions.put(id, Substitution { ..saved, is_retired: true })
+  db.substitutions.insert(tx.new_id(), Substitution { recipe, author_id: editor.id })
+}
+
+export mutation retire(_: Staff, edit db: State, id: Text) {
+  db.substitutions.put(id, Substitution { ..in_use(db, id), is_retired: true })
+}
+
+pub fn in_use(db: State, id: Str) -> Substitution {
+  saved = db.substitutions.get(id) else fail calls.not_found("There's no such substitution.")
+  if saved.is_retired {
+    fail calls.invalid("Someone has retired or revised that substitution.")
+  }
+
+  saved
+}
+
+fn check_recipe(db: State, recipe: Recipe) {
+  replaced = recipe.replaces.ingredient
+  check_unit(db, replaced, recipe.replaces.amount, field: "replaces.amount.unit")
+  for i, part in recipe.parts {
+    check_unit(db, part.ingredient, part.amount, field: "parts[{i}].amount.unit")
+    if part.ingredient == replaced {
+      fail calls.invalid("An ingredient can't stand in for itself.", field: "parts[{i}].ingredient")
+    }
+
+    if recipe.parts[..i].any(earlier => earlier.ingredient == part.ingredient) {
+      fail calls.invalid("That's in this substitution already.", field: "parts[{i}].ingredient")
+    }
+  }
+}
+
+// Spoons can't be turned into grams, so every amount of an ingredient has to use its own measure.
+pub fn check_unit(db: State, ingredient_id: Str, amount: Amount, field: Str) {
+  ingredient = db.ingredient(ingredient_id)
+  if amount.unit.measure != ingredient.measure {
+    fail calls.invalid(
+      "{ingredient.name} is measured {ingredient.measure.label.lower_ascii()}.",
+      field: field,
+    )
+  }
+}

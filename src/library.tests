@@ -1,0 +1,104 @@
+import tasks
+import test_tabs { BrowserTab, css }
+import server/scenarios { TestClient }
+import ../share/food { Ingredient }
+import ../share/recipes { Part }
+import ./account { joined, signed_in }
+import ./ingredients
+import ./main { play }
+
+with scenarios
+
+// Fills in one row of the form, such as "Instead of" or "Part 2".
+pub fn type_part(tab: BrowserTab, row: Str, number: Str, unit: Str, name: Str, job: Str) {
+  tab.type("{row}: ingredient", name)
+  tab.press("enter")
+  tab.type("{row}: amount", number)
+  tab.type("{row}: unit", unit)
+  tab.type("{row}: job", job)
+}
+
+// Adds an ingredient, and returns a tablespoon of it.
+fn spoon_of(editor: TestClient, details: Ingredient) -> Part {
+  ingredient = editor.send(Server.ingredients.add(details))
+  Part { ingredient, job: :sweetness, amount: Amount { number: 1, unit: :tbsp } }
+}
+
+fn sugar_for_mirin(editor: TestClient) -> Recipe {
+  Recipe {
+    replaces: spoon_of(editor, Ingredient { name: "Mirin" }),
+    parts: [spoon_of(editor, Ingredient { name: "Sugar" })],
+  }
+}
+
+test "an editor writes a substitution, revises it and retires it" with test_tabs {
+  play(() => {
+    editor = signed_in("admin")
+    _ = (sugar_for_mirin(editor), spoon_of(editor, Ingredient { name: "Dates", measure: :weight }))
+    tab = editor.open_tab("/library")
+    tab.click("Write a substitution")
+    type_part(tab, "Instead of", "2", "tbsp", "Mirin", "Sweetness")
+    type_part(tab, "Part 1", "1.5", "tsp", "Sugar", "Sweetness")
+    tab.click("Add a part")
+    type_part(tab, "Part 2", "12", "g", "Dates", "Aroma")
+    tab.click("Save")
+    expect tab.texts(css("tbody strong")) == ["2 tbsp Mirin"]
+    expect tab.is_visible("1½ tsp Sugar + 12 g Dates")
+
+    tab.click("Change Mirin for sweetness")
+    tab.click("Revise")
+    tab.click("Remove part 1")
+    tab.click("Save")
+    expect tab.texts(css("tbody .formula")) == ["12 g Dates"]
+
+    tab.click("Change Mirin for sweetness")
+    tab.click("Retire")
+    tab.click("Retire it")
+    expect tab.is_visible("There are no substitutions yet.")
+  })
+}
+
+test "a substitution that makes no sense is refused, with the reason" {
+  play(() => {
+    editor = signed_in("admin")
+    recipe = sugar_for_mirin(editor)
+    (mirin, sugar) = (recipe.replaces, recipe.parts[0])
+    kombu = spoon_of(editor, Ingredient { name: "Kombu", measure: :weight })
+    for (second, reason) in [
+      (mirin, "An ingredient can't stand in for itself."),
+      (sugar, "That's in this substitution already."),
+      (kombu, "Kombu is measured by weight."),
+      (Part { ..sugar, ingredient: "nonsense" }, "That ingredient isn't on the list."),
+    ] {
+      adding = Server.library.add(Recipe { ..recipe, parts: [sugar, second] })
+      expect editor.send(adding) fails e and e.message == reason
+    }
+  })
+}
+
+test "of two revisions that are sent at once, only one is saved" {
+  play(() => {
+    editor = signed_in("admin")
+    recipe = sugar_for_mirin(editor)
+    id = editor.send(Server.library.add(recipe))
+    replies = tasks.map_index(2, i => editor.post_call(Server.library.revise(id, Recipe {
+      ..recipe,
+      note: "Version {i}",
+    })))
+
+    expect replies.count(reply => reply.contains("Someone has retired or revised")) == 1
+    expect editor.send(Server.library.list()).size == 1
+  })
+}
+
+test "a cook can't read or change the saved substitutions" {
+  play(() => {
+    (editor, cook) = (signed_in("admin"), joined("ann"))
+    recipe = sugar_for_mirin(editor)
+    id = editor.send(Server.library.add(recipe))
+    expect cook.send(Server.library.list()) fails e and e.kind is :forbidden
+    expect cook.send(Server.library.add(recipe)) fails e and e.kind is :forbidden
+    expect cook.send(Server.library.revise(id, recipe)) fails e and e.kind is :forbidden
+    expect cook.send(Server.library.retire(id)) fails e and e.kind is :forbidden
+  })
+}
