@@ -5,7 +5,9 @@ import server/backend { Staff, Tx }
 import ../share/amounts { Amount }
 import ../share/recipes { Recipe }
 import ./account
-import ./state { State, Substitution }
+import ./starter/foods { Food }
+import ./starter/substitutions
+import ./state { SavedIngredient, State, Substitution }
 
 pub data ListedSubstitution { key id: Text, recipe: Recipe, author: Text }
 
@@ -29,13 +31,25 @@ export mutation add(editor: Staff, edit db: State, edit tx: Tx, recipe: Recipe) 
 export mutation revise(editor: Staff, edit db: State, edit tx: Tx, id: Text, recipe: Recipe) {
   saved = in_use(db, id)
   if recipe == saved.recipe { return }
-  check_recipe(db, recipe)
   db.substitutions.put(id, Substitution { ..saved, is_retired: true })
-  db.substitutions.insert(tx.new_id(), Substitution { recipe, author_id: editor.id })
+  _ = add(editor, edit db, edit tx, recipe)
 }
 
 export mutation retire(_: Staff, edit db: State, id: Text) {
   db.substitutions.put(id, Substitution { ..in_use(db, id), is_retired: true })
+}
+
+// Fills an empty desk with common ingredients and substitutions, in the name of whoever asks.
+export mutation load_starter(editor: Staff, edit db: State, edit tx: Tx) {
+  if db.ingredients.size() > 0 { fail calls.invalid("The desk has ingredients already.") }
+  for food in Food.all {
+    db.ingredients.insert(food.name, SavedIngredient {
+      details: food.ingredient(),
+      editor_id: editor.id,
+    })
+  }
+
+  for recipe in substitutions.all { _ = add(editor, edit db, edit tx, recipe) }
 }
 
 pub fn in_use(db: State, id: Str) -> Substitution {

@@ -102,3 +102,17 @@ test "a cook can't read or change the saved substitutions" {
     expect cook.send(Server.library.retire(id)) fails e and e.kind is :forbidden
   })
 }
+
+test "an editor stocks an empty desk, once" with test_tabs {
+  play(() => {
+    editor = signed_in("admin")
+    expect joined("ann").send(Server.library.load_starter()) fails e and e.kind is :forbidden
+    tab = editor.open_tab("/library")
+    tab.click("Load the starter set")
+    tab.type("Search", "sake sugar")
+    expect tab.texts(css("tbody .formula")) == ["1 tbsp Sake + 1 tsp Sugar"]
+    expect not tab.is_visible("Load the starter set")
+    expect editor.send(Server.library.load_starter()) fails e
+      and e.message == "The desk has ingredients already."
+  })
+}

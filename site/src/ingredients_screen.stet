@@ -6,6 +6,7 @@ import ../../src/account
 import ../../src/ingredients { ListedIngredient }
 import ./ingredient_forms { EditIngredientDialog, NewIngredientDialog }
 import ./layout { Shell }
+import ./library_screen { StarterOffer }
 
 data Row {
   id: Text,
@@ -56,6 +57,7 @@ view IngredientsScreen() at "/ingredients" in Shell {
       </button>
     }
   </header>
+  if @me.is_editor and @catalog.is_empty() { <StarterOffer/> }
   <DataTable table={@table} label="Ingredients" empty="There are no ingredients yet.">
     view cell(row, field) {
       match field {

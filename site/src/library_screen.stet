@@ -64,6 +64,7 @@ view LibraryScreen() at "/library" in Shell {
       <Icon name={icons.plus}/>"Write a substitution"
     </button>
   </header>
+  if @all.is_empty() { <StarterOffer/> }
   <DataTable table={@table} label="Substitutions" empty="There are no substitutions yet.">
     view cell(row, field) {
       match field {
@@ -123,4 +124,16 @@ view RowMenu(row: Row, on.revise) {
     <menus.MenuItem on.click={on.revise()}>"Revise"</menus.MenuItem>
     <menus.MenuItem on.click={retire()}>"Retire"</menus.MenuItem>
   </menus.Menu>
+}
+
+pub view StarterOffer() {
+  <div class="card stack">
+    <h2>"Stock the desk"</h2>
+    <p>
+      "Cooks have nothing to tick yet. You can begin with common ingredients and substitutions for Japanese home cooking, which are saved in your name."
+    </p>
+    <div>
+      <button on.click={await Server.library.load_starter()}>"Load the starter set"</button>
+    </div>
+  </div>
 }
