@@ -12,7 +12,7 @@
 }
 
 h1 { font-size: 2.1rem }
-h2 { font-size: 1.35rem }
+h2 { font-family: var(--font-heading); font-size: 1.35rem }
 
 .brand { font-family: var(--font-heading); font-size: 1.15rem }
 .seal { display: inline-grid; place-items: center; flex: none; width: 1.8em; height: 1.8em; border-radius: 50%; background: #bf3a21 }
@@ -26,7 +26,8 @@ h2 { font-size: 1.35rem }
 /* A checkbox that's drawn as a pill. */
 .tick { --tone: var(--success); display: inline-flex; align-items: center; gap: 0.4rem; padding: 0.3rem 0.7rem 0.3rem 0.55rem; border: 1px solid var(--border); border-radius: 1rem; background: var(--card); font-size: 0.85rem; cursor: pointer }
 .tick.avoid { --tone: var(--vermilion) }
-.tick input { --primary: var(--tone); margin: 0; accent-color: var(--tone) }
+.tick input { margin: 0 }
+.tick input:checked { border-color: var(--tone); background-color: var(--tone) }
 .tick:has(:checked) { border-color: var(--tone); background: color-mix(in srgb, var(--tone) 11%, var(--card)) }
 
 /* Signing in */

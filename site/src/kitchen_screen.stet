@@ -24,7 +24,7 @@ view KitchenScreen() at "/kitchen" in Shell {
       </p>
     </hgroup>
   </header>
-  <fieldset class="card stack" aria-label="Kinds of food to avoid">
+  <div class="card stack" role="group" aria-label="Kinds of food to avoid">
     <h2>"I avoid anything with…"</h2>
     <div class="chips">
       for kind in Kind.all {
@@ -34,7 +34,7 @@ view KitchenScreen() at "/kitchen" in Shell {
     <small class="muted">
       "Brands differ, so if you have an allergy, always read the label too."
     </small>
-  </fieldset>
+  </div>
   <div class="row">
     <input
       class="search"

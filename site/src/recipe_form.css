@@ -1,5 +1,6 @@
 .recipe-dialog { width: 46rem }
 .part-fields { display: grid; grid-template-columns: 1fr 5rem 5.5rem 10rem 2.25rem; gap: 0.5rem; align-items: start }
+.part-fields :global(input), .part-fields :global(select) { width: 100% }
 
 @media (max-width: 40rem) {
   .part-fields { grid-template-columns: 4rem 5rem 1fr 2.25rem; margin-bottom: 0.5rem }
