@@ -19,6 +19,7 @@ pub view RecipeDialog(
   <dialog.AlertDialog class="recipe-dialog" aria-label={title} on.close={on.close()}>
     <form
       on.submit={
+        // allow(unchecked-edit): A revision is a new row, and is refused if the old one is retired.
         await on.save(form)
         form.reset()
         on.close()
