@@ -28,3 +28,7 @@ pub type Parts = List<Part> where 1 <= it.size <= max_parts, "Use from one to ei
 
 // Together, `parts` do the job of `replaces`.
 pub data Recipe { replaces: Part, parts: Parts, note: LongText = "" }
+
+pub fn Recipe.is_for(self, ingredient: Str, job: Job) -> Bool {
+  @replaces.ingredient == ingredient and @replaces.job == job
+}

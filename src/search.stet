@@ -1,0 +1,68 @@
+// Builds a plan from the editor's substitution, by swapping whatever the cook is missing.
+import ../share/recipes { Part, Parts, Recipe }
+import ./plan { Depth, Line, Need, Plan, is_sound, max_depth }
+
+pub data Candidate { id: Text, recipe: Recipe }
+
+// Returns none if the cook can't make `chosen`. Of two substitutions in `library` that need as few
+// swaps as each other, the earlier one is used.
+pub fn plan_for(chosen: Candidate, need: Need, library: [Candidate]) -> Plan? {
+  claim if result is some(found) {
+    is_sound(found.lines, need) and found.substitution == chosen.id
+  }
+
+  claim (result is not none)
+    == every part in chosen.recipe.parts { can_get(part, 0, need, library) }
+
+  Plan { substitution: chosen.id, lines: try supply_all(chosen.recipe.parts, 0, need, library) }
+}
+
+// Returns the parts that keep the cook from making `recipe`.
+pub fn obstacles(recipe: Recipe, need: Need, library: [Candidate]) -> List<Part> {
+  recipe.parts.filter(part => supply(part, 0, need, library) is none)
+}
+
+fn supply_all(parts: Parts, depth: Depth, need: Need, library: [Candidate]) -> List<Line>? {
+  claim if result is some(found) { is_sound(found, need) and found[0].depth == depth }
+  claim (result is not none) == every part in parts { can_get(part, depth, need, library) }
+
+  var lines = List<Line>()
+  for part in parts { lines.append(try supply(part, depth, need, library)) }
+  lines
+}
+
+fn supply(part: Part, depth: Depth, need: Need, library: [Candidate]) -> List<Line>? {
+  claim if result is some(found) { is_sound(found, need) and found[0].depth == depth }
+  claim (result is not none) == can_get(part, depth, need, library)
+
+  if need.rules_out(part.ingredient) { return none }
+  if need.has.has(part.ingredient) { return [Line { depth, part }] }
+  if depth == max_depth { return none }
+
+  var best: List<Line>? = none
+  for candidate in library {
+    if not candidate.recipe.is_for(part.ingredient, part.job) { continue }
+    below = supply_all(candidate.recipe.parts, depth + 1, need, library) else continue
+    lines = [Line { depth, part, swap: candidate.id }] + below
+    if best is some(rival) and swap_count(rival) <= swap_count(lines) { continue }
+    best = lines
+  }
+
+  best
+}
+
+fn swap_count(lines: [Line]) -> Int { lines.count(line => line.swap is not none) }
+
+// Whether there's any way for the cook to come by `part`. Without this, a search that always gave
+// up would meet its claims.
+spec fn can_get(part: Part, depth: Int, need: Need, library: [Candidate]) -> Bool {
+  decreases max(0, max_depth - depth)
+
+  if part.ingredient == need.replaced or need.avoids.has(part.ingredient) { return false }
+  need.has.has(part.ingredient)
+    or (depth < max_depth and any saved in library {
+      saved.recipe.replaces.ingredient == part.ingredient
+        and saved.recipe.replaces.job == part.job
+        and every inner in saved.recipe.parts { can_get(inner, depth + 1, need, library) }
+    })
+}

@@ -1,0 +1,83 @@
+import ../share/amounts { Amount }
+import ../share/recipes { Job }
+
+fn spoon_of(ingredient: Str, job: Job = :aroma) -> Part {
+  Part { ingredient, job, amount: Amount { number: 1, unit: :tbsp } }
+}
+
+// Reads a text such as "mirin: sake sugar", which is also the substitution's id.
+fn saved(text: Str, job: Job = :aroma) -> Candidate {
+  (replaced, rest) = text.cut(':')
+  parts = words(rest else "").map(name => spoon_of(name))
+  Candidate { id: text, recipe: Recipe { replaces: spoon_of(replaced, job), parts } }
+}
+
+fn words(text: Str) -> List<Text> { text.words().list().map(word => Text(word)) }
+
+// Plans "sake and sugar" for mirin. Each line gets a dash for each level that it's down.
+fn planned(library: [Candidate], has: Str, avoids: Str = "") -> Text? {
+  need = Need { replaced: "mirin", has: words(has), avoids: words(avoids) }
+  found = try plan_for(saved("mirin: sake sugar"), need, library)
+  found.lines.map(line => "{"-".repeat(line.depth)}{line.part.ingredient}").join(" ")
+}
+
+fn chain() -> List<Candidate> {
+  [saved("sake: wine water"), saved("wine: juice"), saved("juice: grapes")]
+}
+
+test "nothing that the cook has is swapped" {
+  expect planned(chain(), has: "sake sugar wine water") == "sake sugar"
+}
+
+test "the search goes two levels deep, and no further" {
+  expect planned(chain(), has: "sugar water wine") == "sake -wine -water sugar"
+  expect planned(chain(), has: "sugar water juice") == "sake -wine --juice -water sugar"
+  expect planned(chain(), has: "sugar water grapes") is none
+}
+
+test "one missing part is enough to leave no plan" {
+  expect planned(chain(), has: each("", "sake", "sugar wine")) is none
+  need = Need { replaced: "mirin", has: ["wine", "water"], avoids: [] }
+  expect obstacles(saved("mirin: sake sugar").recipe, need, chain()) == [spoon_of("sugar")]
+}
+
+test "an avoided ingredient isn't used at any level, even if the cook has it" {
+  avoids = each("sugar", "sake", "wine", "juice")
+  expect planned(chain(), has: "sugar water juice", avoids: avoids) is none
+}
+
+test "the ingredient being replaced doesn't come back, even if the cook has it" {
+  library = [saved("sake: mirin"), saved("sake: sherry")]
+  expect planned(library, has: "mirin sugar") is none
+  expect planned(library, has: "mirin sugar sherry") == "sake -sherry sugar"
+}
+
+test "substitutions that go round in a circle lead nowhere" {
+  expect planned([saved("sake: wine"), saved("wine: sake")], has: "sugar") is none
+}
+
+test "a substitution for another job isn't used" {
+  expect planned([saved("sake: water", job: :liquid)], has: "water sugar") is none
+}
+
+test "the fewest swaps win, and then the earlier substitution" {
+  library = chain() + [saved("sake: sherry water salt lemon"), saved("sake: gin")]
+  expect planned(library, has: "sugar water juice sherry salt lemon gin")
+    == "sake -sherry -water -salt -lemon sugar"
+}
+
+test "a plan that breaks the rule in any way doesn't suit the cook" {
+  need = Need { replaced: "mirin", has: ["mirin", "sugar", "honey"], avoids: ["honey", "wine"] }
+  sugar = Line { depth: 1, part: spoon_of("sugar") }
+  swapped = Line { depth: 0, part: spoon_of("sake"), swap: "id" }
+  expect Plan { substitution: "", lines: [swapped, sugar] }.suits(need)
+
+  faulty: List<List<Line>> = [
+    [],
+    [swapped],
+    [swapped, Line { ..sugar, depth: 0 }],
+    [Line { ..swapped, part: spoon_of("wine") }, sugar],
+    [Line { depth: 0, part: spoon_of(each("sake", "mirin", "honey")) }],
+  ]
+  for lines in faulty { expect not Plan { substitution: "", lines }.suits(need) }
+}
