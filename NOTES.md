@@ -29,3 +29,5 @@ Drafts and answers:
 - Where several saved substitutions would do, the app takes the one that needs the fewest further swaps, then the one that's been sent most often, then the oldest.
 - A saved substitution can't be edited. It's retired, or replaced by a revision, and a draft that uses a retired one can't be sent.
 - A teaspoon is 5 ml and a tablespoon is 15 ml. There are no cups, since a Japanese cup and an American one differ.
+- A cook can have ten questions waiting (the setting MAX_WAITING), and can withdraw one until it's answered.
+- A question whose job is "something else" has to say what that is.

@@ -37,3 +37,7 @@ fn set_listed<T: Equal + Copy + Owned>(edit list: List<T>, item: T, is_listed: B
 pub fn Ticks.is_avoided(self, id: Str, ingredient: Ingredient) -> Bool {
   @avoids.has(id) or ingredient.contains.any(kind => @avoided_kinds.has(kind))
 }
+
+pub fn Ticks.is_usable(self, id: Str, ingredient: Ingredient) -> Bool {
+  @has.has(id) and not @is_avoided(id, ingredient)
+}

@@ -7,8 +7,12 @@
   --radius: 0.6rem;
   --font-size: 15px;
   --font-heading: "Iowan Old Style", "Hiragino Mincho ProN", Georgia, "Liberation Serif", serif;
-  --background: light-dark(#fbf8f2, #161514);
-  --vermilion: light-dark(#bf3a21, #f0866f);
+  --background: #fbf8f2;
+  --vermilion: #bf3a21;
+}
+
+@media screen and (prefers-color-scheme: dark) {
+  :root { --background: #161514; --vermilion: #f0866f }
 }
 
 h1 { font-size: 2.1rem }
@@ -22,6 +26,27 @@ h2 { font-family: var(--font-heading); font-size: 1.35rem }
 .two-lines small { color: var(--muted-foreground); font-weight: 400 }
 .chips { display: flex; flex-wrap: wrap; gap: 0.4rem; margin: 0; padding: 0; list-style: none }
 .field-pair { display: grid; grid-template-columns: repeat(auto-fit, minmax(11rem, 1fr)); gap: 1rem; align-items: start }
+.eyebrow { color: var(--muted-foreground); font-size: 0.75rem; font-weight: 600; letter-spacing: 0.07em; text-transform: uppercase }
+.typed { white-space: pre-line; overflow-wrap: anywhere }
+.titled { display: flex; flex-wrap: nowrap; align-items: center; justify-content: start; gap: 0.9rem; overflow-wrap: anywhere }
+
+.with-aside { display: grid; grid-template-columns: minmax(0, 1fr); gap: 1.5rem; align-items: start }
+.with-aside aside { --gap: 0.7rem }
+
+@media (min-width: 56rem) {
+  .with-aside { grid-template-columns: minmax(0, 1fr) 23.5rem }
+}
+
+/* Each job has a hue of its own. */
+.job-icon { --hue: 250; display: inline-grid; place-items: center; flex: none; width: 2.6rem; height: 2.6rem; border-radius: 50%; background: oklch(75% 0.15 var(--hue) / 22%) }
+.job-icon svg { width: 50%; height: 50%; color: color-mix(in oklab, oklch(62% 0.17 var(--hue)) 65%, var(--foreground)) }
+header > .job-icon { width: 3.6rem; height: 3.6rem }
+.job-sweetness { --hue: 355 }
+.job-heat { --hue: 30 }
+.job-stock, .job-coating, .job-texture { --hue: 65 }
+.job-sourness, .job-richness { --hue: 100 }
+.job-aroma { --hue: 150 }
+.job-seasoning { --hue: 305 }
 
 /* A checkbox that's drawn as a pill. */
 .tick { --tone: var(--success); display: inline-flex; align-items: center; gap: 0.4rem; padding: 0.3rem 0.7rem 0.3rem 0.55rem; border: 1px solid var(--border); border-radius: 1rem; background: var(--card); font-size: 0.85rem; cursor: pointer }

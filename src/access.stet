@@ -1,8 +1,9 @@
 // Who may see what. Queries and mutations get cooks' rows from these functions, and don't test the
 // caller themselves. Only an editor's call has a `Staff` to pass.
+import calls
 import server/backend { User }
 import server/private_rows { Private }
-import ./state { Kitchen, State }
+import ./state { Kitchen, Question, State }
 
 // Returns none if the row is someone else's.
 pub fn own<T>(user: User, stored: Private<T>) -> read T? {
@@ -16,4 +17,16 @@ pub fn own<T>(user: User, stored: Private<T>) -> read T? {
 pub fn own_kitchen(db: State, cook: User) -> Kitchen {
   stored = db.kitchens.get(cook.id) else return Kitchen {}
   own(cook, stored) else panic("a kitchen is saved under its owner's id")
+}
+
+pub fn own_question_ids(db: State, cook: User) -> List<Text> {
+  db.questions.all_with_key(it => it.cook, cook.id).keys()
+}
+
+// Someone else's question gets the same refusal as one that doesn't exist.
+pub fn own_question(db: State, cook: User, id: Str) -> Question {
+  claim if succeeds { result.cook_id == cook.id }
+
+  if db.questions.get(id) is some(found) and found.cook_id == cook.id { return found }
+  fail calls.not_found("You have no such question.")
 }

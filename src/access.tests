@@ -2,14 +2,14 @@ import server/access_test { Customer }
 import server/scenarios { anonymous }
 import server/two_worlds
 import ./account { joined, signed_in }
-import ./main { play }
+import ./main { play, play_with }
 import ./people { invited }
 
 // This fails if a cook can see or change what's another's, or use what's only for editors. It finds
 // each export by itself.
 test "each route keeps users apart" with scenarios {
   set_time_limit(5m)
-  access_test.run(play, set_up_users, [
+  access_test.run(play_without_quota, set_up_users, [
     :shared("/_calls/account/join"),
     :shared("/_calls/reset/*"),
     :shared("/_calls/ingredients/list"),
@@ -55,3 +55,6 @@ fn set_up_users(name: Str) -> Customer {
     leavers: [(leaver, admin.new_call(Server.people.set_disabled(leaver_id, true)))],
   }
 }
+
+// The access test asks far more questions than a cook would.
+fn play_without_quota(scene: fn()) { play_with(["MAX_WAITING=100000"], scene) }

@@ -7,6 +7,7 @@ import ./ingredients
 import ./kitchen
 import ./library
 import ./people
+import ./questions
 import ./reset
 import ./state { database }
 
@@ -24,6 +25,7 @@ pub fn add(edit router: backend.Router) {
   kitchen.add_routes(edit router)
   library.add_routes(edit router)
   people.add_routes(edit router)
+  questions.add_routes(edit router)
   reset.add_routes(edit router)
   backend.add_sign_out(edit router, database)
   router.background(() => account_mail.send_codes(database))

@@ -6,6 +6,7 @@ import server/members
 import server/private_rows { Private }
 import server/saved_state
 import server/store
+import ../share/asking { Asked }
 import ../share/food { Ingredient }
 import ../share/recipes { Recipe }
 import ../share/ticks { Ticks }
@@ -40,6 +41,14 @@ pub SubstitutionIndexes is store.Indexes<Text, Substitution> {
 // `revision` goes up with each change, so lists that are changed and changed back still differ.
 pub data Kitchen { ticks: Ticks = Ticks {}, revision: Int = 0 }
 
+pub data Question { cook_id: Text, asked: Asked, asked_at: Moment }
+
+pub data QuestionIndexes { cook: store.Index<Text> }
+
+pub QuestionIndexes is store.Indexes<Text, Question> {
+  fn add_keys(edit self, _id: Text, question: Question) { @cook.add(question.cook_id) }
+}
+
 pub type State {
   // By user id. Show these to others, and not email addresses.
   pub names: store.Table<Text, UserName> = store.Table(),
@@ -48,6 +57,7 @@ pub type State {
   pub substitutions: store.Table<Text, Substitution, store.InMemory, SubstitutionIndexes> =
     store.Table(),
   pub kitchens: store.Table<Text, Private<Kitchen>> = store.Table(),  // by cook
+  pub questions: store.Table<Text, Question, store.InMemory, QuestionIndexes> = store.Table(),
 }
 
 pub State is store.Tables
@@ -78,7 +88,7 @@ pub State is saved_state.Stored {
   // nothing is saved.
   fn rules(before: State, after: State, edit tx: saved_state.Tx) {
     // A new table won't compile until it's listed here. Give it a rule, or write `name: _`.
-    State { names, ingredients, substitutions, kitchens } = after
+    State { names, ingredients, substitutions, kitchens, questions } = after
     is_editor = tx.role >= Role.editor.rank()
 
     only_own_name = names.all_changes(before.names, (member_id, _, _) => member_id == tx.user_id)
@@ -109,6 +119,12 @@ pub State is saved_state.Stored {
     })
 
     tx.guard_rule("each change to a cook's lists makes a new revision", is_counted)
+
+    own_questions = questions.all_changes(before.questions, (_, was, now) => {
+      (was is none and now?.cook_id == tx.user_id) or (now is none and was?.cook_id == tx.user_id)
+    })
+
+    tx.guard_rule("only a cook asks or withdraws their own questions", own_questions)
   }
 }
 

@@ -10,6 +10,7 @@ fn broken_rule(user_id: Str, make_edit: fn(edit State)) -> Text? {
   before.ingredients.insert("sake", by_eri(Ingredient { name: "Sake" }))
   before.kitchens.insert("ann", kitchen_at(1))
   before.substitutions.insert("first", sake_for_mirin())
+  before.questions.insert("waiting", question_by("ann"))
   role = if user_id == "eri" { Role.editor.rank() } else { Role.cook.rank() }
   var after = copy before, tx = saved_state.fake_tx(user_id, Moment.epoch(), role)
   make_edit(edit after)
@@ -76,4 +77,19 @@ test "editors sign their substitutions, and can then only retire them" {
   expect broken_rule(each("ann", "eri"), db => db.substitutions.put(each("first", "new"), anns))
     == rule
   expect broken_rule("eri", db => db.substitutions.remove("first")) == rule
+}
+
+fn question_by(cook_id: Str) -> Question {
+  asked = Asked { subject: :listed("mirin"), job: :aroma, amount: spoon_of("mirin").amount }
+  Question { cook_id, asked, asked_at: Moment.epoch() }
+}
+
+test "only a cook asks or withdraws their own questions" {
+  rule = "only a cook asks or withdraws their own questions"
+  expect broken_rule("ann", db => db.questions.put("new", question_by("ann"))) is none
+  expect broken_rule("ann", db => db.questions.remove("waiting")) is none
+  other = each("bo", "eri")
+  expect broken_rule(other, db => db.questions.put("new", question_by("ann"))) == rule
+  expect broken_rule(other, db => db.questions.put("waiting", question_by(other))) == rule
+  expect broken_rule(other, db => db.questions.remove("waiting")) == rule
 }

@@ -4,11 +4,14 @@ import calls { CallError }
 import site
 import ./layout { Layout }
 import ./account_screen
+import ./ask_screen
 import ./home_screen
 import ./ingredients_screen
 import ./kitchen_screen
 import ./library_screen
 import ./people_screen
+import ./question_screen
+import ./questions_screen
 import ./reset_screens
 import ./sign_in { SignInForm }
 

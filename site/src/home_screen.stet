@@ -1,4 +1,7 @@
-// The first screen that someone sees once they've signed in.
+// Sends whoever has signed in to the screen that they'll want first.
+import router
 import ./layout { Shell }
 
-view HomeScreen() at "/" in Shell { <h1>"What can I use instead?"</h1> }
+view HomeScreen() at "/" in Shell {
+  task redirect { router.replace("/questions") }
+}

@@ -10,10 +10,6 @@ import ./layout { Shell }
 view KitchenScreen() at "/kitchen" in Shell {
   live all = await Server.ingredients.list()
   live mine = await Server.kitchen.mine()
-  live usable = @all.count(it => @mine.has.has(it.id) and not @mine.is_avoided(it.id, it.details))
-  live avoided = @all.count(it => @mine.is_avoided(it.id, it.details))
-  var search = ""
-  live found = matching(@all, @search)
 
   <title>"My kitchen"</title>
   <header>
@@ -24,11 +20,20 @@ view KitchenScreen() at "/kitchen" in Shell {
       </p>
     </hgroup>
   </header>
+  <KitchenEditor all={@all} mine={@mine}/>
+}
+
+pub view KitchenEditor(all: List<ListedIngredient>, mine: Ticks) {
+  live usable = all.count(it => mine.is_usable(it.id, it.details))
+  live avoided = all.count(it => mine.is_avoided(it.id, it.details))
+  var search = ""
+  live found = matching(all, @search)
+
   <div class="card stack" role="group" aria-label="Kinds of food to avoid">
     <h2>"I avoid anything with…"</h2>
     <div class="chips">
       for kind in Kind.all {
-        <TickBox mine={@mine} tick={:avoids_kind(kind)} label={kind.label}/>
+        <TickBox mine={mine} tick={:avoids_kind(kind)} label={kind.label}/>
       }
     </div>
     <small class="muted">
@@ -46,14 +51,14 @@ view KitchenScreen() at "/kitchen" in Shell {
     <span class="badge success end">"{@usable} to cook with"</span>
     <span class="badge danger">"{@avoided} avoided"</span>
   </div>
-  if @all.is_empty() {
+  if all.is_empty() {
     <p class="empty">"The editors haven't listed any ingredients yet."</p>
   } else if @found.is_empty() {
     <p class="empty">"No ingredient matches that."</p>
   }
   <div class="shelves">
     for shelf in Shelf.all {
-      <ShelfCard shelf={shelf} items={@found.filter(it => it.details.shelf == shelf)} mine={@mine}/>
+      <ShelfCard shelf={shelf} items={@found.filter(it => it.details.shelf == shelf)} mine={mine}/>
     }
   </div>
 }

@@ -41,6 +41,8 @@ pub view Shell(children: view()) in Layout {
           <NavLink section="library" icon={icons.book_open} label="Substitutions"/>
           <NavLink section="ingredients" icon={icons.carrot} label="Ingredients"/>
         } else {
+          <NavLink section="ask" icon={icons.message_circle_plus} label="Ask"/>
+          <NavLink section="questions" icon={icons.messages_square} label="My questions"/>
           <NavLink section="kitchen" icon={icons.refrigerator} label="My kitchen"/>
         }
       </nav>

@@ -1,0 +1,41 @@
+// A cook's list of their own questions.
+import icons { Icon }
+import widgets/relative_time { RelativeTime }
+import ../../src/questions { OwnQuestion }
+import ./layout { Shell }
+import ./question_parts { JobIcon, summary }
+
+view QuestionsScreen() at "/questions" in Shell {
+  live mine = await Server.questions.mine()
+
+  <title>"My questions"</title>
+  <header>
+    <h1>"My questions"</h1>
+    <a class="button primary" href="/ask"><Icon name={icons.plus}/>"Ask a question"</a>
+  </header>
+  if @mine.is_empty() {
+    <div class="empty">
+      <Icon name={icons.soup}/>
+      <h2>"You haven't asked anything yet."</h2>
+      <p>"No mirin in the shops? Tell us what's missing and what you do have."</p>
+    </div>
+  }
+  <div class="questions">
+    for question in @mine { <QuestionCard question={question}/> }
+  </div>
+}
+
+view QuestionCard(question: OwnQuestion) {
+  <a class="card question" href="/questions/{question.id}">
+    <div class="titled">
+      <JobIcon job={question.asked.job}/>
+      <div class="two-lines"><h2>{question.name}</h2><small>{summary(question.asked)}</small></div>
+    </div>
+    <div class="row">
+      <span class="status warning">"With the editors"</span>
+      <small class="muted end">
+        "Asked " <RelativeTime at={question.asked_at} is_past={true}/>
+      </small>
+    </div>
+  </a>
+}

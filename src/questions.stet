@@ -1,0 +1,70 @@
+// A cook's own questions.
+import calls
+import settings { Given }
+import unicode
+import server/backend { Tx, User }
+import ../share/asking { Asked, Subject }
+import ./access
+import ./library
+import ./state { Question, State }
+
+// How many unanswered questions a cook may have, so that one can't bury everyone else's.
+pub data Quota { max_waiting: Int }
+
+pub data OwnQuestion { key id: Text, name: Text, asked: Asked, asked_at: Moment }
+
+// Gives the newest first.
+export query mine(cook: User, db: State) -> List<OwnQuestion> {
+  access.own_question_ids(db, cook).reversed().map(id => one(cook, db, id))
+}
+
+export query one(cook: User, db: State, id: Text) -> OwnQuestion {
+  Question { asked, asked_at, .. } = access.own_question(db, cook, id)
+  OwnQuestion { id, name: name_of(db, asked.subject), asked, asked_at }
+}
+
+pub fn name_of(db: State, subject: Subject) -> Text {
+  match subject {
+    :listed(id) => db.ingredient(id).name
+    :unlisted(name) => name
+  }
+}
+
+export mutation ask(cook: User, edit db: State, edit tx: Tx, asked: Asked) -> Text {
+  subject = recognized(db, asked.subject)
+  if subject is :listed(ingredient) {
+    library.check_unit(db, ingredient, asked.amount, field: "amount.unit")
+  }
+
+  if asked.job is :other and asked.details.is_blank() {
+    fail calls.invalid("Tell us what it does in the dish.", field: "details")
+  }
+
+  max_waiting = Given<Quota>.get().max_waiting
+  if access.own_question_ids(db, cook).size >= max_waiting {
+    fail calls.invalid(
+      "You have {max_waiting} questions waiting. Withdraw one, or wait for an answer."
+    )
+  }
+
+  id = tx.new_id()
+  db.questions.insert(id, Question {
+    cook_id: cook.id,
+    asked: Asked { ..asked, subject },
+    asked_at: tx.now,
+  })
+
+  id
+}
+
+// A cook may type the name of an ingredient that's on the list after all.
+fn recognized(db: State, subject: Subject) -> Subject {
+  :unlisted(name) = subject else return subject
+  (id, _) = db.ingredients.find(it => it.name, unicode.name_key(name)) else return subject
+  :listed(id)
+}
+
+export mutation withdraw(cook: User, edit db: State, id: Text) {
+  _ = access.own_question(db, cook, id)
+  db.questions.remove(id)
+}

@@ -1,0 +1,98 @@
+import tasks
+import test_tabs { BrowserTab, css }
+import server/scenarios { wait }
+import ./account { joined }
+import ./main { play }
+import ./scenes { about_mirin, asking_for, stocked_desk }
+
+with scenarios
+
+fn type_question(tab: BrowserTab) {
+  tab.type("Ingredient", "mir")
+  tab.press("enter")
+  tab.type("Amount", "1.5")
+  tab.click("Sweetness")
+}
+
+test "a cook ticks their lists, asks, and then withdraws the question" with test_tabs {
+  play(() => {
+    (_, tab) = (stocked_desk(), joined("Ann").open_tab("/"))
+    tab.click("Ask a question")
+    type_question(tab)
+    tab.type("What are you making?", "Teriyaki")
+    tab.click("Tick what you have and avoid")
+    for box in ["Have Sugar", "Have Sake", "Alcohol", "Avoid Honey", "Done"] { tab.click(box) }
+    expect tab.texts(css(".has li")) == ["Sugar"]
+    expect tab.texts(css(".avoids li")) == ["All alcohol", "Honey"]
+
+    tab.click("Send to the editors")
+    expect tab.is_visible("Instead of Mirin")
+      and tab.is_visible("1½ tbsp for sweetness, in Teriyaki")
+    tab.click("Withdraw this question")
+    tab.click("Withdraw")
+    expect tab.is_visible("You haven't asked anything yet.")
+  })
+}
+
+test "a question is asked once, whatever the network does" with test_tabs {
+  play(() => {
+    (_, ann) = (stocked_desk(), joined("Ann"))
+    tab = ann.open_tab("/ask")
+    type_question(tab)
+    tab.set_network(each(:lost_request(1), :lost_reply(1), :repeat(5s)))
+    tab.click("Send to the editors")
+    wait(45s)
+    expect ann.send(Server.questions.mine()).size == 1
+  })
+}
+
+test "a cook can ask about an ingredient that isn't listed" with test_tabs {
+  play(() => {
+    (_, ann) = (stocked_desk(), joined("Ann"))
+    _ = ann.send(Server.questions.ask(Asked { ..about_mirin(), subject: :unlisted("MIRIN") }))
+    tab = ann.open_tab("/ask")
+    tab.click("It isn't on the list")
+    tab.type("Ingredient", "Amazake")
+    tab.click("Sweetness")
+    tab.click("Send to the editors")
+    tab.click("My questions")
+    expect tab.texts(css(".question h2")) == ["Amazake", "Mirin"]
+  })
+}
+
+test "a question that can't be answered as it stands is refused, with the reason" {
+  play(() => {
+    (_, ann) = (stocked_desk(), joined("Ann"))
+    for (asked, reason) in [
+      (asking_for(3, :g, :mirin, :sweetness), "Mirin is measured by spoon or ml."),
+      (asking_for(3, :tbsp, :mirin, :other), "Tell us what it does in the dish."),
+      (
+        Asked { ..about_mirin(), subject: :listed("nonsense") },
+        "That ingredient isn't on the list.",
+      ),
+    ] {
+      expect ann.send(Server.questions.ask(asked)) fails e and e.message == reason
+    }
+  })
+}
+
+test "only ten questions can wait, even if more are sent at once" {
+  play(() => {
+    (_, ann) = (stocked_desk(), joined("Ann"))
+    replies = tasks.map_index(12, _ => ann.post_call(Server.questions.ask(about_mirin())))
+    expect replies.count(reply => reply.contains("You have 10 questions waiting.")) == 2
+    _ = joined("Bo").send(Server.questions.ask(about_mirin()))
+  })
+}
+
+test "nobody else can open or withdraw a cook's question as their own" {
+  play(() => {
+    (eri, ann) = (stocked_desk(), joined("Ann"))
+    id = ann.send(Server.questions.ask(about_mirin()))
+    for other in [eri, joined("Bo")] {
+      expect other.send(Server.questions.mine()).is_empty()
+      expect other.send(Server.questions.one(id)) fails e and e.kind is :not_found
+      expect other.send(Server.questions.withdraw(id)) fails e and e.kind is :not_found
+    }
+  })
+}
