@@ -1,5 +1,7 @@
-// What the server saves, and the rules that it follows. Rows are held in memory, and each change is
-// synced to a log on disk before the reply is sent.
+// What the server saves. Rows are held in memory, and each change is synced to a log on disk before
+// the reply is sent.
+part rules
+
 import calls
 import unicode
 import server/members
@@ -77,58 +79,4 @@ pub const store_options: saved_state.Options = saved_state.Options {
     // the rest.
     top_role: Role.admin.rank(),
   },
-}
-
-pub State is saved_state.Stored {
-  keeps_members = true
-  keeps_jobs = true
-  staff_role = Role.editor.rank()  // The lowest rank for an export that takes `Staff`.
-
-  // This runs after every change, whichever mutation, job or sign-up made it. If a rule is broken,
-  // nothing is saved.
-  fn rules(before: State, after: State, edit tx: saved_state.Tx) {
-    // A new table won't compile until it's listed here. Give it a rule, or write `name: _`.
-    State { names, ingredients, substitutions, kitchens, questions } = after
-    is_editor = tx.role >= Role.editor.rank()
-
-    only_own_name = names.all_changes(before.names, (member_id, _, _) => member_id == tx.user_id)
-    tx.guard_rule("only editors can set someone else's name", only_own_name or is_editor)
-
-    by_editor = ingredients.all_changes(before.ingredients, (_, _, _) => is_editor)
-    tx.guard_rule("only editors change the ingredients", by_editor)
-
-    measures_stay = ingredients.all_changes(before.ingredients, (_, was, now) => {
-      was is none or was?.details.measure == now?.details.measure
-    })
-
-    tx.guard_rule("an ingredient stays on the list, and keeps its measure", measures_stay)
-
-    only_retired = substitutions.all_changes(before.substitutions, (_, was, now) => {
-      previous = was else return is_editor and now?.author_id == tx.user_id
-      is_editor and now == Substitution { ..previous, is_retired: true }
-    })
-
-    tx.guard_rule("editors sign their substitutions, and can then only retire them", only_retired)
-
-    own_kitchen =
-      kitchens.all_changes(before.kitchens, (id, _, now) => id == tx.user_id and now?.owner == id)
-    tx.guard_rule("only a cook changes their own lists", own_kitchen)
-
-    is_counted = kitchens.all_changes(before.kitchens, (id, _, _) => {
-      after.kitchen_for_rules(id).revision > before.kitchen_for_rules(id).revision
-    })
-
-    tx.guard_rule("each change to a cook's lists makes a new revision", is_counted)
-
-    own_questions = questions.all_changes(before.questions, (_, was, now) => {
-      (was is none and now?.cook_id == tx.user_id) or (now is none and was?.cook_id == tx.user_id)
-    })
-
-    tx.guard_rule("only a cook asks or withdraws their own questions", own_questions)
-  }
-}
-
-fn State.kitchen_for_rules(self, cook_id: Str) -> Kitchen {
-  stored = @kitchens.get(cook_id) else return Kitchen {}
-  stored.read(private_rows.read_as(stored.owner)) else never
 }
