@@ -1,9 +1,11 @@
 // Who may see what. Queries and mutations get cooks' rows from these functions, and don't test the
 // caller themselves. Only an editor's call has a `Staff` to pass.
 import calls
-import server/backend { User }
+import server/backend { Staff, User }
 import server/private_rows { Private }
-import ./state { Kitchen, Question, State }
+import ./state { Draft, Kitchen, Question, State }
+
+// ## Cooks
 
 // Returns none if the row is someone else's.
 pub fn own<T>(user: User, stored: Private<T>) -> read T? {
@@ -29,4 +31,27 @@ pub fn own_question(db: State, cook: User, id: Str) -> Question {
 
   if db.questions.get(id) is some(found) and found.cook_id == cook.id { return found }
   fail calls.not_found("You have no such question.")
+}
+
+// ## Editors
+
+pub fn read_as_editor<T>(_editor: Staff, stored: Private<T>) -> read T {
+  from stored
+
+  stored.read(private_rows.read_as(stored.owner)) else never
+}
+
+pub fn question(db: State, _editor: Staff, id: Str) -> Question {
+  db.questions.get(id) else fail calls.not_found("That question has been withdrawn.")
+}
+
+// Editors only see the lists of a cook who has asked something.
+pub fn kitchen_behind(db: State, editor: Staff, asked: Question) -> Kitchen {
+  stored = db.kitchens.get(asked.cook_id) else return Kitchen {}
+  read_as_editor(editor, stored)
+}
+
+pub fn draft(db: State, editor: Staff, question_id: Str) -> Draft? {
+  stored = try db.drafts.get(question_id)
+  read_as_editor(editor, stored)
 }

@@ -48,7 +48,7 @@ fn set_up_users(name: Str) -> Customer {
     people: [user],
     staff: [copy admin, copy clerk],  // They may see every user's data.
     staff_only: [
-      "/_calls/people/*", "/_calls/library/*", "/_calls/ingredients/add",
+      "/_calls/people/*", "/_calls/library/*", "/_calls/drafts/*", "/_calls/ingredients/add",
       "/_calls/ingredients/update",
     ],
     refused: [(signed_out, "/_calls/account/me"), (clerk, only_for_admins)],

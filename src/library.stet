@@ -5,6 +5,7 @@ import server/backend { Staff, Tx }
 import ../share/amounts { Amount }
 import ../share/recipes { Recipe }
 import ./account
+import ./search { Candidate }
 import ./starter/foods { Food }
 import ./starter/substitutions
 import ./state { SavedIngredient, State, Substitution }
@@ -18,6 +19,14 @@ export query list(_: Staff, db: State) -> List<ListedSubstitution> {
 
 pub fn listed(db: State, id: Str, saved: Substitution) -> ListedSubstitution {
   ListedSubstitution { id, recipe: saved.recipe, author: account.name_of(db, saved.author_id) }
+}
+
+// The substitutions that a draft may use. Each ingredient's are in the order that they're
+// preferred.
+pub fn candidates(db: State) -> List<Candidate> {
+  db.substitutions
+    .all_by(it => it.in_use)
+    .map(row => Candidate { id: row.key(), recipe: row.value().recipe })
 }
 
 export mutation add(editor: Staff, edit db: State, edit tx: Tx, recipe: Recipe) -> Text {
@@ -53,7 +62,7 @@ export mutation load_starter(editor: Staff, edit db: State, edit tx: Tx) {
 }
 
 pub fn in_use(db: State, id: Str) -> Substitution {
-  saved = db.substitutions.get(id) else fail calls.not_found("There's no such substitution.")
+  saved = db.substitution(id)
   if saved.is_retired {
     fail calls.invalid("Someone has retired or revised that substitution.")
   }

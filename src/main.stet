@@ -18,8 +18,9 @@ import ./questions { Quota }
 import ./routes
 import ./state { database }
 
-// Nothing else can look inside a cook's lists. This doesn't cover a copy that one of these returns.
-claim never uses private_rows.read_as except [access.own, state.State.rules]
+// Nothing else can look inside a cook's lists or a draft. This doesn't cover a copy that one of
+// these returns.
+claim never uses private_rows.read_as except [access.own, access.read_as_editor, state.State.rules]
 
 fn main() {
   system.private_file_modes()  // so that this machine's other users can't read what it saves

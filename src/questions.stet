@@ -67,4 +67,5 @@ fn recognized(db: State, subject: Subject) -> Subject {
 export mutation withdraw(cook: User, edit db: State, id: Text) {
   _ = access.own_question(db, cook, id)
   db.questions.remove(id)
+  db.drafts.remove(id)
 }

@@ -10,7 +10,7 @@ pub State is saved_state.Stored {
   // nothing is saved.
   fn rules(before: State, after: State, edit tx: saved_state.Tx) {
     // A new table won't compile until it's listed here. Give it a rule, or write `name: _`.
-    State { names, ingredients, substitutions, kitchens, questions } = after
+    State { names, ingredients, substitutions, kitchens, questions, drafts } = after
     is_editor = tx.role >= Role.editor.rank()
 
     only_own_name = names.all_changes(before.names, (member_id, _, _) => member_id == tx.user_id)
@@ -47,10 +47,25 @@ pub State is saved_state.Stored {
     })
 
     tx.guard_rule("only a cook asks or withdraws their own questions", own_questions)
+
+    drafts_suit = drafts.all_changes(before.drafts, (id, _, now) => {
+      stored = now else return true
+      question = before.questions.get(id) else return false
+      kitchen = before.kitchen_for_rules(question.cook_id)
+      is_editor
+        and stored.owner == drafts_owner
+        and before.is_suitable(opened(stored).plan, question, kitchen)
+    })
+
+    tx.guard_rule("a draft is the editors' own, and suits the cook's lists", drafts_suit)
   }
 }
 
 fn State.kitchen_for_rules(self, cook_id: Str) -> Kitchen {
   stored = @kitchens.get(cook_id) else return Kitchen {}
+  opened(stored)
+}
+
+fn opened<T>(stored: Private<T>) -> read T {
   stored.read(private_rows.read_as(stored.owner)) else never
 }

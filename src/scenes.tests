@@ -4,9 +4,11 @@ import ../share/amounts { Amount, Number, Unit }
 import ../share/asking { Asked }
 import ../share/recipes { Job }
 import ./account { joined }
+import ./drafts { ShownDraft }
 import ./kitchen
 import ./library
 import ./people { invited }
+import ./questions
 import ./starter/foods { Food }
 
 // Returns Eri, an editor who has loaded the starter set.
@@ -27,3 +29,26 @@ pub fn asking_for(number: Number, unit: Unit, food: Food, job: Job) -> Asked {
 }
 
 pub fn about_mirin() -> Asked { asking_for(3, :tbsp, :mirin, :sweetness) }
+
+// Finds a saved substitution by what it replaces, and by its first part.
+pub fn substitution_id(editor: TestClient, replaced: Food, first: Food) -> Text {
+  found = editor.send(Server.library.list()).filter(it => {
+    it.recipe.replaces.ingredient == replaced.name and it.recipe.parts[0].ingredient == first.name
+  })
+
+  found[0].id
+}
+
+// Returns Eri, Ann, and the id of Ann's question about mirin. Its draft is sake and sugar, with
+// wine and water in place of the sake. Ann avoids fish.
+pub fn drafted_for_ann() -> (TestClient, TestClient, Text) {
+  (eri, ann) = (stocked_desk(), cook_with("Ann", [:wine, :water, :sugar]))
+  ann.send(Server.kitchen.set(:avoids_kind(:fish), true))
+  id = ann.send(Server.questions.ask(about_mirin()))
+  eri.send(Server.drafts.make(id, substitution_id(eri, :mirin, :sake), []))
+  (eri, ann, id)
+}
+
+pub fn draft_of(editor: TestClient, question_id: Str) -> ShownDraft {
+  editor.send(Server.drafts.current(question_id)) else panic("there's no draft")
+}

@@ -12,6 +12,7 @@ import ../share/asking { Asked }
 import ../share/food { Ingredient }
 import ../share/recipes { Recipe }
 import ../share/ticks { Ticks }
+import ./plan { Need, Plan }
 import ./roles { Role }
 
 // A form shows the message that follows each `where`.
@@ -28,6 +29,8 @@ pub IngredientIndexes is store.Indexes<Text, SavedIngredient> {
     @name.add_unique(unicode.name_key(saved.details.name))
   }
 }
+
+pub type Ingredients = store.Table<Text, SavedIngredient, store.InMemory, IngredientIndexes>
 
 pub data Substitution { recipe: Recipe, author_id: Text, is_retired: Bool = false }
 
@@ -51,21 +54,55 @@ pub QuestionIndexes is store.Indexes<Text, Question> {
   fn add_keys(edit self, _id: Text, question: Question) { @cook.add(question.cook_id) }
 }
 
+// `kitchen_revision` says which of the cook's lists it was built from.
+pub data Draft { plan: Plan, kitchen_revision: Int, passed_over: List<Text> = [], editor_id: Text }
+
+// Drafts belong to the editors together. This is no account's id, so no cook can read one.
+pub const drafts_owner = "editors"
+
 pub type State {
   // By user id. Show these to others, and not email addresses.
   pub names: store.Table<Text, UserName> = store.Table(),
-  pub ingredients: store.Table<Text, SavedIngredient, store.InMemory, IngredientIndexes> =
-    store.Table(),
+  pub ingredients: Ingredients = store.Table(),
   pub substitutions: store.Table<Text, Substitution, store.InMemory, SubstitutionIndexes> =
     store.Table(),
   pub kitchens: store.Table<Text, Private<Kitchen>> = store.Table(),  // by cook
   pub questions: store.Table<Text, Question, store.InMemory, QuestionIndexes> = store.Table(),
+  pub drafts: store.Table<Text, Private<Draft>> = store.Table(),  // by question
 }
 
 pub State is store.Tables
 
 pub fn State.ingredient(self, id: Str) -> Ingredient {
   @ingredients.get(id)?.details else fail calls.not_found("That ingredient isn't on the list.")
+}
+
+pub fn State.substitution(self, id: Str) -> Substitution {
+  @substitutions.get(id) else fail calls.not_found("There's no such substitution.")
+}
+
+// Returns none until the question is about an ingredient that's on the list.
+pub fn State.need(self, question: Question, kitchen: Kitchen) -> Need? {
+  :listed(replaced) = question.asked.subject else return none
+  Need { replaced, has: kitchen.ticks.has, avoids: avoided_ids(@ingredients, kitchen.ticks) }
+}
+
+fn avoided_ids(ingredients: Ingredients, lists: Ticks) -> List<Text> {
+  claim every id: Text {
+    if ingredients.row(id) is some(saved) {
+      result.has(id)
+        == (lists.avoids.has(id)
+          or any kind in lists.avoided_kinds { saved.details.contains.has(kind) })
+    }
+  }
+
+  ingredients.all()
+    .keys()
+    .filter(id => ingredients.get(id) is some(saved) and lists.is_avoided(id, saved.details))
+}
+
+pub fn State.is_suitable(self, proposed: Plan, question: Question, kitchen: Kitchen) -> Bool {
+  @need(question, kitchen) is some(need) and proposed.suits(need)
 }
 
 pub const database = saved_state.Database<State>.new()

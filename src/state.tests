@@ -2,12 +2,15 @@
 // would notice if a rule were weakened or removed.
 import ../share/amounts { Amount }
 import ../share/recipes { Part }
+import ./plan { Line }
 
 // Returns the rule that stops `user_id` from making this edit, if any does. Eri is an editor, and
 // everyone else is a cook.
 fn broken_rule(user_id: Str, make_edit: fn(edit State)) -> Text? {
   var before = State {}
   before.ingredients.insert("sake", by_eri(Ingredient { name: "Sake" }))
+  before.ingredients.insert("honey", by_eri(Ingredient { name: "Honey" }))
+  before.ingredients.insert("dashi", by_eri(Ingredient { name: "Dashi", contains: [:fish] }))
   before.kitchens.insert("ann", kitchen_at(1))
   before.substitutions.insert("first", sake_for_mirin())
   before.questions.insert("waiting", question_by("ann"))
@@ -41,8 +44,14 @@ test "an ingredient stays on the list, and keeps its measure" {
   expect broken_rule("eri", db => db.ingredients.remove("sake")) == rule
 }
 
+const anns_lists: Ticks = Ticks {
+  has: ["sake", "mirin", "honey", "dashi"],
+  avoids: ["honey"],
+  avoided_kinds: [:fish],
+}
+
 fn kitchen_at(revision: Int, owner: Str = "ann") -> Private<Kitchen> {
-  Private(owner, Kitchen { ticks: Ticks { has: ["sake"] }, revision })
+  Private(owner, Kitchen { ticks: anns_lists, revision })
 }
 
 test "only a cook changes their own lists" {
@@ -92,4 +101,28 @@ test "only a cook asks or withdraws their own questions" {
   expect broken_rule(other, db => db.questions.put("new", question_by("ann"))) == rule
   expect broken_rule(other, db => db.questions.put("waiting", question_by(other))) == rule
   expect broken_rule(other, db => db.questions.remove("waiting")) == rule
+}
+
+fn plan_with(ingredient: Str) -> Plan {
+  Plan { substitution: "first", lines: [Line { depth: 0, part: spoon_of(ingredient) }] }
+}
+
+fn draft_with(
+  ingredient: Str,
+  owner: Str = drafts_owner,
+  kitchen_revision: Int = 1,
+) -> Private<Draft> {
+  Private(owner, Draft { plan: plan_with(ingredient), kitchen_revision, editor_id: "eri" })
+}
+
+test "a draft is the editors' own, and suits the cook's lists" {
+  rule = "a draft is the editors' own, and suits the cook's lists"
+  expect broken_rule("eri", db => db.drafts.put("waiting", draft_with("sake"))) is none
+  expect broken_rule("ann", db => db.drafts.put("waiting", draft_with("sake"))) == rule
+  expect broken_rule("eri", db => db.drafts.put("waiting", draft_with("sake", owner: "ann")))
+    == rule
+  expect broken_rule("eri", db => db.drafts.put("withdrawn", draft_with("sake"))) == rule
+
+  unsuitable = draft_with(each("sherry", "honey", "dashi", "mirin"))
+  expect broken_rule("eri", db => db.drafts.put("waiting", unsuitable)) == rule
 }

@@ -1,0 +1,74 @@
+// Making a question's draft. Only editors see drafts, and a question has at most one.
+import calls
+import server/backend { Staff }
+import server/private_rows { Private }
+import ./access
+import ./account
+import ./library
+import ./outline { Outline }
+import ./search { Candidate }
+import ./state { Draft, State, drafts_owner }
+
+// Why a draft can no longer be sent.
+pub table Outdated | reason: Str {
+  lists_changed    | "The cook has changed their lists since this draft was made."
+  retired          | "A substitution in this draft has been retired or revised."
+  now_avoided      | "An ingredient in this draft is now marked as something that the cook avoids."
+}
+
+// `passed_over` has the ids of the substitutions that an editor has turned down for this draft.
+pub data ShownDraft {
+  question_id: Text,
+  outline: Outline,
+  kitchen_revision: Int,
+  passed_over: List<Text>,
+  editor: Text,
+  outdated: Outdated?,
+}
+
+export query current(editor: Staff, db: State, question_id: Text) -> ShownDraft? {
+  question = access.question(db, editor, question_id)
+  draft = try access.draft(db, editor, question_id)
+  ShownDraft {
+    question_id,
+    outline: Outline(db, draft.plan, question.asked.amount),
+    kitchen_revision: draft.kitchen_revision,
+    passed_over: draft.passed_over,
+    editor: account.name_of(db, draft.editor_id),
+    outdated: why_outdated(db, editor, question, draft),
+  }
+}
+
+pub fn why_outdated(db: State, editor: Staff, question: state.Question, draft: Draft) -> Outdated? {
+  kitchen = access.kitchen_behind(db, editor, question)
+  if kitchen.revision != draft.kitchen_revision { return :lists_changed }
+  if draft.plan.substitutions().any(id => db.substitution(id).is_retired) { return :retired }
+  if not db.is_suitable(draft.plan, question, kitchen) { return :now_avoided }
+  none
+}
+
+// Builds a draft on the editor's chosen substitution, in place of any that the question has.
+export mutation make(
+  editor: Staff,
+  edit db: State,
+  question_id: Text,
+  substitution_id: Text,
+  passed_over: List<Text>,
+) {
+  question = access.question(db, editor, question_id)
+  kitchen = access.kitchen_behind(db, editor, question)
+  recipe = library.in_use(db, substitution_id).recipe
+  need = db.need(question, kitchen) else fail calls.invalid("First say which ingredient this is.")
+  if not recipe.is_for(need.replaced, question.asked.job) {
+    fail calls.invalid("That substitution is for another ingredient or another job.")
+  }
+
+  allowed = library.candidates(db).filter(it => not passed_over.has(it.id))
+  plan = search.plan_for(Candidate { id: substitution_id, recipe }, need, allowed)
+    else fail calls.invalid(if passed_over.is_empty() { cannot_make } else { no_other_way })
+  draft = Draft { plan, kitchen_revision: kitchen.revision, passed_over, editor_id: editor.id }
+  db.drafts.put(question_id, Private(drafts_owner, draft))
+}
+
+const cannot_make = "That can't be made from what this cook has."
+const no_other_way = "No other saved substitution works for this cook, so the draft is unchanged."
