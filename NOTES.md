@@ -31,3 +31,4 @@ Drafts and answers:
 - A teaspoon is 5 ml and a tablespoon is 15 ml. There are no cups, since a Japanese cup and an American one differ.
 - A cook can have ten questions waiting (the setting MAX_WAITING), and can withdraw one until it's answered.
 - A question whose job is "something else" has to say what that is.
+- If nothing works, an editor can answer in words alone. That too is refused if the cook's lists have changed since the editor saw them.

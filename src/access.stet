@@ -3,7 +3,7 @@
 import calls
 import server/backend { Staff, User }
 import server/private_rows { Private }
-import ./state { Draft, Kitchen, Question, State }
+import ./state { Answer, Draft, Kitchen, Question, State }
 
 // ## Cooks
 
@@ -33,6 +33,13 @@ pub fn own_question(db: State, cook: User, id: Str) -> Question {
   fail calls.not_found("You have no such question.")
 }
 
+pub fn own_answer(db: State, cook: User, question_id: Str) -> Answer? {
+  claim if succeeds { db.questions.row(question_id)?.cook_id == cook.id }
+
+  _ = own_question(db, cook, question_id)
+  db.answers.get(question_id)
+}
+
 // ## Editors
 
 pub fn read_as_editor<T>(_editor: Staff, stored: Private<T>) -> read T {
@@ -43,6 +50,11 @@ pub fn read_as_editor<T>(_editor: Staff, stored: Private<T>) -> read T {
 
 pub fn question(db: State, _editor: Staff, id: Str) -> Question {
   db.questions.get(id) else fail calls.not_found("That question has been withdrawn.")
+}
+
+pub fn waiting_question(db: State, editor: Staff, id: Str) -> Question {
+  db.check_unanswered(id)
+  question(db, editor, id)
 }
 
 // Editors only see the lists of a cook who has asked something.

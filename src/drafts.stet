@@ -7,7 +7,7 @@ import ./account
 import ./library
 import ./outline { Outline }
 import ./search { Candidate }
-import ./state { Draft, State, drafts_owner }
+import ./state { Draft, Question, State, drafts_owner }
 
 // Why a draft can no longer be sent.
 pub table Outdated | reason: Str {
@@ -28,7 +28,16 @@ pub data ShownDraft {
 
 export query current(editor: Staff, db: State, question_id: Text) -> ShownDraft? {
   question = access.question(db, editor, question_id)
-  draft = try access.draft(db, editor, question_id)
+  ShownDraft(db, editor, question_id, question, try access.draft(db, editor, question_id))
+}
+
+pub fn ShownDraft.new(
+  db: State,
+  editor: Staff,
+  question_id: Str,
+  question: Question,
+  draft: Draft,
+) -> ShownDraft {
   ShownDraft {
     question_id,
     outline: Outline(db, draft.plan, question.asked.amount),
@@ -39,7 +48,7 @@ export query current(editor: Staff, db: State, question_id: Text) -> ShownDraft?
   }
 }
 
-pub fn why_outdated(db: State, editor: Staff, question: state.Question, draft: Draft) -> Outdated? {
+pub fn why_outdated(db: State, editor: Staff, question: Question, draft: Draft) -> Outdated? {
   kitchen = access.kitchen_behind(db, editor, question)
   if kitchen.revision != draft.kitchen_revision { return :lists_changed }
   if draft.plan.substitutions().any(id => db.substitution(id).is_retired) { return :retired }
@@ -55,7 +64,7 @@ export mutation make(
   substitution_id: Text,
   passed_over: List<Text>,
 ) {
-  question = access.question(db, editor, question_id)
+  question = access.waiting_question(db, editor, question_id)
   kitchen = access.kitchen_behind(db, editor, question)
   recipe = library.in_use(db, substitution_id).recipe
   need = db.need(question, kitchen) else fail calls.invalid("First say which ingredient this is.")

@@ -10,7 +10,7 @@ import ./starter/foods { Food }
 import ./starter/substitutions
 import ./state { SavedIngredient, State, Substitution }
 
-pub data ListedSubstitution { key id: Text, recipe: Recipe, author: Text }
+pub data ListedSubstitution { key id: Text, recipe: Recipe, author: Text, times_sent: Int }
 
 // Leaves out those that are retired.
 export query list(_: Staff, db: State) -> List<ListedSubstitution> {
@@ -18,15 +18,22 @@ export query list(_: Staff, db: State) -> List<ListedSubstitution> {
 }
 
 pub fn listed(db: State, id: Str, saved: Substitution) -> ListedSubstitution {
-  ListedSubstitution { id, recipe: saved.recipe, author: account.name_of(db, saved.author_id) }
+  ListedSubstitution {
+    id,
+    recipe: saved.recipe,
+    author: account.name_of(db, saved.author_id),
+    times_sent: times_sent(db, id),
+  }
 }
 
-// The substitutions that a draft may use. Each ingredient's are in the order that they're
-// preferred.
+fn times_sent(db: State, id: Str) -> Int { db.answers.count_by(it => it.substitution, id) }
+
+// The substitutions that a draft may use, with the most often sent first, and then the oldest.
 pub fn candidates(db: State) -> List<Candidate> {
-  db.substitutions
+  all = db.substitutions
     .all_by(it => it.in_use)
     .map(row => Candidate { id: row.key(), recipe: row.value().recipe })
+  all.sorted_by(it => -times_sent(db, it.id))
 }
 
 export mutation add(editor: Staff, edit db: State, edit tx: Tx, recipe: Recipe) -> Text {

@@ -5,13 +5,20 @@ import unicode
 import server/backend { Tx, User }
 import ../share/asking { Asked, Subject }
 import ./access
+import ./answers { ShownAnswer }
 import ./library
 import ./state { Question, State }
 
 // How many unanswered questions a cook may have, so that one can't bury everyone else's.
 pub data Quota { max_waiting: Int }
 
-pub data OwnQuestion { key id: Text, name: Text, asked: Asked, asked_at: Moment }
+pub data OwnQuestion {
+  key id: Text,
+  name: Text,
+  asked: Asked,
+  asked_at: Moment,
+  answer: ShownAnswer?,
+}
 
 // Gives the newest first.
 export query mine(cook: User, db: State) -> List<OwnQuestion> {
@@ -19,8 +26,14 @@ export query mine(cook: User, db: State) -> List<OwnQuestion> {
 }
 
 export query one(cook: User, db: State, id: Text) -> OwnQuestion {
-  Question { asked, asked_at, .. } = access.own_question(db, cook, id)
-  OwnQuestion { id, name: name_of(db, asked.subject), asked, asked_at }
+  question = access.own_question(db, cook, id)
+  OwnQuestion {
+    id,
+    name: name_of(db, question.asked.subject),
+    asked: question.asked,
+    asked_at: question.asked_at,
+    answer: access.own_answer(db, cook, id).map(answer => ShownAnswer(db, question, answer)),
+  }
 }
 
 pub fn name_of(db: State, subject: Subject) -> Text {
@@ -41,7 +54,7 @@ export mutation ask(cook: User, edit db: State, edit tx: Tx, asked: Asked) -> Te
   }
 
   max_waiting = Given<Quota>.get().max_waiting
-  if access.own_question_ids(db, cook).size >= max_waiting {
+  if access.own_question_ids(db, cook).count(id => not db.answers.has(id)) >= max_waiting {
     fail calls.invalid(
       "You have {max_waiting} questions waiting. Withdraw one, or wait for an answer."
     )
@@ -66,6 +79,7 @@ fn recognized(db: State, subject: Subject) -> Subject {
 
 export mutation withdraw(cook: User, edit db: State, id: Text) {
   _ = access.own_question(db, cook, id)
+  db.check_unanswered(id)
   db.questions.remove(id)
   db.drafts.remove(id)
 }

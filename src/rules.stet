@@ -10,7 +10,7 @@ pub State is saved_state.Stored {
   // nothing is saved.
   fn rules(before: State, after: State, edit tx: saved_state.Tx) {
     // A new table won't compile until it's listed here. Give it a rule, or write `name: _`.
-    State { names, ingredients, substitutions, kitchens, questions, drafts } = after
+    State { names, ingredients, substitutions, kitchens, questions, drafts, answers } = after
     is_editor = tx.role >= Role.editor.rank()
 
     only_own_name = names.all_changes(before.names, (member_id, _, _) => member_id == tx.user_id)
@@ -58,6 +58,31 @@ pub State is saved_state.Stored {
     })
 
     tx.guard_rule("a draft is the editors' own, and suits the cook's lists", drafts_suit)
+
+    is_signed = answers.all_changes(before.answers, (_, _, now) => {
+      now is none or (is_editor and now?.editor_id == tx.user_id)
+    })
+
+    tx.guard_rule("only an editor sends an answer, and in their own name", is_signed)
+
+    is_approved_draft = answers.all_changes(before.answers, (id, _, now) => {
+      sent = now?.plan else return true
+      question = before.questions.get(id) else return false
+      stored = before.drafts.get(id) else return false
+      (draft, kitchen) = (opened(stored), before.kitchen_for_rules(question.cook_id))
+      sent == draft.plan
+        and draft.kitchen_revision == kitchen.revision
+        and before.is_suitable(sent, question, kitchen)
+    })
+
+    tx.guard_rule("only a draft for the cook's latest lists is sent", is_approved_draft)
+
+    is_final = answers.all_old_rows(before.answers, _ => false)
+      and questions.all_changes(
+        before.questions,
+        (id, was, _) => was is none or not before.answers.has(id),
+      )
+    tx.guard_rule("an answer is never changed or taken back", is_final)
   }
 }
 

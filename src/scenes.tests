@@ -1,9 +1,11 @@
 // What the scenes about questions and answers have in common.
+import calls { ExportCall, Seen }
 import server/scenarios { TestClient }
 import ../share/amounts { Amount, Number, Unit }
 import ../share/asking { Asked }
 import ../share/recipes { Job }
 import ./account { joined }
+import ./answers
 import ./drafts { ShownDraft }
 import ./kitchen
 import ./library
@@ -51,4 +53,9 @@ pub fn drafted_for_ann() -> (TestClient, TestClient, Text) {
 
 pub fn draft_of(editor: TestClient, question_id: Str) -> ShownDraft {
   editor.send(Server.drafts.current(question_id)) else panic("there's no draft")
+}
+
+// The call that approves a question's draft as it is now.
+pub fn approval(editor: TestClient, question_id: Str) -> ExportCall<()> {
+  Server.answers.approve(Seen.of(draft_of(editor, question_id)), "Enjoy!")
 }

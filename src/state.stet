@@ -10,7 +10,7 @@ import server/saved_state
 import server/store
 import ../share/asking { Asked }
 import ../share/food { Ingredient }
-import ../share/recipes { Recipe }
+import ../share/recipes { LongText, Recipe }
 import ../share/ticks { Ticks }
 import ./plan { Need, Plan }
 import ./roles { Role }
@@ -60,6 +60,18 @@ pub data Draft { plan: Plan, kitchen_revision: Int, passed_over: List<Text> = []
 // Drafts belong to the editors together. This is no account's id, so no cook can read one.
 pub const drafts_owner = "editors"
 
+// It has no plan if the editor found nothing that would work.
+pub data Answer { plan: Plan?, message: LongText, editor_id: Text, sent_at: Moment }
+
+pub data AnswerIndexes { substitution: store.Index<Text> }
+
+pub AnswerIndexes is store.Indexes<Text, Answer> {
+  fn add_keys(edit self, _id: Text, answer: Answer) {
+    sent = answer.plan else return
+    for id in Set.of(sent.substitutions()) { @substitution.add(id) }
+  }
+}
+
 pub type State {
   // By user id. Show these to others, and not email addresses.
   pub names: store.Table<Text, UserName> = store.Table(),
@@ -69,6 +81,8 @@ pub type State {
   pub kitchens: store.Table<Text, Private<Kitchen>> = store.Table(),  // by cook
   pub questions: store.Table<Text, Question, store.InMemory, QuestionIndexes> = store.Table(),
   pub drafts: store.Table<Text, Private<Draft>> = store.Table(),  // by question
+  // the same
+  pub answers: store.Table<Text, Answer, store.InMemory, AnswerIndexes> = store.Table(),
 }
 
 pub State is store.Tables
@@ -79,6 +93,12 @@ pub fn State.ingredient(self, id: Str) -> Ingredient {
 
 pub fn State.substitution(self, id: Str) -> Substitution {
   @substitutions.get(id) else fail calls.not_found("There's no such substitution.")
+}
+
+pub fn State.check_unanswered(self, question_id: Str) {
+  if @answers.has(question_id) {
+    fail calls.invalid("That question has already been answered.")
+  }
 }
 
 // Returns none until the question is about an ingredient that's on the list.

@@ -4,16 +4,28 @@ import ../share/amounts { Amount }
 import ../share/recipes { Part }
 import ./plan { Line }
 
-// Returns the rule that stops `user_id` from making this edit, if any does. Eri is an editor, and
-// everyone else is a cook.
-fn broken_rule(user_id: Str, make_edit: fn(edit State)) -> Text? {
+fn sample_state() -> State {
   var before = State {}
   before.ingredients.insert("sake", by_eri(Ingredient { name: "Sake" }))
   before.ingredients.insert("honey", by_eri(Ingredient { name: "Honey" }))
   before.ingredients.insert("dashi", by_eri(Ingredient { name: "Dashi", contains: [:fish] }))
   before.kitchens.insert("ann", kitchen_at(1))
   before.substitutions.insert("first", sake_for_mirin())
-  before.questions.insert("waiting", question_by("ann"))
+  for id in ["waiting", "drafted", "outdated", "unsuitable", "answered"] {
+    before.questions.insert(id, question_by("ann"))
+  }
+
+  before.drafts.insert("drafted", draft_with("sake"))
+  before.drafts.insert("outdated", draft_with("sake", kitchen_revision: 0))
+  before.drafts.insert("unsuitable", draft_with("dashi"))
+  before.answers.insert("answered", answer_with(none))
+  before
+}
+
+// Returns the rule that stops `user_id` from making this edit, if any does. Eri is an editor, and
+// everyone else is a cook.
+fn broken_rule(user_id: Str, make_edit: fn(edit State)) -> Text? {
+  before = sample_state()
   role = if user_id == "eri" { Role.editor.rank() } else { Role.cook.rank() }
   var after = copy before, tx = saved_state.fake_tx(user_id, Moment.epoch(), role)
   make_edit(edit after)
@@ -125,4 +137,34 @@ test "a draft is the editors' own, and suits the cook's lists" {
 
   unsuitable = draft_with(each("sherry", "honey", "dashi", "mirin"))
   expect broken_rule("eri", db => db.drafts.put("waiting", unsuitable)) == rule
+}
+
+fn answer_with(sent: Plan?, editor_id: Str = "eri") -> Answer {
+  Answer { plan: sent, message: "", editor_id, sent_at: Moment.epoch() }
+}
+
+test "only an editor sends an answer, and in their own name" {
+  answer = answer_with(plan_with("sake"), editor_id: "ann")
+  expect broken_rule(each("ann", "eri"), db => db.answers.put("drafted", answer))
+    == "only an editor sends an answer, and in their own name"
+}
+
+test "only a draft for the cook's latest lists is sent" {
+  rule = "only a draft for the cook's latest lists is sent"
+  (sake, dashi) = (answer_with(plan_with("sake")), answer_with(plan_with("dashi")))
+  expect broken_rule("eri", db => db.answers.put("drafted", sake)) is none
+  expect broken_rule("eri", db => db.answers.put(each("waiting", "outdated", "withdrawn"), sake))
+    == rule
+  expect broken_rule("eri", db => db.answers.put("unsuitable", dashi)) == rule
+
+  not_the_draft = answer_with(Plan { ..plan_with("sake"), substitution: "second" })
+  expect broken_rule("eri", db => db.answers.put("drafted", not_the_draft)) == rule
+}
+
+test "an answer is never changed or taken back" {
+  rule = "an answer is never changed or taken back"
+  reworded = Answer { ..answer_with(none), message: "On second thought…" }
+  expect broken_rule("eri", db => db.answers.put("answered", reworded)) == rule
+  expect broken_rule("eri", db => db.answers.remove("answered")) == rule
+  expect broken_rule("ann", db => db.questions.remove("answered")) == rule
 }

@@ -18,6 +18,7 @@ data Row {
   formula: Text,
   note: Text,
   author: Text,
+  times_sent: Int,
 }
 
 Row is fields.Fields
@@ -32,6 +33,7 @@ fn Row.new(all: [ListedIngredient], listed: ListedSubstitution) -> Row {
     formula: catalog.formula(all, listed.recipe.parts),
     note: listed.recipe.note,
     author: listed.author,
+    times_sent: listed.times_sent,
   }
 }
 
@@ -43,6 +45,7 @@ view LibraryScreen() at "/library" in Shell {
     data_table.column("job", "Job", filter: true),
     data_table.column("formula", "Use", sortable: false, cell_class: "wrap", also_shows: ["note"]),
     data_table.column("author", "Editor", filter: true),
+    data_table.column("times_sent", "Sent"),
     data_table.actions_column("Change"),
   ]
   live table = data_table.table(

@@ -1,0 +1,69 @@
+// Sending a question its answer.
+import calls { Seen }
+import server/backend { Staff, Tx }
+import ../share/recipes { LongText }
+import ./access
+import ./account
+import ./drafts { ShownDraft }
+import ./outline { Outline }
+import ./state { Answer, Question, State }
+
+// There's no outline if the editor found nothing that would work.
+pub data ShownAnswer { outline: Outline?, message: Text, editor: Text, sent_at: Moment }
+
+pub fn ShownAnswer.new(db: State, question: Question, answer: Answer) -> ShownAnswer {
+  ShownAnswer {
+    outline: answer.plan.map(plan => Outline(db, plan, question.asked.amount)),
+    message: answer.message,
+    editor: account.name_of(db, answer.editor_id),
+    sent_at: answer.sent_at,
+  }
+}
+
+// `seen` comes from the browser, so it's only compared. What's sent is the saved draft.
+export mutation approve(
+  editor: Staff,
+  edit db: State,
+  edit tx: Tx,
+  seen: Seen<ShownDraft>,
+  message: LongText,
+) {
+  id = seen.value.question_id
+  question = access.waiting_question(db, editor, id)
+  draft = access.draft(db, editor, id) else fail calls.invalid("That question has no draft.")
+  if drafts.why_outdated(db, editor, question, draft) is some(outdated) {
+    fail calls.invalid("{outdated.reason} It wasn't sent.")
+  }
+
+  seen.check_unchanged(
+    ShownDraft(db, editor, id, question, draft),
+    message: "The draft has changed since you read it. Check it again before you send it.",
+  )
+  send(edit db, id, Answer { plan: draft.plan, message, editor_id: editor.id, sent_at: tx.now })
+}
+
+// Which of the cook's lists an editor was looking at.
+pub data Reading { question_id: Text, kitchen_revision: Int }
+
+// Answers in words alone, when nothing in the cook's kitchen will do.
+export mutation explain(
+  editor: Staff,
+  edit db: State,
+  edit tx: Tx,
+  seen: Seen<Reading>,
+  reason: LongText,
+) {
+  id = seen.value.question_id
+  kitchen = access.kitchen_behind(db, editor, access.waiting_question(db, editor, id))
+  if reason.is_blank() { fail calls.invalid("Tell the cook why.", field: "reason") }
+  seen.check_unchanged(
+    Reading { question_id: id, kitchen_revision: kitchen.revision },
+    message: "The cook has just changed their lists. See whether something works now.",
+  )
+  send(edit db, id, Answer { plan: none, message: reason, editor_id: editor.id, sent_at: tx.now })
+}
+
+fn send(edit db: State, question_id: Str, answer: Answer) {
+  db.answers.insert(question_id, answer)
+  db.drafts.remove(question_id)
+}
