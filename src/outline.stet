@@ -8,9 +8,16 @@ import ./state { State }
 // The saved substitution that a part of the plan came from.
 pub data Credit { id: Text, note: Text, author: Text }
 
-pub data Step { depth: Int, name: Text, job: Job, portion: Portion, swap: Credit? }
+pub data Step {
+  depth: Int,
+  ingredient: Text,
+  name: Text,
+  job: Job,
+  portion: Portion,
+  swap: Credit?,
+}
 
-pub data Total { key name: Text, portion: Portion }
+pub data Total { key ingredient: Text, name: Text, portion: Portion }
 
 // `portion` is how much it stands in for, and `totals` is what the cook has to measure out.
 pub data Outline { portion: Portion, credit: Credit, steps: List<Step>, totals: List<Total> }
@@ -35,6 +42,7 @@ fn scaled_steps(db: State, chosen: Plan, first_factor: F64) -> List<Step> {
     if line.swap is some(id) { factors.push(batches(db, id, portion)) }
     steps.push(Step {
       depth: line.depth,
+      ingredient: line.part.ingredient,
       name: db.ingredient(line.part.ingredient).name,
       job: line.part.job,
       portion,
@@ -47,13 +55,19 @@ fn scaled_steps(db: State, chosen: Plan, first_factor: F64) -> List<Step> {
 
 // An ingredient such as water may be used at several levels.
 fn add_up(steps: [Step]) -> List<Total> {
-  var totals = Map<Text, Portion>()
+  var totals = Map<Text, Total>()
   for step in steps {
     if step.swap is not none { continue }
-    totals.get_or_insert(step.name, step.portion.times(0.0)).size += step.portion.size
+    nothing_yet = Total {
+      ingredient: step.ingredient,
+      name: step.name,
+      portion: step.portion.times(0.0),
+    }
+
+    totals.get_or_insert(step.ingredient, nothing_yet).portion.size += step.portion.size
   }
 
-  totals.map((name, portion) => Total { name, portion })
+  totals.values()
 }
 
 // A cook who asked about an unlisted ingredient may have given grams where the editors use spoons.

@@ -1,14 +1,21 @@
-// One of a cook's own questions.
+// One of a cook's own questions, with its answer once that's been approved.
 import icons { Icon }
 import router
 import widgets/dialog
 import widgets/relative_time { RelativeTime }
+import ../../share/ticks { Ticks }
+import ../../src/ingredients { ListedIngredient }
+import ../../src/kitchen
+import ../../src/outline { Outline }
 import ../../src/questions { OwnQuestion }
+import ./answer_card { AnswerCard }
 import ./layout { Shell }
 import ./question_parts { JobIcon, summary }
 
 view QuestionScreen(id: Text) at "/questions/{id}" in Shell {
   live question = await Server.questions.one(id)
+  live all = await Server.ingredients.list()
+  live mine = await Server.kitchen.mine()
 
   <title>"Instead of {@question.name}"</title>
   <header class="titled">
@@ -16,7 +23,14 @@ view QuestionScreen(id: Text) at "/questions/{id}" in Shell {
     <hgroup><h1>"Instead of {@question.name}"</h1><p>{summary(@question.asked)}</p></hgroup>
   </header>
   <div class="with-aside">
-    <Waiting/>
+    if @question.answer is some(answer) {
+      <div class="stack">
+        if answer.outline is some(shown) { <Warnings shown={shown} all={@all} mine={@mine}/> }
+        <AnswerCard name={@question.name} answer={answer}/>
+      </div>
+    } else {
+      <Waiting/>
+    }
     <QuestionCard question={@question}/>
   </div>
 }
@@ -33,24 +47,45 @@ view Waiting() {
   </div>
 }
 
+// An answer fitted the cook's lists when it was sent, but they may have changed since.
+view Warnings(shown: Outline, all: List<ListedIngredient>, mine: Ticks) {
+  live used = all.filter(it => shown.totals.any(total => total.ingredient == it.id))
+  live avoided = @used.filter(it => mine.is_avoided(it.id, it.details))
+  live missing = @used.filter(it => not mine.has.has(it.id))
+
+  if not @avoided.is_empty() {
+    <p class="alert danger">"This answer uses something that you now avoid: {names(@avoided)}."</p>
+  }
+  if not @missing.is_empty() {
+    <p class="alert warning">
+      "This answer uses something that you no longer have: {names(@missing)}."
+    </p>
+  }
+}
+
+fn names(listed: [ListedIngredient]) -> Text { listed.map(it => Text(it.details.name)).join(", ") }
+
 view QuestionCard(question: OwnQuestion) {
   <aside class="card stack">
     <h2>"Your question"</h2>
     if not question.asked.details.is_blank() { <p class="typed">{question.asked.details}</p> }
     <p class="muted">"Asked " <RelativeTime at={question.asked_at} is_past={true}/></p>
-    <button
-      on.click={
-        if await dialog.confirm(
-          "Withdraw your question?",
-          accept: "Withdraw",
-          is_destructive: true,
-        ) {
-          await Server.questions.withdraw(question.id)
-          router.replace("/questions")
-        }
-      }
-    >
-      "Withdraw this question"
-    </button>
+    if question.answer is none {
+      <button on.click={await withdraw(question.id)}>"Withdraw this question"</button>
+    } else {
+      <button on.click={await ask_again(question)}>"Ask again with my current lists"</button>
+    }
   </aside>
+}
+
+fn withdraw(id: Text) {
+  if await dialog.confirm("Withdraw your question?", accept: "Withdraw", is_destructive: true) {
+    await Server.questions.withdraw(id)
+    router.replace("/questions")
+  }
+}
+
+fn ask_again(question: OwnQuestion) {
+  id = await Server.questions.ask(question.asked)
+  router.push("/questions/{id}")
 }

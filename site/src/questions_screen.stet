@@ -3,6 +3,7 @@ import icons { Icon }
 import widgets/relative_time { RelativeTime }
 import ../../src/questions { OwnQuestion }
 import ./layout { Shell }
+import ./outline_view { in_short }
 import ./question_parts { JobIcon, summary }
 
 view QuestionsScreen() at "/questions" in Shell {
@@ -31,8 +32,15 @@ view QuestionCard(question: OwnQuestion) {
       <JobIcon job={question.asked.job}/>
       <div class="two-lines"><h2>{question.name}</h2><small>{summary(question.asked)}</small></div>
     </div>
+    if question.answer is some(answer) {
+      <p>{answer.outline.map(shown => in_short(shown)) else "No substitute this time"}</p>
+    }
     <div class="row">
-      <span class="status warning">"With the editors"</span>
+      if question.answer is some(answer) {
+        <span class="status success">"Answered by {answer.editor}"</span>
+      } else {
+        <span class="status warning">"With the editors"</span>
+      }
       <small class="muted end">
         "Asked " <RelativeTime at={question.asked_at} is_past={true}/>
       </small>

@@ -1,0 +1,47 @@
+// What a cook sees of an answer.
+import test_tabs { becomes_true, css }
+import server/scenarios
+import ./kitchen
+import ./main { play }
+import ./scenes { approval, drafted_for_ann }
+
+with scenarios, test_tabs
+
+test "an answer appears on the cook's screen when it's approved, and can be scaled" {
+  play(() => {
+    (eri, ann, id) = drafted_for_ann()
+    tab = ann.open_tab("/questions/{id}")
+    expect tab.is_visible("Your question is with the editors")
+    eri.send(approval(eri, id))
+    expect becomes_true(15s, () => tab.is_visible("Enjoy!"))
+    expect tab.texts(css(".totals dt")) == ["White wine", "Water", "Sugar"]
+    expect tab.texts(css(".totals dd")) == ["2 tbsp", "1 tbsp", "1 tbsp"]
+    expect tab.texts(css(".level-2 strong")) == ["2 tbsp White wine", "1 tbsp Water"]
+    expect not tab.is_visible("Withdraw this question") and tab.count(css(".alert")) == 0
+
+    tab.click("½×")
+    expect tab.texts(css(".totals dd")) == ["1 tbsp", "1½ tsp", "1½ tsp"]
+    expect tab.texts(css(".step strong"))
+      == ["1½ tbsp Mirin", "1½ tbsp Sake", "1 tbsp White wine", "1½ tsp Water", "1½ tsp Sugar"]
+    tab.click("My questions")
+    expect tab.is_visible("2 tbsp White wine + 1 tbsp Water + 1 tbsp Sugar")
+    expect tab.is_visible("Answered by Eri")
+  })
+}
+
+test "a cook is warned if an old answer no longer fits their lists" {
+  play(() => {
+    (eri, ann, id) = drafted_for_ann()
+    eri.send(approval(eri, id))
+    ann.send(Server.kitchen.set(:avoids_kind(:alcohol), true))
+    ann.send(Server.kitchen.set(:has("sugar"), false))
+    tab = ann.open_tab("/questions/{id}")
+    expect tab.texts(css(".alert")) == [
+      "This answer uses something that you now avoid: White wine.",
+      "This answer uses something that you no longer have: Sugar.",
+    ]
+    tab.click("Ask again with my current lists")
+    expect tab.is_visible("Your question is with the editors")
+      and tab.is_visible("3 tbsp for sweetness")
+  })
+}
