@@ -48,6 +48,8 @@ pub fn read_as_editor<T>(_editor: Staff, stored: Private<T>) -> read T {
   stored.read(private_rows.read_as(stored.owner)) else never
 }
 
+pub fn question_ids(db: State, _editor: Staff) -> List<Text> { db.questions.all().keys() }
+
 pub fn question(db: State, _editor: Staff, id: Str) -> Question {
   db.questions.get(id) else fail calls.not_found("That question has been withdrawn.")
 }
@@ -66,4 +68,8 @@ pub fn kitchen_behind(db: State, editor: Staff, asked: Question) -> Kitchen {
 pub fn draft(db: State, editor: Staff, question_id: Str) -> Draft? {
   stored = try db.drafts.get(question_id)
   read_as_editor(editor, stored)
+}
+
+pub fn answer(db: State, _editor: Staff, question_id: Str) -> Answer? {
+  db.answers.get(question_id)
 }

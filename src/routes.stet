@@ -4,6 +4,7 @@ import server/http
 import ./account
 import ./account_mail
 import ./answers
+import ./desk
 import ./drafts
 import ./ingredients
 import ./kitchen
@@ -24,6 +25,7 @@ pub fn config() -> http.Config {
 pub fn add(edit router: backend.Router) {
   account.add_routes(edit router)
   answers.add_routes(edit router)
+  desk.add_routes(edit router)
   drafts.add_routes(edit router)
   ingredients.add_routes(edit router)
   kitchen.add_routes(edit router)

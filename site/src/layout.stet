@@ -38,6 +38,7 @@ pub view Shell(children: view()) in Layout {
       <a class="brand" href="/"><Seal/>"What Can I Use Instead"</a>
       <nav>
         if @me.is_editor {
+          <NavLink section="desk" icon={icons.inbox} label="Desk"/>
           <NavLink section="library" icon={icons.book_open} label="Substitutions"/>
           <NavLink section="ingredients" icon={icons.carrot} label="Ingredients"/>
         } else {
