@@ -33,3 +33,4 @@ Drafts and answers:
 - A question whose job is "something else" has to say what that is.
 - If nothing works, an editor can answer in words alone. That too is refused if the cook's lists have changed since the editor saw them.
 - A cook is warned when an answer that they already have uses something that they now avoid or no longer have.
+- A substitution that an editor writes for one question is saved at once, and is then offered for others.

@@ -31,10 +31,12 @@ h2 { font-family: var(--font-heading); font-size: 1.35rem }
 .titled { display: flex; flex-wrap: nowrap; align-items: center; justify-content: start; gap: 0.9rem; overflow-wrap: anywhere }
 
 .with-aside { display: grid; grid-template-columns: minmax(0, 1fr); gap: 1.5rem; align-items: start }
-.with-aside aside { --gap: 0.7rem }
+.lists { --gap: 0.5rem }
+.lists > * + h3 { margin-top: 0.4rem }
 
 @media (min-width: 56rem) {
   .with-aside { grid-template-columns: minmax(0, 1fr) 23.5rem }
+  .aside-first > aside { order: 1 }
 }
 
 /* Each job has a hue of its own. */

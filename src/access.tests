@@ -48,8 +48,9 @@ fn set_up_users(name: Str) -> Customer {
     people: [user],
     staff: [copy admin, copy clerk],  // They may see every user's data.
     staff_only: [
-      "/_calls/people/*", "/_calls/library/*", "/_calls/drafts/*", "/_calls/desk/*",
-      "/_calls/answers/*", "/_calls/ingredients/add", "/_calls/ingredients/update",
+      "/_calls/people/*", "/_calls/library/*", "/_calls/drafts/*", "/_calls/bench/*",
+      "/_calls/desk/*", "/_calls/answers/*", "/_calls/ingredients/add",
+      "/_calls/ingredients/update",
     ],
     refused: [(signed_out, "/_calls/account/me"), (clerk, only_for_admins)],
     leavers: [(leaver, admin.new_call(Server.people.set_disabled(leaver_id, true)))],

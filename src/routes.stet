@@ -4,6 +4,7 @@ import server/http
 import ./account
 import ./account_mail
 import ./answers
+import ./bench
 import ./desk
 import ./drafts
 import ./ingredients
@@ -25,6 +26,7 @@ pub fn config() -> http.Config {
 pub fn add(edit router: backend.Router) {
   account.add_routes(edit router)
   answers.add_routes(edit router)
+  bench.add_routes(edit router)
   desk.add_routes(edit router)
   drafts.add_routes(edit router)
   ingredients.add_routes(edit router)

@@ -5,6 +5,7 @@ import site
 import ./layout { Layout }
 import ./account_screen
 import ./ask_screen
+import ./bench_screen
 import ./desk_screen
 import ./home_screen
 import ./ingredients_screen

@@ -37,20 +37,22 @@ pub view KitchenSummary(lists: Ticks, all: List<ListedIngredient>) {
   live avoided = lists.avoided_kinds.map(kind => "All {kind.label.lower_ascii()}")
     + all.filter(it => lists.avoids.has(it.id)).map(it => Text(it.details.name))
 
-  <h3 class="eyebrow">"To avoid"</h3>
-  if @avoided.is_empty() {
-    <p class="muted">"Nothing is ticked."</p>
-  } else {
-    <ul class="chips avoids">
-      for i, name in @avoided key i { <li class="badge danger">{name}</li> }
-    </ul>
-  }
-  <h3 class="eyebrow">"To cook with"</h3>
-  if @usable.is_empty() {
-    <p class="warning">"Nothing is ticked, so no substitution can be made yet."</p>
-  } else {
-    <ul class="chips has">
-      for name in @usable { <li class="badge success">{name}</li> }
-    </ul>
-  }
+  <div class="stack lists">
+    <h3 class="eyebrow">"To avoid"</h3>
+    if @avoided.is_empty() {
+      <p class="muted">"Nothing is ticked."</p>
+    } else {
+      <ul class="chips avoids">
+        for i, name in @avoided key i { <li class="badge danger">{name}</li> }
+      </ul>
+    }
+    <h3 class="eyebrow">"To cook with"</h3>
+    if @usable.is_empty() {
+      <p class="warning">"Nothing is ticked, so no substitution can be made yet."</p>
+    } else {
+      <ul class="chips has">
+        for name in @usable { <li class="badge success">{name}</li> }
+      </ul>
+    }
+  </div>
 }

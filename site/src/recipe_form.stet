@@ -15,6 +15,7 @@ pub view RecipeDialog(
   note: Str = "",
   on.save: Recipe,
   on.close,
+  children: view(),
 ) {
   <dialog.AlertDialog class="recipe-dialog" aria-label={title} on.close={on.close()}>
     <form
@@ -36,6 +37,7 @@ pub view RecipeDialog(
         <textarea name="note" value={note} placeholder="Stir until the sugar dissolves."></textarea>
         <small>"Every cook who is sent this will read it, so leave out anything personal."</small>
       </label>
+      children()
       <footer>
         <button type="button" on.click={on.close()}>"Cancel"</button>
         <button class="primary">"Save"</button>

@@ -1,0 +1,70 @@
+// Where an editor answers one question.
+import calls
+import widgets/relative_time { RelativeTime }
+import widgets/toasts
+import ../../src/answers
+import ../../src/bench { Bench }
+import ../../src/drafts
+import ../../src/ingredients { ListedIngredient }
+import ./answer_card { AnswerCard }
+import ./draft_card { DraftCard }
+import ./layout { Shell }
+import ./question_parts { JobIcon, KitchenSummary, summary }
+import ./suggestions { Suggestions }
+
+view BenchScreen(id: Text) at "/desk/{id}" in Shell {
+  live question = await Server.bench.open(id)
+  live draft = await Server.drafts.current(id)
+  live all = await Server.ingredients.list()
+
+  <title>"Instead of {@question.name}"</title>
+  <header class="titled">
+    <JobIcon job={@question.asked.job}/>
+    <hgroup><h1>"Instead of {@question.name}"</h1><p>{summary(@question.asked)}</p></hgroup>
+  </header>
+  <div class="with-aside aside-first">
+    <CookCard question={@question} all={@all}/>
+    <div class="stack">
+      if @question.answer is some(answer) {
+        <AnswerCard name={@question.name} answer={answer}/>
+        <div><a class="button" href="/desk">"Back to the desk"</a></div>
+      } else {
+        if @draft is some(draft) { <DraftCard question={@question} draft={draft}/> }
+        if @question.asked.subject is :listed(ingredient) {
+          <Suggestions question={@question} ingredient={ingredient} draft={@draft} all={@all}/>
+        }
+        <ExplainForm question={@question}/>
+      }
+    </div>
+  </div>
+}
+
+view CookCard(question: Bench, all: List<ListedIngredient>) {
+  <aside class="card stack">
+    <div class="two-lines">
+      <h2>"From {question.cook}"</h2>
+      <small>"Asked " <RelativeTime at={question.asked_at} is_past={true}/></small>
+    </div>
+    if not question.asked.details.is_blank() { <p class="typed">{question.asked.details}</p> }
+    <KitchenSummary lists={question.lists} all={all}/>
+  </aside>
+}
+
+view ExplainForm(question: Bench) {
+  live decision = calls.deciding_on(question.reading)
+
+  <details>
+    <summary>"Nothing will work?"</summary>
+    <form
+      on.submit={
+        await Server.answers.explain(@decision.seen, form)
+        toasts.show("Your answer has been sent.", kind: :success)
+      }
+    >
+      <div>
+        <label>"Tell {question.cook} why" <textarea name="reason" required></textarea></label>
+      </div>
+      <div><button>"Send without a substitution"</button></div>
+    </form>
+  </details>
+}

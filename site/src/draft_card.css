@@ -1,0 +1,5 @@
+.draft { border: 1.5px dashed var(--primary-text) }
+.draft form { max-width: none }
+.outdated { padding: 0.75rem 1rem; border-radius: var(--radius); background: color-mix(in srgb, var(--vermilion) 12%, var(--card)) }
+.outdated p { flex: 1 1 16rem }
+.outdated strong { color: var(--vermilion) }

@@ -1,0 +1,65 @@
+// A draft, for an editor to check and send.
+import calls
+import icons { Icon }
+import widgets/toasts
+import ../../src/answers
+import ../../src/bench { Bench }
+import ../../src/drafts { ShownDraft }
+import ./outline_view { OutlineView }
+
+pub view DraftCard(question: Bench, draft: ShownDraft) {
+  // Going out of date disables the button, so it needn't also stop the draft that's made next.
+  live decision = calls.deciding_on(ShownDraft { ..draft, outdated: none })
+  live chosen = draft.outline.credit.id
+  live still_works =
+    question.suggestions.any(it => it.saved.id == @chosen and it.outline is not none)
+
+  <article class="card stack draft">
+    <div class="row">
+      <div class="two-lines"><h2>"Draft"</h2><small>"Made by {draft.editor}"</small></div>
+      <span class="badge end"><Icon name={icons.eye_off}/>"Only editors see this"</span>
+    </div>
+    if draft.outdated is some(outdated) {
+      <div class="outdated row" role="alert">
+        <p><strong>"This can't be sent. "</strong>{outdated.reason}</p>
+        if @still_works {
+          <button
+            class="small"
+            on.click={await Server.drafts.make(question.id, @chosen, draft.passed_over)}
+          >
+            "Make it again"
+          </button>
+        }
+      </div>
+    }
+    <OutlineView name={question.name} shown={draft.outline}>
+      view buttons(step, credit) {
+        <button
+          class="link"
+          aria-label="Try another swap for {step.name}"
+          disabled={draft.outdated is not none}
+          on.click={await Server.drafts.make(question.id, @chosen, draft.passed_over + [credit.id])}
+        >
+          "Try another"
+        </button>
+      }
+    </OutlineView>
+    <form
+      on.submit={
+        await Server.answers.approve(@decision.seen, form)
+        toasts.show("Your answer has been sent.", kind: :success)
+      }
+    >
+      <div>
+        <label>
+          "A word to {question.cook}" <textarea name="message" placeholder="Optional"></textarea>
+        </label>
+      </div>
+      <footer>
+        <button class="primary" disabled={draft.outdated is not none}>
+          <Icon name={icons.stamp}/>"Approve and send"
+        </button>
+      </footer>
+    </form>
+  </article>
+}

@@ -1,0 +1,65 @@
+// What an editor has in front of them while they answer one question.
+import server/backend { Staff }
+import ../share/asking { Asked }
+import ../share/recipes { Part }
+import ../share/ticks { Ticks }
+import ./access
+import ./account
+import ./answers { Reading, ShownAnswer }
+import ./library { ListedSubstitution }
+import ./outline { Outline }
+import ./plan { Need }
+import ./questions
+import ./search
+import ./state { State }
+
+// A part that the cook avoids, or else doesn't have and can't replace.
+pub data Obstacle { key name: Text, part: Part, is_avoided: Bool }
+
+// A saved substitution for what the cook asked about. It has either an outline or obstacles.
+pub data Suggestion { saved: ListedSubstitution, outline: Outline?, obstacles: List<Obstacle> }
+
+pub data Bench {
+  id: Text,
+  name: Text,
+  asked: Asked,
+  asked_at: Moment,
+  cook: Text,
+  lists: Ticks,
+  reading: Reading,
+  suggestions: List<Suggestion>,
+  answer: ShownAnswer?,
+}
+
+export query open(editor: Staff, db: State, id: Text) -> Bench {
+  question = access.question(db, editor, id)
+  kitchen = access.kitchen_behind(db, editor, question)
+  Bench {
+    id,
+    name: questions.name_of(db, question.asked.subject),
+    asked: question.asked,
+    asked_at: question.asked_at,
+    cook: account.name_of(db, question.cook_id),
+    lists: kitchen.ticks,
+    reading: Reading { question_id: id, kitchen_revision: kitchen.revision },
+    suggestions: db.need(question, kitchen).map(need => suggest(db, question.asked, need)) else [],
+    answer: access.answer(db, editor, id).map(answer => ShownAnswer(db, question, answer)),
+  }
+}
+
+// Those that work come first.
+fn suggest(db: State, asked: Asked, need: Need) -> List<Suggestion> {
+  all = library.candidates(db)
+  relevant = all.filter(it => it.recipe.is_for(need.replaced, asked.job))
+  suggestions = relevant.map(candidate => Suggestion {
+    saved: library.listed(db, candidate.id, db.substitution(candidate.id)),
+    outline: search.plan_for(candidate, need, all).map(found => Outline(db, found, asked.amount)),
+    obstacles: search.obstacles(candidate.recipe, need, all).map(part => Obstacle {
+      name: db.ingredient(part.ingredient).name,
+      part,
+      is_avoided: need.rules_out(part.ingredient),
+    }),
+  })
+
+  suggestions.sorted_by(it => it.obstacles.size)
+}

@@ -1,0 +1,135 @@
+// An editor answers questions through the page.
+import test_tabs { becomes_true, css }
+import server/scenarios
+import ./kitchen
+import ./library { type_part }
+import ./main { play }
+import ./people { invited }
+import ./scenes {
+  about_mirin, asking_for, cook_with, drafted_for_ann, stocked_desk, substitution_id,
+}
+import ./drafts
+
+with scenarios, test_tabs
+
+test "an editor sees which saved substitutions work for this cook, and why the others don't" {
+  play(() => {
+    (eri, ann) = (stocked_desk(), cook_with("Ann", [:porcini, :water, :dashi_powder]))
+    ann.send(Server.kitchen.set(:avoids_kind(:fish), true))
+    id = ann.send(Server.questions.ask(asking_for(1000, :ml, :dashi, :stock)))
+    tab = eri.open_tab("/desk/{id}")
+    expect tab.texts(css(".has li")) == ["Dried porcini", "Water"]
+    expect tab.texts(css(".verdict span")) == [
+      "Ann can use 16 g Dried porcini + 1100 ml Water.",
+      "Ann avoids Dashi powder.",
+      "Ann has no Chicken stock, and nothing saved can replace it.",
+      "Ann avoids Katsuobushi.",
+    ]
+    expect tab.count(css("button", text: "Make a draft")) == 1
+    expect ann.send(Server.bench.open(id)) fails e and e.kind is :forbidden
+  })
+}
+
+test "the suggestions go by the ingredient's job" {
+  play(() => {
+    (eri, ann) = (stocked_desk(), cook_with("Ann", [:cornstarch]))
+    id = ann.send(Server.questions.ask(asking_for(2, :tbsp, :katakuriko, :thickening)))
+    expect eri.open_tab("/desk/{id}").texts(css(".verdict span"))
+      == ["Ann can use 3 tbsp Cornstarch."]
+  })
+}
+
+test "an editor makes a draft, tries another swap, and sends it" {
+  play(() => {
+    (eri, ann) = (stocked_desk(), cook_with("Ann", [:sherry, :wine, :water, :sugar]))
+    id = ann.send(Server.questions.ask(about_mirin()))
+    tab = eri.open_tab("/desk")
+    tab.click("Mirin")
+    tab.click("Make a draft of 3 tbsp Dry sherry + 1 tbsp Sugar")
+    tab.click("Try another swap for Sake")
+    expect tab.texts(css(".totals dt")) == ["White wine", "Water", "Sugar"]
+    tab.type("A word to Ann", "Simmer it well.")
+    tab.set_network(each(:ok, :lost_reply(1)))
+    tab.click("Approve and send")
+    expect becomes_true(45s, () => tab.is_visible("Use this instead"))
+    expect ann.open_tab("/questions/{id}").is_visible("Simmer it well.")
+
+    tab.visit("/library")
+    tab.type("Search", "sake aroma")
+    expect tab.texts(css("tbody td:nth-child(5)")) == ["0", "1"]
+  })
+}
+
+test "an editor writes a substitution, and then another for the part that the cook lacks" {
+  play(() => {
+    (eri, ann) = (stocked_desk(), cook_with("Ann", [:salt]))
+    id = ann.send(Server.questions.ask(asking_for(2, :tbsp, :miso, :seasoning)))
+    tab = eri.open_tab("/desk/{id}")
+    expect tab.is_visible("Nobody has replaced White miso for seasoning yet.")
+    tab.click("Write a new one")
+    type_part(tab, "Part 1", "1", "tbsp", "Tamari", "Seasoning")
+    tab.click("Save")
+    tab.click("Write one for Tamari")
+    type_part(tab, "Part 1", "0.5", "tsp", "Salt", "Seasoning")
+    tab.click("Save")
+    tab.click("Make a draft of ½ tsp Salt")
+    expect tab.texts(css(".step strong")) == ["2 tbsp White miso", "1 tbsp Tamari", "½ tsp Salt"]
+  })
+}
+
+test "a tick that overtakes an approval stops it, and the editor's words are kept" {
+  play(() => {
+    (eri, ann, id) = drafted_for_ann()
+    tab = eri.open_tab("/desk/{id}")
+    tab.type("A word to Ann", "Simmer it well.")
+    tab.set_network(:late_request(2s))
+    tab.click("Approve and send")
+    ann.send(Server.kitchen.set(:has("sake"), true))
+    tab.set_network(:ok)
+    expect becomes_true(15s, () => tab.has_text(css("body"), "It wasn't sent."))
+    expect tab.is_disabled("Approve and send") and ann.send(Server.questions.one(id)).answer is none
+
+    tab.click("Make it again")
+    expect tab.texts(css(".totals dt")) == ["Sake", "Sugar"]
+    tab.click("Approve and send")
+    expect ann.send(Server.questions.one(id)).answer?.message == "Simmer it well."
+  })
+}
+
+test "an editor is stopped once if a colleague has replaced the draft on their screen" {
+  play(() => {
+    (eri, (ken, _)) = (stocked_desk(), invited("Ken", :editor))
+    ann = cook_with("Ann", [:sake, :sugar, :honey, :water])
+    id = ann.send(Server.questions.ask(about_mirin()))
+    tab = eri.open_tab("/desk/{id}")
+    tab.click("Make a draft of 3 tbsp Sake + 1 tbsp Sugar")
+    ken.send(Server.drafts.make(id, substitution_id(ken, :mirin, :honey), []))
+    expect becomes_true(15s, () => tab.is_visible("Made by Ken"))
+    tab.click("Approve and send")
+    expect tab.has_text(css("body"), "has changed since")
+      and ann.send(Server.questions.one(id)).answer is none
+    tab.click("Approve and send")
+    expect tab.is_visible("Use this instead")
+  })
+}
+
+test "an editor explains that nothing will work" {
+  play(() => {
+    (eri, ann, id) = drafted_for_ann()
+    tab = eri.open_tab("/desk/{id}")
+    tab.click("Nothing will work?")
+    tab.type("Tell Ann why", "This dish needs the real thing.")
+    tab.click("Send without a substitution")
+    anns = ann.open_tab("/questions/{id}")
+    expect anns.is_visible("This dish needs the real thing.") and anns.count(css(".totals")) == 0
+  })
+}
+
+test "an editor is told when the question in front of them is withdrawn" {
+  play(() => {
+    (eri, ann, id) = drafted_for_ann()
+    tab = eri.open_tab("/desk/{id}")
+    ann.send(Server.questions.withdraw(id))
+    expect becomes_true(15s, () => tab.has_text(css("body"), "That question has been withdrawn."))
+  })
+}
