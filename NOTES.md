@@ -34,3 +34,4 @@ Drafts and answers:
 - If nothing works, an editor can answer in words alone. That too is refused if the cook's lists have changed since the editor saw them.
 - A cook is warned when an answer that they already have uses something that they now avoid or no longer have.
 - A substitution that an editor writes for one question is saved at once, and is then offered for others.
+- A cook can ask about an ingredient that isn't listed, and an editor then says which it is, once. If the cook's unit doesn't fit it, the answer is for the substitution's own amount, and says so.

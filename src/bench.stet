@@ -1,4 +1,5 @@
 // What an editor has in front of them while they answer one question.
+import calls
 import server/backend { Staff }
 import ../share/asking { Asked }
 import ../share/recipes { Part }
@@ -62,4 +63,15 @@ fn suggest(db: State, asked: Asked, need: Need) -> List<Suggestion> {
   })
 
   suggestions.sorted_by(it => it.obstacles.size)
+}
+
+// Says which ingredient a cook meant, when they asked about one that wasn't on the list.
+export mutation identify(editor: Staff, edit db: State, id: Text, ingredient: Text) {
+  question = access.waiting_question(db, editor, id)
+  if question.asked.subject is :listed(_) {
+    fail calls.invalid("This question's ingredient has already been chosen.")
+  }
+
+  _ = db.ingredient(ingredient)
+  db.questions.put(id, question.about(ingredient))
 }

@@ -133,3 +133,23 @@ test "an editor is told when the question in front of them is withdrawn" {
     expect becomes_true(15s, () => tab.has_text(css("body"), "That question has been withdrawn."))
   })
 }
+
+test "an editor says which ingredient a cook meant, once, and can then answer" {
+  play(() => {
+    (eri, ann) = (stocked_desk(), cook_with("Ann", [:cornstarch]))
+    in_grams = asking_for(20, :g, :katakuriko, :thickening)
+    id = ann.send(Server.questions.ask(Asked { ..in_grams, subject: :unlisted("Potato flour") }))
+    expect ann.send(Server.bench.identify(id, "kuzu")) fails e and e.kind is :forbidden
+    expect eri.send(Server.bench.identify(id, "nonsense")) fails e and e.kind is :not_found
+    tab = eri.open_tab("/desk/{id}")
+    tab.type("Ingredient", "potato")
+    tab.press("enter")
+    tab.click("That's the one")
+    expect eri.send(Server.bench.identify(id, "kuzu")) fails e
+      and e.message.contains("already been chosen")
+
+    // Grams can't be turned into spoons, so the draft is for the substitution's own amount.
+    tab.click("Make a draft of 1½ tbsp Cornstarch")
+    expect tab.is_visible("For 1 tbsp Katakuriko, measure out")
+  })
+}

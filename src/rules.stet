@@ -43,10 +43,21 @@ pub State is saved_state.Stored {
     tx.guard_rule("each change to a cook's lists makes a new revision", is_counted)
 
     own_questions = questions.all_changes(before.questions, (_, was, now) => {
-      (was is none and now?.cook_id == tx.user_id) or (now is none and was?.cook_id == tx.user_id)
+      (was is not none or now?.cook_id == tx.user_id)
+        and (now is not none or was?.cook_id == tx.user_id)
     })
 
     tx.guard_rule("only a cook asks or withdraws their own questions", own_questions)
+
+    only_identified = questions.all_changes(before.questions, (_, was, now) => {
+      (some(previous), some(edited)) = (was, now) else return true
+      is_editor
+        and previous.asked.subject is :unlisted(_)
+        and edited.asked.subject is :listed(id)
+        and edited == previous.about(id)
+    })
+
+    tx.guard_rule("a question only changes when an editor names its ingredient", only_identified)
 
     drafts_suit = drafts.all_changes(before.drafts, (id, _, now) => {
       stored = now else return true

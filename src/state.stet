@@ -48,6 +48,10 @@ pub data Kitchen { ticks: Ticks = Ticks {}, revision: Int = 0 }
 
 pub data Question { cook_id: Text, asked: Asked, asked_at: Moment }
 
+pub fn Question.about(self, ingredient: Str) -> Question {
+  Question { ..self, asked: Asked { ..@asked, subject: :listed(ingredient) } }
+}
+
 pub data QuestionIndexes { cook: store.Index<Text> }
 
 pub QuestionIndexes is store.Indexes<Text, Question> {

@@ -15,6 +15,9 @@ fn sample_state() -> State {
     before.questions.insert(id, question_by("ann"))
   }
 
+  var unlisted = question_by("ann")
+  unlisted.asked.subject = :unlisted("Hon-mirin")
+  before.questions.insert("unlisted", unlisted)
   before.drafts.insert("drafted", draft_with("sake"))
   before.drafts.insert("outdated", draft_with("sake", kitchen_revision: 0))
   before.drafts.insert("unsuitable", draft_with("dashi"))
@@ -111,8 +114,18 @@ test "only a cook asks or withdraws their own questions" {
   expect broken_rule("ann", db => db.questions.remove("waiting")) is none
   other = each("bo", "eri")
   expect broken_rule(other, db => db.questions.put("new", question_by("ann"))) == rule
-  expect broken_rule(other, db => db.questions.put("waiting", question_by(other))) == rule
   expect broken_rule(other, db => db.questions.remove("waiting")) == rule
+}
+
+test "a question only changes when an editor names its ingredient" {
+  rule = "a question only changes when an editor names its ingredient"
+  about_sake = question_by("ann").about("sake")
+  expect broken_rule("eri", db => db.questions.put("unlisted", about_sake)) is none
+  expect broken_rule("ann", db => db.questions.put("unlisted", about_sake)) == rule
+  expect broken_rule("eri", db => db.questions.put("waiting", about_sake)) == rule
+  other = each("bo", "eri")
+  expect broken_rule(other, db => db.questions.put(each("waiting", "unlisted"), question_by(other)))
+    == rule
 }
 
 fn plan_with(ingredient: Str) -> Plan {

@@ -8,6 +8,7 @@ import ../../src/drafts
 import ../../src/ingredients { ListedIngredient }
 import ./answer_card { AnswerCard }
 import ./draft_card { DraftCard }
+import ./identify_form { IdentifyForm }
 import ./layout { Shell }
 import ./question_parts { JobIcon, KitchenSummary, summary }
 import ./suggestions { Suggestions }
@@ -32,6 +33,8 @@ view BenchScreen(id: Text) at "/desk/{id}" in Shell {
         if @draft is some(draft) { <DraftCard question={@question} draft={draft}/> }
         if @question.asked.subject is :listed(ingredient) {
           <Suggestions question={@question} ingredient={ingredient} draft={@draft} all={@all}/>
+        } else {
+          <IdentifyForm question={@question} all={@all}/>
         }
         <ExplainForm question={@question}/>
       }

@@ -5,7 +5,7 @@ import ../../src/outline { Credit, Outline, Step }
 // `name` is the ingredient being replaced, and `factor` multiplies every amount. `buttons` goes
 // beside each substitution that the app looked up.
 pub view OutlineView(name: Str, shown: Outline, factor: F64 = 1.0, buttons: view(Step, Credit)) {
-  <h3 class="eyebrow">"Measure out"</h3>
+  <h3 class="eyebrow">"For {shown.portion.times(factor).text()} {name}, measure out"</h3>
   <dl class="totals">
     for total in shown.totals {
       <div><dt>{total.name}</dt><dd>{total.portion.times(factor).text()}</dd></div>
