@@ -15,7 +15,7 @@
   :root { --background: #161514; --vermilion: #f0866f }
 }
 
-h1 { font-size: 2.1rem }
+h1 { font-size: clamp(1.7rem, 5vw, 2.1rem) }
 h2 { font-family: var(--font-heading); font-size: 1.35rem }
 
 .brand { font-family: var(--font-heading); font-size: 1.15rem }
@@ -23,7 +23,8 @@ h2 { font-family: var(--font-heading); font-size: 1.35rem }
 .seal svg { width: 1em; height: 1em; color: white }
 
 .two-lines { display: grid }
-.two-lines small { color: var(--muted-foreground); font-weight: 400 }
+.two-lines > * { margin: 0 }
+.two-lines small { color: var(--muted-foreground); white-space: normal; font-weight: 400 }
 .chips { display: flex; flex-wrap: wrap; gap: 0.4rem; margin: 0; padding: 0; list-style: none }
 .field-pair { display: grid; grid-template-columns: repeat(auto-fit, minmax(11rem, 1fr)); gap: 1rem; align-items: start }
 .eyebrow { color: var(--muted-foreground); font-size: 0.75rem; font-weight: 600; letter-spacing: 0.07em; text-transform: uppercase }

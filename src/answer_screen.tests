@@ -16,13 +16,15 @@ test "an answer appears on the cook's screen when it's approved, and can be scal
     expect becomes_true(15s, () => tab.is_visible("Enjoy!"))
     expect tab.texts(css(".totals dt")) == ["White wine", "Water", "Sugar"]
     expect tab.texts(css(".totals dd")) == ["2 tbsp", "1 tbsp", "1 tbsp"]
-    expect tab.texts(css(".level-2 strong")) == ["2 tbsp White wine", "1 tbsp Water"]
+    expect tab.texts(css(".level-1 strong")) == ["2 tbsp White wine", "1 tbsp Water"]
     expect not tab.is_visible("Withdraw this question") and tab.count(css(".alert")) == 0
+    expect tab.texts(css(".method strong")) == ["Replace the Sake.", "Replace the Mirin."]
 
     tab.click("½×")
+    expect tab.is_visible("For 1½ tbsp Mirin, measure out")
     expect tab.texts(css(".totals dd")) == ["1 tbsp", "1½ tsp", "1½ tsp"]
     expect tab.texts(css(".step strong"))
-      == ["1½ tbsp Mirin", "1½ tbsp Sake", "1 tbsp White wine", "1½ tsp Water", "1½ tsp Sugar"]
+      == ["1½ tbsp Sake", "1 tbsp White wine", "1½ tsp Water", "1½ tsp Sugar"]
     tab.click("My questions")
     expect tab.is_visible("2 tbsp White wine + 1 tbsp Water + 1 tbsp Sugar")
     expect tab.is_visible("Answered by Eri")

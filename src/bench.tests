@@ -73,7 +73,8 @@ test "an editor writes a substitution, and then another for the part that the co
     type_part(tab, "Part 1", "0.5", "tsp", "Salt", "Seasoning")
     tab.click("Save")
     tab.click("Make a draft of ½ tsp Salt")
-    expect tab.texts(css(".step strong")) == ["2 tbsp White miso", "1 tbsp Tamari", "½ tsp Salt"]
+    expect tab.is_visible("For 2 tbsp White miso, measure out")
+    expect tab.texts(css(".step strong")) == ["1 tbsp Tamari", "½ tsp Salt"]
   })
 }
 

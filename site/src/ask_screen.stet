@@ -23,7 +23,8 @@ view AskScreen() at "/ask" in Shell {
       <p>"An editor will answer with something that you can make from your own kitchen."</p>
     </hgroup>
   </header>
-  <div class="with-aside">
+  <div class="with-aside aside-first">
+    <KitchenCard all={@all} mine={@mine}/>
     <form
       class="card ask"
       on.submit={
@@ -40,7 +41,6 @@ view AskScreen() at "/ask" in Shell {
       </div>
       <footer><button class="primary">"Send to the editors"</button></footer>
     </form>
-    <KitchenCard all={@all} mine={@mine}/>
   </div>
 }
 

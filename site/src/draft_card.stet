@@ -24,7 +24,7 @@ pub view DraftCard(question: Bench, draft: ShownDraft) {
         <p><strong>"This can't be sent. "</strong>{outdated.reason}</p>
         if @still_works {
           <button
-            class="small"
+            class="small primary"
             on.click={await Server.drafts.make(question.id, @chosen, draft.passed_over)}
           >
             "Make it again"

@@ -5,41 +5,66 @@ import ../../src/outline { Credit, Outline, Step }
 // `name` is the ingredient being replaced, and `factor` multiplies every amount. `buttons` goes
 // beside each substitution that the app looked up.
 pub view OutlineView(name: Str, shown: Outline, factor: F64 = 1.0, buttons: view(Step, Credit)) {
-  <h3 class="eyebrow">"For {shown.portion.times(factor).text()} {name}, measure out"</h3>
-  <dl class="totals">
-    for total in shown.totals {
-      <div><dt>{total.name}</dt><dd>{total.portion.times(factor).text()}</dd></div>
-    }
-  </dl>
-  <h3 class="eyebrow">"How it fits together"</h3>
-  <ol class="steps">
-    <li class="step">
-      <div class="row">
-        <strong>"{shown.portion.times(factor).text()} {name}"</strong>
-        <span class="muted">"is replaced by"</span>
-      </div>
-      <Note credit={shown.credit}/>
-    </li>
-    for i, step in shown.steps key i {
-      <li class="step level-{step.depth + 1}" aria-level={step.depth + 2}>
-        <div class="row">
-          <span class="mark" class.swapped={step.swap is not none}>
-            <Icon name={if step.swap is none { icons.check } else { icons.repeat_2 }}/>
-          </span>
-          <strong>"{step.portion.times(factor).text()} {step.name}"</strong>
-          <span class="muted">
-            "for {step.job.purpose}" if step.swap is not none { ", replaced by" }
-          </span>
-          if step.swap is some(credit) { <span class="end">buttons(step, credit)</span> }
-        </div>
-        if step.swap is some(credit) { <Note credit={credit}/> }
-      </li>
-    }
-  </ol>
+  <div class="stack part">
+    <h3 class="eyebrow">"For {shown.portion.times(factor).text()} {name}, measure out"</h3>
+    <dl class="totals">
+      for total in shown.totals {
+        <div><dt>{total.name}</dt><dd>{total.portion.times(factor).text()}</dd></div>
+      }
+    </dl>
+  </div>
+  if shown.steps.any(step => step.swap is not none) {
+    <div class="stack part">
+      <h3 class="eyebrow">"How it fits together"</h3>
+      <ol class="steps">
+        for i, step in shown.steps key i {
+          <StepRow step={step} factor={factor}>
+            if step.swap is some(credit) { buttons(step, credit) }
+          </StepRow>
+        }
+      </ol>
+    </div>
+  }
+  <Method name={name} shown={shown}/>
 }
 
-view Note(credit: Credit) {
-  <p class="note typed">{credit.note} <small class="muted">" From {credit.author}"</small></p>
+view StepRow(step: Step, factor: F64, children: view()) {
+  <li
+    class="step level-{step.depth}"
+    class.swapped={step.swap is not none}
+    aria-level={step.depth + 1}
+  >
+    <span class="mark">
+      <Icon name={if step.swap is none { icons.check } else { icons.repeat_2 }}/>
+    </span>
+    <span class="words">
+      if step.swap is not none { "In place of " }
+      <strong>"{step.portion.times(factor).text()} {step.name}"</strong>
+      ", for {step.job.purpose}"
+    </span>
+    children()
+  </li>
+}
+
+// The deepest swaps come first, since the others are made from them.
+view Method(name: Str, shown: Outline) {
+  <div class="stack part">
+    <h3 class="eyebrow">"Method"</h3>
+    <ol class="method">
+      for i, step in shown.steps.sorted_by(it => -it.depth) key i {
+        if step.swap is some(credit) { <Instruction name={step.name} credit={credit}/> }
+      }
+      <Instruction name={name} credit={shown.credit}/>
+    </ol>
+  </div>
+}
+
+view Instruction(name: Str, credit: Credit) {
+  <li class="typed">
+    <strong>"Replace the {name}."</strong>
+    " {credit.note} "
+    <small class="muted">"— {credit.author}"</small>
+  </li>
 }
 
 // Gives a text such as "2 tbsp White wine + 1 tbsp Sugar".
