@@ -4,8 +4,10 @@ import server/backend { Staff, Tx }
 import ../share/recipes { LongText }
 import ./access
 import ./account
+import ./answer_mail
 import ./drafts { ShownDraft }
 import ./outline { Outline }
+import ./plan { Plan }
 import ./state { Answer, Question, State }
 
 // There's no outline if the editor found nothing that would work.
@@ -13,7 +15,7 @@ pub data ShownAnswer { outline: Outline?, message: Text, editor: Text, sent_at: 
 
 pub fn ShownAnswer.new(db: State, question: Question, answer: Answer) -> ShownAnswer {
   ShownAnswer {
-    outline: answer.plan.map(plan => Outline(db, plan, question.asked.amount)),
+    outline: answer.plan.map(sent => Outline(db, sent, question.asked.amount)),
     message: answer.message,
     editor: account.name_of(db, answer.editor_id),
     sent_at: answer.sent_at,
@@ -39,7 +41,7 @@ export mutation approve(
     ShownDraft(db, editor, id, question, draft),
     message: "The draft has changed since you read it. Check it again before you send it.",
   )
-  send(edit db, id, Answer { plan: draft.plan, message, editor_id: editor.id, sent_at: tx.now })
+  send(edit db, edit tx, id, question, draft.plan, message)
 }
 
 // Which of the cook's lists an editor was looking at.
@@ -54,16 +56,18 @@ export mutation explain(
   reason: LongText,
 ) {
   id = seen.value.question_id
-  kitchen = access.kitchen_behind(db, editor, access.waiting_question(db, editor, id))
+  question = access.waiting_question(db, editor, id)
+  kitchen = access.kitchen_behind(db, editor, question)
   if reason.is_blank() { fail calls.invalid("Tell the cook why.", field: "reason") }
   seen.check_unchanged(
     Reading { question_id: id, kitchen_revision: kitchen.revision },
     message: "The cook has just changed their lists. See whether something works now.",
   )
-  send(edit db, id, Answer { plan: none, message: reason, editor_id: editor.id, sent_at: tx.now })
+  send(edit db, edit tx, id, question, none, reason)
 }
 
-fn send(edit db: State, question_id: Str, answer: Answer) {
-  db.answers.insert(question_id, answer)
-  db.drafts.remove(question_id)
+fn send(edit db: State, edit tx: Tx, id: Str, question: Question, sent: Plan?, message: LongText) {
+  db.answers.insert(id, Answer { plan: sent, message, editor_id: tx.user_id, sent_at: tx.now })
+  db.drafts.remove(id)
+  answer_mail.queue(edit tx, question.cook_id, id)
 }

@@ -40,7 +40,7 @@ view Waiting() {
     <Icon name={icons.hourglass}/>
     <h2>"Your question is with the editors"</h2>
     <p>
-      "Bought something, or run out? Update "
+      "We'll email you when it's answered. Bought something, or run out? Update "
       <a href="/kitchen">"your kitchen"</a>
       ", and the answer will go by your new lists."
     </p>
