@@ -7,12 +7,15 @@
   --radius: 0.6rem;
   --font-size: 15px;
   --font-heading: "Iowan Old Style", "Hiragino Mincho ProN", Georgia, "Liberation Serif", serif;
-  --background: #fbf8f2;
   --vermilion: #bf3a21;
 }
 
+@media screen and (prefers-color-scheme: light) {
+  :root { --background: #fbf8f2 }
+}
+
 @media screen and (prefers-color-scheme: dark) {
-  :root { --background: #161514; --vermilion: #f0866f }
+  :root { --vermilion: #f0866f }
 }
 
 h1 { font-size: clamp(1.7rem, 5vw, 2.1rem) }

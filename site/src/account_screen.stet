@@ -54,7 +54,13 @@ view NameForm(me: Me) {
     }
   >
     <Field label="Your name" value={edit @draft} required autocomplete="name"/>
-    <p class="muted">if me.is_editor { "Cooks see this on your answers." } else { "Editors see this on your questions." }</p>
+    <p class="muted">
+      if me.is_editor {
+        "Cooks see this on your answers."
+      } else {
+        "Editors see this on your questions."
+      }
+    </p>
     <button>"Change name"</button>
   </form>
 }

@@ -28,6 +28,7 @@ view AskScreen() at "/ask" in Shell {
     <form
       class="card ask"
       on.submit={
+        // allow(unchecked-edit): This adds a question, and replaces nothing.
         id = await Server.questions.ask(form)
         form.reset()
         router.push("/questions/{id}")

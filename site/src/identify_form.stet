@@ -12,6 +12,7 @@ pub view IdentifyForm(question: Bench, all: List<ListedIngredient>) {
     <p>
       "{question.cook} couldn't find “{question.name}”. Choose it if it's listed under another name, or add it first. Your choice can't be changed."
     </p>
+    // allow(unchecked-edit): The field starts blank, and the server only takes the first choice.
     <form on.submit={await Server.bench.identify(question.id, form)}>
       <div><IngredientPicker name="ingredient" label="Ingredient" all={all}/></div>
       <div class="row">
