@@ -35,7 +35,11 @@ fn set_listed<T: Equal + Copy + Owned>(edit list: List<T>, item: T, is_listed: B
 
 // An ingredient is avoided by name, or because of something that it contains.
 pub fn Ticks.is_avoided(self, id: Str, ingredient: Ingredient) -> Bool {
-  @avoids.has(id) or ingredient.contains.any(kind => @avoided_kinds.has(kind))
+  @avoids.has(id) or @avoids_kind_of(ingredient)
+}
+
+pub fn Ticks.avoids_kind_of(self, ingredient: Ingredient) -> Bool {
+  ingredient.contains.any(kind => @avoided_kinds.has(kind))
 }
 
 pub fn Ticks.is_usable(self, id: Str, ingredient: Ingredient) -> Bool {

@@ -36,10 +36,10 @@ pub fn candidates(db: State) -> List<Candidate> {
   all.sorted_by(it => -times_sent(db, it.id))
 }
 
-export mutation add(editor: Staff, edit db: State, edit tx: Tx, recipe: Recipe) -> Text {
+export mutation add(_: Staff, edit db: State, edit tx: Tx, recipe: Recipe) -> Text {
   check_recipe(db, recipe)
   id = tx.new_id()
-  db.substitutions.insert(id, Substitution { recipe, author_id: editor.id })
+  db.substitutions.insert(id, Substitution { recipe, author_id: tx.user_id })
   id
 }
 
@@ -65,7 +65,16 @@ export mutation load_starter(editor: Staff, edit db: State, edit tx: Tx) {
     })
   }
 
-  for recipe in substitutions.all { _ = add(editor, edit db, edit tx, recipe) }
+  spec earlier = db.substitutions
+  for recipe in substitutions.all {
+    // Each row is as it was, or is new and signed, which the rule about substitutions needs.
+    invariant every id: Text {
+      identical(db.substitutions.row(id), earlier.row(id))
+        or (earlier.row(id) is none and db.substitutions.row(id)?.author_id == tx.user_id)
+    }
+
+    _ = add(editor, edit db, edit tx, recipe)
+  }
 }
 
 pub fn in_use(db: State, id: Str) -> Substitution {

@@ -7,95 +7,172 @@ pub State is saved_state.Stored {
   staff_role = Role.editor.rank()  // The lowest rank for an export that takes `Staff`.
 
   // This runs after every change, whichever mutation, job or sign-up made it. If a rule is broken,
-  // nothing is saved.
-  fn rules(before: State, after: State, edit tx: saved_state.Tx) {
-    // A new table won't compile until it's listed here. Give it a rule, or write `name: _`.
-    State { names, ingredients, substitutions, kitchens, questions, drafts, answers } = after
-    is_editor = tx.role >= Role.editor.rank()
+  // nothing is saved. Each `proved require` has `stet prove` show that no change can break it.
+  fn rules(before: State, after: State, edit tx: Tx) {
+    // A new table won't compile until it's listed here, as a reminder to give it rules.
+    State {
+      names: _,
+      ingredients: _,
+      substitutions: _,
+      kitchens: _,
+      questions: _,
+      drafts: _,
+      answers: _,
+    } = after
 
-    only_own_name = names.all_changes(before.names, (member_id, _, _) => member_id == tx.user_id)
-    tx.guard_rule("only editors can set someone else's name", only_own_name or is_editor)
+    kept_names =
+      tx.keeps_rule("only editors can set someone else's name", names_are_own(before, after, tx))
+    proved require kept_names
 
-    by_editor = ingredients.all_changes(before.ingredients, (_, _, _) => is_editor)
-    tx.guard_rule("only editors change the ingredients", by_editor)
+    kept_ingredients = tx.keeps_rule(
+      "only editors change the ingredients",
+      ingredients_are_editors(before, after, tx),
+    )
+    proved require kept_ingredients
 
-    measures_stay = ingredients.all_changes(before.ingredients, (_, was, now) => {
-      was is none or was?.details.measure == now?.details.measure
-    })
+    kept_measures = tx.keeps_rule(
+      "an ingredient stays on the list, and keeps its measure",
+      measures_stay(before, after),
+    )
+    proved require kept_measures
 
-    tx.guard_rule("an ingredient stays on the list, and keeps its measure", measures_stay)
+    kept_substitutions = tx.keeps_rule(
+      "editors sign their substitutions, and can then only retire them",
+      substitutions_stay(before, after, tx),
+    )
+    proved require kept_substitutions
 
-    only_retired = substitutions.all_changes(before.substitutions, (_, was, now) => {
-      previous = was else return is_editor and now?.author_id == tx.user_id
-      is_editor and now == Substitution { ..previous, is_retired: true }
-    })
+    kept_kitchens =
+      tx.keeps_rule("only a cook changes their own lists", kitchens_are_own(before, after, tx))
+    proved require kept_kitchens
 
-    tx.guard_rule("editors sign their substitutions, and can then only retire them", only_retired)
+    kept_revisions = tx.keeps_rule(
+      "each change to a cook's lists makes a new revision",
+      revisions_rise(before, after),
+    )
+    proved require kept_revisions
 
-    own_kitchen =
-      kitchens.all_changes(before.kitchens, (id, _, now) => id == tx.user_id and now?.owner == id)
-    tx.guard_rule("only a cook changes their own lists", own_kitchen)
+    kept_askers = tx.keeps_rule(
+      "only a cook asks or withdraws their own questions",
+      questions_are_own(before, after, tx),
+    )
+    proved require kept_askers
 
-    is_counted = kitchens.all_changes(before.kitchens, (id, _, _) => {
-      after.kitchen_for_rules(id).revision > before.kitchen_for_rules(id).revision
-    })
+    kept_questions = tx.keeps_rule(
+      "a question only changes when an editor names its ingredient",
+      questions_stay(before, after, tx),
+    )
+    proved require kept_questions
 
-    tx.guard_rule("each change to a cook's lists makes a new revision", is_counted)
+    kept_drafts = tx.keeps_rule(
+      "a draft is the editors' own, and suits the cook's lists",
+      drafts_suit(before, after, tx),
+    )
+    proved require kept_drafts
 
-    own_questions = questions.all_changes(before.questions, (_, was, now) => {
-      (was is not none or now?.cook_id == tx.user_id)
-        and (now is not none or was?.cook_id == tx.user_id)
-    })
+    kept_senders = tx.keeps_rule(
+      "only an editor sends an answer, and in their own name",
+      answers_are_signed(before, after, tx),
+    )
+    proved require kept_senders
 
-    tx.guard_rule("only a cook asks or withdraws their own questions", own_questions)
+    kept_sending = tx.keeps_rule(
+      "only a draft for the cook's latest lists is sent",
+      answers_are_current_drafts(before, after),
+    )
+    proved require kept_sending
 
-    only_identified = questions.all_changes(before.questions, (_, was, now) => {
-      (some(previous), some(edited)) = (was, now) else return true
-      is_editor
-        and previous.asked.subject is :unlisted(_)
-        and edited.asked.subject is :listed(id)
-        and edited == previous.about(id)
-    })
-
-    tx.guard_rule("a question only changes when an editor names its ingredient", only_identified)
-
-    drafts_suit = drafts.all_changes(before.drafts, (id, _, now) => {
-      stored = now else return true
-      question = before.questions.get(id) else return false
-      kitchen = before.kitchen_for_rules(question.cook_id)
-      is_editor
-        and stored.owner == drafts_owner
-        and before.is_suitable(opened(stored).plan, question, kitchen)
-    })
-
-    tx.guard_rule("a draft is the editors' own, and suits the cook's lists", drafts_suit)
-
-    is_signed = answers.all_changes(before.answers, (_, _, now) => {
-      now is none or (is_editor and now?.editor_id == tx.user_id)
-    })
-
-    tx.guard_rule("only an editor sends an answer, and in their own name", is_signed)
-
-    is_approved_draft = answers.all_changes(before.answers, (id, _, now) => {
-      sent = now?.plan else return true
-      question = before.questions.get(id) else return false
-      stored = before.drafts.get(id) else return false
-      (draft, kitchen) = (opened(stored), before.kitchen_for_rules(question.cook_id))
-      sent == draft.plan
-        and draft.kitchen_revision == kitchen.revision
-        and before.is_suitable(sent, question, kitchen)
-    })
-
-    tx.guard_rule("only a draft for the cook's latest lists is sent", is_approved_draft)
-
-    is_final = answers.all_old_rows(before.answers, _ => false)
-      and questions.all_changes(
-        before.questions,
-        (id, was, _) => was is none or not before.answers.has(id),
-      )
-    tx.guard_rule("an answer is never changed or taken back", is_final)
+    kept_answers =
+      tx.keeps_rule("an answer is never changed or taken back", answers_stay(before, after))
+    proved require kept_answers
   }
 }
+
+fn names_are_own(before: State, after: State, tx: Tx) -> Bool {
+  is_editor(tx) or after.names.all_changes(before.names, (id, _, _) => id == tx.user_id)
+}
+
+fn ingredients_are_editors(before: State, after: State, tx: Tx) -> Bool {
+  after.ingredients.all_changes(before.ingredients, (_, _, _) => is_editor(tx))
+}
+
+fn measures_stay(before: State, after: State) -> Bool {
+  after.ingredients.all_changes(before.ingredients, (_, was, now) => {
+    was is none or was?.details.measure == now?.details.measure
+  })
+}
+
+fn substitutions_stay(before: State, after: State, tx: Tx) -> Bool {
+  after.substitutions.all_changes(before.substitutions, (_, was, now) => {
+    previous = was else return is_editor(tx) and now?.author_id == tx.user_id
+    is_editor(tx) and now == Substitution { ..previous, is_retired: true }
+  })
+}
+
+fn kitchens_are_own(before: State, after: State, tx: Tx) -> Bool {
+  after.kitchens.all_changes(before.kitchens, (id, _, now) => id == tx.user_id and now?.owner == id)
+}
+
+fn revisions_rise(before: State, after: State) -> Bool {
+  after.kitchens.all_changes(before.kitchens, (id, _, _) => {
+    after.kitchen_for_rules(id).revision > before.kitchen_for_rules(id).revision
+  })
+}
+
+fn questions_are_own(before: State, after: State, tx: Tx) -> Bool {
+  after.questions.all_changes(before.questions, (_, was, now) => {
+    if was is none { return now?.cook_id == tx.user_id }
+    now is not none or was?.cook_id == tx.user_id
+  })
+}
+
+fn questions_stay(before: State, after: State, tx: Tx) -> Bool {
+  after.questions.all_changes(before.questions, (_, was, now) => {
+    (some(previous), some(edited)) = (was, now) else return true
+    is_editor(tx)
+      and previous.asked.subject is :unlisted(_)
+      and edited.asked.subject is :listed(id)
+      and edited == previous.about(id)
+  })
+}
+
+fn drafts_suit(before: State, after: State, tx: Tx) -> Bool {
+  after.drafts.all_changes(before.drafts, (id, _, now) => {
+    stored = now else return true
+    is_editor(tx) and stored.owner == drafts_owner and before.is_current(id, opened(stored))
+  })
+}
+
+fn answers_are_signed(before: State, after: State, tx: Tx) -> Bool {
+  after.answers.all_changes(before.answers, (_, _, now) => {
+    now is none or (is_editor(tx) and now?.editor_id == tx.user_id)
+  })
+}
+
+fn answers_are_current_drafts(before: State, after: State) -> Bool {
+  after.answers.all_changes(before.answers, (id, _, now) => {
+    sent = now?.plan else return true
+    stored = before.drafts.get(id) else return false
+    sent == opened(stored).plan and before.is_current(id, opened(stored))
+  })
+}
+
+fn answers_stay(before: State, after: State) -> Bool {
+  after.answers.all_old_rows(before.answers, _ => false)
+    and after.questions.all_changes(
+      before.questions,
+      (id, was, _) => was is none or not before.answers.has(id),
+    )
+}
+
+// Whether a draft is for the lists that the cook has now, and suits them.
+fn State.is_current(self, question_id: Str, draft: Draft) -> Bool {
+  question = @questions.get(question_id) else return false
+  kitchen = @kitchen_for_rules(question.cook_id)
+  draft.kitchen_revision == kitchen.revision and @is_suitable(draft.plan, question, kitchen)
+}
+
+fn is_editor(tx: Tx) -> Bool { tx.role >= Role.editor.rank() }
 
 fn State.kitchen_for_rules(self, cook_id: Str) -> Kitchen {
   stored = @kitchens.get(cook_id) else return Kitchen {}

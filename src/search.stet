@@ -25,8 +25,11 @@ pub fn obstacles(recipe: Recipe, need: Need, library: [Candidate]) -> List<Part>
 fn supply_all(parts: Parts, depth: Depth, need: Need, library: [Candidate]) -> List<Line>? {
   claim if result is some(found) { is_sound(found, need) and found[0].depth == depth }
   claim (result is not none) == every part in parts { can_get(part, depth, need, library) }
+  decreases (max_depth - depth, 1)
 
   var lines = List<Line>()
+
+  // allow(deep-input): `supply` stops at max_depth.
   for part in parts { lines.append(try supply(part, depth, need, library)) }
   lines
 }
@@ -34,6 +37,8 @@ fn supply_all(parts: Parts, depth: Depth, need: Need, library: [Candidate]) -> L
 fn supply(part: Part, depth: Depth, need: Need, library: [Candidate]) -> List<Line>? {
   claim if result is some(found) { is_sound(found, need) and found[0].depth == depth }
   claim (result is not none) == can_get(part, depth, need, library)
+  claim terminates
+  decreases (max_depth - depth, 0)
 
   if need.rules_out(part.ingredient) { return none }
   if need.has.has(part.ingredient) { return [Line { depth, part }] }

@@ -1,12 +1,13 @@
 // What the server saves. Rows are held in memory, and each change is synced to a log on disk before
 // the reply is sent.
 part rules
+part suitability
 
 import calls
 import unicode
 import server/members
 import server/private_rows { Private }
-import server/saved_state
+import server/saved_state { Tx }
 import server/store
 import ../share/asking { Asked }
 import ../share/food { Ingredient }
@@ -103,30 +104,6 @@ pub fn State.check_unanswered(self, question_id: Str) {
   if @answers.has(question_id) {
     fail calls.invalid("That question has already been answered.")
   }
-}
-
-// Returns none until the question is about an ingredient that's on the list.
-pub fn State.need(self, question: Question, kitchen: Kitchen) -> Need? {
-  :listed(replaced) = question.asked.subject else return none
-  Need { replaced, has: kitchen.ticks.has, avoids: avoided_ids(@ingredients, kitchen.ticks) }
-}
-
-fn avoided_ids(ingredients: Ingredients, lists: Ticks) -> List<Text> {
-  claim every id: Text {
-    if ingredients.row(id) is some(saved) {
-      result.has(id)
-        == (lists.avoids.has(id)
-          or any kind in lists.avoided_kinds { saved.details.contains.has(kind) })
-    }
-  }
-
-  ingredients.all()
-    .keys()
-    .filter(id => ingredients.get(id) is some(saved) and lists.is_avoided(id, saved.details))
-}
-
-pub fn State.is_suitable(self, proposed: Plan, question: Question, kitchen: Kitchen) -> Bool {
-  @need(question, kitchen) is some(need) and proposed.suits(need)
 }
 
 pub const database = saved_state.Database<State>.new()
