@@ -1,9 +1,20 @@
 import server/access_test { Customer }
-import server/scenarios { anonymous }
+import server/scenarios { Reply, TestClient, anonymous }
 import server/two_worlds
+import ../share/asking { Asked }
+import ../share/food { Ingredient, Kind }
+import ../share/recipes { Recipe }
+import ../share/ticks { Tick }
 import ./account { joined, signed_in }
+import ./library { spoon_of }
 import ./main { play, play_with }
 import ./people { invited }
+import ./scenes { about_mirin, approval, cook_with, stocked_desk, substitution_id }
+import ./questions
+import ./drafts
+import ./kitchen
+import ./ingredients
+import ./bench
 
 // This fails if a cook can see or change what's another's, or use what's only for editors. It finds
 // each export by itself.
@@ -12,7 +23,11 @@ test "each route keeps users apart" with scenarios {
   access_test.run(play_without_quota, set_up_users, [
     :shared("/_calls/account/join"),
     :shared("/_calls/reset/*"),
+    // The ingredients are one catalog, so any cook may tick or ask about any of them.
     :shared("/_calls/ingredients/list"),
+    :shared_input("POST /_calls/kitchen/set", "has"),
+    :shared_input("POST /_calls/kitchen/set", "avoids"),
+    :shared_input("POST /_calls/questions/ask", "listed"),
   ])
 }
 
@@ -31,6 +46,38 @@ test "only editors can tell what a cook's email address is" with scenarios {
   })
 }
 
+test "no cook can tell whether a question has a draft, not even the one who asked" with scenarios {
+  set_time_limit(5m)
+  two_worlds.run(play, worlds => {
+    (eri, ann, bo) = (stocked_desk(), cook_with("Ann", [:sake, :sugar]), joined("Bo"))
+    id = ann.send(Server.questions.ask(about_mirin()))
+    drafting = Server.drafts.make(id, substitution_id(eri, :mirin, :sake), [])
+    _ = worlds.secretly(owner: eri, outsiders: [ann, bo], () => eri.post_call(drafting))
+    for cook in [ann, bo] {
+      _ = cook.post_call(drafting)
+      _ = cook.post_call(Server.bench.identify(id, "sake"))
+    }
+  })
+}
+
+test "a cook can't tell what another avoids, or has asked about" with scenarios {
+  set_time_limit(5m)
+  two_worlds.run(play, worlds => {
+    (ann, bo) = (joined("Ann"), joined("Bo"))
+    _ = worlds.secretly_either(
+      owner: ann,
+      outsiders: [bo, anonymous()],
+      () => avoid_and_ask(ann, :alcohol, "Amazake"),
+      () => avoid_and_ask(ann, :peanuts, "Kinako"),
+    )
+  })
+}
+
+fn avoid_and_ask(cook: TestClient, kind: Kind, name: Str) -> Reply {
+  cook.send(Server.kitchen.set(:avoids_kind(kind), true))
+  cook.post_call(Server.questions.ask(Asked { ..about_mirin(), subject: :unlisted(name) }))
+}
+
 // List what a lower role may use after `except`, so that a route that's added later is refused too.
 const only_for_admins = """
   /_calls/people/* except /_calls/people/list /_calls/people/invite /_calls/people/withdraw
@@ -44,6 +91,7 @@ fn set_up_users(name: Str) -> Customer {
   expect signed_out.post("/_calls/sign_out", "").status() == 204
   ((clerk, _), (leaver, leaver_id)) =
     (invited("clerk-{name}", :editor), invited("left-{name}", :editor))
+  add_questions(user, admin, name)
   Customer {
     people: [user],
     staff: [copy admin, copy clerk],  // They may see every user's data.
@@ -59,3 +107,24 @@ fn set_up_users(name: Str) -> Customer {
 
 // The access test asks far more questions than a cook would.
 fn play_without_quota(scene: fn()) { play_with(["MAX_WAITING=100000"], scene) }
+
+// Gives the cook an answered question, a drafted one, and one about an unlisted ingredient. The
+// ingredients are for everyone to see, so they mustn't have the cook's name in them.
+fn add_questions(cook: TestClient, editor: TestClient, name: Str) {
+  number = cook.send(Server.ingredients.list()).size
+  mirin = spoon_of(editor, Ingredient { name: "Mirin {number}" })
+  sugar = spoon_of(editor, Ingredient { name: "Sugar {number}" })
+  saved = editor.send(Server.library.add(Recipe { replaces: mirin, parts: [sugar] }))
+  for tick in [Tick.has(sugar.ingredient), Tick.avoids(mirin.ingredient)] {
+    cook.send(Server.kitchen.set(tick, true))
+  }
+
+  asked = Asked { ..about_mirin(), subject: :listed(mirin.ingredient), dish: "{name}'s stew" }
+  for is_answered in [true, false] {
+    id = cook.send(Server.questions.ask(asked))
+    editor.send(Server.drafts.make(id, saved, []))
+    if is_answered { editor.send(approval(editor, id)) }
+  }
+
+  _ = cook.send(Server.questions.ask(Asked { ..asked, subject: :unlisted("Amazake") }))
+}

@@ -19,7 +19,7 @@ pub fn type_part(tab: BrowserTab, row: Str, number: Str, unit: Str, name: Str, j
 }
 
 // Adds an ingredient, and returns a tablespoon of it.
-fn spoon_of(editor: TestClient, details: Ingredient) -> Part {
+pub fn spoon_of(editor: TestClient, details: Ingredient) -> Part {
   ingredient = editor.send(Server.ingredients.add(details))
   Part { ingredient, job: :sweetness, amount: Amount { number: 1, unit: :tbsp } }
 }
