@@ -43,12 +43,20 @@ fn best_matches(all: [ListedIngredient], search: Str) -> List<Option> {
   found.map(it => Option { value: it.id, label: it.details.name })
 }
 
-// Offers only the units of `measure`, once that's known.
+// Offers only the units of `measure`, once that's known, and keeps the chosen one if it's among
+// them.
 pub view UnitPicker(name: HtmlName, label: Str, measure: Measure?, initial: Unit? = none) {
   live units = Unit.all.filter(unit => measure is none or measure == unit.measure)
-  live default = @units.first_where(unit => initial == unit) else @units[0]
+  var chosen = initial
+  live default = @units.first_where(unit => @chosen == unit) else @units[0]
 
-  <select name={name} aria-label={label} key={measure} value={@default.name}>
+  <select
+    name={name}
+    aria-label={label}
+    key={measure}
+    value={@default.name}
+    on.input={@chosen = Unit.from_name(value)}
+  >
     for unit in @units { <option value={unit.name}>{unit.name}</option> }
   </select>
 }
