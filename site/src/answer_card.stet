@@ -28,7 +28,7 @@ pub view AnswerCard(name: Str, answer: ShownAnswer) {
         </small>
       </div>
     </div>
-    if not answer.message.is_blank() { <p class="message typed">{answer.message}</p> }
+    if not answer.message.is_blank() { <p class="greeting typed">{answer.message}</p> }
     if answer.outline is some(shown) {
       <OutlineView name={name} shown={shown} factor={@batch.factor}/>
       <div class="row batches">

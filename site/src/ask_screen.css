@@ -1,7 +1,8 @@
 .ask, .ask fieldset { max-width: none }
 .subject { display: grid; grid-template-columns: 1fr 4.5rem 5.5rem; gap: 0.5rem }
 .subject :global(input), .subject :global(select) { width: 100% }
-.ticking { width: 36rem; max-width: 100vw }
+.ticking { width: 36rem; max-width: 100vw; padding-top: 0 }
+.pinned { position: sticky; top: 0; z-index: 1; padding-block: 1rem 0.6rem; background: var(--popover) }
 
 .jobs { display: grid; grid-template-columns: repeat(auto-fill, minmax(5.8rem, 1fr)); gap: 0.5rem }
 .jobs label { position: relative; display: flex; flex-direction: column; align-items: center; gap: 0.35rem; padding: 0.7rem 0.2rem; border: 1px solid var(--border); border-radius: var(--radius); font-size: 0.85rem; text-align: center }

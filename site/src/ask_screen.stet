@@ -118,7 +118,7 @@ view KitchenCard(all: List<ListedIngredient>, mine: Ticks) {
       on.close={@is_ticking = false}
     >
       <div class="stack">
-        <div class="row">
+        <div class="row pinned">
           <h2>"Your kitchen"</h2>
           <button class="primary end" on.click={@is_ticking = false}>"Done"</button>
         </div>

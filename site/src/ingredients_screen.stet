@@ -41,7 +41,8 @@ view IngredientsScreen() at "/ingredients" in Shell {
     data_table.column("contains", "Contains", sortable: false),
     data_table.actions_column("Edit"),
   ]
-  live table = data_table.table(@catalog.map(it => Row(it)), row => row.id, @columns)
+  live table =
+    data_table.table(@catalog.map(it => Row(it)), row => row.id, @columns, default_sort: "name")
   var is_adding = false
   var edited_id: Text? = none
 
@@ -65,7 +66,7 @@ view IngredientsScreen() at "/ingredients" in Shell {
           <strong>{row.name}</strong><small>{row.description}</small>
         </div>
         "contains" => <div class="chips">
-          for kind in row.contains { <span class="badge warning">{kind}</span> }
+          for i, kind in row.contains key i { <span class="badge warning">{kind}</span> }
         </div>
         "actions" => if @me.is_editor {
           <button

@@ -79,7 +79,7 @@ pub const all: List<Recipe> = [
   Recipe {
     replaces: part(3, :piece, :shiitake, :stock),
     parts: [part(8, :g, :porcini, :stock)],
-    note: "Pour off the liquid slowly, and leave the grit behind.",
+    note: "Rinse them first, since they can be gritty.",
   },
   Recipe {
     replaces: part(1, :tbsp, :kuzu, :thickening),
