@@ -15,6 +15,12 @@ pub view IngredientPicker(
 ) {
   var search = ""
 
+  // Typing a whole name chooses it, just as picking it from the list does.
+  fn choose_by_name(typed: Str) {
+    named = all.first_where(it => text_search.equals_no_case(it.details.name.trim(), typed.trim()))
+    if named is some(chosen) { on.choose(chosen.id) }
+  }
+
   <SearchableSelect
     name={name}
     aria-label={label}
@@ -24,13 +30,11 @@ pub view IngredientPicker(
     options={best_matches(all, @search)}
     initial={initial.map(id => Option { value: id, label: name_of(all, id) })}
     not_an_option="Choose an ingredient from the list."
-    on.search={@search = value}
-    on.change={
-      if all.first_where(it => text_search.equals_no_case(it.details.name.trim(), value.trim()))
-          is some(chosen) {
-        on.choose(chosen.id)
-      }
+    on.search={
+      @search = value
+      choose_by_name(value)
     }
+    on.change={choose_by_name(value)}
   />
 }
 
