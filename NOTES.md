@@ -2,7 +2,7 @@
 
 ## Open questions
 - **Where do the "two levels" start?** We count the app's own lookups. The editor chooses a substitution, the app may replace a missing ingredient of that, and may replace a missing ingredient of the replacement, and there it stops. If the editor's substitution was meant to be the first level, `max_depth` in src/plan.stet should be 1.
-- **May a draft pass through an avoided ingredient on its way to something else?** We take "never uses" strictly, so no. If a cook avoids sake, "sake and sugar" isn't offered for mirin, even when there's a substitution for sake. The editor writes one without it.
+- **May a draft pass through an avoided ingredient on its way to something else?** We take "never uses" strictly, so no. If a cook avoids sake, "sake and sugar" isn't offered for mirin, even when there's a substitution for sake. The editor writes one without it. The cost is that a cook who avoids fish isn't offered anything made with dashi, though dashi has a mushroom substitution.
 - **May cooks read the answers that others got?** No, since an answer shows what someone has at home and hints at what they avoid.
 
 ## Rules that always hold
@@ -35,3 +35,5 @@ Drafts and answers:
 - A cook is warned when an answer that they already have uses something that they now avoid or no longer have.
 - A substitution that an editor writes for one question is saved at once, and is then offered for others.
 - A cook can ask about an ingredient that isn't listed, and an editor then says which it is, once. If the cook's unit doesn't fit it, the answer is for the substitution's own amount, and says so.
+- An ingredient is never removed, no two share a name, and how it's measured can't change. A correction to its name shows in old answers too.
+- A cook is mailed a link when their answer is sent.
