@@ -25,6 +25,11 @@ test "an answer appears on the cook's screen when it's approved, and can be scal
     expect tab.texts(css(".totals dd")) == ["1 tbsp", "1½ tsp", "1½ tsp"]
     expect tab.texts(css(".step strong"))
       == ["1½ tbsp Sake", "1 tbsp White wine", "1½ tsp Water", "1½ tsp Sugar"]
+    tab.click("2×")
+    expect tab.texts(css(".totals dd")) == ["4 tbsp", "2 tbsp", "2 tbsp"]
+    tab.click("3×")
+    expect tab.texts(css(".totals dd")) == ["6 tbsp", "3 tbsp", "3 tbsp"]
+
     tab.click("My questions")
     expect tab.is_visible("2 tbsp White wine + 1 tbsp Water + 1 tbsp Sugar")
     expect tab.is_visible("Answered by Eri")

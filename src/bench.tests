@@ -25,6 +25,8 @@ test "an editor sees which saved substitutions work for this cook, and why the o
       "Ann has no Chicken stock, and nothing saved can replace it.",
       "Ann avoids Katsuobushi.",
     ]
+    expect tab.texts(css(".suggestion strong"))[0] == "3 pieces Dried shiitake + 550 ml Water"
+    expect tab.texts(css(".suggestion small"))[0] == "For 500 ml, from Eri"
     expect tab.count(css("button", text: "Make a draft")) == 1
     expect ann.send(Server.bench.open(id)) fails e and e.kind is :forbidden
   })
