@@ -70,6 +70,10 @@ pub State is saved_state.Stored {
     )
     proved require kept_drafts
 
+    kept_withdrawals =
+      tx.keeps_rule("a withdrawn question leaves no draft", no_draft_is_left(before, after))
+    proved require kept_withdrawals
+
     kept_senders = tx.keeps_rule(
       "only an editor sends an answer, and in their own name",
       answers_are_signed(before, after, tx),
@@ -141,6 +145,13 @@ fn drafts_suit(before: State, after: State, tx: Tx) -> Bool {
     stored = now else return true
     is_editor(tx) and stored.owner == drafts_owner and before.is_current(id, opened(stored))
   })
+}
+
+fn no_draft_is_left(before: State, after: State) -> Bool {
+  after.questions.all_changes(
+    before.questions,
+    (id, _, now) => now is not none or not after.drafts.has(id),
+  )
 }
 
 fn answers_are_signed(before: State, after: State, tx: Tx) -> Bool {

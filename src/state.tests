@@ -152,6 +152,11 @@ test "a draft is the editors' own, and suits the cook's lists" {
   expect broken_rule("eri", db => db.drafts.put("waiting", unsuitable)) == rule
 }
 
+test "a withdrawn question leaves no draft" {
+  expect broken_rule("ann", db => db.questions.remove("drafted"))
+    == "a withdrawn question leaves no draft"
+}
+
 fn answer_with(sent: Plan?, editor_id: Str = "eri") -> Answer {
   Answer { plan: sent, message: "", editor_id, sent_at: Moment.epoch() }
 }
