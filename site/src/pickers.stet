@@ -17,8 +17,11 @@ pub view IngredientPicker(
 
   // Typing a whole name chooses it, just as picking it from the list does.
   fn choose_by_name(typed: Str) {
-    named = all.first_where(it => text_search.equals_no_case(it.details.name.trim(), typed.trim()))
-    if named is some(chosen) { on.choose(chosen.id) }
+    for listed in all {
+      if text_search.equals_no_case(listed.details.name.trim(), typed.trim()) {
+        on.choose(listed.id)
+      }
+    }
   }
 
   <SearchableSelect
