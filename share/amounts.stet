@@ -42,40 +42,79 @@ pub fn Portion.ratio_to(self, other: Portion) -> F64? {
   if @measure == other.measure { @size / other.size } else { none }
 }
 
-// Rounds to something that a cook can measure.
 pub fn Portion.text(self) -> Text {
-  rounded = match @measure {
-    :volume => volume_text(@size)
-    :weight => weight_text(@size)
-    :count => fraction_text(@size, if @size < 1.125 { "piece" } else { "pieces" })
+  Rounded { number, unit } = @rounded()
+  if number == 0.0 { return "a tiny bit" }
+  match unit {
+    :ml | :g => "{decimal_text(number)} {unit.name}"
+    :piece if number > 1.0 => "{fraction_text(number)} pieces"
+    :tbsp | :tsp | :piece => "{fraction_text(number)} {unit.name}"
   }
-
-  rounded else "a tiny bit"
 }
 
-fn volume_text(ml: F64) -> Text? {
+// Something that a cook can measure. The number is zero if there's too little for that.
+data Rounded { number: F64, unit: Unit }
+
+fn Portion.rounded(self) -> Rounded {
+  spec error = (result.number * F64(result.unit.size) - @size).abs()
+
+  claim result.unit.measure == @measure
+
+  // These stop at a million liters or a thousand tons, since a proof about floats needs a range.
+  claim if 0.0 <= @size <= 1e9 { error <= @measure.largest_error() + 0.001 }
+
+  // A small amount mustn't be spoiled by an error that would be nothing in a large one.
+  claim if @measure.smallest_unit() <= @size <= 1e9 { error <= @size / 8.0 }
+
+  match @measure {
+    :volume => rounded_volume(@size)
+    :weight => Rounded { number: rounded_grams(@size), unit: :g }
+    :count => Rounded { number: rounded_fraction(@size), unit: :piece }
+  }
+}
+
+spec fn Measure.largest_error(self) -> F64 {
+  match self {
+    :volume => 0.7
+    :weight => 0.5
+    :count => 0.125
+  }
+}
+
+spec fn Measure.smallest_unit(self) -> F64 {
+  if self is :volume { 5.0 } else { 1.0 }
+}
+
+fn rounded_volume(ml: F64) -> Rounded {
   half_spoons = (ml / 7.5).round()
   if 2.0 <= half_spoons <= 12.0 and (half_spoons * 7.5 - ml).abs() <= 0.7 {
-    return fraction_text(half_spoons / 2.0, "tbsp")
+    Rounded { number: half_spoons / 2.0, unit: :tbsp }
+  } else if ml < 30.0 {
+    Rounded { number: rounded_fraction(ml / 5.0), unit: :tsp }
+  } else {
+    Rounded { number: ml.round(), unit: :ml }
   }
-
-  if ml < 30.0 { fraction_text(ml / 5.0, "tsp") } else { "{ml.to_fixed(0)} ml" }
 }
 
-fn weight_text(grams: F64) -> Text? {
-  if grams < 0.06 { return none }
-  number = grams.to_fixed(if grams < 10.0 { 1 } else { 0 })
-  "{number.strip_suffix(".0") else number} g"
+fn rounded_grams(grams: F64) -> F64 {
+  if grams < 0.06 { return 0.0 }
+  if grams < 10.0 { (grams * 10.0).round() / 10.0 } else { grams.round() }
+}
+
+// Rounds to eighths below one, and to quarters above it.
+fn rounded_fraction(number: F64) -> F64 {
+  if number < 1.0 { (number * 8.0).round() / 8.0 } else { (number * 4.0).round() / 4.0 }
+}
+
+fn decimal_text(number: F64) -> Text {
+  text = number.to_fixed(1)
+  text.strip_suffix(".0") else text
 }
 
 const fractions: [Str] = ["", "⅛", "¼", "⅜", "½", "⅝", "¾", "⅞"]
 
-// Rounds to eighths below one, and to quarters above it. Returns none if that leaves nothing.
-fn fraction_text(number: F64, unit: Str) -> Text? {
-  steps = if number < 1.0 { 8.0 } else { 4.0 }
-  rounded = (number * steps).round() / steps
-  if rounded == 0.0 { return none }
-  whole = if rounded < 1.0 { "" } else { rounded.floor().to_fixed(0) }
-  eighths = ((rounded - rounded.floor()) * 8.0).to_int_clamped(0, 7)
-  "{whole}{fractions[eighths]} {unit}"
+fn fraction_text(number: F64) -> Text {
+  whole = if number < 1.0 { "" } else { number.floor().to_fixed(0) }
+  eighths = ((number - number.floor()) * 8.0).to_int_clamped(0, 7)
+  "{whole}{fractions[eighths]}"
 }
