@@ -24,8 +24,13 @@ pub data Outline { portion: Portion, credit: Credit, steps: List<Step>, totals: 
 
 pub fn Outline.new(db: State, chosen: Plan, wanted: Amount) -> Outline {
   claim if succeeds { result.shows(chosen) }
-  claim if succeeds { every step in result.steps { is_name_of(db, step.ingredient, step.name) } }
-  claim if succeeds { every total in result.totals { is_name_of(db, total.ingredient, total.name) } }
+  claim if succeeds {
+    every step in result.steps { is_name_of(db, step.ingredient, step.name) }
+  }
+
+  claim if succeeds {
+    every total in result.totals { is_name_of(db, total.ingredient, total.name) }
+  }
 
   factor = batches(db, chosen.substitution, wanted.portion())
   steps = scaled_steps(db, chosen, factor)
@@ -45,13 +50,12 @@ pub spec fn Outline.shows(self, chosen: Plan) -> Bool {
 }
 
 spec fn are_steps_of(steps: [Step], lines: [Line]) -> Bool {
-  steps.size == lines.size
-    and every i, line in lines {
-      steps[i].depth == line.depth
-        and steps[i].ingredient == line.part.ingredient
-        and steps[i].job == line.part.job
-        and steps[i].swap?.id == line.swap
-    }
+  steps.size == lines.size and every i, line in lines {
+    steps[i].depth == line.depth
+      and steps[i].ingredient == line.part.ingredient
+      and steps[i].job == line.part.job
+      and steps[i].swap?.id == line.swap
+  }
 }
 
 // The cook measures out each ingredient that isn't swapped, once, and nothing else.
@@ -60,7 +64,9 @@ spec fn are_totals_of(totals: [Total], lines: [Line]) -> Bool {
     line.swap is not none or any total in totals { total.ingredient == line.part.ingredient }
   })
     and (every total in totals {
-      any line in lines { line.swap is none and line.part.ingredient == total.ingredient }
+      any line in lines {
+        line.swap is none and line.part.ingredient == total.ingredient
+      }
     })
     and has_no_repeats(totals)
 }
@@ -77,7 +83,9 @@ spec fn is_name_of(db: State, id: Text, name: Text) -> Bool {
 
 fn scaled_steps(db: State, chosen: Plan, first_factor: F64) -> List<Step> {
   claim if succeeds { are_steps_of(result, chosen.lines) }
-  claim if succeeds { every step in result { is_name_of(db, step.ingredient, step.name) } }
+  claim if succeeds {
+    every step in result { is_name_of(db, step.ingredient, step.name) }
+  }
 
   var steps = List<Step>()
   var factors: List<F64> = [first_factor]  // by depth
