@@ -30,6 +30,8 @@ fn times_sent(db: State, id: Str) -> Int { db.answers.count_by(it => it.substitu
 
 // The substitutions that a draft may use, with the most often sent first, and then the oldest.
 pub fn candidates(db: State) -> List<Candidate> {
+  claim search.are_in_use(result, db.substitutions)
+
   all = db.substitutions
     .all_by(it => it.in_use)
     .map(row => Candidate { id: row.key(), recipe: row.value().recipe })

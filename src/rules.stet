@@ -70,6 +70,12 @@ pub State is saved_state.Stored {
     )
     proved require kept_drafts
 
+    kept_fidelity = tx.keeps_rule(
+      "a draft follows saved substitutions for what was asked",
+      drafts_are_faithful(before, after),
+    )
+    proved require kept_fidelity
+
     kept_withdrawals =
       tx.keeps_rule("a withdrawn question leaves no draft", no_draft_is_left(before, after))
     proved require kept_withdrawals
@@ -144,6 +150,14 @@ fn drafts_suit(before: State, after: State, tx: Tx) -> Bool {
   after.drafts.all_changes(before.drafts, (id, _, now) => {
     stored = now else return true
     is_editor(tx) and stored.owner == drafts_owner and before.is_current(id, opened(stored))
+  })
+}
+
+fn drafts_are_faithful(before: State, after: State) -> Bool {
+  after.drafts.all_changes(before.drafts, (id, _, now) => {
+    stored = now else return true
+    question = before.questions.get(id) else return false
+    fidelity.is_faithful(before.substitutions, opened(stored).plan, question.asked)
   })
 }
 

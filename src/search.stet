@@ -1,6 +1,8 @@
 // Builds a plan from the editor's substitution, by swapping whatever the cook is missing.
 import ../share/recipes { Part, Parts, Recipe }
+import ./fidelity { Due, due_at, recipe_in_use, spells_out }
 import ./plan { Depth, Line, Need, Plan, is_sound, max_depth }
+import ./state { Substitutions }
 
 pub data Candidate { id: Text, recipe: Recipe }
 
@@ -9,6 +11,10 @@ pub data Candidate { id: Text, recipe: Recipe }
 pub fn plan_for(chosen: Candidate, need: Need, library: [Candidate]) -> Plan? {
   claim if result is some(found) {
     is_sound(found.lines, need) and found.substitution == chosen.id
+  }
+
+  claim if result is some(found) {
+    is_built_from(library, found.lines, due_at(0, chosen.recipe.parts))
   }
 
   claim (result is not none)
@@ -25,18 +31,27 @@ pub fn obstacles(recipe: Recipe, need: Need, library: [Candidate]) -> List<Part>
 fn supply_all(parts: Parts, depth: Depth, need: Need, library: [Candidate]) -> List<Line>? {
   claim if result is some(found) { is_sound(found, need) and found[0].depth == depth }
   claim (result is not none) == every part in parts { can_get(part, depth, need, library) }
+  claim if result is some(found) { is_built_from(library, found, due_at(depth, parts)) }
   decreases (max_depth - depth, 1)
 
   var lines = List<Line>()
 
   // allow(deep-input): `supply` stops at max_depth.
-  for part in parts { lines.append(try supply(part, depth, need, library)) }
+  for at, part in parts {
+    invariant is_built_from(library, lines, due_at(depth, parts[..at]))
+
+    more = try supply(part, depth, need, library)
+    proof joins(library, lines, due_at(depth, parts[..at]), more, [Due { depth, part }])
+    lines.append(more)
+  }
+
   lines
 }
 
 fn supply(part: Part, depth: Depth, need: Need, library: [Candidate]) -> List<Line>? {
   claim if result is some(found) { is_sound(found, need) and found[0].depth == depth }
   claim (result is not none) == can_get(part, depth, need, library)
+  claim if result is some(found) { is_built_from(library, found, [Due { depth, part }]) }
   claim terminates
   decreases (max_depth - depth, 0)
 
@@ -46,6 +61,8 @@ fn supply(part: Part, depth: Depth, need: Need, library: [Candidate]) -> List<Li
 
   var best: List<Line>? = none
   for candidate in library {
+    invariant if best is some(found) { is_built_from(library, found, [Due { depth, part }]) }
+
     if not candidate.recipe.is_for(part.ingredient, part.job) { continue }
     below = supply_all(candidate.recipe.parts, depth + 1, need, library) else continue
     lines = [Line { depth, part, swap: candidate.id }] + below
@@ -70,4 +87,26 @@ spec fn can_get(part: Part, depth: Int, need: Need, library: [Candidate]) -> Boo
         and saved.recipe.replaces.job == part.job
         and every inner in saved.recipe.parts { can_get(inner, depth + 1, need, library) }
     })
+}
+
+pub spec fn are_in_use(library: [Candidate], saved: Substitutions) -> Bool {
+  every candidate in library { recipe_in_use(saved, candidate.id) == candidate.recipe }
+}
+
+// Whether the lines are just those that are due, by any table that `library` could have come from.
+pub spec fn is_built_from(library: [Candidate], lines: [Line], due: [Due]) -> Bool {
+  every saved: Substitutions {
+    if are_in_use(library, saved) { spells_out(saved, lines, due) }
+  }
+}
+
+proof fn joins(library: [Candidate], lines: [Line], due: [Due], more: [Line], more_due: [Due]) {
+  require is_built_from(library, lines, due) and is_built_from(library, more, more_due)
+  claim is_built_from(library, lines + more, due + more_due)
+
+  prove every saved: Substitutions {
+    if are_in_use(library, saved) { spells_out(saved, lines + more, due + more_due) }
+  } by {
+    fidelity.spells_out_both(saved, lines, due, more, more_due)
+  }
 }

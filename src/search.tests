@@ -1,12 +1,12 @@
 import ../share/amounts { Amount }
 import ../share/recipes { Job }
 
-fn spoon_of(ingredient: Str, job: Job = :aroma) -> Part {
+pub fn spoon_of(ingredient: Str, job: Job = :aroma) -> Part {
   Part { ingredient, job, amount: Amount { number: 1, unit: :tbsp } }
 }
 
 // Reads a text such as "mirin: sake sugar", which is also the substitution's id.
-fn saved(text: Str, job: Job = :aroma) -> Candidate {
+pub fn saved(text: Str, job: Job = :aroma) -> Candidate {
   (replaced, rest) = text.cut(':')
   parts = words(rest else "").map(name => spoon_of(name))
   Candidate { id: text, recipe: Recipe { replaces: spoon_of(replaced, job), parts } }

@@ -13,6 +13,7 @@ import ../share/asking { Asked }
 import ../share/food { Ingredient }
 import ../share/recipes { LongText, Recipe }
 import ../share/ticks { Ticks }
+import ./fidelity
 import ./plan { Need, Plan }
 import ./roles { Role }
 
@@ -43,6 +44,8 @@ pub SubstitutionIndexes is store.Indexes<Text, Substitution> {
     if not saved.is_retired { @in_use.add(saved.recipe.replaces.ingredient) }
   }
 }
+
+pub type Substitutions = store.Table<Text, Substitution, store.InMemory, SubstitutionIndexes>
 
 // `revision` goes up with each change, so lists that are changed and changed back still differ.
 pub data Kitchen { ticks: Ticks = Ticks {}, revision: Int = 0 }
@@ -81,8 +84,7 @@ pub type State {
   // By user id. Show these to others, and not email addresses.
   pub names: store.Table<Text, UserName> = store.Table(),
   pub ingredients: Ingredients = store.Table(),
-  pub substitutions: store.Table<Text, Substitution, store.InMemory, SubstitutionIndexes> =
-    store.Table(),
+  pub substitutions: Substitutions = store.Table(),
   pub kitchens: store.Table<Text, Private<Kitchen>> = store.Table(),  // by cook
   pub questions: store.Table<Text, Question, store.InMemory, QuestionIndexes> = store.Table(),
   pub drafts: store.Table<Text, Private<Draft>> = store.Table(),  // by question

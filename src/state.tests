@@ -18,6 +18,9 @@ fn sample_state() -> State {
   var unlisted = question_by("ann")
   unlisted.asked.subject = :unlisted("Hon-mirin")
   before.questions.insert("unlisted", unlisted)
+  var for_stock = question_by("ann")
+  for_stock.asked.job = :stock
+  before.questions.insert("for stock", for_stock)
   before.drafts.insert("drafted", draft_with("sake"))
   before.drafts.insert("outdated", draft_with("sake", kitchen_revision: 0))
   before.drafts.insert("unsuitable", draft_with("dashi"))
@@ -150,6 +153,18 @@ test "a draft is the editors' own, and suits the cook's lists" {
 
   unsuitable = draft_with(each("sherry", "honey", "dashi", "mirin"))
   expect broken_rule("eri", db => db.drafts.put("waiting", unsuitable)) == rule
+}
+
+// src/fidelity.tests has every kind of plan that this rule refuses.
+test "a draft follows saved substitutions for what was asked" {
+  rule = "a draft follows saved substitutions for what was asked"
+  expect broken_rule("eri", db => db.drafts.put("for stock", draft_with("sake"))) == rule
+
+  sake = plan_with("sake")
+  unfaithful =
+    each(Plan { ..sake, lines: sake.lines + sake.lines }, Plan { ..sake, substitution: "second" })
+  draft = Private(drafts_owner, Draft { plan: unfaithful, kitchen_revision: 1, editor_id: "eri" })
+  expect broken_rule("eri", db => db.drafts.put("waiting", draft)) == rule
 }
 
 test "a withdrawn question leaves no draft" {
