@@ -30,6 +30,18 @@ export mutation approve(
   seen: Seen<ShownDraft>,
   message: LongText,
 ) {
+  // The cook is shown the outline that the editor read, down to each amount and note.
+  claim if succeeds {
+    db.questions.row(seen.value.question_id) is some(answered)
+      and db.answers.row(seen.value.question_id) is some(answer)
+      and answer.message == message
+      and answer.plan is some(sent)
+      and seen.value.outline.shows(sent)
+      and seen.value.outline == Outline(db, sent, answered.asked.amount)
+  }
+
+  claim db.answers.differs_only_at(old db.answers, seen.value.question_id)
+
   id = seen.value.question_id
   question = access.waiting_question(db, editor, id)
   draft = access.draft(db, editor, id) else fail calls.invalid("That question has no draft.")
@@ -55,6 +67,17 @@ export mutation explain(
   seen: Seen<Reading>,
   reason: LongText,
 ) {
+  // This is no way to send a draft, or to answer without seeing the cook's latest lists.
+  claim if succeeds {
+    db.answers.row(seen.value.question_id) is some(answer)
+      and answer.plan is none
+      and answer.message == reason
+      and db.questions.row(seen.value.question_id) is some(answered)
+      and access.kitchen_behind(db, editor, answered).revision == seen.value.kitchen_revision
+  }
+
+  claim db.answers.differs_only_at(old db.answers, seen.value.question_id)
+
   id = seen.value.question_id
   question = access.waiting_question(db, editor, id)
   kitchen = access.kitchen_behind(db, editor, question)
@@ -67,7 +90,7 @@ export mutation explain(
 }
 
 fn send(edit db: State, edit tx: Tx, id: Str, question: Question, sent: Plan?, message: LongText) {
-  db.answers.insert(id, Answer { plan: sent, message, editor_id: tx.user_id, sent_at: tx.now })
+  db.add_answer(id, Answer { plan: sent, message, editor_id: tx.user_id, sent_at: tx.now })
   db.drafts.remove(id)
   answer_mail.queue(edit tx, question.cook_id, id)
 }

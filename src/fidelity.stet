@@ -55,6 +55,13 @@ pub spec fn spells_out(saved: Substitutions, lines: [Line], due: [Due]) -> Bool 
     and spells_out(saved, lines[1..], due_at(line.depth + 1, recipe.parts) + due[1..])
 }
 
+pub fn uses_nothing_retired(saved: Substitutions, proposed: Plan) -> Bool {
+  recipe_in_use(saved, proposed.substitution) is not none and proposed.lines.all(line => {
+    id = line.swap else return true
+    recipe_in_use(saved, id) is not none
+  })
+}
+
 // Returns none if there's no such substitution, or it's retired.
 pub fn recipe_in_use(saved: Substitutions, id: Str) -> Recipe? {
   found = try saved.get(id)

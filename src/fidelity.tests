@@ -1,11 +1,10 @@
 import ../share/amounts { Amount }
 import ../share/recipes { Job }
 import ./search { saved, spoon_of }
-import ./state { State, Substitution }
+import ./state { Substitution, empty_state }
 
-// Judges a plan for a cook who needs mirin for its aroma.
-fn passes(lines: [Line], chosen: Str = "mirin: sake sugar") -> Bool {
-  var db = State {}
+fn sample_table() -> Substitutions {
+  var db = empty_state()
   for (id, job, is_retired) in [
     ("mirin: sake sugar", Job.aroma, false),
     ("mirin: sugar", Job.sweetness, false),
@@ -19,8 +18,13 @@ fn passes(lines: [Line], chosen: Str = "mirin: sake sugar") -> Bool {
     db.substitutions.insert(id, Substitution { recipe, author_id: "eri", is_retired })
   }
 
+  db.substitutions
+}
+
+// Judges a plan for a cook who needs mirin for its aroma.
+fn passes(lines: [Line], chosen: Str = "mirin: sake sugar") -> Bool {
   asked = Asked { subject: :listed("mirin"), job: :aroma, amount: spoon_of("mirin").amount }
-  is_faithful(db.substitutions, Plan { substitution: chosen, lines }, asked)
+  is_faithful(sample_table(), Plan { substitution: chosen, lines }, asked)
 }
 
 fn kept(depth: Int, ingredient: Str) -> Line { Line { depth, part: spoon_of(ingredient) } }
@@ -77,4 +81,12 @@ test "a swap has to be in use, for its own line's ingredient and job" {
     ("sake: salt", "salt"),
   )
   expect not passes([Line { ..kept(0, "sake"), swap: id }, kept(1, below), kept(0, "sugar")])
+}
+
+test "a retired substitution is found, whether it's the editor's or a swap" {
+  plan = Plan { substitution: "mirin: sake sugar", lines: whole_plan() }
+  expect uses_nothing_retired(sample_table(), plan)
+  expect not uses_nothing_retired(sample_table(), Plan { ..plan, substitution: "mirin: honey" })
+  lines = [swapped(0, "sake: gin"), kept(1, "gin"), kept(0, "sugar")]
+  expect not uses_nothing_retired(sample_table(), Plan { ..plan, lines })
 }

@@ -13,6 +13,7 @@ import server/http
 import server/private_rows
 import server/saved_state
 import ./access
+import ./answers
 import ./people
 import ./questions { Quota }
 import ./routes
@@ -21,6 +22,9 @@ import ./state { database }
 // Nothing else can look inside a cook's lists or a draft. This doesn't cover a copy that one of
 // these returns.
 claim never uses private_rows.read_as except [access.own, access.read_as_editor, state.State.rules]
+
+// Nothing else can save an answer, so what these two claim is true of every answer that's sent.
+claim never uses state.State.add_answer except [answers.approve, answers.explain]
 
 fn main() {
   system.private_file_modes()  // so that this machine's other users can't read what it saves

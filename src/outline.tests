@@ -2,7 +2,7 @@
 import ../share/amounts { Measure, Number, Unit, is_near }
 import ../share/food { Ingredient }
 import ../share/recipes { Part, Recipe }
-import ./state { SavedIngredient, Substitution }
+import ./state { SavedIngredient, Substitution, empty_state }
 
 // With so few, an ingredient often turns up at several levels.
 table Staple | measure: Measure {
@@ -52,10 +52,10 @@ fn Fraction.scaled(self, heap: Heap, batch: Heap) -> Fraction {
 }
 
 // A desk that has a tree's substitutions, the tree's lines, and the true amount of each.
-type Worked { db: State = State {}, lines: List<Line> = [], exact: List<Portion> = [] }
+type Worked { db: State, lines: List<Line> = [], exact: List<Portion> = [] }
 
 fn Worked.new(tree: Tree) -> Worked {
-  var worked = Worked {}
+  var worked = Worked { db: empty_state() }
   for staple in Staple.all {
     details = Ingredient { name: staple.name, measure: staple.measure }
     worked.db.ingredients.insert(staple.name, SavedIngredient { details, editor_id: "eri" })

@@ -92,6 +92,10 @@ pub State is saved_state.Stored {
     )
     proved require kept_sending
 
+    kept_retirements =
+      tx.keeps_rule("a retired substitution is never sent", nothing_retired_is_sent(before, after))
+    proved require kept_retirements
+
     kept_answers =
       tx.keeps_rule("an answer is never changed or taken back", answers_stay(before, after))
     proved require kept_answers
@@ -179,6 +183,13 @@ fn answers_are_current_drafts(before: State, after: State) -> Bool {
     sent = now?.plan else return true
     stored = before.drafts.get(id) else return false
     sent == opened(stored).plan and before.is_current(id, opened(stored))
+  })
+}
+
+fn nothing_retired_is_sent(before: State, after: State) -> Bool {
+  after.answers.all_changes(before.answers, (_, _, now) => {
+    sent = now?.plan else return true
+    fidelity.uses_nothing_retired(before.substitutions, sent)
   })
 }
 

@@ -88,8 +88,8 @@ pub type State {
   pub kitchens: store.Table<Text, Private<Kitchen>> = store.Table(),  // by cook
   pub questions: store.Table<Text, Question, store.InMemory, QuestionIndexes> = store.Table(),
   pub drafts: store.Table<Text, Private<Draft>> = store.Table(),  // by question
-  // the same
-  pub answers: store.Table<Text, Answer, store.InMemory, AnswerIndexes> = store.Table(),
+  // By question too. Other modules go through `add_answer`, whose callers main.stet lists.
+  pub readonly answers: store.Table<Text, Answer, store.InMemory, AnswerIndexes> = store.Table(),
 }
 
 pub State is store.Tables
@@ -106,6 +106,10 @@ pub fn State.check_unanswered(self, question_id: Str) {
   if @answers.has(question_id) {
     fail calls.invalid("That question has already been answered.")
   }
+}
+
+pub fn State.add_answer(edit self, question_id: Str, take answer: Answer) {
+  @answers.insert(question_id, answer)
 }
 
 pub const database = saved_state.Database<State>.new()

@@ -4,6 +4,8 @@ import ../share/amounts { Amount }
 import ../share/recipes { Part }
 import ./plan { Line }
 
+pub fn empty_state() -> State { State {} }
+
 fn sample_state() -> State {
   var before = State {}
   before.ingredients.insert("sake", by_eri(Ingredient { name: "Sake" }))
@@ -11,7 +13,8 @@ fn sample_state() -> State {
   before.ingredients.insert("dashi", by_eri(Ingredient { name: "Dashi", contains: [:fish] }))
   before.kitchens.insert("ann", kitchen_at(1))
   before.substitutions.insert("first", sake_for_mirin())
-  for id in ["waiting", "drafted", "outdated", "unsuitable", "answered"] {
+  before.substitutions.insert("retired", sake_for_mirin(is_retired: true))
+  for id in ["waiting", "drafted", "outdated", "unsuitable", "stale", "answered"] {
     before.questions.insert(id, question_by("ann"))
   }
 
@@ -24,6 +27,7 @@ fn sample_state() -> State {
   before.drafts.insert("drafted", draft_with("sake"))
   before.drafts.insert("outdated", draft_with("sake", kitchen_revision: 0))
   before.drafts.insert("unsuitable", draft_with("dashi"))
+  before.drafts.insert("stale", draft_of(retired_plan()))
   before.answers.insert("answered", answer_with(none))
   before
 }
@@ -143,6 +147,10 @@ fn draft_with(
   Private(owner, Draft { plan: plan_with(ingredient), kitchen_revision, editor_id: "eri" })
 }
 
+fn draft_of(drafted: Plan) -> Private<Draft> {
+  Private(drafts_owner, Draft { plan: drafted, kitchen_revision: 1, editor_id: "eri" })
+}
+
 test "a draft is the editors' own, and suits the cook's lists" {
   rule = "a draft is the editors' own, and suits the cook's lists"
   expect broken_rule("eri", db => db.drafts.put("waiting", draft_with("sake"))) is none
@@ -163,8 +171,7 @@ test "a draft follows saved substitutions for what was asked" {
   sake = plan_with("sake")
   unfaithful =
     each(Plan { ..sake, lines: sake.lines + sake.lines }, Plan { ..sake, substitution: "second" })
-  draft = Private(drafts_owner, Draft { plan: unfaithful, kitchen_revision: 1, editor_id: "eri" })
-  expect broken_rule("eri", db => db.drafts.put("waiting", draft)) == rule
+  expect broken_rule("eri", db => db.drafts.put("waiting", draft_of(unfaithful))) == rule
 }
 
 test "a withdrawn question leaves no draft" {
@@ -192,6 +199,13 @@ test "only a draft for the cook's latest lists is sent" {
 
   not_the_draft = answer_with(Plan { ..plan_with("sake"), substitution: "second" })
   expect broken_rule("eri", db => db.answers.put("drafted", not_the_draft)) == rule
+}
+
+fn retired_plan() -> Plan { Plan { ..plan_with("sake"), substitution: "retired" } }
+
+test "a retired substitution is never sent" {
+  expect broken_rule("eri", db => db.answers.put("stale", answer_with(retired_plan())))
+    == "a retired substitution is never sent"
 }
 
 test "an answer is never changed or taken back" {
