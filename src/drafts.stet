@@ -4,8 +4,10 @@ import server/backend { Staff }
 import server/private_rows { Private }
 import ./access
 import ./account
+import ./fidelity
 import ./library
 import ./outline { Outline }
+import ./readiness { Terms }
 import ./search { Candidate }
 import ./state { Draft, Question, State, drafts_owner }
 
@@ -64,6 +66,14 @@ export mutation make(
   substitution_id: Text,
   passed_over: List<Text>,
 ) {
+  claim succeeds == readiness.can_be_drafted(old db, question_id, substitution_id, passed_over)
+  claim if succeeds {
+    access.draft(db, editor, question_id) is some(made)
+      and made.plan.substitution == substitution_id
+      and db.questions.row(question_id) is some(waiting)
+      and fidelity.is_faithful(db.substitutions, made.plan, waiting.asked)
+  }
+
   question = access.waiting_question(db, editor, question_id)
   kitchen = access.kitchen_behind(db, editor, question)
   recipe = library.in_use(db, substitution_id).recipe
@@ -73,6 +83,8 @@ export mutation make(
   }
 
   allowed = library.candidates(db).filter(it => not passed_over.has(it.id))
+  spec terms = Terms { replaced: need.replaced, lists: kitchen.ticks, passed_over }
+  proof readiness.search_agrees(db, terms, need, allowed, 0)
   plan = search.plan_for(Candidate { id: substitution_id, recipe }, need, allowed)
     else fail calls.invalid(if passed_over.is_empty() { cannot_make } else { no_other_way })
   draft = Draft { plan, kitchen_revision: kitchen.revision, passed_over, editor_id: editor.id }

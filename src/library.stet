@@ -31,10 +31,22 @@ fn times_sent(db: State, id: Str) -> Int { db.answers.count_by(it => it.substitu
 // The substitutions that a draft may use, with the most often sent first, and then the oldest.
 pub fn candidates(db: State) -> List<Candidate> {
   claim search.are_in_use(result, db.substitutions)
+  claim every id: Text {
+    if db.substitutions.row(id)?.is_retired == false {
+      any found in result { found.id == id }
+    }
+  }
 
   all = db.substitutions
     .all_by(it => it.in_use)
     .map(row => Candidate { id: row.key(), recipe: row.value().recipe })
+  prove every id: Text {
+    if db.substitutions.row(id) is some(saved) and not saved.is_retired {
+      db.substitutions.rows_with(it => it.in_use, saved.recipe.replaces.ingredient).has(id)
+        and any found in all { found.id == id }
+    }
+  }
+
   all.sorted_by(it => -times_sent(db, it.id))
 }
 

@@ -77,7 +77,7 @@ fn swap_count(lines: [Line]) -> Int { lines.count(line => line.swap is not none)
 
 // Whether there's any way for the cook to come by `part`. Without this, a search that always gave
 // up would meet its claims.
-spec fn can_get(part: Part, depth: Int, need: Need, library: [Candidate]) -> Bool {
+pub spec fn can_get(part: Part, depth: Int, need: Need, library: [Candidate]) -> Bool {
   decreases max(0, max_depth - depth)
 
   if part.ingredient == need.replaced or need.avoids.has(part.ingredient) { return false }

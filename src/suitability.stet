@@ -41,7 +41,7 @@ fn avoided_ids(ingredients: Ingredients, lists: Ticks) -> List<Text> {
   lists.avoids + by_kind
 }
 
-spec fn is_off_limits(ingredients: Ingredients, lists: Ticks, id: Text) -> Bool {
+pub spec fn is_off_limits(ingredients: Ingredients, lists: Ticks, id: Text) -> Bool {
   lists.avoids.has(id)
     or (ingredients.row(id) is some(saved)
       and any kind in lists.avoided_kinds { saved.details.contains.has(kind) })
