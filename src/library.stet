@@ -81,10 +81,13 @@ export mutation load_starter(editor: Staff, edit db: State, edit tx: Tx) {
 
   spec earlier = db.substitutions
   for recipe in substitutions.all {
-    // Each row is as it was, or is new and signed, which the rule about substitutions needs.
+    // Each row is as it was, or is new, signed and well measured, which the rules need.
     invariant every id: Text {
       identical(db.substitutions.row(id), earlier.row(id))
-        or (earlier.row(id) is none and db.substitutions.row(id)?.author_id == tx.user_id)
+        or (earlier.row(id) is none
+          and db.substitutions.row(id) is some(added)
+          and added.author_id == tx.user_id
+          and state.is_well_measured(db.ingredients, added.recipe))
     }
 
     _ = add(editor, edit db, edit tx, recipe)
@@ -101,6 +104,8 @@ pub fn in_use(db: State, id: Str) -> Substitution {
 }
 
 fn check_recipe(db: State, recipe: Recipe) {
+  claim if succeeds { state.is_well_measured(db.ingredients, recipe) }
+
   replaced = recipe.replaces.ingredient
   check_unit(db, replaced, recipe.replaces.amount, field: "replaces.amount.unit")
   for i, part in recipe.parts {

@@ -42,6 +42,12 @@ pub State is saved_state.Stored {
     )
     proved require kept_substitutions
 
+    kept_units = tx.keeps_rule(
+      "a substitution uses listed ingredients, in their own measures",
+      units_fit(before, after),
+    )
+    proved require kept_units
+
     kept_kitchens =
       tx.keeps_rule("only a cook changes their own lists", kitchens_are_own(before, after, tx))
     proved require kept_kitchens
@@ -121,6 +127,24 @@ fn substitutions_stay(before: State, after: State, tx: Tx) -> Bool {
     previous = was else return is_editor(tx) and now?.author_id == tx.user_id
     is_editor(tx) and now == Substitution { ..previous, is_retired: true }
   })
+}
+
+// An outline relies on this to name each line, to scale a swap, and to add up an ingredient.
+fn units_fit(before: State, after: State) -> Bool {
+  after.substitutions.all_new_values(
+    before.substitutions,
+    saved => saved.recipe,
+    recipe => { is_well_measured(after.ingredients, recipe) },
+  )
+}
+
+pub fn is_well_measured(ingredients: Ingredients, recipe: Recipe) -> Bool {
+  is_in_own_measure(ingredients, recipe.replaces)
+    and recipe.parts.all(part => is_in_own_measure(ingredients, part))
+}
+
+fn is_in_own_measure(ingredients: Ingredients, part: Part) -> Bool {
+  ingredients.get(part.ingredient)?.details.measure == part.amount.unit.measure
 }
 
 fn kitchens_are_own(before: State, after: State, tx: Tx) -> Bool {

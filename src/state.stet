@@ -11,7 +11,7 @@ import server/saved_state { Tx }
 import server/store
 import ../share/asking { Asked }
 import ../share/food { Ingredient }
-import ../share/recipes { LongText, Recipe }
+import ../share/recipes { LongText, Part, Recipe }
 import ../share/ticks { Ticks }
 import ./fidelity
 import ./plan { Need, Plan }

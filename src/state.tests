@@ -9,6 +9,7 @@ pub fn empty_state() -> State { State {} }
 fn sample_state() -> State {
   var before = State {}
   before.ingredients.insert("sake", by_eri(Ingredient { name: "Sake" }))
+  before.ingredients.insert("mirin", by_eri(Ingredient { name: "Mirin" }))
   before.ingredients.insert("honey", by_eri(Ingredient { name: "Honey" }))
   before.ingredients.insert("dashi", by_eri(Ingredient { name: "Dashi", contains: [:fish] }))
   before.kitchens.insert("ann", kitchen_at(1))
@@ -108,6 +109,20 @@ test "editors sign their substitutions, and can then only retire them" {
   expect broken_rule(each("ann", "eri"), db => db.substitutions.put(each("first", "new"), anns))
     == rule
   expect broken_rule("eri", db => db.substitutions.remove("first")) == rule
+}
+
+test "a substitution uses listed ingredients, in their own measures" {
+  weighed = Part { ..spoon_of("honey"), amount: Amount { number: 20, unit: :g } }
+  unfit = each(weighed, spoon_of("amazake"))
+  var saved = sake_for_mirin()
+  if each(true, false) {
+    saved.recipe.replaces = unfit
+  } else {
+    saved.recipe.parts = [spoon_of("sake"), unfit]
+  }
+
+  expect broken_rule("eri", db => db.substitutions.put("new", saved))
+    == "a substitution uses listed ingredients, in their own measures"
 }
 
 fn question_by(cook_id: Str) -> Question {
