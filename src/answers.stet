@@ -8,6 +8,7 @@ import ./answer_mail
 import ./drafts { ShownDraft }
 import ./outline { Outline }
 import ./plan { Plan }
+import ./readiness
 import ./state { Answer, Question, State }
 
 // There's no outline if the editor found nothing that would work.
@@ -30,6 +31,13 @@ export mutation approve(
   seen: Seen<ShownDraft>,
   message: LongText,
 ) {
+  // A draft is sent if it's current and the editor has read it as it is now, and never otherwise.
+  spec is_current = readiness.has_current_draft(old db, seen.value.question_id)
+  claim if succeeds { is_current }
+  claim if drafts.current(editor, old db, seen.value.question_id) returns shown {
+    succeeds == (is_current and shown == seen.value)
+  }
+
   // The cook is shown the outline that the editor read, down to each amount and note.
   claim if succeeds {
     db.questions.row(seen.value.question_id) is some(answered)

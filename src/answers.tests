@@ -1,11 +1,19 @@
 import tasks
 import server/scenarios { TestClient, anonymous, kill, start }
+import ../share/amounts { Number }
+import ../share/asking { Asked }
+import ../share/food { Ingredient }
+import ../share/recipes { Part, Recipe, max_parts }
+import ./account { joined, signed_in }
 import ./kitchen
-import ./library
+import ./library { spoon_of }
 import ./main { play, play_with }
 import ./people { invited }
 import ./questions
-import ./scenes { about_mirin, approval, cook_with, drafted_for_ann, stocked_desk, substitution_id }
+import ./scenes {
+  about_mirin, approval, asking_for, cook_with, draft_of, drafted_for_ann, stocked_desk,
+  substitution_id,
+}
 
 with scenarios
 
@@ -140,5 +148,53 @@ test "an answered question no longer counts as waiting" {
     expect ann.send(Server.questions.ask(about_mirin())) fails e and e.message.contains("waiting")
     eri.send(approval(eri, id))
     _ = ann.send(Server.questions.ask(about_mirin()))
+  })
+}
+
+// An approval carries the whole draft back to the server, and the proofs don't cover that trip.
+fn expect_it_is_sent(editor: TestClient, cook: TestClient, id: Str) {
+  read = draft_of(editor, id)
+  editor.send(Server.answers.approve(Seen.of(read), ""))
+  expect cook.send(Server.questions.one(id)).answer?.outline == read.outline
+}
+
+test "a draft is sent as it was read, whatever its amounts" (number: Number) {
+  play(() => {
+    (eri, ann) = (stocked_desk(), cook_with("Ann", [:grape_juice, :lemon, :water, :sugar]))
+    id = ann.send(Server.questions.ask(asking_for(number, :ml, :mirin, :sweetness)))
+    eri.send(Server.drafts.make(id, substitution_id(eri, :mirin, :sake), []))
+    expect_it_is_sent(eri, ann, id)
+  })
+}
+
+// Adds enough ingredients for the largest substitution, with the longest names.
+fn full_set(editor: TestClient, level: Int) -> List<Part> {
+  List.filled_by(max_parts, i => spoon_of(editor, Ingredient {
+    name: "{level}{i}{"🍶".repeat(58)}",
+  }))
+}
+
+test "a draft with the most lines, and the longest names and notes, is sent as it was read" {
+  set_time_limit(2m)
+  play(() => {
+    (editor, ann) = (signed_in("admin"), joined("Ann"))
+    (mirin, note) = (spoon_of(editor, Ingredient { name: "Mirin" }), "🍶".repeat(1_000))
+    sets = List.filled_by(3, level => full_set(editor, level))
+    chosen = editor.send(Server.library.add(Recipe { replaces: mirin, parts: sets[0], note }))
+    for level in 0..2 {
+      for replaces in sets[level] {
+        _ = editor.send(Server.library.add(Recipe { replaces, parts: sets[level + 1], note }))
+      }
+    }
+
+    for part in sets[2] { ann.send(Server.kitchen.set(:has(part.ingredient), true)) }
+    id = ann.send(Server.questions.ask(Asked {
+      ..about_mirin(),
+      subject: :listed(mirin.ingredient),
+    }))
+
+    editor.send(Server.drafts.make(id, chosen, []))
+    expect draft_of(editor, id).outline.steps.size == 8 + 64 + 512
+    expect_it_is_sent(editor, ann, id)
   })
 }

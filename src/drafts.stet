@@ -29,6 +29,15 @@ pub data ShownDraft {
 }
 
 export query current(editor: Staff, db: State, question_id: Text) -> ShownDraft? {
+  // An editor can read any draft that's current, and isn't told that it's out of date.
+  claim if readiness.has_current_draft(db, question_id)
+      and readiness.has_listed_ingredients(db, question_id) {
+    succeeds
+      and result is some(shown)
+      and shown.outdated is none
+      and shown.question_id == question_id
+  }
+
   question = access.question(db, editor, question_id)
   ShownDraft(db, editor, question_id, question, try access.draft(db, editor, question_id))
 }
@@ -67,6 +76,7 @@ export mutation make(
   passed_over: List<Text>,
 ) {
   claim succeeds == readiness.can_be_drafted(old db, question_id, substitution_id, passed_over)
+  claim if succeeds { readiness.has_current_draft(db, question_id) }
   claim if succeeds {
     access.draft(db, editor, question_id) is some(made)
       and made.plan.substitution == substitution_id
@@ -87,6 +97,7 @@ export mutation make(
   proof readiness.search_agrees(db, terms, need, allowed, 0)
   plan = search.plan_for(Candidate { id: substitution_id, recipe }, need, allowed)
     else fail calls.invalid(if passed_over.is_empty() { cannot_make } else { no_other_way })
+  proof fidelity.leaves_nothing_out(db.substitutions, plan.lines, fidelity.due_at(0, recipe.parts))
   draft = Draft { plan, kitchen_revision: kitchen.revision, passed_over, editor_id: editor.id }
   db.drafts.put(question_id, Private(drafts_owner, draft))
 }

@@ -86,7 +86,7 @@ spec fn has_line_for(lines: [Line], part: Part) -> Bool {
 
 // ## Lemmas
 
-proof fn leaves_nothing_out(saved: Substitutions, lines: [Line], due: [Due]) {
+pub proof fn leaves_nothing_out(saved: Substitutions, lines: [Line], due: [Due]) {
   claim if spells_out(saved, lines, due) {
     has_whole_swaps(saved, lines) and every owed in due { has_line_for(lines, owed.part) }
   }

@@ -23,6 +23,11 @@ pub data Total { key ingredient: Text, name: Text, portion: Portion }
 pub data Outline { portion: Portion, credit: Credit, steps: List<Step>, totals: List<Total> }
 
 pub fn Outline.new(db: State, chosen: Plan, wanted: Amount) -> Outline {
+  claim if is_all_saved(db, chosen.lines)
+      and db.substitutions.row(chosen.substitution) is not none {
+    succeeds
+  }
+
   claim if succeeds { result.shows(chosen) }
   claim if succeeds {
     every step in result.steps { is_name_of(db, step.ingredient, step.name) }
@@ -77,11 +82,19 @@ spec fn has_no_repeats(totals: [Total]) -> Bool {
   }
 }
 
+spec fn is_all_saved(db: State, lines: [Line]) -> Bool {
+  every line in lines {
+    db.ingredients.row(line.part.ingredient) is not none
+      and if line.swap is some(id) { db.substitutions.row(id) is not none }
+  }
+}
+
 spec fn is_name_of(db: State, id: Text, name: Text) -> Bool {
   db.ingredients.row(id) is some(saved) and saved.details.name == name
 }
 
 fn scaled_steps(db: State, chosen: Plan, first_factor: F64) -> List<Step> {
+  claim if is_all_saved(db, chosen.lines) { succeeds }
   claim if succeeds { are_steps_of(result, chosen.lines) }
   claim if succeeds {
     every step in result { is_name_of(db, step.ingredient, step.name) }

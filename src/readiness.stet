@@ -1,9 +1,10 @@
-// When a draft has to be made. The store's rules only forbid, so a server that refused everything
-// would keep them. This reads the saved rows itself, and shares no helper with the mutations.
+// When a draft has to be made, and when it has to be sent. The store's rules only forbid, so a
+// server that refused everything would keep them. These definitions read the saved rows themselves,
+// so that a slip in one of the mutations' helpers can't change them too.
 import server/private_rows { Private }
 import ../share/recipes { Job, Part }
 import ../share/ticks { Ticks }
-import ./plan { Need }
+import ./plan { Need, is_sound }
 import ./search { Candidate }
 import ./state { Kitchen, State, Substitution }
 
@@ -48,9 +49,41 @@ spec fn stands_in_for(saved: Substitution, ingredient: Text, job: Job) -> Bool {
     and saved.recipe.replaces.job == job
 }
 
+// Whether a waiting question has a draft that nothing has put out of date.
+pub spec fn has_current_draft(db: State, question_id: Text) -> Bool {
+  question = db.questions.row(question_id) else return false
+  :listed(replaced) = question.asked.subject else return false
+  draft = inside(db.drafts.row(question_id)) else return false
+  kitchen = kitchen_of(db, question.cook_id)
+  db.answers.row(question_id) is none
+    and draft.kitchen_revision == kitchen.revision
+    and is_sound(draft.plan.lines, Need {
+      replaced,
+      has: kitchen.ticks.has,
+      avoids: kitchen.ticks.avoids,
+    })
+    and is_in_use(db, draft.plan.substitution)
+    and every line in draft.plan.lines {
+      not state.is_off_limits(db.ingredients, kitchen.ticks, line.part.ingredient)
+        and if line.swap is some(id) { is_in_use(db, id) }
+    }
+}
+
+// The rules see to this for each draft that's saved, since its lines are substitutions' parts.
+pub spec fn has_listed_ingredients(db: State, question_id: Text) -> Bool {
+  inside(db.drafts.row(question_id)) is some(draft)
+    and every line in draft.plan.lines { db.ingredients.row(line.part.ingredient) is not none }
+}
+
+spec fn is_in_use(db: State, id: Text) -> Bool { db.substitutions.row(id)?.is_retired == false }
+
 spec fn kitchen_of(db: State, cook_id: Text) -> Kitchen {
-  stored = db.kitchens.row(cook_id) else return Kitchen {}
-  stored.read(private_rows.read_as(stored.owner)) else Kitchen {}
+  inside(db.kitchens.row(cook_id)) else Kitchen {}
+}
+
+spec fn inside<T: Copy>(row: Private<T>?) -> T? {
+  stored = try row
+  stored.read(private_rows.read_as(stored.owner))
 }
 
 // ## Lemmas
@@ -65,7 +98,7 @@ pub spec fn is_well_fed(db: State, terms: Terms, need: Need, library: [Candidate
     and search.are_in_use(library, db.substitutions)
     and (every candidate in library { not terms.passed_over.has(candidate.id) })
     and every id: Text {
-      if db.substitutions.row(id)?.is_retired == false and not terms.passed_over.has(id) {
+      if is_in_use(db, id) and not terms.passed_over.has(id) {
         any candidate in library { candidate.id == id }
       }
     }
