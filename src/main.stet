@@ -15,6 +15,7 @@ import server/saved_state
 import ./access
 import ./answers
 import ./people
+import ./privacy
 import ./questions { Quota }
 import ./routes
 import ./state { database }

@@ -22,10 +22,16 @@ pub data OwnQuestion {
 
 // Gives the newest first.
 export query mine(cook: User, db: State) -> List<OwnQuestion> {
+  claim if succeeds {
+    every shown in result { is_own_and_approved(db, cook.id, shown) }
+  }
+
   access.own_question_ids(db, cook).reversed().map(id => one(cook, db, id))
 }
 
 export query one(cook: User, db: State, id: Text) -> OwnQuestion {
+  claim if succeeds { result.id == id and is_own_and_approved(db, cook.id, result) }
+
   question = access.own_question(db, cook, id)
   OwnQuestion {
     id,
@@ -33,6 +39,18 @@ export query one(cook: User, db: State, id: Text) -> OwnQuestion {
     asked: question.asked,
     asked_at: question.asked_at,
     answer: access.own_answer(db, cook, id).map(answer => ShownAnswer(db, question, answer)),
+  }
+}
+
+// Whether it's this cook's question, with the answer that was sent for it, or none if none was.
+spec fn is_own_and_approved(db: State, cook_id: Text, shown: OwnQuestion) -> Bool {
+  question = db.questions.row(shown.id) else return false
+  if question.cook_id != cook_id or question.asked != shown.asked { return false }
+  sent = db.answers.row(shown.id) else return shown.answer is none
+  answer = shown.answer else return false
+  answer.message == sent.message and match sent.plan {
+    some(plan) => answer.outline is some(outline) and outline.shows(plan)
+    none => answer.outline is none
   }
 }
 

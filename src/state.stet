@@ -112,6 +112,10 @@ pub fn State.add_answer(edit self, question_id: Str, take answer: Answer) {
   @answers.insert(question_id, answer)
 }
 
+pub spec fn State.differs_only_in_drafts(self, other: State) -> Bool {
+  identical(self, State { ..other, drafts: @drafts })
+}
+
 pub const database = saved_state.Database<State>.new()
 
 // Users sign in with an email address that they've shown is theirs. Their session is in a cookie.

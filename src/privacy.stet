@@ -1,0 +1,119 @@
+// Proves that a draft makes no difference to anything that a cook is told. Nothing calls this code.
+import calls { CallError, Edit }
+import error
+import settings { Given }
+import server/backend { Tx, User }
+import server/private_rows { Private }
+import server/store
+import ../share/asking { Asked }
+import ../share/ticks { Tick, Ticks }
+import ./account { Me }
+import ./ingredients { ListedIngredient }
+import ./kitchen
+import ./questions { OwnQuestion, Quota }
+import ./state { Draft, Kitchen, State, UserName }
+
+// Every query that a cook may call, and every mutation that's given the State. Add each new one.
+pub type Read = me | ingredients | lists | questions | question(id: Text)
+pub type Write = rename(Edit<UserName>) | tick(Tick, Bool) | ask(Asked) | withdraw(id: Text)
+
+type Reply =
+  | me(Me)
+  | ingredients(List<ListedIngredient>)
+  | lists(Ticks)
+  | questions(List<OwnQuestion>)
+  | question(OwnQuestion)
+  | text(Text)
+  | done
+
+// A refusal could give a draft away too.
+type Outcome = replied(Reply) | refused(CallError) | failed(error.Error)
+
+fn outcome(call: fn() -> Reply fails CallError | error.Error) -> Outcome {
+  Outcome.replied(call()) catch failure {
+    match failure {
+      CallError(refusal) => :refused(refusal)
+      error.Error(fault) => :failed(fault)
+    }
+  }
+}
+
+fn reply_to_read(db: State, cook: User, read: Read) -> Reply {
+  match read {
+    :me => :me(account.me(cook, db))
+    :ingredients => :ingredients(ingredients.list(cook, db))
+    :lists => :lists(kitchen.mine(cook, db))
+    :questions => :questions(questions.mine(cook, db))
+    :question(id) => :question(questions.one(cook, db, id))
+  }
+}
+
+fn reply_to_write(edit db: State, edit tx: Tx, cook: User, write: Write) -> Reply {
+  match write {
+    :rename(change) => return :text(account.rename(cook, edit db, change))
+    :ask(asked) => return :text(questions.ask(cook, edit db, edit tx, asked))
+    :tick(tick, is_ticked) => kitchen.set(cook, edit db, tick, is_ticked)
+    :withdraw(id) => questions.withdraw(cook, edit db, id)
+  }
+
+  :done
+}
+
+fn try_write(take db: State, take tx: Tx, cook: User, write: Write) -> (Outcome, State) {
+  // allow(lost-edit): this is a dry run.
+  reply = outcome(() => reply_to_write(edit db, edit tx, cook, write))
+  (reply, db)
+}
+
+pub type Drafts = store.Table<Text, Private<Draft>>
+
+// With any other drafts at all, or none, a cook reads the same thing or gets the same refusal.
+pub fn drafts_change_no_read(
+  edit db: State,
+  cook: User,
+  read: Read,
+  take others: Drafts,
+) -> ProofOnly<Bool> fails nothing {
+  claim result
+
+  before = outcome(() => reply_to_read(db, cook, read))
+  db.drafts = others
+  after = outcome(() => reply_to_read(db, cook, read))
+  proof_only(identical(before, after))
+}
+
+// A cook's write gets the same reply too, and saves the same in every other table. So no series of
+// calls can tell them more.
+pub fn drafts_change_no_write(
+  edit db: State,
+  tx: Tx,
+  cook: User,
+  write: Write,
+  take others: Drafts,
+  quota: Quota,
+) -> ProofOnly<Bool> fails nothing {
+  // The prover doesn't know that a setting stays the same while the server runs.
+  claim if every Given<Quota>.get() returned given { given == quota } { result }
+
+  (reply, saved) = try_write(copy db, copy tx, cook, write)
+  db.drafts = others
+  (other_reply, other_saved) = try_write(copy db, copy tx, cook, write)
+  proof_only(identical(reply, other_reply) and saved.differs_only_in_drafts(other_saved))
+}
+
+// Nor does anything that a cook reads depend on another cook's lists.
+pub fn other_lists_change_no_read(
+  edit db: State,
+  cook: User,
+  read: Read,
+  other_id: Str,
+  take lists: Private<Kitchen>,
+) -> ProofOnly<Bool> fails nothing {
+  claim result
+
+  if other_id == cook.id { return proof_only(true) }
+  before = outcome(() => reply_to_read(db, cook, read))
+  db.kitchens.put(other_id, lists)
+  after = outcome(() => reply_to_read(db, cook, read))
+  proof_only(identical(before, after))
+}
