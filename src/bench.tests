@@ -62,6 +62,23 @@ test "an editor makes a draft, tries another swap, and sends it" {
   })
 }
 
+// The page sends the draft back to be compared, so a fraction that it altered would stop it.
+test "a draft with awkward amounts is sent from the page, and the cook reads the same list" {
+  play(() => {
+    (eri, ann) = (stocked_desk(), cook_with("Ann", [:grape_juice, :lemon, :water, :sugar]))
+    (asked, amounts) = each(
+      (asking_for(0.01, :ml, :mirin, :sweetness), "a tiny bit, a tiny bit, a tiny bit, a tiny bit"),
+      (asking_for(100, :ml, :mirin, :sweetness), "56 ml, 2¼ tsp, 33 ml, 33 ml"),
+    )
+    id = ann.send(Server.questions.ask(asked))
+    eri.send(Server.drafts.make(id, substitution_id(eri, :mirin, :sake), []))
+    tab = eri.open_tab("/desk/{id}")
+    expect tab.texts(css(".totals dd")).join(", ") == amounts
+    tab.click("Approve and send")
+    expect ann.open_tab("/questions/{id}").texts(css(".totals dd")).join(", ") == amounts
+  })
+}
+
 test "an editor writes a substitution, and then another for the part that the cook lacks" {
   play(() => {
     (eri, ann) = (stocked_desk(), cook_with("Ann", [:salt]))
