@@ -1,7 +1,7 @@
 # Notes
 
 ## Open questions
-- **Where do the "two levels" start?** We count the app's own lookups. The editor chooses a substitution, the app may replace a missing ingredient of that, and may replace a missing ingredient of the replacement, and there it stops. If the editor's substitution was meant to be the first level, `max_depth` in src/plan.stet should be 1.
+- **Where do the "two levels" start?** We count the app's own lookups. The editor chooses a substitution, the app may replace a missing ingredient of that, and may replace a missing ingredient of the replacement, and there it stops. If the editor's substitution was meant to be the first level, `max_depth` in src/plan.stet should be 1, and so should the number of lookups in src/readiness.stet.
 - **May a draft pass through an avoided ingredient on its way to something else?** We take "never uses" strictly, so no. If a cook avoids sake, "sake and sugar" isn't offered for mirin, even when there's a substitution for sake. The editor writes one without it. The cost is that a cook who avoids fish isn't offered anything made with dashi, though dashi has a mushroom substitution.
 - **May cooks read the answers that others got?** No, since an answer shows what someone has at home and hints at what they avoid.
 
@@ -17,6 +17,9 @@ Drafts and answers:
 - A draft ends only in ingredients that the cook has.
 - A draft never uses an ingredient that the cook avoids, or the one being replaced, at any level.
 - A draft goes at most two levels below the editor's substitution.
+- A draft is built on a substitution for the ingredient and the job that were asked about. It has all the parts of that and of each swap, and nothing else.
+- A draft is made whenever the saved substitutions allow it, and one that's still current is sent when it's approved.
+- The "measure out" list has each ingredient that isn't swapped, once, and nothing else.
 - A substitution reaches a cook only when an editor approves that very draft, and it goes out in that editor's name.
 - Once a cook changes their lists, no draft from before the change can be sent, even if they change them back.
 - A question gets one answer, which is never changed or taken back.
@@ -28,6 +31,7 @@ Drafts and answers:
 - Each part of a substitution has its own job, and a missing part is only replaced by a substitution for that job.
 - Where several saved substitutions would do, the app takes the one that needs the fewest further swaps, then the one that's been sent most often, then the oldest.
 - A saved substitution can't be edited. It's retired, or replaced by a revision, and a draft that uses a retired one can't be sent.
+- A substitution uses only listed ingredients, each in the way that it's measured.
 - A teaspoon is 5 ml and a tablespoon is 15 ml. There are no cups, since a Japanese cup and an American one differ.
 - An amount is only rounded when it's shown. A volume is then off by at most 0.7 ml, or 1/16 tsp below a teaspoon. A weight is off by at most 0.5 g, or 0.06 g below 10 g. A count is off by at most ⅛ piece, or 1/16 below one piece. From a teaspoon, a gram or a piece upward, none is off by more than an eighth of itself. What would round to nothing is "a tiny bit".
 - A cook can have ten questions waiting (the setting MAX_WAITING), and can withdraw one until it's answered.

@@ -14,26 +14,47 @@ Anyone can join as a cook, with a mailed code, which `stet run` prints. On the P
 To check it, run `stet prove --thorough` and `stet test --thorough --scripts`.
 
 ## What's proved
-For every mutation, including any that's added later (src/rules.stet and src/suitability.stet):
-- When a draft is saved, and again when it's sent, it ends only in ingredients that the cook has. None of its ingredients is the one being replaced, or one that they avoid by name or by kind.
+**For every mutation, including any that's added later** (src/rules.stet, with suitability.stet and fidelity.stet). These are also checked at each change.
+- When a draft is saved, and again when it's sent, it ends only in ingredients that the cook has. None of its ingredients is the one being replaced, or one that they avoid by name or by kind. None of its substitutions is retired.
+- When a draft is saved, it's built on a substitution for the ingredient and the job that were asked about. Its lines are just that substitution's parts, in order, with their jobs and amounts. The same goes for the lines under each swap, and a swap is for its own line's ingredient and job.
 - The only substitution that can be sent is the question's saved draft, and only if the cook's lists haven't changed since that was saved.
 - Only an editor sends an answer, in their own name. A saved answer is never edited or removed.
 - Only a cook changes their own lists, and asks or withdraws their own questions.
-- Only editors change ingredients and substitutions, or save drafts. A saved substitution can be retired, but not edited.
+- Only editors change ingredients and substitutions, or save drafts. A substitution uses listed ingredients, each in its own measure. It can be retired, but not edited.
 
-For the search (src/search.stet): it goes at most two levels deep, and finds a plan exactly when the substitutions that it's given allow one, with each missing part replaced for its own job.
+**For making and sending a draft** (src/drafts.stet and answers.stet, with readiness.stet):
+- A draft is made exactly when the question is waiting, the editor's substitution is in use and is for what was asked, and the cook can come by each of its parts within two lookups. Those may use any saved substitution that isn't retired or turned down.
+- A new draft is current: it's for the cook's latest lists, suits them, and uses nothing retired. An editor can read a current draft, given that its ingredients are on the list, which the rules above see to.
+- An approval goes through exactly when the draft is current and is the one that the approval says was read. The answer then has that same outline, down to each amount and note.
+- An answer in words alone carries no substitution, and is refused if the cook's lists have changed since they were read. The compiler checks that no other mutation calls `add_answer`, which is the only way to save an answer from outside the state's module.
+
+**For what a cook is told** (src/privacy.stet and questions.stet):
+- They're shown only their own questions, each with the answer that was sent, or with none if none was.
+- Drafts make no difference to any reply or refusal when they read, tick, ask, withdraw or change their name. Making a draft changes no other table.
+- Another cook's lists make no difference to anything that they read.
+
+The last two cover the exports that privacy.stet lists, which are all that a cook can call but those for joining, signing in and out, and passwords. They say nothing of timing, or of the counter in a new question's id.
+
+**For the "measure out" list** (src/outline.stet and share/amounts.stet):
+- It has each of the plan's unswapped ingredients once, under its own name, and nothing else. The steps below it have the ingredients, jobs and swaps of the plan's lines, in order.
+- Rounding keeps an amount's measure, and moves it by at most 0.7 ml, 0.5 g or ⅛ piece, with a thousandth to spare for floats. From a teaspoon, a gram or a piece upward, it moves it by at most an eighth of itself. That's for amounts up to a billion ml, grams or pieces. Scaling them, adding them up and writing them out are only tested.
+
+All of these proofs trust Stet's store and its sign-in, and say nothing of a call that panics. They stop before a reply is encoded and drawn. The rules are about changes, so they don't look again at rows that an earlier release saved.
 
 ## What's only tested
-- That cooks learn nothing of drafts, or of each other's lists and questions. The compiler checks that only src/access.stet and the rules can open a draft or a cook's lists, but not what's done with them afterward.
-- That the draft which is sent is the one that the editor had on their screen, and uses no retired substitution.
-- That a plan's lines are the right parts of the right substitutions, which of several is preferred, and all the amounts.
-- The mail, the limit on waiting questions, and everything on the page.
+- The amounts. Each step and total of drawn plans is compared with exact fractions. The text of drawn amounts is read back, and has to be within the limits in NOTES.md, which are tighter for small amounts than the proved ones.
+- That cooks learn nothing of each other's questions, or of each other's lists by a write, and that editors' exports refuse them. src/access.tests finds each export by itself, so it also looks for a draft's leak through one that privacy.stet doesn't list.
+- That the page approves the draft that's on the editor's screen, and that a draft survives the trip there and back, even the largest.
+- Which of several substitutions is preferred, and the suggestions and obstacles that an editor is shown.
+- Accounts and roles, the mail, the limit on waiting questions, and everything else on the page.
+
+The store checks at each change that no two ingredients share a name.
 
 Nothing checks the words in an editor's notes and messages, or whether an ingredient is rightly marked as containing fish, gluten and so on.
 
 ## Finding your way
 - share/ has the types that the server and the page both use, such as amounts and a cook's ticks.
-- src/ is the server. Begin with plan.stet, search.stet, state.stet, rules.stet and access.stet. routes.stet lists the files that export what the page calls.
+- src/ is the server. Begin with plan.stet, search.stet, state.stet, rules.stet and access.stet. routes.stet lists the files that export what the page calls. readiness.stet and privacy.stet are only for the proofs.
 - site/ is the page, which starts in site/src/app.stet.
 
 The page uses Stet's look, data tables, combobox, dialogs, menus, tabs, toasts and icons. It leaves two parts that might seem to fit. A draft isn't a tree_view, since that folds and selects, and an editor has to see every line that they approve. A cook's lists aren't a MultiSelect, since it's easier to tick off a shelf than to remember what to type.
