@@ -61,6 +61,7 @@ fn supply(part: Part, depth: Depth, need: Need, library: [Candidate]) -> List<Li
 
   var best: List<Line>? = none
   for candidate in library {
+    invariant best is none or can_get(part, depth, need, library)
     invariant if best is some(found) { is_built_from(library, found, [Due { depth, part }]) }
 
     if not candidate.recipe.is_for(part.ingredient, part.job) { continue }
@@ -99,6 +100,8 @@ pub spec fn is_built_from(library: [Candidate], lines: [Line], due: [Due]) -> Bo
     if are_in_use(library, saved) { spells_out(saved, lines, due) }
   }
 }
+
+// ## Lemmas
 
 proof fn joins(library: [Candidate], lines: [Line], due: [Due], more: [Line], more_due: [Due]) {
   require is_built_from(library, lines, due) and is_built_from(library, more, more_due)
