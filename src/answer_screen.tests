@@ -52,3 +52,13 @@ test "a cook is warned if an old answer no longer fits their lists" {
       and tab.is_visible("3 tbsp for sweetness")
   })
 }
+
+test "the list of questions warns of an avoided ingredient too" {
+  play(() => {
+    (eri, ann, id) = drafted_for_ann()
+    eri.send(approval(eri, id))
+    ann.send(Server.kitchen.set(:avoids_kind(:alcohol), true))
+    expect ann.open_tab("/questions").texts(css(".question .alert"))
+      == ["This answer uses something that you now avoid: White wine."]
+  })
+}
