@@ -1,6 +1,7 @@
 // What a cook sees of an answer.
 import test_tabs { becomes_true, css }
-import server/scenarios
+import server/scenarios { TestClient }
+import ../share/ticks { Tick }
 import ./kitchen
 import ./main { play }
 import ./scenes { approval, drafted_for_ann }
@@ -60,5 +61,52 @@ test "the list of questions warns of an avoided ingredient too" {
     ann.send(Server.kitchen.set(:avoids_kind(:alcohol), true))
     expect ann.open_tab("/questions").texts(css(".question .alert"))
       == ["This answer uses something that you now avoid: White wine."]
+  })
+}
+
+// Returns the text of each of a cook's screens that has `marker`. It follows the navigation, so a
+// screen that's added there is covered too.
+fn screens_with(cook: TestClient, question_id: Str, marker: Str) -> List<Text> {
+  tab = cook.open_tab("/questions/{question_id}")
+  var screens = tab.texts(css("main"))
+  for label in tab.texts(css("header nav a")) {
+    tab.click(css("header nav a", text: label))
+    screens += tab.texts(css("main"))
+  }
+
+  screens.retain(screen => screen.contains(marker))
+  expect not screens.is_empty()
+  screens
+}
+
+// How Ann's lists have changed since she was told to use wine, water and sugar.
+data Changes { avoids_alcohol: Bool, avoids_sugar: Bool, lacks_sugar: Bool, lacks_wine: Bool }
+
+fn expect_warning(screen: Str, opening: Str, of_sugar: Bool, of_wine: Bool) {
+  match (of_sugar, of_wine) {
+    (true, true) => expect screen.contains("{opening}: Sugar, White wine.")
+    (true, false) => expect screen.contains("{opening}: Sugar.")
+    (false, true) => expect screen.contains("{opening}: White wine.")
+    (false, false) => expect not screen.contains(opening)
+  }
+}
+
+test "every screen that has an answer says just what no longer fits" (changes: Changes) {
+  play(() => {
+    (eri, ann, id) = drafted_for_ann()
+    eri.send(approval(eri, id))
+    for (tick, is_ticked) in [
+      (Tick.avoids_kind(:alcohol), changes.avoids_alcohol),
+      (Tick.avoids("sugar"), changes.avoids_sugar),
+      (Tick.has("sugar"), not changes.lacks_sugar),
+      (Tick.has("wine"), not changes.lacks_wine),
+    ] {
+      ann.send(Server.kitchen.set(tick, is_ticked))
+    }
+
+    for screen in screens_with(ann, id, "2 tbsp") {
+      expect_warning(screen, "you now avoid", changes.avoids_sugar, changes.avoids_alcohol)
+      expect_warning(screen, "you no longer have", changes.lacks_sugar, changes.lacks_wine)
+    }
   })
 }
