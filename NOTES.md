@@ -37,7 +37,7 @@ Drafts and answers:
 - A cook can have ten questions waiting (the setting MAX_WAITING), and can withdraw one until it's answered.
 - A question whose job is "something else" has to say what that is.
 - If nothing works, an editor can answer in words alone. That too is refused if the cook's lists have changed since the editor saw them.
-- A cook is warned when an answer that they already have uses something that they now avoid or no longer have.
+- Wherever a cook reads an answer, they're warned if it has them measure out something that they now avoid or no longer have.
 - A substitution that an editor writes for one question is saved at once, and is then offered for others.
 - A cook can ask about an ingredient that isn't listed, and an editor then says which it is, once. If the cook's unit doesn't fit it, the answer is for the substitution's own amount, and says so.
 - An ingredient is never removed, no two share a name, and how it's measured can't change. A correction to its name shows in old answers too.

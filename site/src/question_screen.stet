@@ -3,14 +3,13 @@ import icons { Icon }
 import router
 import widgets/dialog
 import widgets/relative_time { RelativeTime }
-import ../../share/ticks { Ticks }
-import ../../src/ingredients { ListedIngredient }
+import ../../src/ingredients
 import ../../src/kitchen
-import ../../src/outline { Outline }
 import ../../src/questions { OwnQuestion }
 import ./answer_card { AnswerCard }
 import ./layout { Shell }
 import ./question_parts { JobIcon, summary }
+import ./warnings { Warnings }
 
 view QuestionScreen(id: Text) at "/questions/{id}" in Shell {
   live question = await Server.questions.one(id)
@@ -46,24 +45,6 @@ view Waiting() {
     </p>
   </div>
 }
-
-// An answer fitted the cook's lists when it was sent, but they may have changed since.
-view Warnings(shown: Outline, all: List<ListedIngredient>, mine: Ticks) {
-  live used = all.filter(it => shown.totals.any(total => total.ingredient == it.id))
-  live avoided = @used.filter(it => mine.is_avoided(it.id, it.details))
-  live missing = @used.filter(it => not mine.has.has(it.id))
-
-  if not @avoided.is_empty() {
-    <p class="alert danger">"This answer uses something that you now avoid: {names(@avoided)}."</p>
-  }
-  if not @missing.is_empty() {
-    <p class="alert warning">
-      "This answer uses something that you no longer have: {names(@missing)}."
-    </p>
-  }
-}
-
-fn names(listed: [ListedIngredient]) -> Text { listed.map(it => Text(it.details.name)).join(", ") }
 
 view QuestionCard(question: OwnQuestion) {
   <aside class="card stack">

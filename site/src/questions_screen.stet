@@ -1,13 +1,19 @@
 // A cook's list of their own questions.
 import icons { Icon }
 import widgets/relative_time { RelativeTime }
+import ../../share/ticks { Ticks }
+import ../../src/ingredients { ListedIngredient }
+import ../../src/kitchen
 import ../../src/questions { OwnQuestion }
 import ./layout { Shell }
 import ./outline_view { in_short }
 import ./question_parts { JobIcon, summary }
+import ./warnings { Warnings }
 
 view QuestionsScreen() at "/questions" in Shell {
   live mine = await Server.questions.mine()
+  live all = await Server.ingredients.list()
+  live lists = await Server.kitchen.mine()
 
   <title>"My questions"</title>
   <header>
@@ -22,17 +28,18 @@ view QuestionsScreen() at "/questions" in Shell {
     </div>
   }
   <div class="questions">
-    for question in @mine { <QuestionCard question={question}/> }
+    for question in @mine { <QuestionCard question={question} all={@all} lists={@lists}/> }
   </div>
 }
 
-view QuestionCard(question: OwnQuestion) {
+view QuestionCard(question: OwnQuestion, all: List<ListedIngredient>, lists: Ticks) {
   <a class="card question" href="/questions/{question.id}">
     <div class="titled">
       <JobIcon job={question.asked.job}/>
       <div class="two-lines"><h2>{question.name}</h2><small>{summary(question.asked)}</small></div>
     </div>
     if question.answer is some(answer) {
+      if answer.outline is some(shown) { <Warnings shown={shown} all={all} mine={lists}/> }
       <p>{answer.outline.map(shown => in_short(shown)) else "No substitute this time"}</p>
     }
     <div class="row">
