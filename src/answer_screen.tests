@@ -1,10 +1,11 @@
 // What a cook sees of an answer.
 import test_tabs { becomes_true, css }
 import server/scenarios { TestClient }
+import ../share/amounts { Amount }
 import ../share/ticks { Tick }
 import ./kitchen
 import ./main { play }
-import ./scenes { approval, drafted_for_ann }
+import ./scenes { approval, drafted_for_ann, identified_for_ann }
 
 with scenarios, test_tabs
 
@@ -108,5 +109,14 @@ test "every screen that has an answer says just what no longer fits" (changes: C
       expect_warning(screen, "you now avoid", changes.avoids_sugar, changes.avoids_alcohol)
       expect_warning(screen, "you no longer have", changes.lacks_sugar, changes.lacks_wine)
     }
+  })
+}
+
+test "the list of questions says so if an answer isn't for the amount that was asked" {
+  play(() => {
+    (eri, ann, id) = identified_for_ann(Amount { number: 200, unit: :g })
+    eri.send(approval(eri, id))
+    expect ann.open_tab("/questions").texts(css(".question p"))
+      == ["1½ tbsp Cornstarch for 1 tbsp Katakuriko"]
   })
 }

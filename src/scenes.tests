@@ -6,6 +6,7 @@ import ../share/asking { Asked }
 import ../share/recipes { Job }
 import ./account { joined }
 import ./answers
+import ./bench
 import ./drafts { ShownDraft }
 import ./kitchen
 import ./library
@@ -48,6 +49,17 @@ pub fn drafted_for_ann() -> (TestClient, TestClient, Text) {
   ann.send(Server.kitchen.set(:avoids_kind(:fish), true))
   id = ann.send(Server.questions.ask(about_mirin()))
   eri.send(Server.drafts.make(id, substitution_id(eri, :mirin, :sake), []))
+  (eri, ann, id)
+}
+
+// Like `drafted_for_ann`, but Ann asked about "Potato flour", which Eri has said is katakuriko.
+// Its draft has 1½ tbsp of cornstarch for each tablespoon.
+pub fn identified_for_ann(amount: Amount) -> (TestClient, TestClient, Text) {
+  (eri, ann) = (stocked_desk(), cook_with("Ann", [:cornstarch]))
+  asked = Asked { subject: :unlisted("Potato flour"), job: :thickening, amount }
+  id = ann.send(Server.questions.ask(asked))
+  eri.send(Server.bench.identify(id, "katakuriko"))
+  eri.send(Server.drafts.make(id, substitution_id(eri, :katakuriko, :cornstarch), []))
   (eri, ann, id)
 }
 
