@@ -169,7 +169,8 @@ test "an editor says which ingredient a cook meant, once, and can then answer" {
       and e.message.contains("already been chosen")
 
     // Grams can't be turned into spoons, so the draft is for the substitution's own amount.
-    tab.click("Make a draft of 1½ tbsp Cornstarch")
+    expect tab.is_visible("Ann can use 1½ tbsp Cornstarch for 1 tbsp Katakuriko.")
+    tab.click("Make a draft of 1½ tbsp Cornstarch for 1 tbsp Katakuriko")
     expect tab.is_visible("For 1 tbsp Katakuriko, measure out")
   })
 }

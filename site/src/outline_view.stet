@@ -1,5 +1,6 @@
 // Draws a draft or an answer, which look the same to the editor and the cook.
 import icons { Icon }
+import ../../share/amounts { Amount }
 import ../../src/outline { Credit, Outline, Step }
 
 // `name` is the ingredient being replaced, and `factor` multiplies every amount. `buttons` goes
@@ -67,7 +68,10 @@ view Instruction(name: Str, credit: Credit) {
   </li>
 }
 
-// Gives a text such as "2 tbsp White wine + 1 tbsp Sugar".
-pub fn in_short(shown: Outline) -> Text {
-  shown.totals.map(total => "{total.portion.text()} {total.name}").join(" + ")
+// Gives a text such as "2 tbsp White wine + 1 tbsp Sugar". If that couldn't be scaled to the amount
+// that was asked, it adds how much of `name` it's for.
+pub fn in_short(shown: Outline, name: Str, asked: Amount) -> Text {
+  totals = shown.totals.map(total => "{total.portion.text()} {total.name}").join(" + ")
+  if shown.portion.measure == asked.unit.measure { return totals }
+  "{totals} for {shown.portion.text()} {name}"
 }

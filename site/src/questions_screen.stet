@@ -38,9 +38,11 @@ view QuestionCard(question: OwnQuestion, all: List<ListedIngredient>, lists: Tic
       <JobIcon job={question.asked.job}/>
       <div class="two-lines"><h2>{question.name}</h2><small>{summary(question.asked)}</small></div>
     </div>
-    if question.answer is some(answer) {
-      if answer.outline is some(shown) { <Warnings shown={shown} all={all} mine={lists}/> }
-      <p>{answer.outline.map(shown => in_short(shown)) else "No substitute this time"}</p>
+    if question.answer?.outline is some(shown) {
+      <Warnings shown={shown} all={all} mine={lists}/>
+      <p>{in_short(shown, question.name, question.asked.amount)}</p>
+    } else if question.answer is not none {
+      <p>"No substitute this time"</p>
     }
     <div class="row">
       if question.answer is some(answer) {

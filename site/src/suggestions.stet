@@ -82,7 +82,7 @@ view SuggestionRow(
         } else {
           <button
             class.primary={draft is none}
-            aria-label="Make a draft of {in_short(shown)}"
+            aria-label="Make a draft of {in_short(shown, question.name, question.asked.amount)}"
             on.click={await Server.drafts.make(question.id, @saved.id, [])}
           >
             "Make a draft"
@@ -92,7 +92,7 @@ view SuggestionRow(
     </div>
     if suggestion.outline is some(shown) {
       <p class="verdict success">
-        <Icon name={icons.circle_check}/><span>"{question.cook} can use {in_short(shown)}."</span>
+        <Icon name={icons.circle_check}/><span>"{question.cook} can use {in_short(shown, question.name, question.asked.amount)}."</span>
       </p>
     }
     for obstacle in suggestion.obstacles {
