@@ -1,12 +1,14 @@
 // An editor answers questions through the page.
 import test_tabs { becomes_true, css }
 import server/scenarios
+import ../share/amounts { Amount }
 import ./kitchen
 import ./library { type_part }
 import ./main { play }
 import ./people { invited }
 import ./scenes {
-  about_mirin, asking_for, cook_with, drafted_for_ann, stocked_desk, substitution_id,
+  about_mirin, asking_for, cook_with, drafted_for_ann, identified_for_ann, stocked_desk,
+  substitution_id,
 }
 import ./drafts
 
@@ -172,5 +174,14 @@ test "an editor says which ingredient a cook meant, once, and can then answer" {
     expect tab.is_visible("Ann can use 1½ tbsp Cornstarch for 1 tbsp Katakuriko.")
     tab.click("Make a draft of 1½ tbsp Cornstarch for 1 tbsp Katakuriko")
     expect tab.is_visible("For 1 tbsp Katakuriko, measure out")
+  })
+}
+
+test "a new substitution starts from the cook's amount, in the cook's unit" {
+  play(() => {
+    (eri, _, id) = identified_for_ann(Amount { number: 200, unit: :g })
+    tab = eri.open_tab("/desk/{id}")
+    tab.click("Write a new one")
+    expect (tab.value("Instead of: amount"), tab.value("Instead of: unit")) == ("200", "g")
   })
 }

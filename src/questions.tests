@@ -107,3 +107,22 @@ test "a unit that's chosen before the ingredient is kept, if it fits" with test_
     expect tab.value("Unit") == "g"
   })
 }
+
+test "200 g of miso isn't sent as 200 tbsp" with test_tabs {
+  play(() => {
+    (_, ann) = (stocked_desk(), joined("Ann"))
+    tab = ann.open_tab("/ask")
+    tab.type("Amount", "200")
+    tab.type("Unit", "g")
+    tab.type("Ingredient", "White miso")
+    tab.press("enter")
+    tab.click("Seasoning")
+    tab.click("Send to the editors")
+    expect ann.send(Server.questions.mine()).map(it => it.asked.amount) == []
+    expect tab.texts(css(".field-error")) == ["White miso is measured by spoon or ml."]
+
+    tab.type("Unit", "ml")
+    tab.click("Send to the editors")
+    expect tab.is_visible("200 ml for seasoning")
+  })
+}
