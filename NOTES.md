@@ -32,6 +32,7 @@ Drafts and answers:
 - Where several saved substitutions would do, the app takes the one that needs the fewest further swaps, then the one that's been sent most often, then the oldest.
 - A saved substitution can't be edited. It's retired, or replaced by a revision, and a draft that uses a retired one can't be sent.
 - A substitution uses only listed ingredients, each in the way that it's measured.
+- A form never changes an amount that has been entered. If its unit doesn't fit the ingredient, it's refused, with the reason.
 - A teaspoon is 5 ml and a tablespoon is 15 ml. There are no cups, since a Japanese cup and an American one differ.
 - An amount is only rounded when it's shown. A volume is then off by at most 0.7 ml, or 1/16 tsp below a teaspoon. A weight is off by at most 0.5 g, or 0.06 g below 10 g. A count is off by at most ⅛ piece, or 1/16 below one piece. From a teaspoon, a gram or a piece upward, none is off by more than an eighth of itself. What would round to nothing is "a tiny bit".
 - A cook can have ten questions waiting (the setting MAX_WAITING), and can withdraw one until it's answered.

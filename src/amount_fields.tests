@@ -57,7 +57,8 @@ test "an ingredient brings its units, and never changes an amount that has been 
         }
       }
 
-      if entry is not :ingredient(_) { is_entered = true }
+      // A browser tells the page nothing if the unit that's picked is the one that was showing.
+      if entry is not :ingredient(_) and form.amount(tab) != before { is_entered = true }
     }
   })
 }

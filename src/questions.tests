@@ -97,14 +97,14 @@ test "nobody else can open or withdraw a cook's question as their own" {
   })
 }
 
-test "a unit that's chosen before the ingredient is kept, if it fits" with test_tabs {
+test "a unit that's chosen before the ingredient is kept, even if it doesn't fit" with test_tabs {
   play(() => {
     (_, tab) = (stocked_desk(), joined("Ann").open_tab("/ask"))
     tab.type("Unit", "tsp")
     type_question(tab)
     expect tab.value("Unit") == "tsp"
     tab.type("Ingredient", "Kombu")
-    expect tab.value("Unit") == "g"
+    expect tab.value("Unit") == "tsp" and tab.texts(css("select option")) == ["tsp", "g"]
   })
 }
 

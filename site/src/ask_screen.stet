@@ -9,7 +9,7 @@ import ../../src/questions
 import ./catalog
 import ./kitchen_screen { KitchenEditor }
 import ./layout { Field, Shell }
-import ./pickers { IngredientPicker, UnitPicker }
+import ./pickers { AmountFields, IngredientPicker }
 import ./question_parts { JobIcon, KitchenSummary }
 
 view AskScreen() at "/ask" in Shell {
@@ -76,10 +76,7 @@ view SubjectFields(all: List<ListedIngredient>) {
           />
         }
       </div>
-      <div>
-        <input name="amount.number" aria-label="Amount" inputmode="decimal" value="1" required/>
-      </div>
-      <div><UnitPicker name="amount.unit" label="Unit" measure={@measure}/></div>
+      <AmountFields name="amount" number_label="Amount" unit_label="Unit" measure={@measure}/>
     </div>
     <div>
       <button type="button" class="link" on.click={(@is_listed, @chosen) = (not @is_listed, "")}>

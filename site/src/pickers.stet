@@ -1,7 +1,7 @@
-// Named fields for choosing an ingredient and its unit.
+// Named fields for choosing an ingredient and its amount.
 import text_search
 import widgets/combobox { Option, SearchableSelect }
-import ../../share/amounts { Measure, Unit }
+import ../../share/amounts { Amount, Measure, Unit }
 import ../../src/ingredients { ListedIngredient }
 import ./catalog { matching, name_of }
 
@@ -50,20 +50,39 @@ fn best_matches(all: [ListedIngredient], search: Str) -> List<Option> {
   found.map(it => Option { value: it.id, label: it.details.name })
 }
 
-// Offers only the units of `measure`, once that's known, and keeps the chosen one if it's among
-// them.
-pub view UnitPicker(name: HtmlName, label: Str, measure: Measure?, initial: Unit? = none) {
-  live units = Unit.all.filter(unit => measure is none or measure == unit.measure)
-  var chosen = initial
-  live default = @units.first_where(unit => @chosen == unit) else @units[0]
+// The unit follows `measure` until an amount has been entered, and then only the person changes it.
+// Otherwise 200 g could become 200 tbsp. If it doesn't fit, the server says so.
+pub view AmountFields(
+  name: HtmlName,
+  number_label: Str,
+  unit_label: Str,
+  measure: Measure?,
+  initial: Amount? = none,
+) {
+  var entered = initial?.unit
+  live offered =
+    Unit.all.filter(unit => measure is none or measure == unit.measure or @entered == unit)
+  live chosen = @entered else @offered[0]
 
-  <select
-    name={name}
-    aria-label={label}
-    key={measure}
-    value={@default.name}
-    on.input={@chosen = Unit.from_name(value)}
-  >
-    for unit in @units { <option value={unit.name}>{unit.name}</option> }
-  </select>
+  <div>
+    <input
+      name="{name}.number"
+      aria-label={number_label}
+      inputmode="decimal"
+      value={initial?.number_text() else "1"}
+      required
+      on.input={@entered = @chosen}
+    />
+  </div>
+  <div>
+    <select
+      name="{name}.unit"
+      aria-label={unit_label}
+      key={measure}
+      value={@chosen.name}
+      on.input={@entered = Unit.from_name(value)}
+    >
+      for unit in @offered { <option value={unit.name}>{unit.name}</option> }
+    </select>
+  </div>
 }

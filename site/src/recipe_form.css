@@ -5,7 +5,7 @@
 @media (max-width: 40rem) {
   .part-fields { grid-template-columns: 4rem 5rem 1fr 2.25rem; grid-auto-flow: dense; margin-bottom: 0.5rem }
   .part-fields > :first-child { grid-column: 1 / 4 }
-  .part-fields > :nth-child(2) { grid-column: 1 }
-  .part-fields > :nth-child(3) { grid-column: 2 }
+  .part-fields > :global(:nth-child(2)) { grid-column: 1 }
+  .part-fields > :global(:nth-child(3)) { grid-column: 2 }
   .part-fields > :nth-child(4) { grid-column: 3 / 5 }
 }

@@ -4,7 +4,7 @@ import widgets/dialog
 import ../../share/recipes { Job, Part, Recipe, max_parts }
 import ../../src/ingredients { ListedIngredient }
 import ./catalog
-import ./pickers { IngredientPicker, UnitPicker }
+import ./pickers { AmountFields, IngredientPicker }
 
 // `replaces`, `parts` and `note` are what the form starts with.
 pub view RecipeDialog(
@@ -102,23 +102,13 @@ view PartFields(
         on.choose={@chosen = value}
       />
     </div>
-    <div>
-      <input
-        name="{name}.amount.number"
-        aria-label="{label}: amount"
-        inputmode="decimal"
-        value={initial?.amount.number_text() else "1"}
-        required
-      />
-    </div>
-    <div>
-      <UnitPicker
-        name="{name}.amount.unit"
-        label="{label}: unit"
-        measure={catalog.find(all, @chosen)?.measure}
-        initial={initial?.amount.unit}
-      />
-    </div>
+    <AmountFields
+      name="{name}.amount"
+      number_label="{label}: amount"
+      unit_label="{label}: unit"
+      measure={catalog.find(all, @chosen)?.measure}
+      initial={initial?.amount}
+    />
     <div>
       <select
         name="{name}.job"
