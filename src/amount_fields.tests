@@ -2,8 +2,11 @@
 import test_tabs { BrowserTab, css }
 import server/scenarios
 import ../share/amounts { Measure, Unit }
+import ../share/food { Ingredient }
+import ../share/recipes { Recipe }
+import ./account { signed_in }
+import ./library { spoon_of }
 import ./main { play }
-import ./scenes { stocked_desk }
 
 table Form | ingredient: Str          | number: Str          | unit: Str {
   asking   | "Ingredient"             | "Amount"             | "Unit"
@@ -12,10 +15,15 @@ table Form | ingredient: Str          | number: Str          | unit: Str {
 }
 
 fn Form.open(self) -> BrowserTab {
-  tab = stocked_desk().open_tab(if self is :asking { "/ask" } else { "/library" })
+  editor = signed_in("admin")
+  foods =
+    Measure.all.map(measure => spoon_of(editor, Ingredient { name: food_by(measure), measure }))
+  sugar = spoon_of(editor, Ingredient { name: "Sugar" })
+  _ = editor.send(Server.library.add(Recipe { replaces: sugar, parts: [foods[0]] }))
+  tab = editor.open_tab(if self is :asking { "/ask" } else { "/library" })
   if self is :writing { tab.click("Write a substitution") }
   if self is :revising {
-    tab.click("Change Daikon for texture")
+    tab.click("Change Sugar for sweetness")
     tab.click("Revise")
   }
 
@@ -34,20 +42,21 @@ table food_by(measure: Measure) -> Str {
   :count  => "Shiso"
 }
 
-type Entry = ingredient(Measure) | number | unit(position: u8)
+type Entry = ingredient(Measure) | number | last_unit
 
 test "an ingredient brings its units, and never changes an amount that has been entered" (
-  entries: [Entry; 8],
+  first: Entry,
+  second: Entry,
 ) with scenarios, test_tabs {
   play(() => {
     form = each(Form.all)
     tab = form.open()
     var is_entered = form is :revising
-    for i, entry in entries {
-      (before, units) = (form.amount(tab), form.units(tab))
+    for i, entry in [first, second] + Measure.all.map(measure => Entry.ingredient(measure)) {
+      before = form.amount(tab)
       match entry {
         :number => tab.type(form.number, "{i + 2}")
-        :unit(position) => tab.type(form.unit, units[Int(position) % units.size])
+        :last_unit => tab.type(form.unit, form.units(tab).reversed()[0])
         :ingredient(measure) => {
           tab.type(form.ingredient, food_by(measure))
           tab.press("tab")

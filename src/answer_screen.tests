@@ -1,7 +1,7 @@
 // What a cook sees of an answer.
 import test_tabs { becomes_true, css }
 import server/scenarios { TestClient }
-import ../share/amounts { Amount, Number, Unit }
+import ../share/amounts { Amount }
 import ../share/ticks { Tick }
 import ./kitchen
 import ./main { play }
@@ -121,9 +121,8 @@ test "the list of questions says so if an answer isn't for the amount that was a
   })
 }
 
-test "every screen that has an answer has the amount that it stands in for" (number: Number) {
+test "every screen that has an answer has the amount that it stands in for" (asked: Amount) {
   play(() => {
-    asked = Amount { number, unit: each(Unit.all) }
     (eri, ann, id) = identified_for_ann(asked)
     eri.send(approval(eri, id))
     replaced = if asked.unit is :g | :piece { "1 tbsp" } else { asked.portion().text() }
