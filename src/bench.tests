@@ -7,7 +7,7 @@ import ./library { type_part }
 import ./main { play }
 import ./people { invited }
 import ./scenes {
-  about_mirin, asking_for, cook_with, drafted_for_ann, identified_for_ann, stocked_desk,
+  about_mirin, approval, asking_for, cook_with, drafted_for_ann, identified_for_ann, stocked_desk,
   substitution_id,
 }
 import ./drafts
@@ -183,5 +183,15 @@ test "a new substitution starts from the cook's amount, in the cook's unit" {
     tab = eri.open_tab("/desk/{id}")
     tab.click("Write a new one")
     expect (tab.value("Instead of: amount"), tab.value("Instead of: unit")) == ("200", "g")
+  })
+}
+
+test "what a cook called an ingredient is still shown once an editor has said which it is" {
+  play(() => {
+    (eri, ann, id) = identified_for_ann(Amount { number: 2, unit: :tbsp })
+    expect eri.open_tab("/desk/{id}")
+      .is_visible("Asked about “Potato flour”, which an editor took to be Katakuriko.")
+    eri.send(approval(eri, id))
+    expect ann.open_tab("/questions/{id}").has_text(css("aside"), "“Potato flour”")
   })
 }
