@@ -28,7 +28,9 @@ view QuestionsScreen() at "/questions" in Shell {
     </div>
   }
   <div class="questions">
-    for question in @mine { <QuestionCard question={question} all={@all} lists={@lists}/> }
+    for question in @mine {
+      <QuestionCard question={question} all={@all} lists={@lists}/>
+    }
   </div>
 }
 

@@ -92,7 +92,10 @@ view SuggestionRow(
     </div>
     if suggestion.outline is some(shown) {
       <p class="verdict success">
-        <Icon name={icons.circle_check}/><span>"{question.cook} can use {in_short(shown, question.name, question.asked.amount)}."</span>
+        <Icon name={icons.circle_check}/>
+        <span>
+          "{question.cook} can use {in_short(shown, question.name, question.asked.amount)}."
+        </span>
       </p>
     }
     for obstacle in suggestion.obstacles {
