@@ -70,6 +70,10 @@ pub State is saved_state.Stored {
     )
     proved require kept_questions
 
+    kept_words =
+      tx.keeps_rule("a question keeps all that its cook wrote", words_stay(before, after))
+    proved require kept_words
+
     kept_drafts = tx.keeps_rule(
       "a draft is the editors' own, and suits the cook's lists",
       drafts_suit(before, after, tx),
@@ -172,6 +176,18 @@ fn questions_stay(before: State, after: State, tx: Tx) -> Bool {
       and edited.asked.subject is :listed(id)
       and edited == previous.about(id)
   })
+}
+
+fn words_stay(before: State, after: State) -> Bool {
+  after.questions.all_changes(before.questions, (_, was, now) => {
+    (some(previous), some(edited)) = (was, now) else return true
+    edited.as_written() == previous.as_written()
+  })
+}
+
+fn Question.as_written(self) -> Asked {
+  name = @typed_name else return @asked
+  Asked { ..@asked, subject: :unlisted(name) }
 }
 
 fn drafts_suit(before: State, after: State, tx: Tx) -> Bool {

@@ -10,7 +10,7 @@ import server/private_rows { Private }
 import server/saved_state { Tx }
 import server/store
 import ../share/asking { Asked }
-import ../share/food { Ingredient }
+import ../share/food { Ingredient, IngredientName }
 import ../share/recipes { LongText, Part, Recipe }
 import ../share/ticks { Ticks }
 import ./fidelity
@@ -50,7 +50,13 @@ pub type Substitutions = store.Table<Text, Substitution, store.InMemory, Substit
 // `revision` goes up with each change, so lists that are changed and changed back still differ.
 pub data Kitchen { ticks: Ticks = Ticks {}, revision: Int = 0 }
 
-pub data Question { cook_id: Text, asked: Asked, asked_at: Moment }
+// Once an editor has said which ingredient was meant, `typed_name` is what the cook had called it.
+pub data Question {
+  cook_id: Text,
+  asked: Asked,
+  asked_at: Moment,
+  typed_name: IngredientName? = none,
+}
 
 pub fn Question.about(self, ingredient: Str) -> Question {
   Question { ..self, asked: Asked { ..@asked, subject: :listed(ingredient) } }
