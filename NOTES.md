@@ -40,6 +40,6 @@ Drafts and answers:
 - If nothing works, an editor can answer in words alone. That too is refused if the cook's lists have changed since the editor saw them.
 - Wherever a cook reads an answer, they're warned if it has them measure out something that they now avoid or no longer have.
 - A substitution that an editor writes for one question is saved at once, and is then offered for others.
-- A cook can ask about an ingredient that isn't listed, and an editor then says which it is, once. If the cook's unit doesn't fit it, the answer is for the substitution's own amount, and says so.
+- A cook can ask about an ingredient that isn't listed, and an editor then says which it is, once. The cook's own name for it is kept, and shown to both. If the cook's unit doesn't fit it, the answer is for the substitution's own amount, and says so.
 - An ingredient is never removed, no two share a name, and how it's measured can't change. A correction to its name shows in old answers too.
 - A cook is mailed a link when their answer is sent.

@@ -19,7 +19,7 @@ To check it, run `stet prove --thorough` and `stet test --thorough --scripts`.
 - When a draft is saved, it's built on a substitution for the ingredient and the job that were asked about. Its lines are just that substitution's parts, in order, with their jobs and amounts. The same goes for the lines under each swap, and a swap is for its own line's ingredient and job.
 - The only substitution that can be sent is the question's saved draft, and only if the cook's lists haven't changed since that was saved.
 - Only an editor sends an answer, in their own name. A saved answer is never edited or removed.
-- Only a cook changes their own lists, and asks or withdraws their own questions.
+- Only a cook changes their own lists, and asks or withdraws their own questions. A question keeps all that its cook wrote.
 - Only editors change ingredients and substitutions, or save drafts. A substitution uses listed ingredients, each in its own measure. It can be retired, but not edited.
 
 **For making and sending a draft** (src/drafts.stet and answers.stet, with readiness.stet):

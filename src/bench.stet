@@ -23,6 +23,7 @@ pub data Suggestion { saved: ListedSubstitution, outline: Outline?, obstacles: L
 pub data Bench {
   id: Text,
   name: Text,
+  typed_name: Text?,
   asked: Asked,
   asked_at: Moment,
   cook: Text,
@@ -38,6 +39,7 @@ export query open(editor: Staff, db: State, id: Text) -> Bench {
   Bench {
     id,
     name: questions.name_of(db, question.asked.subject),
+    typed_name: question.typed_name,
     asked: question.asked,
     asked_at: question.asked_at,
     cook: account.name_of(db, question.cook_id),

@@ -15,6 +15,7 @@ pub data Quota { max_waiting: Int }
 pub data OwnQuestion {
   key id: Text,
   name: Text,
+  typed_name: Text?,
   asked: Asked,
   asked_at: Moment,
   answer: ShownAnswer?,
@@ -36,6 +37,7 @@ export query one(cook: User, db: State, id: Text) -> OwnQuestion {
   OwnQuestion {
     id,
     name: name_of(db, question.asked.subject),
+    typed_name: question.typed_name,
     asked: question.asked,
     asked_at: question.asked_at,
     answer: access.own_answer(db, cook, id).map(answer => ShownAnswer(db, question, answer)),

@@ -186,7 +186,7 @@ fn words_stay(before: State, after: State) -> Bool {
 }
 
 fn Question.as_written(self) -> Asked {
-  name = @typed_name else return @asked
+  (:listed(_), some(name)) = (@asked.subject, @typed_name) else return @asked
   Asked { ..@asked, subject: :unlisted(name) }
 }
 

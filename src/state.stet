@@ -59,7 +59,10 @@ pub data Question {
 }
 
 pub fn Question.about(self, ingredient: Str) -> Question {
-  Question { ..self, asked: Asked { ..@asked, subject: :listed(ingredient) } }
+  var identified = self
+  if @asked.subject is :unlisted(name) { identified.typed_name = name }
+  identified.asked.subject = :listed(ingredient)
+  identified
 }
 
 pub data QuestionIndexes { cook: store.Index<Text> }

@@ -141,13 +141,23 @@ test "only a cook asks or withdraws their own questions" {
 
 test "a question only changes when an editor names its ingredient" {
   rule = "a question only changes when an editor names its ingredient"
-  about_sake = question_by("ann").about("sake")
+  about_sake = Question { ..question_by("ann").about("sake"), typed_name: "Hon-mirin" }
   expect broken_rule("eri", db => db.questions.put("unlisted", about_sake)) is none
   expect broken_rule("ann", db => db.questions.put("unlisted", about_sake)) == rule
   expect broken_rule("eri", db => db.questions.put("waiting", about_sake)) == rule
   other = each("bo", "eri")
   expect broken_rule(other, db => db.questions.put(each("waiting", "unlisted"), question_by(other)))
     == rule
+}
+
+// The rule above refuses such an edit first, unless `Question.about` is at fault.
+test "a question keeps all that its cook wrote" {
+  before = sample_state()
+  var after = copy before
+  after.questions.put("unlisted", question_by("ann"))
+  expect not words_stay(before, after)
+  after.questions.put("unlisted", Question { ..question_by("ann"), typed_name: "Hon-mirin" })
+  expect words_stay(before, after)
 }
 
 fn plan_with(ingredient: Str) -> Plan {

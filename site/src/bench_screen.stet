@@ -10,7 +10,7 @@ import ./answer_card { AnswerCard }
 import ./draft_card { DraftCard }
 import ./identify_form { IdentifyForm }
 import ./layout { Shell }
-import ./question_parts { JobIcon, KitchenSummary, summary }
+import ./question_parts { JobIcon, KitchenSummary, TypedName, summary }
 import ./suggestions { Suggestions }
 
 view BenchScreen(id: Text) at "/desk/{id}" in Shell {
@@ -48,6 +48,7 @@ view CookCard(question: Bench, all: List<ListedIngredient>) {
       <h2>"From {question.cook}"</h2>
       <small>"Asked " <RelativeTime at={question.asked_at} is_past={true}/></small>
     </div>
+    <TypedName typed={question.typed_name} name={question.name}/>
     if not question.asked.details.is_blank() { <p class="typed">{question.asked.details}</p> }
     <KitchenSummary lists={question.lists} all={all}/>
   </aside>

@@ -11,6 +11,13 @@ pub fn summary(asked: Asked) -> Text {
   "{asked.amount.portion().text()} for {asked.job.purpose}{dish}"
 }
 
+// Lets an editor or the cook notice if the wrong ingredient was chosen.
+pub view TypedName(typed: Text?, name: Str) {
+  if typed is some(words) {
+    <p class="typed">"Asked about “{words}”, which an editor took to be {name}."</p>
+  }
+}
+
 pub view JobIcon(job: Job) {
   <span class="job-icon job-{job.name}"><Icon name={job_drawing(job)}/></span>
 }

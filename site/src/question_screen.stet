@@ -8,7 +8,7 @@ import ../../src/kitchen
 import ../../src/questions { OwnQuestion }
 import ./answer_card { AnswerCard }
 import ./layout { Shell }
-import ./question_parts { JobIcon, summary }
+import ./question_parts { JobIcon, TypedName, summary }
 import ./warnings { Warnings }
 
 view QuestionScreen(id: Text) at "/questions/{id}" in Shell {
@@ -49,6 +49,7 @@ view Waiting() {
 view QuestionCard(question: OwnQuestion) {
   <aside class="card stack">
     <h2>"Your question"</h2>
+    <TypedName typed={question.typed_name} name={question.name}/>
     if not question.asked.details.is_blank() { <p class="typed">{question.asked.details}</p> }
     <p class="muted">"Asked " <RelativeTime at={question.asked_at} is_past={true}/></p>
     if question.answer is none {
