@@ -129,3 +129,13 @@ test "every screen that has an answer has the amount that it stands in for" (ask
     for screen in screens_with(ann, id, "for thickening") { expect screen.contains(replaced) }
   })
 }
+
+test "a question in grams can be asked again, though its ingredient turned out to go by spoons" {
+  play(() => {
+    (eri, ann, id) = identified_for_ann(Amount { number: 200, unit: :g })
+    eri.send(approval(eri, id))
+    tab = ann.open_tab("/questions/{id}")
+    tab.click("Ask again with my current lists")
+    expect tab.is_visible("Your question is with the editors")
+  })
+}
