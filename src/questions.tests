@@ -1,7 +1,12 @@
+import calls { Seen }
 import tasks
 import test_tabs { BrowserTab, css }
 import server/scenarios { wait }
-import ./account { joined }
+import ../share/amounts { Measure }
+import ../share/food { Ingredient }
+import ./account { joined, signed_in }
+import ./bench
+import ./ingredients
 import ./main { play }
 import ./scenes { about_mirin, asking_for, stocked_desk }
 
@@ -124,5 +129,28 @@ test "200 g of miso isn't sent as 200 tbsp" with test_tabs {
     tab.type("Unit", "ml")
     tab.click("Send to the editors")
     expect tab.is_visible("200 ml for seasoning")
+  })
+}
+
+test "any answered question can be asked again, just as it was" (drawn: Asked, measure: Measure)
+    with test_tabs {
+  play(() => {
+    (editor, ann) = (signed_in("admin"), joined("Ann"))
+    kinako = editor.send(Server.ingredients.add(Ingredient { name: "Kinako", measure }))
+    is_listed = drawn.subject is :listed(_) and drawn.amount.unit.measure == measure
+    id = ann.send(Server.questions.ask(Asked {
+      ..drawn,
+      subject: if is_listed { :listed(kinako) } else { :unlisted("Soybean flour") },
+      details: "It's dusted on top.",
+    }))
+
+    if not is_listed { editor.send(Server.bench.identify(id, kinako)) }
+    reading = editor.send(Server.bench.open(id)).reading
+    editor.send(Server.answers.explain(Seen.of(reading), "Sorry."))
+    ann.open_tab("/questions/{id}").click("Ask again with my current lists")
+    mine = ann.send(Server.questions.mine())
+    expect mine.size == 2
+    (again, first) = (mine[0], mine[1])
+    expect again == OwnQuestion { ..first, id: again.id, asked_at: again.asked_at, answer: none }
   })
 }
