@@ -148,6 +148,7 @@ test "an answered question no longer counts as waiting" {
     expect ann.send(Server.questions.ask(about_mirin())) fails e and e.message.contains("waiting")
     eri.send(approval(eri, id))
     _ = ann.send(Server.questions.ask(about_mirin()))
+    expect ann.send(Server.questions.ask_again(id)) fails e and e.message.contains("waiting")
   })
 }
 

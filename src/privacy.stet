@@ -15,7 +15,13 @@ import ./state { Draft, Kitchen, State, UserName }
 
 // Every query that a cook may call, and every mutation that's given the State. Add each new one.
 pub type Read = me | ingredients | lists | questions | question(id: Text)
-pub type Write = rename(Edit<UserName>) | tick(Tick, Bool) | ask(Asked) | withdraw(id: Text)
+
+pub type Write =
+  | rename(Edit<UserName>)
+  | tick(Tick, Bool)
+  | ask(Asked)
+  | ask_again(id: Text)
+  | withdraw(id: Text)
 
 type Reply =
   | me(Me)
@@ -52,6 +58,7 @@ fn reply_to_write(edit db: State, edit tx: Tx, cook: User, write: Write) -> Repl
   match write {
     :rename(change) => return :text(account.rename(cook, edit db, change))
     :ask(asked) => return :text(questions.ask(cook, edit db, edit tx, asked))
+    :ask_again(id) => return :text(questions.ask_again(cook, edit db, edit tx, id))
     :tick(tick, is_ticked) => kitchen.set(cook, edit db, tick, is_ticked)
     :withdraw(id) => questions.withdraw(cook, edit db, id)
   }

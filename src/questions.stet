@@ -73,6 +73,20 @@ export mutation ask(cook: User, edit db: State, edit tx: Tx, asked: Asked) -> Te
     fail calls.invalid("Tell us what it does in the dish.", field: "details")
   }
 
+  add_waiting(edit db, edit tx, cook, Question {
+    cook_id: cook.id,
+    asked: Asked { ..asked, subject },
+    asked_at: tx.now,
+  })
+}
+
+// `ask` won't do for this, since the cook's unit may not fit the ingredient that an editor named.
+export mutation ask_again(cook: User, edit db: State, edit tx: Tx, id: Text) -> Text {
+  again = Question { ..access.own_question(db, cook, id), asked_at: tx.now }
+  add_waiting(edit db, edit tx, cook, again)
+}
+
+fn add_waiting(edit db: State, edit tx: Tx, cook: User, take question: Question) -> Text {
   max_waiting = Given<Quota>.get().max_waiting
   if access.own_question_ids(db, cook).count(id => not db.answers.has(id)) >= max_waiting {
     fail calls.invalid(
@@ -81,12 +95,7 @@ export mutation ask(cook: User, edit db: State, edit tx: Tx, asked: Asked) -> Te
   }
 
   id = tx.new_id()
-  db.questions.insert(id, Question {
-    cook_id: cook.id,
-    asked: Asked { ..asked, subject },
-    asked_at: tx.now,
-  })
-
+  db.questions.insert(id, question)
   id
 }
 

@@ -90,13 +90,14 @@ test "only ten questions can wait, even if more are sent at once" {
   })
 }
 
-test "nobody else can open or withdraw a cook's question as their own" {
+test "nobody else can open, repeat or withdraw a cook's question as their own" {
   play(() => {
     (eri, ann) = (stocked_desk(), joined("Ann"))
     id = ann.send(Server.questions.ask(about_mirin()))
     for other in [eri, joined("Bo")] {
       expect other.send(Server.questions.mine()).is_empty()
       expect other.send(Server.questions.one(id)) fails e and e.kind is :not_found
+      expect other.send(Server.questions.ask_again(id)) fails e and e.kind is :not_found
       expect other.send(Server.questions.withdraw(id)) fails e and e.kind is :not_found
     }
   })

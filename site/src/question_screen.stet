@@ -55,7 +55,7 @@ view QuestionCard(question: OwnQuestion) {
     if question.answer is none {
       <button on.click={await withdraw(question.id)}>"Withdraw this question"</button>
     } else {
-      <button on.click={await ask_again(question)}>"Ask again with my current lists"</button>
+      <button on.click={await ask_again(question.id)}>"Ask again with my current lists"</button>
     }
   </aside>
 }
@@ -67,7 +67,7 @@ fn withdraw(id: Text) {
   }
 }
 
-fn ask_again(question: OwnQuestion) {
-  id = await Server.questions.ask(question.asked)
+fn ask_again(earlier_id: Text) {
+  id = await Server.questions.ask_again(earlier_id)
   router.push("/questions/{id}")
 }
