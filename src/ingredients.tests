@@ -62,3 +62,12 @@ test "a cook can read the ingredients but not change them, and a visitor can do 
     expect anonymous().send(Server.ingredients.list()) fails e and e.kind is :signed_out
   })
 }
+
+test "a second space doesn't make a new ingredient" {
+  play(() => {
+    editor = signed_in("admin")
+    _ = editor.send(Server.ingredients.add(Ingredient { name: "Soy sauce" }))
+    expect editor.send(Server.ingredients.add(Ingredient { name: "Soy  sauce" })) fails e
+      and e.message == "Soy sauce is already on the list."
+  })
+}
