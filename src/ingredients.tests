@@ -1,7 +1,10 @@
 import test_tabs { css }
 import server/scenarios { TestClient, anonymous }
+import ../share/asking { Asked }
 import ./account { joined, signed_in }
 import ./main { play }
+import ./questions
+import ./scenes { about_mirin }
 
 with scenarios
 
@@ -69,5 +72,43 @@ test "a second space doesn't make a new ingredient" {
     _ = editor.send(Server.ingredients.add(Ingredient { name: "Soy sauce" }))
     expect editor.send(Server.ingredients.add(Ingredient { name: "Soy  sauce" })) fails e
       and e.message == "Soy sauce is already on the list."
+  })
+}
+
+// Ways to type or paste each piece of "Red ダシ", which a reader would take for the same.
+const spellings: List<List<Text>> = [
+  ["", " ", "\u{3000}", "\u{200b}", "\u{200e} "],
+  ["Red", "RED", "Ｒｅｄ", "Re\u{ad}d"],
+  [" ", "  ", "\t", "\u{a0}", "\u{3000}", " \u{200b} "],
+  ["ダシ", "ﾀﾞｼ", "タ\u{3099}シ"],
+  ["", " ", "\u{2060}", "\u{feff}"],
+]
+
+fn spelled(choices: [u8; 5]) -> Text {
+  List.filled_by(5, i => Text(spellings[i][Int(choices[i]) % spellings[i].size])).join("")
+}
+
+test "names that read alike are one ingredient, whoever types them" (one: [u8; 5], other: [u8; 5]) {
+  play(() => {
+    (editor, sake) = (signed_in("admin"), Ingredient { name: "Sake" })
+    dashi_id = editor.send(Server.ingredients.add(Ingredient { name: spelled(one) }))
+    sake_id = editor.send(Server.ingredients.add(sake))
+    twin = Ingredient { name: spelled(other) }
+    refusal = "{spelled(one)} is already on the list."
+    expect editor.send(Server.ingredients.add(twin)) fails e and e.message == refusal
+    expect editor.send(Server.ingredients.update(sake_id, Edit.of(sake, twin))) fails e
+      and e.message == refusal
+
+    id = editor.send(Server.questions.ask(Asked { ..about_mirin(), subject: :unlisted(twin.name) }))
+    expect editor.send(Server.questions.one(id)).asked.subject == :listed(dashi_id)
+  })
+}
+
+test "names that differ by a mark are two ingredients" {
+  play(() => {
+    editor = signed_in("admin")
+    for name in ["カキ", "カギ", "Pate", "Pâté"] {
+      expect editor.send(Server.ingredients.add(Ingredient { name })) succeeds
+    }
   })
 }
