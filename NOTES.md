@@ -42,4 +42,5 @@ Drafts and answers:
 - A substitution that an editor writes for one question is saved at once, and is then offered for others.
 - A cook can ask about an ingredient that isn't listed, and an editor then says which it is, once. The cook's own name for it is kept, and shown to both. If the cook's unit doesn't fit it, the answer is for the substitution's own amount, and says so.
 - An ingredient is never removed, no two share a name, and how it's measured can't change. A correction to its name shows in old answers too.
+- Names are the same if they differ only in case, extra spaces, width (ダシ and ﾀﾞｼ) or characters that aren't drawn. Accents and scripts count, so it's up to editors to see that だし is dashi.
 - A cook is mailed a link when their answer is sent.

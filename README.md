@@ -48,7 +48,7 @@ All of these proofs trust Stet's store and its sign-in, and say nothing of a cal
 - Which of several substitutions is preferred, and the suggestions and obstacles that an editor is shown.
 - Accounts and roles, the mail, the limit on waiting questions, and everything else on the page.
 
-The store checks at each change that no two ingredients share a name.
+The store checks at each change that no ingredient takes a name that reads like another's. Which names read alike is only tested.
 
 Nothing checks the words in an editor's notes and messages, or whether an ingredient is rightly marked as containing fish, gluten and so on.
 

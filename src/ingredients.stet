@@ -1,6 +1,5 @@
 // The ingredients that cooks tick and that substitutions are made of. Editors keep the list.
 import calls { Edit }
-import unicode
 import server/backend { Staff, Tx, User }
 import ../share/food { Ingredient }
 import ./state { SavedIngredient, State }
@@ -39,8 +38,7 @@ export mutation update(
 
 // With two ingredients of one name, a cook could avoid one and be given the other.
 fn check_name_is_free(db: State, id: Str, name: Str) {
-  if db.ingredients.find(it => it.name, unicode.name_key(name)) is some((other_id, other))
-      and other_id != id {
-    fail calls.invalid("{other.details.name} is already on the list.", field: "name")
-  }
+  holders = db.ingredients_named(name)
+  if holders.is_empty() or holders.has(id) { return }
+  fail calls.invalid("{db.ingredient(holders[0]).name} is already on the list.", field: "name")
 }

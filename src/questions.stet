@@ -1,7 +1,6 @@
 // A cook's own questions.
 import calls
 import settings { Given }
-import unicode
 import server/backend { Tx, User }
 import ../share/asking { Asked, Subject }
 import ./access
@@ -102,7 +101,7 @@ fn add_waiting(edit db: State, edit tx: Tx, cook: User, take question: Question)
 // A cook may type the name of an ingredient that's on the list after all.
 fn recognized(db: State, subject: Subject) -> Subject {
   :unlisted(name) = subject else return subject
-  (id, _) = db.ingredients.find(it => it.name, unicode.name_key(name)) else return subject
+  [id] = db.ingredients_named(name) else return subject
   :listed(id)
 }
 

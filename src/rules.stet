@@ -36,6 +36,11 @@ pub State is saved_state.Stored {
     )
     proved require kept_measures
 
+    tx.guard_rule(
+      "no ingredient takes a name that reads like another's",
+      names_differ(before, after),
+    )
+
     kept_substitutions = tx.keeps_rule(
       "editors sign their substitutions, and can then only retire them",
       substitutions_stay(before, after, tx),
@@ -124,6 +129,14 @@ fn measures_stay(before: State, after: State) -> Bool {
   after.ingredients.all_changes(before.ingredients, (_, was, now) => {
     was is none or was?.details.measure == now?.details.measure
   })
+}
+
+fn names_differ(before: State, after: State) -> Bool {
+  after.ingredients.all_new_values(
+    before.ingredients,
+    saved => plain_name(saved.details.name),
+    name => after.ingredients.count_by(it => it.plain_name, name) == 1,
+  )
 }
 
 fn substitutions_stay(before: State, after: State, tx: Tx) -> Bool {

@@ -24,12 +24,21 @@ pub type UserName = Text
 // `editor_id` is whoever saved it last.
 pub data SavedIngredient { details: Ingredient, editor_id: Text }
 
-pub data IngredientIndexes { name: store.Index<Text> }
+// A rule keeps `plain_name` unique. If the index did, a store that an earlier release had left with
+// two such names wouldn't open.
+pub data IngredientIndexes { name: store.Index<Text>, plain_name: store.Index<Text> }
 
 pub IngredientIndexes is store.Indexes<Text, SavedIngredient> {
   fn add_keys(edit self, _id: Text, saved: SavedIngredient) {
     @name.add_unique(unicode.name_key(saved.details.name))
+    @plain_name.add(plain_name(saved.details.name))
   }
+}
+
+// Drops what a reader would overlook: case, extra spaces, width and characters that aren't drawn.
+fn plain_name(name: Str) -> Text {
+  drawn = unicode.split_where(name, unicode.is_default_ignorable).join("")
+  unicode.name_key(unicode.words(unicode.nfkc(drawn)).join(" "))
 }
 
 pub type Ingredients = store.Table<Text, SavedIngredient, store.InMemory, IngredientIndexes>
@@ -105,6 +114,11 @@ pub State is store.Tables
 
 pub fn State.ingredient(self, id: Str) -> Ingredient {
   @ingredients.get(id)?.details else fail calls.not_found("That ingredient isn't on the list.")
+}
+
+// Returns the ids of those whose names read like this.
+pub fn State.ingredients_named(self, name: Str) -> List<Text> {
+  @ingredients.all_with_key(it => it.plain_name, plain_name(name)).keys()
 }
 
 pub fn State.substitution(self, id: Str) -> Substitution {

@@ -67,6 +67,13 @@ test "an ingredient stays on the list, and keeps its measure" {
   expect broken_rule("eri", db => db.ingredients.remove("sake")) == rule
 }
 
+test "no ingredient takes a name that reads like another's" {
+  twin = by_eri(Ingredient { name: "Ｓａｋｅ" })
+  expect broken_rule("eri", db => db.ingredients.put("sake", twin)) is none
+  expect broken_rule("eri", db => db.ingredients.put(each("mirin", "new"), twin))
+    == "no ingredient takes a name that reads like another's"
+}
+
 const anns_lists: Ticks = Ticks {
   has: ["sake", "mirin", "honey", "dashi"],
   avoids: ["honey"],
