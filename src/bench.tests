@@ -147,6 +147,26 @@ test "an editor explains that nothing will work" {
   })
 }
 
+test "an editor who has given up is stopped once if a colleague has since made a draft" {
+  play(() => {
+    (eri, (ken, _)) = (stocked_desk(), invited("Ken", :editor))
+    ann = cook_with("Ann", [:sake, :sugar])
+    id = ann.send(Server.questions.ask(about_mirin()))
+    tab = eri.open_tab("/desk/{id}")
+    tab.click("Nothing will work?")
+    tab.type("Tell Ann why", "I can't think of anything.")
+    ken.send(Server.drafts.make(id, substitution_id(ken, :mirin, :sake), []))
+    if each(true, false) {
+      expect becomes_true(15s, () => tab.is_visible("Made by Ken"))
+    }
+
+    tab.click("Send without a substitution")
+    expect ann.send(Server.questions.one(id)).answer is none and tab.is_visible("Made by Ken")
+    tab.click("Send without a substitution")
+    expect tab.is_visible("No substitute this time")
+  })
+}
+
 test "an editor is told when the question in front of them is withdrawn" {
   play(() => {
     (eri, ann, id) = drafted_for_ann()
