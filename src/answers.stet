@@ -64,8 +64,8 @@ export mutation approve(
   send(edit db, edit tx, id, question, draft.plan, message)
 }
 
-// Which of the cook's lists an editor was looking at.
-pub data Reading { question_id: Text, kitchen_revision: Int }
+// Which of the cook's lists an editor was looking at, and which draft.
+pub data Reading { question_id: Text, kitchen_revision: Int, draft: ShownDraft? = none }
 
 // Answers in words alone, when nothing in the cook's kitchen will do.
 export mutation explain(
@@ -82,6 +82,12 @@ export mutation explain(
       and answer.message == reason
       and db.questions.row(seen.value.question_id) is some(answered)
       and access.kitchen_behind(db, editor, answered).revision == seen.value.kitchen_revision
+  }
+
+  // A draft is only thrown away by an editor who has read it as it is now.
+  claim if succeeds {
+    drafts.current(editor, old db, seen.value.question_id) returns shown
+      and shown == seen.value.draft
   }
 
   claim db.answers.differs_only_at(old db.answers, seen.value.question_id)
