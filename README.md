@@ -26,7 +26,7 @@ To check it, run `stet prove --thorough` and `stet test --thorough --scripts`.
 - A draft is made exactly when the question is waiting, the editor's substitution is in use and is for what was asked, and the cook can come by each of its parts within two lookups. Those may use any saved substitution that isn't retired or turned down.
 - A new draft is current: it's for the cook's latest lists, suits them, and uses nothing retired. An editor can read a current draft, given that its ingredients are on the list, which the rules above see to.
 - An approval goes through exactly when the draft is current and is the one that the approval says was read. The answer then has that same outline, down to each amount and note.
-- An answer in words alone carries no substitution, and is refused if the cook's lists have changed since they were read. The compiler checks that no other mutation calls `add_answer`, which is the only way to save an answer from outside the state's module.
+- An answer in words alone carries no substitution, and is refused if the cook's lists or the draft have changed since they were read. The compiler checks that no other mutation calls `add_answer`, which is the only way to save an answer from outside the state's module.
 
 **For what a cook is told** (src/privacy.stet and questions.stet):
 - They're shown only their own questions, each with the answer that was sent, or with none if none was.

@@ -67,6 +67,14 @@ export mutation approve(
 // Which of the cook's lists an editor was looking at, and which draft.
 pub data Reading { question_id: Text, kitchen_revision: Int, draft: ShownDraft? = none }
 
+pub fn Reading.new(db: State, editor: Staff, question_id: Text, question: Question) -> Reading {
+  Reading {
+    question_id,
+    kitchen_revision: access.kitchen_behind(db, editor, question).revision,
+    draft: drafts.current(editor, db, question_id),
+  }
+}
+
 // Answers in words alone, when nothing in the cook's kitchen will do.
 export mutation explain(
   editor: Staff,
@@ -94,12 +102,15 @@ export mutation explain(
 
   id = seen.value.question_id
   question = access.waiting_question(db, editor, id)
-  kitchen = access.kitchen_behind(db, editor, question)
   if reason.is_blank() { fail calls.invalid("Tell the cook why.", field: "reason") }
-  seen.check_unchanged(
-    Reading { question_id: id, kitchen_revision: kitchen.revision },
-    message: "The cook has just changed their lists. See whether something works now.",
-  )
+  latest = Reading(db, editor, id, question)
+  news = if latest.kitchen_revision == seen.value.kitchen_revision {
+    "The draft has changed since you looked."
+  } else {
+    "The cook has just changed their lists."
+  }
+
+  seen.check_unchanged(latest, message: "{news} See whether something works now.")
   send(edit db, edit tx, id, question, none, reason)
 }
 

@@ -44,7 +44,7 @@ export query open(editor: Staff, db: State, id: Text) -> Bench {
     asked_at: question.asked_at,
     cook: account.name_of(db, question.cook_id),
     lists: kitchen.ticks,
-    reading: Reading { question_id: id, kitchen_revision: kitchen.revision },
+    reading: Reading(db, editor, id, question),
     suggestions: db.need(question, kitchen).map(need => suggest(db, question.asked, need)) else [],
     answer: access.answer(db, editor, id).map(answer => ShownAnswer(db, question, answer)),
   }

@@ -139,6 +139,12 @@ test "an editor explains that nothing will work" {
   play(() => {
     (eri, ann, id) = drafted_for_ann()
     tab = eri.open_tab("/desk/{id}")
+    if each(true, false) {  // Their own change to the draft doesn't stop them.
+      ann.send(Server.kitchen.set(:has("salt"), true))
+      tab.reload()
+      tab.click("Make it again")
+    }
+
     tab.click("Nothing will work?")
     tab.type("Tell Ann why", "This dish needs the real thing.")
     tab.click("Send without a substitution")
