@@ -1,5 +1,5 @@
 // An editor answers questions through the page.
-import test_tabs { becomes_true, css }
+import test_tabs { BrowserTab, becomes_true, css }
 import server/scenarios
 import ../share/amounts { Amount }
 import ./kitchen
@@ -115,6 +115,26 @@ test "a tick that overtakes an approval stops it, and the editor's words are kep
     expect tab.texts(css(".totals dt")) == ["Sake", "Sugar"]
     tab.click("Approve and send")
     expect ann.send(Server.questions.one(id)).answer?.message == "Simmer it well."
+  })
+}
+
+// Returns Eri's screen for a draft in which she turned down sherry for sake, and which Ann has
+// since outdated. `left` is the drinks that Ann has now.
+fn outdated_after_turning_down_sherry(left: [Str]) -> BrowserTab {
+  (eri, ann) = (stocked_desk(), cook_with("Ann", [:sherry, :wine, :water, :sugar]))
+  id = ann.send(Server.questions.ask(about_mirin()))
+  sherry = substitution_id(eri, :sake, :sherry)
+  eri.send(Server.drafts.make(id, substitution_id(eri, :mirin, :sake), [sherry]))
+  for drink in ["sherry", "wine"] { ann.send(Server.kitchen.set(:has(drink), false)) }
+  for drink in left { ann.send(Server.kitchen.set(:has(drink), true)) }
+  eri.open_tab("/desk/{id}")
+}
+
+test "a draft isn't offered again if only a swap that was turned down is left" {
+  play(() => {
+    tab = outdated_after_turning_down_sherry(["sherry"])
+    expect not tab.is_visible("Make it again")
+    expect tab.is_visible("Make a draft of 3 tbsp Dry sherry + 1 tbsp Sugar")
   })
 }
 
