@@ -138,6 +138,22 @@ test "a draft isn't offered again if only a swap that was turned down is left" {
   })
 }
 
+test "a draft is offered again just when that will work" {
+  play(() => {
+    var left = List<Str>()
+    for drink in ["sake", "sherry", "wine"] {
+      if each(false, true) { left.push(drink) }
+    }
+
+    tab = outdated_after_turning_down_sherry(left)
+    expect tab.is_visible("Make it again") == (left.has("sake") or left.has("wine"))
+    if tab.is_visible("Make it again") {
+      tab.click("Make it again")
+      expect tab.is_enabled("Approve and send")
+    }
+  })
+}
+
 test "an editor is stopped once if a colleague has replaced the draft on their screen" {
   play(() => {
     (eri, (ken, _)) = (stocked_desk(), invited("Ken", :editor))
