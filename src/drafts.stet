@@ -85,6 +85,32 @@ export mutation make(
       and fidelity.is_faithful(db.substitutions, made.plan, waiting.asked)
   }
 
+  draft = build(db, editor, question_id, substitution_id, passed_over)
+  db.drafts.put(question_id, Private(drafts_owner, draft))
+}
+
+// Tells the page whether `make` would work.
+export query can_make(
+  editor: Staff,
+  db: State,
+  question_id: Text,
+  substitution_id: Text,
+  passed_over: List<Text>,
+) -> Bool {
+  claim succeeds
+    and result == readiness.can_be_drafted(db, question_id, substitution_id, passed_over)
+
+  _ = build(db, editor, question_id, substitution_id, passed_over) catch _ { return false }
+  true
+}
+
+fn build(
+  db: State,
+  editor: Staff,
+  question_id: Text,
+  substitution_id: Text,
+  passed_over: List<Text>,
+) -> Draft {
   question = access.waiting_question(db, editor, question_id)
   kitchen = access.kitchen_behind(db, editor, question)
   recipe = library.in_use(db, substitution_id).recipe
@@ -99,8 +125,7 @@ export mutation make(
   plan = search.plan_for(Candidate { id: substitution_id, recipe }, need, allowed)
     else fail calls.invalid(if passed_over.is_empty() { cannot_make } else { no_other_way })
   proof fidelity.leaves_nothing_out(db.substitutions, plan.lines, fidelity.due_at(0, recipe.parts))
-  draft = Draft { plan, kitchen_revision: kitchen.revision, passed_over, editor_id: editor.id }
-  db.drafts.put(question_id, Private(drafts_owner, draft))
+  Draft { plan, kitchen_revision: kitchen.revision, passed_over, editor_id: editor.id }
 }
 
 const cannot_make = "That can't be made from what this cook has."

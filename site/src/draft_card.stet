@@ -11,8 +11,7 @@ pub view DraftCard(question: Bench, draft: ShownDraft) {
   // Going out of date disables the button, so it needn't also stop the draft that's made next.
   live decision = calls.deciding_on(ShownDraft { ..draft, outdated: none })
   live chosen = draft.outline.credit.id
-  live still_works =
-    question.suggestions.any(it => it.saved.id == @chosen and it.outline is not none)
+  live still_works = Server.drafts.can_make(question.id, @chosen, draft.passed_over)
 
   <article class="card stack draft">
     <div class="row">
@@ -22,7 +21,7 @@ pub view DraftCard(question: Bench, draft: ShownDraft) {
     if draft.outdated is some(outdated) {
       <div class="outdated row" role="alert">
         <p><strong>"This can't be sent. "</strong>{outdated.reason}</p>
-        if @still_works {
+        if @still_works == true {
           <button
             class="small primary"
             on.click={await Server.drafts.make(question.id, @chosen, draft.passed_over)}
