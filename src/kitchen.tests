@@ -53,6 +53,18 @@ test "a search finds an ingredient by its description" with test_tabs {
   })
 }
 
+test "all the basics are ticked, even if a search is hiding some" with test_tabs {
+  play(() => {
+    add_ingredients()
+    tab = joined("ann").open_tab("/kitchen")
+    tab.type("Find an ingredient", each("", "water", "salt", "a"))
+    tab.click("I have all the basics")
+    tab.type("Find an ingredient", "")
+    expect tab.is_checked("Have Water") and tab.is_checked("Have Salt")
+    expect tab.is_visible("2 to cook with")
+  })
+}
+
 test "a tick goes back if it can't be saved" with test_tabs {
   play(() => {
     add_ingredients()
