@@ -58,13 +58,20 @@ pub view KitchenEditor(all: List<ListedIngredient>, mine: Ticks) {
   }
   <div class="shelves">
     for shelf in Shelf.all {
-      <ShelfCard shelf={shelf} items={@found.filter(it => it.details.shelf == shelf)} mine={mine}/>
+      <ShelfCard
+        shelf={shelf}
+        items={all.filter(it => it.details.shelf == shelf)}
+        search={@search}
+        mine={mine}
+      />
     }
   </div>
 }
 
-view ShelfCard(shelf: Shelf, items: List<ListedIngredient>, mine: Ticks) {
-  if items.is_empty() { return }
+view ShelfCard(shelf: Shelf, items: List<ListedIngredient>, search: Str, mine: Ticks) {
+  live found = matching(items, search)
+
+  if @found.is_empty() { return }
   <div class="card shelf">
     <div class="row">
       <Icon name={shelf_icon(shelf)}/>
@@ -79,7 +86,7 @@ view ShelfCard(shelf: Shelf, items: List<ListedIngredient>, mine: Ticks) {
       }
     </div>
     <ul class="list">
-      for item in items { <ShelfRow item={item} mine={mine}/> }
+      for item in @found { <ShelfRow item={item} mine={mine}/> }
     </ul>
   </div>
 }
