@@ -32,6 +32,20 @@ test "an editor adds ingredients and corrects one" with test_tabs {
   })
 }
 
+test "a stray click beside a dialog doesn't lose what was entered" with test_tabs {
+  play(() => {
+    editor = signed_in("admin")
+    _ = editor.send(Server.ingredients.add(Ingredient { name: "Dashi" }))
+    tab = editor.open_tab("/ingredients")
+    tab.click(each("Add an ingredient", "Edit Dashi"))
+    tab.click("Fish")
+    tab.point_at(css("dialog[open]"), -40.0, 20.0)
+    tab.pointer_down()
+    tab.pointer_up()
+    expect tab.is_visible("Save") and tab.is_checked("Fish")
+  })
+}
+
 test "no two ingredients have the same name, however it's typed" {
   play(() => {
     editor = signed_in("admin")
