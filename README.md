@@ -11,7 +11,7 @@ That needs Node 22.15 or later. Open http://127.0.0.1:8081, sign in, and press "
 
 Anyone can join as a cook, with a mailed code, which `stet run` prints. On the People screen, editors invite and disable cooks, and admins give roles. Any admin can demote or disable another.
 
-To check it, run `stet prove --thorough` and `stet test --thorough --scripts`.
+To check it, run `stet prove --thorough` and `stet test --thorough --scripts`. A few tests need Chromium.
 
 ## What's proved
 **For every mutation, including any that's added later** (src/rules.stet, with suitability.stet and fidelity.stet). These are also checked at each change.

@@ -9,7 +9,7 @@ import ./layout { Field }
 pub view NewIngredientDialog(on.close) {
   var draft = Draft<Ingredient>.blank()
 
-  <dialog.Dialog aria-label="New ingredient" on.close={on.close()}>
+  <dialog.AlertDialog aria-label="New ingredient" on.close={on.close()}>
     <form
       edits={edit @draft}
       key={1}
@@ -22,13 +22,13 @@ pub view NewIngredientDialog(on.close) {
       <h2>"New ingredient"</h2>
       <IngredientFields details={edit @draft} is_new={true} on.cancel={on.close()}/>
     </form>
-  </dialog.Dialog>
+  </dialog.AlertDialog>
 }
 
 pub view EditIngredientDialog(listed: ListedIngredient, on.close) {
   var draft = Draft.of(listed.details)
 
-  <dialog.Dialog aria-label="Edit ingredient" on.close={on.close()}>
+  <dialog.AlertDialog aria-label="Edit ingredient" on.close={on.close()}>
     <form
       edits={edit @draft}
       key={listed.id}
@@ -41,7 +41,7 @@ pub view EditIngredientDialog(listed: ListedIngredient, on.close) {
       <p class="muted">"Cooks may have ticked this already, so don't turn it into another food."</p>
       <IngredientFields details={edit @draft} is_new={false} on.cancel={on.close()}/>
     </form>
-  </dialog.Dialog>
+  </dialog.AlertDialog>
 }
 
 view IngredientFields(edit details: Draft<Ingredient>, is_new: Bool, on.cancel) {
