@@ -35,6 +35,17 @@ test "the desk shows where each question stands, with the longest wait first" wi
   })
 }
 
+test "one cook's long words don't push every status off the desk" with test_tabs {
+  play(() => {
+    (eri, ann, _) = drafted_for_ann()
+    _ = ann.send(Server.questions.ask(Asked { ..about_mirin(), dish: "W".repeat(120) }))
+    tab = eri.open_tab("/desk")
+    tab.resize(1280, 800)
+    expect tab.bounding_boxes(css("tbody .badge")).map(box => box.x + box.width <= 1280.0)
+      == [true, true]
+  })
+}
+
 test "a cook can't see the desk" {
   play(() => {
     (_, ann, _) = drafted_for_ann()
