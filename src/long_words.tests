@@ -1,0 +1,40 @@
+import calls { Edit }
+import test_tabs { css }
+import server/scenarios
+import ../share/asking { Asked }
+import ./account
+import ./main { play }
+import ./questions
+import ./scenes { about_mirin, drafted_for_ann }
+
+test "every screen fits its window, with the longest words that a cook can write"
+    with scenarios, test_tabs {
+  set_time_limit(2m)
+  play(() => {
+    (eri, ann, drafted) = drafted_for_ann()
+    _ = ann.send(Server.account.rename(Edit.of("Ann", "W".repeat(100))))
+    unlisted = ann.send(Server.questions.ask(Asked {
+      ..about_mirin(),
+      subject: :unlisted("W".repeat(60)),
+      dish: "W".repeat(120),
+      details: "W".repeat(1_000),
+    }))
+
+    editors: List<Text> = ["/desk", "/desk/{drafted}", "/desk/{unlisted}", "/people"]
+    cooks: List<Text> = ["/questions", "/questions/{unlisted}", "/ask", "/kitchen"]
+    var too_wide = List<Text>()
+    for (tab, addresses) in [(eri.open_tab("/"), editors), (ann.open_tab("/"), cooks)] {
+      for address in addresses {
+        tab.visit(address)
+        for width in [1280, 390] {
+          tab.resize(width, 800)
+          if tab.overflows_horizontally(css("html, div:has(> table)")) {
+            too_wide.push("{address} at {width}")
+          }
+        }
+      }
+    }
+
+    expect too_wide == []
+  })
+}
