@@ -24,8 +24,9 @@ h2 { font-family: var(--font-heading); font-size: 1.35rem }
 .brand { font-family: var(--font-heading); font-size: 1.15rem }
 .seal { display: inline-grid; place-items: center; flex: none; width: 1.8em; height: 1.8em; border-radius: 50%; background: #bf3a21 }
 .seal svg { width: 1em; height: 1em; color: white }
+.account-name { max-width: 12rem; overflow: hidden; text-overflow: ellipsis }
 
-.two-lines { display: grid }
+.two-lines { display: grid; overflow-wrap: anywhere }
 .two-lines > * { margin: 0 }
 .two-lines small { color: var(--muted-foreground); white-space: normal; font-weight: 400 }
 .chips { display: flex; flex-wrap: wrap; gap: 0.4rem; margin: 0; padding: 0; list-style: none }
@@ -34,7 +35,7 @@ h2 { font-family: var(--font-heading); font-size: 1.35rem }
 .typed { white-space: pre-line; overflow-wrap: anywhere }
 .titled { display: flex; flex-wrap: nowrap; align-items: center; justify-content: start; gap: 0.9rem; overflow-wrap: anywhere }
 
-.with-aside { display: grid; grid-template-columns: minmax(0, 1fr); gap: 1.5rem; align-items: start }
+.with-aside { display: grid; grid-template-columns: minmax(0, 1fr); gap: 1.5rem; align-items: start; overflow-wrap: anywhere }
 .lists { --gap: 0.5rem }
 .lists > * + h3 { margin-top: 0.4rem }
 

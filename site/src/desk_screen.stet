@@ -35,7 +35,7 @@ view DeskScreen(
   live columns = [
     data_table.column("ingredient", "Instead of", cell_class: "wrap"),
     data_table.column("job", "Job"),
-    data_table.column("cook", "Cook"),
+    data_table.column("cook", "Cook", cell_class: "wrap"),
     data_table.column("asked_at", "Asked"),
     data_table.column("status", "Status", cell_class: "card-top"),
   ]
@@ -85,7 +85,7 @@ view DeskCell(row: DeskRow, field: Text) {
       <small>{row.dish}</small>
     </div>
     "job" => "{row.job}"
-    "cook" => "{row.cook}"
+    "cook" => <span class="typed">{row.cook}</span>
     "asked_at" => <RelativeTime at={row.asked_at} is_past={true}/>
     else => <span class="badge {tone(row.status)}">{row.status.label}</span>
   }

@@ -66,7 +66,7 @@ view AccountMenu(me: Me) {
   <menus.Menu class="ghost" aria-label="Account menu">
     view label() {
       <Avatar name={me.name}/>
-      <span class="wide-only">{me.name}</span>
+      <span class="wide-only account-name">{me.name}</span>
     }
     <menus.MenuLink href="/account">"Your account"</menus.MenuLink>
     if me.is_editor { <menus.MenuLink href="/people">"People"</menus.MenuLink> }
