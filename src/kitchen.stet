@@ -3,12 +3,27 @@ import server/backend { User }
 import server/private_rows { Private }
 import ../share/ticks { Tick, Ticks }
 import ./access
+import ./readiness { kitchen_of }
 import ./state { State }
 
-export query mine(cook: User, db: State) -> Ticks { access.own_kitchen(db, cook).ticks }
+export query mine(cook: User, db: State) -> Ticks {
+  claim succeeds and result == kitchen_of(db, cook.id).ticks
+
+  access.own_kitchen(db, cook).ticks
+}
 
 // Each box is saved by itself, so ticks from two devices don't undo each other.
 export mutation set(cook: User, edit db: State, tick: Tick, is_ticked: Bool) {
+  spec before = kitchen_of(old db, cook.id).ticks
+
+  // Drafts are judged by these lists, so a tick that's dropped could send what the cook avoids.
+  claim if succeeds { kitchen_of(db, cook.id).ticks.is_ticked(tick) == is_ticked }
+  claim every other: Tick {
+    other == tick or kitchen_of(db, cook.id).ticks.is_ticked(other) == before.is_ticked(other)
+  }
+
+  claim fails == (tick is :has(id) | :avoids(id) and db.ingredients.row(id) is none)
+
   if tick is :has(id) | :avoids(id) { _ = db.ingredient(id) }
   var kitchen = access.own_kitchen(db, cook)
 

@@ -77,7 +77,7 @@ pub spec fn has_listed_ingredients(db: State, question_id: Text) -> Bool {
 
 spec fn is_in_use(db: State, id: Text) -> Bool { db.substitutions.row(id)?.is_retired == false }
 
-spec fn kitchen_of(db: State, cook_id: Text) -> Kitchen {
+pub spec fn kitchen_of(db: State, cook_id: Text) -> Kitchen {
   inside(db.kitchens.row(cook_id)) else Kitchen {}
 }
 
