@@ -63,6 +63,14 @@ pub fn name_of(db: State, subject: Subject) -> Text {
 }
 
 export mutation ask(cook: User, edit db: State, edit tx: Tx, asked: Asked) -> Text {
+  // Editors get the question as it was asked, unless its ingredient was on the list after all.
+  claim if succeeds {
+    db.questions.row(result) is some(saved)
+      and saved.asked == Asked { ..asked, subject: saved.asked.subject }
+      and (saved.asked.subject == asked.subject
+        or (asked.subject is :unlisted(_) and saved.asked.subject is :listed(_)))
+  }
+
   subject = recognized(db, asked.subject)
   if subject is :listed(ingredient) {
     library.check_unit(db, ingredient, asked.amount, field: "amount.unit")
