@@ -1,6 +1,7 @@
 // Starts the server, which embeds the built page. Its settings are HOST, PORT, HOSTS, DATA,
 // STET_BEHIND_PROXY, ADMIN_EMAIL, ADMIN_PASSWORD, MAX_WAITING and those in mail_settings.stet.
 
+import calls
 import cores
 import settings
 import system
@@ -26,6 +27,10 @@ claim never uses private_rows.read_as except [access.own, access.read_as_editor,
 
 // Nothing else can save an answer, so what these two claim is true of every answer that's sent.
 claim never uses state.State.add_answer except [answers.approve, answers.explain]
+
+// Any mutation may call those two. If it could make up their Seen, it could send a draft that
+// nobody has read.
+claim never uses calls.Seen.of
 
 fn main() {
   system.private_file_modes()  // so that this machine's other users can't read what it saves
