@@ -1,11 +1,13 @@
+import calls { Seen }
 import server/access_test { Customer }
-import server/scenarios { Reply, TestClient, anonymous }
+import server/scenarios { Reply, TestClient, anonymous, checkpoint }
 import server/two_worlds
+import ../share/amounts { Unit }
 import ../share/asking { Asked }
 import ../share/food { Ingredient, Kind }
 import ../share/recipes { Recipe }
 import ../share/ticks { Tick }
-import ./account { joined, signed_in }
+import ./account { joined, mailed_code, signed_in }
 import ./library { spoon_of }
 import ./main { play, play_with }
 import ./people { invited }
@@ -15,6 +17,9 @@ import ./drafts
 import ./kitchen
 import ./ingredients
 import ./bench
+import ./answers
+import ./reset
+import ./starter/substitutions
 
 // This fails if a cook can see or change what's another's, or use what's only for editors. It finds
 // each export by itself.
@@ -43,6 +48,12 @@ test "only editors can tell what a cook's email address is" with scenarios {
       () => admin.post_call(Server.people.invite("Ann", "ann@example.com", :cook)),
       () => admin.post_call(Server.people.invite("Ann", "amy@example.com", :cook)),
     )
+    for outsider in [bo, anonymous()] {
+      _ = outsider.post_call(Server.drafts.can_make("question", "substitution", []))
+      _ = outsider.post_call(Server.drafts.make("question", "substitution", []))
+      _ = outsider.post_call(Server.library.add(substitutions.all[0]))
+      _ = outsider.post_call(Server.library.load_starter())
+    }
   })
 }
 
@@ -51,10 +62,12 @@ test "no cook can tell whether a question has a draft, not even the one who aske
   two_worlds.run(play, worlds => {
     (eri, ann, bo) = (stocked_desk(), cook_with("Ann", [:sake, :sugar]), joined("Bo"))
     id = ann.send(Server.questions.ask(about_mirin()))
-    drafting = Server.drafts.make(id, substitution_id(eri, :mirin, :sake), [])
+    chosen = substitution_id(eri, :mirin, :sake)
+    drafting = Server.drafts.make(id, chosen, [])
     _ = worlds.secretly(owner: eri, outsiders: [ann, bo], () => eri.post_call(drafting))
     for cook in [ann, bo] {
       _ = cook.post_call(drafting)
+      _ = cook.post_call(Server.drafts.can_make(id, chosen, []))
       _ = cook.post_call(Server.bench.identify(id, "sake"))
     }
   })
@@ -70,6 +83,12 @@ test "a cook can't tell what another avoids, or has asked about" with scenarios 
       () => avoid_and_ask(ann, :alcohol, "Amazake"),
       () => avoid_and_ask(ann, :peanuts, "Kinako"),
     )
+    for (outsider, name) in [(bo, "cy"), (anonymous(), "di")] {
+      (_, since) = (joined(name), checkpoint())
+      outsider.send(Server.reset.send_link("{name}@example.com"))
+      outsider.send(Server.reset.set_password(mailed_code(name, since), "another-password"))
+      _ = outsider.post_call(Server.drafts.can_make("question", "substitution", []))
+    }
   })
 }
 
@@ -92,6 +111,7 @@ fn set_up_users(name: Str) -> Customer {
   ((clerk, _), (leaver, leaver_id)) =
     (invited("clerk-{name}", :editor), invited("left-{name}", :editor))
   add_questions(user, admin, name)
+  use_other_measures(user, admin)
   Customer {
     people: [user],
     staff: [copy admin, copy clerk],  // They may see every user's data.
@@ -108,8 +128,9 @@ fn set_up_users(name: Str) -> Customer {
 // The access test asks far more questions than a cook would.
 fn play_without_quota(scene: fn()) { play_with(["MAX_WAITING=100000"], scene) }
 
-// Gives the cook an answered question, a drafted one, and one about an unlisted ingredient. The
-// ingredients are for everyone to see, so they mustn't have the cook's name in them.
+// Gives the cook an answered question, a drafted one, one about an unlisted ingredient, and one
+// that's answered in words. The ingredients are for everyone to see, so they mustn't have the
+// cook's name in them.
 fn add_questions(cook: TestClient, editor: TestClient, name: Str) {
   number = cook.send(Server.ingredients.list()).size
   mirin = spoon_of(editor, Ingredient { name: "Mirin {number}" })
@@ -127,4 +148,29 @@ fn add_questions(cook: TestClient, editor: TestClient, name: Str) {
   }
 
   _ = cook.send(Server.questions.ask(Asked { ..asked, subject: :unlisted("Amazake") }))
+  hopeless = editor.send(Server.bench.open(cook.send(Server.questions.ask(asked))))
+  editor.send(Server.answers.explain(Seen.of(hopeless.reading), "Sorry."))
+}
+
+// A unit has to fit its ingredient, so the access test can't make up these calls.
+fn use_other_measures(cook: TestClient, editor: TestClient) {
+  number = cook.send(Server.ingredients.list()).size
+  for unit in [Unit.g, Unit.piece] {
+    parts = List.filled_by(3, i => {
+      details = Ingredient { name: "Food {number} {unit.name} {i}", measure: unit.measure }
+      var part = spoon_of(editor, details)
+      part.amount.unit = unit
+      part
+    })
+
+    recipe = Recipe { replaces: parts[0], parts: [parts[1], parts[2]] }
+    id = editor.send(Server.library.add(recipe))
+    editor.send(Server.library.revise(id, Recipe { ..recipe, note: "Chop them." }))
+    _ = cook.send(Server.questions.ask(Asked {
+      subject: :listed(parts[0].ingredient),
+      job: :other,
+      amount: parts[0].amount,
+      details: "It's a garnish.",
+    }))
+  }
 }
