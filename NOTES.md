@@ -1,9 +1,20 @@
 # Notes
 
 ## Open questions
+Each of these four lets a cook be told to use something that they avoid, with every rule kept. Please settle them before a release.
+- **May an editor rename an ingredient that's in use?** They may, so that a name can be corrected, and the form only asks them not to make it another food. If Honey becomes "Raw honey" and Sugar then becomes "Honey", an old answer tells a cook who avoids honey to use it, with no warning. We could fix a name once anyone has ticked it, or show its old name beside it.
+- **Does avoiding an ingredient cover what's made from it?** No, only avoiding a kind does. A cook who avoids katsuobushi, and ticks that they have dashi, can be sent dashi. To stop that, editors would have to list what each ingredient is made of.
+- **Should an editor's words be checked?** They aren't, so "Add some fish sauce" can go to a cook who avoids fish, in a message or in a note that was written for someone else. We could warn when the words name an avoided ingredient, though a note often names one just to compare with it.
+- **Who checks the starter set?** No expert has, yet cooks see it as the work of the editor who loaded it. Its white bread isn't marked as dairy, for instance, nor its soy sauce as alcohol. We could keep each row out of drafts until an editor has confirmed it.
+
+The others:
 - **Where do the "two levels" start?** We count the app's own lookups. The editor chooses a substitution, the app may replace a missing ingredient of that, and may replace a missing ingredient of the replacement, and there it stops. If the editor's substitution was meant to be the first level, `max_depth` in src/plan.stet should be 1, and so should the number of lookups in src/readiness.stet.
 - **May a draft pass through an avoided ingredient on its way to something else?** We take "never uses" strictly, so no. If a cook avoids sake, "sake and sugar" isn't offered for mirin, even when there's a substitution for sake. The editor writes one without it. The cost is that a cook who avoids fish isn't offered anything made with dashi, though dashi has a mushroom substitution.
 - **May cooks read the answers that others got?** No, since an answer shows what someone has at home and hints at what they avoid.
+- **Is ⅛ tsp small enough?** It's the smallest spoon that's shown, so 1/16 tsp of salt reads as twice that. Amounts that people type are rounded too, so a question about 1 ml reads "¼ tsp". We could add 1/16 tsp or "a pinch", and show a typed amount as it was typed.
+- **Is "something else" one job?** It's treated as one, so a substitution for mirin's gloss is offered to a cook who needs it against a fishy smell, and only the editor can tell. We could have such a substitution name its job, or never reuse one.
+- **May an editor correct their choice of an unlisted ingredient?** No. After a wrong choice, they can only answer in words and have the cook ask afresh. We could allow it until the answer is sent.
+- **May an editor remove a question?** No, and disabling a cook leaves theirs on the desk, so spam has to be answered one question at a time. We could hide a disabled cook's questions.
 
 ## Rules that always hold
 Who may see and do what:
@@ -22,6 +33,7 @@ Drafts and answers:
 - The "measure out" list has each ingredient that isn't swapped, once, and nothing else.
 - A substitution reaches a cook only when an editor approves that very draft, and it goes out in that editor's name.
 - Once a cook changes their lists, no draft from before the change can be sent, even if they change them back.
+- A question keeps all that its cook wrote.
 - A question gets one answer, which is never changed or taken back.
 
 ## Other rules

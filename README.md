@@ -22,18 +22,22 @@ To check it, run `stet prove --thorough` and `stet test --thorough --scripts`. A
 - Only a cook changes their own lists, and asks or withdraws their own questions. A question keeps all that its cook wrote.
 - Only editors change ingredients and substitutions, or save drafts. A substitution uses listed ingredients, each in its own measure. It can be retired, but not edited.
 
+**For what a cook saves** (src/kitchen.stet and questions.stet):
+- A tick is saved unless its ingredient isn't on the list, and it changes none of their other ticks. They read back the lists that drafts are judged by.
+- A new question that's accepted has the job, amount, dish and details that were sent, and the ingredient if it was chosen from the list. Matching a typed name to the list, and asking again, are only tested.
+
 **For making and sending a draft** (src/drafts.stet and answers.stet, with readiness.stet):
 - A draft is made exactly when the question is waiting, the editor's substitution is in use and is for what was asked, and the cook can come by each of its parts within two lookups. Those may use any saved substitution that isn't retired or turned down.
 - A new draft is current: it's for the cook's latest lists, suits them, and uses nothing retired. An editor can read a current draft, given that its ingredients are on the list, which the rules above see to.
 - An approval goes through exactly when the draft is current and is the one that the approval says was read. The answer then has that same outline, down to each amount and note.
-- An answer in words alone carries no substitution, and is refused if the cook's lists or the draft have changed since they were read. The compiler checks that no other mutation calls `add_answer`, which is the only way to save an answer from outside the state's module.
+- An answer in words alone carries no substitution, and is refused if the cook's lists or the draft have changed since they were read. The compiler checks that no other mutation calls `add_answer`, which is the only way to save an answer from outside the state's module. It also checks that the server never calls `Seen.of`, with which it could approve a draft for itself.
 
 **For what a cook is told** (src/privacy.stet and questions.stet):
 - They're shown only their own questions, each with the answer that was sent, or with none if none was.
 - Drafts make no difference to any reply or refusal when they read, tick, ask, withdraw or change their name. Making a draft changes no other table.
 - Another cook's lists make no difference to anything that they read.
 
-The last two cover the exports that privacy.stet lists, which are all that a cook can call but those for joining, signing in and out, and passwords. They say nothing of timing, or of the counter in a new question's id.
+The last two cover the exports that privacy.stet lists, which are all that a cook can call but those for joining, signing in and out, and passwords. They say nothing of how long a call takes, or of the time that's in a new question's id.
 
 **For the "measure out" list** (src/outline.stet and share/amounts.stet):
 - It has each of the plan's unswapped ingredients once, under its own name, and nothing else. The steps below it have the ingredients, jobs and swaps of the plan's lines, in order.
@@ -50,7 +54,7 @@ All of these proofs trust Stet's store and its sign-in, and say nothing of a cal
 
 The store checks at each change that no ingredient takes a name that reads like another's. Which names read alike is only tested.
 
-Nothing checks the words in an editor's notes and messages, or whether an ingredient is rightly marked as containing fish, gluten and so on.
+Nothing checks the words in an editor's notes and messages, or whether an ingredient is rightly marked as containing fish, gluten and so on. The proofs go by ingredients' ids, so they don't notice if an editor renames one into another food, or chooses the wrong one for a name that a cook typed.
 
 ## Finding your way
 - share/ has the types that the server and the page both use, such as amounts and a cook's ticks.
