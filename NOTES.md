@@ -48,6 +48,7 @@ Drafts and answers:
 - A teaspoon is 5 ml and a tablespoon is 15 ml. There are no cups, since a Japanese cup and an American one differ.
 - An amount is only rounded when it's shown. A volume is then off by at most 0.7 ml, or 1/16 tsp below a teaspoon. A weight is off by at most 0.5 g, or 0.06 g below 10 g. A count is off by at most ⅛ piece, or 1/16 below one piece. From a teaspoon, a gram or a piece upward, none is off by more than an eighth of itself. What would round to nothing is "a tiny bit".
 - A cook can have ten questions waiting (the setting MAX_WAITING), and can withdraw one until it's answered.
+- "Ask again" makes a copy of a question, with any ingredient that an editor chose for it.
 - A question whose job is "something else" has to say what that is.
 - If nothing works, an editor can answer in words alone. That too is refused if the cook's lists or the question's draft have changed since the editor saw them.
 - Wherever a cook reads an answer, they're warned if it has them measure out something that they now avoid or no longer have.
