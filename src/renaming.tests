@@ -1,0 +1,70 @@
+// When an editor may change an ingredient's name.
+import calls { Edit }
+import test_tabs { css }
+import server/scenarios { TestClient }
+import ../share/food { Ingredient }
+import ../share/ticks { Tick }
+import ./drafts
+import ./ingredients { listed }
+import ./kitchen
+import ./main { play }
+import ./questions
+import ./scenes { approval, asking_for, cook_with, stocked_desk, substitution_id }
+
+with scenarios
+
+fn rename(editor: TestClient, from: Str, to: Str) {
+  saved = listed(editor, from)
+  change = Edit.of(saved.details, Ingredient { ..saved.details, name: to })
+  _ = editor.send(Server.ingredients.update(saved.id, change))
+}
+
+const is_ticked = "A cook has ticked this, so it can't be renamed."
+const is_asked_about = "A question is about this, so it can't be renamed."
+const is_sent = "An answer that was sent uses this, so it can't be renamed."
+
+test "renaming can't turn the sugar in an answer into honey" {
+  play(() => {
+    (eri, ann) = (stocked_desk(), cook_with("Ann", [:sake, :sugar]))
+    ann.send(Server.kitchen.set(:avoids("honey"), true))
+    id = ann.send(Server.questions.ask(asking_for(1, :tbsp, :mirin, :sweetness)))
+    eri.send(Server.drafts.make(id, substitution_id(eri, :mirin, :sake), []))
+    eri.send(approval(eri, id))
+    expect rename(eri, "Honey", "Raw honey") fails e and e.message == is_ticked
+
+    for tick in [Tick.has("sake"), Tick.has("sugar"), Tick.avoids("honey")] {
+      ann.send(Server.kitchen.set(tick, false))
+    }
+
+    rename(eri, "Honey", "Raw honey")
+    expect rename(eri, "Sugar", "Honey") fails e and e.message == is_sent
+    expect rename(eri, "Mirin", "Hon-mirin") fails e and e.message == is_asked_about
+
+    rename(eri, "Sugar", "SUGAR")
+    sugar = listed(eri, "SUGAR").details
+    revised = Ingredient { ..sugar, description: "Caster", shelf: :sweeteners, contains: [:meat] }
+    expect eri.send(Server.ingredients.update("sugar", Edit.of(sugar, revised))) == revised
+    sent = ann.send(Server.questions.one(id)).answer?.outline
+    expect sent?.totals.map(it => "{it.portion.text()} {it.name}") == ["1 tbsp Sake", "1 tsp SUGAR"]
+  })
+}
+
+test "a refused rename has its reason beside the name, names no cook and saves nothing"
+    with test_tabs {
+  play(() => {
+    (eri, _) = (stocked_desk(), cook_with("Bo", [:turnip]))
+    before = listed(eri, "Turnip")
+    tab = eri.open_tab("/ingredients")
+    tab.type("Search", "turnip")
+    tab.click("Edit Turnip")
+    tab.type("Name", "Swede")
+    tab.type("What it is", "Yellow")
+    tab.click("Save")
+    expect tab.texts(css(".field-error")) == [is_ticked]
+    expect tab.attribute("Name", "aria-invalid") == "true"
+    expect listed(eri, "Turnip") == before
+
+    rename(eri, "Kuzu", "Kudzu starch")
+    expect listed(eri, "Kudzu starch").id == "kuzu"
+  })
+}
