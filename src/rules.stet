@@ -41,6 +41,12 @@ pub State is saved_state.Stored {
       names_differ(before, after),
     )
 
+    kept_meanings = tx.keeps_rule(
+      "no rename changes which food a tick, a question or an answer names",
+      used_names_stay(before, after),
+    )
+    proved require kept_meanings
+
     kept_substitutions = tx.keeps_rule(
       "editors sign their substitutions, and can then only retire them",
       substitutions_stay(before, after, tx),
@@ -137,6 +143,25 @@ fn names_differ(before: State, after: State) -> Bool {
     saved => plain_name(saved.details.name),
     name => after.ingredients.count_by(it => it.plain_name, name) == 1,
   )
+}
+
+fn used_names_stay(before: State, after: State) -> Bool {
+  after.ingredients.all_changes(before.ingredients, (id, was, now) => {
+    (some(previous), some(edited)) = (was, now) else return true
+    plain_name(previous.details.name) == plain_name(edited.details.name) or not after.refers_to(id)
+  })
+}
+
+fn State.refers_to(self, ingredient: Str) -> Bool {
+  @kitchens.all().keys().any(cook_id => {
+    lists = @kitchen_for_rules(cook_id).ticks
+    lists.has.has(ingredient) or lists.avoids.has(ingredient)
+  })
+    or @questions.all().keys().any(id => @questions.get(id)?.asked.subject == :listed(ingredient))
+    or @answers.all().keys().any(id => {
+      sent = @answers.get(id)?.plan else return false
+      sent.lines.any(line => line.part.ingredient == ingredient)
+    })
 }
 
 fn substitutions_stay(before: State, after: State, tx: Tx) -> Bool {

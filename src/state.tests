@@ -53,10 +53,10 @@ test "only editors can set someone else's name" {
 }
 
 test "only editors change the ingredients" {
-  miso = by_eri(Ingredient { name: "Miso" })
-  id = each("sake", "miso")
-  expect broken_rule("eri", db => db.ingredients.put(id, miso)) is none
-  expect broken_rule("ann", db => db.ingredients.put(id, miso))
+  (id, name) = each(("sake", "Sake"), ("miso", "Miso"))
+  saved = by_eri(Ingredient { name, description: "Made with koji" })
+  expect broken_rule("eri", db => db.ingredients.put(id, saved)) is none
+  expect broken_rule("ann", db => db.ingredients.put(id, saved))
     == "only editors change the ingredients"
 }
 
@@ -72,6 +72,28 @@ test "no ingredient takes a name that reads like another's" {
   expect broken_rule("eri", db => db.ingredients.put("sake", twin)) is none
   expect broken_rule("eri", db => db.ingredients.put(each("mirin", "new"), twin))
     == "no ingredient takes a name that reads like another's"
+}
+
+test "no rename changes which food a tick, a question or an answer names" {
+  id = each("had", "avoided", "asked about", "swapped", "unused")
+  var before = State {}
+  before.ingredients.insert(id, by_eri(Ingredient { name: "Sugar" }))
+  before.kitchens.insert("bo", Private("bo", Kitchen {
+    ticks: Ticks { has: ["had"], avoids: ["avoided"] },
+  }))
+
+  before.questions.insert("first", question_by("bo").about("asked about"))
+  swapped = Line { depth: 0, part: spoon_of("swapped"), swap: "second" }
+  lines: List<Line> = [swapped, Line { depth: 1, part: spoon_of("sake") }]
+  before.answers.insert("first", answer_with(Plan { substitution: "first", lines }))
+
+  var after = copy before
+  after.ingredients.put(id, by_eri(Ingredient { name: "SUGAR", contains: [:meat] }))
+  expect used_names_stay(before, after)
+  after.ingredients.put(id, by_eri(Ingredient { name: "Honey" }))
+  expect used_names_stay(before, after) == (id == "unused")
+  expect broken_rule("eri", db => db.ingredients.put("sake", by_eri(Ingredient { name: "Shochu" })))
+    == "no rename changes which food a tick, a question or an answer names"
 }
 
 const anns_lists: Ticks = Ticks {
