@@ -1,8 +1,7 @@
 # Notes
 
 ## Open questions
-Each of these four lets a cook be told to use something that they avoid, with every rule kept. Please settle them before a release.
-- **May an editor rename an ingredient that's in use?** They may, so that a name can be corrected, and the form only asks them not to make it another food. If Honey becomes "Raw honey" and Sugar then becomes "Honey", an old answer tells a cook who avoids honey to use it, with no warning. We could fix a name once anyone has ticked it, or show its old name beside it.
+Each of these lets a cook be told to use something that they avoid, with every rule kept. Please settle them before a release.
 - **Does avoiding an ingredient cover what's made from it?** No, only avoiding a kind does. A cook who avoids katsuobushi, and ticks that they have dashi, can be sent dashi. To stop that, editors would have to list what each ingredient is made of.
 - **Should an editor's words be checked?** They aren't, so "Add some fish sauce" can go to a cook who avoids fish, in a message or in a note that was written for someone else. We could warn when the words name an avoided ingredient, though a note often names one just to compare with it.
 - **Who checks the starter set?** No expert has, yet cooks see it as the work of the editor who loaded it. Its white bread isn't marked as dairy, for instance, nor its soy sauce as alcohol. We could keep each row out of drafts until an editor has confirmed it.
@@ -33,6 +32,7 @@ Drafts and answers:
 - The "measure out" list has each ingredient that isn't swapped, once, and nothing else.
 - A substitution reaches a cook only when an editor approves that very draft, and it goes out in that editor's name.
 - Once a cook changes their lists, no draft from before the change can be sent, even if they change them back.
+- No rename changes which food a cook's tick, question or answer names.
 - A question keeps all that its cook wrote.
 - A question gets one answer, which is never changed or taken back.
 
@@ -54,6 +54,7 @@ Drafts and answers:
 - Wherever a cook reads an answer, they're warned if it has them measure out something that they now avoid or no longer have.
 - A substitution that an editor writes for one question is saved at once, and is then offered for others.
 - A cook can ask about an ingredient that isn't listed, and an editor then says which it is, once. The cook's own name for it is kept, and shown to both. If the cook's unit doesn't fit it, the answer is for the substitution's own amount, and says so.
-- An ingredient is never removed, no two share a name, and how it's measured can't change. A correction to its name shows in old answers too.
+- An ingredient is never removed, no two share a name, and how it's measured can't change.
+- An ingredient can't be renamed while a cook has ticked Have or Avoid for it, a question is about it, or a sent answer uses it at any level. The form then saves nothing, and says why without naming the cook. Avoiding its kind doesn't count as a tick. Its description, shelf and kinds can always change, and so can its spelling, if that's still the same name.
 - Names are the same if they differ only in case, extra spaces, width (ダシ and ﾀﾞｼ) or characters that aren't drawn. Accents and scripts count, so it's up to editors to see that だし is dashi.
 - A cook is mailed a link when their answer is sent.

@@ -20,6 +20,7 @@ To check it, run `stet prove --thorough` and `stet test --thorough --scripts`. A
 - The only substitution that can be sent is the question's saved draft, and only if the cook's lists haven't changed since that was saved.
 - Only an editor sends an answer, in their own name. A saved answer is never edited or removed.
 - Only a cook changes their own lists, and asks or withdraws their own questions. A question keeps all that its cook wrote.
+- An ingredient keeps its name, spelling aside, while a cook has ticked it, a question is about it or a sent answer has it at any level.
 - Only editors change ingredients and substitutions, or save drafts. A substitution uses listed ingredients, each in its own measure. It can be retired, but not edited.
 
 **For what a cook saves** (src/kitchen.stet and questions.stet):
@@ -52,9 +53,9 @@ All of these proofs trust Stet's store and its sign-in, and say nothing of a cal
 - Which of several substitutions is preferred, and the suggestions and obstacles that an editor is shown.
 - Accounts and roles, the mail, the limit on waiting questions, and everything else on the page.
 
-The store checks at each change that no ingredient takes a name that reads like another's. Which names read alike is only tested.
+The store checks at each change that no ingredient takes a name that reads like another's. Which names read alike is only tested, and so is that other renames go through.
 
-Nothing checks the words in an editor's notes and messages, or whether an ingredient is rightly marked as containing fish, gluten and so on. The proofs go by ingredients' ids, so they don't notice if an editor renames one into another food, or chooses the wrong one for a name that a cook typed.
+Nothing checks the words in an editor's notes and messages, or whether an ingredient is rightly marked as containing fish, gluten and so on. The proofs go by ingredients' ids, so they don't notice if an editor chooses the wrong one for a name that a cook typed.
 
 ## Finding your way
 - share/ has the types that the server and the page both use, such as amounts and a cook's ticks.

@@ -65,6 +65,14 @@ pub fn kitchen_behind(db: State, editor: Staff, asked: Question) -> Kitchen {
   read_as_editor(editor, stored)
 }
 
+// This goes by every cook's lists, so it doesn't say whose, or which of the two.
+pub fn is_ticked_by_anyone(db: State, editor: Staff, ingredient: Str) -> Bool {
+  db.kitchens.all().values().any(stored => {
+    lists = read_as_editor(editor, stored).ticks
+    lists.is_ticked(:has(ingredient)) or lists.is_ticked(:avoids(ingredient))
+  })
+}
+
 pub fn draft(db: State, editor: Staff, question_id: Str) -> Draft? {
   stored = try db.drafts.get(question_id)
   read_as_editor(editor, stored)

@@ -2,6 +2,8 @@
 import calls { Edit }
 import server/backend { Staff, Tx, User }
 import ../share/food { Ingredient }
+import ../share/names { plain_name }
+import ./access
 import ./state { SavedIngredient, State }
 
 pub data ListedIngredient { key id: Text, details: Ingredient }
@@ -28,6 +30,8 @@ export mutation update(
   saved = db.ingredient(id)
   details = change.over(saved)
   check_name_is_free(db, id, details.name)
+  if plain_name(details.name) != plain_name(saved.name) { check_name_is_unused(db, editor, id) }
+
   if details.measure != saved.measure {
     fail calls.invalid("Saved amounts depend on this, so it can't be changed.", field: "measure")
   }
@@ -41,4 +45,20 @@ fn check_name_is_free(db: State, id: Str, name: Str) {
   holders = db.ingredients_named(name)
   if holders.is_empty() or holders.has(id) { return }
   fail calls.invalid("{db.ingredient(holders[0]).name} is already on the list.", field: "name")
+}
+
+// Cooks know an ingredient only by its name, so a new one could make it another food to them.
+fn check_name_is_unused(db: State, editor: Staff, id: Str) {
+  question_ids = access.question_ids(db, editor)
+  reason = if question_ids.any(it => access.question(db, editor, it).asked.subject == :listed(id)) {
+    "A question is about this"
+  } else if db.answers.all().values().any(answer => answer.uses(id)) {
+    "An answer that was sent uses this"
+  } else if access.is_ticked_by_anyone(db, editor, id) {
+    "A cook has ticked this"
+  } else {
+    return
+  }
+
+  fail calls.invalid("{reason}, so it can't be renamed.", field: "name")
 }

@@ -68,3 +68,32 @@ test "a refused rename has its reason beside the name, names no cook and saves n
     expect listed(eri, "Kudzu starch").id == "kuzu"
   })
 }
+
+test "a name is fixed at every level of a sent answer, but not by a draft or an avoided kind" {
+  play(() => {
+    (eri, ann) = (stocked_desk(), cook_with("Ann", [:grape_juice, :lemon, :water, :sugar]))
+    ann.send(Server.kitchen.set(:avoids_kind(:fish), true))
+    id = ann.send(Server.questions.ask(asking_for(1, :tbsp, :mirin, :sweetness)))
+    eri.send(Server.drafts.make(id, substitution_id(eri, :mirin, :sake), []))
+    as_first_read = approval(eri, id)
+    rename(eri, "Fish sauce", "Nam pla")
+    rename(eri, "Sake", "Nihonshu")
+    expect eri.send(as_first_read) fails e and e.message.contains("changed since you read it")
+
+    eri.send(approval(eri, id))
+    ann.send(Server.kitchen.set(:has("lemon"), false))
+    for name in ["Nihonshu", "White wine", "Lemon juice"] {
+      expect rename(eri, name, "Honey dew") fails e and e.message == is_sent
+    }
+  })
+}
+
+test "a name is free again once its question is withdrawn" {
+  play(() => {
+    (eri, ann) = (stocked_desk(), cook_with("Ann", []))
+    id = ann.send(Server.questions.ask(asking_for(1, :tbsp, :mirin, :sweetness)))
+    expect rename(eri, "Mirin", "Hon-mirin") fails e and e.message == is_asked_about
+    ann.send(Server.questions.withdraw(id))
+    expect rename(eri, "Mirin", "Hon-mirin") succeeds
+  })
+}

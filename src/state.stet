@@ -11,6 +11,7 @@ import server/saved_state { Tx }
 import server/store
 import ../share/asking { Asked }
 import ../share/food { Ingredient, IngredientName }
+import ../share/names { plain_name }
 import ../share/recipes { LongText, Part, Recipe }
 import ../share/ticks { Ticks }
 import ./fidelity
@@ -33,12 +34,6 @@ pub IngredientIndexes is store.Indexes<Text, SavedIngredient> {
     @name.add_unique(unicode.name_key(saved.details.name))
     @plain_name.add(plain_name(saved.details.name))
   }
-}
-
-// Drops what a reader would overlook: case, extra spaces, width and characters that aren't drawn.
-fn plain_name(name: Str) -> Text {
-  drawn = unicode.split_where(name, unicode.is_default_ignorable).join("")
-  unicode.name_key(unicode.words(unicode.nfkc(drawn)).join(" "))
 }
 
 pub type Ingredients = store.Table<Text, SavedIngredient, store.InMemory, IngredientIndexes>
@@ -88,6 +83,11 @@ pub const drafts_owner = "editors"
 
 // It has no plan if the editor found nothing that would work.
 pub data Answer { plan: Plan?, message: LongText, editor_id: Text, sent_at: Moment }
+
+// A line that's swapped counts too, since the cook reads its name.
+pub fn Answer.uses(self, ingredient: Str) -> Bool {
+  @plan is some(sent) and sent.lines.any(line => line.part.ingredient == ingredient)
+}
 
 pub data AnswerIndexes { substitution: store.Index<Text> }
 

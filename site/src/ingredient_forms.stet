@@ -38,7 +38,7 @@ pub view EditIngredientDialog(listed: ListedIngredient, on.close) {
       }
     >
       <h2>{listed.details.name}</h2>
-      <p class="muted">"Cooks may have ticked this already, so don't turn it into another food."</p>
+      <p class="muted">"Its name is fixed while a cook's lists, a question or an answer has it."</p>
       <IngredientFields details={edit @draft} is_new={false} on.cancel={on.close()}/>
     </form>
   </dialog.AlertDialog>
