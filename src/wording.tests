@@ -1,0 +1,83 @@
+// The warning that an editor's words mention something that the cook avoids.
+import test_tabs { BrowserTab, becomes_true, css }
+import server/scenarios { TestClient }
+import ./drafts
+import ./kitchen
+import ./main { play }
+import ./questions
+import ./scenes { asking_for, cook_with, stocked_desk, substitution_id }
+
+with scenarios, test_tabs
+
+fn alerts(tab: BrowserTab) -> List<Text> { tab.texts(css(".alert")) }
+
+// `who` is "you avoid", or such as "Cy avoids".
+fn warning(who: Str, names: Str) -> List<Text> {
+  ["The words of this answer mention something that {who}: {names}."]
+}
+
+// Returns Eri, Cy, and the id of Cy's question about dashi, which has a draft. Cy avoids fish.
+fn drafted_for_cy() -> (TestClient, TestClient, Text) {
+  (eri, cy) = (stocked_desk(), cook_with("Cy", [:shiitake, :water]))
+  cy.send(Server.kitchen.set(:avoids_kind(:fish), true))
+  id = cy.send(Server.questions.ask(asking_for(500, :ml, :dashi, :stock)))
+  eri.send(Server.drafts.make(id, substitution_id(eri, :dashi, :shiitake), []))
+  (eri, cy, id)
+}
+
+test "a message about fish sauce comes with a warning, for as long as the cook avoids fish" {
+  play(() => {
+    (eri, cy, id) = drafted_for_cy()
+    desk = eri.open_tab("/desk/{id}")
+    expect desk.texts(css(".totals dt")) == ["Dried shiitake", "Water"]
+    expect desk.texts(css(".totals dd")) == ["3 pieces", "550 ml"] and alerts(desk) == []
+    desk.type("A word to Cy", "Add some FISH  sauce.")
+    expect alerts(desk) == warning("Cy avoids", "Fish sauce")
+    desk.click("Approve and send")
+
+    tab = cy.open_tab("/questions/{id}")
+    expect alerts(tab) == warning("you avoid", "Fish sauce")
+    cy.send(Server.kitchen.set(:avoids_kind(:fish), false))
+    expect becomes_true(15s, () => alerts(tab) == [])
+  })
+}
+
+test "another name for a food isn't noticed" {
+  play(() => {
+    (eri, cy, id) = drafted_for_cy()
+    desk = eri.open_tab("/desk/{id}")
+    desk.type("A word to Cy", "Add some nam pla.")
+    expect alerts(desk) == []
+    desk.click("Approve and send")
+    tab = cy.open_tab("/questions/{id}")
+    expect tab.is_visible("Add some nam pla.") and alerts(tab) == []
+  })
+}
+
+test "the note of a swap comes with a warning, though no message is typed" {
+  play(() => {
+    (eri, di) = (stocked_desk(), cook_with("Di", [:grape_juice, :lemon, :water]))
+    di.send(Server.kitchen.set(:avoids("sugar"), true))
+    id = di.send(Server.questions.ask(asking_for(1, :tbsp, :sake, :aroma)))
+    eri.send(Server.drafts.make(id, substitution_id(eri, :sake, :wine), []))
+    desk = eri.open_tab("/desk/{id}")
+    expect desk.has_text(css(".method"), "taste before adding sugar.")
+    expect alerts(desk) == warning("Di avoids", "Sugar")
+    desk.click("Approve and send")
+    expect alerts(di.open_tab("/questions/{id}")) == warning("you avoid", "Sugar")
+  })
+}
+
+test "an answer in words alone comes with a warning, which names each ingredient once" {
+  play(() => {
+    (eri, ed) = (stocked_desk(), cook_with("Ed", []))
+    ed.send(Server.kitchen.set(:avoids_kind(:peanuts), true))
+    id = ed.send(Server.questions.ask(asking_for(2, :tbsp, :nerigoma, :richness)))
+    desk = eri.open_tab("/desk/{id}")
+    desk.click("Nothing will work?")
+    desk.type("Tell Ed why", "Buy peanut butter. Any peanut butter will do.")
+    expect alerts(desk) == warning("Ed avoids", "Peanut butter")
+    desk.click("Send without a substitution")
+    expect alerts(ed.open_tab("/questions/{id}")) == warning("you avoid", "Peanut butter")
+  })
+}
