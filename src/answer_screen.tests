@@ -67,7 +67,7 @@ test "the list of questions warns of an avoided ingredient too" {
 
 // Returns the text of each of a cook's screens that has `marker`. It follows the navigation, so a
 // screen that's added there is covered too.
-fn screens_with(cook: TestClient, question_id: Str, marker: Str) -> List<Text> {
+pub fn screens_with(cook: TestClient, question_id: Str, marker: Str) -> List<Text> {
   tab = cook.open_tab("/questions/{question_id}")
   var screens = tab.texts(css("main"))
   for label in tab.texts(css("header nav a")) {

@@ -1,11 +1,16 @@
 // The warning that an editor's words mention something that the cook avoids.
 import test_tabs { BrowserTab, becomes_true, css }
 import server/scenarios { TestClient }
+import ../share/recipes { Recipe }
+import ./answer_screen { screens_with }
 import ./drafts
 import ./kitchen
+import ./library
 import ./main { play }
 import ./questions
 import ./scenes { asking_for, cook_with, stocked_desk, substitution_id }
+import ./starter/foods { Food }
+import ./starter/substitutions { part }
 
 with scenarios, test_tabs
 
@@ -79,5 +84,66 @@ test "an answer in words alone comes with a warning, which names each ingredient
     expect alerts(desk) == warning("Ed avoids", "Peanut butter")
     desk.click("Send without a substitution")
     expect alerts(ed.open_tab("/questions/{id}")) == warning("you avoid", "Peanut butter")
+  })
+}
+
+table Remark | words: Str                            | has_fish_sauce: Bool | has_honey: Bool {
+  plain      | "Stir it."                            | false                | false
+  shouted    | "FISH\nSAUCE helps."                  | true                 | false
+  pasted     | "Try ｆｉｓｈ\u{a0}sau\u{ad}ce."      | true                 | false
+  inside     | "It goes with honeydew."              | false                | true
+  both       | "Honey, fish sauce, honey or tahini." | true                 | true
+  broken_off | "sauce-like, and good with any fish"  | false                | false
+}
+
+// `notes` are those of the editor's substitution, and of the swap at each level below it.
+data Wording { message: Remark, notes: [Remark; 3], avoids_fish: Bool, avoids_honey: Bool }
+
+// Returns the id of the first of three substitutions, which lead from miso to salt.
+fn save_chain(editor: TestClient, notes: [Remark; 3]) -> Text {
+  chain = [Food.miso, :tamari, :ketchup, :salt].map(food => part(1, :tbsp, food, :texture))
+  ids = List.filled_by(3, level => editor.send(Server.library.add(Recipe {
+    replaces: chain[level],
+    parts: [chain[level + 1]],
+    note: notes[level].words,
+  })))
+
+  ids[0]
+}
+
+fn Wording.expect_warning(self, screen: Str, who: Str, remarks: [Remark]) {
+  var names = List<Str>()
+  if @avoids_fish and remarks.any(it => it.has_fish_sauce) { names.push("Fish sauce") }
+  if @avoids_honey and remarks.any(it => it.has_honey) { names.push("Honey") }
+  expect screen.split_text("mention something").list().size == if names.is_empty() { 1 } else { 2 }
+  expect names.is_empty() or screen.contains(warning(who, names.join(", "))[0])
+}
+
+test "every screen that has an editor's words warns of just what they mention" (drawn: Wording) {
+  set_time_limit(2m)
+  play(() => {
+    (eri, ann) = (stocked_desk(), cook_with("Ann", [:salt]))
+    ann.send(Server.kitchen.set(:avoids_kind(:fish), drawn.avoids_fish))
+    ann.send(Server.kitchen.set(:avoids("honey"), drawn.avoids_honey))
+    id = ann.send(Server.questions.ask(asking_for(1, :tbsp, :miso, :texture)))
+    (desk, message) = (eri.open_tab("/desk/{id}"), "{drawn.message.words} Good luck!")
+    var remarks: List<Remark> = [drawn.message]
+    button = each("Approve and send", "Send without a substitution")
+    if button == "Approve and send" {
+      eri.send(Server.drafts.make(id, save_chain(eri, drawn.notes), []))
+      remarks.extend(drawn.notes)
+      desk.reload()
+      desk.type("A word to Ann", message)
+    } else {
+      desk.click("Nothing will work?")
+      desk.type("Tell Ann why", message)
+    }
+
+    drawn.expect_warning(desk.screen(), "Ann avoids", remarks)
+    desk.click(button)
+    drawn.expect_warning(desk.screen(), "Ann avoids", remarks)
+    for screen in screens_with(ann, id, "Good luck!") {
+      drawn.expect_warning(screen, "you avoid", remarks)
+    }
   })
 }
