@@ -3,7 +3,6 @@
 ## Open questions
 Each of these lets a cook be told to use something that they avoid, with every rule kept. Please settle them before a release.
 - **Does avoiding an ingredient cover what's made from it?** No, only avoiding a kind does. A cook who avoids katsuobushi, and ticks that they have dashi, can be sent dashi. To stop that, editors would have to list what each ingredient is made of.
-- **Should an editor's words be checked?** They aren't, so "Add some fish sauce" can go to a cook who avoids fish, in a message or in a note that was written for someone else. We could warn when the words name an avoided ingredient, though a note often names one just to compare with it.
 - **Who checks the starter set?** No expert has, yet cooks see it as the work of the editor who loaded it. Its white bread isn't marked as dairy, for instance, nor its soy sauce as alcohol. We could keep each row out of drafts until an editor has confirmed it.
 
 The others:
@@ -32,6 +31,7 @@ Drafts and answers:
 - The "measure out" list has each ingredient that isn't swapped, once, and nothing else.
 - A substitution reaches a cook only when an editor approves that very draft, and it goes out in that editor's name.
 - Once a cook changes their lists, no draft from before the change can be sent, even if they change them back.
+- A cook who reads words that mention something that they avoid is warned there.
 - No rename changes which food a cook's tick, question or answer names.
 - A question keeps all that its cook wrote.
 - A question gets one answer, which is never changed or taken back.
@@ -52,6 +52,8 @@ Drafts and answers:
 - A question whose job is "something else" has to say what that is.
 - If nothing works, an editor can answer in words alone. That too is refused if the cook's lists or the question's draft have changed since the editor saw them.
 - Wherever a cook reads an answer, they're warned if it has them measure out something that they now avoid or no longer have.
+- Words mention an ingredient if they hold its listed name, compared as names are, even inside a longer word. That's checked in a message, in the reason of an answer in words alone, and in the note of each substitution that's used, at any level.
+- If those words mention anything that the cook avoids, by name or by kind, one warning names each such ingredient once, and each such note is flagged. The editor sees it before sending, and can still send. The cook's goes by their lists as they are now.
 - A substitution that an editor writes for one question is saved at once, and is then offered for others.
 - A cook can ask about an ingredient that isn't listed, and an editor then says which it is, once. The cook's own name for it is kept, and shown to both. If the cook's unit doesn't fit it, the answer is for the substitution's own amount, and says so.
 - An ingredient is never removed, no two share a name, and how it's measured can't change.

@@ -50,12 +50,15 @@ All of these proofs trust Stet's store and its sign-in, and say nothing of a cal
 - The amounts. Each step and total of drawn plans is compared with exact fractions. The text of drawn amounts is read back, and has to be within the limits in NOTES.md, which are tighter for small amounts than the proved ones.
 - That cooks learn nothing of each other's questions, or of each other's lists by a write, and that editors' exports refuse them. src/access.tests finds each export by itself, so it also looks for a draft's leak through one that privacy.stet doesn't list.
 - That the page approves the draft that's on the editor's screen, and that a draft survives the trip there and back, even the largest.
+- The warning that an editor's words mention something that the cook avoids. Drawn messages and notes are read back from each screen that shows them.
 - Which of several substitutions is preferred, and the suggestions and obstacles that an editor is shown.
 - Accounts and roles, the mail, the limit on waiting questions, and everything else on the page.
 
 The store checks at each change that no ingredient takes a name that reads like another's. Which names read alike is only tested, and so is that other renames go through.
 
-Nothing checks the words in an editor's notes and messages, or whether an ingredient is rightly marked as containing fish, gluten and so on. The proofs go by ingredients' ids, so they don't notice if an editor chooses the wrong one for a name that a cook typed.
+That warning only looks for each ingredient's name as it's listed now. **Other names for a food aren't noticed,** so "nam pla" gives no warning of fish sauce, and nor does the bare word "fish".
+
+Nothing checks whether an ingredient is rightly marked as containing fish, gluten and so on. The proofs go by ingredients' ids, so they don't notice if an editor chooses the wrong one for a name that a cook typed.
 
 ## Finding your way
 - share/ has the types that the server and the page both use, such as amounts and a cook's ticks.

@@ -48,6 +48,7 @@ test "a cook is warned if an old answer no longer fits their lists" {
     expect tab.texts(css(".alert")) == [
       "This answer uses something that you now avoid: White wine.",
       "This answer uses something that you no longer have: Sugar.",
+      "The words of this answer mention something that you avoid: Sake.",
     ]
     tab.click("Ask again with my current lists")
     expect tab.is_visible("Your question is with the editors")

@@ -1,9 +1,11 @@
 // The warning that an editor's words mention something that the cook avoids.
 import test_tabs { BrowserTab, becomes_true, css }
 import server/scenarios { TestClient }
+import ../share/food { Ingredient }
 import ../share/recipes { Recipe }
 import ./answer_screen { screens_with }
 import ./drafts
+import ./ingredients
 import ./kitchen
 import ./library
 import ./main { play }
@@ -47,6 +49,44 @@ test "a message about fish sauce comes with a warning, for as long as the cook a
   })
 }
 
+test "an editor's warning comes back with their words after a reload, and follows the lists" {
+  play(() => {
+    (eri, cy, id) = drafted_for_cy()
+    desk = eri.open_tab("/desk/{id}")
+    field = each("A word to Cy", "Tell Cy why")
+    if field == "Tell Cy why" { desk.click("Nothing will work?") }
+    desk.type(field, "Honey or fish sauce.")
+    desk.reload()
+    if field == "Tell Cy why" { desk.click("Nothing will work?") }
+    expect desk.value(field) == "Honey or fish sauce."
+    expect alerts(desk) == warning("Cy avoids", "Fish sauce")
+    cy.send(Server.kitchen.set(:avoids("honey"), true))
+    expect becomes_true(15s, () => alerts(desk) == warning("Cy avoids", "Fish sauce, Honey"))
+  })
+}
+
+test "a name is found inside a longer word, in any script, but its accents count" {
+  play(() => {
+    (eri, cy, id) = drafted_for_cy()
+    for name in ["ダシ", "Pâté", "Γαύρος"] {
+      _ = eri.send(Server.ingredients.add(Ingredient { name, contains: [:fish] }))
+    }
+
+    desk = eri.open_tab("/desk/{id}")
+    for (words, name) in [
+      ("白ﾀﾞｼを少々", "ダシ"),
+      ("PA\u{302}TE\u{301}S", "Pâté"),
+      ("ΓΑΎΡΟΣΑ", "Γαύρος"),
+    ] {
+      desk.type("A word to Cy", words)
+      expect alerts(desk) == warning("Cy avoids", name)
+    }
+
+    desk.type("A word to Cy", "タシ or pate")
+    expect alerts(desk) == []
+  })
+}
+
 test "another name for a food isn't noticed" {
   play(() => {
     (eri, cy, id) = drafted_for_cy()
@@ -69,7 +109,9 @@ test "the note of a swap comes with a warning, though no message is typed" {
     expect desk.has_text(css(".method"), "taste before adding sugar.")
     expect alerts(desk) == warning("Di avoids", "Sugar")
     desk.click("Approve and send")
-    expect alerts(di.open_tab("/questions/{id}")) == warning("you avoid", "Sugar")
+    tab = di.open_tab("/questions/{id}")
+    expect alerts(tab) == warning("you avoid", "Sugar")
+    expect tab.texts(css(".method li:has(.badge) strong")) == ["Replace the White wine."]
   })
 }
 

@@ -3,6 +3,7 @@ import icons { Icon }
 import widgets/relative_time { RelativeTime }
 import ../../src/answers { ShownAnswer }
 import ./outline_view { OutlineView }
+import ./wording { Audience, WordsWarning, notes_of }
 
 table Batch | label: Str | factor: F64 {
   half      | "½×"       | 0.5
@@ -11,7 +12,7 @@ table Batch | label: Str | factor: F64 {
   triple    | "3×"       | 3.0
 }
 
-pub view AnswerCard(name: Str, answer: ShownAnswer) {
+pub view AnswerCard(name: Str, answer: ShownAnswer, audience: Audience) {
   var batch = Batch.single
 
   <article class="card stack answer">
@@ -29,8 +30,13 @@ pub view AnswerCard(name: Str, answer: ShownAnswer) {
       </div>
     </div>
     if not answer.message.is_blank() { <p class="greeting typed">{answer.message}</p> }
+    <WordsWarning
+      audience={audience}
+      message={answer.message}
+      notes={answer.outline.map(it => notes_of(it)) else []}
+    />
     if answer.outline is some(shown) {
-      <OutlineView name={name} shown={shown} factor={@batch.factor}/>
+      <OutlineView name={name} shown={shown} audience={audience} factor={@batch.factor}/>
       <div class="row batches">
         <span class="muted">"Making more or less?"</span>
         <div class="segmented end" role="group" aria-label="Batch size">

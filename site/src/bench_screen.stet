@@ -12,11 +12,13 @@ import ./identify_form { IdentifyForm }
 import ./layout { Shell }
 import ./question_parts { JobIcon, KitchenSummary, TypedName, summary }
 import ./suggestions { Suggestions }
+import ./wording { Audience, WordsWarning }
 
 view BenchScreen(id: Text) at "/desk/{id}" in Shell {
   live question = await Server.bench.open(id)
   live draft = await Server.drafts.current(id)
   live all = await Server.ingredients.list()
+  live audience = Audience(@all, @question.lists, cook: @question.cook)
 
   <title>"Instead of {@question.name}"</title>
   <header class="titled">
@@ -27,16 +29,18 @@ view BenchScreen(id: Text) at "/desk/{id}" in Shell {
     <CookCard question={@question} all={@all}/>
     <div class="stack">
       if @question.answer is some(answer) {
-        <AnswerCard name={@question.name} answer={answer}/>
+        <AnswerCard name={@question.name} answer={answer} audience={@audience}/>
         <div><a class="button" href="/desk">"Back to the desk"</a></div>
       } else {
-        if @draft is some(draft) { <DraftCard question={@question} draft={draft}/> }
+        if @draft is some(draft) {
+          <DraftCard question={@question} draft={draft} audience={@audience}/>
+        }
         if @question.asked.subject is :listed(ingredient) {
           <Suggestions question={@question} ingredient={ingredient} draft={@draft} all={@all}/>
         } else {
           <IdentifyForm question={@question} all={@all}/>
         }
-        <ExplainForm question={@question}/>
+        <ExplainForm question={@question} audience={@audience}/>
       }
     </div>
   </div>
@@ -54,8 +58,9 @@ view CookCard(question: Bench, all: List<ListedIngredient>) {
   </aside>
 }
 
-view ExplainForm(question: Bench) {
+view ExplainForm(question: Bench, audience: Audience) {
   live decision = calls.deciding_on(question.reading)
+  var reason = ""
 
   <details>
     <summary>"Nothing will work?"</summary>
@@ -66,8 +71,12 @@ view ExplainForm(question: Bench) {
       }
     >
       <div>
-        <label>"Tell {question.cook} why" <textarea name="reason" required></textarea></label>
+        <label>
+          "Tell {question.cook} why"
+          <textarea name="reason" required on.input={@reason = value}></textarea>
+        </label>
       </div>
+      <WordsWarning audience={audience} message={@reason}/>
       <div><button>"Send without a substitution"</button></div>
     </form>
   </details>

@@ -6,12 +6,14 @@ import ../../src/answers
 import ../../src/bench { Bench }
 import ../../src/drafts { ShownDraft }
 import ./outline_view { OutlineView }
+import ./wording { Audience, WordsWarning, notes_of }
 
-pub view DraftCard(question: Bench, draft: ShownDraft) {
+pub view DraftCard(question: Bench, draft: ShownDraft, audience: Audience) {
   // Going out of date disables the button, so it needn't also stop the draft that's made next.
   live decision = calls.deciding_on(ShownDraft { ..draft, outdated: none })
   live chosen = draft.outline.credit.id
   live still_works = Server.drafts.can_make(question.id, @chosen, draft.passed_over)
+  var message = ""
 
   <article class="card stack draft">
     <div class="row">
@@ -31,7 +33,7 @@ pub view DraftCard(question: Bench, draft: ShownDraft) {
         }
       </div>
     }
-    <OutlineView name={question.name} shown={draft.outline}>
+    <OutlineView name={question.name} shown={draft.outline} audience={audience}>
       view buttons(step, credit) {
         <button
           class="link"
@@ -51,9 +53,11 @@ pub view DraftCard(question: Bench, draft: ShownDraft) {
     >
       <div>
         <label>
-          "A word to {question.cook}" <textarea name="message" placeholder="Optional"></textarea>
+          "A word to {question.cook}"
+          <textarea name="message" placeholder="Optional" on.input={@message = value}></textarea>
         </label>
       </div>
+      <WordsWarning audience={audience} message={@message} notes={notes_of(draft.outline)}/>
       <footer>
         <button class="primary" disabled={draft.outdated is not none}>
           <Icon name={icons.stamp}/>"Approve and send"

@@ -2,10 +2,17 @@
 import icons { Icon }
 import ../../share/amounts { Amount }
 import ../../src/outline { Credit, Outline, Step }
+import ./wording { Audience }
 
 // `name` is the ingredient being replaced, and `factor` multiplies every amount. `buttons` goes
 // beside each substitution that the app looked up.
-pub view OutlineView(name: Str, shown: Outline, factor: F64 = 1.0, buttons: view(Step, Credit)) {
+pub view OutlineView(
+  name: Str,
+  shown: Outline,
+  audience: Audience,
+  factor: F64 = 1.0,
+  buttons: view(Step, Credit),
+) {
   <div class="stack part">
     <h3 class="eyebrow">"For {shown.portion.times(factor).text()} {name}, measure out"</h3>
     <dl class="totals">
@@ -26,7 +33,7 @@ pub view OutlineView(name: Str, shown: Outline, factor: F64 = 1.0, buttons: view
       </ol>
     </div>
   }
-  <Method name={name} shown={shown}/>
+  <Method name={name} shown={shown} audience={audience}/>
 }
 
 view StepRow(step: Step, factor: F64, children: view()) {
@@ -48,22 +55,27 @@ view StepRow(step: Step, factor: F64, children: view()) {
 }
 
 // The deepest swaps come first, since the others are made from them.
-view Method(name: Str, shown: Outline) {
+view Method(name: Str, shown: Outline, audience: Audience) {
   <div class="stack part">
     <h3 class="eyebrow">"Method"</h3>
     <ol class="method">
       for i, step in shown.steps.sorted_by(it => -it.depth) key i {
-        if step.swap is some(credit) { <Instruction name={step.name} credit={credit}/> }
+        if step.swap is some(credit) {
+          <Instruction name={step.name} credit={credit} audience={audience}/>
+        }
       }
-      <Instruction name={name} credit={shown.credit}/>
+      <Instruction name={name} credit={shown.credit} audience={audience}/>
     </ol>
   </div>
 }
 
-view Instruction(name: Str, credit: Credit) {
+view Instruction(name: Str, credit: Credit, audience: Audience) {
   <li class="typed">
     <strong>"Replace the {name}."</strong>
     " {credit.note} "
+    if not audience.avoided_in([credit.note]).is_empty() {
+      <span class="badge danger">"Mentions something to avoid"</span> " "
+    }
     <small class="muted">"— {credit.author}"</small>
   </li>
 }

@@ -10,6 +10,7 @@ import ./answer_card { AnswerCard }
 import ./layout { Shell }
 import ./question_parts { JobIcon, TypedName, summary }
 import ./warnings { Warnings }
+import ./wording { Audience }
 
 view QuestionScreen(id: Text) at "/questions/{id}" in Shell {
   live question = await Server.questions.one(id)
@@ -25,7 +26,7 @@ view QuestionScreen(id: Text) at "/questions/{id}" in Shell {
     if @question.answer is some(answer) {
       <div class="stack">
         if answer.outline is some(shown) { <Warnings shown={shown} all={@all} mine={@mine}/> }
-        <AnswerCard name={@question.name} answer={answer}/>
+        <AnswerCard name={@question.name} answer={answer} audience={Audience(@all, @mine)}/>
       </div>
     } else {
       <Waiting/>

@@ -1,0 +1,40 @@
+// A draft's lines never have what the cook avoids, but an editor's words may mention it. So this
+// warning goes wherever those words are written or read.
+import ../../share/names { plain_name }
+import ../../share/ticks { Ticks }
+import ../../src/ingredients { ListedIngredient }
+import ../../src/outline { Outline }
+
+data Avoided { name: Text, plain_name: Text }
+
+// The cook whom the words are for. `cook` is their name, or none if they're the one who's reading.
+pub type Audience { cook: Text?, avoided: List<Avoided> }
+
+pub fn Audience.new(all: [ListedIngredient], lists: Ticks, cook: Text? = none) -> Audience {
+  avoided = all
+    .filter(it => lists.is_avoided(it.id, it.details))
+    .map(it => Avoided { name: it.details.name, plain_name: plain_name(it.details.name) })
+
+  Audience { cook, avoided }
+}
+
+// Returns the name of each avoided ingredient that any of the texts holds, even in a longer word.
+pub fn Audience.avoided_in(self, texts: [Text]) -> List<Text> {
+  plain_texts = texts.map(text => plain_name(text))
+  @avoided.filter(it => plain_texts.any(text => text.contains(it.plain_name))).map(it => it.name)
+}
+
+pub view WordsWarning(audience: Audience, message: Text, notes: List<Text> = []) {
+  live names = audience.avoided_in([message] + notes)
+  live who = audience.cook.map(cook => "{cook} avoids") else "you avoid"
+
+  if not @names.is_empty() {
+    <p class="alert danger typed" role="alert">
+      "The words of this answer mention something that {@who}: {@names.join(", ")}."
+    </p>
+  }
+}
+
+pub fn notes_of(shown: Outline) -> List<Text> {
+  [shown.credit.note] + shown.steps.filter_map(step => step.swap?.note)
+}
