@@ -1,6 +1,6 @@
 import calls { Edit }
 import server/scenarios { TestClient }
-import ../share/food { Ingredient }
+import ../share/food { Ingredient, Kind }
 import ../share/ticks { Tick }
 import ./ingredients { listed }
 import ./kitchen
@@ -53,6 +53,23 @@ test "a draft can't use a kind of food that the cook avoids" {
     ann.send(Server.kitchen.set(:avoids_kind(:alcohol), true))
     expect eri.send(Server.drafts.make(id, substitution_id(eri, :mirin, :sake), [])) fails e
       and e.message == cannot_make
+  })
+}
+
+test "the starter set doesn't offer white bread to a cook who avoids dairy or soy" {
+  play(() => {
+    (eri, flo) = (stocked_desk(), cook_with("Flo", [:bread]))
+    flo.send(Server.kitchen.set(:avoids_kind(each(Kind.dairy, Kind.soy)), true))
+    id = flo.send(Server.questions.ask(asking_for(200, :ml, :panko, :coating)))
+    (bread, flakes) =
+      (substitution_id(eri, :panko, :bread), substitution_id(eri, :panko, :cornflakes))
+    for chosen in [bread, flakes] {
+      expect eri.send(Server.drafts.make(id, chosen, [])) fails e and e.message == cannot_make
+    }
+
+    flo.send(Server.kitchen.set(:has("cornflakes"), true))
+    eri.send(Server.drafts.make(id, flakes, []))
+    expect steps_of(eri, id) == ["300 ml Cornflakes"]
   })
 }
 
