@@ -116,3 +116,21 @@ test "an editor stocks an empty desk, once" with test_tabs {
       and e.message == "The desk has ingredients already."
   })
 }
+
+// This follows the navigation, so a screen that's added there is covered too.
+test "each offer of the starter set says that its marks need checking" with test_tabs {
+  play(() => {
+    tab = signed_in("admin").open_tab("/")
+    var offers = List<Text>()
+    for label in tab.texts(css("header nav a")) {
+      tab.click(css("header nav a", text: label))
+      offers += tab.texts(css("main")).filter(screen => screen.contains("Load the starter set"))
+    }
+
+    expect not offers.is_empty()
+    for offer in offers {
+      expect offer.contains("No expert has checked")
+      expect offer.contains("read what each ingredient is marked as containing")
+    }
+  })
+}
