@@ -3,7 +3,6 @@
 ## Open questions
 Each of these lets a cook be told to use something that they avoid, with every rule kept. Please settle them before a release.
 - **Does avoiding an ingredient cover what's made from it?** No, only avoiding a kind does. A cook who avoids katsuobushi, and ticks that they have dashi, can be sent dashi. To stop that, editors would have to list what each ingredient is made of.
-- **Who checks the starter set?** No expert has, yet cooks see it as the work of the editor who loaded it. Its white bread isn't marked as dairy, for instance, nor its soy sauce as alcohol. We could keep each row out of drafts until an editor has confirmed it.
 
 The others:
 - **Where do the "two levels" start?** We count the app's own lookups. The editor chooses a substitution, the app may replace a missing ingredient of that, and may replace a missing ingredient of the replacement, and there it stops. If the editor's substitution was meant to be the first level, `max_depth` in src/plan.stet should be 1, and so should the number of lookups in src/readiness.stet.
@@ -39,6 +38,8 @@ Drafts and answers:
 ## Other rules
 - Avoiding wins over having. A cook can tick both, and the ingredient isn't used.
 - A cook can avoid a whole kind of food, such as fish. That covers every ingredient that editors mark as containing it, now or later.
+- Traces from brewing don't count as alcohol, so the starter set's soy sauce isn't marked as containing it.
+- The offer of the starter set says that no expert has checked it, and that the editor should read what each ingredient is marked as containing. A desk that has loaded the set keeps its own marks, whatever a later release's set has.
 - Nothing is taken for granted in a kitchen, not even water.
 - Each part of a substitution has its own job, and a missing part is only replaced by a substitution for that job.
 - Where several saved substitutions would do, the app takes the one that needs the fewest further swaps, then the one that's been sent most often, then the oldest.

@@ -7,7 +7,7 @@ The question desk of a Japanese recipe site. A cook says which ingredient they'r
 ## Starting it
     ADMIN_EMAIL=you@example.com ADMIN_PASSWORD=… stet run --watch
 
-That needs Node 22.15 or later. Open http://127.0.0.1:8081, sign in, and press "Load the starter set" for some common ingredients and substitutions. No expert has reviewed those, so have an editor read them, and what each is marked as containing.
+That needs Node 22.15 or later. Open http://127.0.0.1:8081, sign in, and press "Load the starter set" for some common ingredients and substitutions. No expert has reviewed those, so have an editor read them, and what each is marked as containing. On a desk that's stocked already, see that White bread is marked as dairy and soy.
 
 Anyone can join as a cook, with a mailed code, which `stet run` prints. On the People screen, editors invite and disable cooks, and admins give roles. Any admin can demote or disable another.
 

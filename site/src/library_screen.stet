@@ -135,6 +135,9 @@ pub view StarterOffer() {
     <p>
       "Cooks have nothing to tick yet. You can begin with common ingredients and substitutions for Japanese home cooking, which are saved in your name."
     </p>
+    <p class="alert warning">
+      "No expert has checked this set. Once it's loaded, read what each ingredient is marked as containing, on the Ingredients screen."
+    </p>
     <div>
       <button on.click={await Server.library.load_starter()}>"Load the starter set"</button>
     </div>

@@ -70,14 +70,15 @@ fn foods_with(kind: Kind) -> List<Food> {
     :meat => [:chicken_stock]
     :fish => [:mentsuyu, :ponzu, :worcestershire, :fish_sauce, :dashi, :dashi_powder, :katsuobushi]
     :egg => [:kewpie, :mayonnaise]
+    :dairy => [:bread]
     :gluten => [
       :soy_sauce, :usukuchi, :mentsuyu, :ponzu, :tonkatsu, :worcestershire, :flour, :panko, :bread,
       :cornflakes,
     ]
-    :soy => [:soy_sauce, :usukuchi, :tamari, :miso, :mentsuyu, :ponzu, :tonkatsu, :kewpie]
+    :soy => [:soy_sauce, :usukuchi, :tamari, :miso, :mentsuyu, :ponzu, :tonkatsu, :kewpie, :bread]
     :sesame => [:shichimi, :sesame_seeds, :nerigoma, :tahini]
     :peanuts => [:peanut_butter]
-    :shellfish | :dairy | :tree_nuts => []
+    :shellfish | :tree_nuts => []
   }
 }
 
