@@ -69,6 +69,16 @@ fn suggest(db: State, asked: Asked, need: Need) -> List<Suggestion> {
 
 // Says which ingredient a cook meant, when they asked about one that wasn't on the list.
 export mutation identify(editor: Staff, edit db: State, id: Text, ingredient: Text) {
+  spec earlier = old db.questions.row(id)
+
+  // Editors may choose until the answer is sent, but never in place of the cook's own choice.
+  claim succeeds == (earlier is some(asked)
+    and asked.as_written().subject is :unlisted(_)
+    and old db.answers.row(id) is none
+    and old db.ingredients.row(ingredient) is not none)
+  claim if succeeds { db.questions.row(id)?.asked.subject == :listed(ingredient) }
+  claim if earlier?.asked.subject == :listed(ingredient) { identical(db, old db) }
+
   question = access.waiting_question(db, editor, id)
   if question.asked.subject is :listed(_) {
     fail calls.invalid("This question's ingredient has already been chosen.")

@@ -101,6 +101,12 @@ pub State is saved_state.Stored {
       tx.keeps_rule("a withdrawn question leaves no draft", no_draft_is_left(before, after))
     proved require kept_withdrawals
 
+    kept_corrections = tx.keeps_rule(
+      "nothing that was made for a question outlasts a change of its ingredient",
+      changed_questions_start_afresh(before, after),
+    )
+    proved require kept_corrections
+
     kept_senders = tx.keeps_rule(
       "only an editor sends an answer, and in their own name",
       answers_are_signed(before, after, tx),
@@ -223,7 +229,7 @@ fn words_stay(before: State, after: State) -> Bool {
   })
 }
 
-fn Question.as_written(self) -> Asked {
+pub fn Question.as_written(self) -> Asked {
   (:listed(_), some(name)) = (@asked.subject, @typed_name) else return @asked
   Asked { ..@asked, subject: :unlisted(name) }
 }
@@ -248,6 +254,12 @@ fn no_draft_is_left(before: State, after: State) -> Bool {
     before.questions,
     (id, _, now) => now is not none or not after.drafts.has(id),
   )
+}
+
+fn changed_questions_start_afresh(before: State, after: State) -> Bool {
+  after.questions.all_changes(before.questions, (id, was, now) => {
+    was is none or now is none or not (after.drafts.has(id) or after.answers.has(id))
+  })
 }
 
 fn answers_are_signed(before: State, after: State, tx: Tx) -> Bool {

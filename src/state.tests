@@ -233,6 +233,17 @@ test "a withdrawn question leaves no draft" {
     == "a withdrawn question leaves no draft"
 }
 
+test "nothing that was made for a question outlasts a change of its ingredient" {
+  before = sample_state()
+  var after = copy before
+  after.questions.put("drafted", question_by("ann").about("sake"))
+  expect not changed_questions_start_afresh(before, after)
+  after.drafts.remove("drafted")
+  expect changed_questions_start_afresh(before, after)
+  after.answers.put("drafted", answer_with(plan_with("sake")))
+  expect not changed_questions_start_afresh(before, after)
+}
+
 fn answer_with(sent: Plan?, editor_id: Str = "eri") -> Answer {
   Answer { plan: sent, message: "", editor_id, sent_at: Moment.epoch() }
 }
