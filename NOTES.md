@@ -10,7 +10,6 @@ The others:
 - **May cooks read the answers that others got?** No, since an answer shows what someone has at home and hints at what they avoid.
 - **Is ⅛ tsp small enough?** It's the smallest spoon that's shown, so 1/16 tsp of salt reads as twice that. Amounts that people type are rounded too, so a question about 1 ml reads "¼ tsp". We could add 1/16 tsp or "a pinch", and show a typed amount as it was typed.
 - **Is "something else" one job?** It's treated as one, so a substitution for mirin's gloss is offered to a cook who needs it against a fishy smell, and only the editor can tell. We could have such a substitution name its job, or never reuse one.
-- **May an editor correct their choice of an unlisted ingredient?** No. After a wrong choice, they can only answer in words and have the cook ask afresh. We could allow it until the answer is sent.
 - **May an editor remove a question?** No, and disabling a cook leaves theirs on the desk, so spam has to be answered one question at a time. We could hide a disabled cook's questions.
 
 ## Rules that always hold
@@ -32,6 +31,7 @@ Drafts and answers:
 - Once a cook changes their lists, no draft from before the change can be sent, even if they change them back.
 - A cook who reads words that mention something that they avoid is warned there.
 - No rename changes which food a cook's tick, question or answer names.
+- After an editor corrects a question's ingredient, nothing that was made for the wrong one can be sent, even if they change it back.
 - A question keeps all that its cook wrote.
 - A question gets one answer, which is never changed or taken back.
 
@@ -56,7 +56,9 @@ Drafts and answers:
 - Words mention an ingredient if they hold its listed name, compared as names are, even inside a longer word. That's checked in a message, in the reason of an answer in words alone, and in the note of each substitution that's used, at any level.
 - If those words mention anything that the cook avoids, by name or by kind, one warning names each such ingredient once, and each such note is flagged. The editor sees it before sending, and can still send. The cook's goes by their lists as they are now.
 - A substitution that an editor writes for one question is saved at once, and is then offered for others.
-- A cook can ask about an ingredient that isn't listed, and an editor then says which it is, once. The cook's own name for it is kept, and shown to both. If the cook's unit doesn't fit it, the answer is for the substitution's own amount, and says so.
+- A cook can ask about an ingredient that isn't listed, and an editor then says which it is. The cook's own name for it is kept, and shown to both. If the cook's unit doesn't fit it, the answer is for the substitution's own amount, and says so.
+- Any editor can choose again until the answer is sent, and the latest choice stands. A different choice discards the draft, and an answer that was begun before it is refused. Words that were being typed are cleared, and quoted in a notice. The same choice changes nothing.
+- An ingredient that the cook picked, or that matched the name that they typed, can't be changed. Nor can one that was chosen before the app kept the cook's own word, since that looks the same.
 - An ingredient is never removed, no two share a name, and how it's measured can't change.
 - An ingredient can't be renamed while a cook has ticked Have or Avoid for it, a question is about it, or a sent answer uses it at any level. The form then saves nothing, and says why without naming the cook. Avoiding its kind doesn't count as a tick. Its description, shelf and kinds can always change, and so can its spelling, if that's still the same name.
 - Names are the same if they differ only in case, extra spaces, width (ダシ and ﾀﾞｼ) or characters that aren't drawn. Accents and scripts count, so it's up to editors to see that だし is dashi.

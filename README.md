@@ -20,6 +20,7 @@ To check it, run `stet prove --thorough` and `stet test --thorough --scripts`. A
 - The only substitution that can be sent is the question's saved draft, and only if the cook's lists haven't changed since that was saved.
 - Only an editor sends an answer, in their own name. A saved answer is never edited or removed.
 - Only a cook changes their own lists, and asks or withdraws their own questions. A question keeps all that its cook wrote.
+- A question's ingredient only changes if the cook typed a name that wasn't listed, and no answer has been sent. It's then left with no draft.
 - An ingredient keeps its name, spelling aside, while a cook has ticked it, a question is about it or a sent answer has it at any level.
 - Only editors change ingredients and substitutions, or save drafts. A substitution uses listed ingredients, each in its own measure. It can be retired, but not edited.
 
@@ -32,6 +33,7 @@ To check it, run `stet prove --thorough` and `stet test --thorough --scripts`. A
 - A new draft is current: it's for the cook's latest lists, suits them, and uses nothing retired. An editor can read a current draft, given that its ingredients are on the list, which the rules above see to.
 - An approval goes through exactly when the draft is current and is the one that the approval says was read. The answer then has that same outline, down to each amount and note.
 - An answer in words alone carries no substitution, and is refused if the cook's lists or the draft have changed since they were read. The compiler checks that no other mutation calls `add_answer`, which is the only way to save an answer from outside the state's module. It also checks that the server never calls `Seen.of`, with which it could approve a draft for itself.
+- For a name that wasn't listed, an editor's choice of any listed ingredient goes through until the answer is sent, and the same choice changes nothing (src/bench.stet). Each later, different choice is counted, and neither kind of answer is sent if that count has moved since it was read.
 
 **For what a cook is told** (src/privacy.stet and questions.stet):
 - They're shown only their own questions, each with the answer that was sent, or with none if none was.
@@ -49,7 +51,7 @@ All of these proofs trust Stet's store and its sign-in, and say nothing of a cal
 ## What's only tested
 - The amounts. Each step and total of drawn plans is compared with exact fractions. The text of drawn amounts is read back, and has to be within the limits in NOTES.md, which are tighter for small amounts than the proved ones.
 - That cooks learn nothing of each other's questions, or of each other's lists by a write, and that editors' exports refuse them. src/access.tests finds each export by itself, so it also looks for a draft's leak through one that privacy.stet doesn't list.
-- That the page approves the draft that's on the editor's screen, and that a draft survives the trip there and back, even the largest.
+- That the page approves the draft that's on the editor's screen, and that a draft survives the trip there and back, even the largest. Also that it clears words that were typed for a wrongly chosen ingredient.
 - The warning that an editor's words mention something that the cook avoids. Drawn messages and notes are read back from each screen that shows them.
 - Which of several substitutions is preferred, and the suggestions and obstacles that an editor is shown.
 - Accounts and roles, the mail, the limit on waiting questions, and everything else on the page.

@@ -42,6 +42,7 @@ export mutation approve(
   claim if succeeds {
     db.questions.row(seen.value.question_id) is some(answered)
       and db.answers.row(seen.value.question_id) is some(answer)
+      and answered.corrections == seen.value.corrections
       and answer.message == message
       and answer.plan is some(sent)
       and seen.value.outline.shows(sent)
@@ -52,6 +53,7 @@ export mutation approve(
 
   id = seen.value.question_id
   question = access.waiting_question(db, editor, id)
+  check_uncorrected(question, seen.value.corrections)
   draft = access.draft(db, editor, id) else fail calls.invalid("That question has no draft.")
   if drafts.why_outdated(db, editor, question, draft) is some(outdated) {
     fail calls.invalid("{outdated.reason} It wasn't sent.")
@@ -64,13 +66,19 @@ export mutation approve(
   send(edit db, edit tx, id, question, draft.plan, message)
 }
 
-// Which of the cook's lists an editor was looking at, and which draft.
-pub data Reading { question_id: Text, kitchen_revision: Int, draft: ShownDraft? = none }
+// Which of the cook's lists an editor was looking at, which choice of ingredient, and which draft.
+pub data Reading {
+  question_id: Text,
+  kitchen_revision: Int,
+  corrections: Int = 0,
+  draft: ShownDraft? = none,
+}
 
 pub fn Reading.new(db: State, editor: Staff, question_id: Text, question: Question) -> Reading {
   Reading {
     question_id,
     kitchen_revision: access.kitchen_behind(db, editor, question).revision,
+    corrections: question.corrections,
     draft: drafts.current(editor, db, question_id),
   }
 }
@@ -83,12 +91,13 @@ export mutation explain(
   seen: Seen<Reading>,
   reason: LongText,
 ) {
-  // This is no way to send a draft, or to answer without seeing the cook's latest lists.
+  // This is no way to send a draft, or to answer without seeing the latest ingredient and lists.
   claim if succeeds {
     db.answers.row(seen.value.question_id) is some(answer)
       and answer.plan is none
       and answer.message == reason
       and db.questions.row(seen.value.question_id) is some(answered)
+      and answered.corrections == seen.value.corrections
       and access.kitchen_behind(db, editor, answered).revision == seen.value.kitchen_revision
   }
 
@@ -102,6 +111,7 @@ export mutation explain(
 
   id = seen.value.question_id
   question = access.waiting_question(db, editor, id)
+  check_uncorrected(question, seen.value.corrections)
   if reason.is_blank() { fail calls.invalid("Tell the cook why.", field: "reason") }
   latest = Reading(db, editor, id, question)
   news = if latest.kitchen_revision == seen.value.kitchen_revision {
@@ -112,6 +122,12 @@ export mutation explain(
 
   seen.check_unchanged(latest, message: "{news} See whether something works now.")
   send(edit db, edit tx, id, question, none, reason)
+}
+
+fn check_uncorrected(question: Question, seen_corrections: Int) {
+  if question.corrections != seen_corrections {
+    fail calls.invalid("An editor has changed which ingredient this is. Your answer wasn't sent.")
+  }
 }
 
 fn send(edit db: State, edit tx: Tx, id: Str, question: Question, sent: Plan?, message: LongText) {

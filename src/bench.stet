@@ -72,18 +72,26 @@ export mutation identify(editor: Staff, edit db: State, id: Text, ingredient: Te
   spec earlier = old db.questions.row(id)
 
   // Editors may choose until the answer is sent, but never in place of the cook's own choice.
-  claim succeeds == (earlier is some(asked)
-    and asked.as_written().subject is :unlisted(_)
-    and old db.answers.row(id) is none
-    and old db.ingredients.row(ingredient) is not none)
+  claim succeeds
+    == (earlier is some(saved)
+      and saved.as_written().subject is :unlisted(_)
+      and old db.answers.row(id) is none
+      and old db.ingredients.row(ingredient) is not none)
   claim if succeeds { db.questions.row(id)?.asked.subject == :listed(ingredient) }
   claim if earlier?.asked.subject == :listed(ingredient) { identical(db, old db) }
 
+  // An answer is refused unless it was begun at the latest count, which never comes round again.
+  claim if succeeds and earlier is some(saved) and saved.asked.subject is :listed(mistaken) {
+    mistaken == ingredient or db.questions.row(id)?.corrections == saved.corrections + 1
+  }
+
   question = access.waiting_question(db, editor, id)
-  if question.asked.subject is :listed(_) {
-    fail calls.invalid("This question's ingredient has already been chosen.")
+  if question.asked.subject is :listed(_) and question.typed_name is none {
+    fail calls.invalid("The cook chose this question's ingredient, so it can't be changed.")
   }
 
   _ = db.ingredient(ingredient)
+  if question.asked.subject == :listed(ingredient) { return }
   db.questions.put(id, question.about(ingredient))
+  db.drafts.remove(id)
 }

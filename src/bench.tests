@@ -218,7 +218,7 @@ test "an editor is told when the question in front of them is withdrawn" {
   })
 }
 
-test "an editor says which ingredient a cook meant, once, and can then answer" {
+test "an editor says which ingredient a cook meant, and can then answer" {
   play(() => {
     (eri, ann) = (stocked_desk(), cook_with("Ann", [:cornstarch]))
     in_grams = asking_for(20, :g, :katakuriko, :thickening)
@@ -229,8 +229,6 @@ test "an editor says which ingredient a cook meant, once, and can then answer" {
     tab.type("Ingredient", "potato")
     tab.press("enter")
     tab.click("That's the one")
-    expect eri.send(Server.bench.identify(id, "kuzu")) fails e
-      and e.message.contains("already been chosen")
 
     // Grams can't be turned into spoons, so the draft is for the substitution's own amount.
     expect tab.is_visible("Ann can use 1½ tbsp Cornstarch for 1 tbsp Katakuriko.")

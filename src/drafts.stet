@@ -23,6 +23,7 @@ pub data ShownDraft {
   question_id: Text,
   outline: Outline,
   kitchen_revision: Int,
+  corrections: Int,
   passed_over: List<Text>,
   editor: Text,
   outdated: Outdated?,
@@ -53,6 +54,7 @@ pub fn ShownDraft.new(
     question_id,
     outline: Outline(db, draft.plan, question.asked.amount),
     kitchen_revision: draft.kitchen_revision,
+    corrections: question.corrections,
     passed_over: draft.passed_over,
     editor: account.name_of(db, draft.editor_id),
     outdated: why_outdated(db, editor, question, draft),

@@ -1,8 +1,9 @@
 // An editor corrects their choice of which ingredient a cook meant.
 import calls { Seen }
-import test_tabs { css }
+import tasks
+import test_tabs { becomes_true, css }
 import server/scenarios { TestClient }
-import ../share/asking { Asked }
+import ../share/asking { Asked, Subject }
 import ./answers
 import ./bench
 import ./drafts
@@ -39,7 +40,6 @@ test "a wrong choice can be corrected until the answer is sent, and takes its dr
     tab = ken.open_tab("/desk/{id}")
     tab.click("Wrong ingredient?")
     tab.type("Ingredient", "Mirin")
-    tab.press("enter")
     tab.click("That's the one")
     expect tab.is_visible("Instead of Mirin") and tab.count(css(".draft")) == 0
     expect eri.send(approving) fails e and e.message.contains("which ingredient this is")
@@ -49,5 +49,82 @@ test "a wrong choice can be corrected until the answer is sent, and takes its dr
     ken.send(Server.answers.explain(Seen.of(ken.send(Server.bench.open(id)).reading), "Sorry."))
     expect eri.send(Server.bench.identify(id, "sake")) fails e
       and e.message == "That question has already been answered."
+  })
+}
+
+test "an answer that was begun before a correction is refused, even if that's changed back" {
+  play(() => {
+    (eri, ken, gus, id) = mistaken_for_sake()
+    is_drafted = each(true, false)
+    if is_drafted { draft_sherry(eri, id) }
+    reading = Seen.of(eri.send(Server.bench.open(id)).reading)
+    var begun = [Server.answers.explain(reading, "Nothing is like sake.")].list()
+    if is_drafted { begun.push(approval(eri, id)) }
+    for choice in ["mirin", "sake"] {
+      ken.send(Server.bench.identify(id, choice))
+      if choice == "sake" and is_drafted { draft_sherry(eri, id) }
+      for call in begun {
+        expect eri.send(call) fails e and e.message.contains("which ingredient this is")
+      }
+    }
+
+    draft_sherry(eri, id)
+    eri.send(approval(eri, id))
+    expect gus.send(Server.questions.one(id)).answer?.message == "Enjoy!"
+  })
+}
+
+test "words that were typed for the wrong ingredient don't stay ready to send" with test_tabs {
+  play(() => {
+    (eri, ken, _, id) = mistaken_for_sake()
+    tab = eri.open_tab("/desk/{id}")
+    tab.click("Nothing will work?")
+    tab.type("Tell Gus why", "Nothing is like sake.")
+    if each(true, false) {
+      ken.send(Server.bench.identify(id, "mirin"))
+    } else {
+      tab.click("Wrong ingredient?")
+      tab.type("Ingredient", "Mirin")
+      tab.click("That's the one")
+    }
+
+    expect becomes_true(15s, () => tab.is_visible("Instead of Mirin"))
+    tab.click("Nothing will work?")
+    expect tab.value("Tell Gus why") == ""
+    expect tab.has_text(css("#notices"), "Nothing is like sake.")
+  })
+}
+
+test "of a correction and an approval at the same moment, exactly one happens" {
+  play(() => {
+    (eri, ken, gus, id) = mistaken_for_sake()
+    draft_sherry(eri, id)
+    racing = [(copy eri, approval(eri, id)), (ken, Server.bench.identify(id, "mirin"))]
+    replies = simulate(only: [], () => tasks.map_index(2, i => racing[i].0.post_call(racing[i].1)))
+    expect replies.count(reply => reply.status() == 200) == 1
+    shown = gus.send(Server.questions.one(id))
+    expect shown.name == if shown.answer is none { "Mirin" } else { "Sake" }
+  })
+}
+
+test "an ingredient that the cook picked, or that matched their word, can't be changed"
+    with test_tabs {
+  play(() => {
+    (eri, gus) = (stocked_desk(), cook_with("Gus", []))
+    subject = each(Subject.listed("mirin"), Subject.unlisted("MIRIN"))
+    id = gus.send(Server.questions.ask(Asked { ..asking_for(1, :tbsp, :mirin, :aroma), subject }))
+    expect eri.send(Server.bench.identify(id, "sake")) fails e
+      and e.message == "The cook chose this question's ingredient, so it can't be changed."
+    expect not eri.open_tab("/desk/{id}").is_visible("Wrong ingredient?")
+  })
+}
+
+test "a wrong choice that was answered can be corrected once the cook asks again" {
+  play(() => {
+    (eri, _, gus, first) = mistaken_for_sake()
+    draft_sherry(eri, first)
+    eri.send(approval(eri, first))
+    eri.send(Server.bench.identify(gus.send(Server.questions.ask_again(first)), "mirin"))
+    expect gus.send(Server.questions.mine()).map(it => it.name) == ["Mirin", "Sake"]
   })
 }

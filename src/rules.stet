@@ -216,7 +216,7 @@ fn questions_stay(before: State, after: State, tx: Tx) -> Bool {
   after.questions.all_changes(before.questions, (_, was, now) => {
     (some(previous), some(edited)) = (was, now) else return true
     is_editor(tx)
-      and previous.asked.subject is :unlisted(_)
+      and previous.as_written().subject is :unlisted(_)
       and edited.asked.subject is :listed(id)
       and edited == previous.about(id)
   })

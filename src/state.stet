@@ -55,16 +55,22 @@ pub type Substitutions = store.Table<Text, Substitution, store.InMemory, Substit
 pub data Kitchen { ticks: Ticks = Ticks {}, revision: Int = 0 }
 
 // Once an editor has said which ingredient was meant, `typed_name` is what the cook had called it.
+// `corrections` counts their later choices, so one that's changed and changed back still differs.
 pub data Question {
   cook_id: Text,
   asked: Asked,
   asked_at: Moment,
   typed_name: IngredientName? = none,
+  corrections: Int = 0,
 }
 
 pub fn Question.about(self, ingredient: Str) -> Question {
   var identified = self
-  if @asked.subject is :unlisted(name) { identified.typed_name = name }
+  match @asked.subject {
+    :unlisted(name) => identified.typed_name = name
+    :listed(_) => identified.corrections += 1
+  }
+
   identified.asked.subject = :listed(ingredient)
   identified
 }

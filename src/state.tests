@@ -22,6 +22,7 @@ fn sample_state() -> State {
   var unlisted = question_by("ann")
   unlisted.asked.subject = :unlisted("Hon-mirin")
   before.questions.insert("unlisted", unlisted)
+  before.questions.insert("identified", unlisted.about("mirin"))
   var for_stock = question_by("ann")
   for_stock.asked.job = :stock
   before.questions.insert("for stock", for_stock)
@@ -170,10 +171,20 @@ test "only a cook asks or withdraws their own questions" {
 
 test "a question only changes when an editor names its ingredient" {
   rule = "a question only changes when an editor names its ingredient"
-  about_sake = Question { ..question_by("ann").about("sake"), typed_name: "Hon-mirin" }
+  about_sake = Question {
+    ..question_by("ann").about("sake"),
+    typed_name: "Hon-mirin",
+    corrections: 0,
+  }
+
   expect broken_rule("eri", db => db.questions.put("unlisted", about_sake)) is none
   expect broken_rule("ann", db => db.questions.put("unlisted", about_sake)) == rule
-  expect broken_rule("eri", db => db.questions.put("waiting", about_sake)) == rule
+  expect broken_rule("eri", db => db.questions.put(each("waiting", "identified"), about_sake))
+    == rule
+  corrected = Question { ..about_sake, corrections: 1 }
+  expect broken_rule("eri", db => db.questions.put("identified", corrected)) is none
+  expect broken_rule("eri", db => db.questions.put("waiting", question_by("ann").about("sake")))
+    == rule
   other = each("bo", "eri")
   expect broken_rule(other, db => db.questions.put(each("waiting", "unlisted"), question_by(other)))
     == rule

@@ -18,6 +18,7 @@ view BenchScreen(id: Text) at "/desk/{id}" in Shell {
   live question = await Server.bench.open(id)
   live draft = await Server.drafts.current(id)
   live all = await Server.ingredients.list()
+  live corrections = @question.reading.corrections
   live audience = Audience(@all, @question.lists, cook: @question.cook)
 
   <title>"Instead of {@question.name}"</title>
@@ -32,15 +33,22 @@ view BenchScreen(id: Text) at "/desk/{id}" in Shell {
         <AnswerCard name={@question.name} answer={answer} audience={@audience}/>
         <div><a class="button" href="/desk">"Back to the desk"</a></div>
       } else {
+        // The keys clear whatever was typed for an ingredient that has since been corrected.
         if @draft is some(draft) {
-          <DraftCard question={@question} draft={draft} audience={@audience}/>
+          <DraftCard key={@corrections} question={@question} draft={draft} audience={@audience}/>
         }
         if @question.asked.subject is :listed(ingredient) {
           <Suggestions question={@question} ingredient={ingredient} draft={@draft} all={@all}/>
         } else {
           <IdentifyForm question={@question} all={@all}/>
         }
-        <ExplainForm question={@question} audience={@audience}/>
+        if @question.typed_name is not none {
+          <details key={@corrections}>
+            <summary>"Wrong ingredient?"</summary>
+            <IdentifyForm question={@question} all={@all}/>
+          </details>
+        }
+        <ExplainForm key={@corrections} question={@question} audience={@audience}/>
       }
     </div>
   </div>
