@@ -3,9 +3,14 @@ import test_tabs { becomes_true, css }
 import server/scenarios { TestClient }
 import ../share/amounts { Amount }
 import ../share/ticks { Tick }
+import ./drafts
 import ./kitchen
 import ./main { play }
-import ./scenes { approval, drafted_for_ann, identified_for_ann }
+import ./questions
+import ./scenes {
+  approval, asking_for, cook_with, drafted_for_ann, identified_for_ann, stocked_desk,
+  substitution_id,
+}
 
 with scenarios, test_tabs
 
@@ -128,6 +133,31 @@ test "every screen that has an answer has the amount that it stands in for" (ask
     eri.send(approval(eri, id))
     replaced = if asked.unit is :g | :piece { "1 tbsp" } else { asked.portion().text() }
     for screen in screens_with(ann, id, "for thickening") { expect screen.contains(replaced) }
+  })
+}
+
+test "13 tbsp is shown as it was entered, and only what's worked out from it is rounded" {
+  play(() => {
+    (eri, hana) = (stocked_desk(), cook_with("Hana", [:sake, :sugar]))
+    id = hana.send(Server.questions.ask(asking_for(13, :tbsp, :mirin, :sweetness)))
+    eri.send(Server.drafts.make(id, substitution_id(eri, :mirin, :sake), []))
+    desk = eri.open_tab("/desk/{id}")
+    expect desk.is_visible("13 tbsp for sweetness")
+    expect desk.is_visible("For 13 tbsp Mirin, measure out")
+    desk.click("Approve and send")
+
+    tab = hana.open_tab("/questions/{id}")
+    expect tab.is_visible("13 tbsp for sweetness")
+    expect tab.is_visible("For 13 tbsp Mirin, measure out")
+    expect tab.texts(css(".totals dt")) == ["Sake", "Sugar"]
+    expect tab.texts(css(".totals dd")) == ["195 ml", "65 ml"]
+    tab.click("2×")
+    expect tab.is_visible("For 390 ml Mirin, measure out")
+
+    _ = hana.send(Server.questions.ask(asking_for(1, :ml, :mirin, :sweetness)))
+    tab.click("My questions")
+    expect tab.texts(css(".question .titled small"))
+      == ["1 ml for sweetness", "13 tbsp for sweetness"]
   })
 }
 
