@@ -127,12 +127,21 @@ test "the list of questions says so if an answer isn't for the amount that was a
   })
 }
 
-test "every screen that has an answer has the amount that it stands in for" (asked: Amount) {
+test "every screen has the amount as it was asked, and the one that its answer is for" (
+  asked: Amount,
+) {
   play(() => {
     (eri, ann, id) = identified_for_ann(asked)
+    with_draft = eri.open_tab("/desk/{id}").texts(css("main"))
     eri.send(approval(eri, id))
-    replaced = if asked.unit is :g | :piece { "1 tbsp" } else { asked.portion().text() }
-    for screen in screens_with(ann, id, "for thickening") { expect screen.contains(replaced) }
+    with_answer = eri.open_tab("/desk/{id}").texts(css("main"))
+    unit = if asked.unit is :piece and asked.number > 1 { "pieces" } else { asked.unit.name }
+    entered = "{asked.number_text()} {unit}"
+    replaced = if asked.unit is :g | :piece { "1 tbsp" } else { entered }
+    for screen in with_draft + with_answer + screens_with(ann, id, "for thickening") {
+      expect screen.contains(" {entered} for thickening") and screen.contains(replaced)
+      expect screen.contains("measure out") == screen.contains("For {replaced} Katakuriko, measure")
+    }
   })
 }
 
