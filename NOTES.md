@@ -8,7 +8,7 @@ The others:
 - **Where do the "two levels" start?** We count the app's own lookups. The editor chooses a substitution, the app may replace a missing ingredient of that, and may replace a missing ingredient of the replacement, and there it stops. If the editor's substitution was meant to be the first level, `max_depth` in src/plan.stet should be 1, and so should the number of lookups in src/readiness.stet.
 - **May a draft pass through an avoided ingredient on its way to something else?** We take "never uses" strictly, so no. If a cook avoids sake, "sake and sugar" isn't offered for mirin, even when there's a substitution for sake. The editor writes one without it. The cost is that a cook who avoids fish isn't offered anything made with dashi, though dashi has a mushroom substitution.
 - **May cooks read the answers that others got?** No, since an answer shows what someone has at home and hints at what they avoid.
-- **Is ⅛ tsp small enough?** It's the smallest spoon that's shown, so 1/16 tsp of salt reads as twice that. Amounts that people type are rounded too, so a question about 1 ml reads "¼ tsp". We could add 1/16 tsp or "a pinch", and show a typed amount as it was typed.
+- **Is ⅛ tsp small enough?** It's the smallest spoon that's shown, so 1/16 tsp of salt reads as twice that. We could add 1/16 tsp or "a pinch".
 - **Is "something else" one job?** It's treated as one, so a substitution for mirin's gloss is offered to a cook who needs it against a fishy smell, and only the editor can tell. We could have such a substitution name its job, or never reuse one.
 - **May an editor remove a question?** No, and disabling a cook leaves theirs on the desk, so spam has to be answered one question at a time. We could hide a disabled cook's questions.
 
@@ -47,7 +47,8 @@ Drafts and answers:
 - A substitution uses only listed ingredients, each in the way that it's measured.
 - A form never changes an amount that has been entered. If its unit doesn't fit the ingredient, it's refused, with the reason.
 - A teaspoon is 5 ml and a tablespoon is 15 ml. There are no cups, since a Japanese cup and an American one differ.
-- An amount is only rounded when it's shown. A volume is then off by at most 0.7 ml, or 1/16 tsp below a teaspoon. A weight is off by at most 0.5 g, or 0.06 g below 10 g. A count is off by at most ⅛ piece, or 1/16 below one piece. From a teaspoon, a gram or a piece upward, none is off by more than an eighth of itself. What would round to nothing is "a tiny bit".
+- A cook's own number and unit are shown as they were entered, wherever the question is, and in the heading of a draft or an answer for that amount at 1×.
+- Any other amount is only rounded when it's shown. A volume is then off by at most 0.7 ml, or 1/16 tsp below a teaspoon. A weight is off by at most 0.5 g, or 0.06 g below 10 g. A count is off by at most ⅛ piece, or 1/16 below one piece. From a teaspoon, a gram or a piece upward, none is off by more than an eighth of itself. What would round to nothing is "a tiny bit".
 - A cook can have ten questions waiting (the setting MAX_WAITING), and can withdraw one until it's answered.
 - "Ask again" makes a copy of a question, with any ingredient that an editor chose for it.
 - A question whose job is "something else" has to say what that is.

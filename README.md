@@ -49,7 +49,7 @@ The last two cover the exports that privacy.stet lists, which are all that a coo
 All of these proofs trust Stet's store and its sign-in, and say nothing of a call that panics. They stop before a reply is encoded and drawn. The rules are about changes, so they don't look again at rows that an earlier release saved.
 
 ## What's only tested
-- The amounts. Each step and total of drawn plans is compared with exact fractions. The text of drawn amounts is read back, and has to be within the limits in NOTES.md, which are tighter for small amounts than the proved ones.
+- The amounts. Each step and total of drawn plans is compared with exact fractions. The text of drawn amounts is read back, and has to be within the limits in NOTES.md, which are tighter for small amounts than the proved ones. A cook's own amount has to be on each screen as it was entered.
 - That cooks learn nothing of each other's questions, or of each other's lists by a write, and that editors' exports refuse them. src/access.tests finds each export by itself, so it also looks for a draft's leak through one that privacy.stet doesn't list.
 - That the page approves the draft that's on the editor's screen, and that a draft survives the trip there and back, even the largest. Also that it clears words that were typed for a wrongly chosen ingredient.
 - The warning that an editor's words mention something that the cook avoids. Drawn messages and notes are read back from each screen that shows them.

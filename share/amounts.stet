@@ -28,6 +28,11 @@ pub fn Amount.number_text(self) -> Text {
   text.strip_suffix(".00") else text.strip_suffix("0") else text
 }
 
+// The number and the unit as they were entered, with nothing rounded.
+pub fn Amount.text(self) -> Text {
+  "{@number_text()} {if @unit is :piece and @number > 1 { "pieces" } else { @unit.name }}"
+}
+
 // An amount that can be scaled, in milliliters, grams or pieces. It's only rounded when it's shown.
 pub data Portion { size: F64, measure: Measure }
 

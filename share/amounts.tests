@@ -29,6 +29,18 @@ test "no amount is shown as nothing" (amount: Amount, divisor: u8) {
   expect not text.starts_with("0 ") and not text.starts_with(" ")
 }
 
+test "an amount that was entered keeps its number and its unit" {
+  texts = [Unit.tbsp, :piece].flat_map(unit => {
+    numbers: List<Number> = [0.01, 1, 1.5, 100]
+    numbers.map(number => Amount { number, unit }.text())
+  })
+
+  expect texts == [
+    "0.01 tbsp", "1 tbsp", "1.5 tbsp", "100 tbsp", "0.01 piece", "1 piece", "1.5 pieces",
+    "100 pieces",
+  ]
+}
+
 test "a number reads back from its text" (amount: Amount) {
   expect Hundredths.read(amount.number_text()) == amount.number
 }

@@ -32,7 +32,7 @@ test "a cook ticks their lists, asks, and then withdraws the question" with test
 
     tab.click("Send to the editors")
     expect tab.is_visible("Instead of Mirin")
-      and tab.is_visible("1½ tbsp for sweetness, in Teriyaki")
+      and tab.is_visible("1.5 tbsp for sweetness, in Teriyaki")
     tab.click("Withdraw this question")
     tab.click("Withdraw")
     expect tab.is_visible("You haven't asked anything yet.")

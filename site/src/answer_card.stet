@@ -1,6 +1,7 @@
 // An answer that has been sent.
 import icons { Icon }
 import widgets/relative_time { RelativeTime }
+import ../../share/amounts { Amount }
 import ../../src/answers { ShownAnswer }
 import ./outline_view { OutlineView }
 import ./wording { Audience, WordsWarning, notes_of }
@@ -12,7 +13,7 @@ table Batch | label: Str | factor: F64 {
   triple    | "3×"       | 3.0
 }
 
-pub view AnswerCard(name: Str, answer: ShownAnswer, audience: Audience) {
+pub view AnswerCard(name: Str, asked: Amount, answer: ShownAnswer, audience: Audience) {
   var batch = Batch.single
 
   <article class="card stack answer">
@@ -36,7 +37,13 @@ pub view AnswerCard(name: Str, answer: ShownAnswer, audience: Audience) {
       notes={answer.outline.map(it => notes_of(it)) else []}
     />
     if answer.outline is some(shown) {
-      <OutlineView name={name} shown={shown} audience={audience} factor={@batch.factor}/>
+      <OutlineView
+        name={name}
+        asked={asked}
+        shown={shown}
+        audience={audience}
+        factor={@batch.factor}
+      />
       <div class="row batches">
         <span class="muted">"Making more or less?"</span>
         <div class="segmented end" role="group" aria-label="Batch size">

@@ -30,7 +30,12 @@ view BenchScreen(id: Text) at "/desk/{id}" in Shell {
     <CookCard question={@question} all={@all}/>
     <div class="stack">
       if @question.answer is some(answer) {
-        <AnswerCard name={@question.name} answer={answer} audience={@audience}/>
+        <AnswerCard
+          name={@question.name}
+          asked={@question.asked.amount}
+          answer={answer}
+          audience={@audience}
+        />
         <div><a class="button" href="/desk">"Back to the desk"</a></div>
       } else {
         // The keys clear whatever was typed for an ingredient that has since been corrected.

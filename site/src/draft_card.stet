@@ -33,7 +33,12 @@ pub view DraftCard(question: Bench, draft: ShownDraft, audience: Audience) {
         }
       </div>
     }
-    <OutlineView name={question.name} shown={draft.outline} audience={audience}>
+    <OutlineView
+      name={question.name}
+      asked={question.asked.amount}
+      shown={draft.outline}
+      audience={audience}
+    >
       view buttons(step, credit) {
         <button
           class="link"

@@ -4,17 +4,21 @@ import ../../share/amounts { Amount }
 import ../../src/outline { Credit, Outline, Step }
 import ./wording { Audience }
 
-// `name` is the ingredient being replaced, and `factor` multiplies every amount. `buttons` goes
-// beside each substitution that the app looked up.
+// `name` is the ingredient being replaced, `asked` is the cook's amount of it, and `factor`
+// multiplies every amount. `buttons` goes beside each substitution that the app looked up.
 pub view OutlineView(
   name: Str,
+  asked: Amount,
   shown: Outline,
   audience: Audience,
   factor: F64 = 1.0,
   buttons: view(Step, Credit),
 ) {
+  live is_as_asked = factor == 1.0 and shown.portion.measure == asked.unit.measure
+  live replaced = if @is_as_asked { asked.text() } else { shown.portion.times(factor).text() }
+
   <div class="stack part">
-    <h3 class="eyebrow">"For {shown.portion.times(factor).text()} {name}, measure out"</h3>
+    <h3 class="eyebrow">"For {@replaced} {name}, measure out"</h3>
     <dl class="totals">
       for total in shown.totals {
         <div><dt>{total.name}</dt><dd>{total.portion.times(factor).text()}</dd></div>

@@ -8,7 +8,7 @@ import ../../src/ingredients { ListedIngredient }
 // Gives a text such as "3 tbsp for sweetness, in teriyaki".
 pub fn summary(asked: Asked) -> Text {
   dish = if asked.dish.is_blank() { "" } else { ", in {asked.dish.trim()}" }
-  "{asked.amount.portion().text()} for {asked.job.purpose}{dish}"
+  "{asked.amount.text()} for {asked.job.purpose}{dish}"
 }
 
 // Lets an editor or the cook notice if the wrong ingredient was chosen.

@@ -26,7 +26,12 @@ view QuestionScreen(id: Text) at "/questions/{id}" in Shell {
     if @question.answer is some(answer) {
       <div class="stack">
         if answer.outline is some(shown) { <Warnings shown={shown} all={@all} mine={@mine}/> }
-        <AnswerCard name={@question.name} answer={answer} audience={Audience(@all, @mine)}/>
+        <AnswerCard
+          name={@question.name}
+          asked={@question.asked.amount}
+          answer={answer}
+          audience={Audience(@all, @mine)}
+        />
       </div>
     } else {
       <Waiting/>
