@@ -2,7 +2,6 @@
 
 ## Open questions
 Each of these lets a cook be told to use something that they avoid, with every rule kept. Please settle them before a release.
-- **Does avoiding an ingredient cover what's made from it?** No, only avoiding a kind does. A cook who avoids katsuobushi, and ticks that they have dashi, can be sent dashi. To stop that, editors would have to list what each ingredient is made of.
 
 The others:
 - **Where do the "two levels" start?** We count the app's own lookups. The editor chooses a substitution, the app may replace a missing ingredient of that, and may replace a missing ingredient of the replacement, and there it stops. If the editor's substitution was meant to be the first level, `max_depth` in src/plan.stet should be 1, and so should the number of lookups in src/readiness.stet.
@@ -38,6 +37,7 @@ Drafts and answers:
 ## Other rules
 - Avoiding wins over having. A cook can tick both, and the ingredient isn't used.
 - A cook can avoid a whole kind of food, such as fish. That covers every ingredient that editors mark as containing it, now or later.
+- Avoiding one ingredient doesn't cover what's made from it, so avoiding katsuobushi doesn't rule out dashi. Wherever a cook ticks their lists, the page says so and points them to the kinds.
 - Traces from brewing don't count as alcohol, so the starter set's soy sauce isn't marked as containing it.
 - The offer of the starter set says that no expert has checked it, and that the editor should read what each ingredient is marked as containing. A desk that has loaded the set keeps its own marks, whatever a later release's set has.
 - Nothing is taken for granted in a kitchen, not even water.

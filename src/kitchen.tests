@@ -42,6 +42,18 @@ test "a cook ticks what they have and avoid, and avoiding wins" with test_tabs {
   })
 }
 
+test "wherever a cook ticks, they're told that only a kind covers what's made from a food"
+    with test_tabs {
+  play(() => {
+    address = each("/kitchen", "/ask")
+    tab = joined("ann").open_tab(address)
+    if address == "/ask" { tab.click("Tick what you have and avoid") }
+    kinds = css("[aria-label='Kinds of food to avoid']")
+    expect tab.has_text(kinds, "Avoiding one ingredient doesn't cover what's made from it")
+    expect tab.has_text(kinds, "tick a kind here")
+  })
+}
+
 test "a search finds an ingredient by its description" with test_tabs {
   play(() => {
     add_ingredients()

@@ -36,6 +36,9 @@ pub view KitchenEditor(all: List<ListedIngredient>, mine: Ticks) {
         <TickBox mine={mine} tick={:avoids_kind(kind)} label={kind.label}/>
       }
     </div>
+    <p>
+      "Avoiding one ingredient doesn't cover what's made from it, so avoiding katsuobushi won't rule out dashi. To cover them all, tick a kind here, such as Fish."
+    </p>
     <small class="muted">
       "Brands differ, so if you have an allergy, always read the label too."
     </small>
