@@ -1,28 +1,17 @@
 # Notes
 
-## Open questions
-Each of these lets a cook be told to use something that they avoid, with every rule kept. Please settle them before a release.
-
-The others:
-- **Where do the "two levels" start?** We count the app's own lookups. The editor chooses a substitution, the app may replace a missing ingredient of that, and may replace a missing ingredient of the replacement, and there it stops. If the editor's substitution was meant to be the first level, `max_depth` in src/plan.stet should be 1, and so should the number of lookups in src/readiness.stet.
-- **May a draft pass through an avoided ingredient on its way to something else?** We take "never uses" strictly, so no. If a cook avoids sake, "sake and sugar" isn't offered for mirin, even when there's a substitution for sake. The editor writes one without it. The cost is that a cook who avoids fish isn't offered anything made with dashi, though dashi has a mushroom substitution.
-- **May cooks read the answers that others got?** No, since an answer shows what someone has at home and hints at what they avoid.
-- **Is ⅛ tsp small enough?** It's the smallest spoon that's shown, so 1/16 tsp of salt reads as twice that. We could add 1/16 tsp or "a pinch".
-- **Is "something else" one job?** It's treated as one, so a substitution for mirin's gloss is offered to a cook who needs it against a fishy smell, and only the editor can tell. We could have such a substitution name its job, or never reuse one.
-- **May an editor remove a question?** No, and disabling a cook leaves theirs on the desk, so spam has to be answered one question at a time. We could hide a disabled cook's questions.
-
 ## Rules that always hold
 Who may see and do what:
 - A visitor can only join, sign in or reset a password. Whoever joins is a cook.
-- A cook sees the ingredients, their own lists, their own questions, and the answers that were sent to them. They never see a draft, or anything of another cook's.
+- A cook sees the ingredients, their own lists, their own questions, and the answers that were sent to them. They never see a draft, or anything of another cook's, not even an answer.
 - Only a cook changes their own lists, and asks or withdraws their own questions. Not even an admin can do that for them.
 - Editors see every question, draft and answer, and the lists of each cook who has asked. Only they change the ingredients and the saved substitutions, make drafts and send answers.
 - An admin is an editor who also gives out roles.
 
 Drafts and answers:
 - A draft ends only in ingredients that the cook has.
-- A draft never uses an ingredient that the cook avoids, or the one being replaced, at any level.
-- A draft goes at most two levels below the editor's substitution.
+- A draft never uses an ingredient that the cook avoids, or the one being replaced, at any level. It doesn't even pass through one on its way to something else.
+- A draft goes at most two levels deep, which means two lookups below the editor's substitution.
 - A draft is built on a substitution for the ingredient and the job that were asked about. It has all the parts of that and of each swap, and nothing else.
 - A draft is made whenever the saved substitutions allow it, and one that's still current is sent when it's approved.
 - The "measure out" list has each ingredient that isn't swapped, once, and nothing else.
@@ -46,12 +35,12 @@ Drafts and answers:
 - A saved substitution can't be edited. It's retired, or replaced by a revision, and a draft that uses a retired one can't be sent.
 - A substitution uses only listed ingredients, each in the way that it's measured.
 - A form never changes an amount that has been entered. If its unit doesn't fit the ingredient, it's refused, with the reason.
-- A teaspoon is 5 ml and a tablespoon is 15 ml. There are no cups, since a Japanese cup and an American one differ.
+- A teaspoon is 5 ml and a tablespoon is 15 ml. The smallest spoon is ⅛ tsp. There are no cups, since a Japanese cup and an American one differ.
 - A cook's own number and unit are shown as they were entered, wherever the question is, and in the heading of a draft or an answer for that amount at 1×.
 - Any other amount is only rounded when it's shown. A volume is then off by at most 0.7 ml, or 1/16 tsp below a teaspoon. A weight is off by at most 0.5 g, or 0.06 g below 10 g. A count is off by at most ⅛ piece, or 1/16 below one piece. From a teaspoon, a gram or a piece upward, none is off by more than an eighth of itself. What would round to nothing is "a tiny bit".
-- A cook can have ten questions waiting (the setting MAX_WAITING), and can withdraw one until it's answered.
+- A cook can have ten questions waiting (the setting MAX_WAITING), and can withdraw one until it's answered. Editors can't remove a question.
 - "Ask again" makes a copy of a question, with any ingredient that an editor chose for it.
-- A question whose job is "something else" has to say what that is.
+- A question whose job is "something else" has to say what that is. It's one job, so any substitution for "something else" is offered for it.
 - If nothing works, an editor can answer in words alone. That too is refused if the cook's lists or the question's draft have changed since the editor saw them.
 - Wherever a cook reads an answer, they're warned if it has them measure out something that they now avoid or no longer have.
 - Words mention an ingredient if they hold its listed name, compared as names are, even inside a longer word. That's checked in a message, in the reason of an answer in words alone, and in the note of each substitution that's used, at any level.

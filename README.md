@@ -2,7 +2,7 @@
 
 The question desk of a Japanese recipe site. A cook says which ingredient they're missing and what it's there for, and ticks what they have and avoid. An editor picks or writes a substitution. The app replaces whatever the cook lacks with other saved substitutions, two levels deep, and scales the amounts to their dish. The editor checks that draft and sends it.
 
-[NOTES.md](NOTES.md) has the rules, and the open questions about the brief.
+[NOTES.md](NOTES.md) has the rules.
 
 ## Starting it
     ADMIN_EMAIL=you@example.com ADMIN_PASSWORD=… stet run --watch
