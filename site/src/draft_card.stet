@@ -13,6 +13,7 @@ pub view DraftCard(question: Bench, draft: ShownDraft, audience: Audience) {
   live decision = calls.deciding_on(ShownDraft { ..draft, outdated: none })
   live chosen = draft.outline.credit.id
   live still_works = Server.drafts.can_make(question.id, @chosen, draft.passed_over)
+  live notes = notes_of(draft.outline)
   var message = ""
 
   <article class="card stack draft">
@@ -62,7 +63,7 @@ pub view DraftCard(question: Bench, draft: ShownDraft, audience: Audience) {
           <textarea name="message" placeholder="Optional" on.input={@message = value}></textarea>
         </label>
       </div>
-      <WordsWarning audience={audience} message={@message} notes={notes_of(draft.outline)}/>
+      <WordsWarning audience={audience} message={@message} notes={@notes}/>
       <footer>
         <button class="primary" disabled={draft.outdated is not none}>
           <Icon name={icons.stamp}/>"Approve and send"

@@ -25,7 +25,11 @@ pub fn Audience.avoided_in(self, texts: [Text]) -> List<Text> {
 }
 
 pub view WordsWarning(audience: Audience, message: Text, notes: List<Text> = []) {
-  live names = audience.avoided_in([message] + notes)
+  // These are apart so that a keystroke doesn't have every note read again.
+  live in_notes = audience.avoided_in(notes)
+  live in_message = audience.avoided_in([message])
+  live names =
+    audience.avoided.map(it => it.name).filter(name => @in_notes.has(name) or @in_message.has(name))
   live who = audience.cook.map(cook => "{cook} avoids") else "you avoid"
 
   if not @names.is_empty() {
