@@ -26,7 +26,7 @@ To check it, run `stet prove --thorough` and `stet test --thorough --scripts`. A
 
 **For what a cook saves** (src/kitchen.stet and questions.stet):
 - A tick is saved unless its ingredient isn't on the list, and it changes none of their other ticks. They read back the lists that drafts are judged by.
-- A new question that's accepted has the job, amount, dish and details that were sent, and the ingredient if it was chosen from the list. Matching a typed name to the list, and asking again, are only tested.
+- A new question that's accepted has the job, amount, dish and details that were sent, and the ingredient if it was chosen from the list, which no editor can then change. Matching a typed name to the list, and asking again, are only tested.
 
 **For making and sending a draft** (src/drafts.stet and answers.stet, with readiness.stet):
 - A draft is made exactly when the question is waiting, the editor's substitution is in use and is for what was asked, and the cook can come by each of its parts within two lookups. Those may use any saved substitution that isn't retired or turned down.
@@ -58,7 +58,7 @@ All of these proofs trust Stet's store and its sign-in, and say nothing of a cal
 
 The store checks at each change that no ingredient takes a name that reads like another's. Which names read alike is only tested, and so is that other renames go through.
 
-That warning only looks for each ingredient's name as it's listed now. **Other names for a food aren't noticed,** so "nam pla" gives no warning of fish sauce, and nor does the bare word "fish".
+The warning about an editor's words only looks for each ingredient's name as it's listed now. **Other names for a food aren't noticed,** so "nam pla" gives no warning of fish sauce, and nor does the bare word "fish".
 
 Nothing checks whether an ingredient is rightly marked as containing fish, gluten and so on. The proofs go by ingredients' ids, so they don't notice if an editor chooses the wrong one for a name that a cook typed.
 

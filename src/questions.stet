@@ -64,8 +64,10 @@ pub fn name_of(db: State, subject: Subject) -> Text {
 
 export mutation ask(cook: User, edit db: State, edit tx: Tx, asked: Asked) -> Text {
   // Editors get the question as it was asked, unless its ingredient was on the list after all.
+  // With a `typed_name`, they could change an ingredient that the cook had chosen.
   claim if succeeds {
     db.questions.row(result) is some(saved)
+      and saved.typed_name is none
       and saved.asked == Asked { ..asked, subject: saved.asked.subject }
       and (saved.asked.subject == asked.subject
         or (asked.subject is :unlisted(_) and saved.asked.subject is :listed(_)))
