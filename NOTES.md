@@ -1,11 +1,15 @@
 # Notes
 
+## Open questions
+- Is an editor's first choice for an unlisted name a change of "which ingredient the question is about"? For now it is, so it closes an open check, which might otherwise ask for the very ingredient that's being replaced.
+- Does a check "name" an ingredient that's only in its note, or in the words of its reply? For now it doesn't, as with an answer's words, so that ingredient can still be renamed.
+
 ## Rules that always hold
 Who may see and do what:
 - A visitor can only join, sign in or reset a password. Whoever joins is a cook.
-- A cook sees the ingredients, their own lists, their own questions, and the answers that were sent to them. They never see a draft, or anything of another cook's, not even an answer.
-- Only a cook changes their own lists, and asks or withdraws their own questions. Not even an admin can do that for them.
-- Editors see every question, draft and answer, and the lists of each cook who has asked. Only they change the ingredients and the saved substitutions, make drafts and send answers.
+- A cook sees the ingredients, their own lists, their own questions with their checks and replies, and the answers that were sent to them. They never see a draft, or anything of another cook's, not even an answer.
+- Only a cook changes their own lists, asks or withdraws their own questions, and replies to their checks. Not even an admin can do that for them.
+- Editors see every question, check, reply, draft and answer, and the lists of each cook who has asked. Only they change the ingredients and the saved substitutions, make drafts, send and cancel checks, and send answers.
 - An admin is an editor who also gives out roles.
 
 Drafts and answers:
@@ -18,10 +22,20 @@ Drafts and answers:
 - A substitution reaches a cook only when an editor approves that very draft, and it goes out in that editor's name.
 - Once a cook changes their lists, no draft from before the change can be sent, even if they change them back.
 - A cook who reads words that mention something that they avoid is warned there.
-- No rename changes which food a cook's tick, question or answer names.
+- No rename changes which food a cook's tick, question, check or answer names.
 - After an editor corrects a question's ingredient, nothing that was made for the wrong one can be sent, even if they change it back.
-- A question keeps all that its cook wrote.
+- A question keeps all that its cook wrote, even the job that they first gave.
 - A question gets one answer, which is never changed or taken back.
+
+Checks and replies:
+- No check is sent that asks a cook for something that they avoid.
+- A check goes out in its editor's name, and shows the cook nothing of any draft.
+- A question has one open check at most, and none once it's answered or its ingredient has changed.
+- Every check and reply stays on its question, unedited, unless the question is withdrawn.
+- Only an open check takes a reply, and that's saved whole or not at all.
+- A reply changes only that cook's Have ticks, and only for the ingredients that its check asked about.
+- A question's job changes only when its own cook says Yes to that very job, and nothing made for the old job can then be sent.
+- An answer of either kind that was begun before a reply is refused.
 
 ## Other rules
 - Avoiding wins over having. A cook can tick both, and the ingredient isn't used.
@@ -38,18 +52,30 @@ Drafts and answers:
 - A teaspoon is 5 ml and a tablespoon is 15 ml. The smallest spoon is ⅛ tsp. There are no cups, since a Japanese cup and an American one differ.
 - A cook's own number and unit are shown as they were entered, wherever the question is, and in the heading of a draft or an answer for that amount at 1×.
 - Any other amount is only rounded when it's shown. A volume is then off by at most 0.7 ml, or 1/16 tsp below a teaspoon. A weight is off by at most 0.5 g, or 0.06 g below 10 g. A count is off by at most ⅛ piece, or 1/16 below one piece. From a teaspoon, a gram or a piece upward, none is off by more than an eighth of itself. What would round to nothing is "a tiny bit".
-- A cook can have ten questions waiting (the setting MAX_WAITING), and can withdraw one until it's answered. Editors can't remove a question.
-- "Ask again" makes a copy of a question, with any ingredient that an editor chose for it.
+- A cook can have ten questions waiting (the setting MAX_WAITING), counting those with an open check, and can withdraw one until it's answered. Editors can't remove a question.
+- "Ask again" makes a copy of a question, with any ingredient that an editor chose for it and the job that was agreed. It has no checks, and doesn't recall an earlier job.
 - A question whose job is "something else" has to say what that is. It's one job, so any substitution for "something else" is offered for it.
 - If nothing works, an editor can answer in words alone. That too is refused if the cook's lists or the question's draft have changed since the editor saw them.
 - Wherever a cook reads an answer, they're warned if it has them measure out something that they now avoid or no longer have.
-- Words mention an ingredient if they hold its listed name, compared as names are, even inside a longer word. That's checked in a message, in the reason of an answer in words alone, and in the note of each substitution that's used, at any level.
+- Words mention an ingredient if they hold its listed name, compared as names are, even inside a longer word. That's checked in a message, in the reason of an answer in words alone, in a check's note, and in the note of each substitution that's used, at any level.
 - If those words mention anything that the cook avoids, by name or by kind, one warning names each such ingredient once, and each such note is flagged. The editor sees it before sending, and can still send. The cook's goes by their lists as they are now.
 - A substitution that an editor writes for one question is saved at once, and is then offered for others.
 - A cook can ask about an ingredient that isn't listed, and an editor then says which it is. The cook's own name for it is kept, and shown to both. If the cook's unit doesn't fit it, the answer is for the substitution's own amount, and says so.
 - Any editor can choose again until the answer is sent, and the latest choice stands. A different choice discards the draft, and an answer that was begun before it is refused. Words that were being typed are cleared, and quoted in a notice. The same choice changes nothing.
 - An ingredient that the cook picked, or that matched the name that they typed, can't be changed. Nor can one that was chosen before the app kept the cook's own word, since that looks the same.
 - An ingredient is never removed, no two share a name, and how it's measured can't change.
-- An ingredient can't be renamed while a cook has ticked Have or Avoid for it, a question is about it, or a sent answer uses it at any level. The form then saves nothing, and says why without naming the cook. Avoiding its kind doesn't count as a tick. Its description, shelf and kinds can always change, and so can its spelling, if that's still the same name.
+- An ingredient can't be renamed while a cook has ticked Have or Avoid for it, a question is about it, any check lists it, or a sent answer uses it at any level. The form then saves nothing, and says why without naming the cook. Avoiding its kind doesn't count as a tick. Its description, shelf and kinds can always change, and so can its spelling, if that's still the same name.
 - Names are the same if they differ only in case, extra spaces, width (ダシ and ﾀﾞｼ) or characters that aren't drawn. Accents and scripts count, so it's up to editors to see that だし is dashi.
-- A cook is mailed a link when their answer is sent.
+- A cook is mailed a link when their answer is sent, and when a check is.
+- Each step of a method says what replaces its ingredient, by that substitution's own parts, in order.
+
+Checking with the cook:
+- Under each saved substitution that doesn't work, an editor sees every ingredient that would alone let a draft be made from it if the cook had it, alphabetically. They also see the ingredient's other jobs that have unretired substitutions, and whether a draft could be made for each.
+- A check has at least one of these: up to five different listed ingredients, one job, and a note of up to 1,000 characters. No ingredient may be the one being replaced, or one that the cook has or avoids. The job can't be the present one, or "something else". Anything else is refused, with the reason.
+- A check that was begun before a correction of the ingredient, or before a reply, is refused too.
+- A reply says Yes or No to every ingredient and to the job, and to nothing else. It may have up to 1,000 characters, which are required if there's nothing to say Yes or No to. Spaces alone count as no words, here and in a note.
+- Yes ticks Have, and No clears it. Older drafts are only stopped if that changes the lists.
+- An ingredient that the cook has come to avoid is marked so and isn't asked, and its ticks stay. A reply from a page that still asks it is refused.
+- Yes to the job makes it the question's job and discards the draft. Words that an editor was typing are cleared, and quoted in a notice. After any other reply their words are kept, and their next press is stopped once.
+- A question with an open check is in the desk's tab "With the cook", and the cook's list says "Needs your reply". After the reply it's back in its old place in Waiting, marked "Cook replied" until an editor next makes a draft or sends a check.
+- Any editor can cancel an open check. An answer closes it too, and so does a different choice of ingredient. It then says that it needs no reply. A reply or a cancellation that's meant for it is refused, even if a newer check is open.
