@@ -25,7 +25,8 @@ test "an answer appears on the cook's screen when it's approved, and can be scal
     expect tab.texts(css(".totals dd")) == ["2 tbsp", "1 tbsp", "1 tbsp"]
     expect tab.texts(css(".level-1 strong")) == ["2 tbsp White wine", "1 tbsp Water"]
     expect not tab.is_visible("Withdraw this question") and tab.count(css(".alert")) == 0
-    expect tab.texts(css(".method strong")) == ["Replace the Sake.", "Replace the Mirin."]
+    expect tab.texts(css(".method strong"))
+      == ["Replace the Sake with White wine and Water.", "Replace the Mirin with Sake and Sugar."]
 
     tab.click("½×")
     expect tab.is_visible("For 1½ tbsp Mirin, measure out")
@@ -40,6 +41,25 @@ test "an answer appears on the cook's screen when it's approved, and can be scal
     tab.click("My questions")
     expect tab.is_visible("2 tbsp White wine + 1 tbsp Water + 1 tbsp Sugar")
     expect tab.is_visible("Answered by Eri")
+  })
+}
+
+test "each step of a method names its own substitution's parts, and none from another level" {
+  play(() => {
+    (eri, ann) = (stocked_desk(), cook_with("Ann", [:porcini, :water, :tamari, :sherry, :honey]))
+    id = ann.send(Server.questions.ask(asking_for(6, :tbsp, :mentsuyu, :seasoning)))
+    without_honey_water = [substitution_id(eri, :mirin, :honey)]
+    eri.send(Server.drafts.make(id, substitution_id(eri, :mentsuyu, :dashi), without_honey_water))
+    eri.send(approval(eri, id))
+    expect ann.open_tab("/questions/{id}").texts(css(".method strong")) == [
+      "Replace the Dried shiitake with Dried porcini.",
+      "Replace the Sake with Dry sherry.",
+      "Replace the Sugar with Honey.",
+      "Replace the Dashi with Dried shiitake and Water.",
+      "Replace the Soy sauce with Tamari.",
+      "Replace the Mirin with Sake and Sugar.",
+      "Replace the Mentsuyu with Dashi, Soy sauce and Mirin.",
+    ]
   })
 }
 

@@ -111,7 +111,8 @@ test "the note of a swap comes with a warning, though no message is typed" {
     desk.click("Approve and send")
     tab = di.open_tab("/questions/{id}")
     expect alerts(tab) == warning("you avoid", "Sugar")
-    expect tab.texts(css(".method li:has(.badge) strong")) == ["Replace the White wine."]
+    expect tab.texts(css(".method li:has(.badge) strong"))
+      == ["Replace the White wine with White grape juice and Lemon juice."]
   })
 }
 

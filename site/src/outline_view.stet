@@ -63,19 +63,34 @@ view Method(name: Str, shown: Outline, audience: Audience) {
   <div class="stack part">
     <h3 class="eyebrow">"Method"</h3>
     <ol class="method">
-      for i, step in shown.steps.sorted_by(it => -it.depth) key i {
+      for i in List.filled_by(shown.steps.size, at => at).sorted_by(at => -shown.steps[at].depth) {
+        step = shown.steps[i]
         if step.swap is some(credit) {
-          <Instruction name={step.name} credit={credit} audience={audience}/>
+          parts = parts_at(step.depth + 1, shown.steps[i + 1..])
+          <Instruction name={step.name} parts={parts} credit={credit} audience={audience}/>
         }
       }
-      <Instruction name={name} credit={shown.credit} audience={audience}/>
+      <Instruction
+        name={name}
+        parts={parts_at(0, shown.steps)}
+        credit={shown.credit}
+        audience={audience}
+      />
     </ol>
   </div>
 }
 
-view Instruction(name: Str, credit: Credit, audience: Audience) {
+// Names the parts of the substitution that `steps` begins with, as in "Dashi, Soy sauce and Mirin".
+fn parts_at(depth: Int, steps: [Step]) -> Text {
+  end = steps.find_where(step => step.depth < depth) else steps.size
+  names = steps[..end].filter(step => step.depth == depth).map(step => step.name)
+  [.., _, last] = names else return names.join("")
+  "{names[..names.size - 1].join(", ")} and {last}"
+}
+
+view Instruction(name: Str, parts: Str, credit: Credit, audience: Audience) {
   <li class="typed">
-    <strong>"Replace the {name}."</strong>
+    <strong>"Replace the {name} with {parts}."</strong>
     " {credit.note} "
     if not audience.avoided_in([credit.note]).is_empty() {
       <span class="badge danger">"Mentions something to avoid"</span> " "
