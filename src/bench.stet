@@ -1,8 +1,9 @@
 // What an editor has in front of them while they answer one question.
 import calls
+import text_search
 import server/backend { Staff }
 import ../share/asking { Asked }
-import ../share/recipes { Part }
+import ../share/recipes { Job, Part }
 import ../share/ticks { Ticks }
 import ./access
 import ./account
@@ -11,14 +12,23 @@ import ./library { ListedSubstitution }
 import ./outline { Outline }
 import ./plan { Need }
 import ./questions
-import ./search
+import ./search { Candidate }
 import ./state { State }
 
 // A part that the cook avoids, or else doesn't have and can't replace.
 pub data Obstacle { key name: Text, part: Part, is_avoided: Bool }
 
 // A saved substitution for what the cook asked about. It has either an outline or obstacles.
-pub data Suggestion { saved: ListedSubstitution, outline: Outline?, obstacles: List<Obstacle> }
+// `would_do` names the ingredients of which any one would get past them all.
+pub data Suggestion {
+  saved: ListedSubstitution,
+  outline: Outline?,
+  obstacles: List<Obstacle>,
+  would_do: List<Text>,
+}
+
+// A job that the cook didn't ask about, but that their ingredient has substitutions for.
+pub data OtherJob { key job: Job, can_be_drafted: Bool }
 
 pub data Bench {
   id: Text,
@@ -30,12 +40,14 @@ pub data Bench {
   lists: Ticks,
   reading: Reading,
   suggestions: List<Suggestion>,
+  other_jobs: List<OtherJob>,
   answer: ShownAnswer?,
 }
 
 export query open(editor: Staff, db: State, id: Text) -> Bench {
   question = access.question(db, editor, id)
   kitchen = access.kitchen_behind(db, editor, question)
+  (need, all) = (db.need(question, kitchen), library.candidates(db))
   Bench {
     id,
     name: questions.name_of(db, question.asked.subject),
@@ -45,14 +57,14 @@ export query open(editor: Staff, db: State, id: Text) -> Bench {
     cook: account.name_of(db, question.cook_id),
     lists: kitchen.ticks,
     reading: Reading(db, editor, id, question),
-    suggestions: db.need(question, kitchen).map(need => suggest(db, question.asked, need)) else [],
+    suggestions: need.map(it => suggest(db, question.asked, it, all)) else [],
+    other_jobs: need.map(it => other_jobs(question.asked.job, it, all)) else [],
     answer: access.answer(db, editor, id).map(answer => ShownAnswer(db, question, answer)),
   }
 }
 
 // Those that work come first.
-fn suggest(db: State, asked: Asked, need: Need) -> List<Suggestion> {
-  all = library.candidates(db)
+fn suggest(db: State, asked: Asked, need: Need, all: [Candidate]) -> List<Suggestion> {
   relevant = all.filter(it => it.recipe.is_for(need.replaced, asked.job))
   suggestions = relevant.map(candidate => Suggestion {
     saved: library.listed(db, candidate.id, db.substitution(candidate.id)),
@@ -62,9 +74,20 @@ fn suggest(db: State, asked: Asked, need: Need) -> List<Suggestion> {
       part,
       is_avoided: need.rules_out(part.ingredient),
     }),
+    would_do: (search.shortfall(candidate.recipe.parts, 0, need, all) else Set())
+      .map(id => Text(db.ingredient(id).name))
+      .sorted_by(name => text_search.fold(name)),
   })
 
   suggestions.sorted_by(it => it.obstacles.size)
+}
+
+fn other_jobs(asked_job: Job, need: Need, all: [Candidate]) -> List<OtherJob> {
+  Job.all.filter_map(job => {
+    relevant = all.filter(it => it.recipe.is_for(need.replaced, job))
+    if job == asked_job or relevant.is_empty() { return none }
+    OtherJob { job, can_be_drafted: relevant.any(it => search.plan_for(it, need, all) is not none) }
+  })
 }
 
 // Says which ingredient a cook meant, when they asked about one that wasn't on the list.

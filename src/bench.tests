@@ -43,6 +43,52 @@ test "the suggestions go by the ingredient's job" {
   })
 }
 
+test "water alone would do, though the substitution lacks both dashi and mirin" {
+  play(() => {
+    (eri, ann) = (stocked_desk(), cook_with("Ann", [:shiitake, :soy_sauce, :honey]))
+    id = ann.send(Server.questions.ask(asking_for(6, :tbsp, :mentsuyu, :seasoning)))
+    tab = eri.open_tab("/desk/{id}")
+    expect tab.texts(css(".verdict span")) == [
+      "Ann has no Dashi, and nothing saved can replace it.",
+      "Ann has no Mirin, and nothing saved can replace it.",
+    ]
+    expect tab.texts(css(".would-do li")) == ["Water"] and tab.count(css(".other-jobs")) == 0
+  })
+}
+
+test "what would do is under its own substitution, alphabetically, and is never avoided" {
+  play(() => {
+    (eri, bo) = (stocked_desk(), cook_with("Bo", [:water]))
+    bo.send(Server.kitchen.set(:avoids_kind(:fish), true))
+    id = bo.send(Server.questions.ask(asking_for(500, :ml, :dashi, :stock)))
+    shown = eri.send(Server.bench.open(id)).suggestions
+    expect shown.map(it => "{it.saved.recipe.parts[0].ingredient}: {it.would_do.join(", ")}") == [
+      "dashi_powder: ",
+      "shiitake: Dried porcini, Dried shiitake",
+      "chicken_stock: Chicken stock",
+      "kombu: ",
+    ]
+    tab = eri.open_tab("/desk/{id}")
+    expect tab.count(css(".would-do")) == 2
+    expect tab.texts(css(".would-do li")) == ["Dried porcini", "Dried shiitake", "Chicken stock"]
+  })
+}
+
+test "an editor sees the other jobs that have substitutions in use, and which could be drafted" {
+  play(() => {
+    (eri, cy) = (stocked_desk(), cook_with("Cy", [:sherry]))
+    id = cy.send(Server.questions.ask(asking_for(1, :tbsp, :sake, :seasoning)))
+    tab = eri.open_tab("/desk/{id}")
+    expect tab.texts(css(".other-jobs p")) == ["A draft could be made for aroma."]
+    eri.send(Server.library.retire(substitution_id(eri, :sake, :sherry)))
+    tab.reload()
+    expect tab.texts(css(".other-jobs p")) == ["No draft could be made for aroma."]
+    eri.send(Server.library.retire(substitution_id(eri, :sake, :wine)))
+    tab.reload()
+    expect tab.count(css(".other-jobs")) == 0
+  })
+}
+
 test "an editor makes a draft, tries another swap, and sends it" {
   play(() => {
     (eri, ann) = (stocked_desk(), cook_with("Ann", [:sherry, :wine, :water, :sugar]))

@@ -76,6 +76,51 @@ fn supply(part: Part, depth: Depth, need: Need, library: [Candidate]) -> List<Li
 
 fn swap_count(lines: [Line]) -> Int { lines.count(line => line.swap is not none) }
 
+// Returns the ingredients of which any one would let the cook come by all of `parts`, or none if
+// they can already.
+pub fn shortfall(parts: Parts, depth: Depth, need: Need, library: [Candidate]) -> Set<Text>? {
+  claim (result is none) == every part in parts { can_get(part, depth, need, library) }
+  claim every extra: Text {
+    (result is none or result?.has(extra) == true)
+      == every part in parts { can_get_with(extra, part, depth, need, library) }
+  }
+
+  decreases (max_depth - depth, 1)
+
+  var for_all: Set<Text>? = none
+
+  // allow(deep-input): `part_shortfall` stops at max_depth.
+  for part in parts {
+    for_this = part_shortfall(part, depth, need, library) else continue
+    for_all = if for_all is some(so_far) { so_far.intersection(for_this) } else { for_this }
+  }
+
+  for_all
+}
+
+fn part_shortfall(part: Part, depth: Depth, need: Need, library: [Candidate]) -> Set<Text>? {
+  claim (result is none) == can_get(part, depth, need, library)
+  claim every extra: Text {
+    (result is none or result?.has(extra) == true)
+      == can_get_with(extra, part, depth, need, library)
+  }
+
+  decreases (max_depth - depth, 0)
+
+  var enough = Set<Text>()
+  if need.rules_out(part.ingredient) { return enough }
+  if need.has.has(part.ingredient) { return none }
+  enough.add(part.ingredient)
+  if depth == max_depth { return enough }
+
+  for candidate in library {
+    if not candidate.recipe.is_for(part.ingredient, part.job) { continue }
+    enough.add_all(try shortfall(candidate.recipe.parts, depth + 1, need, library))
+  }
+
+  enough
+}
+
 // Whether there's any way for the cook to come by `part`. Without this, a search that always gave
 // up would meet its claims.
 pub spec fn can_get(part: Part, depth: Int, need: Need, library: [Candidate]) -> Bool {
@@ -87,6 +132,28 @@ pub spec fn can_get(part: Part, depth: Int, need: Need, library: [Candidate]) ->
       saved.recipe.replaces.ingredient == part.ingredient
         and saved.recipe.replaces.job == part.job
         and every inner in saved.recipe.parts { can_get(inner, depth + 1, need, library) }
+    })
+}
+
+// The same, if the cook had `extra` as well.
+spec fn can_get_with(
+  extra: Text,
+  part: Part,
+  depth: Int,
+  need: Need,
+  library: [Candidate],
+) -> Bool {
+  decreases max(0, max_depth - depth)
+
+  if part.ingredient == need.replaced or need.avoids.has(part.ingredient) { return false }
+  part.ingredient == extra
+    or need.has.has(part.ingredient)
+    or (depth < max_depth and any saved in library {
+      saved.recipe.replaces.ingredient == part.ingredient
+        and saved.recipe.replaces.job == part.job
+        and every inner in saved.recipe.parts {
+          can_get_with(extra, inner, depth + 1, need, library)
+        }
     })
 }
 

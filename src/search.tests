@@ -81,3 +81,40 @@ test "a plan that breaks the rule in any way doesn't suit the cook" {
   ]
   for lines in faulty { expect not Plan { substitution: "", lines }.suits(need) }
 }
+
+// With so few, substitutions often lead to each other.
+type Staple = mirin | sake | wine | sugar | honey | water
+data Drawn { replaced: Staple, job: Bool, parts: List<Staple> } where 1 <= parts.size <= 3
+
+fn Drawn.candidate(self) -> Candidate {
+  parts = @parts.map(it => it.name).join(" ")
+  saved("{@replaced.name}: {parts}", job: if @job { :aroma } else { :liquid })
+}
+
+test "a shortfall is each ingredient with which the search would find a plan" (
+  chosen: Drawn,
+  others: List<Drawn>,
+  has: Staple?,
+  avoids: Staple?,
+) {
+  (candidate, library) = (chosen.candidate(), others.map(it => it.candidate()))
+  need = Need {
+    replaced: "mirin",
+    has: words(has?.name else ""),
+    avoids: words(avoids?.name else ""),
+  }
+
+  found = shortfall(candidate.recipe.parts, 0, need, library)
+  expect (found is none) == (plan_for(candidate, need, library) is not none)
+  enough = found else return
+  for extra in Staple.all {
+    stocked = Need { ..need, has: need.has + words(extra.name) }
+    expect enough.has(extra.name) == (plan_for(candidate, stocked, library) is not none)
+  }
+}
+
+test "a shortfall goes two levels deep, and no further" {
+  need = Need { replaced: "mirin", has: ["sugar", "water"], avoids: [] }
+  found = shortfall(saved("mirin: sake sugar").recipe.parts, 0, need, chain())
+  expect found?.keys() == ["sake", "wine", "juice"]
+}

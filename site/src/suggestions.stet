@@ -40,6 +40,7 @@ pub view Suggestions(
         on.write={@writing_for = value}
       />
     }
+    if not question.other_jobs.is_empty() { <OtherJobs question={question}/> }
   </div>
   if @writing_for is some(part) {
     <RecipeDialog
@@ -105,6 +106,31 @@ view SuggestionRow(
         is_hopeless={@is_hopeless}
         on.write={on.write(obstacle.part)}
       />
+    }
+    if not suggestion.would_do.is_empty() {
+      <div class="row would-do">
+        <span class="muted">
+          if suggestion.would_do.size == 1 {
+            "This alone would do:"
+          } else {
+            "Any one of these would do:"
+          }
+        </span>
+        <ul class="chips">
+          for i, name in suggestion.would_do key i { <li class="badge">{name}</li> }
+        </ul>
+      </div>
+    }
+  </div>
+}
+
+view OtherJobs(question: Bench) {
+  <div class="other-jobs">
+    <h3 class="eyebrow">"If it's there for another job"</h3>
+    for other in question.other_jobs {
+      <p class={if other.can_be_drafted { "success" } else { "muted" }}>
+        "{if other.can_be_drafted { "A" } else { "No" }} draft could be made for {other.job.purpose}."
+      </p>
     }
   </div>
 }
