@@ -3,7 +3,7 @@
 import calls
 import server/backend { Staff, User }
 import server/private_rows { Private }
-import ./state { Answer, Draft, Kitchen, Question, State }
+import ./state { Answer, Checks, Draft, Kitchen, Question, State }
 
 // ## Cooks
 
@@ -40,6 +40,13 @@ pub fn own_answer(db: State, cook: User, question_id: Str) -> Answer? {
   db.answers.get(question_id)
 }
 
+pub fn own_checks(db: State, cook: User, question_id: Str) -> Checks {
+  claim if succeeds { db.questions.row(question_id)?.cook_id == cook.id }
+
+  _ = own_question(db, cook, question_id)
+  db.checks_on(question_id)
+}
+
 // ## Editors
 
 pub fn read_as_editor<T>(_editor: Staff, stored: Private<T>) -> read T {
@@ -72,6 +79,8 @@ pub fn is_ticked_by_anyone(db: State, editor: Staff, ingredient: Str) -> Bool {
     lists.is_ticked(:has(ingredient)) or lists.is_ticked(:avoids(ingredient))
   })
 }
+
+pub fn checks(db: State, _editor: Staff, question_id: Str) -> Checks { db.checks_on(question_id) }
 
 pub fn draft(db: State, editor: Staff, question_id: Str) -> Draft? {
   stored = try db.drafts.get(question_id)

@@ -4,6 +4,7 @@ import server/scenarios { Reply, TestClient, anonymous, checkpoint }
 import server/two_worlds
 import ../share/amounts { Unit }
 import ../share/asking { Asked }
+import ../share/checking { Inquiry }
 import ../share/food { Ingredient, Kind }
 import ../share/recipes { Recipe }
 import ../share/ticks { Tick }
@@ -11,8 +12,9 @@ import ./account { joined, mailed_code, signed_in }
 import ./library { spoon_of }
 import ./main { play, play_with }
 import ./people { invited }
-import ./scenes { about_mirin, approval, cook_with, stocked_desk, substitution_id }
+import ./scenes { about_mirin, approval, new_check, cook_with, stocked_desk, substitution_id }
 import ./questions
+import ./checks
 import ./drafts
 import ./kitchen
 import ./ingredients
@@ -51,6 +53,8 @@ test "only editors can tell what a cook's email address is" with scenarios {
     for outsider in [bo, anonymous()] {
       _ = outsider.post_call(Server.drafts.can_make("question", "substitution", []))
       _ = outsider.post_call(Server.drafts.make("question", "substitution", []))
+      _ = outsider.post_call(Server.checks.send("question", 0, Inquiry { note: "Why?" }))
+      _ = outsider.post_call(Server.checks.cancel("question", 0))
       _ = outsider.post_call(Server.library.add(substitutions.all[0]))
       _ = outsider.post_call(Server.library.load_starter())
     }
@@ -69,6 +73,7 @@ test "no cook can tell whether a question has a draft, not even the one who aske
       _ = cook.post_call(drafting)
       _ = cook.post_call(Server.drafts.can_make(id, chosen, []))
       _ = cook.post_call(Server.bench.identify(id, "sake"))
+      _ = cook.post_call(Server.checks.cancel(id, 0))
     }
   })
 }
@@ -117,7 +122,7 @@ fn set_up_users(name: Str) -> Customer {
     staff: [copy admin, copy clerk],  // They may see every user's data.
     staff_only: [
       "/_calls/people/*", "/_calls/library/*", "/_calls/drafts/*", "/_calls/bench/*",
-      "/_calls/desk/*", "/_calls/answers/*", "/_calls/ingredients/add",
+      "/_calls/desk/*", "/_calls/answers/*", "/_calls/checks/*", "/_calls/ingredients/add",
       "/_calls/ingredients/update",
     ],
     refused: [(signed_out, "/_calls/account/me"), (clerk, only_for_admins)],
@@ -128,9 +133,9 @@ fn set_up_users(name: Str) -> Customer {
 // The access test asks far more questions than a cook would.
 fn play_without_quota(scene: fn()) { play_with(["MAX_WAITING=100000"], scene) }
 
-// Gives the cook an answered question, a drafted one, one about an unlisted ingredient, and one
-// that's answered in words. The ingredients are for everyone to see, so they mustn't have the
-// cook's name in them.
+// Gives the cook an answered question, a drafted one, one about an unlisted ingredient, one that's
+// answered in words, and one with a closed check and an open one. The ingredients are for everyone
+// to see, so they mustn't have the cook's name in them.
 fn add_questions(cook: TestClient, editor: TestClient, name: Str) {
   number = cook.send(Server.ingredients.list()).size
   mirin = spoon_of(editor, Ingredient { name: "Mirin {number}" })
@@ -150,6 +155,13 @@ fn add_questions(cook: TestClient, editor: TestClient, name: Str) {
   _ = cook.send(Server.questions.ask(Asked { ..asked, subject: :unlisted("Amazake") }))
   hopeless = editor.send(Server.bench.open(cook.send(Server.questions.ask(asked))))
   editor.send(Server.answers.explain(Seen.of(hopeless.reading), "Sorry."))
+
+  checked = cook.send(Server.questions.ask(asked))
+  salt = spoon_of(editor, Ingredient { name: "Salt {number}" }).ingredient
+  inquiry = Inquiry { ingredients: [salt], job: :aroma, note: "Is it for {name}?" }
+  editor.send(new_check(editor, checked, inquiry))
+  editor.send(Server.checks.cancel(checked, 0))
+  editor.send(new_check(editor, checked, inquiry))
 }
 
 // A unit has to fit its ingredient, so the access test can't make up these calls.

@@ -133,5 +133,6 @@ fn check_uncorrected(question: Question, seen_corrections: Int) {
 fn send(edit db: State, edit tx: Tx, id: Str, question: Question, sent: Plan?, message: LongText) {
   db.add_answer(id, Answer { plan: sent, message, editor_id: tx.user_id, sent_at: tx.now })
   db.drafts.remove(id)
+  db.close_check(id)
   answer_mail.queue(edit tx, question.cook_id, id)
 }

@@ -8,6 +8,7 @@ import ../share/ticks { Ticks }
 import ./access
 import ./account
 import ./answers { Reading, ShownAnswer }
+import ./checks { ShownCheck }
 import ./library { ListedSubstitution }
 import ./outline { Outline }
 import ./plan { Need }
@@ -41,6 +42,7 @@ pub data Bench {
   reading: Reading,
   suggestions: List<Suggestion>,
   other_jobs: List<OtherJob>,
+  checks: List<ShownCheck>,
   answer: ShownAnswer?,
 }
 
@@ -59,6 +61,7 @@ export query open(editor: Staff, db: State, id: Text) -> Bench {
     reading: Reading(db, editor, id, question),
     suggestions: need.map(it => suggest(db, question.asked, it, all)) else [],
     other_jobs: need.map(it => other_jobs(question.asked.job, it, all)) else [],
+    checks: checks.shown(db, access.checks(db, editor, id)),
     answer: access.answer(db, editor, id).map(answer => ShownAnswer(db, question, answer)),
   }
 }
@@ -117,4 +120,5 @@ export mutation identify(editor: Staff, edit db: State, id: Text, ingredient: Te
   if question.asked.subject == :listed(ingredient) { return }
   db.questions.put(id, question.about(ingredient))
   db.drafts.remove(id)
+  db.close_check(id)
 }

@@ -54,6 +54,8 @@ fn check_name_is_unused(db: State, editor: Staff, id: Str) {
     "A question is about this"
   } else if db.answers.all().values().any(answer => answer.uses(id)) {
     "An answer that was sent uses this"
+  } else if db.checks.all().values().any(all => all.lists(id)) {
+    "A check asks about this"
   } else if access.is_ticked_by_anyone(db, editor, id) {
     "A cook has ticked this"
   } else {

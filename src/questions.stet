@@ -5,6 +5,7 @@ import server/backend { Tx, User }
 import ../share/asking { Asked, Subject }
 import ./access
 import ./answers { ShownAnswer }
+import ./checks { ShownCheck }
 import ./library
 import ./state { Question, State }
 
@@ -17,6 +18,7 @@ pub data OwnQuestion {
   typed_name: Text?,
   asked: Asked,
   asked_at: Moment,
+  checks: List<ShownCheck>,
   answer: ShownAnswer?,
 }
 
@@ -39,6 +41,7 @@ export query one(cook: User, db: State, id: Text) -> OwnQuestion {
     typed_name: question.typed_name,
     asked: question.asked,
     asked_at: question.asked_at,
+    checks: checks.shown(db, access.own_checks(db, cook, id)),
     answer: access.own_answer(db, cook, id).map(answer => ShownAnswer(db, question, answer)),
   }
 }
@@ -120,4 +123,5 @@ export mutation withdraw(cook: User, edit db: State, id: Text) {
   db.check_unanswered(id)
   db.questions.remove(id)
   db.drafts.remove(id)
+  db.checks.remove(id)
 }

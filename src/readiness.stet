@@ -1,7 +1,8 @@
-// When a draft has to be made, and when it has to be sent. The store's rules only forbid, so a
-// server that refused everything would keep them. These definitions read the saved rows themselves,
-// so that a slip in one of the mutations' helpers can't change them too.
+// When a draft has to be made, and when it or a check has to be sent. The store's rules only
+// forbid, so a server that refused everything would keep them. These definitions read the saved
+// rows themselves, so that a slip in one of the mutations' helpers can't change them too.
 import server/private_rows { Private }
+import ../share/checking { Inquiry }
 import ../share/recipes { Job, Part }
 import ../share/ticks { Ticks }
 import ./plan { Need, is_sound }
@@ -76,6 +77,24 @@ pub spec fn has_listed_ingredients(db: State, question_id: Text) -> Bool {
 }
 
 spec fn is_in_use(db: State, id: Text) -> Bool { db.substitutions.row(id)?.is_retired == false }
+
+pub spec fn can_be_checked(db: State, question_id: Text, inquiry: Inquiry) -> Bool {
+  question = db.questions.row(question_id) else return false
+  (lists, ids) = (kitchen_of(db, question.cook_id).ticks, inquiry.ingredients)
+  db.answers.row(question_id) is none
+    and db.checks.row(question_id)?.open is none
+    and (ids.size > 0 or inquiry.job is not none or not inquiry.note.is_blank())
+    and inquiry.job != question.asked.job
+    and inquiry.job != :other
+    and ids.size <= 5
+    and every i, id in ids {
+      db.ingredients.row(id) is not none
+        and not ids[..i].has(id)
+        and question.asked.subject != :listed(id)
+        and not lists.has.has(id)
+        and not state.is_off_limits(db.ingredients, lists, id)
+    }
+}
 
 pub spec fn kitchen_of(db: State, cook_id: Text) -> Kitchen {
   inside(db.kitchens.row(cook_id)) else Kitchen {}

@@ -4,12 +4,15 @@ import test_tabs { css }
 import server/scenarios { TestClient }
 import ../share/food { Ingredient }
 import ../share/ticks { Tick }
+import ./checks
 import ./drafts
 import ./ingredients { listed }
 import ./kitchen
 import ./main { play }
 import ./questions
-import ./scenes { approval, asking_for, cook_with, stocked_desk, substitution_id }
+import ./scenes {
+  approval, asking_for, new_check, cook_with, do_you_have, stocked_desk, substitution_id,
+}
 
 with scenarios
 
@@ -95,5 +98,18 @@ test "a name is free again once its question is withdrawn" {
     expect rename(eri, "Mirin", "Hon-mirin") fails e and e.message == is_asked_about
     ann.send(Server.questions.withdraw(id))
     expect rename(eri, "Mirin", "Hon-mirin") succeeds
+  })
+}
+
+test "a check fixes the names that it asks about, open or closed, until its question is withdrawn" {
+  play(() => {
+    (eri, flo) = (stocked_desk(), cook_with("Flo", []))
+    id = flo.send(Server.questions.ask(asking_for(2, :tbsp, :nerigoma, :richness)))
+    eri.send(new_check(eri, id, do_you_have([:tahini, :peanut_butter])))
+    if each(true, false) { eri.send(Server.checks.cancel(id, 0)) }
+    expect rename(eri, "Peanut butter", "Groundnut paste") fails e
+      and e.message == "A check asks about this, so it can't be renamed."
+    flo.send(Server.questions.withdraw(id))
+    expect rename(eri, "Peanut butter", "Groundnut paste") succeeds
   })
 }

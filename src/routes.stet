@@ -6,6 +6,7 @@ import ./account_mail
 import ./answer_mail
 import ./answers
 import ./bench
+import ./checks
 import ./desk
 import ./drafts
 import ./ingredients
@@ -28,6 +29,7 @@ pub fn add(edit router: backend.Router) {
   account.add_routes(edit router)
   answers.add_routes(edit router)
   bench.add_routes(edit router)
+  checks.add_routes(edit router)
   desk.add_routes(edit router)
   drafts.add_routes(edit router)
   ingredients.add_routes(edit router)

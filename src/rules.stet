@@ -18,6 +18,7 @@ pub State is saved_state.Stored {
       questions: _,
       drafts: _,
       answers: _,
+      checks: _,
     } = after
 
     kept_names =
@@ -42,7 +43,7 @@ pub State is saved_state.Stored {
     )
 
     kept_meanings = tx.keeps_rule(
-      "no rename changes which food a tick, a question or an answer names",
+      "no rename changes which food a tick, a question, a check or an answer names",
       used_names_stay(before, after),
     )
     proved require kept_meanings
@@ -126,6 +127,24 @@ pub State is saved_state.Stored {
     kept_answers =
       tx.keeps_rule("an answer is never changed or taken back", answers_stay(before, after))
     proved require kept_answers
+
+    kept_checks = tx.keeps_rule(
+      "an editor sends a check in their own name, and it's then only closed",
+      checks_stay(before, after, tx),
+    )
+    proved require kept_checks
+
+    kept_avoidance = tx.keeps_rule(
+      "no check asks a cook for something that they avoid",
+      checks_ask_nothing_avoided(before, after),
+    )
+    proved require kept_avoidance
+
+    kept_closings = tx.keeps_rule(
+      "no check stays open once its question is answered or changed",
+      no_check_is_left(before, after),
+    )
+    proved require kept_closings
   }
 }
 
@@ -167,6 +186,11 @@ fn State.refers_to(self, ingredient: Str) -> Bool {
     or @answers.all().keys().any(id => {
       sent = @answers.get(id)?.plan else return false
       sent.lines.any(line => line.part.ingredient == ingredient)
+    })
+    or @checks.all().keys().any(id => {
+      all = @checks.get(id) else return false
+      all.closed.any(it => it.sent.inquiry.ingredients.has(ingredient))
+        or (all.open is some(sent) and sent.inquiry.ingredients.has(ingredient))
     })
 }
 
@@ -289,6 +313,41 @@ fn answers_stay(before: State, after: State) -> Bool {
       before.questions,
       (id, was, _) => was is none or not before.answers.has(id),
     )
+}
+
+fn checks_stay(before: State, after: State, tx: Tx) -> Bool {
+  after.checks.all_changes(before.checks, (id, was, now) => {
+    edited = now else return not after.questions.has(id)
+    previous = was else Checks {}
+    match (previous.open, edited.open) {
+      (none, some(sent)) =>
+        is_editor(tx) and sent.editor_id == tx.user_id and edited.closed == previous.closed
+      (some(sent), none) =>
+        is_editor(tx) and edited.closed == previous.closed + [ClosedCheck { sent }]
+      else => false
+    }
+  })
+}
+
+fn checks_ask_nothing_avoided(before: State, after: State) -> Bool {
+  after.checks.all_changes(before.checks, (id, _, now) => {
+    sent = now?.open else return true
+    question = after.questions.get(id) else return false
+    avoided = avoided_ids(after.ingredients, after.kitchen_for_rules(question.cook_id).ticks)
+    sent.inquiry.ingredients.all(ingredient => not avoided.has(ingredient))
+  })
+}
+
+fn no_check_is_left(before: State, after: State) -> Bool {
+  after.answers.all_changes(before.answers, (id, _, _) => after.checks.get(id)?.open is none)
+    and after.checks.all_changes(
+      before.checks,
+      (id, _, now) => now?.open is none or not after.answers.has(id),
+    )
+    and after.questions.all_changes(before.questions, (id, was, now) => {
+      if now is none { return not after.checks.has(id) }
+      was is none or after.checks.get(id)?.open is none
+    })
 }
 
 // Whether a draft is for the lists that the cook has now, and suits them.

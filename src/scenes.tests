@@ -3,10 +3,12 @@ import calls { ExportCall, Seen }
 import server/scenarios { TestClient }
 import ../share/amounts { Amount, Number, Unit }
 import ../share/asking { Asked }
+import ../share/checking { Inquiry }
 import ../share/recipes { Job }
 import ./account { joined }
 import ./answers
 import ./bench
+import ./checks
 import ./drafts { ShownDraft }
 import ./kitchen
 import ./library
@@ -70,4 +72,17 @@ pub fn draft_of(editor: TestClient, question_id: Str) -> ShownDraft {
 // The call that approves a question's draft as it is now.
 pub fn approval(editor: TestClient, question_id: Str) -> ExportCall<()> {
   Server.answers.approve(Seen.of(draft_of(editor, question_id)), "Enjoy!")
+}
+
+// The call that sends a check on a question as it is now.
+pub fn new_check(editor: TestClient, question_id: Str, inquiry: Inquiry) -> ExportCall<()> {
+  Server.checks.send(
+    question_id,
+    editor.send(Server.bench.open(question_id)).reading.corrections,
+    inquiry,
+  )
+}
+
+pub fn do_you_have(foods: [Food]) -> Inquiry {
+  Inquiry { ingredients: foods.map(food => Text(food.name)) }
 }

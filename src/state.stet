@@ -10,6 +10,7 @@ import server/private_rows { Private }
 import server/saved_state { Tx }
 import server/store
 import ../share/asking { Asked }
+import ../share/checking { Inquiry }
 import ../share/food { Ingredient, IngredientName }
 import ../share/names { plain_name }
 import ../share/recipes { LongText, Part, Recipe }
@@ -81,6 +82,23 @@ pub QuestionIndexes is store.Indexes<Text, Question> {
   fn add_keys(edit self, _id: Text, question: Question) { @cook.add(question.cook_id) }
 }
 
+pub data Check { inquiry: Inquiry, editor_id: Text, sent_at: Moment }
+
+pub data ClosedCheck { sent: Check }
+
+// One question's checks, oldest first. Each one's number is how many came before it.
+pub data Checks { closed: List<ClosedCheck> = [], open: Check? = none }
+
+// Returns none if that check has been closed, even if a newer one is open.
+pub fn Checks.open_at(self, number: Int) -> Check? {
+  if number == @closed.size { @open } else { none }
+}
+
+pub fn Checks.lists(self, ingredient: Str) -> Bool {
+  @closed.any(it => it.sent.inquiry.ingredients.has(ingredient))
+    or @open?.inquiry.ingredients.has(ingredient) == true
+}
+
 // `kitchen_revision` says which of the cook's lists it was built from.
 pub data Draft { plan: Plan, kitchen_revision: Int, passed_over: List<Text> = [], editor_id: Text }
 
@@ -114,6 +132,7 @@ pub type State {
   pub drafts: store.Table<Text, Private<Draft>> = store.Table(),  // by question
   // By question too. Other modules go through `add_answer`, whose callers main.stet lists.
   pub readonly answers: store.Table<Text, Answer, store.InMemory, AnswerIndexes> = store.Table(),
+  pub checks: store.Table<Text, Checks> = store.Table(),  // by question
 }
 
 pub State is store.Tables
@@ -139,6 +158,16 @@ pub fn State.check_unanswered(self, question_id: Str) {
 
 pub fn State.add_answer(edit self, question_id: Str, take answer: Answer) {
   @answers.insert(question_id, answer)
+}
+
+pub fn State.checks_on(self, question_id: Str) -> Checks { @checks.get(question_id) else Checks {} }
+
+// Does nothing if no check is open.
+pub fn State.close_check(edit self, question_id: Str) {
+  var all = @checks_on(question_id)
+  sent = all.open.take() else return
+  all.closed.push(ClosedCheck { sent })
+  @checks.put(question_id, all)
 }
 
 pub spec fn State.differs_only_in_drafts(self, other: State) -> Bool {

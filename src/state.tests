@@ -15,7 +15,7 @@ fn sample_state() -> State {
   before.kitchens.insert("ann", kitchen_at(1))
   before.substitutions.insert("first", sake_for_mirin())
   before.substitutions.insert("retired", sake_for_mirin(is_retired: true))
-  for id in ["waiting", "drafted", "outdated", "unsuitable", "stale", "answered"] {
+  for id in ["waiting", "drafted", "outdated", "unsuitable", "stale", "answered", "checked"] {
     before.questions.insert(id, question_by("ann"))
   }
 
@@ -31,6 +31,11 @@ fn sample_state() -> State {
   before.drafts.insert("unsuitable", draft_with("dashi"))
   before.drafts.insert("stale", draft_of(retired_plan()))
   before.answers.insert("answered", answer_with(none))
+  before.checks.insert("checked", Checks {
+    closed: [ClosedCheck { sent: check_for("kombu") }],
+    open: check_for("miso"),
+  })
+
   before
 }
 
@@ -75,8 +80,8 @@ test "no ingredient takes a name that reads like another's" {
     == "no ingredient takes a name that reads like another's"
 }
 
-test "no rename changes which food a tick, a question or an answer names" {
-  id = each("had", "avoided", "asked about", "swapped", "unused")
+test "no rename changes which food a tick, a question, a check or an answer names" {
+  id = each("had", "avoided", "asked about", "swapped", "checked", "once checked", "unused")
   var before = State {}
   before.ingredients.insert(id, by_eri(Ingredient { name: "Sugar" }))
   before.kitchens.insert("bo", Private("bo", Kitchen {
@@ -87,6 +92,10 @@ test "no rename changes which food a tick, a question or an answer names" {
   swapped = Line { depth: 0, part: spoon_of("swapped"), swap: "second" }
   lines: List<Line> = [swapped, Line { depth: 1, part: spoon_of("sake") }]
   before.answers.insert("first", answer_with(Plan { substitution: "first", lines }))
+  before.checks.insert("first", Checks {
+    closed: [ClosedCheck { sent: check_for("once checked") }],
+    open: check_for("checked"),
+  })
 
   var after = copy before
   after.ingredients.put(id, by_eri(Ingredient { name: "SUGAR", contains: [:meat] }))
@@ -94,7 +103,7 @@ test "no rename changes which food a tick, a question or an answer names" {
   after.ingredients.put(id, by_eri(Ingredient { name: "Honey" }))
   expect used_names_stay(before, after) == (id == "unused")
   expect broken_rule("eri", db => db.ingredients.put("sake", by_eri(Ingredient { name: "Shochu" })))
-    == "no rename changes which food a tick, a question or an answer names"
+    == "no rename changes which food a tick, a question, a check or an answer names"
 }
 
 const anns_lists: Ticks = Ticks {
@@ -290,4 +299,54 @@ test "an answer is never changed or taken back" {
   expect broken_rule("eri", db => db.answers.put("answered", reworded)) == rule
   expect broken_rule("eri", db => db.answers.remove("answered")) == rule
   expect broken_rule("ann", db => db.questions.remove("answered")) == rule
+}
+
+fn check_for(ingredient: Text, editor_id: Str = "eri") -> Check {
+  Check {
+    inquiry: Inquiry { ingredients: [ingredient], job: :heat },
+    editor_id,
+    sent_at: Moment.epoch(),
+  }
+}
+
+test "an editor sends a check in their own name, and it's then only closed" {
+  rule = "an editor sends a check in their own name, and it's then only closed"
+  (eris, anns) =
+    (Checks { open: check_for("miso") }, Checks { open: check_for("miso", editor_id: "ann") })
+  expect broken_rule("eri", db => db.checks.put("waiting", eris)) is none
+  expect broken_rule(each("ann", "eri"), db => db.checks.put("waiting", anns)) == rule
+  expect broken_rule("eri", db => db.close_check("checked")) is none
+  expect broken_rule("ann", db => db.close_check("checked")) == rule
+  expect broken_rule("eri", db => db.checks.remove("checked")) == rule
+
+  saved = sample_state().checks_on("checked")
+  (first, second) = (saved.closed[0], ClosedCheck { sent: check_for("miso") })
+  for rewritten in [
+    Checks { ..saved, open: check_for("tofu") },
+    Checks { ..saved, open: none },
+    Checks { ..saved, closed: [] },
+    Checks { closed: [second, first] },
+    Checks { closed: [first, first] },
+  ] {
+    expect broken_rule("eri", db => db.checks.put("checked", rewritten)) == rule
+  }
+}
+
+test "no check asks a cook for something that they avoid" {
+  asking = Checks { open: check_for(each("honey", "dashi")) }
+  expect broken_rule("eri", db => db.checks.put("waiting", asking))
+    == "no check asks a cook for something that they avoid"
+}
+
+test "no check stays open once its question is answered or changed" {
+  rule = "no check stays open once its question is answered or changed"
+  expect broken_rule("eri", db => db.answers.put("checked", answer_with(none))) == rule
+  expect broken_rule("eri", db => db.checks.put("answered", Checks { open: check_for("miso") }))
+    == rule
+  expect broken_rule("ann", db => db.questions.remove("checked")) == rule
+
+  before = sample_state()
+  var after = copy before
+  after.questions.put("checked", question_by("ann").about("sake"))
+  expect not no_check_is_left(before, after)
 }

@@ -38,7 +38,9 @@ pub view EditIngredientDialog(listed: ListedIngredient, on.close) {
       }
     >
       <h2>{listed.details.name}</h2>
-      <p class="muted">"Its name is fixed while a cook's lists, a question or an answer has it."</p>
+      <p class="muted">
+        "Its name is fixed while a cook's lists, a question, a check or an answer has it."
+      </p>
       <IngredientFields details={edit @draft} is_new={false} on.cancel={on.close()}/>
     </form>
   </dialog.AlertDialog>

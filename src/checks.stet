@@ -1,0 +1,114 @@
+// An editor checks something with a cook before answering their question.
+import calls
+import server/backend { Staff, Tx }
+import ../share/checking { Inquiry, max_ingredients }
+import ../share/ticks { Ticks }
+import ./access
+import ./account
+import ./readiness
+import ./state { Check, Checks, Question, State }
+
+pub data ShownCheck {
+  key number: Int,
+  inquiry: Inquiry,
+  editor: Text,
+  sent_at: Moment,
+  is_open: Bool,
+}
+
+// Gives the oldest first.
+pub fn shown(db: State, all: Checks) -> List<ShownCheck> {
+  var list = List<ShownCheck>()
+  for number, closed in all.closed {
+    list.push(ShownCheck(db, number, closed.sent, is_open: false))
+  }
+
+  if all.open is some(sent) {
+    list.push(ShownCheck(db, all.closed.size, sent, is_open: true))
+  }
+
+  list
+}
+
+fn ShownCheck.new(db: State, number: Int, sent: Check, is_open: Bool) -> ShownCheck {
+  ShownCheck {
+    number,
+    inquiry: sent.inquiry,
+    editor: account.name_of(db, sent.editor_id),
+    sent_at: sent.sent_at,
+    is_open,
+  }
+}
+
+// `corrections` is the question's count when the editor began the check.
+export mutation send(
+  editor: Staff,
+  edit db: State,
+  edit tx: Tx,
+  question_id: Text,
+  corrections: Int,
+  inquiry: Inquiry,
+) {
+  claim succeeds
+    == (readiness.can_be_checked(old db, question_id, inquiry)
+      and old db.questions.row(question_id)?.corrections == corrections)
+  claim if succeeds { db.checks.row(question_id)?.open?.inquiry == inquiry }
+
+  question = access.waiting_question(db, editor, question_id)
+  var all = access.checks(db, editor, question_id)
+  if all.open is not none {
+    fail calls.invalid("This question already has an open check.")
+  }
+
+  if question.corrections != corrections {
+    fail calls.invalid("An editor has changed which ingredient this is. Your check wasn't sent.")
+  }
+
+  if inquiry.ingredients.is_empty() and inquiry.job is none and inquiry.note.is_blank() {
+    fail calls.invalid("Ask about an ingredient or a job, or write a note.")
+  }
+
+  lists = access.kitchen_behind(db, editor, question).ticks
+  if why_not_ask(db, question, lists, inquiry.ingredients) is some(reason) {
+    fail calls.invalid(reason, field: "ingredients")
+  }
+
+  if inquiry.job == question.asked.job {
+    fail calls.invalid("That's the question's job already.", field: "job")
+  }
+
+  if inquiry.job == :other {
+    fail calls.invalid("Ask about a particular job, or ask in the note.", field: "job")
+  }
+
+  all.open = Check { inquiry, editor_id: tx.user_id, sent_at: tx.now }
+  db.checks.put(question_id, all)
+}
+
+fn why_not_ask(db: State, question: Question, lists: Ticks, ids: [Text]) -> Text? {
+  if ids.size > max_ingredients { return "Ask about {max_ingredients} ingredients at most." }
+  for i, id in ids {
+    ingredient = db.ingredients.get(id)?.details else return "That ingredient isn't on the list."
+    name = ingredient.name
+    if ids[..i].has(id) { return "{name} is in this check already." }
+    if question.asked.subject == :listed(id) { return "{name} is what's being replaced." }
+    if lists.is_avoided(id, ingredient) { return "The cook avoids {name}." }
+    if lists.has.has(id) { return "The cook already has {name}." }
+  }
+
+  none
+}
+
+export mutation cancel(editor: Staff, edit db: State, question_id: Text, number: Int) {
+  claim succeeds
+    == (old db.checks.row(question_id) is some(all)
+      and all.open is not none
+      and all.closed.size == number)
+  claim if succeeds { db.checks.row(question_id)?.open is none }
+
+  if access.checks(db, editor, question_id).open_at(number) is none {
+    fail calls.invalid("That check is no longer open.")
+  }
+
+  db.close_check(question_id)
+}
