@@ -4,7 +4,7 @@ import server/backend { Staff, Tx }
 import ../share/recipes { LongText }
 import ./access
 import ./account
-import ./answer_mail
+import ./cook_mail
 import ./drafts { ShownDraft }
 import ./outline { Outline }
 import ./plan { Plan }
@@ -134,5 +134,5 @@ fn send(edit db: State, edit tx: Tx, id: Str, question: Question, sent: Plan?, m
   db.add_answer(id, Answer { plan: sent, message, editor_id: tx.user_id, sent_at: tx.now })
   db.drafts.remove(id)
   db.close_check(id)
-  answer_mail.queue(edit tx, question.cook_id, id)
+  cook_mail.queue_answer(edit tx, question.cook_id, id)
 }

@@ -5,6 +5,7 @@ import ../share/checking { Inquiry, max_ingredients }
 import ../share/ticks { Ticks }
 import ./access
 import ./account
+import ./cook_mail
 import ./readiness
 import ./state { Check, Checks, Question, State }
 
@@ -83,6 +84,7 @@ export mutation send(
 
   all.open = Check { inquiry, editor_id: tx.user_id, sent_at: tx.now }
   db.checks.put(question_id, all)
+  cook_mail.queue_check(edit tx, question.cook_id, question_id)
 }
 
 fn why_not_ask(db: State, question: Question, lists: Ticks, ids: [Text]) -> Text? {

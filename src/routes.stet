@@ -3,10 +3,10 @@ import server/backend
 import server/http
 import ./account
 import ./account_mail
-import ./answer_mail
 import ./answers
 import ./bench
 import ./checks
+import ./cook_mail
 import ./desk
 import ./drafts
 import ./ingredients
@@ -41,7 +41,8 @@ pub fn add(edit router: backend.Router) {
   backend.add_sign_out(edit router, database)
   router.background(() => account_mail.send_codes(database))
   router.background(() => account_mail.send_links(database))
-  router.background(() => answer_mail.send_queued())
+  router.background(() => cook_mail.send_answers())
+  router.background(() => cook_mail.send_checks())
 }
 
 // Says who sent each request.
