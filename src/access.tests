@@ -4,7 +4,7 @@ import server/scenarios { Reply, TestClient, anonymous, checkpoint }
 import server/two_worlds
 import ../share/amounts { Unit }
 import ../share/asking { Asked }
-import ../share/checking { Inquiry }
+import ../share/checking { Inquiry, Stocked }
 import ../share/food { Ingredient, Kind }
 import ../share/recipes { Recipe }
 import ../share/ticks { Tick }
@@ -20,6 +20,7 @@ import ./kitchen
 import ./ingredients
 import ./bench
 import ./answers
+import ./replies
 import ./reset
 import ./starter/substitutions
 
@@ -53,7 +54,7 @@ test "only editors can tell what a cook's email address is" with scenarios {
     for outsider in [bo, anonymous()] {
       _ = outsider.post_call(Server.drafts.can_make("question", "substitution", []))
       _ = outsider.post_call(Server.drafts.make("question", "substitution", []))
-      _ = outsider.post_call(Server.checks.send("question", 0, Inquiry { note: "Why?" }))
+      _ = outsider.post_call(Server.checks.send("question", 0, 0, Inquiry { note: "Why?" }))
       _ = outsider.post_call(Server.checks.cancel("question", 0))
       _ = outsider.post_call(Server.library.add(substitutions.all[0]))
       _ = outsider.post_call(Server.library.load_starter())
@@ -69,7 +70,9 @@ test "no cook can tell whether a question has a draft, not even the one who aske
     chosen = substitution_id(eri, :mirin, :sake)
     drafting = Server.drafts.make(id, chosen, [])
     _ = worlds.secretly(owner: eri, outsiders: [ann, bo], () => eri.post_call(drafting))
-    for cook in [ann, bo] {
+    eri.send(new_check(eri, id, Inquiry { job: :aroma }))
+    for cook in [bo, ann] {
+      _ = cook.post_call(Server.replies.send(id, 0, checking.Reply { job: :no }))
       _ = cook.post_call(drafting)
       _ = cook.post_call(Server.drafts.can_make(id, chosen, []))
       _ = cook.post_call(Server.bench.identify(id, "sake"))
@@ -93,6 +96,7 @@ test "a cook can't tell what another avoids, or has asked about" with scenarios 
       outsider.send(Server.reset.send_link("{name}@example.com"))
       outsider.send(Server.reset.set_password(mailed_code(name, since), "another-password"))
       _ = outsider.post_call(Server.drafts.can_make("question", "substitution", []))
+      _ = outsider.post_call(Server.replies.send("question", 0, checking.Reply {}))
     }
   })
 }
@@ -134,7 +138,7 @@ fn set_up_users(name: Str) -> Customer {
 fn play_without_quota(scene: fn()) { play_with(["MAX_WAITING=100000"], scene) }
 
 // Gives the cook an answered question, a drafted one, one about an unlisted ingredient, one that's
-// answered in words, and one with a closed check and an open one. The ingredients are for everyone
+// answered in words, and one with a check in each state. The ingredients are for everyone
 // to see, so they mustn't have the cook's name in them.
 fn add_questions(cook: TestClient, editor: TestClient, name: Str) {
   number = cook.send(Server.ingredients.list()).size
@@ -161,6 +165,13 @@ fn add_questions(cook: TestClient, editor: TestClient, name: Str) {
   inquiry = Inquiry { ingredients: [salt], job: :aroma, note: "Is it for {name}?" }
   editor.send(new_check(editor, checked, inquiry))
   editor.send(Server.checks.cancel(checked, 0))
+  editor.send(new_check(editor, checked, inquiry))
+  cook.send(Server.replies.send(checked, 1, checking.Reply {
+    ingredients: [Stocked { ingredient: salt, verdict: :no }],
+    job: :no,
+    words: "{name} has none.",
+  }))
+
   editor.send(new_check(editor, checked, inquiry))
 }
 

@@ -9,7 +9,7 @@ import ./drafts { ShownDraft }
 import ./outline { Outline }
 import ./plan { Plan }
 import ./readiness
-import ./state { Answer, Question, State }
+import ./state { Answer, Checks, Question, State }
 
 // There's no outline if the editor found nothing that would work.
 pub data ShownAnswer { outline: Outline?, message: Text, editor: Text, sent_at: Moment }
@@ -43,6 +43,7 @@ export mutation approve(
     db.questions.row(seen.value.question_id) is some(answered)
       and db.answers.row(seen.value.question_id) is some(answer)
       and answered.corrections == seen.value.corrections
+      and db.checks_on(seen.value.question_id).replies() == seen.value.replies
       and answer.message == message
       and answer.plan is some(sent)
       and seen.value.outline.shows(sent)
@@ -54,6 +55,7 @@ export mutation approve(
   id = seen.value.question_id
   question = access.waiting_question(db, editor, id)
   check_uncorrected(question, seen.value.corrections)
+  check_no_new_reply(access.checks(db, editor, id), seen.value.replies)
   draft = access.draft(db, editor, id) else fail calls.invalid("That question has no draft.")
   if drafts.why_outdated(db, editor, question, draft) is some(outdated) {
     fail calls.invalid("{outdated.reason} It wasn't sent.")
@@ -66,11 +68,13 @@ export mutation approve(
   send(edit db, edit tx, id, question, draft.plan, message)
 }
 
-// Which of the cook's lists an editor was looking at, which choice of ingredient, and which draft.
+// Which of the cook's lists an editor was looking at, which choice of ingredient, how many replies,
+// and which draft.
 pub data Reading {
   question_id: Text,
   kitchen_revision: Int,
   corrections: Int = 0,
+  replies: Int = 0,
   draft: ShownDraft? = none,
 }
 
@@ -79,6 +83,7 @@ pub fn Reading.new(db: State, editor: Staff, question_id: Text, question: Questi
     question_id,
     kitchen_revision: access.kitchen_behind(db, editor, question).revision,
     corrections: question.corrections,
+    replies: access.checks(db, editor, question_id).replies(),
     draft: drafts.current(editor, db, question_id),
   }
 }
@@ -91,13 +96,14 @@ export mutation explain(
   seen: Seen<Reading>,
   reason: LongText,
 ) {
-  // This is no way to send a draft, or to answer without seeing the latest ingredient and lists.
+  // This is no way to send a draft, or to answer without the latest ingredient, lists and reply.
   claim if succeeds {
     db.answers.row(seen.value.question_id) is some(answer)
       and answer.plan is none
       and answer.message == reason
       and db.questions.row(seen.value.question_id) is some(answered)
       and answered.corrections == seen.value.corrections
+      and db.checks_on(seen.value.question_id).replies() == seen.value.replies
       and access.kitchen_behind(db, editor, answered).revision == seen.value.kitchen_revision
   }
 
@@ -112,6 +118,7 @@ export mutation explain(
   id = seen.value.question_id
   question = access.waiting_question(db, editor, id)
   check_uncorrected(question, seen.value.corrections)
+  check_no_new_reply(access.checks(db, editor, id), seen.value.replies)
   if reason.is_blank() { fail calls.invalid("Tell the cook why.", field: "reason") }
   latest = Reading(db, editor, id, question)
   news = if latest.kitchen_revision == seen.value.kitchen_revision {
@@ -127,6 +134,12 @@ export mutation explain(
 fn check_uncorrected(question: Question, seen_corrections: Int) {
   if question.corrections != seen_corrections {
     fail calls.invalid("An editor has changed which ingredient this is. Your answer wasn't sent.")
+  }
+}
+
+fn check_no_new_reply(all: Checks, seen_replies: Int) {
+  if all.replies() != seen_replies {
+    fail calls.invalid("The cook has replied since you began. Your answer wasn't sent.")
   }
 }
 

@@ -36,6 +36,7 @@ pub data Bench {
   name: Text,
   typed_name: Text?,
   asked: Asked,
+  first_job: Job?,
   asked_at: Moment,
   cook: Text,
   lists: Ticks,
@@ -55,6 +56,7 @@ export query open(editor: Staff, db: State, id: Text) -> Bench {
     name: questions.name_of(db, question.asked.subject),
     typed_name: question.typed_name,
     asked: question.asked,
+    first_job: question.first_job,
     asked_at: question.asked_at,
     cook: account.name_of(db, question.cook_id),
     lists: kitchen.ticks,

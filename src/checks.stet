@@ -1,7 +1,7 @@
 // An editor checks something with a cook before answering their question.
 import calls
 import server/backend { Staff, Tx }
-import ../share/checking { Inquiry, max_ingredients }
+import ../share/checking { Inquiry, Reply, max_ingredients }
 import ../share/ticks { Ticks }
 import ./access
 import ./account
@@ -14,45 +14,47 @@ pub data ShownCheck {
   inquiry: Inquiry,
   editor: Text,
   sent_at: Moment,
-  is_open: Bool,
+  is_open: Bool = false,
+  reply: Reply? = none,
 }
 
 // Gives the oldest first.
 pub fn shown(db: State, all: Checks) -> List<ShownCheck> {
   var list = List<ShownCheck>()
   for number, closed in all.closed {
-    list.push(ShownCheck(db, number, closed.sent, is_open: false))
+    list.push(ShownCheck { ..ShownCheck(db, number, closed.sent), reply: closed.reply })
   }
 
   if all.open is some(sent) {
-    list.push(ShownCheck(db, all.closed.size, sent, is_open: true))
+    list.push(ShownCheck { ..ShownCheck(db, all.closed.size, sent), is_open: true })
   }
 
   list
 }
 
-fn ShownCheck.new(db: State, number: Int, sent: Check, is_open: Bool) -> ShownCheck {
+fn ShownCheck.new(db: State, number: Int, sent: Check) -> ShownCheck {
   ShownCheck {
     number,
     inquiry: sent.inquiry,
     editor: account.name_of(db, sent.editor_id),
     sent_at: sent.sent_at,
-    is_open,
   }
 }
 
-// `corrections` is the question's count when the editor began the check.
+// `corrections` and `replies` are how many the question had had when the editor began the check.
 export mutation send(
   editor: Staff,
   edit db: State,
   edit tx: Tx,
   question_id: Text,
   corrections: Int,
+  replies: Int,
   inquiry: Inquiry,
 ) {
   claim succeeds
     == (readiness.can_be_checked(old db, question_id, inquiry)
-      and old db.questions.row(question_id)?.corrections == corrections)
+      and old db.questions.row(question_id)?.corrections == corrections
+      and (old db).checks_on(question_id).replies() == replies)
   claim if succeeds { db.checks.row(question_id)?.open?.inquiry == inquiry }
 
   question = access.waiting_question(db, editor, question_id)
@@ -63,6 +65,10 @@ export mutation send(
 
   if question.corrections != corrections {
     fail calls.invalid("An editor has changed which ingredient this is. Your check wasn't sent.")
+  }
+
+  if all.replies() != replies {
+    fail calls.invalid("The cook has replied since you began. Your check wasn't sent.")
   }
 
   if inquiry.ingredients.is_empty() and inquiry.job is none and inquiry.note.is_blank() {

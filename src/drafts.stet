@@ -24,6 +24,7 @@ pub data ShownDraft {
   outline: Outline,
   kitchen_revision: Int,
   corrections: Int,
+  replies: Int,
   passed_over: List<Text>,
   editor: Text,
   outdated: Outdated?,
@@ -55,6 +56,7 @@ pub fn ShownDraft.new(
     outline: Outline(db, draft.plan, question.asked.amount),
     kitchen_revision: draft.kitchen_revision,
     corrections: question.corrections,
+    replies: access.checks(db, editor, question_id).replies(),
     passed_over: draft.passed_over,
     editor: account.name_of(db, draft.editor_id),
     outdated: why_outdated(db, editor, question, draft),

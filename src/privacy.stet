@@ -6,11 +6,13 @@ import server/backend { Tx, User }
 import server/private_rows { Private }
 import server/store
 import ../share/asking { Asked }
+import ../share/checking
 import ../share/ticks { Tick, Ticks }
 import ./account { Me }
 import ./ingredients { ListedIngredient }
 import ./kitchen
 import ./questions { OwnQuestion, Quota }
+import ./replies
 import ./state { Draft, Kitchen, State, UserName }
 
 // Every query that a cook may call, and every mutation that's given the State. Add each new one.
@@ -22,6 +24,7 @@ pub type Write =
   | ask(Asked)
   | ask_again(id: Text)
   | withdraw(id: Text)
+  | reply(id: Text, number: Int, reply: checking.Reply)
 
 type Reply =
   | me(Me)
@@ -61,6 +64,7 @@ fn reply_to_write(edit db: State, edit tx: Tx, cook: User, write: Write) -> Repl
     :ask_again(id) => return :text(questions.ask_again(cook, edit db, edit tx, id))
     :tick(tick, is_ticked) => kitchen.set(cook, edit db, tick, is_ticked)
     :withdraw(id) => questions.withdraw(cook, edit db, id)
+    :reply(id, number, reply) => replies.send(cook, edit db, id, number, reply)
   }
 
   :done

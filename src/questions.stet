@@ -3,6 +3,7 @@ import calls
 import settings { Given }
 import server/backend { Tx, User }
 import ../share/asking { Asked, Subject }
+import ../share/recipes { Job }
 import ./access
 import ./answers { ShownAnswer }
 import ./checks { ShownCheck }
@@ -17,6 +18,7 @@ pub data OwnQuestion {
   name: Text,
   typed_name: Text?,
   asked: Asked,
+  first_job: Job?,
   asked_at: Moment,
   checks: List<ShownCheck>,
   answer: ShownAnswer?,
@@ -40,6 +42,7 @@ export query one(cook: User, db: State, id: Text) -> OwnQuestion {
     name: name_of(db, question.asked.subject),
     typed_name: question.typed_name,
     asked: question.asked,
+    first_job: question.first_job,
     asked_at: question.asked_at,
     checks: checks.shown(db, access.own_checks(db, cook, id)),
     answer: access.own_answer(db, cook, id).map(answer => ShownAnswer(db, question, answer)),
@@ -94,7 +97,7 @@ export mutation ask(cook: User, edit db: State, edit tx: Tx, asked: Asked) -> Te
 
 // `ask` won't do for this, since the cook's unit may not fit the ingredient that an editor named.
 export mutation ask_again(cook: User, edit db: State, edit tx: Tx, id: Text) -> Text {
-  again = Question { ..access.own_question(db, cook, id), asked_at: tx.now }
+  again = Question { ..access.own_question(db, cook, id), asked_at: tx.now, first_job: none }
   add_waiting(edit db, edit tx, cook, again)
 }
 

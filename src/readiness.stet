@@ -2,7 +2,7 @@
 // forbid, so a server that refused everything would keep them. These definitions read the saved
 // rows themselves, so that a slip in one of the mutations' helpers can't change them too.
 import server/private_rows { Private }
-import ../share/checking { Inquiry }
+import ../share/checking { Inquiry, Reply }
 import ../share/recipes { Job, Part }
 import ../share/ticks { Ticks }
 import ./plan { Need, is_sound }
@@ -94,6 +94,26 @@ pub spec fn can_be_checked(db: State, question_id: Text, inquiry: Inquiry) -> Bo
         and not lists.has.has(id)
         and not state.is_off_limits(db.ingredients, lists, id)
     }
+}
+
+pub spec fn can_be_replied_to(
+  db: State,
+  cook_id: Text,
+  question_id: Text,
+  number: Int,
+  reply: Reply,
+) -> Bool {
+  all = db.checks.row(question_id) else return false
+  inquiry = all.open?.inquiry else return false
+  lists = kitchen_of(db, cook_id).ticks
+  asked = inquiry.ingredients.filter(id => not state.is_off_limits(db.ingredients, lists, id))
+  db.questions.row(question_id)?.cook_id == cook_id
+    and db.answers.row(question_id) is none
+    and number == all.closed.size
+    and (every id in inquiry.ingredients { db.ingredients.row(id) is not none })
+    and reply.ingredients.map(it => it.ingredient) == asked
+    and (reply.job is none) == (inquiry.job is none)
+    and (asked.size > 0 or inquiry.job is not none or not reply.words.is_blank())
 }
 
 pub spec fn kitchen_of(db: State, cook_id: Text) -> Kitchen {

@@ -14,6 +14,7 @@ import ./kitchen
 import ./library
 import ./people
 import ./questions
+import ./replies
 import ./reset
 import ./state { database }
 
@@ -37,6 +38,7 @@ pub fn add(edit router: backend.Router) {
   library.add_routes(edit router)
   people.add_routes(edit router)
   questions.add_routes(edit router)
+  replies.add_routes(edit router)
   reset.add_routes(edit router)
   backend.add_sign_out(edit router, database)
   router.background(() => account_mail.send_codes(database))

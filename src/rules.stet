@@ -77,10 +77,16 @@ pub State is saved_state.Stored {
     proved require kept_askers
 
     kept_questions = tx.keeps_rule(
-      "a question only changes when an editor names its ingredient",
+      "a question only changes in its job, or when an editor names its ingredient",
       questions_stay(before, after, tx),
     )
     proved require kept_questions
+
+    kept_jobs = tx.keeps_rule(
+      "a question's job only changes when its own cook says Yes to that job",
+      jobs_are_agreed(before, after, tx),
+    )
+    proved require kept_jobs
 
     kept_words =
       tx.keeps_rule("a question keeps all that its cook wrote", words_stay(before, after))
@@ -103,7 +109,7 @@ pub State is saved_state.Stored {
     proved require kept_withdrawals
 
     kept_corrections = tx.keeps_rule(
-      "nothing that was made for a question outlasts a change of its ingredient",
+      "nothing that was made for a question outlasts a change of its ingredient or job",
       changed_questions_start_afresh(before, after),
     )
     proved require kept_corrections
@@ -129,7 +135,7 @@ pub State is saved_state.Stored {
     proved require kept_answers
 
     kept_checks = tx.keeps_rule(
-      "an editor sends a check in their own name, and it's then only closed",
+      "a check is signed, is never edited, and takes only its cook's reply",
       checks_stay(before, after, tx),
     )
     proved require kept_checks
@@ -139,6 +145,12 @@ pub State is saved_state.Stored {
       checks_ask_nothing_avoided(before, after),
     )
     proved require kept_avoidance
+
+    kept_ticks = tx.keeps_rule(
+      "a reply only changes the Have ticks that its check asked about",
+      replies_tick_what_was_asked(before, after, tx),
+    )
+    proved require kept_ticks
 
     kept_closings = tx.keeps_rule(
       "no check stays open once its question is answered or changed",
@@ -239,11 +251,31 @@ fn questions_are_own(before: State, after: State, tx: Tx) -> Bool {
 fn questions_stay(before: State, after: State, tx: Tx) -> Bool {
   after.questions.all_changes(before.questions, (_, was, now) => {
     (some(previous), some(edited)) = (was, now) else return true
+    if edited.asked.job != previous.asked.job {
+      return edited == previous.for_job(edited.asked.job)
+    }
+
     is_editor(tx)
       and previous.as_written().subject is :unlisted(_)
       and edited.asked.subject is :listed(id)
       and edited == previous.about(id)
   })
+}
+
+fn jobs_are_agreed(before: State, after: State, tx: Tx) -> Bool {
+  after.questions.all_changes(before.questions, (id, was, now) => {
+    (some(previous), some(edited)) = (was, now) else return true
+    if edited.asked.job == previous.asked.job { return true }
+    previous.cook_id == tx.user_id
+      and before.checks.get(id)?.open?.inquiry.job == edited.asked.job
+      and new_reply(before, after, id)?.job == :yes
+  })
+}
+
+// The reply that this change gives to the check that was open.
+fn new_reply(before: State, after: State, question_id: Str) -> Reply? {
+  number = try before.checks.get(question_id)?.closed.size
+  after.checks.get(question_id)?.closed.get(number)?.reply
 }
 
 fn words_stay(before: State, after: State) -> Bool {
@@ -254,8 +286,9 @@ fn words_stay(before: State, after: State) -> Bool {
 }
 
 pub fn Question.as_written(self) -> Asked {
-  (:listed(_), some(name)) = (@asked.subject, @typed_name) else return @asked
-  Asked { ..@asked, subject: :unlisted(name) }
+  first = Asked { ..@asked, job: @first_job else @asked.job }
+  (:listed(_), some(name)) = (@asked.subject, @typed_name) else return first
+  Asked { ..first, subject: :unlisted(name) }
 }
 
 fn drafts_suit(before: State, after: State, tx: Tx) -> Bool {
@@ -322,8 +355,15 @@ fn checks_stay(before: State, after: State, tx: Tx) -> Bool {
     match (previous.open, edited.open) {
       (none, some(sent)) =>
         is_editor(tx) and sent.editor_id == tx.user_id and edited.closed == previous.closed
-      (some(sent), none) =>
-        is_editor(tx) and edited.closed == previous.closed + [ClosedCheck { sent }]
+      (some(sent), none) => {
+        reply = edited.closed.last()?.reply
+        edited.closed == previous.closed + [ClosedCheck { sent, reply }]
+          and if reply is none {
+            is_editor(tx)
+          } else {
+            before.questions.get(id)?.cook_id == tx.user_id
+          }
+      }
       else => false
     }
   })
@@ -335,6 +375,19 @@ fn checks_ask_nothing_avoided(before: State, after: State) -> Bool {
     question = after.questions.get(id) else return false
     avoided = avoided_ids(after.ingredients, after.kitchen_for_rules(question.cook_id).ticks)
     sent.inquiry.ingredients.all(ingredient => not avoided.has(ingredient))
+  })
+}
+
+// Other rules see that it's the cook who replies, and that they change nobody else's lists.
+fn replies_tick_what_was_asked(before: State, after: State, tx: Tx) -> Bool {
+  after.checks.all_changes(before.checks, (id, was, _) => {
+    (some(sent), some(_)) = (was?.open, new_reply(before, after, id)) else return true
+    earlier = before.kitchen_for_rules(tx.user_id).ticks
+    later = after.kitchen_for_rules(tx.user_id).ticks
+    later.avoids == earlier.avoids
+      and later.avoided_kinds == earlier.avoided_kinds
+      and later.has.all(it => earlier.has.has(it) or sent.inquiry.ingredients.has(it))
+      and earlier.has.all(it => later.has.has(it) or sent.inquiry.ingredients.has(it))
   })
 }
 

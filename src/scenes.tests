@@ -3,7 +3,7 @@ import calls { ExportCall, Seen }
 import server/scenarios { TestClient }
 import ../share/amounts { Amount, Number, Unit }
 import ../share/asking { Asked }
-import ../share/checking { Inquiry }
+import ../share/checking { Inquiry, Reply, Stocked, Verdict }
 import ../share/recipes { Job }
 import ./account { joined }
 import ./answers
@@ -76,13 +76,21 @@ pub fn approval(editor: TestClient, question_id: Str) -> ExportCall<()> {
 
 // The call that sends a check on a question as it is now.
 pub fn new_check(editor: TestClient, question_id: Str, inquiry: Inquiry) -> ExportCall<()> {
-  Server.checks.send(
-    question_id,
-    editor.send(Server.bench.open(question_id)).reading.corrections,
-    inquiry,
-  )
+  reading = editor.send(Server.bench.open(question_id)).reading
+  Server.checks.send(question_id, reading.corrections, reading.replies, inquiry)
 }
 
 pub fn do_you_have(foods: [Food]) -> Inquiry {
   Inquiry { ingredients: foods.map(food => Text(food.name)) }
+}
+
+pub fn saying(verdicts: [(Food, Verdict)]) -> Reply {
+  Reply {
+    ingredients: verdicts.map(((food, verdict)) => Stocked { ingredient: food.name, verdict }),
+  }
+}
+
+// Gives a text such as "8 g Dried porcini, 550 ml Water".
+pub fn draft_totals(editor: TestClient, question_id: Str) -> Text {
+  draft_of(editor, question_id).outline.totals.map(it => "{it.portion.text()} {it.name}").join(", ")
 }

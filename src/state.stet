@@ -10,10 +10,10 @@ import server/private_rows { Private }
 import server/saved_state { Tx }
 import server/store
 import ../share/asking { Asked }
-import ../share/checking { Inquiry }
+import ../share/checking { Inquiry, Reply }
 import ../share/food { Ingredient, IngredientName }
 import ../share/names { plain_name }
-import ../share/recipes { LongText, Part, Recipe }
+import ../share/recipes { Job, LongText, Part, Recipe }
 import ../share/ticks { Ticks }
 import ./fidelity
 import ./plan { Need, Plan }
@@ -57,12 +57,14 @@ pub data Kitchen { ticks: Ticks = Ticks {}, revision: Int = 0 }
 
 // Once an editor has said which ingredient was meant, `typed_name` is what the cook had called it.
 // `corrections` counts their later choices, so one that's changed and changed back still differs.
+// Once the cook has agreed to another job, `first_job` is the one that they asked with.
 pub data Question {
   cook_id: Text,
   asked: Asked,
   asked_at: Moment,
   typed_name: IngredientName? = none,
   corrections: Int = 0,
+  first_job: Job? = none,
 }
 
 pub fn Question.about(self, ingredient: Str) -> Question {
@@ -76,6 +78,10 @@ pub fn Question.about(self, ingredient: Str) -> Question {
   identified
 }
 
+pub fn Question.for_job(self, job: Job) -> Question {
+  Question { ..self, asked: Asked { ..@asked, job }, first_job: @first_job else @asked.job }
+}
+
 pub data QuestionIndexes { cook: store.Index<Text> }
 
 pub QuestionIndexes is store.Indexes<Text, Question> {
@@ -84,7 +90,8 @@ pub QuestionIndexes is store.Indexes<Text, Question> {
 
 pub data Check { inquiry: Inquiry, editor_id: Text, sent_at: Moment }
 
-pub data ClosedCheck { sent: Check }
+// It has no reply if an editor closed it.
+pub data ClosedCheck { sent: Check, reply: Reply? = none }
 
 // One question's checks, oldest first. Each one's number is how many came before it.
 pub data Checks { closed: List<ClosedCheck> = [], open: Check? = none }
@@ -93,6 +100,8 @@ pub data Checks { closed: List<ClosedCheck> = [], open: Check? = none }
 pub fn Checks.open_at(self, number: Int) -> Check? {
   if number == @closed.size { @open } else { none }
 }
+
+pub fn Checks.replies(self) -> Int { @closed.count(it => it.reply is not none) }
 
 pub fn Checks.lists(self, ingredient: Str) -> Bool {
   @closed.any(it => it.sent.inquiry.ingredients.has(ingredient))
@@ -163,10 +172,10 @@ pub fn State.add_answer(edit self, question_id: Str, take answer: Answer) {
 pub fn State.checks_on(self, question_id: Str) -> Checks { @checks.get(question_id) else Checks {} }
 
 // Does nothing if no check is open.
-pub fn State.close_check(edit self, question_id: Str) {
+pub fn State.close_check(edit self, question_id: Str, reply: Reply? = none) {
   var all = @checks_on(question_id)
   sent = all.open.take() else return
-  all.closed.push(ClosedCheck { sent })
+  all.closed.push(ClosedCheck { sent, reply })
   @checks.put(question_id, all)
 }
 

@@ -2,6 +2,7 @@
 // would notice if a rule were weakened or removed.
 import ../share/amounts { Amount }
 import ../share/recipes { Part }
+import ../share/ticks { Tick }
 import ./plan { Line }
 
 pub fn empty_state() -> State { State {} }
@@ -178,8 +179,8 @@ test "only a cook asks or withdraws their own questions" {
   expect broken_rule(other, db => db.questions.remove("waiting")) == rule
 }
 
-test "a question only changes when an editor names its ingredient" {
-  rule = "a question only changes when an editor names its ingredient"
+test "a question only changes in its job, or when an editor names its ingredient" {
+  rule = "a question only changes in its job, or when an editor names its ingredient"
   about_sake = Question {
     ..question_by("ann").about("sake"),
     typed_name: "Hon-mirin",
@@ -206,6 +207,10 @@ test "a question keeps all that its cook wrote" {
   after.questions.put("unlisted", question_by("ann"))
   expect not words_stay(before, after)
   after.questions.put("unlisted", Question { ..question_by("ann"), typed_name: "Hon-mirin" })
+  expect words_stay(before, after)
+  after.questions.put("waiting", Question { ..question_by("ann").for_job(:heat), first_job: none })
+  expect not words_stay(before, after)
+  after.questions.put("waiting", question_by("ann").for_job(:heat).for_job(:stock))
   expect words_stay(before, after)
 }
 
@@ -253,7 +258,7 @@ test "a withdrawn question leaves no draft" {
     == "a withdrawn question leaves no draft"
 }
 
-test "nothing that was made for a question outlasts a change of its ingredient" {
+test "nothing that was made for a question outlasts a change of its ingredient or job" {
   before = sample_state()
   var after = copy before
   after.questions.put("drafted", question_by("ann").about("sake"))
@@ -309,14 +314,16 @@ fn check_for(ingredient: Text, editor_id: Str = "eri") -> Check {
   }
 }
 
-test "an editor sends a check in their own name, and it's then only closed" {
-  rule = "an editor sends a check in their own name, and it's then only closed"
+test "a check is signed, is never edited, and takes only its cook's reply" {
+  rule = "a check is signed, is never edited, and takes only its cook's reply"
   (eris, anns) =
     (Checks { open: check_for("miso") }, Checks { open: check_for("miso", editor_id: "ann") })
   expect broken_rule("eri", db => db.checks.put("waiting", eris)) is none
   expect broken_rule(each("ann", "eri"), db => db.checks.put("waiting", anns)) == rule
   expect broken_rule("eri", db => db.close_check("checked")) is none
   expect broken_rule("ann", db => db.close_check("checked")) == rule
+  expect broken_rule("ann", db => db.close_check("checked", reply: Reply {})) is none
+  expect broken_rule(each("bo", "eri"), db => db.close_check("checked", reply: Reply {})) == rule
   expect broken_rule("eri", db => db.checks.remove("checked")) == rule
 
   saved = sample_state().checks_on("checked")
@@ -349,4 +356,39 @@ test "no check stays open once its question is answered or changed" {
   var after = copy before
   after.questions.put("checked", question_by("ann").about("sake"))
   expect not no_check_is_left(before, after)
+}
+
+fn change_job(edit db: State, job: Job, reply: Reply?) {
+  db.questions.put("checked", question_by("ann").for_job(job))
+  db.close_check("checked", reply: reply)
+}
+
+test "a question's job only changes when its own cook says Yes to that job" {
+  rule = "a question's job only changes when its own cook says Yes to that job"
+  yes = Reply { job: :yes }
+  expect broken_rule("ann", db => change_job(edit db, :heat, yes)) is none
+  expect broken_rule("ann", db => change_job(edit db, :stock, yes)) == rule
+  expect broken_rule("ann", db => change_job(edit db, :heat, Reply { job: :no })) == rule
+  expect broken_rule("ann", db => change_job(edit db, :heat, none)) == rule
+  expect broken_rule(each("bo", "eri"), db => change_job(edit db, :heat, yes)) == rule
+  expect broken_rule("ann", db => db.questions.put("waiting", question_by("ann").for_job(:heat)))
+    == rule
+}
+
+// Returns the rule that stops Ann from flipping one of her ticks as she replies, if any does.
+fn broken_by_flipping(tick: Tick) -> Text? {
+  broken_rule("ann", db => {
+    var ticks = anns_lists
+    ticks.set(tick, not anns_lists.is_ticked(tick))
+    db.kitchens.put("ann", Private("ann", Kitchen { ticks, revision: 2 }))
+    db.close_check("checked", reply: Reply {})
+  })
+}
+
+test "a reply only changes the Have ticks that its check asked about" {
+  expect broken_by_flipping(:has("miso")) is none
+  for tick in [Tick.has("kombu"), :has("sake"), :avoids("miso"), :avoids_kind(:fish)] {
+    expect broken_by_flipping(tick)
+      == "a reply only changes the Have ticks that its check asked about"
+  }
 }
