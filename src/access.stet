@@ -82,6 +82,10 @@ pub fn is_ticked_by_anyone(db: State, editor: Staff, ingredient: Str) -> Bool {
 
 pub fn checks(db: State, _editor: Staff, question_id: Str) -> Checks { db.checks_on(question_id) }
 
+pub fn has_new_reply(db: State, _editor: Staff, question_id: Str) -> Bool {
+  db.new_replies.has(question_id)
+}
+
 pub fn draft(db: State, editor: Staff, question_id: Str) -> Draft? {
   stored = try db.drafts.get(question_id)
   read_as_editor(editor, stored)

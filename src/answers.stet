@@ -147,5 +147,6 @@ fn send(edit db: State, edit tx: Tx, id: Str, question: Question, sent: Plan?, m
   db.add_answer(id, Answer { plan: sent, message, editor_id: tx.user_id, sent_at: tx.now })
   db.drafts.remove(id)
   db.close_check(id)
+  db.new_replies.remove(id)
   cook_mail.queue_answer(edit tx, question.cook_id, id)
 }

@@ -90,6 +90,7 @@ export mutation send(
 
   all.open = Check { inquiry, editor_id: tx.user_id, sent_at: tx.now }
   db.checks.put(question_id, all)
+  db.new_replies.remove(question_id)
   cook_mail.queue_check(edit tx, question.cook_id, question_id)
 }
 

@@ -9,13 +9,19 @@ import ./drafts
 import ./questions
 import ./state { Question, State }
 
-pub type Pile = waiting | answered
+pub table Pile | label: Str {
+  waiting      | "Waiting"
+  with_cook    | "With the cook"
+  answered     | "Answered"
+}
 
 pub table Status | label: Str {
+  replied        | "Cook replied"
   ready          | "Ready to check"
   outdated       | "Draft out of date"
   undrafted      | "Needs a draft"
   unlisted       | "New ingredient"
+  checking       | "Check sent"
   sent           | "Sent"
   explained      | "No substitute"
 }
@@ -32,9 +38,9 @@ pub data DeskRow {
 
 pub DeskRow is fields.Fields
 
-// Waiting questions come oldest first, and answered ones newest first.
+// Answered questions come newest first, and the others oldest first.
 export query list(editor: Staff, db: State, pile: Pile, query: Query) -> ServerPage<DeskRow> {
-  ids = access.question_ids(db, editor).filter(id => db.answers.has(id) == (pile is :answered))
+  ids = access.question_ids(db, editor).filter(id => pile_of(db, editor, id) == pile)
   words = query.search_words()
   var rows = ids.map(id => desk_row(db, editor, id))
   rows.retain(
@@ -43,7 +49,7 @@ export query list(editor: Staff, db: State, pile: Pile, query: Query) -> ServerP
     )
   )
 
-  order = query.order(if pile is :waiting { "asked_at" } else { "-asked_at" })
+  order = query.order(if pile is :answered { "-asked_at" } else { "asked_at" })
   match order.field {
     "ingredient" => rows.sort_by(row => text_search.fold(row.ingredient))
     "job" => rows.sort_by(row => text_search.fold(row.job))
@@ -54,6 +60,11 @@ export query list(editor: Staff, db: State, pile: Pile, query: Query) -> ServerP
 
   if order.is_descending { rows.reverse() }
   query.page_of(rows)
+}
+
+fn pile_of(db: State, editor: Staff, id: Str) -> Pile {
+  if db.answers.has(id) { return :answered }
+  if access.checks(db, editor, id).open is none { :waiting } else { :with_cook }
 }
 
 fn desk_row(db: State, editor: Staff, id: Str) -> DeskRow {
@@ -74,6 +85,8 @@ fn status_of(db: State, editor: Staff, id: Str, question: Question) -> Status {
     return if answer.plan is none { :explained } else { :sent }
   }
 
+  if pile_of(db, editor, id) is :with_cook { return :checking }
+  if access.has_new_reply(db, editor, id) { return :replied }
   if question.asked.subject is :unlisted(_) { return :unlisted }
   draft = access.draft(db, editor, id) else return :undrafted
   if drafts.why_outdated(db, editor, question, draft) is none { :ready } else { :outdated }

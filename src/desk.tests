@@ -1,9 +1,17 @@
 import test_tabs { css }
-import server/scenarios { wait }
+import server/scenarios { TestClient, wait }
+import ../share/amounts { Amount }
 import ../share/asking { Asked }
+import ../share/checking { Inquiry, Reply }
+import ./bench
+import ./checks
 import ./kitchen
+import ./replies
 import ./main { play }
-import ./scenes { about_mirin, approval, asking_for, cook_with, drafted_for_ann, substitution_id }
+import ./scenes {
+  about_mirin, approval, asking_for, cook_with, drafted_for_ann, identified_for_ann, new_check,
+  substitution_id,
+}
 
 with scenarios
 
@@ -32,6 +40,52 @@ test "the desk shows where each question stands, with the longest wait first" wi
     expect tab.texts(css("tbody a")) == ["Panko", "Dashi", "Amazake"]
     tab.click("Answered")
     expect tab.texts(css("tbody a")) == ["Mirin"] and tab.texts(css("tbody .badge")) == ["Sent"]
+  })
+}
+
+// Gives a text such as "Mirin: Cook replied" for each row under a tab.
+fn rows_under(editor: TestClient, pile: Pile) -> List<Text> {
+  tab = editor.open_tab("/desk")
+  tab.click(pile.label)
+  statuses = tab.texts(css("tbody .badge"))
+  List.filled_by(statuses.size, i => "{tab.texts(css("tbody a"))[i]}: {statuses[i]}")
+}
+
+test "a question is with the cook while its check is open, and then back in its old place"
+    with test_tabs {
+  play(() => {
+    (eri, ann, id) = drafted_for_ann()
+    _ = ann.send(Server.questions.ask(asking_for(400, :ml, :dashi, :stock)))
+    eri.send(new_check(eri, id, Inquiry { note: "Which brand?" }))
+    expect rows_under(eri, :waiting) == ["Dashi: Needs a draft"]
+    expect rows_under(eri, :with_cook) == ["Mirin: Check sent"]
+
+    ann.send(Server.replies.send(id, 0, Reply { words: "Any." }))
+    expect rows_under(eri, :waiting) == ["Mirin: Cook replied", "Dashi: Needs a draft"]
+    expect rows_under(eri, :with_cook) == []
+
+    eri.send(new_check(eri, id, Inquiry { note: "Sure?" }))
+    eri.send(Server.checks.cancel(id, 1))
+    expect rows_under(eri, :waiting) == ["Mirin: Ready to check", "Dashi: Needs a draft"]
+  })
+}
+
+test "only a draft that's made after the reply clears its mark, which then stays cleared"
+    with test_tabs {
+  play(() => {
+    (eri, ann, id) = identified_for_ann(Amount { number: 1, unit: :tbsp })
+    drafting = Server.drafts.make(id, substitution_id(eri, :katakuriko, :cornstarch), [])
+    eri.send(new_check(eri, id, Inquiry { note: "Which brand?" }))
+    eri.send(drafting)
+    expect rows_under(eri, :with_cook) == ["Katakuriko: Check sent"]
+    ann.send(Server.replies.send(id, 0, Reply { words: "Any." }))
+    for choice in ["kuzu", "katakuriko"] { eri.send(Server.bench.identify(id, choice)) }
+    expect rows_under(eri, :waiting) == ["Katakuriko: Cook replied"]
+
+    eri.send(drafting)
+    expect rows_under(eri, :waiting) == ["Katakuriko: Ready to check"]
+    eri.send(Server.bench.identify(id, "kuzu"))
+    expect rows_under(eri, :waiting) == ["Kuzu: Needs a draft"]
   })
 }
 

@@ -80,7 +80,7 @@ export mutation make(
   passed_over: List<Text>,
 ) {
   claim succeeds == readiness.can_be_drafted(old db, question_id, substitution_id, passed_over)
-  claim db.differs_only_in_drafts(old db)  // src/privacy.stet shows that no cook can tell.
+  claim db.differs_only_in_drafting(old db)  // src/privacy.stet shows that no cook can tell.
   claim if succeeds { readiness.has_current_draft(db, question_id) }
   claim if succeeds {
     access.draft(db, editor, question_id) is some(made)
@@ -91,6 +91,7 @@ export mutation make(
 
   draft = build(db, editor, question_id, substitution_id, passed_over)
   db.drafts.put(question_id, Private(drafts_owner, draft))
+  db.new_replies.remove(question_id)
 }
 
 // Tells the page whether `make` would work.

@@ -13,7 +13,7 @@ import ./ingredients { ListedIngredient }
 import ./kitchen
 import ./questions { OwnQuestion, Quota }
 import ./replies
-import ./state { Draft, Kitchen, State, UserName }
+import ./state { Draft, Kitchen, NewReplies, State, UserName }
 
 // Every query that a cook may call, and every mutation that's given the State. Add each new one.
 pub type Read = me | ingredients | lists | questions | question(id: Text)
@@ -76,19 +76,21 @@ fn try_write(take db: State, take tx: Tx, cook: User, write: Write) -> (Outcome,
   (reply, db)
 }
 
-pub type Drafts = store.Table<Text, Private<Draft>>
+// All that making a draft changes.
+pub data Drafting { drafts: store.Table<Text, Private<Draft>>, new_replies: NewReplies }
 
 // With any other drafts at all, or none, a cook reads the same thing or gets the same refusal.
 pub fn drafts_change_no_read(
   edit db: State,
   cook: User,
   read: Read,
-  take others: Drafts,
+  take others: Drafting,
 ) -> ProofOnly<Bool> fails nothing {
   claim result
 
   before = outcome(() => reply_to_read(db, cook, read))
-  db.drafts = others
+  db.drafts = others.drafts
+  db.new_replies = others.new_replies
   after = outcome(() => reply_to_read(db, cook, read))
   proof_only(identical(before, after))
 }
@@ -100,16 +102,17 @@ pub fn drafts_change_no_write(
   tx: Tx,
   cook: User,
   write: Write,
-  take others: Drafts,
+  take others: Drafting,
   quota: Quota,
 ) -> ProofOnly<Bool> fails nothing {
   // The prover doesn't know that a setting stays the same while the server runs.
   claim if every Given<Quota>.get() returned given { given == quota } { result }
 
   (reply, saved) = try_write(copy db, copy tx, cook, write)
-  db.drafts = others
+  db.drafts = others.drafts
+  db.new_replies = others.new_replies
   (other_reply, other_saved) = try_write(copy db, copy tx, cook, write)
-  proof_only(identical(reply, other_reply) and saved.differs_only_in_drafts(other_saved))
+  proof_only(identical(reply, other_reply) and saved.differs_only_in_drafting(other_saved))
 }
 
 // Nor does anything that a cook reads depend on another cook's lists.

@@ -127,4 +127,5 @@ export mutation withdraw(cook: User, edit db: State, id: Text) {
   db.questions.remove(id)
   db.drafts.remove(id)
   db.checks.remove(id)
+  db.new_replies.remove(id)
 }

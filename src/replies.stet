@@ -61,6 +61,7 @@ export mutation send(cook: User, edit db: State, question_id: Text, number: Int,
   }
 
   db.close_check(question_id, reply: reply)
+  db.new_replies.put(question_id, true)
 }
 
 fn check_is_whole(db: State, inquiry: Inquiry, lists: Ticks, reply: Reply) {

@@ -19,6 +19,7 @@ pub State is saved_state.Stored {
       drafts: _,
       answers: _,
       checks: _,
+      new_replies: _,
     } = after
 
     kept_names =

@@ -131,6 +131,10 @@ pub AnswerIndexes is store.Indexes<Text, Answer> {
   }
 }
 
+// The questions that the desk marks "Cook replied". Making a draft clears the mark, so it's kept
+// apart from the checks, which a cook reads.
+pub type NewReplies = store.Table<Text, Bool>
+
 pub type State {
   // By user id. Show these to others, and not email addresses.
   pub names: store.Table<Text, UserName> = store.Table(),
@@ -142,6 +146,7 @@ pub type State {
   // By question too. Other modules go through `add_answer`, whose callers main.stet lists.
   pub readonly answers: store.Table<Text, Answer, store.InMemory, AnswerIndexes> = store.Table(),
   pub checks: store.Table<Text, Checks> = store.Table(),  // by question
+  pub new_replies: NewReplies = store.Table(),
 }
 
 pub State is store.Tables
@@ -179,8 +184,8 @@ pub fn State.close_check(edit self, question_id: Str, reply: Reply? = none) {
   @checks.put(question_id, all)
 }
 
-pub spec fn State.differs_only_in_drafts(self, other: State) -> Bool {
-  identical(self, State { ..other, drafts: @drafts })
+pub spec fn State.differs_only_in_drafting(self, other: State) -> Bool {
+  identical(self, State { ..other, drafts: @drafts, new_replies: @new_replies })
 }
 
 pub const database = saved_state.Database<State>.new()

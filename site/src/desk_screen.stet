@@ -44,7 +44,7 @@ view DeskScreen(
     row => row.id,
     @columns,
     @query,
-    default_sort: if @pile is :waiting { "asked_at" } else { "-asked_at" },
+    default_sort: if @pile is :answered { "-asked_at" } else { "asked_at" },
     server_total: @found.total,
     is_loading: @found.query != @query,
     on.query: (@search, @filter, @sort, @page, @page_size) = value.parts(),
@@ -64,18 +64,17 @@ view DeskScreen(
     selected={@pile}
     on.select={(@pile, @page) = (value, 1)}
   >
-    view label(tab) {
-      if tab is :waiting { "Waiting" } else { "Answered" }
-    }
+    view label(tab) { {tab.label} }
   </tabs.Tabs>
   <tabs.Panel id="piles">
-    <DataTable
-      table={@table}
-      label="Questions"
-      empty={if @pile is :waiting { "Nobody is waiting." } else { "Nothing has been sent yet." }}
-      cell={DeskCell}
-    />
+    <DataTable table={@table} label="Questions" empty={when_empty(@pile)} cell={DeskCell}/>
   </tabs.Panel>
+}
+
+table when_empty(pile: Pile) -> Str {
+  :waiting   => "Nobody is waiting."
+  :with_cook => "No check is open."
+  :answered  => "Nothing has been sent yet."
 }
 
 view DeskCell(row: DeskRow, field: Text) {
@@ -92,9 +91,9 @@ view DeskCell(row: DeskRow, field: Text) {
 }
 
 table tone(status: Status) -> Literal {
-  :ready                   => "primary"
-  :outdated                => "danger"
-  :unlisted                => "warning"
-  :sent                    => "success"
-  :undrafted or :explained => "muted"
+  :replied or :ready                    => "primary"
+  :outdated                             => "danger"
+  :unlisted                             => "warning"
+  :sent                                 => "success"
+  :undrafted or :checking or :explained => "muted"
 }
