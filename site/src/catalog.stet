@@ -2,6 +2,7 @@
 import text_search
 import ../../share/food { Ingredient }
 import ../../share/recipes { Part }
+import ../../share/ticks { Ticks }
 import ../../src/ingredients { ListedIngredient }
 
 pub fn matching(catalog: [ListedIngredient], search: Str) -> List<ListedIngredient> {
@@ -12,6 +13,10 @@ pub fn matching(catalog: [ListedIngredient], search: Str) -> List<ListedIngredie
 
 pub fn find(catalog: [ListedIngredient], id: Str) -> Ingredient? {
   catalog.first_where(it => it.id == id)?.details
+}
+
+pub fn is_avoided(catalog: [ListedIngredient], lists: Ticks, id: Str) -> Bool {
+  find(catalog, id) is some(ingredient) and lists.is_avoided(id, ingredient)
 }
 
 // A new ingredient may be mentioned a moment before the list that has it arrives.

@@ -18,6 +18,12 @@ pub view TypedName(typed: Text?, name: Str) {
   }
 }
 
+pub view FirstJob(first: Job?, now: Job, cook: Str) {
+  if first is some(job) and job != now {
+    <p>"{cook} first said {job.purpose}, and then agreed that it's there for {now.purpose}."</p>
+  }
+}
+
 pub view JobIcon(job: Job) {
   <span class="job-icon job-{job.name}"><Icon name={job_drawing(job)}/></span>
 }

@@ -7,8 +7,10 @@ import ../../src/ingredients
 import ../../src/kitchen
 import ../../src/questions { OwnQuestion }
 import ./answer_card { AnswerCard }
+import ./check_card { CheckCard, Exchange }
 import ./layout { Shell }
-import ./question_parts { JobIcon, TypedName, summary }
+import ./question_parts { FirstJob, JobIcon, TypedName, summary }
+import ./reply_form { ReplyForm }
 import ./warnings { Warnings }
 import ./wording { Audience }
 
@@ -16,6 +18,7 @@ view QuestionScreen(id: Text) at "/questions/{id}" in Shell {
   live question = await Server.questions.one(id)
   live all = await Server.ingredients.list()
   live mine = await Server.kitchen.mine()
+  live audience = Audience(@all, @mine)
 
   <title>"Instead of {@question.name}"</title>
   <header class="titled">
@@ -23,19 +26,28 @@ view QuestionScreen(id: Text) at "/questions/{id}" in Shell {
     <hgroup><h1>"Instead of {@question.name}"</h1><p>{summary(@question.asked)}</p></hgroup>
   </header>
   <div class="with-aside">
-    if @question.answer is some(answer) {
-      <div class="stack">
+    <div class="stack">
+      if @question.answer is some(answer) {
         if answer.outline is some(shown) { <Warnings shown={shown} all={@all} mine={@mine}/> }
         <AnswerCard
           name={@question.name}
           asked={@question.asked.amount}
           answer={answer}
-          audience={Audience(@all, @mine)}
+          audience={@audience}
         />
-      </div>
-    } else {
-      <Waiting/>
-    }
+      } else if not @question.checks.any(it => it.is_open) {
+        <Waiting/>
+      }
+      for shown in @question.checks {
+        <CheckCard shown={shown} audience={@audience}>
+          if shown.is_open {
+            <ReplyForm question_id={id} shown={shown} all={@all} mine={@mine}/>
+          } else {
+            <Exchange shown={shown} all={@all} lists={@mine}/>
+          }
+        </CheckCard>
+      }
+    </div>
     <QuestionCard question={@question}/>
   </div>
 }
@@ -56,6 +68,7 @@ view QuestionCard(question: OwnQuestion) {
   <aside class="card stack">
     <h2>"Your question"</h2>
     <TypedName typed={question.typed_name} name={question.name}/>
+    <FirstJob first={question.first_job} now={question.asked.job} cook="You"/>
     if not question.asked.details.is_blank() { <p class="typed">{question.asked.details}</p> }
     <p class="muted">"Asked " <RelativeTime at={question.asked_at} is_past={true}/></p>
     if question.answer is none {

@@ -49,6 +49,8 @@ view QuestionCard(question: OwnQuestion, all: List<ListedIngredient>, lists: Tic
     <div class="row">
       if question.answer is some(answer) {
         <span class="status success">"Answered by {answer.editor}"</span>
+      } else if question.checks.any(it => it.is_open) {
+        <span class="badge primary">"Needs your reply"</span>
       } else {
         <span class="status warning">"With the editors"</span>
       }

@@ -24,7 +24,12 @@ pub fn Audience.avoided_in(self, texts: [Text]) -> List<Text> {
   @avoided.filter(it => plain_texts.any(text => text.contains(it.plain_name))).map(it => it.name)
 }
 
-pub view WordsWarning(audience: Audience, message: Text, notes: List<Text> = []) {
+pub view WordsWarning(
+  audience: Audience,
+  message: Text,
+  notes: List<Text> = [],
+  within: Str = "answer",
+) {
   // These are apart so that a keystroke doesn't have every note read again.
   live in_notes = audience.avoided_in(notes)
   live in_message = audience.avoided_in([message])
@@ -34,7 +39,7 @@ pub view WordsWarning(audience: Audience, message: Text, notes: List<Text> = [])
 
   if not @names.is_empty() {
     <p class="alert danger typed" role="alert">
-      "The words of this answer mention something that {@who}: {@names.join(", ")}."
+      "The words of this {within} mention something that {@who}: {@names.join(", ")}."
     </p>
   }
 }
