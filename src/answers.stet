@@ -9,7 +9,7 @@ import ./drafts { ShownDraft }
 import ./outline { Outline }
 import ./plan { Plan }
 import ./readiness
-import ./state { Answer, Checks, Question, State }
+import ./state { Answer, Question, State }
 
 // There's no outline if the editor found nothing that would work.
 pub data ShownAnswer { outline: Outline?, message: Text, editor: Text, sent_at: Moment }
@@ -55,7 +55,8 @@ export mutation approve(
   id = seen.value.question_id
   question = access.waiting_question(db, editor, id)
   check_uncorrected(question, seen.value.corrections)
-  check_no_new_reply(access.checks(db, editor, id), seen.value.replies)
+  replies = access.checks(db, editor, id).replies()
+  seen.check_unchanged(ShownDraft { ..seen.value, replies }, message: has_replied)
   draft = access.draft(db, editor, id) else fail calls.invalid("That question has no draft.")
   if drafts.why_outdated(db, editor, question, draft) is some(outdated) {
     fail calls.invalid("{outdated.reason} It wasn't sent.")
@@ -118,7 +119,8 @@ export mutation explain(
   id = seen.value.question_id
   question = access.waiting_question(db, editor, id)
   check_uncorrected(question, seen.value.corrections)
-  check_no_new_reply(access.checks(db, editor, id), seen.value.replies)
+  replies = access.checks(db, editor, id).replies()
+  seen.check_unchanged(Reading { ..seen.value, replies }, message: has_replied)
   if reason.is_blank() { fail calls.invalid("Tell the cook why.", field: "reason") }
   latest = Reading(db, editor, id, question)
   news = if latest.kitchen_revision == seen.value.kitchen_revision {
@@ -137,11 +139,7 @@ fn check_uncorrected(question: Question, seen_corrections: Int) {
   }
 }
 
-fn check_no_new_reply(all: Checks, seen_replies: Int) {
-  if all.replies() != seen_replies {
-    fail calls.invalid("The cook has replied since you began. Your answer wasn't sent.")
-  }
-}
+const has_replied = "The cook has replied since you began. Your answer wasn't sent."
 
 fn send(edit db: State, edit tx: Tx, id: Str, question: Question, sent: Plan?, message: LongText) {
   db.add_answer(id, Answer { plan: sent, message, editor_id: tx.user_id, sent_at: tx.now })

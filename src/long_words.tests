@@ -2,10 +2,12 @@ import calls { Edit }
 import test_tabs { css }
 import server/scenarios
 import ../share/asking { Asked }
+import ../share/checking { Inquiry, Reply }
 import ./account
 import ./main { play }
 import ./questions
-import ./scenes { about_mirin, drafted_for_ann }
+import ./replies
+import ./scenes { about_mirin, do_you_have, drafted_for_ann, new_check }
 
 test "every screen fits its window, with the longest words that a cook can write"
     with scenarios, test_tabs {
@@ -20,7 +22,18 @@ test "every screen fits its window, with the longest words that a cook can write
       details: "W".repeat(1_000),
     }))
 
-    editors: List<Text> = ["/desk", "/desk/{drafted}", "/desk/{unlisted}", "/people"]
+    note = "W".repeat(1_000)
+    eri.send(new_check(eri, unlisted, Inquiry { note }))
+    ann.send(Server.replies.send(unlisted, 0, Reply { words: note }))
+    eri.send(new_check(eri, unlisted, Inquiry { ..do_you_have([:honey]), job: :aroma, note }))
+
+    editors: List<Text> = [
+      "/desk",
+      "/desk?pile=with_cook",
+      "/desk/{drafted}",
+      "/desk/{unlisted}",
+      "/people",
+    ]
     cooks: List<Text> = ["/questions", "/questions/{unlisted}", "/ask", "/kitchen"]
     var too_wide = List<Text>()
     for (tab, addresses) in [(eri.open_tab("/"), editors), (ann.open_tab("/"), cooks)] {

@@ -4,13 +4,16 @@ import widgets/relative_time { RelativeTime }
 import widgets/toasts
 import ../../src/answers
 import ../../src/bench { Bench }
+import ../../src/checks
 import ../../src/drafts
 import ../../src/ingredients { ListedIngredient }
 import ./answer_card { AnswerCard }
+import ./check_card { CheckCard, Exchange }
+import ./check_form { CheckForm }
 import ./draft_card { DraftCard }
 import ./identify_form { IdentifyForm }
 import ./layout { Shell }
-import ./question_parts { JobIcon, KitchenSummary, TypedName, summary }
+import ./question_parts { FirstJob, JobIcon, KitchenSummary, TypedName, summary }
 import ./suggestions { Suggestions }
 import ./wording { Audience, WordsWarning }
 
@@ -19,6 +22,7 @@ view BenchScreen(id: Text) at "/desk/{id}" in Shell {
   live draft = await Server.drafts.current(id)
   live all = await Server.ingredients.list()
   live corrections = @question.reading.corrections
+  live subject = "{@corrections} {@question.asked.job.name}"
   live audience = Audience(@all, @question.lists, cook: @question.cook)
 
   <title>"Instead of {@question.name}"</title>
@@ -29,6 +33,18 @@ view BenchScreen(id: Text) at "/desk/{id}" in Shell {
   <div class="with-aside aside-first">
     <CookCard question={@question} all={@all}/>
     <div class="stack">
+      for shown in @question.checks {
+        <CheckCard shown={shown} audience={@audience}>
+          <Exchange shown={shown} all={@all} lists={@question.lists}/>
+          if shown.is_open {
+            <div>
+              <button on.click={await Server.checks.cancel(id, shown.number)}>
+                "Cancel this check"
+              </button>
+            </div>
+          }
+        </CheckCard>
+      }
       if @question.answer is some(answer) {
         <AnswerCard
           name={@question.name}
@@ -38,9 +54,9 @@ view BenchScreen(id: Text) at "/desk/{id}" in Shell {
         />
         <div><a class="button" href="/desk">"Back to the desk"</a></div>
       } else {
-        // The keys clear whatever was typed for an ingredient that has since been corrected.
+        // The keys clear whatever was typed for an ingredient or a job that has since changed.
         if @draft is some(draft) {
-          <DraftCard key={@corrections} question={@question} draft={draft} audience={@audience}/>
+          <DraftCard key={@subject} question={@question} draft={draft} audience={@audience}/>
         }
         if @question.asked.subject is :listed(ingredient) {
           <Suggestions question={@question} ingredient={ingredient} draft={@draft} all={@all}/>
@@ -53,7 +69,15 @@ view BenchScreen(id: Text) at "/desk/{id}" in Shell {
             <IdentifyForm question={@question} all={@all}/>
           </details>
         }
-        <ExplainForm key={@corrections} question={@question} audience={@audience}/>
+        if not @question.checks.any(it => it.is_open) {
+          <CheckForm
+            key="{@corrections} {@question.reading.replies}"
+            question={@question}
+            all={@all}
+            audience={@audience}
+          />
+        }
+        <ExplainForm key={@subject} question={@question} audience={@audience}/>
       }
     </div>
   </div>
@@ -66,6 +90,7 @@ view CookCard(question: Bench, all: List<ListedIngredient>) {
       <small>"Asked " <RelativeTime at={question.asked_at} is_past={true}/></small>
     </div>
     <TypedName typed={question.typed_name} name={question.name}/>
+    <FirstJob first={question.first_job} now={question.asked.job} cook={question.cook}/>
     if not question.asked.details.is_blank() { <p class="typed">{question.asked.details}</p> }
     <KitchenSummary lists={question.lists} all={all}/>
   </aside>

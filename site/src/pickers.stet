@@ -42,7 +42,7 @@ pub view IngredientPicker(
 }
 
 // Enter picks the first, so "sugar" has to offer Sugar before Brown sugar.
-fn best_matches(all: [ListedIngredient], search: Str) -> List<Option> {
+pub fn best_matches(all: [ListedIngredient], search: Str) -> List<Option> {
   typed = text_search.fold(search.trim())
   var found = matching(all, search)
   found.sort_by(it => not text_search.fold(it.details.name).starts_with(typed))
