@@ -99,6 +99,22 @@ test "a reply from a page that still shows a closed check is refused, and ticks 
   })
 }
 
+test "a Yes that was never sent doesn't come back as a Yes to a newer check" {
+  play(() => {
+    (eri, ann, id) = drafted_for_ann()
+    eri.send(new_check(eri, id, Inquiry { ..do_you_have([:honey]), job: :aroma }))
+    tab = ann.open_tab("/questions/{id}")
+    tab.click("Do you have Honey? Yes")
+    tab.click("Is it there for aroma? Yes")
+    eri.send(Server.checks.cancel(id, 0))
+    eri.send(new_check(eri, id, Inquiry { ..do_you_have([:sake]), job: :heat }))
+    if each(true, false) { tab.reload() }
+    expect becomes_true(15s, () => tab.is_visible("Do you have Sake? Yes"))
+    expect not tab.is_checked("Do you have Sake? Yes")
+    expect not tab.is_checked("Is it there for heat? Yes")
+  })
+}
+
 test "a check that's only a note needs words, and its question can still be withdrawn" {
   play(() => {
     (eri, ann, id) = drafted_for_ann()
