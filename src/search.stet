@@ -93,6 +93,7 @@ pub fn shortfall(parts: Parts, depth: Depth, need: Need, library: [Candidate]) -
   for part in parts {
     for_this = part_shortfall(part, depth, need, library) else continue
     for_all = if for_all is some(so_far) { so_far.intersection(for_this) } else { for_this }
+    if for_all?.is_empty() == true { break }  // The other parts can only narrow it.
   }
 
   for_all
