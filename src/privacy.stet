@@ -16,6 +16,7 @@ import ./replies
 import ./state { Draft, Kitchen, NewReplies, State, UserName }
 
 // Every query that a cook may call, and every mutation that's given the State. Add each new one.
+// A reply to a check has a function of its own below, since one proof of them all is too long.
 pub type Read = me | ingredients | lists | questions | question(id: Text)
 
 pub type Write =
@@ -24,7 +25,6 @@ pub type Write =
   | ask(Asked)
   | ask_again(id: Text)
   | withdraw(id: Text)
-  | reply(id: Text, number: Int, reply: checking.Reply)
 
 type Reply =
   | me(Me)
@@ -64,7 +64,6 @@ fn reply_to_write(edit db: State, edit tx: Tx, cook: User, write: Write) -> Repl
     :ask_again(id) => return :text(questions.ask_again(cook, edit db, edit tx, id))
     :tick(tick, is_ticked) => kitchen.set(cook, edit db, tick, is_ticked)
     :withdraw(id) => questions.withdraw(cook, edit db, id)
-    :reply(id, number, reply) => replies.send(cook, edit db, id, number, reply)
   }
 
   :done
@@ -113,6 +112,39 @@ pub fn drafts_change_no_write(
   db.new_replies = others.new_replies
   (other_reply, other_saved) = try_write(copy db, copy tx, cook, write)
   proof_only(identical(reply, other_reply) and saved.differs_only_in_drafting(other_saved))
+}
+
+pub fn drafts_change_no_reply(
+  edit db: State,
+  cook: User,
+  id: Text,
+  number: Int,
+  said: checking.Reply,
+  take others: Drafting,
+) -> ProofOnly<Bool> fails nothing {
+  claim result
+
+  (reply, saved) = try_reply(copy db, cook, id, number, said)
+  db.drafts = others.drafts
+  db.new_replies = others.new_replies
+  (other_reply, other_saved) = try_reply(copy db, cook, id, number, said)
+  proof_only(identical(reply, other_reply) and saved.differs_only_in_drafting(other_saved))
+}
+
+fn try_reply(
+  take db: State,
+  cook: User,
+  id: Text,
+  number: Int,
+  said: checking.Reply,
+) -> (Outcome, State) {
+  // allow(lost-edit): this is a dry run.
+  reply = outcome(() => {
+    replies.send(cook, edit db, id, number, said)
+    :done
+  })
+
+  (reply, db)
 }
 
 // Nor does anything that a cook reads depend on another cook's lists.

@@ -7,7 +7,7 @@ import ../share/recipes { Job, Part }
 import ../share/ticks { Ticks }
 import ./plan { Need, is_sound }
 import ./search { Candidate }
-import ./state { Kitchen, State, Substitution }
+import ./state { Ingredients, Kitchen, State, Substitution }
 
 // Whether the saved substitutions allow a draft that's built on `chosen`.
 pub spec fn can_be_drafted(
@@ -105,13 +105,16 @@ pub spec fn can_be_replied_to(
 ) -> Bool {
   all = db.checks.row(question_id) else return false
   inquiry = all.open?.inquiry else return false
-  lists = kitchen_of(db, cook_id).ticks
-  asked = inquiry.ingredients.filter(id => not state.is_off_limits(db.ingredients, lists, id))
   db.questions.row(question_id)?.cook_id == cook_id
     and db.answers.row(question_id) is none
     and number == all.closed.size
-    and (every id in inquiry.ingredients { db.ingredients.row(id) is not none })
-    and reply.ingredients.map(it => it.ingredient) == asked
+    and is_whole(db.ingredients, inquiry, kitchen_of(db, cook_id).ticks, reply)
+}
+
+// Whether a reply says Yes or No to just what's still asked, or has words if nothing is.
+pub spec fn is_whole(listed: Ingredients, inquiry: Inquiry, lists: Ticks, reply: Reply) -> Bool {
+  asked = inquiry.ingredients.filter(id => not state.is_off_limits(listed, lists, id))
+  reply.ingredients.map(it => it.ingredient) == asked
     and (reply.job is none) == (inquiry.job is none)
     and (asked.size > 0 or inquiry.job is not none or not reply.words.is_blank())
 }

@@ -13,6 +13,7 @@ import ./scenes {
   about_mirin, approval, asking_for, cook_with, do_you_have, draft_of, draft_totals, new_check,
   saying, stocked_desk, substitution_id,
 }
+import ./kitchen
 
 with scenarios
 

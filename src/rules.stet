@@ -252,9 +252,7 @@ fn questions_are_own(before: State, after: State, tx: Tx) -> Bool {
 fn questions_stay(before: State, after: State, tx: Tx) -> Bool {
   after.questions.all_changes(before.questions, (_, was, now) => {
     (some(previous), some(edited)) = (was, now) else return true
-    if edited.asked.job != previous.asked.job {
-      return edited == previous.for_job(edited.asked.job)
-    }
+    if edited == previous.for_job(edited.asked.job) { return true }  // The next rule covers this.
 
     is_editor(tx)
       and previous.as_written().subject is :unlisted(_)
@@ -266,7 +264,10 @@ fn questions_stay(before: State, after: State, tx: Tx) -> Bool {
 fn jobs_are_agreed(before: State, after: State, tx: Tx) -> Bool {
   after.questions.all_changes(before.questions, (id, was, now) => {
     (some(previous), some(edited)) = (was, now) else return true
-    if edited.asked.job == previous.asked.job { return true }
+    if edited.asked.job == previous.asked.job and edited.first_job == previous.first_job {
+      return true
+    }
+
     previous.cook_id == tx.user_id
       and before.checks.get(id)?.open?.inquiry.job == edited.asked.job
       and new_reply(before, after, id)?.job == :yes

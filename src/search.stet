@@ -114,7 +114,16 @@ fn part_shortfall(part: Part, depth: Depth, need: Need, library: [Candidate]) ->
   enough.add(part.ingredient)
   if depth == max_depth { return enough }
 
-  for candidate in library {
+  for at, candidate in library {
+    invariant every extra: Text {
+      enough.has(extra)
+        == (extra == part.ingredient or any saved in library[..at] {
+          saved.recipe.is_for(part.ingredient, part.job) and every inner in saved.recipe.parts {
+            can_get_with(extra, inner, depth + 1, need, library)
+          }
+        })
+    }
+
     if not candidate.recipe.is_for(part.ingredient, part.job) { continue }
     enough.add_all(try shortfall(candidate.recipe.parts, depth + 1, need, library))
   }

@@ -31,7 +31,7 @@ pub fn State.need(self, question: Question, kitchen: Kitchen) -> Need? {
   Need { replaced, has: kitchen.ticks.has, avoids: avoided_ids(@ingredients, kitchen.ticks) }
 }
 
-fn avoided_ids(ingredients: Ingredients, lists: Ticks) -> List<Text> {
+pub fn avoided_ids(ingredients: Ingredients, lists: Ticks) -> List<Text> {
   claim every id: Text { result.has(id) == is_off_limits(ingredients, lists, id) }
 
   by_kind = ingredients.all().keys().filter(id => {
