@@ -1,6 +1,6 @@
 # What Can I Use Instead
 
-The question desk of a Japanese recipe site. A cook says which ingredient they're missing and what it's there for, and ticks what they have and avoid. An editor picks or writes a substitution. The app replaces whatever the cook lacks with other saved substitutions, two levels deep, and scales the amounts to their dish. The editor checks that draft and sends it.
+The question desk of a Japanese recipe site. A cook says which ingredient they're missing and what it's there for, and ticks what they have and avoid. An editor picks or writes a substitution. The app replaces whatever the cook lacks with other saved substitutions, two levels deep, and scales the amounts to their dish. The editor reads that draft and sends it. If the cook is one ingredient short, or may have meant another job, the editor can first send them a check, which they reply to with Yes or No.
 
 [NOTES.md](NOTES.md) has the rules.
 
@@ -20,8 +20,10 @@ To check it, run `stet prove --thorough` and `stet test --thorough --scripts`. A
 - The only substitution that can be sent is the question's saved draft, and only if the cook's lists haven't changed since that was saved.
 - Only an editor sends an answer, in their own name. A saved answer is never edited or removed.
 - Only a cook changes their own lists, and asks or withdraws their own questions. A question keeps all that its cook wrote.
-- A question's ingredient only changes if the cook typed a name that wasn't listed, and no answer has been sent. It's then left with no draft.
-- An ingredient keeps its name, spelling aside, while a cook has ticked it, a question is about it or a sent answer has it at any level.
+- A question's ingredient only changes if the cook typed a name that wasn't listed, and its job only when its own cook says Yes to a check of that very job. Neither changes once it's answered, and it's then left with no draft and no open check.
+- Only an editor sends a check, in their own name, and it lists no ingredient that the cook then avoids by name or by kind. A question has one open at most, and none once it's answered.
+- Only a question's own cook replies, and only to its open check. That changes none of their ticks but Have, and only for ingredients that the check listed. No check or reply is edited, and none is removed unless its question is withdrawn.
+- An ingredient keeps its name, spelling aside, while a cook has ticked it, a question is about it, a check lists it or a sent answer has it at any level.
 - Only editors change ingredients and substitutions, or save drafts. A substitution uses listed ingredients, each in its own measure. It can be retired, but not edited.
 
 **For what a cook saves** (src/kitchen.stet and questions.stet):
@@ -35,9 +37,16 @@ To check it, run `stet prove --thorough` and `stet test --thorough --scripts`. A
 - An answer in words alone carries no substitution, and is refused if the cook's lists or the draft have changed since they were read. The compiler checks that no other mutation calls `add_answer`, which is the only way to save an answer from outside the state's module. It also checks that the server never calls `Seen.of`, with which it could approve a draft for itself.
 - For a name that wasn't listed, an editor's choice of any listed ingredient goes through until the answer is sent, and the same choice changes nothing (src/bench.stet). Each later, different choice is counted, and neither kind of answer is sent if that count has moved since it was read.
 
+**For checks and replies** (src/checks.stet, replies.stet and search.stet, with readiness.stet):
+- A check is saved, as it was written, exactly when its question is waiting and has none open, it asks only what NOTES.md allows, and there's been no correction or reply since it was begun. A cancellation goes through exactly when that very check is open.
+- A reply goes through exactly when it's the cook's own, that very check is open, and it says Yes or No to just what's still asked, or has words if nothing is. One that's refused changes nothing.
+- Yes ticks Have and No clears it, and whatever the cook avoids keeps its ticks. If their lists change, their older drafts are stopped, and if they only confirm them, none is. Yes to the job makes it the question's job, and otherwise the question and its draft stay.
+- Each reply is counted, and neither kind of answer is sent if that count has moved since it was read.
+- The search finds just those ingredients of which one would alone bring a substitution within the cook's reach. Giving it their lists, and naming and sorting what it finds, are only tested.
+
 **For what a cook is told** (src/privacy.stet and questions.stet):
 - They're shown only their own questions, each with the answer that was sent, or with none if none was.
-- Drafts make no difference to any reply or refusal when they read, tick, ask, withdraw or change their name. Making a draft changes no other table.
+- Drafts make no difference to any result or refusal when they read, tick, ask, withdraw, reply to a check or change their name. Making a draft changes nothing else but the desk's mark "Cook replied", which makes no difference to them either.
 - Another cook's lists make no difference to anything that they read.
 
 The last two cover the exports that privacy.stet lists, which are all that a cook can call but those for joining, signing in and out, and passwords. They say nothing of how long a call takes, or of the time that's in a new question's id.
@@ -46,14 +55,15 @@ The last two cover the exports that privacy.stet lists, which are all that a coo
 - It has each of the plan's unswapped ingredients once, under its own name, and nothing else. The steps below it have the ingredients, jobs and swaps of the plan's lines, in order.
 - Rounding keeps an amount's measure, and moves it by at most 0.7 ml, 0.5 g or ⅛ piece, with a thousandth to spare for floats. From a teaspoon, a gram or a piece upward, it moves it by at most an eighth of itself. That's for amounts up to a billion ml, grams or pieces. Scaling them, adding them up and writing them out are only tested.
 
-All of these proofs trust Stet's store and its sign-in, and say nothing of a call that panics. They stop before a reply is encoded and drawn. The rules are about changes, so they don't look again at rows that an earlier release saved.
+All of these proofs trust Stet's store and its sign-in, and say nothing of a call that panics. They stop before a result is encoded and drawn. The rules are about changes, so they don't look again at rows that an earlier release saved.
 
 ## What's only tested
 - The amounts. Each step and total of drawn plans is compared with exact fractions. The text of drawn amounts is read back, and has to be within the limits in NOTES.md, which are tighter for small amounts than the proved ones. A cook's own amount has to be on each screen as it was entered.
-- That cooks learn nothing of each other's questions, or of each other's lists by a write, and that editors' exports refuse them. src/access.tests finds each export by itself, so it also looks for a draft's leak through one that privacy.stet doesn't list.
-- That the page approves the draft that's on the editor's screen, and that a draft survives the trip there and back, even the largest. Also that it clears words that were typed for a wrongly chosen ingredient.
-- The warning that an editor's words mention something that the cook avoids. Drawn messages and notes are read back from each screen that shows them.
-- Which of several substitutions is preferred, and the suggestions and obstacles that an editor is shown.
+- That cooks learn nothing of each other's questions or checks, or of each other's lists by a write, and that editors' exports refuse them. src/access.tests finds each export by itself, so it also looks for a draft's leak through one that privacy.stet doesn't list.
+- That the page approves the draft that's on the editor's screen, and that a draft survives the trip there and back, even the largest. Also that it clears words that were typed for a wrongly chosen ingredient or an earlier job.
+- That both sides read back each check and reply, oldest first, and the desk's tabs and marks. Drawn series of ticks, checks, replies and drafts are compared with a plain model, and a reply is raced against an answer, a cancellation and another reply.
+- The warning that an editor's words mention something that the cook avoids. Drawn messages and substitutions' notes are read back from each screen that shows them. A check's note is tried with examples.
+- Which of several substitutions is preferred, the suggestions, obstacles and other jobs that an editor is shown, and the wording of a method.
 - Accounts and roles, the mail, the limit on waiting questions, and everything else on the page.
 
 The store checks at each change that no ingredient takes a name that reads like another's. Which names read alike is only tested, and so is that other renames go through.
@@ -67,7 +77,7 @@ Nothing checks whether an ingredient is rightly marked as containing fish, glute
 - src/ is the server. Begin with plan.stet, search.stet, state.stet, rules.stet and access.stet. routes.stet lists the files that export what the page calls. readiness.stet and privacy.stet are only for the proofs.
 - site/ is the page, which starts in site/src/app.stet.
 
-The page uses Stet's look, data tables, combobox, dialogs, menus, tabs, toasts and icons. It leaves two parts that might seem to fit. A draft isn't a tree_view, since that folds and selects, and an editor has to see every line that they approve. A cook's lists aren't a MultiSelect, since it's easier to tick off a shelf than to remember what to type.
+The page uses Stet's look, data tables, combobox, dialogs, menus, tabs, toasts and icons. It leaves two parts that might seem to fit. A draft isn't a tree_view, since that folds and selects, and an editor has to see every line that they approve. A check's ingredients are a MultiSelect, but a cook's lists aren't, since it's easier to tick off a shelf than to remember what to type.
 
 ## Putting it online
 Stet's pages are experimental, and `stet doc KNOWN.pages` lists their known bugs.
