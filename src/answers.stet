@@ -62,6 +62,7 @@ export mutation approve(
     fail calls.invalid("{outdated.reason} It wasn't sent.")
   }
 
+  prove readiness.has_current_draft(db, id)
   seen.check_unchanged(
     ShownDraft(db, editor, id, question, draft),
     message: "The draft has changed since you read it. Check it again before you send it.",
