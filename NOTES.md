@@ -1,8 +1,7 @@
 # Notes
 
 ## Open questions
-- Is an editor's first choice for an unlisted name a change of "which ingredient the question is about"? For now it is, so it closes an open check, which might otherwise ask for the very ingredient that's being replaced.
-- Does a check "name" an ingredient that's only in its note, or in the words of its reply? For now it doesn't, as with an answer's words, so that ingredient can still be renamed.
+- Should "Make it again and send" send a draft that comes out differently from the one on the editor's screen? The ticket says that one press sends it, but the brief has an editor check each draft first, and nobody would have read this one. For now it's made and shown, and waits for "Approve and send". That's always so if a swap was retired, and often if the cook gained or lost an ingredient that the draft names.
 
 ## Rules that always hold
 Who may see and do what:
@@ -20,12 +19,12 @@ Drafts and answers:
 - A draft is made whenever the saved substitutions allow it, and one that's still current is sent when it's approved.
 - The "measure out" list has each ingredient that isn't swapped, once, and nothing else.
 - A substitution reaches a cook only when an editor approves that very draft, and it goes out in that editor's name.
-- Once a cook changes their lists, no draft from before the change can be sent, even if they change them back.
+- Once a cook changes their lists, no draft from before the change can be sent, even if they change them back. It has to be made again, from their lists as they are at that moment.
 - A cook who reads words that mention something that they avoid is warned there.
 - No rename changes which food a cook's tick, question, check or answer names.
 - After an editor corrects a question's ingredient, nothing that was made for the wrong one can be sent, even if they change it back.
 - A question keeps all that its cook wrote, even the job that they first gave.
-- A question gets one answer, which is never changed or taken back.
+- A question gets one answer, which is never changed or taken back, and its cook gets one mail about it, however many editors press and however often.
 
 Checks and replies:
 - No check is sent that asks a cook for something that they avoid.
@@ -64,10 +63,16 @@ Checks and replies:
 - Any editor can choose again until the answer is sent, and the latest choice stands. A different choice discards the draft, and an answer that was begun before it is refused. Words that were being typed are cleared, and quoted in a notice. The same choice changes nothing.
 - An ingredient that the cook picked, or that matched the name that they typed, can't be changed. Nor can one that was chosen before the app kept the cook's own word, since that looks the same.
 - An ingredient is never removed, no two share a name, and how it's measured can't change.
-- An ingredient can't be renamed while a cook has ticked Have or Avoid for it, a question is about it, any check lists it, or a sent answer uses it at any level. The form then saves nothing, and says why without naming the cook. Avoiding its kind doesn't count as a tick. Its description, shelf and kinds can always change, and so can its spelling, if that's still the same name.
+- An ingredient can't be renamed while a cook has ticked Have or Avoid for it, a question is about it, any check lists it, or a sent answer uses it at any level. The form then saves nothing, and says why without naming the cook. Avoiding its kind doesn't count as a tick, and nor does a mention in a check's note, a reply or an answer's words. Its description, shelf and kinds can always change, and so can its spelling, if that's still the same name.
 - Names are the same if they differ only in case, extra spaces, width (ダシ and ﾀﾞｼ) or characters that aren't drawn. Accents and scripts count, so it's up to editors to see that だし is dashi.
 - A cook is mailed a link when their answer is sent, and when a check is.
 - Each step of a method says what replaces its ingredient, by that substitution's own parts, in order.
+
+Sending an out-of-date draft with one press:
+- Wherever a draft offers "Make it again", and nowhere else, it offers "Make it again and send". That makes it afresh, from the same substitution and with the same swaps turned down.
+- If it comes out with just the same lines and swaps, it's sent as any answer is, with the typed words and in the name of the editor who pressed. Otherwise it replaces the old draft and isn't sent. The editor is told so, and their words stay.
+- The press is refused, with the reason, if the draft can't be made, or the question has been answered or withdrawn. As with an approval, it's also refused after a reply or a correction, or if a colleague has made a different draft. A refusal leaves the draft and the typed words as they were.
+- The warning about words is beside that button while it's offered. A press is refused if the words mention something that the cook has come to avoid since the editor's page last heard, so that the editor sees the warning first.
 
 Checking with the cook:
 - Under each saved substitution that doesn't work, an editor sees every ingredient that would alone let a draft be made from it if the cook had it, alphabetically. They also see the ingredient's other jobs that have unretired substitutions, and whether a draft could be made for each.
@@ -78,4 +83,4 @@ Checking with the cook:
 - An ingredient that the cook has come to avoid is marked so and isn't asked, and its ticks stay. A reply from a page that still asks it is refused.
 - Yes to the job makes it the question's job and discards the draft. Words that an editor was typing are cleared, and quoted in a notice. After any other reply their words are kept, and their next press is stopped once.
 - A question with an open check is in the desk's tab "With the cook", and the cook's list says "Needs your reply". After the reply it's back in its old place in Waiting, marked "Cook replied" until an editor next makes a draft or sends a check.
-- Any editor can cancel an open check. An answer closes it too, and so does a different choice of ingredient. It then says that it needs no reply. A reply or a cancellation that's meant for it is refused, even if a newer check is open.
+- Any editor can cancel an open check. An answer closes it too, and so does a different choice of ingredient, or the first one for an unlisted name. It then says that it needs no reply. A reply or a cancellation that's meant for it is refused, even if a newer check is open.
