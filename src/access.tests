@@ -12,7 +12,9 @@ import ./account { joined, mailed_code, signed_in }
 import ./library { spoon_of }
 import ./main { play, play_with }
 import ./people { invited }
-import ./scenes { about_mirin, approval, new_check, cook_with, stocked_desk, substitution_id }
+import ./scenes {
+  about_mirin, approval, new_check, cook_with, one_press, stocked_desk, substitution_id,
+}
 import ./questions
 import ./checks
 import ./drafts
@@ -137,9 +139,9 @@ fn set_up_users(name: Str) -> Customer {
 // The access test asks far more questions than a cook would.
 fn play_without_quota(scene: fn()) { play_with(["MAX_WAITING=100000"], scene) }
 
-// Gives the cook an answered question, a drafted one, one about an unlisted ingredient, one that's
-// answered in words, and one with a check in each state. The ingredients are for everyone
-// to see, so they mustn't have the cook's name in them.
+// Gives the cook a question that's answered in each of the three ways, a drafted one, one about an
+// unlisted ingredient, and one with a check in each state. The ingredients are for everyone to see,
+// so they mustn't have the cook's name in them.
 fn add_questions(cook: TestClient, editor: TestClient, name: Str) {
   number = cook.send(Server.ingredients.list()).size
   mirin = spoon_of(editor, Ingredient { name: "Mirin {number}" })
@@ -150,6 +152,10 @@ fn add_questions(cook: TestClient, editor: TestClient, name: Str) {
   }
 
   asked = Asked { ..about_mirin(), subject: :listed(mirin.ingredient), dish: "{name}'s stew" }
+  remade = cook.send(Server.questions.ask(asked))
+  editor.send(Server.drafts.make(remade, saved, []))
+  cook.send(Server.kitchen.set(:has(mirin.ingredient), true))
+  expect editor.send(one_press(editor, remade))
   for is_answered in [true, false] {
     id = cook.send(Server.questions.ask(asked))
     editor.send(Server.drafts.make(id, saved, []))

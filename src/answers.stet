@@ -9,7 +9,7 @@ import ./drafts { ShownDraft }
 import ./outline { Outline }
 import ./plan { Plan }
 import ./readiness
-import ./state { Answer, Question, State }
+import ./state { Answer, Draft, Question, State }
 
 // There's no outline if the editor found nothing that would work.
 pub data ShownAnswer { outline: Outline?, message: Text, editor: Text, sent_at: Moment }
@@ -53,21 +53,50 @@ export mutation approve(
   claim db.answers.differs_only_at(old db.answers, seen.value.question_id)
 
   id = seen.value.question_id
-  question = access.waiting_question(db, editor, id)
-  check_uncorrected(question, seen.value.corrections)
-  replies = access.checks(db, editor, id).replies()
-  seen.check_unchanged(ShownDraft { ..seen.value, replies }, message: has_replied)
-  draft = access.draft(db, editor, id) else fail calls.invalid("That question has no draft.")
+  (question, draft) = awaiting_approval(db, editor, seen)
   if drafts.why_outdated(db, editor, question, draft) is some(outdated) {
     fail calls.invalid("{outdated.reason} It wasn't sent.")
   }
 
   prove readiness.has_current_draft(db, id)
-  seen.check_unchanged(
-    ShownDraft(db, editor, id, question, draft),
-    message: "The draft has changed since you read it. Check it again before you send it.",
-  )
+  seen.check_unchanged(ShownDraft(db, editor, id, question, draft), message: has_changed)
   send(edit db, edit tx, id, question, draft.plan, message)
+}
+
+// Makes a draft again, and sends it if it comes out as the editor read it. If it doesn't, nobody
+// has read the new one, so that's only saved, and this returns false.
+export mutation remake_and_send(
+  editor: Staff,
+  edit db: State,
+  edit tx: Tx,
+  seen: Seen<ShownDraft>,
+  message: LongText,
+) -> Bool {
+  id = seen.value.question_id
+  (question, draft) = awaiting_approval(db, editor, seen)
+
+  // It doesn't matter which lists the saved draft was for, or who made it, since it's replaced.
+  outline = Outline(db, draft.plan, question.asked.amount)
+  seen.check_unchanged(
+    ShownDraft { ..seen.value, outline, passed_over: draft.passed_over },
+    message: has_changed,
+  )
+
+  drafts.make(editor, edit db, id, draft.plan.substitution, draft.passed_over)
+  if access.draft(db, editor, id)?.plan != draft.plan { return false }
+  send(edit db, edit tx, id, question, draft.plan, message)
+  true
+}
+
+// Fails unless the question is waiting, with no correction or reply since `seen` was read.
+fn awaiting_approval(db: State, editor: Staff, seen: Seen<ShownDraft>) -> (Question, Draft) {
+  id = seen.value.question_id
+  question = access.waiting_question(db, editor, id)
+  check_uncorrected(question, seen.value.corrections)
+  replies = access.checks(db, editor, id).replies()
+  seen.check_unchanged(ShownDraft { ..seen.value, replies }, message: has_replied)
+  draft = access.draft(db, editor, id) else fail calls.invalid("That question has no draft.")
+  (question, draft)
 }
 
 // Which of the cook's lists an editor was looking at, which choice of ingredient, how many replies,
@@ -141,6 +170,7 @@ fn check_uncorrected(question: Question, seen_corrections: Int) {
 }
 
 const has_replied = "The cook has replied since you began. Your answer wasn't sent."
+const has_changed = "The draft has changed since you read it. Check it again before you send it."
 
 fn send(edit db: State, edit tx: Tx, id: Str, question: Question, sent: Plan?, message: LongText) {
   db.add_answer(id, Answer { plan: sent, message, editor_id: tx.user_id, sent_at: tx.now })

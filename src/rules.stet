@@ -331,7 +331,8 @@ fn answers_are_current_drafts(before: State, after: State) -> Bool {
   after.answers.all_changes(before.answers, (id, _, now) => {
     sent = now?.plan else return true
     stored = before.drafts.get(id) else return false
-    sent == opened(stored).plan and before.is_current(id, opened(stored))
+    draft = opened(stored)
+    sent == draft.plan and (before.is_current(id, draft) or before.comes_out_the_same(id, draft))
   })
 }
 
@@ -410,6 +411,18 @@ fn State.is_current(self, question_id: Str, draft: Draft) -> Bool {
   question = @questions.get(question_id) else return false
   kitchen = @kitchen_for_rules(question.cook_id)
   draft.kitchen_revision == kitchen.revision and @is_suitable(draft.plan, question, kitchen)
+}
+
+// Whether making a draft again, from the lists that the cook has now, gives that very plan.
+fn State.comes_out_the_same(self, question_id: Str, draft: Draft) -> Bool {
+  question = @questions.get(question_id) else return false
+  kitchen = @kitchen_for_rules(question.cook_id)
+  need = @need(question, kitchen) else return false
+  id = draft.plan.substitution
+  recipe = fidelity.recipe_in_use(@substitutions, id) else return false
+  allowed = library.candidates(self).filter(it => not draft.passed_over.has(it.id))
+  @is_suitable(draft.plan, question, kitchen)
+    and search.plan_for(Candidate { id, recipe }, need, allowed) == draft.plan
 }
 
 fn is_editor(tx: Tx) -> Bool { tx.role >= Role.editor.rank() }

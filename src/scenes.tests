@@ -74,6 +74,11 @@ pub fn approval(editor: TestClient, question_id: Str) -> ExportCall<()> {
   Server.answers.approve(Seen.of(draft_of(editor, question_id)), "Enjoy!")
 }
 
+// The call that "Make it again and send" makes, from a page that shows the draft as it is now.
+pub fn one_press(editor: TestClient, question_id: Str) -> ExportCall<Bool> {
+  Server.answers.remake_and_send(Seen.of(draft_of(editor, question_id)), "Enjoy!")
+}
+
 // The call that sends a check on a question as it is now.
 pub fn new_check(editor: TestClient, question_id: Str, inquiry: Inquiry) -> ExportCall<()> {
   reading = editor.send(Server.bench.open(question_id)).reading

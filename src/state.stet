@@ -16,8 +16,10 @@ import ../share/names { plain_name }
 import ../share/recipes { Job, LongText, Part, Recipe }
 import ../share/ticks { Ticks }
 import ./fidelity
+import ./library
 import ./plan { Need, Plan }
 import ./roles { Role }
+import ./search { Candidate }
 
 // A form shows the message that follows each `where`.
 pub type UserName = Text

@@ -13,10 +13,18 @@ fn sample_state() -> State {
   before.ingredients.insert("mirin", by_eri(Ingredient { name: "Mirin" }))
   before.ingredients.insert("honey", by_eri(Ingredient { name: "Honey" }))
   before.ingredients.insert("dashi", by_eri(Ingredient { name: "Dashi", contains: [:fish] }))
+  before.ingredients.insert("wine", by_eri(Ingredient { name: "Wine" }))
   before.kitchens.insert("ann", kitchen_at(1))
   before.substitutions.insert("first", sake_for_mirin())
   before.substitutions.insert("retired", sake_for_mirin(is_retired: true))
-  for id in ["waiting", "drafted", "outdated", "unsuitable", "stale", "answered", "checked"] {
+  before.substitutions.insert("for sake", Substitution {
+    recipe: Recipe { replaces: spoon_of("sake"), parts: [spoon_of("wine")] },
+    author_id: "eri",
+  })
+
+  for id in [
+    "waiting", "drafted", "outdated", "outgrown", "unsuitable", "stale", "answered", "checked",
+  ] {
     before.questions.insert(id, question_by("ann"))
   }
 
@@ -29,6 +37,7 @@ fn sample_state() -> State {
   before.questions.insert("for stock", for_stock)
   before.drafts.insert("drafted", draft_with("sake"))
   before.drafts.insert("outdated", draft_with("sake", kitchen_revision: 0))
+  before.drafts.insert("outgrown", draft_of(swapped_plan(), kitchen_revision: 0))
   before.drafts.insert("unsuitable", draft_with("dashi"))
   before.drafts.insert("stale", draft_of(retired_plan()))
   before.answers.insert("answered", answer_with(none))
@@ -108,7 +117,7 @@ test "no rename changes which food a tick, a question, a check or an answer name
 }
 
 const anns_lists: Ticks = Ticks {
-  has: ["sake", "mirin", "honey", "dashi"],
+  has: ["sake", "mirin", "honey", "dashi", "wine"],
   avoids: ["honey"],
   avoided_kinds: [:fish],
 }
@@ -226,8 +235,8 @@ fn draft_with(
   Private(owner, Draft { plan: plan_with(ingredient), kitchen_revision, editor_id: "eri" })
 }
 
-fn draft_of(drafted: Plan) -> Private<Draft> {
-  Private(drafts_owner, Draft { plan: drafted, kitchen_revision: 1, editor_id: "eri" })
+fn draft_of(drafted: Plan, kitchen_revision: Int = 1) -> Private<Draft> {
+  Private(drafts_owner, Draft { plan: drafted, kitchen_revision, editor_id: "eri" })
 }
 
 test "a draft is the editors' own, and suits the cook's lists" {
@@ -283,12 +292,28 @@ test "only a draft for the cook's latest lists is sent" {
   rule = "only a draft for the cook's latest lists is sent"
   (sake, dashi) = (answer_with(plan_with("sake")), answer_with(plan_with("dashi")))
   expect broken_rule("eri", db => db.answers.put("drafted", sake)) is none
-  expect broken_rule("eri", db => db.answers.put(each("waiting", "outdated", "withdrawn"), sake))
-    == rule
+  expect broken_rule("eri", db => db.answers.put(each("waiting", "withdrawn"), sake)) == rule
   expect broken_rule("eri", db => db.answers.put("unsuitable", dashi)) == rule
 
   not_the_draft = answer_with(Plan { ..plan_with("sake"), substitution: "second" })
   expect broken_rule("eri", db => db.answers.put("drafted", not_the_draft)) == rule
+}
+
+test "an out-of-date draft's plan is only sent if making it again gives that very plan" {
+  rule = "only a draft for the cook's latest lists is sent"
+  expect broken_rule("eri", db => db.answers.put("outdated", answer_with(plan_with("sake"))))
+    is none
+  expect broken_rule("eri", db => db.answers.put("outgrown", answer_with(swapped_plan()))) == rule
+
+  // This is what making it again would give, but no editor has read it.
+  expect broken_rule("eri", db => db.answers.put("outgrown", answer_with(plan_with("sake"))))
+    == rule
+}
+
+// This suits Ann's lists, but she has sake now, so it would no longer be swapped.
+fn swapped_plan() -> Plan {
+  swapped = Line { depth: 0, part: spoon_of("sake"), swap: "for sake" }
+  Plan { substitution: "first", lines: [swapped, Line { depth: 1, part: spoon_of("wine") }] }
 }
 
 fn retired_plan() -> Plan { Plan { ..plan_with("sake"), substitution: "retired" } }
