@@ -193,6 +193,7 @@ test "a draft is offered again just when that will work" {
 
     tab = outdated_after_turning_down_sherry(left)
     expect tab.is_visible("Make it again") == (left.has("sake") or left.has("wine"))
+    expect tab.is_visible("Make it again and send") == tab.is_visible("Make it again")
     if tab.is_visible("Make it again") {
       tab.click("Make it again")
       expect tab.is_enabled("Approve and send")

@@ -26,7 +26,11 @@ import ./state { database }
 claim never uses private_rows.read_as except [access.own, access.read_as_editor, state.State.rules]
 
 // Nothing else can save an answer, so what these three claim is true of every answer that's sent.
-claim never uses state.State.add_answer except [answers.approve, answers.remake_and_send, answers.explain]
+claim never uses state.State.add_answer except [
+  answers.approve,
+  answers.remake_and_send,
+  answers.explain,
+]
 
 // Any mutation may call those three. If it could make up their Seen, it could send a draft that
 // nobody has read.
