@@ -1,7 +1,9 @@
 // Sending a question its answer.
 import calls { Seen }
 import server/backend { Staff, Tx }
+import ../share/names { plain_name }
 import ../share/recipes { LongText }
+import ../share/ticks { Ticks }
 import ./access
 import ./account
 import ./cook_mail
@@ -64,12 +66,14 @@ export mutation approve(
 }
 
 // Makes a draft again, and sends it if it comes out as the editor read it. If it doesn't, nobody
-// has read the new one, so that's only saved, and this returns false.
+// has read the new one, so that's only saved, and this returns false. `shown_lists` are the cook's
+// lists as the editor's page had them.
 export mutation remake_and_send(
   editor: Staff,
   edit db: State,
   edit tx: Tx,
   seen: Seen<ShownDraft>,
+  shown_lists: Ticks,
   message: LongText,
 ) -> Bool {
   id = seen.value.question_id
@@ -84,8 +88,25 @@ export mutation remake_and_send(
 
   drafts.make(editor, edit db, id, draft.plan.substitution, draft.passed_over)
   if access.draft(db, editor, id)?.plan != draft.plan { return false }
+  lists = access.kitchen_behind(db, editor, question).ticks
+  if missed_warning(db, shown_lists, lists, draft.plan, message) is some(name) {
+    fail calls.invalid("These words mention {name}, which the cook now avoids. Nothing was sent.")
+  }
+
   send(edit db, edit tx, id, question, draft.plan, message)
   true
+}
+
+// Names something that an answer's words mention, and that the cook has only just come to avoid.
+fn missed_warning(db: State, shown: Ticks, latest: Ticks, sent: Plan, message: Text) -> Text? {
+  warned_of = state.avoided_ids(db.ingredients, shown)
+  unseen = state.avoided_ids(db.ingredients, latest).filter(id => not warned_of.has(id))
+  if unseen.is_empty() { return none }
+  notes = sent.substitutions().map(id => Text(db.substitution(id).recipe.note))
+  texts = (notes + [message]).map(text => plain_name(text))
+  unseen
+    .map(id => Text(db.ingredient(id).name))
+    .first_where(name => texts.any(text => text.contains(plain_name(name))))
 }
 
 // Fails unless the question is waiting, with no correction or reply since `seen` was read.

@@ -76,7 +76,8 @@ pub fn approval(editor: TestClient, question_id: Str) -> ExportCall<()> {
 
 // The call that "Make it again and send" makes, from a page that shows the draft as it is now.
 pub fn one_press(editor: TestClient, question_id: Str) -> ExportCall<Bool> {
-  Server.answers.remake_and_send(Seen.of(draft_of(editor, question_id)), "Enjoy!")
+  lists = editor.send(Server.bench.open(question_id)).lists
+  Server.answers.remake_and_send(Seen.of(draft_of(editor, question_id)), lists, "Enjoy!")
 }
 
 // The call that sends a check on a question as it is now.

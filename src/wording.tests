@@ -1,8 +1,9 @@
 // The warning that an editor's words mention something that the cook avoids.
 import test_tabs { BrowserTab, becomes_true, css }
-import server/scenarios { TestClient }
+import server/scenarios { TestClient, wait }
 import ../share/food { Ingredient }
 import ../share/recipes { Recipe }
+import ../share/ticks { Tick }
 import ./answer_screen { screens_with }
 import ./drafts
 import ./ingredients
@@ -10,6 +11,7 @@ import ./kitchen
 import ./library
 import ./main { play }
 import ./questions
+import ./remaking { drafted, sent_totals, tick_salt }
 import ./scenes { asking_for, cook_with, stocked_desk, substitution_id }
 import ./starter/foods { Food }
 import ./starter/substitutions { part }
@@ -127,6 +129,48 @@ test "an answer in words alone comes with a warning, which names each ingredient
     expect alerts(desk) == warning("Ed avoids", "Peanut butter")
     desk.click("Send without a substitution")
     expect alerts(ed.open_tab("/questions/{id}")) == warning("you avoid", "Peanut butter")
+  })
+}
+
+test "an editor who sends with one press is warned beside that button, and can still send" {
+  play(() => {
+    (eri, di) = (stocked_desk(), cook_with("Di", [:grape_juice, :lemon, :water]))
+    id = drafted(eri, di, asking_for(1, :tbsp, :sake, :aroma))
+    di.send(Server.kitchen.set(:avoids("sugar"), true))
+    desk = eri.open_tab("/desk/{id}")
+    expect alerts(desk) == warning("Di avoids", "Sugar")
+    expect desk.count(css(".outdated + .alert")) == 1
+    desk.click("Make it again and send")
+    expect alerts(di.open_tab("/questions/{id}")) == warning("you avoid", "Sugar")
+  })
+}
+
+test "a tick that overtakes one press stops it just when there's a new warning to see" {
+  play(() => {
+    (eri, di) = (stocked_desk(), cook_with("Di", [:grape_juice, :lemon, :water]))
+    id = drafted(eri, di, asking_for(1, :tbsp, :sake, :aroma))
+    tick_salt(di)
+    desk = eri.open_tab("/desk/{id}")
+    desk.type("A word to Di", "Add some FISH  sauce.")
+    desk.set_network(:late_request(2s))
+    desk.click("Make it again and send")
+
+    // Sugar is in the note of a swap.
+    (tick, mentioned) = each<(Tick, Text?)>(
+      (:avoids_kind(:fish), "Fish sauce"),
+      (:avoids("sugar"), "Sugar"),
+      (:avoids("honey"), none),
+    )
+    di.send(Server.kitchen.set(tick, true))
+    desk.set_network(:ok)
+    wait(15s)
+    if mentioned is some(name) {
+      expect sent_totals(di, id) is none and alerts(desk) == warning("Di avoids", name)
+      expect desk.has_text(css("body"), "mention {name}, which the cook now avoids.")
+      desk.click("Make it again and send")
+    }
+
+    expect di.send(Server.questions.one(id)).answer?.message == "Add some FISH  sauce."
   })
 }
 

@@ -21,7 +21,7 @@ pub view DraftCard(question: Bench, draft: ShownDraft, audience: Audience) {
   fn send(message: LongText, is_remade: Bool = false) {
     if not is_remade {
       await Server.answers.approve(@decision.seen, message)
-    } else if not await Server.answers.remake_and_send(@decision.seen, message) {
+    } else if not await Server.answers.remake_and_send(@decision.seen, question.lists, message) {
       toasts.show(came_out_differently, kind: :warning, duration: 20s)
       return
     }
@@ -58,6 +58,10 @@ pub view DraftCard(question: Bench, draft: ShownDraft, audience: Audience) {
         "Make it again and send"
       </button>
     </div>
+    // The warning goes beside whichever button can send the words.
+    if @can_remake {
+      <WordsWarning audience={audience} message={@message} notes={@notes}/>
+    }
     <OutlineView
       name={question.name}
       asked={question.asked.amount}
@@ -82,7 +86,9 @@ pub view DraftCard(question: Bench, draft: ShownDraft, audience: Audience) {
           <textarea name="message" placeholder="Optional" on.input={@message = value}></textarea>
         </label>
       </div>
-      <WordsWarning audience={audience} message={@message} notes={@notes}/>
+      if not @can_remake {
+        <WordsWarning audience={audience} message={@message} notes={@notes}/>
+      }
       <footer>
         <button class="primary" disabled={draft.outdated is not none}>
           <Icon name={icons.stamp}/>"Approve and send"
