@@ -11,7 +11,7 @@ import ./main { play, play_with }
 import ./people { invited }
 import ./questions
 import ./scenes {
-  about_mirin, approval, asking_for, cook_with, draft_of, drafted_for_ann, stocked_desk,
+  about_mirin, approval, asking_for, cook_with, draft_of, drafted_for_ann, one_press, stocked_desk,
   substitution_id,
 }
 
@@ -196,6 +196,11 @@ test "a draft with the most lines, and the longest names and notes, is sent as i
 
     editor.send(Server.drafts.make(id, chosen, []))
     expect draft_of(editor, id).outline.steps.size == 8 + 64 + 512
-    expect_it_is_sent(editor, ann, id)
+    if each(false, true) { return expect_it_is_sent(editor, ann, id) }
+
+    read = draft_of(editor, id)
+    ann.send(Server.kitchen.set(:avoids_kind(:fish), true))
+    expect editor.send(one_press(editor, id))
+    expect ann.send(Server.questions.one(id)).answer?.outline == read.outline
   })
 }

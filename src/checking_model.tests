@@ -16,7 +16,8 @@ import ./people { invited }
 import ./questions
 import ./replies
 import ./scenes {
-  approval, asking_for, cook_with, do_you_have, drafted_for_ann, new_check, saying, stocked_desk,
+  approval, asking_for, cook_with, do_you_have, drafted_for_ann, new_check, one_press, saying,
+  stocked_desk,
 }
 
 with scenarios
@@ -138,6 +139,14 @@ test "the server agrees with a plain model of checks and replies" (steps: Steps)
       pile: Pile = if model.open is none { :waiting } else { :with_cook }
       expect eri.send(Server.desk.list(pile, Query {})).rows.map(it => it.status.label)
         == [model.status()]
+    }
+
+    // Di always has cornstarch, so any draft that's left comes out the same.
+    if model.draft_is_current == false {
+      expect eri.send(one_press(eri, id))
+      shown = di.send(Server.questions.one(id))
+      expect shown.answer?.outline?.steps.map(it => it.name) == ["Cornstarch"]
+      expect shown.checks.size == model.sent and not shown.checks.any(it => it.is_open)
     }
   })
 }

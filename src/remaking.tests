@@ -4,9 +4,10 @@ import server/scenarios { TestClient, anonymous, checkpoint, wait }
 import ../share/amounts { Amount }
 import ../share/asking { Asked }
 import ../share/recipes { Recipe }
+import ../share/ticks { Tick }
 import ./account { joined }
 import ./bench
-import ./drafts
+import ./drafts { ShownDraft }
 import ./kitchen
 import ./library
 import ./main { play }
@@ -176,5 +177,51 @@ test "a press that was begun before a correction is refused, even if that's chan
     for ingredient in ["kuzu", "katakuriko"] { eri.send(Server.bench.identify(id, ingredient)) }
     eri.send(Server.drafts.make(id, chosen, []))
     expect eri.send(press) fails e and e.message.contains("changed which ingredient")
+  })
+}
+
+type Staple = sake | sherry | wine | water | sugar | honey | salt
+data Change { staple: Staple, is_avoid: Bool, is_ticked: Bool }
+type Changes = List<Change> where it.size <= 5
+
+test "one press does what making it again does, and only sends what was read" (
+  changes: Changes,
+  turns_down_sherry: Bool,
+) {
+  set_time_limit(2m)
+  play(() => {
+    (eri, ann) = (stocked_desk(), cook_with("Ann", [:sherry, :wine, :water, :sugar, :honey]))
+    chosen = substitution_id(eri, :mirin, :sake)
+    passed_over: List<Text> = if turns_down_sherry {
+      [substitution_id(eri, :sake, :sherry)]
+    } else {
+      []
+    }
+
+    (id, twin) =
+      (ann.send(Server.questions.ask(about_mirin())), ann.send(Server.questions.ask(about_mirin())))
+    eri.send(Server.drafts.make(id, chosen, passed_over))
+    tick_salt(ann)
+    for change in changes {
+      tick = if change.is_avoid {
+        Tick.avoids(change.staple.name)
+      } else {
+        Tick.has(change.staple.name)
+      }
+
+      ann.send(Server.kitchen.set(tick, change.is_ticked))
+    }
+
+    read = draft_of(eri, id)
+    if eri.post_call(Server.drafts.make(twin, chosen, passed_over)).status() != 200 {
+      expect eri.send(one_press(eri, id)) fails e and e.kind is :invalid
+      expect draft_of(eri, id) == read and sent_totals(ann, id) is none
+    } else if draft_of(eri, twin).outline == read.outline {
+      expect eri.send(one_press(eri, id))
+      expect ann.send(Server.questions.one(id)).answer?.outline == read.outline
+    } else {
+      expect not eri.send(one_press(eri, id)) and sent_totals(ann, id) is none
+      expect draft_of(eri, id) == ShownDraft { ..draft_of(eri, twin), question_id: id }
+    }
   })
 }
