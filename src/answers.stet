@@ -41,17 +41,7 @@ export mutation approve(
   }
 
   // The cook is shown the outline that the editor read, down to each amount and note.
-  claim if succeeds {
-    db.questions.row(seen.value.question_id) is some(answered)
-      and db.answers.row(seen.value.question_id) is some(answer)
-      and answered.corrections == seen.value.corrections
-      and db.checks_on(seen.value.question_id).replies() == seen.value.replies
-      and answer.message == message
-      and answer.plan is some(sent)
-      and seen.value.outline.shows(sent)
-      and seen.value.outline == Outline(db, sent, answered.asked.amount)
-  }
-
+  claim if succeeds { is_sent_as_read(db, seen.value, message) }
   claim db.answers.differs_only_at(old db.answers, seen.value.question_id)
 
   id = seen.value.question_id
@@ -76,6 +66,40 @@ export mutation remake_and_send(
   shown_lists: Ticks,
   message: LongText,
 ) -> Bool {
+  spec asked_id = seen.value.question_id
+  spec chosen = seen.value.outline.credit.id
+  spec can_be_made = readiness.can_be_drafted(old db, asked_id, chosen, seen.value.passed_over)
+
+  // A press goes through if the editor's page is up to date and the draft can be made again.
+  claim if succeeds { can_be_made }
+  claim if can_be_made
+      and drafts.current(editor, old db, asked_id) returns shown
+      and shown == seen.value
+      and old db.questions.row(asked_id) is some(waiting)
+      and readiness.kitchen_of(old db, waiting.cook_id).ticks == shown_lists {
+    succeeds
+  }
+
+  // What's sent is what "Make it again" would make now, and it's sent whenever that was read.
+  claim if succeeds {
+    drafts.build(old db, editor, asked_id, chosen, seen.value.passed_over) returns fresh
+      and result == (fresh.plan == access.draft(old db, editor, asked_id)?.plan)
+      and if result {
+        db.answers.row(asked_id)?.plan == fresh.plan
+      } else {
+        access.draft(db, editor, asked_id) == fresh
+      }
+  }
+
+  // The cook is never shown anything but the outline that the editor read.
+  claim if succeeds and result { is_sent_as_read(db, seen.value, message) }
+  claim if succeeds and not result { db.differs_only_in_drafting(old db) }
+  claim db.answers.differs_only_at(old db.answers, asked_id)
+
+  // No press answers or mails a cook a second time.
+  claim if succeeds { old db.answers.row(asked_id) is none }
+  claim cook_mail.queue_answer.calls.size == if succeeds and result { 1 } else { 0 }
+
   id = seen.value.question_id
   (question, draft) = awaiting_approval(db, editor, seen)
 
@@ -86,6 +110,7 @@ export mutation remake_and_send(
     message: has_changed,
   )
 
+  prove seen.value.outline.shows(draft.plan) and seen.value.passed_over == draft.passed_over
   drafts.make(editor, edit db, id, draft.plan.substitution, draft.passed_over)
   if access.draft(db, editor, id)?.plan != draft.plan { return false }
   lists = access.kitchen_behind(db, editor, question).ticks
@@ -93,12 +118,28 @@ export mutation remake_and_send(
     fail calls.invalid("These words mention {name}, which the cook now avoids. Nothing was sent.")
   }
 
+  spec read_plan = draft.plan
   send(edit db, edit tx, id, question, draft.plan, message)
+  prove Outline(db, read_plan, question.asked.amount) returns sent and sent == seen.value.outline
   true
+}
+
+spec fn is_sent_as_read(db: State, read: ShownDraft, message: Text) -> Bool {
+  db.questions.row(read.question_id) is some(answered)
+    and db.answers.row(read.question_id) is some(answer)
+    and answered.corrections == read.corrections
+    and db.checks_on(read.question_id).replies() == read.replies
+    and answer.message == message
+    and answer.plan is some(sent)
+    and Outline(db, sent, answered.asked.amount) returns outline
+    and read.outline == outline
+    and read.outline.shows(sent)
 }
 
 // Names something that an answer's words mention, and that the cook has only just come to avoid.
 fn missed_warning(db: State, shown: Ticks, latest: Ticks, sent: Plan, message: Text) -> Text? {
+  claim if shown == latest { succeeds and result is none }
+
   warned_of = state.avoided_ids(db.ingredients, shown)
   unseen = state.avoided_ids(db.ingredients, latest).filter(id => not warned_of.has(id))
   if unseen.is_empty() { return none }

@@ -89,6 +89,11 @@ export mutation make(
       and fidelity.is_faithful(db.substitutions, made.plan, waiting.asked)
   }
 
+  claim if succeeds {
+    build(old db, editor, question_id, substitution_id, passed_over) returns fresh
+      and access.draft(db, editor, question_id) == fresh
+  }
+
   draft = build(db, editor, question_id, substitution_id, passed_over)
   db.drafts.put(question_id, Private(drafts_owner, draft))
   db.new_replies.remove(question_id)
@@ -109,7 +114,7 @@ export query can_make(
   true
 }
 
-fn build(
+pub fn build(
   db: State,
   editor: Staff,
   question_id: Text,
