@@ -35,7 +35,7 @@ To check it, run `stet prove --thorough` and `stet test --thorough --scripts`. A
 - A new draft is current: it's for the cook's latest lists, suits them, and uses nothing retired. An editor can read a current draft, given that its ingredients are on the list, which the rules above see to.
 - An approval goes through exactly when the draft is current and is the one that the approval says was read. The answer then has that same outline, down to each amount and note.
 - "Make it again and send" is refused unless the draft can be made again, and goes through if it can and the editor's page is up to date. It makes just what "Make it again" would. That's sent exactly when it has the old draft's lines and swaps, and the answer then has the outline that was read and the words that were typed. Otherwise it's saved as the draft, and nothing is sent.
-- That press is refused on an answered question, and after a reply or a correction that the editor hadn't seen. It queues one mail if it sends an answer, and none if it doesn't. Delivering the mail is only tested.
+- That press is refused on an answered question, and sends nothing after a reply or a correction that the editor hadn't seen. It queues one mail if it sends an answer, and none if it doesn't. Delivering the mail is only tested.
 - An answer in words alone carries no substitution, and is refused if the cook's lists or the draft have changed since they were read. The compiler checks that no mutation but these three calls `add_answer`, which is the only way to save an answer from outside the state's module. It also checks that the server never calls `Seen.of`, with which it could approve a draft for itself.
 - For a name that wasn't listed, an editor's choice of any listed ingredient goes through until the answer is sent, and the same choice changes nothing (src/bench.stet). Each later, different choice is counted, and no answer is sent if that count has moved since it was read.
 
