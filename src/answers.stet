@@ -52,7 +52,10 @@ export mutation approve(
 
   prove readiness.has_current_draft(db, id)
   seen.check_unchanged(ShownDraft(db, editor, id, question, draft), message: has_changed)
+  prove seen.value.outline.shows(draft.plan)
+  spec read_plan = draft.plan
   send(edit db, edit tx, id, question, draft.plan, message)
+  prove Outline(db, read_plan, question.asked.amount) returns sent and sent == seen.value.outline
 }
 
 // Makes a draft again, and sends it if it comes out as the editor read it. If it doesn't, nobody
