@@ -2,7 +2,7 @@
 
 The question desk of a Japanese recipe site. A cook says which ingredient they're missing and what it's there for, and ticks what they have and avoid. An editor picks or writes a substitution. The app replaces whatever the cook lacks with other saved substitutions, two levels deep, and scales the amounts to their dish. The editor reads that draft and sends it. If it has gone out of date, one press makes it again, and sends it if it comes out the same. If the cook is one ingredient short, or may have meant another job, the editor can first send them a check, which they reply to with Yes or No.
 
-[NOTES.md](NOTES.md) has the rules.
+[NOTES.md](NOTES.md) has the rules, and [REVIEWS.md](REVIEWS.md) has the known bugs.
 
 ## Starting it
     ADMIN_EMAIL=you@example.com ADMIN_PASSWORD=… stet run --watch
@@ -14,16 +14,16 @@ Anyone can join as a cook, with a mailed code, which `stet run` prints. On the P
 To check it, run `stet prove --thorough` and `stet test --thorough --scripts`. A few tests need Chromium.
 
 ## What's proved
-**For every mutation, including any that's added later** (src/rules.stet, with suitability.stet and fidelity.stet). These are also checked at each change.
+**For every change to the saved data, even by code that's added later** (src/rules.stet, with suitability.stet and fidelity.stet). These are also checked at each change.
 - When a draft is saved, and again when it's sent, it ends only in ingredients that the cook has. None of its ingredients is the one being replaced, or one that they avoid by name or by kind. None of its substitutions is retired.
-- When a draft is saved, it's built on a substitution for the ingredient and the job that were asked about. Its lines are just that substitution's parts, in order, with their jobs and amounts. The same goes for the lines under each swap, and a swap is for its own line's ingredient and job.
-- The only substitution that can be sent is the one in the question's saved draft. If the cook's lists have changed since that was saved, making it again from their present lists has to give just the same lines and swaps.
+- When a draft is saved, it's built on a substitution for the ingredient and the job that were asked about. It has just that substitution's parts, in order, with their jobs and amounts. A swap, which stands in for a missing part, is for that part's ingredient and job, and has just its own parts too.
+- The only substitution that can be sent is the one in the question's saved draft. If the cook's lists have changed since that was saved, making it again from their present lists has to give just the same parts and swaps.
 - Only an editor sends an answer, in their own name. A saved answer is never edited or removed.
 - Only a cook changes their own lists, and asks or withdraws their own questions. A question keeps all that its cook wrote.
-- A question's ingredient only changes if the cook typed a name that wasn't listed, and its job only when its own cook says Yes to a check of that very job. Neither changes once it's answered, and it's then left with no draft and no open check.
+- A question's ingredient only changes if the cook typed a name that wasn't listed, and its job only when its own cook says Yes to a check of that very job. Either change leaves it with no draft and no open check, and neither can happen once it's answered.
 - Only an editor sends a check, in their own name, and it lists no ingredient that the cook then avoids by name or by kind. A question has one open at most, and none once it's answered.
 - Only a question's own cook replies, and only to its open check. That changes none of their ticks but Have, and only for ingredients that the check listed. No check or reply is edited, and none is removed unless its question is withdrawn.
-- An ingredient keeps its name, spelling aside, while a cook has ticked it, a question is about it, a check lists it or a sent answer has it at any level.
+- An ingredient keeps its name, apart from such things as capitals and spacing, while a cook has ticked it, a question is about it, a check lists it or a sent answer has it at any level.
 - Only editors change ingredients and substitutions, or save drafts. A substitution uses listed ingredients, each in its own measure. It can be retired, but not edited.
 
 **For what a cook saves** (src/kitchen.stet and questions.stet):
@@ -33,29 +33,32 @@ To check it, run `stet prove --thorough` and `stet test --thorough --scripts`. A
 **For making and sending a draft** (src/drafts.stet and answers.stet, with readiness.stet):
 - A draft is made exactly when the question is waiting, the editor's substitution is in use and is for what was asked, and the cook can come by each of its parts within two lookups. Those may use any saved substitution that isn't retired or turned down.
 - A new draft is current: it's for the cook's latest lists, suits them, and uses nothing retired. An editor can read a current draft, given that its ingredients are on the list, which the rules above see to.
-- An approval goes through exactly when the draft is current and is the one that the approval says was read. The answer then has that same outline, down to each amount and note.
-- "Make it again and send" is refused unless the draft can be made again, and goes through if it can and the editor's page is up to date. It makes just what "Make it again" would. That's sent exactly when it has the old draft's lines and swaps, and the answer then has the outline that was read and the words that were typed. Otherwise it's saved as the draft, and nothing is sent.
-- That press is refused on an answered question, and sends nothing after a reply or a correction that the editor hadn't seen. It queues one mail if it sends an answer, and none if it doesn't. Delivering the mail is only tested.
-- An answer in words alone carries no substitution, and is refused if the cook's lists or the draft have changed since they were read. The compiler checks that no mutation but these three calls `add_answer`, which is the only way to save an answer from outside the state's module. It also checks that the server never calls `Seen.of`, with which it could approve a draft for itself.
-- For a name that wasn't listed, an editor's choice of any listed ingredient goes through until the answer is sent, and the same choice changes nothing (src/bench.stet). Each later, different choice is counted, and no answer is sent if that count has moved since it was read.
+- "Approve and send" goes through exactly when the draft is current and is the one that the editor's page has.
+- "Make it again and send" is refused if the question is answered or the draft can't be made again. Otherwise it goes through if the editor's page is up to date, and makes just what "Make it again" would. That's sent if it has the old draft's parts and swaps. If not, it's only saved as the draft.
+- With either button, the answer that's saved is the draft on the editor's page, down to each amount and note, with their words.
+- "Make it again and send" asks for one mail if it sends an answer, and for none if it doesn't. The rest of the mail is only tested.
+- An answer in words alone carries no substitution. It's refused if the editor's page is behind on the cook's lists or the draft. That it goes through otherwise is only tested.
+- Only those three ways send an answer, and the server can't approve a draft by itself. Each sends nothing if the editor's page is behind on a reply, or on a correction of the ingredient.
+- For a name that wasn't listed, an editor can choose any listed ingredient until the answer is sent, and the same choice again changes nothing (src/bench.stet). Changing that choice is a correction. The first choice isn't one, so it stops no answer in words.
 
 **For checks and replies** (src/checks.stet, replies.stet and search.stet, with readiness.stet):
-- A check is saved, as it was written, exactly when its question is waiting and has none open, it asks only what NOTES.md allows, and there's been no correction or reply since it was begun. A cancellation goes through exactly when that very check is open.
+- A check is saved, as it was written, exactly when its question is waiting and has none open, it asks only what NOTES.md allows, and the editor's page isn't behind on a reply or a correction. A cancellation goes through exactly when that very check is open.
 - A reply goes through exactly when it's the cook's own, that very check is open, and it says Yes or No to just what's still asked, or has words if nothing is. One that's refused changes nothing.
-- Yes ticks Have and No clears it, and whatever the cook avoids keeps its ticks. If their lists change, their older drafts are stopped, and if they only confirm them, none is. Yes to the job makes it the question's job, and otherwise the question and its draft stay.
-- Each reply is counted, and no answer is sent if that count has moved since it was read.
-- The search finds just those ingredients of which one would alone bring a substitution within the cook's reach. Giving it their lists, and naming and sorting what it finds, are only tested.
+- Yes ticks Have and No clears it, and whatever the cook avoids keeps its ticks. A reply that changes their lists puts their drafts out of date, and one that only confirms them doesn't. Yes to the job makes it the question's job, and otherwise the question and its draft stay.
+- The search behind "Any one of these would do" finds each ingredient that would alone let the cook make a substitution, and no other. That it's given the right lists, and the names and order on the screen, are only tested.
+
+**The proofs about answers and checks go by what the editor's page has at the press, and not by what the editor has read.** A page keeps itself up to date, so it's the page's job to stop an answer or a check that was begun before a change. That's only tested, and has a known bug: if an editor leaves the page or reloads it, words that they typed before a reply come back, and are sent at the first press.
 
 **For what a cook is told** (src/privacy.stet and questions.stet):
-- They're shown only their own questions, each with the answer that was sent, or with none if none was.
+- They're shown only their own questions. Each has the answer that was sent, with its message, ingredients and swaps, or has none if none was. That they read the right amounts, notes and editor's name is only tested.
 - Drafts make no difference to any result or refusal when they read, tick, ask, withdraw, reply to a check or change their name. Making a draft changes nothing else but the desk's mark "Cook replied", which makes no difference to them either.
 - Another cook's lists make no difference to anything that they read.
 
-The last two cover the exports that privacy.stet lists, which are all that a cook can call but those for joining, signing in and out, and passwords. They say nothing of how long a call takes, or of the time that's in a new question's id.
+The last two cover the calls that privacy.stet lists. Those are all that a cook can make, apart from joining, signing in and out, and passwords. They say nothing of how long a call takes, or of the time that's in a new question's id.
 
 **For the "measure out" list** (src/outline.stet and share/amounts.stet):
-- It has each of the plan's unswapped ingredients once, under its own name, and nothing else. The steps below it have the ingredients, jobs and swaps of the plan's lines, in order.
-- Rounding keeps an amount's measure, and moves it by at most 0.7 ml, 0.5 g or ⅛ piece, with a thousandth to spare for floats. From a teaspoon, a gram or a piece upward, it moves it by at most an eighth of itself. That's for amounts up to a billion ml, grams or pieces. Scaling them, adding them up and writing them out are only tested.
+- It has each of the draft's ingredients that isn't swapped, once, under its own name, and nothing else. The steps below it have the draft's ingredients, jobs and swaps, in order.
+- Rounding never changes how an amount is measured, and moves it by at most 0.7 ml, 0.5 g or ⅛ piece, with a thousandth to spare for floats. From a teaspoon, a gram or a piece upward, it moves it by at most an eighth of itself. That's for amounts up to a billion ml, grams or pieces. Scaling them, adding them up and writing them out are only tested.
 
 All of these proofs trust Stet's store and its sign-in, and say nothing of a call that panics. They stop before a result is encoded and drawn. The rules are about changes, so they don't look again at rows that an earlier release saved.
 
@@ -63,7 +66,7 @@ All of these proofs trust Stet's store and its sign-in, and say nothing of a cal
 - The amounts. Each step and total of drawn plans is compared with exact fractions. The text of drawn amounts is read back, and has to be within the limits in NOTES.md, which are tighter for small amounts than the proved ones. A cook's own amount has to be on each screen as it was entered.
 - That cooks learn nothing of each other's questions or checks, or of each other's lists by a write, and that editors' exports refuse them. src/access.tests finds each export by itself, so it also looks for a draft's leak through one that privacy.stet doesn't list.
 - That the page approves the draft that's on the editor's screen, and that a draft survives the trip there and back, even the largest. Also that it clears words that were typed for a wrongly chosen ingredient or an earlier job.
-- When the page offers "Make it again and send", and that it keeps the typed words. Also what that press does from a page that's behind the cook's lists, such as stopping for a new warning about words. Drawn changes to the lists compare it with "Make it again", and two editors' presses are raced.
+- When the page offers "Make it again and send", and that it keeps the typed words while the editor stays on the page. Also what that press does from a page that's behind the cook's lists, such as stopping for a new warning about words. Drawn changes to the lists compare it with "Make it again", and two editors' presses are raced.
 - That both sides read back each check and reply, oldest first, and the desk's tabs and marks. Drawn series of ticks, checks, replies and drafts are compared with a plain model, and a reply is raced against an answer, a cancellation and another reply.
 - The warning that an editor's words mention something that the cook avoids. Drawn messages and substitutions' notes are read back from each screen that shows them. A check's note is tried with examples.
 - Which of several substitutions is preferred, the suggestions, obstacles and other jobs that an editor is shown, and the wording of a method.
