@@ -29,3 +29,33 @@ Each of these was seen, and README.md or NOTES.md allows it.
 4. **A colleague's first choice of ingredient doesn't stop an answer in words.** Ann has Cornstarch, and asks about "Potato flour" for thickening. Ken said that it's Katakuriko just before Eri's "We don't know it." arrived. Ann got "No substitute this time" under "Instead of Katakuriko", though a draft could have been made.
 5. **A mail that the relay refuses is never sent, and only the log says so.** After one "552 mailbox full", the server gave up on an answer's mail. A mail that was deferred with 451 arrived five minutes later.
 6. **One press doesn't send a draft that comes out differently,** though the ticket asks that it does. That's the open question in NOTES.md. It held back 103 of the 677 drafts that could be made again above, and keeps the brief's rule that an editor checks each one.
+
+## 2027-01-08, of a4638ad
+
+### What was tried
+This looked where the review above didn't, mostly with the built server and a real Chromium. The code is the same, so that review's two bugs are still open.
+- **Cooks' forms.** Amounts in English, German, French, Spanish and Arabic browsers, half-typed names in the picker, ticks made offline or on another device, Back in the middle of a reply, and a second cook on the same browser.
+- **Editors' forms.** Two editors marking one ingredient, the list changing under an open form, double clicks, words typed for another question or a wrong ingredient, a question that's withdrawn or answered meanwhile, and odd pages of the desk.
+- **Accounts.** Joining with an invited address, an editor acting on an admin, a demotion while a page is open, and two admins demoting each other at once, 150 times.
+- **Mail.** Addresses with accents or quotes, one cook's deferred mail ahead of another's, and a kill with mail waiting.
+- **Size.** With 1,000 more ingredients and 3,000 substitutions, the kitchen and the editors' tables were each drawn in 0.6 s or less, as was a cook's list of 500 answers. With 120 substitutions for each of eight ingredients that stand in for each other, a question's data took 0.5 s.
+
+Backups weren't tried, since this copy of Stet lacks the tool that `stet deploy docker` needs.
+
+No draft was wrong, and nothing reached the wrong person. There's one new bug, which needs a rename at an unlucky moment. Each example begins with the starter set.
+
+### Bug
+**A rename changes the food that someone has chosen and not yet sent, with no warning.**
+- Input: on Ask, Ann types "Ku", picks Kuzu from the list, and chooses Thickening. Ken renames Kuzu to Arrowroot, which is allowed, since nothing saved has it. Twenty seconds later Ann's field still says Kuzu, and she presses "Send to the editors".
+- Right answer: the question isn't saved as one about a food that she never chose. NOTES.md says "No rename changes which food a cook's tick, question, check or answer names." If she types the whole name and doesn't pick it, the form does refuse.
+- What it did: it saved "Instead of Arrowroot", and kept no trace of her word. An editor can't correct that ("The cook chose this question's ingredient"), and Ken can't undo the rename ("A question is about this").
+- A check does the same. Eri picked Tahini under "Do you have…?", and Ken renamed it to Almond butter. Eri's form still said Tahini when she sent it, and Ann was asked "Do you have Almond butter?"
+- So does a tick that's delayed. Ann ticked Have for Tahini while her connection was down for a few seconds, and Ken made that rename. Her kitchen then had Almond butter ticked, with no notice.
+
+### For the owner to decide
+Each of these was seen, and README.md or NOTES.md allows it or doesn't say.
+1. **One tick makes a wrong measure permanent.** Eri added Tofu and left the form at "By spoon or ml", with no hint that this can't be changed. Once Ann had ticked it, it couldn't be renamed out of the way either. A question about 300 g of it is refused, even by "It isn't on the list". So is one about 30 g of the starter set's White miso.
+2. **Revising a note forgets how often the substitution was sent.** Wine and water for Sake had been sent twice, and was preferred. After one character was added to its note, its count was 0, and the same cook's draft used Dry sherry.
+3. **A disabled cook's questions stay on the desk, unmarked.** Eri answered one with no hint that Ann couldn't sign in. No mail went, and none followed when Ann was enabled again.
+4. **An editor can take a colleague's name, even on answers that were sent.** Eri changed her name to Al, which an admin had, and her earlier answer was then credited to Al.
+5. **A cancelled check can still be mailed.** The relay deferred the mail, and Eri cancelled the check. Ann was later sent "An editor needs your reply".
