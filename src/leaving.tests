@@ -1,11 +1,19 @@
 // What becomes of an editor's unsent words when they leave a question's page and come back.
 import test_tabs { BrowserTab, css }
 import server/scenarios { TestClient, checkpoint, wait }
+import ../share/amounts { Amount }
+import ../share/checking { Inquiry, Reply }
+import ../share/recipes { Job }
+import ./bench
+import ./drafts
 import ./main { play }
+import ./people { invited }
 import ./questions
-import ./remaking { sent_totals }
+import ./remaking { sent_totals, tick_salt }
 import ./replies
-import ./scenes { asking_for, cook_with, drafted_for_ann, saying, stocked_desk }
+import ./scenes {
+  asking_for, cook_with, drafted_for_ann, identified_for_ann, new_check, saying, stocked_desk,
+}
 
 with scenarios, test_tabs
 
@@ -75,4 +83,109 @@ test "an answer in words from before a reply is stopped once, however often it's
     tab.click("Send without a substitution")
     expect sent_words(bo, id) == words
   })
+}
+
+type Way = stay | reload | back | link | reopen
+type News = nothing | reply | new_job | correction
+
+// The editor is away in this way while the news comes.
+data Absence { way: Way, news: News }
+
+type Absences = List<Absence> where 2 <= it.size <= 4
+
+table Press | button: Str                   | field: Str      | fold: Str? {
+  approve   | "Approve and send"            | "A word to Ann" | none
+  remake    | "Make it again and send"      | "A word to Ann" | none
+  explain   | "Send without a substitution" | "Tell Ann why"  | "Nothing will work?"
+  check     | "Send the check"              | "A note to Ann" | "Check with Ann first?"
+}
+
+fn Press.unfold(self, tab: BrowserTab) {
+  if @fold is some(fold) and not tab.is_visible(@field) { tab.click(fold) }
+}
+
+// The question is left with a draft. A correction is changed back, so that only its count shows it.
+fn News.happen(self, ken: TestClient, ann: TestClient, id: Text) {
+  before = ken.send(Server.bench.open(id))
+  other_job: Job = if before.asked.job is :coating { :thickening } else { :coating }
+  match self {
+    :nothing => return
+    :reply | :new_job => {
+      ken.send(new_check(ken, id, Inquiry { job: other_job }))
+      reply = Reply { job: if self is :new_job { :yes } else { :no } }
+      ann.send(Server.replies.send(id, before.checks.size, reply))
+      if self is :reply { return }
+    }
+    :correction => {
+      for choice in ["kuzu", "katakuriko"] { ken.send(Server.bench.identify(id, choice)) }
+    }
+  }
+
+  ken.send(Server.drafts.make(id, ken.send(Server.bench.open(id)).suggestions[0].saved.id, []))
+}
+
+// Returns the tab that the editor ends up in.
+fn Way.follow(self, editor: TestClient, tab: BrowserTab, id: Str, meanwhile: fn()) -> BrowserTab {
+  if self is :back | :link { tab.click("Desk") }
+  if self is :reopen { tab.close() }
+  meanwhile()
+  wait(5s)
+  match self {
+    :stay => {}
+    :reload => tab.reload()
+    :back => tab.back()
+    :link => tab.click("Katakuriko")
+    :reopen => return editor.open_tab("/desk/{id}")
+  }
+
+  copy tab
+}
+
+fn expect_as_if_they_had_stayed(press: Press, absences: [Absence]) {
+  play(() => {
+    (eri, ann, id) = identified_for_ann(Amount { number: 1, unit: :tbsp })
+    (ken, _) = invited("Ken", :editor)
+    var tab = eri.open_tab("/desk/{id}")
+    press.unfold(tab)
+    tab.type(press.field, "Early words")
+    var are_cleared = false
+    for absence in absences {
+      tab = absence.way.follow(eri, tab, id, () => absence.news.happen(ken, ann, id))
+      wait(5s)
+      press.unfold(tab)
+      if absence.news is :new_job | :correction or (press is :check and absence.news is :reply) {
+        expect are_cleared or tab.has_text(css("body"), "Early words")
+        are_cleared = true
+      }
+
+      expect tab.value(press.field) == if are_cleared { "" } else { "Early words" }
+    }
+
+    if are_cleared { return }
+    if press is :remake {
+      tick_salt(ann)
+      wait(5s)
+    }
+
+    if absences.any(it => it.news is :reply) {
+      tab.click(press.button)
+      expect sent_words(ann, id) is none and is_told_why(tab)
+      expect tab.value(press.field) == "Early words"
+    }
+
+    tab.click(press.button)
+    shown = ann.send(Server.questions.one(id))
+    expect (shown.answer?.message else shown.checks.last()?.inquiry.note else "") == "Early words"
+  })
+}
+
+test "no way of leaving gets words past any news, whichever button would send them" {
+  set_time_limit(2m)
+  absence = Absence { way: each(Way.all), news: each(News.all) }
+  expect_as_if_they_had_stayed(each(Press.all), [absence])
+}
+
+test "nor does leaving several times" (press: Press, absences: Absences) {
+  set_time_limit(2m)
+  expect_as_if_they_had_stayed(press, absences)
 }
