@@ -1,7 +1,7 @@
 # Notes
 
 ## Open questions
-- Should "Make it again and send" send a draft that comes out differently from the one on the editor's screen? The ticket says that one press sends it, but the brief has an editor check each draft first, and nobody would have read this one. For now it's made and shown, and waits for "Approve and send". That's always so if a swap was retired, and often if the cook gained or lost an ingredient that the draft names.
+None.
 
 ## Rules that always hold
 Who may see and do what:
@@ -34,7 +34,7 @@ Checks and replies:
 - Only an open check takes a reply, and that's saved whole or not at all.
 - A reply changes only that cook's Have ticks, and only for the ingredients that its check asked about.
 - A question's job changes only when its own cook says Yes to that very job, and nothing made for the old job can then be sent.
-- An answer of either kind that was begun before a reply is refused.
+- No answer of either kind that was begun before a reply goes out at the first press, wherever the editor has been. Nor does leaving or reloading get an answer or a check past a reply, a change of job or a correction.
 
 ## Other rules
 - Avoiding wins over having. A cook can tick both, and the ingredient isn't used.
@@ -60,7 +60,7 @@ Checks and replies:
 - If those words mention anything that the cook avoids, by name or by kind, one warning names each such ingredient once, and each such note is flagged. The editor sees it before sending, and can still send. The cook's goes by their lists as they are now.
 - A substitution that an editor writes for one question is saved at once, and is then offered for others.
 - A cook can ask about an ingredient that isn't listed, and an editor then says which it is. The cook's own name for it is kept, and shown to both. If the cook's unit doesn't fit it, the answer is for the substitution's own amount, and says so.
-- Any editor can choose again until the answer is sent, and the latest choice stands. A different choice discards the draft, and an answer that was begun before it is refused. Words that were being typed are cleared, and quoted in a notice. The same choice changes nothing.
+- Any editor can choose again until the answer is sent, and the latest choice stands. A different choice discards the draft, and an answer that was begun before it is refused. Words that were being typed are cleared, and quoted on the page. The same choice changes nothing.
 - An ingredient that the cook picked, or that matched the name that they typed, can't be changed. Nor can one that was chosen before the app kept the cook's own word, since that looks the same.
 - An ingredient is never removed, no two share a name, and how it's measured can't change.
 - An ingredient can't be renamed while a cook has ticked Have or Avoid for it, a question is about it, any check lists it, or a sent answer uses it at any level. The form then saves nothing, and says why without naming the cook. Avoiding its kind doesn't count as a tick, and nor does a mention in a check's note, a reply or an answer's words. Its description, shelf and kinds can always change, and so can its spelling, if that's still the same name.
@@ -70,7 +70,7 @@ Checks and replies:
 
 Sending an out-of-date draft with one press:
 - Wherever a draft offers "Make it again", and nowhere else, it offers "Make it again and send". That makes it afresh, from the same substitution and with the same swaps turned down.
-- If it comes out with just the same lines and swaps, it's sent as any answer is, with the typed words and in the name of the editor who pressed. Otherwise it replaces the old draft and isn't sent. The editor is told so, and their words stay.
+- If it comes out with just the same lines and swaps, it's sent as any answer is, with the typed words and in the name of the editor who pressed. Otherwise it replaces the old draft, and waits for "Approve and send". The editor is told so, and their words stay.
 - The press is refused, with the reason, if the draft can't be made, or the question has been answered or withdrawn. As with an approval, it's also refused after a reply or a correction, or if a colleague has made a different draft. A refusal leaves the draft and the typed words as they were.
 - The warning about words is beside that button while it's offered. A press is refused if the words mention something that the cook has come to avoid since the editor's page last heard, so that the editor sees the warning first.
 
@@ -81,6 +81,7 @@ Checking with the cook:
 - A reply says Yes or No to every ingredient and to the job, and to nothing else. It may have up to 1,000 characters, which are required if there's nothing to say Yes or No to. Spaces alone count as no words, here and in a note.
 - Yes ticks Have, and No clears it. Older drafts are only stopped if that changes the lists.
 - An ingredient that the cook has come to avoid is marked so and isn't asked, and its ticks stay. A reply from a page that still asks it is refused.
-- Yes to the job makes it the question's job and discards the draft. Words that an editor was typing are cleared, and quoted in a notice. After any other reply their words are kept, and their next press is stopped once.
+- Yes to the job makes it the question's job and discards the draft. Words that an editor was typing are cleared, and quoted on the page. After any other reply the words of an answer are kept, and the next press that would send them is stopped once, even if they've been rewritten. An editor who had typed nothing is only stopped if their page was open.
+- An answer's words are kept on the editor's device until they're sent or discarded, or the editor signs out. If their form has gone, as after a colleague's answer, they're quoted at the top of the question's page.
 - A question with an open check is in the desk's tab "With the cook", and the cook's list says "Needs your reply". After the reply it's back in its old place in Waiting, marked "Cook replied" until an editor next makes a draft or sends a check.
 - Any editor can cancel an open check. An answer closes it too, and so does a different choice of ingredient, or the first one for an unlisted name. It then says that it needs no reply. A reply or a cancellation that's meant for it is refused, even if a newer check is open.

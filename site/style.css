@@ -33,8 +33,11 @@ h2 { font-family: var(--font-heading); font-size: 1.35rem }
 .field-pair { display: grid; grid-template-columns: repeat(auto-fit, minmax(11rem, 1fr)); gap: 1rem; align-items: start }
 .eyebrow { color: var(--muted-foreground); font-size: 0.75rem; font-weight: 600; letter-spacing: 0.07em; text-transform: uppercase }
 .typed { white-space: pre-line; overflow-wrap: anywhere }
-.draft > .alert { max-width: none; margin: 0 }
+.draft-card > .alert { max-width: none; margin: 0 }
 .titled { display: flex; flex-wrap: nowrap; align-items: center; justify-content: start; gap: 0.9rem; overflow-wrap: anywhere }
+
+/* Words that were typed for a form that has since gone. */
+main > .draft { padding: 0.75rem 1rem; border-radius: var(--radius); background: color-mix(in srgb, var(--warning) 14%, var(--card)); overflow-wrap: anywhere }
 
 .with-aside { display: grid; grid-template-columns: minmax(0, 1fr); gap: 1.5rem; align-items: start; overflow-wrap: anywhere }
 .lists { --gap: 0.5rem }

@@ -25,27 +25,33 @@ pub fn ShownAnswer.new(db: State, question: Question, answer: Answer) -> ShownAn
   }
 }
 
-// `seen` comes from the browser, so it's only compared. What's sent is the saved draft.
+// `seen` comes from the browser, so it's only compared. What's sent is the saved draft. `begun_at`
+// is how many replies there were when the words were begun, which may have been on an earlier page.
 export mutation approve(
   editor: Staff,
   edit db: State,
   edit tx: Tx,
   seen: Seen<ShownDraft>,
   message: LongText,
+  begun_at: Int? = none,
 ) {
   // A draft is sent if it's current and the editor has read it as it is now, and never otherwise.
   spec is_current = readiness.has_current_draft(old db, seen.value.question_id)
   claim if succeeds { is_current }
   claim if drafts.current(editor, old db, seen.value.question_id) returns shown {
-    succeeds == (is_current and shown == seen.value)
+    succeeds
+      == (is_current
+        and shown == seen.value
+        and has_no_reply_since(old db, seen.value.question_id, begun_at))
   }
 
   // The cook is shown the outline that the editor read, down to each amount and note.
   claim if succeeds { is_sent_as_read(db, seen.value, message) }
+  claim if succeeds { has_no_reply_since(db, seen.value.question_id, begun_at) }
   claim db.answers.differs_only_at(old db.answers, seen.value.question_id)
 
   id = seen.value.question_id
-  (question, draft) = awaiting_approval(db, editor, seen)
+  (question, draft) = awaiting_approval(db, editor, seen, begun_at)
   if drafts.why_outdated(db, editor, question, draft) is some(outdated) {
     fail calls.invalid("{outdated.reason} It wasn't sent.")
   }
@@ -68,16 +74,18 @@ export mutation remake_and_send(
   seen: Seen<ShownDraft>,
   shown_lists: Ticks,
   message: LongText,
+  begun_at: Int? = none,
 ) -> Bool {
   spec asked_id = seen.value.question_id
   spec chosen = seen.value.outline.credit.id
   spec can_be_made = readiness.can_be_drafted(old db, asked_id, chosen, seen.value.passed_over)
 
   // A press goes through if the editor's page is up to date and the draft can be made again.
-  claim if succeeds { can_be_made }
+  claim if succeeds { can_be_made and has_no_reply_since(db, asked_id, begun_at) }
   claim if can_be_made
       and drafts.current(editor, old db, asked_id) returns shown
       and shown == seen.value
+      and has_no_reply_since(old db, asked_id, begun_at)
       and old db.questions.row(asked_id) is some(waiting)
       and readiness.kitchen_of(old db, waiting.cook_id).ticks == shown_lists {
     succeeds
@@ -104,7 +112,7 @@ export mutation remake_and_send(
   claim cook_mail.queue_answer.calls.size == if succeeds and result { 1 } else { 0 }
 
   id = seen.value.question_id
-  (question, draft) = awaiting_approval(db, editor, seen)
+  (question, draft) = awaiting_approval(db, editor, seen, begun_at)
 
   // It doesn't matter which lists the saved draft was for, or who made it, since it's replaced.
   outline = Outline(db, draft.plan, question.asked.amount)
@@ -139,6 +147,10 @@ spec fn is_sent_as_read(db: State, read: ShownDraft, message: Text) -> Bool {
     and read.outline.shows(sent)
 }
 
+spec fn has_no_reply_since(db: State, question_id: Text, begun_at: Int?) -> Bool {
+  begun_at is none or begun_at == db.checks_on(question_id).replies()
+}
+
 // Names something that an answer's words mention, and that the cook has only just come to avoid.
 fn missed_warning(db: State, shown: Ticks, latest: Ticks, sent: Plan, message: Text) -> Text? {
   claim if shown == latest { succeeds and result is none }
@@ -153,13 +165,19 @@ fn missed_warning(db: State, shown: Ticks, latest: Ticks, sent: Plan, message: T
     .first_where(name => texts.any(text => text.contains(plain_name(name))))
 }
 
-// Fails unless the question is waiting, with no correction or reply since `seen` was read.
-fn awaiting_approval(db: State, editor: Staff, seen: Seen<ShownDraft>) -> (Question, Draft) {
+// Fails unless the question is waiting, with no correction or reply that the editor has missed.
+fn awaiting_approval(
+  db: State,
+  editor: Staff,
+  seen: Seen<ShownDraft>,
+  begun_at: Int?,
+) -> (Question, Draft) {
   id = seen.value.question_id
   question = access.waiting_question(db, editor, id)
   check_uncorrected(question, seen.value.corrections)
   replies = access.checks(db, editor, id).replies()
   seen.check_unchanged(ShownDraft { ..seen.value, replies }, message: has_replied)
+  check_begun_at(replies, begun_at)
   draft = access.draft(db, editor, id) else fail calls.invalid("That question has no draft.")
   (question, draft)
 }
@@ -191,6 +209,7 @@ export mutation explain(
   edit tx: Tx,
   seen: Seen<Reading>,
   reason: LongText,
+  begun_at: Int? = none,
 ) {
   // This is no way to send a draft, or to answer without the latest ingredient, lists and reply.
   claim if succeeds {
@@ -200,6 +219,7 @@ export mutation explain(
       and db.questions.row(seen.value.question_id) is some(answered)
       and answered.corrections == seen.value.corrections
       and db.checks_on(seen.value.question_id).replies() == seen.value.replies
+      and has_no_reply_since(db, seen.value.question_id, begun_at)
       and access.kitchen_behind(db, editor, answered).revision == seen.value.kitchen_revision
   }
 
@@ -216,6 +236,7 @@ export mutation explain(
   check_uncorrected(question, seen.value.corrections)
   replies = access.checks(db, editor, id).replies()
   seen.check_unchanged(Reading { ..seen.value, replies }, message: has_replied)
+  check_begun_at(replies, begun_at)
   if reason.is_blank() { fail calls.invalid("Tell the cook why.", field: "reason") }
   latest = Reading(db, editor, id, question)
   news = if latest.kitchen_revision == seen.value.kitchen_revision {
@@ -231,6 +252,13 @@ export mutation explain(
 fn check_uncorrected(question: Question, seen_corrections: Int) {
   if question.corrections != seen_corrections {
     fail calls.invalid("An editor has changed which ingredient this is. Your answer wasn't sent.")
+  }
+}
+
+// The code is the one that `check_unchanged` gives, so that the page can treat them alike.
+fn check_begun_at(replies: Int, begun_at: Int?) {
+  if begun_at is not none and begun_at != replies {
+    fail calls.invalid(has_replied).with_code("changed_elsewhere")
   }
 }
 

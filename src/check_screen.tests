@@ -65,7 +65,7 @@ test "an editor asks about a job, and still sees the one that the cook first gav
     // Words for the old job don't stay ready to send.
     desk.click("Nothing will work?")
     expect desk.value("Tell Cy why") == ""
-    expect desk.has_text(css("#notices"), "Nothing seasons like sake.")
+    expect desk.has_text(css("main > .draft"), "Nothing seasons like sake.")
     desk.click("Make a draft of 1 tbsp Dry sherry")
     desk.click("Approve and send")
     expect cy.open_tab("/questions").is_visible("1 tbsp Dry sherry")

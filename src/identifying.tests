@@ -41,7 +41,7 @@ test "a wrong choice can be corrected until the answer is sent, and takes its dr
     tab.click("Wrong ingredient?")
     tab.type("Ingredient", "Mirin")
     tab.click("That's the one")
-    expect tab.is_visible("Instead of Mirin") and tab.count(css(".draft")) == 0
+    expect tab.is_visible("Instead of Mirin") and tab.count(css(".draft-card")) == 0
     expect eri.send(approving) fails e and e.message.contains("which ingredient this is")
     expect gus.open_tab("/questions/{id}")
       .is_visible("Asked about “hon-mirin”, which an editor took to be Mirin.")
@@ -91,7 +91,7 @@ test "words that were typed for the wrong ingredient don't stay ready to send" w
     expect becomes_true(15s, () => tab.is_visible("Instead of Mirin"))
     tab.click("Nothing will work?")
     expect tab.value("Tell Gus why") == ""
-    expect tab.has_text(css("#notices"), "Nothing is like sake.")
+    expect tab.has_text(css("main > .draft"), "Nothing is like sake.")
   })
 }
 

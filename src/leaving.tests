@@ -1,9 +1,10 @@
 // What becomes of an editor's unsent words when they leave a question's page and come back.
-import test_tabs { BrowserTab, css }
+import test_tabs { BrowserTab, css, role }
 import server/scenarios { TestClient, checkpoint, wait }
 import ../share/amounts { Amount }
 import ../share/checking { Inquiry, Reply }
 import ../share/recipes { Job }
+import ./account { sign_in_by_form }
 import ./bench
 import ./drafts
 import ./main { play }
@@ -12,7 +13,8 @@ import ./questions
 import ./remaking { sent_totals, tick_salt }
 import ./replies
 import ./scenes {
-  asking_for, cook_with, drafted_for_ann, identified_for_ann, new_check, saying, stocked_desk,
+  asking_for, cook_with, do_you_have, drafted_for_ann, identified_for_ann, new_check, saying,
+  stocked_desk,
 }
 
 with scenarios, test_tabs
@@ -26,6 +28,10 @@ fn send_check(tab: BrowserTab, cook: Str, ingredient: Str) {
 
 fn sent_words(cook: TestClient, id: Str) -> Text? {
   cook.send(Server.questions.one(id)).answer?.message
+}
+
+fn is_on_device(tab: BrowserTab, words: Str) -> Bool {
+  tab.stored_keys(:unsent).any(key => tab.stored(:unsent, key)?.contains(words) == true)
 }
 
 fn is_told_why(tab: BrowserTab) -> Bool {
@@ -85,6 +91,84 @@ test "an answer in words from before a reply is stopped once, however often it's
   })
 }
 
+test "words that were erased before a reply stop nothing, but rewriting them after it is no way past" {
+  play(() => {
+    (eri, ann, id) = drafted_for_ann()
+    eri.send(new_check(eri, id, Inquiry { note: "Which dish?" }))
+    (tab, is_erased_first) = (eri.open_tab("/desk/{id}"), each(true, false))
+    tab.type("A word to Ann", "Early words")
+    if is_erased_first { tab.type("A word to Ann", "") }
+    ann.send(Server.replies.send(id, 0, Reply { words: "Teriyaki" }))
+    tab.reload()
+    tab.type("A word to Ann", "")
+    tab.type("A word to Ann", "Enjoy!")
+    tab.click("Approve and send")
+    expect (sent_words(ann, id) == "Enjoy!") == is_erased_first
+  })
+}
+
+test "being stopped in one tab doesn't let another tab's words past" {
+  play(() => {
+    (eri, ann, id) = drafted_for_ann()
+    eri.send(new_check(eri, id, Inquiry { note: "Which dish?" }))
+    tabs = [eri.open_tab("/desk/{id}"), eri.open_tab("/desk/{id}")]
+    for i, tab in tabs { tab.type("A word to Ann", "Words {i}") }
+    ann.send(Server.replies.send(id, 0, Reply { words: "Teriyaki" }))
+    for i, tab in tabs {
+      tab.reload()
+      tab.click("Approve and send")
+      expect sent_words(ann, id) is none and tab.value("A word to Ann") == "Words {i}"
+    }
+  })
+}
+
+test "words don't stay on the device once they're sent, or once the editor signs out" {
+  play(() => {
+    (eri, _, id) = drafted_for_ann()
+    tab = eri.open_tab("/desk/{id}")
+    tab.type("A word to Ann", "Early words")
+    wait(5s)
+    expect is_on_device(tab, "Early words")
+    if each(true, false) {
+      tab.click("Approve and send")
+    } else {
+      tab.click("Account menu")
+      tab.click("Sign out")
+      sign_in_by_form(tab, "eri", "a-password")
+    }
+
+    wait(5s)
+    expect not is_on_device(tab, "Early words")
+  })
+}
+
+test "a reason of spaces alone is refused at its field" {
+  play(() => {
+    (eri, ann, id) = drafted_for_ann()
+    tab = eri.open_tab("/desk/{id}")
+    tab.click("Nothing will work?")
+    tab.type("Tell Ann why", "  ")
+    tab.click("Send without a substitution")
+    expect sent_words(ann, id) is none and tab.attribute("Tell Ann why", "aria-invalid") == "true"
+  })
+}
+
+test "the reason for stopping a press is in sight, though the button is far from the words" {
+  play(() => {
+    (eri, ann, id) = drafted_for_ann()
+    eri.send(new_check(eri, id, do_you_have([:honey])))
+    tab = eri.open_tab("/desk/{id}")
+    tab.resize(390, 600)
+    tab.type("A word to Ann", "Pity you have no honey.")
+    ann.send(Server.replies.send(id, 0, saying([(:honey, :yes)])))
+    tab.reload()
+    tab.click("Make it again and send")
+    wait(2s)
+    reason = tab.bounding_box(css(".form-error"))
+    expect 60.0 <= reason.y and reason.y + reason.height <= 540.0
+  })
+}
+
 type Way = stay | reload | back | link | reopen
 type News = nothing | reply | new_job | correction
 
@@ -101,7 +185,7 @@ table Press | button: Str                   | field: Str      | fold: Str? {
 }
 
 fn Press.unfold(self, tab: BrowserTab) {
-  if @fold is some(fold) and not tab.is_visible(@field) { tab.click(fold) }
+  if @fold is some(fold) and not tab.is_visible(role(:field, @field)) { tab.click(fold) }
 }
 
 // The question is left with a draft. A correction is changed back, so that only its count shows it.
@@ -154,11 +238,13 @@ fn expect_as_if_they_had_stayed(press: Press, absences: [Absence]) {
       wait(5s)
       press.unfold(tab)
       if absence.news is :new_job | :correction or (press is :check and absence.news is :reply) {
-        expect are_cleared or tab.has_text(css("body"), "Early words")
+        // A check's note is quoted as the news comes, and a reload then clears that notice.
+        is_quoted = not are_cleared and not (press is :check and absence.way is :reload)
+        if is_quoted { expect tab.has_text(css("body"), "Early words") }
         are_cleared = true
       }
 
-      expect tab.value(press.field) == if are_cleared { "" } else { "Early words" }
+      expect tab.value(role(:field, press.field)) == if are_cleared { "" } else { "Early words" }
     }
 
     if are_cleared { return }
@@ -170,7 +256,7 @@ fn expect_as_if_they_had_stayed(press: Press, absences: [Absence]) {
     if absences.any(it => it.news is :reply) {
       tab.click(press.button)
       expect sent_words(ann, id) is none and is_told_why(tab)
-      expect tab.value(press.field) == "Early words"
+      expect tab.value(role(:field, press.field)) == "Early words"
     }
 
     tab.click(press.button)

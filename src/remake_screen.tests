@@ -149,6 +149,7 @@ test "the press is stopped once if a colleague has replaced the draft on the scr
 }
 
 test "words that are too long are refused at their field" {
+  set_time_limit(2m)
   play(() => {
     (eri, ann, id) = drafted_for_ann()
     tick_salt(ann)

@@ -17,7 +17,8 @@ import ./questions_screen
 import ./reset_screens
 import ./welcome { Welcome }
 
-const config = site.Config {}
+// Otherwise an editor's unsent words would stay on a shared device.
+const config = site.Config { erase_unsent_at_sign_out: true }
 
 // This takes a screen's place if there's no such address, or if a query that the screen awaits is
 // refused.

@@ -1,5 +1,7 @@
 // Where an editor answers one question.
-import calls
+import calls { CallError }
+import drafts as unsent
+import editing { Draft }
 import widgets/relative_time { RelativeTime }
 import widgets/toasts
 import ../../src/answers
@@ -8,6 +10,7 @@ import ../../src/checks
 import ../../src/drafts
 import ../../src/ingredients { ListedIngredient }
 import ./answer_card { AnswerCard }
+import ./answer_words { Words, WordsField, begun_after }
 import ./check_card { CheckCard, Exchange }
 import ./check_form { CheckForm }
 import ./draft_card { DraftCard }
@@ -22,7 +25,8 @@ view BenchScreen(id: Text) at "/desk/{id}" in Shell {
   live draft = await Server.drafts.current(id)
   live all = await Server.ingredients.list()
   live corrections = @question.reading.corrections
-  live subject = "{@corrections} {@question.asked.job.name}"
+  live job_changes = @question.checks.count(it => it.reply?.job == :yes)
+  live subject = "{@corrections} {@job_changes}"
   live audience = Audience(@all, @question.lists, cook: @question.cook)
 
   <title>"Instead of {@question.name}"</title>
@@ -56,7 +60,13 @@ view BenchScreen(id: Text) at "/desk/{id}" in Shell {
       } else {
         // The keys clear whatever was typed for an ingredient or a job that has since changed.
         if @draft is some(draft) {
-          <DraftCard key={@subject} question={@question} draft={draft} audience={@audience}/>
+          <DraftCard
+            key={@subject}
+            question={@question}
+            subject={@subject}
+            draft={draft}
+            audience={@audience}
+          />
         }
         if @question.asked.subject is :listed(ingredient) {
           <Suggestions question={@question} ingredient={ingredient} draft={@draft} all={@all}/>
@@ -77,7 +87,7 @@ view BenchScreen(id: Text) at "/desk/{id}" in Shell {
             audience={@audience}
           />
         }
-        <ExplainForm key={@subject} question={@question} audience={@audience}/>
+        <ExplainForm key={@subject} question={@question} subject={@subject} audience={@audience}/>
       }
     </div>
   </div>
@@ -96,25 +106,44 @@ view CookCard(question: Bench, all: List<ListedIngredient>) {
   </aside>
 }
 
-view ExplainForm(question: Bench, audience: Audience) {
+view ExplainForm(question: Bench, subject: Str, audience: Audience) {
   live decision = calls.deciding_on(question.reading)
-  var reason = ""
+  var words = Draft<Words>.blank()
+
+  fn send(typed: Words) {
+    await Server.answers.explain(
+      @decision.seen,
+      typed.text,
+      begun_at: typed.begun_at,
+    ) catch refusal {
+      fail CallError { ..refusal, field: refusal.field.map(_ => "text") }  // as Words calls it
+    }
+  }
 
   <details>
     <summary>"Nothing will work?"</summary>
     <form
+      edits={edit @words}
+      key={subject}
       on.submit={
-        await Server.answers.explain(@decision.seen, form)
+        await send(form) catch refusal {
+          begun_at = await begun_after(refusal, question.id, @words.begun_at.value())
+          @words.begun_at.set(begun_at)
+          fail refusal
+        }
+
+        form.reset()
         toasts.show("Your answer has been sent.", kind: :success)
       }
     >
-      <div>
-        <label>
-          "Tell {question.cook} why"
-          <textarea name="reason" required on.input={@reason = value}></textarea>
-        </label>
-      </div>
-      <WordsWarning audience={audience} message={@reason}/>
+      <WordsField
+        words={edit @words}
+        label="Tell {question.cook} why"
+        replies={question.reading.replies}
+        required
+      />
+      <unsent.Autosave name="reason {subject}"/>
+      <WordsWarning audience={audience} message={@words.text.text()}/>
       <div><button>"Send without a substitution"</button></div>
     </form>
   </details>

@@ -1,35 +1,39 @@
 // A draft, for an editor to check and send.
 import calls
+import drafts as unsent
+import editing { Draft }
 import icons { Icon }
 import widgets/toasts
-import ../../share/recipes { LongText }
 import ../../src/answers
 import ../../src/bench { Bench }
 import ../../src/drafts { ShownDraft }
+import ./answer_words { Words, WordsField, begun_after }
 import ./outline_view { OutlineView }
 import ./wording { Audience, WordsWarning, notes_of }
 
-pub view DraftCard(question: Bench, draft: ShownDraft, audience: Audience) {
+// Its words are kept under `subject`.
+pub view DraftCard(question: Bench, subject: Str, draft: ShownDraft, audience: Audience) {
   // Going out of date disables approving, so it needn't also stop the draft that's made next.
   live decision = calls.deciding_on(ShownDraft { ..draft, outdated: none })
   live chosen = draft.outline.credit.id
   live still_works = Server.drafts.can_make(question.id, @chosen, draft.passed_over)
   live notes = notes_of(draft.outline)
   live can_remake = draft.outdated is not none and @still_works == true
-  var message = ""
+  var words = Draft<Words>.blank()
+  live message = Text(@words.text.text())
 
-  fn send(message: LongText, is_remade: Bool = false) {
-    if not is_remade {
-      await Server.answers.approve(@decision.seen, message)
-    } else if not await Server.answers.remake_and_send(@decision.seen, question.lists, message) {
-      toasts.show(came_out_differently, kind: :warning, duration: 20s)
-      return
+  // Returns false if the draft came out differently.
+  fn send(typed: Words, is_remade: Bool = false) -> Bool {
+    (seen, text, begun_at) = (@decision.seen, typed.text, typed.begun_at)
+    if is_remade {
+      return await Server.answers.remake_and_send(seen, question.lists, text, begun_at: begun_at)
     }
 
-    toasts.show("Your answer has been sent.", kind: :success)
+    await Server.answers.approve(seen, text, begun_at: begun_at)
+    true
   }
 
-  <article class="card stack draft">
+  <article class="card stack draft-card">
     <div class="row">
       <div class="two-lines"><h2>"Draft"</h2><small>"Made by {draft.editor}"</small></div>
       <span class="badge end"><Icon name={icons.eye_off}/>"Only editors see this"</span>
@@ -79,13 +83,33 @@ pub view DraftCard(question: Bench, draft: ShownDraft, audience: Audience) {
         </button>
       }
     </OutlineView>
-    <form id="send-draft" on.submit={await send(form)}>
-      <div>
-        <label>
-          "A word to {question.cook}"
-          <textarea name="message" placeholder="Optional" on.input={@message = value}></textarea>
-        </label>
-      </div>
+    <form
+      id="send-draft"
+      edits={edit @words}
+      key={subject}
+      on.submit={
+        is_sent = await send(form) catch refusal {
+          begun_at = await begun_after(refusal, question.id, @words.begun_at.value())
+          @words.begun_at.set(begun_at)
+          Window.scroll_to("send-draft")  // The reason goes here, and the button may be far above.
+          fail refusal
+        }
+
+        if is_sent {
+          form.reset()
+          toasts.show("Your answer has been sent.", kind: :success)
+        } else {
+          toasts.show(came_out_differently, kind: :warning, duration: 20s)
+        }
+      }
+    >
+      <WordsField
+        words={edit @words}
+        label="A word to {question.cook}"
+        replies={draft.replies}
+        placeholder="Optional"
+      />
+      <unsent.Autosave name="message {subject}"/>
       if not @can_remake {
         <WordsWarning audience={audience} message={@message} notes={@notes}/>
       }
