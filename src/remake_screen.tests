@@ -1,5 +1,5 @@
 // An editor sends an out-of-date draft with one press, through the page.
-import test_tabs { BrowserTab, becomes_true, css }
+import test_tabs { BrowserTab, becomes_true, css, role }
 import server/scenarios { checkpoint, wait }
 import ./drafts
 import ./kitchen
@@ -113,6 +113,31 @@ test "a draft that comes out differently is shown, with the words, for the edito
     tab.click("Approve and send")
     expect sent_totals(ann, id) == "3 tbsp Sake, 1 tbsp Sugar"
     expect ann.send(Server.questions.one(id)).answer?.message == "Simmer it well."
+  })
+}
+
+test "words outlast a draft that comes out differently, and its notice doesn't outlast the answer" {
+  play(() => {
+    (eri, ann, id) = drafted_for_ann()
+    ann.send(Server.kitchen.set(:has("sake"), true))
+    tab = eri.open_tab("/desk/{id}")
+    tab.type("A word to Ann", "Simmer it well.")
+    tab.click(button)
+    match each("reload", "back", "stay") {
+      "reload" => tab.reload()
+      "back" => {
+        tab.click("Substitutions")
+        tab.back()
+      }
+      else => {}
+    }
+
+    expect tab.value(role(:field, "A word to Ann")) == "Simmer it well."
+    tab.click("Approve and send")
+    expect sent_totals(ann, id) == "3 tbsp Sake, 1 tbsp Sugar"
+    expect ann.send(Server.questions.one(id)).answer?.message == "Simmer it well."
+    expect tab.is_visible("Your answer has been sent.")
+    expect not tab.has_text(css("body"), "wasn't sent")
   })
 }
 
