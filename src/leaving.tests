@@ -7,10 +7,11 @@ import ../share/recipes { Job }
 import ./account { sign_in_by_form }
 import ./bench
 import ./drafts
+import ./kitchen
 import ./main { play }
 import ./people { invited }
 import ./questions
-import ./remaking { sent_totals, tick_salt }
+import ./remaking { drafted, sent_totals, tick_salt }
 import ./replies
 import ./scenes {
   asking_for, cook_with, do_you_have, drafted_for_ann, identified_for_ann, new_check, saying,
@@ -218,7 +219,7 @@ fn Way.follow(self, editor: TestClient, tab: BrowserTab, id: Str, meanwhile: fn(
     :stay => {}
     :reload => tab.reload()
     :back => tab.back()
-    :link => tab.click("Katakuriko")
+    :link => tab.click(css("a[href='/desk/{id}']"))
     :reopen => return editor.open_tab("/desk/{id}")
   }
 
@@ -274,4 +275,47 @@ test "no way of leaving gets words past any news, whichever button would send th
 test "nor does leaving several times" (press: Press, absences: Absences) {
   set_time_limit(2m)
   expect_as_if_they_had_stayed(press, absences)
+}
+
+// Each thing that an editor can press in a draft's card, and that leaves its words unsent.
+type Detour = remade | swapped | came_out_differently | refused | offline
+
+fn Detour.follow(self, tab: BrowserTab, cy: TestClient) {
+  if self is :came_out_differently { cy.send(Server.kitchen.set(:has("mirin"), true)) }
+  if self is :remade | :refused | :offline { tick_salt(cy) }
+  wait(5s)
+  if self is :refused { tab.set_network(:late_request(2s)) }
+  if self is :offline { tab.set_network(:offline) }
+  tab.click(match self {
+    :remade => "Make it again"
+    :swapped => "Try another swap for Mirin"
+    :came_out_differently | :refused | :offline => "Make it again and send"
+  })
+
+  if self is :refused { cy.send(Server.kitchen.set(:avoids("ketchup"), true)) }
+  if self is :offline { wait(1m) }
+  tab.set_network(:ok)
+  wait(if self is :came_out_differently { 1s } else { 1m })
+}
+
+test "words stay until they're sent, and then nothing says that they weren't" {
+  set_time_limit(2m)
+  play(() => {
+    (eri, cy) =
+      (stocked_desk(), cook_with("Cy", [:dashi, :soy_sauce, :sake, :sugar, :honey, :water]))
+    id = drafted(eri, cy, asking_for(6, :tbsp, :mentsuyu, :seasoning))
+    var tab = eri.open_tab("/desk/{id}")
+    tab.type("A word to Cy", "No ketchup!")
+    each(Detour.all).follow(tab, cy)
+    tab = each(Way.all).follow(eri, tab, id, () => {})
+    wait(1s)
+    expect sent_words(cy, id) is none and tab.value(role(:field, "A word to Cy")) == "No ketchup!"
+
+    is_current = tab.is_enabled("Approve and send")
+    tab.click(if is_current { "Approve and send" } else { "Make it again and send" })
+    expect sent_words(cy, id) == "No ketchup!" and tab.is_visible("Your answer has been sent.")
+    for doubt in ["wasn't sent", "Nothing was sent", "been saved"] {
+      expect not tab.has_text(css("body"), doubt)
+    }
+  })
 }
