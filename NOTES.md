@@ -70,7 +70,7 @@ Checks and replies:
 
 Sending an out-of-date draft with one press:
 - Wherever a draft offers "Make it again", and nowhere else, it offers "Make it again and send". That makes it afresh, from the same substitution and with the same swaps turned down.
-- If it comes out with just the same lines and swaps, it's sent as any answer is, with the typed words and in the name of the editor who pressed. Otherwise it replaces the old draft, and waits for "Approve and send". The editor is told so, and their words stay.
+- If it comes out with just the same lines and swaps, it's sent as any answer is, with the typed words and in the name of the editor who pressed. Otherwise it replaces the old draft, and waits for "Approve and send". The editor is told so on the draft, until it's sent or goes out of date again. Their words stay, even through a reload.
 - The press is refused, with the reason, if the draft can't be made, or the question has been answered or withdrawn. As with an approval, it's also refused after a reply or a correction, or if a colleague has made a different draft. A refusal leaves the draft and the typed words as they were.
 - The warning about words is beside that button while it's offered. A press is refused if the words mention something that the cook has come to avoid since the editor's page last heard, so that the editor sees the warning first.
 

@@ -21,6 +21,13 @@ pub view DraftCard(question: Bench, subject: Str, draft: ShownDraft, audience: A
   live can_remake = draft.outdated is not none and @still_works == true
   var words = Draft<Words>.blank()
   live message = Text(@words.text.text())
+  var came_out_differently = false
+
+  task forget_difference {
+    run while draft.outdated is not none
+
+    @came_out_differently = false
+  }
 
   // Returns false if the draft came out differently.
   fn send(typed: Words, is_remade: Bool = false) -> Bool {
@@ -62,6 +69,11 @@ pub view DraftCard(question: Bench, subject: Str, draft: ShownDraft, audience: A
         "Make it again and send"
       </button>
     </div>
+    if @came_out_differently {
+      <p class="alert warning" role="alert">
+        "The draft came out differently, so it wasn't sent. Read it, and then approve it."
+      </p>
+    }
     // The warning goes beside whichever button can send the words.
     if @can_remake {
       <WordsWarning audience={audience} message={@message} notes={@notes}/>
@@ -95,12 +107,16 @@ pub view DraftCard(question: Bench, subject: Str, draft: ShownDraft, audience: A
           fail refusal
         }
 
+        // The call went through either way, so words that weren't sent have to be entered afresh.
+        typed = @words.value()
+        form.reset()
         if is_sent {
-          form.reset()
           toasts.show("Your answer has been sent.", kind: :success)
-        } else {
-          toasts.show(came_out_differently, kind: :warning, duration: 20s)
+        } else if typed is some(unsent_words) {
+          @words.set(unsent_words)
         }
+
+        @came_out_differently = not is_sent
       }
     >
       <WordsField
@@ -121,6 +137,3 @@ pub view DraftCard(question: Bench, subject: Str, draft: ShownDraft, audience: A
     </form>
   </article>
 }
-
-const came_out_differently =
-  "The draft came out differently, so it wasn't sent. Read it, and then approve it."
