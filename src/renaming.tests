@@ -16,7 +16,7 @@ import ./scenes {
 
 with scenarios
 
-fn rename(editor: TestClient, from: Str, to: Str) {
+pub fn rename(editor: TestClient, from: Str, to: Str) {
   saved = listed(editor, from)
   change = Edit.of(saved.details, Ingredient { ..saved.details, name: to })
   _ = editor.send(Server.ingredients.update(saved.id, change))
