@@ -1,13 +1,15 @@
 // An ingredient is renamed after someone has chosen it, and before their choice is saved.
-import test_tabs { css }
-import server/scenarios { checkpoint, wait }
+import test_tabs { BrowserTab, css }
+import server/scenarios { TestClient, checkpoint, wait }
+import ../share/asking { Asked }
 import ../share/ticks { Ticks }
 import ./kitchen
+import ./library { type_part }
 import ./main { play }
 import ./people { invited }
 import ./questions
 import ./renaming { rename }
-import ./scenes { asking_for, cook_with, stocked_desk }
+import ./scenes { about_mirin, asking_for, cook_with, stocked_desk }
 
 with scenarios, test_tabs
 
@@ -73,5 +75,89 @@ test "a tick for tahini doesn't land on almond butter, whichever of them came fi
     expect ann.send(Server.kitchen.mine()) == Ticks {}
     expect tab.has_text(css("body"), tahini_is_renamed)
       and not tab.is_checked("{box} Almond butter")
+  })
+}
+
+// Every control that chooses an ingredient and saves something about it.
+table Chooser | field: Str?          | button: Str {
+  question    | "Ingredient"         | "Send to the editors"
+  check       | "Do you have…?"      | "Send the check"
+  identity    | "Ingredient"         | "That's the one"
+  recipe      | "Part 1: ingredient" | "Save"
+  revision    | "Part 1: ingredient" | "Save"
+  have        | none                 | "Have Salt"
+  avoid       | none                 | "Avoid Salt"
+  basics      | none                 | "I have all the basics"
+}
+
+// Chooses Salt, and leaves just the button to press.
+fn Chooser.open(self, eri: TestClient, ann: TestClient, id: Str, is_picked: Bool) -> BrowserTab {
+  tab = match self {
+    :question => ann.open_tab("/ask")
+    :check | :identity => eri.open_tab("/desk/{id}")
+    :recipe | :revision => eri.open_tab("/library")
+    :have | :avoid | :basics => return ann.open_tab("/kitchen")
+  }
+
+  if self is :question { tab.click("Seasoning") }
+  if self is :check { tab.click("Check with Ann first?") }
+  if self is :recipe {
+    tab.click("Write a substitution")
+    type_part(tab, "Instead of", "1", "tsp", "Kuzu", "Thickening")
+    tab.type("Part 1: job", "Thickening")
+  }
+
+  if self is :revision {
+    tab.type("Search", "kuzu")
+    tab.click("Change Kuzu for thickening")
+    tab.click("Revise")
+  }
+
+  tab.type(@field else "", if is_picked { "sal" } else { "Salt" })
+  tab.press(if is_picked or self is :check { "enter" } else { "tab" })
+  tab
+}
+
+fn is_salt_saved(eri: TestClient, ann: TestClient) -> Bool {
+  lists = ann.send(Server.kitchen.mine())
+  (lists.has + lists.avoids).has("salt")
+    or ann.send(Server.questions.mine()).any(question => {
+      question.asked.subject == :listed("salt")
+        or question.checks.any(it => it.inquiry.ingredients.has("salt"))
+    })
+    or eri.send(Server.library.list()).any(saved => {
+      saved.recipe.replaces.ingredient == "kuzu" and saved.recipe.parts[0].ingredient == "salt"
+    })
+}
+
+// Each is a series of renames, and whether Salt still has its name after them.
+const renames: List<(List<(Text, Text)>, Bool)> = [
+  ([("Salt", "MSG")], false),
+  ([("Salt", "Salt flakes")], false),
+  ([("Salt", " Ｓａｌｔ")], true),
+  ([("Salt", "MSG"), ("MSG", "salt")], true),
+]
+
+test "whatever is chosen, it's saved just if the ingredient still has the name that was read" {
+  set_time_limit(2m)
+  play(() => {
+    (eri, ann) = (stocked_desk(), cook_with("Ann", []))
+    id = ann.send(Server.questions.ask(Asked { ..about_mirin(), subject: :unlisted("Shio") }))
+    (chooser, (series, keeps_name)) = (each(Chooser.all), each(renames))
+
+    // A form can wait until its page has heard of the rename, but a tick is sent at once.
+    is_pressed_first = chooser.field is none or each(true, false)
+    tab = chooser.open(eri, ann, id, is_picked: is_pressed_first or each(true, false))
+    if is_pressed_first {
+      tab.set_network(:late_request(1s))
+      tab.click(chooser.button)
+    }
+
+    for (from, to) in series { rename(eri, from, to) }
+    tab.set_network(:ok)
+    wait(20s)
+    if not is_pressed_first { tab.click(chooser.button) }
+    expect is_salt_saved(eri, ann) == keeps_name
+    expect tab.has_text(css("body"), "Salt has been renamed") == not keeps_name
   })
 }
