@@ -4,12 +4,10 @@ import server/scenarios { TestClient }
 import ../share/amounts { Amount }
 import ../share/ticks { Tick }
 import ./drafts
-import ./kitchen
 import ./main { play }
-import ./questions
 import ./scenes {
-  approval, asking_for, cook_with, drafted_for_ann, identified_for_ann, stocked_desk,
-  substitution_id,
+  approval, asking_for, cook_with, drafted_for_ann, identified_for_ann, new_question, new_tick,
+  stocked_desk, substitution_id,
 }
 
 with scenarios, test_tabs
@@ -47,7 +45,7 @@ test "an answer appears on the cook's screen when it's approved, and can be scal
 test "each step of a method names its own substitution's parts, and none from another level" {
   play(() => {
     (eri, ann) = (stocked_desk(), cook_with("Ann", [:porcini, :water, :tamari, :sherry, :honey]))
-    id = ann.send(Server.questions.ask(asking_for(6, :tbsp, :mentsuyu, :seasoning)))
+    id = ann.send(new_question(asking_for(6, :tbsp, :mentsuyu, :seasoning)))
     without_honey_water = [substitution_id(eri, :mirin, :honey)]
     eri.send(Server.drafts.make(id, substitution_id(eri, :mentsuyu, :dashi), without_honey_water))
     eri.send(approval(eri, id))
@@ -67,8 +65,8 @@ test "a cook is warned if an old answer no longer fits their lists" {
   play(() => {
     (eri, ann, id) = drafted_for_ann()
     eri.send(approval(eri, id))
-    ann.send(Server.kitchen.set(:avoids_kind(:alcohol), true))
-    ann.send(Server.kitchen.set(:has("sugar"), false))
+    ann.send(new_tick(:avoids_kind(:alcohol), true))
+    ann.send(new_tick(:has("sugar"), false))
     tab = ann.open_tab("/questions/{id}")
     expect tab.texts(css(".alert")) == [
       "This answer uses something that you now avoid: White wine.",
@@ -85,7 +83,7 @@ test "the list of questions warns of an avoided ingredient too" {
   play(() => {
     (eri, ann, id) = drafted_for_ann()
     eri.send(approval(eri, id))
-    ann.send(Server.kitchen.set(:avoids_kind(:alcohol), true))
+    ann.send(new_tick(:avoids_kind(:alcohol), true))
     expect ann.open_tab("/questions").texts(css(".question .alert"))
       == ["This answer uses something that you now avoid: White wine."]
   })
@@ -128,7 +126,7 @@ test "every screen that has an answer says just what no longer fits" (changes: C
       (Tick.has("sugar"), not changes.lacks_sugar),
       (Tick.has("wine"), not changes.lacks_wine),
     ] {
-      ann.send(Server.kitchen.set(tick, is_ticked))
+      ann.send(new_tick(tick, is_ticked))
     }
 
     for screen in screens_with(ann, id, "2 tbsp") {
@@ -168,7 +166,7 @@ test "every screen has the amount as it was asked, and the one that its answer i
 test "13 tbsp is shown as it was entered, and only what's worked out from it is rounded" {
   play(() => {
     (eri, hana) = (stocked_desk(), cook_with("Hana", [:sake, :sugar]))
-    id = hana.send(Server.questions.ask(asking_for(13, :tbsp, :mirin, :sweetness)))
+    id = hana.send(new_question(asking_for(13, :tbsp, :mirin, :sweetness)))
     eri.send(Server.drafts.make(id, substitution_id(eri, :mirin, :sake), []))
     desk = eri.open_tab("/desk/{id}")
     expect desk.is_visible("13 tbsp for sweetness")
@@ -183,7 +181,7 @@ test "13 tbsp is shown as it was entered, and only what's worked out from it is 
     tab.click("2×")
     expect tab.is_visible("For 390 ml Mirin, measure out")
 
-    _ = hana.send(Server.questions.ask(asking_for(1, :ml, :mirin, :sweetness)))
+    _ = hana.send(new_question(asking_for(1, :ml, :mirin, :sweetness)))
     tab.click("My questions")
     expect tab.texts(css(".question .titled small"))
       == ["1 ml for sweetness", "13 tbsp for sweetness"]

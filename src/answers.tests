@@ -5,14 +5,13 @@ import ../share/asking { Asked }
 import ../share/food { Ingredient }
 import ../share/recipes { Part, Recipe, max_parts }
 import ./account { joined, signed_in }
-import ./kitchen
 import ./library { spoon_of }
 import ./main { play, play_with }
 import ./people { invited }
 import ./questions
 import ./scenes {
-  about_mirin, approval, asking_for, cook_with, draft_of, drafted_for_ann, one_press, stocked_desk,
-  substitution_id,
+  about_mirin, approval, asking_for, cook_with, draft_of, drafted_for_ann, new_question, new_tick,
+  one_press, stocked_desk, substitution_id,
 }
 
 with scenarios
@@ -36,7 +35,7 @@ test "changing their lists stops an older draft, even after a restart, until it'
   play(() => {
     (eri, ann, id) = drafted_for_ann()
     from_old_screen = approval(eri, id)
-    ann.send(Server.kitchen.set(:has("sake"), true))
+    ann.send(new_tick(:has("sake"), true))
     kill()
     start([])
     for approving in [copy from_old_screen, approval(eri, id)] {
@@ -105,7 +104,7 @@ test "an answer is final, and outlasts the substitutions that it came from" {
 test "saying that nothing works takes a reason, and the cook's latest lists" {
   play(() => {
     (eri, ann) = (stocked_desk(), cook_with("Ann", [:salt]))
-    id = ann.send(Server.questions.ask(about_mirin()))
+    id = ann.send(new_question(about_mirin()))
     (earlier, latest) = (
       Reading { question_id: id, kitchen_revision: 0 },
       Reading { question_id: id, kitchen_revision: 1 },
@@ -135,7 +134,7 @@ test "a substitution that has been sent is preferred to an older one that hasn't
     (eri, _, first) = drafted_for_ann()
     eri.send(approval(eri, first))
     bo = cook_with("Bo", [:sherry, :wine, :water, :sugar])
-    id = bo.send(Server.questions.ask(about_mirin()))
+    id = bo.send(new_question(about_mirin()))
     eri.send(Server.drafts.make(id, substitution_id(eri, :mirin, :sake), []))
     eri.send(approval(eri, id))
     expect received(bo, id) == ["White wine", "Water", "Sugar"]
@@ -145,9 +144,9 @@ test "a substitution that has been sent is preferred to an older one that hasn't
 test "an answered question no longer counts as waiting" {
   play_with(["MAX_WAITING=1"], () => {
     (eri, ann, id) = drafted_for_ann()
-    expect ann.send(Server.questions.ask(about_mirin())) fails e and e.message.contains("waiting")
+    expect ann.send(new_question(about_mirin())) fails e and e.message.contains("waiting")
     eri.send(approval(eri, id))
-    _ = ann.send(Server.questions.ask(about_mirin()))
+    _ = ann.send(new_question(about_mirin()))
     expect ann.send(Server.questions.ask_again(id)) fails e and e.message.contains("waiting")
   })
 }
@@ -162,7 +161,7 @@ fn expect_it_is_sent(editor: TestClient, cook: TestClient, id: Str) {
 test "a draft is sent as it was read, whatever its amounts" (number: Number) {
   play(() => {
     (eri, ann) = (stocked_desk(), cook_with("Ann", [:grape_juice, :lemon, :water, :sugar]))
-    id = ann.send(Server.questions.ask(asking_for(number, :ml, :mirin, :sweetness)))
+    id = ann.send(new_question(asking_for(number, :ml, :mirin, :sweetness)))
     eri.send(Server.drafts.make(id, substitution_id(eri, :mirin, :sake), []))
     expect_it_is_sent(eri, ann, id)
   })
@@ -188,18 +187,15 @@ test "a draft with the most lines, and the longest names and notes, is sent as i
       }
     }
 
-    for part in sets[2] { ann.send(Server.kitchen.set(:has(part.ingredient), true)) }
-    id = ann.send(Server.questions.ask(Asked {
-      ..about_mirin(),
-      subject: :listed(mirin.ingredient),
-    }))
+    for part in sets[2] { ann.send(new_tick(:has(part.ingredient), true)) }
+    id = ann.send(new_question(Asked { ..about_mirin(), subject: :listed(mirin.ingredient) }))
 
     editor.send(Server.drafts.make(id, chosen, []))
     expect draft_of(editor, id).outline.steps.size == 8 + 64 + 512
     if each(false, true) { return expect_it_is_sent(editor, ann, id) }
 
     read = draft_of(editor, id)
-    ann.send(Server.kitchen.set(:avoids_kind(:fish), true))
+    ann.send(new_tick(:avoids_kind(:fish), true))
     expect editor.send(one_press(editor, id))
     expect ann.send(Server.questions.one(id)).answer?.outline == read.outline
   })

@@ -2,13 +2,12 @@
 import test_tabs { BrowserTab, becomes_true, css }
 import server/scenarios
 import ../share/amounts { Amount }
-import ./kitchen
 import ./library { type_part }
 import ./main { play }
 import ./people { invited }
 import ./scenes {
-  about_mirin, approval, asking_for, cook_with, drafted_for_ann, identified_for_ann, stocked_desk,
-  substitution_id,
+  about_mirin, approval, asking_for, cook_with, drafted_for_ann, identified_for_ann, new_choice,
+  new_question, new_tick, stocked_desk, substitution_id,
 }
 import ./drafts
 
@@ -17,8 +16,8 @@ with scenarios, test_tabs
 test "an editor sees which saved substitutions work for this cook, and why the others don't" {
   play(() => {
     (eri, ann) = (stocked_desk(), cook_with("Ann", [:porcini, :water, :dashi_powder]))
-    ann.send(Server.kitchen.set(:avoids_kind(:fish), true))
-    id = ann.send(Server.questions.ask(asking_for(1000, :ml, :dashi, :stock)))
+    ann.send(new_tick(:avoids_kind(:fish), true))
+    id = ann.send(new_question(asking_for(1000, :ml, :dashi, :stock)))
     tab = eri.open_tab("/desk/{id}")
     expect tab.texts(css(".has li")) == ["Dried porcini", "Water"]
     expect tab.texts(css(".verdict span")) == [
@@ -37,7 +36,7 @@ test "an editor sees which saved substitutions work for this cook, and why the o
 test "the suggestions go by the ingredient's job" {
   play(() => {
     (eri, ann) = (stocked_desk(), cook_with("Ann", [:cornstarch]))
-    id = ann.send(Server.questions.ask(asking_for(2, :tbsp, :katakuriko, :thickening)))
+    id = ann.send(new_question(asking_for(2, :tbsp, :katakuriko, :thickening)))
     expect eri.open_tab("/desk/{id}").texts(css(".verdict span"))
       == ["Ann can use 3 tbsp Cornstarch."]
   })
@@ -46,7 +45,7 @@ test "the suggestions go by the ingredient's job" {
 test "water alone would do, though the substitution lacks both dashi and mirin" {
   play(() => {
     (eri, ann) = (stocked_desk(), cook_with("Ann", [:shiitake, :soy_sauce, :honey]))
-    id = ann.send(Server.questions.ask(asking_for(6, :tbsp, :mentsuyu, :seasoning)))
+    id = ann.send(new_question(asking_for(6, :tbsp, :mentsuyu, :seasoning)))
     tab = eri.open_tab("/desk/{id}")
     expect tab.texts(css(".verdict span")) == [
       "Ann has no Dashi, and nothing saved can replace it.",
@@ -59,8 +58,8 @@ test "water alone would do, though the substitution lacks both dashi and mirin" 
 test "what would do is under its own substitution, alphabetically, and is never avoided" {
   play(() => {
     (eri, bo) = (stocked_desk(), cook_with("Bo", [:water]))
-    bo.send(Server.kitchen.set(:avoids_kind(:fish), true))
-    id = bo.send(Server.questions.ask(asking_for(500, :ml, :dashi, :stock)))
+    bo.send(new_tick(:avoids_kind(:fish), true))
+    id = bo.send(new_question(asking_for(500, :ml, :dashi, :stock)))
     shown = eri.send(Server.bench.open(id)).suggestions
     expect shown.map(it => "{it.saved.recipe.parts[0].ingredient}: {it.would_do.join(", ")}") == [
       "dashi_powder: ",
@@ -77,7 +76,7 @@ test "what would do is under its own substitution, alphabetically, and is never 
 test "an editor sees the other jobs that have substitutions in use, and which could be drafted" {
   play(() => {
     (eri, cy) = (stocked_desk(), cook_with("Cy", [:sherry]))
-    id = cy.send(Server.questions.ask(asking_for(1, :tbsp, :sake, :seasoning)))
+    id = cy.send(new_question(asking_for(1, :tbsp, :sake, :seasoning)))
     tab = eri.open_tab("/desk/{id}")
     expect tab.texts(css(".other-jobs p")) == ["A draft could be made for aroma."]
     eri.send(Server.library.retire(substitution_id(eri, :sake, :sherry)))
@@ -92,7 +91,7 @@ test "an editor sees the other jobs that have substitutions in use, and which co
 test "an editor makes a draft, tries another swap, and sends it" {
   play(() => {
     (eri, ann) = (stocked_desk(), cook_with("Ann", [:sherry, :wine, :water, :sugar]))
-    id = ann.send(Server.questions.ask(about_mirin()))
+    id = ann.send(new_question(about_mirin()))
     tab = eri.open_tab("/desk")
     tab.click("Mirin")
     tab.click("Make a draft of 3 tbsp Dry sherry + 1 tbsp Sugar")
@@ -118,7 +117,7 @@ test "a draft with awkward amounts is sent from the page, and the cook reads the
       (asking_for(0.01, :ml, :mirin, :sweetness), "a tiny bit, a tiny bit, a tiny bit, a tiny bit"),
       (asking_for(100, :ml, :mirin, :sweetness), "56 ml, 2¼ tsp, 33 ml, 33 ml"),
     )
-    id = ann.send(Server.questions.ask(asked))
+    id = ann.send(new_question(asked))
     eri.send(Server.drafts.make(id, substitution_id(eri, :mirin, :sake), []))
     tab = eri.open_tab("/desk/{id}")
     expect tab.texts(css(".totals dd")).join(", ") == amounts
@@ -130,7 +129,7 @@ test "a draft with awkward amounts is sent from the page, and the cook reads the
 test "an editor writes a substitution, and then another for the part that the cook lacks" {
   play(() => {
     (eri, ann) = (stocked_desk(), cook_with("Ann", [:salt]))
-    id = ann.send(Server.questions.ask(asking_for(2, :tbsp, :miso, :seasoning)))
+    id = ann.send(new_question(asking_for(2, :tbsp, :miso, :seasoning)))
     tab = eri.open_tab("/desk/{id}")
     expect tab.is_visible("Nobody has replaced White miso for seasoning yet.")
     tab.click("Write a new one")
@@ -152,7 +151,7 @@ test "a tick that overtakes an approval stops it, and the editor's words are kep
     tab.type("A word to Ann", "Simmer it well.")
     tab.set_network(:late_request(2s))
     tab.click("Approve and send")
-    ann.send(Server.kitchen.set(:has("sake"), true))
+    ann.send(new_tick(:has("sake"), true))
     tab.set_network(:ok)
     expect becomes_true(15s, () => tab.has_text(css("body"), "It wasn't sent."))
     expect tab.is_disabled("Approve and send") and ann.send(Server.questions.one(id)).answer is none
@@ -168,11 +167,11 @@ test "a tick that overtakes an approval stops it, and the editor's words are kep
 // since outdated. `left` is the drinks that Ann has now.
 fn outdated_after_turning_down_sherry(left: [Str]) -> BrowserTab {
   (eri, ann) = (stocked_desk(), cook_with("Ann", [:sherry, :wine, :water, :sugar]))
-  id = ann.send(Server.questions.ask(about_mirin()))
+  id = ann.send(new_question(about_mirin()))
   sherry = substitution_id(eri, :sake, :sherry)
   eri.send(Server.drafts.make(id, substitution_id(eri, :mirin, :sake), [sherry]))
-  for drink in ["sherry", "wine"] { ann.send(Server.kitchen.set(:has(drink), false)) }
-  for drink in left { ann.send(Server.kitchen.set(:has(drink), true)) }
+  for drink in ["sherry", "wine"] { ann.send(new_tick(:has(drink), false)) }
+  for drink in left { ann.send(new_tick(:has(drink), true)) }
   eri.open_tab("/desk/{id}")
 }
 
@@ -205,7 +204,7 @@ test "an editor is stopped once if a colleague has replaced the draft on their s
   play(() => {
     (eri, (ken, _)) = (stocked_desk(), invited("Ken", :editor))
     ann = cook_with("Ann", [:sake, :sugar, :honey, :water])
-    id = ann.send(Server.questions.ask(about_mirin()))
+    id = ann.send(new_question(about_mirin()))
     tab = eri.open_tab("/desk/{id}")
     tab.click("Make a draft of 3 tbsp Sake + 1 tbsp Sugar")
     ken.send(Server.drafts.make(id, substitution_id(ken, :mirin, :honey), []))
@@ -223,7 +222,7 @@ test "an editor explains that nothing will work" {
     (eri, ann, id) = drafted_for_ann()
     tab = eri.open_tab("/desk/{id}")
     if each(true, false) {  // Their own change to the draft doesn't stop them.
-      ann.send(Server.kitchen.set(:has("salt"), true))
+      ann.send(new_tick(:has("salt"), true))
       tab.reload()
       tab.click("Make it again")
     }
@@ -240,7 +239,7 @@ test "an editor who has given up is stopped once if a colleague has since made a
   play(() => {
     (eri, (ken, _)) = (stocked_desk(), invited("Ken", :editor))
     ann = cook_with("Ann", [:sake, :sugar])
-    id = ann.send(Server.questions.ask(about_mirin()))
+    id = ann.send(new_question(about_mirin()))
     tab = eri.open_tab("/desk/{id}")
     tab.click("Nothing will work?")
     tab.type("Tell Ann why", "I can't think of anything.")
@@ -269,9 +268,9 @@ test "an editor says which ingredient a cook meant, and can then answer" {
   play(() => {
     (eri, ann) = (stocked_desk(), cook_with("Ann", [:cornstarch]))
     in_grams = asking_for(20, :g, :katakuriko, :thickening)
-    id = ann.send(Server.questions.ask(Asked { ..in_grams, subject: :unlisted("Potato flour") }))
-    expect ann.send(Server.bench.identify(id, "kuzu")) fails e and e.kind is :forbidden
-    expect eri.send(Server.bench.identify(id, "nonsense")) fails e and e.kind is :not_found
+    id = ann.send(new_question(Asked { ..in_grams, subject: :unlisted("Potato flour") }))
+    expect ann.send(new_choice(id, "kuzu")) fails e and e.kind is :forbidden
+    expect eri.send(new_choice(id, "nonsense")) fails e and e.kind is :not_found
     tab = eri.open_tab("/desk/{id}")
     tab.type("Ingredient", "potato")
     tab.press("enter")

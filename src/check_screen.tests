@@ -8,7 +8,8 @@ import ./questions
 import ./replies
 import ./reply_screen { exchanges }
 import ./scenes {
-  asking_for, cook_with, do_you_have, drafted_for_ann, new_check, saying, stocked_desk,
+  asking_for, cook_with, do_you_have, drafted_for_ann, new_check, new_question, saying,
+  stocked_desk,
 }
 
 with scenarios, test_tabs
@@ -21,7 +22,7 @@ fn pick(tab: BrowserTab, name: Str) {
 test "an editor checks for water, and the cook's Yes allows a draft" {
   play(() => {
     (eri, ann) = (stocked_desk(), cook_with("Ann", [:shiitake, :soy_sauce, :honey]))
-    id = ann.send(Server.questions.ask(asking_for(6, :tbsp, :mentsuyu, :seasoning)))
+    id = ann.send(new_question(asking_for(6, :tbsp, :mentsuyu, :seasoning)))
     desk = eri.open_tab("/desk/{id}")
     desk.click("Check with Ann first?")
     pick(desk, "water")
@@ -51,7 +52,7 @@ test "an editor checks for water, and the cook's Yes allows a draft" {
 test "an editor asks about a job, and still sees the one that the cook first gave" {
   play(() => {
     (eri, cy) = (stocked_desk(), cook_with("Cy", [:sherry]))
-    id = cy.send(Server.questions.ask(asking_for(1, :tbsp, :sake, :seasoning)))
+    id = cy.send(new_question(asking_for(1, :tbsp, :sake, :seasoning)))
     desk = eri.open_tab("/desk/{id}")
     desk.click("Check with Cy first?")
     desk.type("Is it there for…?", "Aroma")

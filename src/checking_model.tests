@@ -16,8 +16,8 @@ import ./people { invited }
 import ./questions
 import ./replies
 import ./scenes {
-  approval, asking_for, cook_with, do_you_have, drafted_for_ann, new_check, one_press, saying,
-  stocked_desk,
+  approval, asking_for, cook_with, do_you_have, drafted_for_ann, new_check, new_question, new_tick,
+  one_press, saying, stocked_desk,
 }
 
 with scenarios
@@ -55,11 +55,11 @@ fn Model.tick(edit self, id: Text, is_had: Bool) {
 fn Model.play(edit self, eri: TestClient, di: TestClient, id: Text, step: Step) {
   match step {
     :have(staple, is_had) => {
-      di.send(Server.kitchen.set(:has(staple.name), is_had))
+      di.send(new_tick(:has(staple.name), is_had))
       @tick(staple.name, is_had)
     }
     :avoid(staple, is_avoided) => {
-      di.send(Server.kitchen.set(:avoids(staple.name), is_avoided))
+      di.send(new_tick(:avoids(staple.name), is_avoided))
       is_change = if is_avoided {
         @avoids.add(staple.name)
       } else {
@@ -122,7 +122,7 @@ test "the server agrees with a plain model of checks and replies" (steps: Steps)
   set_time_limit(2m)
   play(() => {
     (eri, di) = (stocked_desk(), cook_with("Di", [:cornstarch]))
-    id = di.send(Server.questions.ask(asking_for(2, :tbsp, :katakuriko, :thickening)))
+    id = di.send(new_question(asking_for(2, :tbsp, :katakuriko, :thickening)))
     var model = Model {}
 
     // The opening makes it likely that there's a check to reply to, and a draft to stop.

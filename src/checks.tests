@@ -3,13 +3,12 @@ import server/scenarios { TestClient }
 import ../share/asking { Asked }
 import ./answers
 import ./bench
-import ./kitchen
 import ./main { play }
 import ./people { invited }
 import ./questions
 import ./scenes {
-  about_mirin, approval, asking_for, new_check, cook_with, do_you_have, drafted_for_ann,
-  stocked_desk,
+  about_mirin, approval, asking_for, cook_with, do_you_have, drafted_for_ann, new_check, new_choice,
+  new_question, new_tick, stocked_desk,
 }
 
 with scenarios
@@ -24,9 +23,9 @@ fn openness(editor: TestClient, cook: TestClient, id: Str) -> List<Bool> {
 test "a check that the rules don't allow is refused, with the reason" {
   play(() => {
     (eri, bo) = (stocked_desk(), cook_with("Bo", [:water]))
-    bo.send(Server.kitchen.set(:avoids_kind(:fish), true))
-    bo.send(Server.kitchen.set(:avoids("honey"), true))
-    id = bo.send(Server.questions.ask(asking_for(500, :ml, :dashi, :stock)))
+    bo.send(new_tick(:avoids_kind(:fish), true))
+    bo.send(new_tick(:avoids("honey"), true))
+    id = bo.send(new_question(asking_for(500, :ml, :dashi, :stock)))
     empty = "Ask about an ingredient or a job, or write a note."
     refusals: List<(Inquiry, Text)> = [
       (do_you_have([:dashi_powder]), "The cook avoids Dashi powder."),
@@ -91,17 +90,17 @@ test "an answer of either kind closes the open check, and no more can be sent" {
 test "a different choice of ingredient closes the open check, and stops one that was begun" {
   play(() => {
     (eri, ann) = (stocked_desk(), cook_with("Ann", []))
-    id = ann.send(Server.questions.ask(Asked { ..about_mirin(), subject: :unlisted("hon-mirin") }))
+    id = ann.send(new_question(Asked { ..about_mirin(), subject: :unlisted("hon-mirin") }))
     eri.send(new_check(eri, id, do_you_have([:sake])))
-    eri.send(Server.bench.identify(id, "sake"))
+    eri.send(new_choice(id, "sake"))
     expect openness(eri, ann, id) == [false]
 
     begun = new_check(eri, id, do_you_have([:sherry]))
     eri.send(new_check(eri, id, do_you_have([:wine])))
-    eri.send(Server.bench.identify(id, "sake"))
+    eri.send(new_choice(id, "sake"))
     expect openness(eri, ann, id) == [false, true]
     for choice in ["mirin", "sake"] {
-      eri.send(Server.bench.identify(id, choice))
+      eri.send(new_choice(id, choice))
       expect eri.send(begun) fails e and e.message.contains("which ingredient this is")
     }
 

@@ -9,7 +9,7 @@ import ./main { play }
 import ./people { invited }
 import ./questions
 import ./renaming { rename }
-import ./scenes { about_mirin, asking_for, cook_with, stocked_desk }
+import ./scenes { about_mirin, asking_for, cook_with, new_question, stocked_desk }
 
 with scenarios, test_tabs
 
@@ -43,7 +43,7 @@ test "a question about kuzu isn't saved as one about arrowroot" {
 test "a check for tahini doesn't ask about almond butter" {
   play(() => {
     (eri, (ken, _), bo) = (stocked_desk(), invited("Ken", :editor), cook_with("Bo", []))
-    id = bo.send(Server.questions.ask(asking_for(2, :tbsp, :nerigoma, :richness)))
+    id = bo.send(new_question(asking_for(2, :tbsp, :nerigoma, :richness)))
     (tab, since) = (eri.open_tab("/desk/{id}"), checkpoint())
     tab.click("Check with Bo first?")
     tab.type("Do you have…?", "tahini")
@@ -142,7 +142,7 @@ test "whatever is chosen, it's saved just if the ingredient still has the name t
   set_time_limit(2m)
   play(() => {
     (eri, ann) = (stocked_desk(), cook_with("Ann", []))
-    id = ann.send(Server.questions.ask(Asked { ..about_mirin(), subject: :unlisted("Shio") }))
+    id = ann.send(new_question(Asked { ..about_mirin(), subject: :unlisted("Shio") }))
     (chooser, (series, keeps_name)) = (each(Chooser.all), each(renames))
 
     // A form can wait until its page has heard of the rename, but a tick is sent at once.

@@ -3,14 +3,12 @@ import server/scenarios { TestClient, wait }
 import ../share/amounts { Amount }
 import ../share/asking { Asked }
 import ../share/checking { Inquiry, Reply }
-import ./bench
 import ./checks
-import ./kitchen
 import ./replies
 import ./main { play }
 import ./scenes {
   about_mirin, approval, asking_for, cook_with, drafted_for_ann, identified_for_ann, new_check,
-  substitution_id,
+  new_choice, new_question, new_tick, substitution_id,
 }
 
 with scenarios
@@ -19,11 +17,11 @@ test "the desk shows where each question stands, with the longest wait first" wi
   play(() => {
     (eri, _, anns) = drafted_for_ann()
     bo = cook_with("Bo", [:bread])
-    panko = bo.send(Server.questions.ask(asking_for(100, :ml, :panko, :coating)))
+    panko = bo.send(new_question(asking_for(100, :ml, :panko, :coating)))
     eri.send(Server.drafts.make(panko, substitution_id(eri, :panko, :bread), []))
-    bo.send(Server.kitchen.set(:has("salt"), true))
-    _ = bo.send(Server.questions.ask(asking_for(400, :ml, :dashi, :stock)))
-    _ = bo.send(Server.questions.ask(Asked { ..about_mirin(), subject: :unlisted("Amazake") }))
+    bo.send(new_tick(:has("salt"), true))
+    _ = bo.send(new_question(asking_for(400, :ml, :dashi, :stock)))
+    _ = bo.send(new_question(Asked { ..about_mirin(), subject: :unlisted("Amazake") }))
 
     tab = eri.open_tab("/")
     expect tab.texts(css("tbody a")) == ["Mirin", "Panko", "Dashi", "Amazake"]
@@ -55,7 +53,7 @@ test "a question is with the cook while its check is open, and then back in its 
     with test_tabs {
   play(() => {
     (eri, ann, id) = drafted_for_ann()
-    _ = ann.send(Server.questions.ask(asking_for(400, :ml, :dashi, :stock)))
+    _ = ann.send(new_question(asking_for(400, :ml, :dashi, :stock)))
     eri.send(new_check(eri, id, Inquiry { note: "Which brand?" }))
     expect rows_under(eri, :waiting) == ["Dashi: Needs a draft"]
     expect rows_under(eri, :with_cook) == ["Mirin: Check sent"]
@@ -79,12 +77,12 @@ test "only a draft that's made after the reply clears its mark, which then stays
     eri.send(drafting)
     expect rows_under(eri, :with_cook) == ["Katakuriko: Check sent"]
     ann.send(Server.replies.send(id, 0, Reply { words: "Any." }))
-    for choice in ["kuzu", "katakuriko"] { eri.send(Server.bench.identify(id, choice)) }
+    for choice in ["kuzu", "katakuriko"] { eri.send(new_choice(id, choice)) }
     expect rows_under(eri, :waiting) == ["Katakuriko: Cook replied"]
 
     eri.send(drafting)
     expect rows_under(eri, :waiting) == ["Katakuriko: Ready to check"]
-    eri.send(Server.bench.identify(id, "kuzu"))
+    eri.send(new_choice(id, "kuzu"))
     expect rows_under(eri, :waiting) == ["Kuzu: Needs a draft"]
   })
 }
@@ -92,7 +90,7 @@ test "only a draft that's made after the reply clears its mark, which then stays
 test "one cook's long words don't push every status off the desk" with test_tabs {
   play(() => {
     (eri, ann, _) = drafted_for_ann()
-    _ = ann.send(Server.questions.ask(Asked { ..about_mirin(), dish: "W".repeat(120) }))
+    _ = ann.send(new_question(Asked { ..about_mirin(), dish: "W".repeat(120) }))
     tab = eri.open_tab("/desk")
     tab.resize(1280, 800)
     expect tab.bounding_boxes(css("tbody .badge")).map(box => box.x + box.width <= 1280.0)

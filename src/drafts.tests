@@ -3,11 +3,10 @@ import server/scenarios { TestClient }
 import ../share/food { Ingredient, Kind }
 import ../share/ticks { Tick }
 import ./ingredients { listed }
-import ./kitchen
 import ./main { play }
-import ./questions
 import ./scenes {
-  about_mirin, asking_for, cook_with, draft_of, drafted_for_ann, stocked_desk, substitution_id,
+  about_mirin, asking_for, cook_with, draft_of, drafted_for_ann, new_question, new_tick,
+  stocked_desk, substitution_id,
 }
 
 with scenarios
@@ -20,7 +19,7 @@ test "amounts are scaled at every level, and added up" {
   play(() => {
     eri = stocked_desk()
     ann = cook_with("Ann", [:porcini, :water, :tamari, :wine, :sugar])
-    id = ann.send(Server.questions.ask(asking_for(750, :ml, :mentsuyu, :seasoning)))
+    id = ann.send(new_question(asking_for(750, :ml, :mentsuyu, :seasoning)))
     eri.send(Server.drafts.make(id, substitution_id(eri, :mentsuyu, :dashi), []))
     expect steps_of(eri, id) == [
       "500 ml Dashi", "3 pieces Dried shiitake", "8 g Dried porcini", "550 ml Water",
@@ -35,7 +34,7 @@ test "amounts are scaled at every level, and added up" {
 test "an editor can turn down a swap, as long as there's another" {
   play(() => {
     (eri, ann) = (stocked_desk(), cook_with("Ann", [:sherry, :wine, :water, :sugar]))
-    id = ann.send(Server.questions.ask(about_mirin()))
+    id = ann.send(new_question(about_mirin()))
     chosen = substitution_id(eri, :mirin, :sake)
     (sherry, wine) = (substitution_id(eri, :sake, :sherry), substitution_id(eri, :sake, :wine))
     eri.send(Server.drafts.make(id, chosen, []))
@@ -50,7 +49,7 @@ test "an editor can turn down a swap, as long as there's another" {
 test "a draft can't use a kind of food that the cook avoids" {
   play(() => {
     (eri, ann, id) = drafted_for_ann()
-    ann.send(Server.kitchen.set(:avoids_kind(:alcohol), true))
+    ann.send(new_tick(:avoids_kind(:alcohol), true))
     expect eri.send(Server.drafts.make(id, substitution_id(eri, :mirin, :sake), [])) fails e
       and e.message == cannot_make
   })
@@ -59,15 +58,15 @@ test "a draft can't use a kind of food that the cook avoids" {
 test "the starter set doesn't offer white bread to a cook who avoids dairy or soy" {
   play(() => {
     (eri, flo) = (stocked_desk(), cook_with("Flo", [:bread]))
-    flo.send(Server.kitchen.set(:avoids_kind(each(Kind.dairy, Kind.soy)), true))
-    id = flo.send(Server.questions.ask(asking_for(200, :ml, :panko, :coating)))
+    flo.send(new_tick(:avoids_kind(each(Kind.dairy, Kind.soy)), true))
+    id = flo.send(new_question(asking_for(200, :ml, :panko, :coating)))
     (bread, flakes) =
       (substitution_id(eri, :panko, :bread), substitution_id(eri, :panko, :cornflakes))
     for chosen in [bread, flakes] {
       expect eri.send(Server.drafts.make(id, chosen, [])) fails e and e.message == cannot_make
     }
 
-    flo.send(Server.kitchen.set(:has("cornflakes"), true))
+    flo.send(new_tick(:has("cornflakes"), true))
     eri.send(Server.drafts.make(id, flakes, []))
     expect steps_of(eri, id) == ["300 ml Cornflakes"]
   })
@@ -78,7 +77,7 @@ test "a draft has to be for the ingredient and the job that the cook asked about
     (eri, ann) = (stocked_desk(), cook_with("Ann", [:sake, :sugar]))
     chosen = substitution_id(eri, :mirin, :sake)
     for asked in [asking_for(1, :tbsp, :mirin, :aroma), asking_for(1, :tbsp, :honey, :sweetness)] {
-      id = ann.send(Server.questions.ask(asked))
+      id = ann.send(new_question(asked))
       expect eri.send(Server.drafts.make(id, chosen, [])) fails e
         and e.message.contains("another job")
     }
@@ -88,13 +87,13 @@ test "a draft has to be for the ingredient and the job that the cook asked about
 test "any change to the cook's lists outdates their draft, even if it's undone" {
   play(() => {
     (eri, ann, id) = drafted_for_ann()
-    ann.send(Server.kitchen.set(:has("sugar"), true))  // That was ticked already.
+    ann.send(new_tick(:has("sugar"), true))  // That was ticked already.
     _ = cook_with("Bo", [:salt])
     expect draft_of(eri, id).outdated is none
 
     tick = each(Tick.has("salt"), Tick.avoids("salt"), Tick.avoids_kind(:egg))
     for is_ticked in [true, false] {
-      ann.send(Server.kitchen.set(tick, is_ticked))
+      ann.send(new_tick(tick, is_ticked))
       expect draft_of(eri, id).outdated == :lists_changed
     }
   })

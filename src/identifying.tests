@@ -10,7 +10,10 @@ import ./drafts
 import ./main { play }
 import ./people { invited }
 import ./questions
-import ./scenes { approval, asking_for, cook_with, draft_of, stocked_desk, substitution_id }
+import ./scenes {
+  approval, asking_for, cook_with, draft_of, new_choice, new_question, stocked_desk,
+  substitution_id,
+}
 
 with scenarios
 
@@ -18,8 +21,8 @@ with scenarios
 fn mistaken_for_sake() -> (TestClient, TestClient, TestClient, Text) {
   (eri, (ken, _), gus) = (stocked_desk(), invited("Ken", :editor), cook_with("Gus", [:sherry]))
   asked = Asked { ..asking_for(1, :tbsp, :mirin, :aroma), subject: :unlisted("hon-mirin") }
-  id = gus.send(Server.questions.ask(asked))
-  eri.send(Server.bench.identify(id, "sake"))
+  id = gus.send(new_question(asked))
+  eri.send(new_choice(id, "sake"))
   (eri, ken, gus, id)
 }
 
@@ -34,7 +37,7 @@ test "a wrong choice can be corrected until the answer is sent, and takes its dr
     draft_sherry(eri, id)
     (read, approving) = (draft_of(eri, id), approval(eri, id))
     expect read.outline.totals.map(it => "{it.portion.text()} {it.name}") == ["1 tbsp Dry sherry"]
-    eri.send(Server.bench.identify(id, "sake"))
+    eri.send(new_choice(id, "sake"))
     expect draft_of(eri, id) == read
 
     tab = ken.open_tab("/desk/{id}")
@@ -47,7 +50,7 @@ test "a wrong choice can be corrected until the answer is sent, and takes its dr
       .is_visible("Asked about “hon-mirin”, which an editor took to be Mirin.")
 
     ken.send(Server.answers.explain(Seen.of(ken.send(Server.bench.open(id)).reading), "Sorry."))
-    expect eri.send(Server.bench.identify(id, "sake")) fails e
+    expect eri.send(new_choice(id, "sake")) fails e
       and e.message == "That question has already been answered."
   })
 }
@@ -61,7 +64,7 @@ test "an answer that was begun before a correction is refused, even if that's ch
     var begun = [Server.answers.explain(reading, "Nothing is like sake.")].list()
     if is_drafted { begun.push(approval(eri, id)) }
     for choice in ["mirin", "sake"] {
-      ken.send(Server.bench.identify(id, choice))
+      ken.send(new_choice(id, choice))
       if choice == "sake" and is_drafted { draft_sherry(eri, id) }
       for call in begun {
         expect eri.send(call) fails e and e.message.contains("which ingredient this is")
@@ -81,7 +84,7 @@ test "words that were typed for the wrong ingredient don't stay ready to send" w
     tab.click("Nothing will work?")
     tab.type("Tell Gus why", "Nothing is like sake.")
     if each(true, false) {
-      ken.send(Server.bench.identify(id, "mirin"))
+      ken.send(new_choice(id, "mirin"))
     } else {
       tab.click("Wrong ingredient?")
       tab.type("Ingredient", "Mirin")
@@ -99,7 +102,7 @@ test "of a correction and an approval at the same moment, exactly one happens" {
   play(() => {
     (eri, ken, gus, id) = mistaken_for_sake()
     draft_sherry(eri, id)
-    racing = [(copy eri, approval(eri, id)), (ken, Server.bench.identify(id, "mirin"))]
+    racing = [(copy eri, approval(eri, id)), (ken, new_choice(id, "mirin"))]
     replies = simulate(only: [], () => tasks.map_index(2, i => racing[i].0.post_call(racing[i].1)))
     expect replies.count(reply => reply.status() == 200) == 1
     shown = gus.send(Server.questions.one(id))
@@ -112,8 +115,8 @@ test "an ingredient that the cook picked, or that matched their word, can't be c
   play(() => {
     (eri, gus) = (stocked_desk(), cook_with("Gus", []))
     subject = each(Subject.listed("mirin"), Subject.unlisted("MIRIN"))
-    id = gus.send(Server.questions.ask(Asked { ..asking_for(1, :tbsp, :mirin, :aroma), subject }))
-    expect eri.send(Server.bench.identify(id, "sake")) fails e
+    id = gus.send(new_question(Asked { ..asking_for(1, :tbsp, :mirin, :aroma), subject }))
+    expect eri.send(new_choice(id, "sake")) fails e
       and e.message == "The cook chose this question's ingredient, so it can't be changed."
     expect not eri.open_tab("/desk/{id}").is_visible("Wrong ingredient?")
   })
@@ -124,7 +127,7 @@ test "a wrong choice that was answered can be corrected once the cook asks again
     (eri, _, gus, first) = mistaken_for_sake()
     draft_sherry(eri, first)
     eri.send(approval(eri, first))
-    eri.send(Server.bench.identify(gus.send(Server.questions.ask_again(first)), "mirin"))
+    eri.send(new_choice(gus.send(Server.questions.ask_again(first)), "mirin"))
     expect gus.send(Server.questions.mine()).map(it => it.name) == ["Mirin", "Sake"]
   })
 }

@@ -4,7 +4,7 @@ import ../share/asking { Asked }
 import ./account { joined, signed_in }
 import ./main { play }
 import ./questions
-import ./scenes { about_mirin }
+import ./scenes { about_mirin, new_question }
 
 with scenarios
 
@@ -113,7 +113,7 @@ test "names that read alike are one ingredient, whoever types them" (one: [u8; 5
     expect editor.send(Server.ingredients.update(sake_id, Edit.of(sake, twin))) fails e
       and e.message == refusal
 
-    id = editor.send(Server.questions.ask(Asked { ..about_mirin(), subject: :unlisted(twin.name) }))
+    id = editor.send(new_question(Asked { ..about_mirin(), subject: :unlisted(twin.name) }))
     expect editor.send(Server.questions.one(id)).asked.subject == :listed(dashi_id)
   })
 }

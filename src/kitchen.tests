@@ -5,6 +5,7 @@ import ../share/food { Ingredient, Kind }
 import ./account { joined, signed_in }
 import ./ingredients
 import ./main { play }
+import ./scenes { new_tick }
 
 with scenarios
 
@@ -95,7 +96,7 @@ test "ticks that are sent at the same time are all kept" {
     ann = joined("ann")
     _ = tasks.map_index(
       Kind.all.size,
-      i => ann.post_call(Server.kitchen.set(:avoids_kind(Kind.all[i]), true)),
+      i => ann.post_call(new_tick(:avoids_kind(Kind.all[i]), true)),
     )
     expect ann.send(Server.kitchen.mine()).avoided_kinds.size == Kind.all.size
   })
@@ -103,7 +104,7 @@ test "ticks that are sent at the same time are all kept" {
 
 test "an ingredient that doesn't exist can't be ticked" {
   play(() => {
-    expect joined("ann").send(Server.kitchen.set(:has("nonsense"), true)) fails e
+    expect joined("ann").send(new_tick(:has("nonsense"), true)) fails e
       and e.message == "That ingredient isn't on the list."
   })
 }

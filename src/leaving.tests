@@ -7,15 +7,14 @@ import ../share/recipes { Job }
 import ./account { sign_in_by_form }
 import ./bench
 import ./drafts
-import ./kitchen
 import ./main { play }
 import ./people { invited }
 import ./questions
 import ./remaking { drafted, sent_totals, tick_salt }
 import ./replies
 import ./scenes {
-  asking_for, cook_with, do_you_have, drafted_for_ann, identified_for_ann, new_check, saying,
-  stocked_desk,
+  asking_for, cook_with, do_you_have, drafted_for_ann, identified_for_ann, new_check, new_choice,
+  new_question, new_tick, saying, stocked_desk,
 }
 
 with scenarios, test_tabs
@@ -70,7 +69,7 @@ test "words from before a reply are stopped once, though the editor went to the 
 test "an answer in words from before a reply is stopped once, however often it's reloaded" {
   play(() => {
     (eri, bo) = (stocked_desk(), cook_with("Bo", []))
-    id = bo.send(Server.questions.ask(asking_for(1, :tsp, :wasabi, :heat)))
+    id = bo.send(new_question(asking_for(1, :tsp, :wasabi, :heat)))
     (tab, words) = (eri.open_tab("/desk/{id}"), "Nothing you have will do.")
     send_check(tab, "Bo", "horseradish")
     tab.click("Nothing will work?")
@@ -202,7 +201,7 @@ fn News.happen(self, ken: TestClient, ann: TestClient, id: Text) {
       if self is :reply { return }
     }
     :correction => {
-      for choice in ["kuzu", "katakuriko"] { ken.send(Server.bench.identify(id, choice)) }
+      for choice in ["kuzu", "katakuriko"] { ken.send(new_choice(id, choice)) }
     }
   }
 
@@ -281,7 +280,7 @@ test "nor does leaving several times" (press: Press, absences: Absences) {
 type Detour = remade | swapped | came_out_differently | refused | offline
 
 fn Detour.follow(self, tab: BrowserTab, cy: TestClient) {
-  if self is :came_out_differently { cy.send(Server.kitchen.set(:has("mirin"), true)) }
+  if self is :came_out_differently { cy.send(new_tick(:has("mirin"), true)) }
   if self is :remade | :refused | :offline { tick_salt(cy) }
   wait(5s)
   if self is :refused { tab.set_network(:late_request(2s)) }
@@ -292,7 +291,7 @@ fn Detour.follow(self, tab: BrowserTab, cy: TestClient) {
     :came_out_differently | :refused | :offline => "Make it again and send"
   })
 
-  if self is :refused { cy.send(Server.kitchen.set(:avoids("ketchup"), true)) }
+  if self is :refused { cy.send(new_tick(:avoids("ketchup"), true)) }
   if self is :offline { wait(1m) }
   tab.set_network(:ok)
   wait(if self is :came_out_differently { 1s } else { 1m })

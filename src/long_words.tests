@@ -5,9 +5,8 @@ import ../share/asking { Asked }
 import ../share/checking { Inquiry, Reply }
 import ./account
 import ./main { play }
-import ./questions
 import ./replies
-import ./scenes { about_mirin, do_you_have, drafted_for_ann, new_check }
+import ./scenes { about_mirin, do_you_have, drafted_for_ann, new_check, new_question }
 
 test "every screen fits its window, with the longest words that a cook can write"
     with scenarios, test_tabs {
@@ -15,7 +14,7 @@ test "every screen fits its window, with the longest words that a cook can write
   play(() => {
     (eri, ann, drafted) = drafted_for_ann()
     _ = ann.send(Server.account.rename(Edit.of("Ann", "W".repeat(100))))
-    unlisted = ann.send(Server.questions.ask(Asked {
+    unlisted = ann.send(new_question(Asked {
       ..about_mirin(),
       subject: :unlisted("W".repeat(60)),
       dish: "W".repeat(120),

@@ -8,7 +8,7 @@ import ./account { joined, signed_in }
 import ./bench
 import ./ingredients
 import ./main { play }
-import ./scenes { about_mirin, asking_for, stocked_desk }
+import ./scenes { about_mirin, asking_for, new_choice, new_question, stocked_desk }
 
 with scenarios
 
@@ -54,7 +54,7 @@ test "a question is asked once, whatever the network does" with test_tabs {
 test "a cook can ask about an ingredient that isn't listed" with test_tabs {
   play(() => {
     (_, ann) = (stocked_desk(), joined("Ann"))
-    _ = ann.send(Server.questions.ask(Asked { ..about_mirin(), subject: :unlisted("MIRIN") }))
+    _ = ann.send(new_question(Asked { ..about_mirin(), subject: :unlisted("MIRIN") }))
     tab = ann.open_tab("/ask")
     tab.click("It isn't on the list")
     tab.type("Ingredient", "Amazake")
@@ -76,7 +76,7 @@ test "a question that can't be answered as it stands is refused, with the reason
         "That ingredient isn't on the list.",
       ),
     ] {
-      expect ann.send(Server.questions.ask(asked)) fails e and e.message == reason
+      expect ann.send(new_question(asked)) fails e and e.message == reason
     }
   })
 }
@@ -84,16 +84,16 @@ test "a question that can't be answered as it stands is refused, with the reason
 test "only ten questions can wait, even if more are sent at once" {
   play(() => {
     (_, ann) = (stocked_desk(), joined("Ann"))
-    replies = tasks.map_index(12, _ => ann.post_call(Server.questions.ask(about_mirin())))
+    replies = tasks.map_index(12, _ => ann.post_call(new_question(about_mirin())))
     expect replies.count(reply => reply.contains("You have 10 questions waiting.")) == 2
-    _ = joined("Bo").send(Server.questions.ask(about_mirin()))
+    _ = joined("Bo").send(new_question(about_mirin()))
   })
 }
 
 test "nobody else can open, repeat or withdraw a cook's question as their own" {
   play(() => {
     (eri, ann) = (stocked_desk(), joined("Ann"))
-    id = ann.send(Server.questions.ask(about_mirin()))
+    id = ann.send(new_question(about_mirin()))
     for other in [eri, joined("Bo")] {
       expect other.send(Server.questions.mine()).is_empty()
       expect other.send(Server.questions.one(id)) fails e and e.kind is :not_found
@@ -139,13 +139,13 @@ test "any answered question can be asked again, just as it was" (drawn: Asked, m
     (editor, ann) = (signed_in("admin"), joined("Ann"))
     kinako = editor.send(Server.ingredients.add(Ingredient { name: "Kinako", measure }))
     is_listed = drawn.subject is :listed(_) and drawn.amount.unit.measure == measure
-    id = ann.send(Server.questions.ask(Asked {
+    id = ann.send(new_question(Asked {
       ..drawn,
       subject: if is_listed { :listed(kinako) } else { :unlisted("Soybean flour") },
       details: "It's dusted on top.",
     }))
 
-    if not is_listed { editor.send(Server.bench.identify(id, kinako)) }
+    if not is_listed { editor.send(new_choice(id, kinako)) }
     reading = editor.send(Server.bench.open(id)).reading
     editor.send(Server.answers.explain(Seen.of(reading), "Sorry."))
     ann.open_tab("/questions/{id}").click("Ask again with my current lists")

@@ -2,15 +2,14 @@
 import test_tabs { BrowserTab, becomes_true, css, role }
 import server/scenarios { checkpoint, wait }
 import ./drafts
-import ./kitchen
 import ./main { play }
 import ./people { invited }
 import ./questions
 import ./remaking { drafted, sent_totals, tick_salt }
 import ./replies
 import ./scenes {
-  about_mirin, asking_for, cook_with, do_you_have, drafted_for_ann, new_check, one_press, saying,
-  stocked_desk, substitution_id,
+  about_mirin, asking_for, cook_with, do_you_have, drafted_for_ann, new_check, new_question,
+  new_tick, one_press, saying, stocked_desk, substitution_id,
 }
 
 with scenarios, test_tabs
@@ -24,7 +23,7 @@ test "a Yes on one question outdates another's draft, which one press then sends
   play(() => {
     (eri, ann) = (stocked_desk(), cook_with("Ann", [:sake, :sugar]))
     mirin = drafted(eri, ann, asking_for(1, :tbsp, :mirin, :sweetness))
-    wasabi = ann.send(Server.questions.ask(asking_for(1, :tsp, :wasabi, :heat)))
+    wasabi = ann.send(new_question(asking_for(1, :tsp, :wasabi, :heat)))
     eri.send(new_check(eri, wasabi, do_you_have([:horseradish])))
     tab = eri.open_tab("/desk/{mirin}")
     expect offered(tab) == []
@@ -68,7 +67,7 @@ test "a press for a draft that can no longer be made is refused, and the draft a
     tab.type("A word to Di", "Good luck")
     tab.set_network(:late_request(2s))
     tab.click(button)
-    di.send(Server.kitchen.set(:has("sherry"), false))
+    di.send(new_tick(:has("sherry"), false))
     tab.set_network(:ok)
     expect becomes_true(15s, () => tab.is_visible("That can't be made from what this cook has."))
     wait(1m)
@@ -103,7 +102,7 @@ test "a press that's overtaken by an answer or a withdrawal is refused, with the
 test "a draft that comes out differently is shown, with the words, for the editor to approve" {
   play(() => {
     (eri, ann, id) = drafted_for_ann()
-    ann.send(Server.kitchen.set(:has("sake"), true))
+    ann.send(new_tick(:has("sake"), true))
     tab = eri.open_tab("/desk/{id}")
     tab.type("A word to Ann", "Simmer it well.")
     tab.click(button)
@@ -119,7 +118,7 @@ test "a draft that comes out differently is shown, with the words, for the edito
 test "words outlast a draft that comes out differently, and its notice doesn't outlast the answer" {
   play(() => {
     (eri, ann, id) = drafted_for_ann()
-    ann.send(Server.kitchen.set(:has("sake"), true))
+    ann.send(new_tick(:has("sake"), true))
     tab = eri.open_tab("/desk/{id}")
     tab.type("A word to Ann", "Simmer it well.")
     tab.click(button)

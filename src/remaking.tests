@@ -8,7 +8,6 @@ import ../share/ticks { Tick }
 import ./account { joined }
 import ./bench
 import ./drafts { ShownDraft }
-import ./kitchen
 import ./library
 import ./main { play }
 import ./people { invited }
@@ -16,14 +15,15 @@ import ./questions
 import ./replies
 import ./scenes {
   about_mirin, approval, asking_for, cook_with, do_you_have, draft_of, draft_totals,
-  drafted_for_ann, identified_for_ann, new_check, one_press, saying, stocked_desk, substitution_id,
+  drafted_for_ann, identified_for_ann, new_check, new_choice, new_question, new_tick, one_press,
+  saying, stocked_desk, substitution_id,
 }
 
 with scenarios
 
 // Asks a question, and has the editor make a draft from the first substitution that works.
 pub fn drafted(editor: TestClient, cook: TestClient, asked: Asked) -> Text {
-  id = cook.send(Server.questions.ask(asked))
+  id = cook.send(new_question(asked))
   editor.send(
     Server.drafts.make(id, editor.send(Server.bench.open(id)).suggestions[0].saved.id, [])
   )
@@ -36,14 +36,14 @@ pub fn sent_totals(cook: TestClient, id: Str) -> Text? {
   sent.totals.map(it => "{it.portion.text()} {it.name}").join(", ")
 }
 
-pub fn tick_salt(cook: TestClient) { cook.send(Server.kitchen.set(:has("salt"), true)) }
+pub fn tick_salt(cook: TestClient) { cook.send(new_tick(:has("salt"), true)) }
 
 test "a draft is sent in the name of the editor who pressed, and counts as sent" {
   play(() => {
     (eri, (ken, _), bo) = (stocked_desk(), invited("Ken", :editor), cook_with("Bo", [:cornstarch]))
     id = drafted(eri, bo, asking_for(2, :tbsp, :katakuriko, :thickening))
     chosen = draft_of(eri, id).outline.credit.id
-    for is_ticked in [true, false] { bo.send(Server.kitchen.set(:has("salt"), is_ticked)) }
+    for is_ticked in [true, false] { bo.send(new_tick(:has("salt"), is_ticked)) }
     expect ken.send(one_press(ken, id))
     expect sent_totals(bo, id) == "3 tbsp Cornstarch"
     expect bo.send(Server.questions.one(id)).answer?.editor == "Ken"
@@ -108,7 +108,7 @@ test "a draft that comes out differently is saved, and isn't sent until it's bee
     (eri, ann, id) = drafted_for_ann()
     eri.send(new_check(eri, id, do_you_have([:honey])))
     wait(1m)
-    ann.send(Server.kitchen.set(:has("sake"), true))
+    ann.send(new_tick(:has("sake"), true))
     (press, since) = (one_press(eri, id), checkpoint())
     expect not eri.send(press)
     expect eri.send(press) fails e and e.message.contains("changed since you read it")
@@ -136,7 +136,7 @@ test "a colleague's draft stops a press from an older page, unless it's the same
   play(() => {
     (eri, (ken, _)) = (stocked_desk(), invited("Ken", :editor))
     ann = cook_with("Ann", [:sherry, :wine, :water, :sugar, :honey])
-    id = ann.send(Server.questions.ask(about_mirin()))
+    id = ann.send(new_question(about_mirin()))
     (sake, honey) = (substitution_id(eri, :mirin, :sake), substitution_id(eri, :mirin, :honey))
     eri.send(Server.drafts.make(id, sake, []))
     tick_salt(ann)
@@ -174,7 +174,7 @@ test "a press that was begun before a correction is refused, even if that's chan
     (eri, ann, id) = identified_for_ann(Amount { number: 2, unit: :tbsp })
     tick_salt(ann)
     (press, chosen) = (one_press(eri, id), draft_of(eri, id).outline.credit.id)
-    for ingredient in ["kuzu", "katakuriko"] { eri.send(Server.bench.identify(id, ingredient)) }
+    for ingredient in ["kuzu", "katakuriko"] { eri.send(new_choice(id, ingredient)) }
     eri.send(Server.drafts.make(id, chosen, []))
     expect eri.send(press) fails e and e.message.contains("changed which ingredient")
   })
@@ -198,8 +198,7 @@ test "one press does what making it again does, and only sends what was read" (
       []
     }
 
-    (id, twin) =
-      (ann.send(Server.questions.ask(about_mirin())), ann.send(Server.questions.ask(about_mirin())))
+    (id, twin) = (ann.send(new_question(about_mirin())), ann.send(new_question(about_mirin())))
     eri.send(Server.drafts.make(id, chosen, passed_over))
     tick_salt(ann)
     for change in changes {
@@ -209,7 +208,7 @@ test "one press does what making it again does, and only sends what was read" (
         Tick.has(change.staple.name)
       }
 
-      ann.send(Server.kitchen.set(tick, change.is_ticked))
+      ann.send(new_tick(tick, change.is_ticked))
     }
 
     read = draft_of(eri, id)

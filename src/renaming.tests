@@ -7,11 +7,11 @@ import ../share/ticks { Tick }
 import ./checks
 import ./drafts
 import ./ingredients { listed }
-import ./kitchen
 import ./main { play }
 import ./questions
 import ./scenes {
-  approval, asking_for, new_check, cook_with, do_you_have, stocked_desk, substitution_id,
+  approval, asking_for, cook_with, do_you_have, new_check, new_question, new_tick, stocked_desk,
+  substitution_id,
 }
 
 with scenarios
@@ -29,14 +29,14 @@ const is_sent = "An answer that was sent uses this, so it can't be renamed."
 test "renaming can't turn the sugar in an answer into honey" {
   play(() => {
     (eri, ann) = (stocked_desk(), cook_with("Ann", [:sake, :sugar]))
-    ann.send(Server.kitchen.set(:avoids("honey"), true))
-    id = ann.send(Server.questions.ask(asking_for(1, :tbsp, :mirin, :sweetness)))
+    ann.send(new_tick(:avoids("honey"), true))
+    id = ann.send(new_question(asking_for(1, :tbsp, :mirin, :sweetness)))
     eri.send(Server.drafts.make(id, substitution_id(eri, :mirin, :sake), []))
     eri.send(approval(eri, id))
     expect rename(eri, "Honey", "Raw honey") fails e and e.message == is_ticked
 
     for tick in [Tick.has("sake"), Tick.has("sugar"), Tick.avoids("honey")] {
-      ann.send(Server.kitchen.set(tick, false))
+      ann.send(new_tick(tick, false))
     }
 
     rename(eri, "Honey", "Raw honey")
@@ -75,8 +75,8 @@ test "a refused rename has its reason beside the name, names no cook and saves n
 test "a name is fixed at every level of a sent answer, but not by a draft or an avoided kind" {
   play(() => {
     (eri, ann) = (stocked_desk(), cook_with("Ann", [:grape_juice, :lemon, :water, :sugar]))
-    ann.send(Server.kitchen.set(:avoids_kind(:fish), true))
-    id = ann.send(Server.questions.ask(asking_for(1, :tbsp, :mirin, :sweetness)))
+    ann.send(new_tick(:avoids_kind(:fish), true))
+    id = ann.send(new_question(asking_for(1, :tbsp, :mirin, :sweetness)))
     eri.send(Server.drafts.make(id, substitution_id(eri, :mirin, :sake), []))
     as_first_read = approval(eri, id)
     rename(eri, "Fish sauce", "Nam pla")
@@ -84,7 +84,7 @@ test "a name is fixed at every level of a sent answer, but not by a draft or an 
     expect eri.send(as_first_read) fails e and e.message.contains("changed since you read it")
 
     eri.send(approval(eri, id))
-    ann.send(Server.kitchen.set(:has("lemon"), false))
+    ann.send(new_tick(:has("lemon"), false))
     for name in ["Nihonshu", "White wine", "Lemon juice"] {
       expect rename(eri, name, "Honey dew") fails e and e.message == is_sent
     }
@@ -94,7 +94,7 @@ test "a name is fixed at every level of a sent answer, but not by a draft or an 
 test "a name is free again once its question is withdrawn" {
   play(() => {
     (eri, ann) = (stocked_desk(), cook_with("Ann", []))
-    id = ann.send(Server.questions.ask(asking_for(1, :tbsp, :mirin, :sweetness)))
+    id = ann.send(new_question(asking_for(1, :tbsp, :mirin, :sweetness)))
     expect rename(eri, "Mirin", "Hon-mirin") fails e and e.message == is_asked_about
     ann.send(Server.questions.withdraw(id))
     expect rename(eri, "Mirin", "Hon-mirin") succeeds
@@ -104,7 +104,7 @@ test "a name is free again once its question is withdrawn" {
 test "a check fixes the names that it asks about, open or closed, until its question is withdrawn" {
   play(() => {
     (eri, flo) = (stocked_desk(), cook_with("Flo", []))
-    id = flo.send(Server.questions.ask(asking_for(2, :tbsp, :nerigoma, :richness)))
+    id = flo.send(new_question(asking_for(2, :tbsp, :nerigoma, :richness)))
     eri.send(new_check(eri, id, do_you_have([:tahini, :peanut_butter])))
     if each(true, false) { eri.send(Server.checks.cancel(id, 0)) }
     expect rename(eri, "Peanut butter", "Groundnut paste") fails e

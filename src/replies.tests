@@ -11,7 +11,7 @@ import ./people { invited }
 import ./questions
 import ./scenes {
   about_mirin, approval, asking_for, cook_with, do_you_have, draft_of, draft_totals, new_check,
-  saying, stocked_desk, substitution_id,
+  new_question, new_tick, saying, stocked_desk, substitution_id,
 }
 import ./kitchen
 
@@ -26,8 +26,8 @@ fn at_home(cook: TestClient) -> List<Text> { cook.send(Server.kitchen.mine()).ha
 test "a reply is saved once, and whole or not at all" {
   play(() => {
     (eri, bo) = (stocked_desk(), cook_with("Bo", [:water]))
-    bo.send(Server.kitchen.set(:avoids_kind(:fish), true))
-    id = bo.send(Server.questions.ask(asking_for(500, :ml, :dashi, :stock)))
+    bo.send(new_tick(:avoids_kind(:fish), true))
+    id = bo.send(new_question(asking_for(500, :ml, :dashi, :stock)))
     eri.send(new_check(eri, id, do_you_have([:porcini, :chicken_stock])))
     whole = saying([(:porcini, :yes), (:chicken_stock, :no)])
     for faulty in [
@@ -40,7 +40,7 @@ test "a reply is saved once, and whole or not at all" {
     }
 
     expect at_home(bo) == ["water"]
-    bo.send(Server.kitchen.set(:has("chicken_stock"), true))
+    bo.send(new_tick(:has("chicken_stock"), true))
     bo.send(Server.replies.send(id, 0, whole))
     again = saying([(:porcini, :no), (:chicken_stock, :yes)])
     expect bo.send(Server.replies.send(id, 0, again)) fails e and e.message == closed
@@ -53,7 +53,7 @@ test "a reply is saved once, and whole or not at all" {
 test "only the cook's own Yes changes the job, and asking again keeps that job alone" {
   play(() => {
     (eri, cy) = (stocked_desk(), cook_with("Cy", [:sherry]))
-    id = cy.send(Server.questions.ask(asking_for(1, :tbsp, :sake, :seasoning)))
+    id = cy.send(new_question(asking_for(1, :tbsp, :sake, :seasoning)))
     drafting = Server.drafts.make(id, substitution_id(eri, :sake, :sherry), [])
     eri.send(new_check(eri, id, Inquiry { job: :aroma }))
     for other in [signed_in("admin"), joined("Bo")] {
@@ -81,7 +81,7 @@ test "only the cook's own Yes changes the job, and asking again keeps that job a
 test "Yes to a job discards the draft, and nothing begun for the old job is ever sent" {
   play(() => {
     (eri, (ken, _), di) = (stocked_desk(), invited("Ken", :editor), cook_with("Di", [:cornstarch]))
-    id = di.send(Server.questions.ask(asking_for(2, :tbsp, :katakuriko, :thickening)))
+    id = di.send(new_question(asking_for(2, :tbsp, :katakuriko, :thickening)))
     explaining = Server.answers.explain(Seen.of(eri.send(Server.bench.open(id)).reading), "Sorry.")
     checking_flour = new_check(eri, id, do_you_have([:flour]))
     for_thickening = eri.send(Server.bench.open(id)).suggestions[0].saved.id
@@ -110,7 +110,7 @@ test "a reply stops its own question's approval, and drafts only if it changes t
   play(() => {
     (eri, ed) = (stocked_desk(), cook_with("Ed", [:sake, :sugar]))
     asked = asking_for(1, :tbsp, :mirin, :sweetness)
-    ids = List.filled_by(2, _ => ed.send(Server.questions.ask(asked)))
+    ids = List.filled_by(2, _ => ed.send(new_question(asked)))
     for id in ids {
       eri.send(Server.drafts.make(id, substitution_id(eri, :mirin, :sake), []))
     }
@@ -133,12 +133,10 @@ test "a reply stops its own question's approval, and drafts only if it changes t
 test "what the cook has come to avoid isn't asked and keeps its ticks, which may leave only words" {
   play(() => {
     (eri, flo) = (stocked_desk(), cook_with("Flo", []))
-    id = flo.send(Server.questions.ask(asking_for(2, :tbsp, :nerigoma, :richness)))
+    id = flo.send(new_question(asking_for(2, :tbsp, :nerigoma, :richness)))
     eri.send(new_check(eri, id, do_you_have([:peanut_butter])))
-    flo.send(
-      Server.kitchen.set(each(Tick.avoids_kind(:peanuts), Tick.avoids("peanut_butter")), true)
-    )
-    flo.send(Server.kitchen.set(:has("peanut_butter"), true))
+    flo.send(new_tick(each(Tick.avoids_kind(:peanuts), Tick.avoids("peanut_butter")), true))
+    flo.send(new_tick(:has("peanut_butter"), true))
     lists = flo.send(Server.kitchen.mine())
     expect flo.send(Server.replies.send(id, 0, saying([(:peanut_butter, :no)]))) fails e
       and e.message == partial
@@ -152,14 +150,11 @@ test "what the cook has come to avoid isn't asked and keeps its ticks, which may
 test "a question with a check counts toward the ten, and its words outlast a restart" {
   play(() => {
     (eri, hana, bo) = (stocked_desk(), cook_with("Hana", []), joined("Bo"))
-    id = hana.send(Server.questions.ask(Asked {
-      ..about_mirin(),
-      subject: :unlisted("dashi no moto"),
-    }))
+    id = hana.send(new_question(Asked { ..about_mirin(), subject: :unlisted("dashi no moto") }))
 
-    for _ in 0..9 { _ = hana.send(Server.questions.ask(about_mirin())) }
+    for _ in 0..9 { _ = hana.send(new_question(about_mirin())) }
     eri.send(new_check(eri, id, Inquiry { note: "What does the packet say?" }))
-    expect hana.send(Server.questions.ask(about_mirin())) fails e
+    expect hana.send(new_question(about_mirin())) fails e
       and e.message.contains("10 questions waiting")
     expect hana.send(Server.replies.send(id, 0, Reply { words: each("", " \u{3000}\n") })) fails e
       and e.message == "Write your reply."

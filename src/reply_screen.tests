@@ -12,7 +12,8 @@ import ./questions
 import ./replies
 import ./starter/foods { Food }
 import ./scenes {
-  asking_for, cook_with, do_you_have, drafted_for_ann, new_check, saying, stocked_desk,
+  asking_for, cook_with, do_you_have, drafted_for_ann, new_check, new_question, new_tick, saying,
+  stocked_desk,
 }
 
 with scenarios, test_tabs
@@ -51,13 +52,13 @@ test "a cook has to say Yes or No to everything, and then reads back their reply
 test "an ingredient that the cook has come to avoid is marked, isn't asked, and is warned of" {
   play(() => {
     (eri, flo) = (stocked_desk(), cook_with("Flo", []))
-    id = flo.send(Server.questions.ask(asking_for(2, :tbsp, :nerigoma, :richness)))
+    id = flo.send(new_question(asking_for(2, :tbsp, :nerigoma, :richness)))
     inquiry = do_you_have(each([Food.tahini, :peanut_butter], [Food.peanut_butter, :tahini]))
     eri.send(new_check(eri, id, Inquiry { ..inquiry, note: "Smooth peanut butter is fine." }))
     tab = flo.open_tab("/questions/{id}")
     tab.click("Do you have Peanut butter? Yes")
     expect tab.count(css(".alert")) == 0
-    flo.send(Server.kitchen.set(:avoids_kind(:peanuts), true))
+    flo.send(new_tick(:avoids_kind(:peanuts), true))
     expect becomes_true(15s, () => tab.texts(css("legend")) == ["Do you have Tahini?"])
     expect tab.texts(css(".not-asked > span")) == ["Peanut butter", "Avoided, so not asked"]
     warning = "The words of this check mention something that you avoid: Peanut butter."
@@ -67,7 +68,7 @@ test "an ingredient that the cook has come to avoid is marked, isn't asked, and 
     tab.click("Send your reply")
     expect flo.send(Server.kitchen.mine()).has == ["tahini"]
     expect tab.texts(css(".alert")) == [warning]
-    flo.send(Server.kitchen.set(:avoids_kind(:peanuts), false))
+    flo.send(new_tick(:avoids_kind(:peanuts), false))
     tab.reload()
     expect exchanges(tab).contains("Peanut butter Avoided, so not asked")
   })
@@ -76,7 +77,7 @@ test "an ingredient that the cook has come to avoid is marked, isn't asked, and 
 test "a reply from a page that still shows a closed check is refused, and ticks nothing" {
   play(() => {
     (eri, gus) = (stocked_desk(), cook_with("Gus", []))
-    id = gus.send(Server.questions.ask(asking_for(1, :tsp, :wasabi, :heat)))
+    id = gus.send(new_question(asking_for(1, :tsp, :wasabi, :heat)))
     eri.send(new_check(eri, id, do_you_have([:horseradish])))
     tab = gus.open_tab("/questions/{id}")
     tab.click("Do you have Horseradish? Yes")

@@ -5,6 +5,7 @@ import ../share/amounts { Amount, Number, Unit }
 import ../share/asking { Asked }
 import ../share/checking { Inquiry, Reply, Stocked, Verdict }
 import ../share/recipes { Job }
+import ../share/ticks { Tick }
 import ./account { joined }
 import ./answers
 import ./bench
@@ -25,8 +26,19 @@ pub fn stocked_desk() -> TestClient {
 
 pub fn cook_with(name: Str, at_home: [Food]) -> TestClient {
   cook = joined(name)
-  for food in at_home { cook.send(Server.kitchen.set(:has(food.name), true)) }
+  for food in at_home { cook.send(new_tick(:has(food.name), true)) }
   cook
+}
+
+pub fn new_tick(tick: Tick, is_ticked: Bool) -> ExportCall<()> {
+  Server.kitchen.set(tick, is_ticked)
+}
+
+pub fn new_question(asked: Asked) -> ExportCall<Text> { Server.questions.ask(asked) }
+
+// The call that says which ingredient a cook meant.
+pub fn new_choice(question_id: Str, ingredient: Str) -> ExportCall<()> {
+  Server.bench.identify(question_id, ingredient)
 }
 
 pub fn asking_for(number: Number, unit: Unit, food: Food, job: Job) -> Asked {
@@ -48,8 +60,8 @@ pub fn substitution_id(editor: TestClient, replaced: Food, first: Food) -> Text 
 // wine and water in place of the sake. Ann avoids fish.
 pub fn drafted_for_ann() -> (TestClient, TestClient, Text) {
   (eri, ann) = (stocked_desk(), cook_with("Ann", [:wine, :water, :sugar]))
-  ann.send(Server.kitchen.set(:avoids_kind(:fish), true))
-  id = ann.send(Server.questions.ask(about_mirin()))
+  ann.send(new_tick(:avoids_kind(:fish), true))
+  id = ann.send(new_question(about_mirin()))
   eri.send(Server.drafts.make(id, substitution_id(eri, :mirin, :sake), []))
   (eri, ann, id)
 }
@@ -59,8 +71,8 @@ pub fn drafted_for_ann() -> (TestClient, TestClient, Text) {
 pub fn identified_for_ann(amount: Amount) -> (TestClient, TestClient, Text) {
   (eri, ann) = (stocked_desk(), cook_with("Ann", [:cornstarch]))
   asked = Asked { subject: :unlisted("Potato flour"), job: :thickening, amount }
-  id = ann.send(Server.questions.ask(asked))
-  eri.send(Server.bench.identify(id, "katakuriko"))
+  id = ann.send(new_question(asked))
+  eri.send(new_choice(id, "katakuriko"))
   eri.send(Server.drafts.make(id, substitution_id(eri, :katakuriko, :cornstarch), []))
   (eri, ann, id)
 }

@@ -7,12 +7,11 @@ import ../share/ticks { Tick }
 import ./answer_screen { screens_with }
 import ./drafts
 import ./ingredients
-import ./kitchen
 import ./library
 import ./main { play }
 import ./questions
 import ./remaking { drafted, sent_totals, tick_salt }
-import ./scenes { asking_for, cook_with, stocked_desk, substitution_id }
+import ./scenes { asking_for, cook_with, new_question, new_tick, stocked_desk, substitution_id }
 import ./starter/foods { Food }
 import ./starter/substitutions { part }
 
@@ -28,8 +27,8 @@ fn warning(who: Str, names: Str) -> List<Text> {
 // Returns Eri, Cy, and the id of Cy's question about dashi, which has a draft. Cy avoids fish.
 fn drafted_for_cy() -> (TestClient, TestClient, Text) {
   (eri, cy) = (stocked_desk(), cook_with("Cy", [:shiitake, :water]))
-  cy.send(Server.kitchen.set(:avoids_kind(:fish), true))
-  id = cy.send(Server.questions.ask(asking_for(500, :ml, :dashi, :stock)))
+  cy.send(new_tick(:avoids_kind(:fish), true))
+  id = cy.send(new_question(asking_for(500, :ml, :dashi, :stock)))
   eri.send(Server.drafts.make(id, substitution_id(eri, :dashi, :shiitake), []))
   (eri, cy, id)
 }
@@ -46,7 +45,7 @@ test "a message about fish sauce comes with a warning, for as long as the cook a
 
     tab = cy.open_tab("/questions/{id}")
     expect alerts(tab) == warning("you avoid", "Fish sauce")
-    cy.send(Server.kitchen.set(:avoids_kind(:fish), false))
+    cy.send(new_tick(:avoids_kind(:fish), false))
     expect becomes_true(15s, () => alerts(tab) == [])
   })
 }
@@ -62,7 +61,7 @@ test "an editor's warning comes back with their words after a reload, and follow
     if field == "Tell Cy why" { desk.click("Nothing will work?") }
     expect desk.value(field) == "Honey or fish sauce."
     expect alerts(desk) == warning("Cy avoids", "Fish sauce")
-    cy.send(Server.kitchen.set(:avoids("honey"), true))
+    cy.send(new_tick(:avoids("honey"), true))
     expect becomes_true(15s, () => alerts(desk) == warning("Cy avoids", "Fish sauce, Honey"))
   })
 }
@@ -104,8 +103,8 @@ test "another name for a food isn't noticed" {
 test "the note of a swap comes with a warning, though no message is typed" {
   play(() => {
     (eri, di) = (stocked_desk(), cook_with("Di", [:grape_juice, :lemon, :water]))
-    di.send(Server.kitchen.set(:avoids("sugar"), true))
-    id = di.send(Server.questions.ask(asking_for(1, :tbsp, :sake, :aroma)))
+    di.send(new_tick(:avoids("sugar"), true))
+    id = di.send(new_question(asking_for(1, :tbsp, :sake, :aroma)))
     eri.send(Server.drafts.make(id, substitution_id(eri, :sake, :wine), []))
     desk = eri.open_tab("/desk/{id}")
     expect desk.has_text(css(".method"), "taste before adding sugar.")
@@ -121,8 +120,8 @@ test "the note of a swap comes with a warning, though no message is typed" {
 test "an answer in words alone comes with a warning, which names each ingredient once" {
   play(() => {
     (eri, ed) = (stocked_desk(), cook_with("Ed", []))
-    ed.send(Server.kitchen.set(:avoids_kind(:peanuts), true))
-    id = ed.send(Server.questions.ask(asking_for(2, :tbsp, :nerigoma, :richness)))
+    ed.send(new_tick(:avoids_kind(:peanuts), true))
+    id = ed.send(new_question(asking_for(2, :tbsp, :nerigoma, :richness)))
     desk = eri.open_tab("/desk/{id}")
     desk.click("Nothing will work?")
     desk.type("Tell Ed why", "Buy peanut butter. Any peanut butter will do.")
@@ -136,7 +135,7 @@ test "an editor who sends with one press is warned beside that button, and can s
   play(() => {
     (eri, di) = (stocked_desk(), cook_with("Di", [:grape_juice, :lemon, :water]))
     id = drafted(eri, di, asking_for(1, :tbsp, :sake, :aroma))
-    di.send(Server.kitchen.set(:avoids("sugar"), true))
+    di.send(new_tick(:avoids("sugar"), true))
     desk = eri.open_tab("/desk/{id}")
     expect alerts(desk) == warning("Di avoids", "Sugar")
     expect desk.count(css(".outdated + .alert")) == 1
@@ -161,7 +160,7 @@ test "a tick that overtakes one press stops it just when there's a new warning t
       (:avoids("sugar"), "Sugar"),
       (:avoids("honey"), none),
     )
-    di.send(Server.kitchen.set(tick, true))
+    di.send(new_tick(tick, true))
     desk.set_network(:ok)
     wait(15s)
     if mentioned is some(name) {
@@ -210,9 +209,9 @@ test "every screen that has an editor's words warns of just what they mention" (
   set_time_limit(2m)
   play(() => {
     (eri, ann) = (stocked_desk(), cook_with("Ann", [:salt]))
-    ann.send(Server.kitchen.set(:avoids_kind(:fish), drawn.avoids_fish))
-    ann.send(Server.kitchen.set(:avoids("honey"), drawn.avoids_honey))
-    id = ann.send(Server.questions.ask(asking_for(1, :tbsp, :miso, :texture)))
+    ann.send(new_tick(:avoids_kind(:fish), drawn.avoids_fish))
+    ann.send(new_tick(:avoids("honey"), drawn.avoids_honey))
+    id = ann.send(new_question(asking_for(1, :tbsp, :miso, :texture)))
     (desk, message) = (eri.open_tab("/desk/{id}"), "{drawn.message.words} Good luck!")
     var remarks: List<Remark> = [drawn.message]
     button = each("Approve and send", "Send without a substitution")
