@@ -21,7 +21,7 @@ Drafts and answers:
 - A substitution reaches a cook only when an editor approves that very draft, and it goes out in that editor's name.
 - Once a cook changes their lists, no draft from before the change can be sent, even if they change them back. It has to be made again, from their lists as they are at that moment.
 - A cook who reads words that mention something that they avoid is warned there.
-- No rename changes which food a cook's tick, question, check or answer names.
+- No rename changes which food a cook's tick, question, check or answer names, or which food someone has chosen and not yet sent.
 - After an editor corrects a question's ingredient, nothing that was made for the wrong one can be sent, even if they change it back.
 - A question keeps all that its cook wrote, even the job that they first gave.
 - A question gets one answer, which is never changed or taken back, and its cook gets one mail about it, however many editors press and however often.
@@ -64,6 +64,7 @@ Checks and replies:
 - An ingredient that the cook picked, or that matched the name that they typed, can't be changed. Nor can one that was chosen before the app kept the cook's own word, since that looks the same.
 - An ingredient is never removed, no two share a name, and how it's measured can't change.
 - An ingredient can't be renamed while a cook has ticked Have or Avoid for it, a question is about it, any check lists it, or a sent answer uses it at any level. The form then saves nothing, and says why without naming the cook. Avoiding its kind doesn't count as a tick, and nor does a mention in a check's note, a reply or an answer's words. Its description, shelf and kinds can always change, and so can its spelling, if that's still the same name.
+- If an ingredient no longer has the name that it was chosen by, a question, a check, a tick, an editor's choice for an unlisted name or a substitution that's being written is refused, and says that it was renamed. Whatever else was typed stays. Each of "I have all the basics" is a tick of its own.
 - Names are the same if they differ only in case, extra spaces, width (ダシ and ﾀﾞｼ) or characters that aren't drawn. Accents and scripts count, so it's up to editors to see that だし is dashi.
 - A cook is mailed a link when their answer is sent, and when a check is.
 - Each step of a method says what replaces its ingredient, by that substitution's own parts, in order.

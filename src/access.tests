@@ -2,18 +2,18 @@ import calls { Seen }
 import server/access_test { Customer }
 import server/scenarios { Reply, TestClient, anonymous, checkpoint }
 import server/two_worlds
-import ../share/amounts { Unit }
+import ../share/amounts { Amount, Unit }
 import ../share/asking { Asked }
 import ../share/checking { Inquiry, Stocked }
 import ../share/food { Ingredient, Kind }
-import ../share/recipes { Recipe }
-import ../share/ticks { Tick }
+import ../share/recipes { Job, Part, Recipe }
 import ./account { joined, mailed_code, signed_in }
 import ./library { spoon_of }
 import ./main { play, play_with }
 import ./people { invited }
 import ./scenes {
-  about_mirin, approval, new_check, cook_with, one_press, stocked_desk, substitution_id,
+  about_mirin, approval, cook_with, names_in, new_check, new_question, new_recipe, new_tick,
+  one_press, stocked_desk, substitution_id,
 }
 import ./questions
 import ./checks
@@ -56,9 +56,10 @@ test "only editors can tell what a cook's email address is" with scenarios {
     for outsider in [bo, anonymous()] {
       _ = outsider.post_call(Server.drafts.can_make("question", "substitution", []))
       _ = outsider.post_call(Server.drafts.make("question", "substitution", []))
-      _ = outsider.post_call(Server.checks.send("question", 0, 0, Inquiry { note: "Why?" }))
+      _ = outsider.post_call(Server.checks.send("question", 0, 0, [], Inquiry { note: "Why?" }))
       _ = outsider.post_call(Server.checks.cancel("question", 0))
-      _ = outsider.post_call(Server.library.add(substitutions.all[0]))
+      _ = outsider.post_call(Server.bench.identify("question", "sake", "Sake"))
+      _ = outsider.post_call(Server.library.add(substitutions.all[0], []))
       _ = outsider.post_call(Server.library.load_starter())
     }
   })
@@ -68,7 +69,7 @@ test "no cook can tell whether a question has a draft, not even the one who aske
   set_time_limit(5m)
   two_worlds.run(play, worlds => {
     (eri, ann, bo) = (stocked_desk(), cook_with("Ann", [:sake, :sugar]), joined("Bo"))
-    id = ann.send(Server.questions.ask(about_mirin()))
+    id = ann.send(new_question(about_mirin()))
     chosen = substitution_id(eri, :mirin, :sake)
     drafting = Server.drafts.make(id, chosen, [])
     _ = worlds.secretly(owner: eri, outsiders: [ann, bo], () => eri.post_call(drafting))
@@ -77,7 +78,8 @@ test "no cook can tell whether a question has a draft, not even the one who aske
       _ = cook.post_call(Server.replies.send(id, 0, checking.Reply { job: :no }))
       _ = cook.post_call(drafting)
       _ = cook.post_call(Server.drafts.can_make(id, chosen, []))
-      _ = cook.post_call(Server.bench.identify(id, "sake"))
+      _ = cook.post_call(Server.bench.identify(id, "sake", "Sake"))
+      _ = cook.post_call(Server.library.revise(chosen, substitutions.all[0], []))
       _ = cook.post_call(Server.checks.cancel(id, 0))
     }
   })
@@ -104,8 +106,8 @@ test "a cook can't tell what another avoids, or has asked about" with scenarios 
 }
 
 fn avoid_and_ask(cook: TestClient, kind: Kind, name: Str) -> Reply {
-  cook.send(Server.kitchen.set(:avoids_kind(kind), true))
-  cook.post_call(Server.questions.ask(Asked { ..about_mirin(), subject: :unlisted(name) }))
+  cook.send(new_tick(:avoids_kind(kind), true))
+  cook.post_call(new_question(Asked { ..about_mirin(), subject: :unlisted(name) }))
 }
 
 // List what a lower role may use after `except`, so that a route that's added later is refused too.
@@ -139,34 +141,48 @@ fn set_up_users(name: Str) -> Customer {
 // The access test asks far more questions than a cook would.
 fn play_without_quota(scene: fn()) { play_with(["MAX_WAITING=100000"], scene) }
 
-// Gives the cook a question that's answered in each of the three ways, a drafted one, one about an
-// unlisted ingredient, and one with a check in each state. The ingredients are for everyone to see,
-// so they mustn't have the cook's name in them.
+// Gives the cook a question that's answered in each of the three ways, a drafted one, two about
+// unlisted ingredients, and one with a check in each state. The ingredients are for everyone to
+// see, so they mustn't have the cook's name in them.
 fn add_questions(cook: TestClient, editor: TestClient, name: Str) {
   number = cook.send(Server.ingredients.list()).size
   mirin = spoon_of(editor, Ingredient { name: "Mirin {number}" })
   sugar = spoon_of(editor, Ingredient { name: "Sugar {number}" })
-  saved = editor.send(Server.library.add(Recipe { replaces: mirin, parts: [sugar] }))
-  for tick in [Tick.has(sugar.ingredient), Tick.avoids(mirin.ingredient)] {
-    cook.send(Server.kitchen.set(tick, true))
+  saved = editor.send(new_recipe(editor, Recipe { replaces: mirin, parts: [sugar] }))
+
+  // The names have to fit the ids, so the access test can't make up the other kinds of recipe.
+  for i, job in Job.all {
+    amount = Amount { number: 1, unit: if i % 2 == 0 { :tsp } else { :ml } }
+    recipe = Recipe {
+      replaces: Part { ..sugar, job, amount },
+      parts: [Part { ..mirin, job, amount }],
+    }
+
+    _ = editor.send(new_recipe(editor, recipe))
   }
 
+  cook.send(Server.kitchen.set(:has(sugar.ingredient), true, "Sugar {number}"))
+  cook.send(Server.kitchen.set(:avoids(mirin.ingredient), true, "Mirin {number}"))
+
   asked = Asked { ..about_mirin(), subject: :listed(mirin.ingredient), dish: "{name}'s stew" }
-  remade = cook.send(Server.questions.ask(asked))
+  asking = Server.questions.ask(asked, "Mirin {number}")
+  remade = cook.send(asking)
   editor.send(Server.drafts.make(remade, saved, []))
-  cook.send(Server.kitchen.set(:has(mirin.ingredient), true))
+  cook.send(Server.kitchen.set(:has(mirin.ingredient), true, "Mirin {number}"))
   expect editor.send(one_press(editor, remade))
   for is_answered in [true, false] {
-    id = cook.send(Server.questions.ask(asked))
+    id = cook.send(asking)
     editor.send(Server.drafts.make(id, saved, []))
     if is_answered { editor.send(approval(editor, id)) }
   }
 
-  _ = cook.send(Server.questions.ask(Asked { ..asked, subject: :unlisted("Amazake") }))
-  hopeless = editor.send(Server.bench.open(cook.send(Server.questions.ask(asked))))
+  _ = cook.send(new_question(Asked { ..asked, subject: :unlisted("Amazake") }))
+  identified = cook.send(new_question(Asked { ..asked, subject: :unlisted("Hon-mirin") }))
+  editor.send(Server.bench.identify(identified, mirin.ingredient, "Mirin {number}"))
+  hopeless = editor.send(Server.bench.open(cook.send(asking)))
   editor.send(Server.answers.explain(Seen.of(hopeless.reading), "Sorry."))
 
-  checked = cook.send(Server.questions.ask(asked))
+  checked = cook.send(asking)
   salt = spoon_of(editor, Ingredient { name: "Salt {number}" }).ingredient
   inquiry = Inquiry { ingredients: [salt], job: :aroma, note: "Is it for {name}?" }
   editor.send(new_check(editor, checked, inquiry))
@@ -193,13 +209,16 @@ fn use_other_measures(cook: TestClient, editor: TestClient) {
     })
 
     recipe = Recipe { replaces: parts[0], parts: [parts[1], parts[2]] }
-    id = editor.send(Server.library.add(recipe))
-    editor.send(Server.library.revise(id, Recipe { ..recipe, note: "Chop them." }))
-    _ = cook.send(Server.questions.ask(Asked {
+    id = editor.send(new_recipe(editor, recipe))
+    names = names_in(editor, recipe)
+    editor.send(Server.library.revise(id, Recipe { ..recipe, note: "Chop them." }, names))
+    asked = Asked {
       subject: :listed(parts[0].ingredient),
       job: :other,
       amount: parts[0].amount,
       details: "It's a garnish.",
-    }))
+    }
+
+    _ = cook.send(Server.questions.ask(asked, names[0]))
   }
 }

@@ -7,6 +7,7 @@ import ../share/recipes { Recipe }
 import ./account { signed_in }
 import ./library { spoon_of }
 import ./main { play }
+import ./scenes { new_recipe }
 
 table Form | ingredient: Str          | number: Str          | unit: Str {
   asking   | "Ingredient"             | "Amount"             | "Unit"
@@ -19,7 +20,7 @@ fn Form.open(self) -> BrowserTab {
   foods =
     Measure.all.map(measure => spoon_of(editor, Ingredient { name: food_by(measure), measure }))
   sugar = spoon_of(editor, Ingredient { name: "Sugar" })
-  _ = editor.send(Server.library.add(Recipe { replaces: sugar, parts: [foods[0]] }))
+  _ = editor.send(new_recipe(editor, Recipe { replaces: sugar, parts: [foods[0]] }))
   tab = editor.open_tab(if self is :asking { "/ask" } else { "/library" })
   if self is :writing { tab.click("Write a substitution") }
   if self is :revising {

@@ -6,12 +6,13 @@ import ../share/food { Ingredient }
 import ../share/recipes { Part, Recipe, max_parts }
 import ./account { joined, signed_in }
 import ./library { spoon_of }
+import ./kitchen
 import ./main { play, play_with }
 import ./people { invited }
 import ./questions
 import ./scenes {
-  about_mirin, approval, asking_for, cook_with, draft_of, drafted_for_ann, new_question, new_tick,
-  one_press, stocked_desk, substitution_id,
+  about_mirin, approval, asking_for, cook_with, draft_of, drafted_for_ann, names_of, new_question,
+  new_recipe, new_tick, one_press, stocked_desk, substitution_id,
 }
 
 with scenarios
@@ -180,15 +181,19 @@ test "a draft with the most lines, and the longest names and notes, is sent as i
     (editor, ann) = (signed_in("admin"), joined("Ann"))
     (mirin, note) = (spoon_of(editor, Ingredient { name: "Mirin" }), "🍶".repeat(1_000))
     sets = List.filled_by(3, level => full_set(editor, level))
-    chosen = editor.send(Server.library.add(Recipe { replaces: mirin, parts: sets[0], note }))
+    chosen = editor.send(new_recipe(editor, Recipe { replaces: mirin, parts: sets[0], note }))
     for level in 0..2 {
       for replaces in sets[level] {
-        _ = editor.send(Server.library.add(Recipe { replaces, parts: sets[level + 1], note }))
+        _ = editor.send(new_recipe(editor, Recipe { replaces, parts: sets[level + 1], note }))
       }
     }
 
-    for part in sets[2] { ann.send(new_tick(:has(part.ingredient), true)) }
-    id = ann.send(new_question(Asked { ..about_mirin(), subject: :listed(mirin.ingredient) }))
+    for i, name in names_of(ann, sets[2].map(it => it.ingredient)) {
+      ann.send(Server.kitchen.set(:has(sets[2][i].ingredient), true, name))
+    }
+
+    asked = Asked { ..about_mirin(), subject: :listed(mirin.ingredient) }
+    id = ann.send(Server.questions.ask(asked, "Mirin"))
 
     editor.send(Server.drafts.make(id, chosen, []))
     expect draft_of(editor, id).outline.steps.size == 8 + 64 + 512

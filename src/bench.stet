@@ -13,6 +13,7 @@ import ./library { ListedSubstitution }
 import ./outline { Outline }
 import ./plan { Need }
 import ./questions
+import ./readiness
 import ./search { Candidate }
 import ./state { State }
 
@@ -96,7 +97,13 @@ fn other_jobs(asked_job: Job, need: Need, all: [Candidate]) -> List<OtherJob> {
 }
 
 // Says which ingredient a cook meant, when they asked about one that wasn't on the list.
-export mutation identify(editor: Staff, edit db: State, id: Text, ingredient: Text) {
+export mutation identify(
+  editor: Staff,
+  edit db: State,
+  id: Text,
+  ingredient: Text,
+  chosen_as: Text,
+) {
   spec earlier = old db.questions.row(id)
 
   // Editors may choose until the answer is sent, but never in place of the cook's own choice.
@@ -104,7 +111,7 @@ export mutation identify(editor: Staff, edit db: State, id: Text, ingredient: Te
     == (earlier is some(saved)
       and saved.as_written().subject is :unlisted(_)
       and old db.answers.row(id) is none
-      and old db.ingredients.row(ingredient) is not none)
+      and readiness.is_still_called(old db, ingredient, chosen_as))
   claim if succeeds { db.questions.row(id)?.asked.subject == :listed(ingredient) }
   claim if earlier?.asked.subject == :listed(ingredient) { identical(db, old db) }
 
@@ -118,7 +125,7 @@ export mutation identify(editor: Staff, edit db: State, id: Text, ingredient: Te
     fail calls.invalid("The cook chose this question's ingredient, so it can't be changed.")
   }
 
-  _ = db.ingredient(ingredient)
+  db.check_name(ingredient, chosen_as, field: "ingredient")
   if question.asked.subject == :listed(ingredient) { return }
   db.questions.put(id, question.about(ingredient))
   db.drafts.remove(id)

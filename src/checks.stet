@@ -42,6 +42,7 @@ fn ShownCheck.new(db: State, number: Int, sent: Check) -> ShownCheck {
 }
 
 // `corrections` and `replies` are how many the question had had when the editor began the check.
+// `chosen_as` has the name that each of its ingredients was chosen by.
 export mutation send(
   editor: Staff,
   edit db: State,
@@ -49,10 +50,11 @@ export mutation send(
   question_id: Text,
   corrections: Int,
   replies: Int,
+  chosen_as: List<Text>,
   inquiry: Inquiry,
 ) {
   claim succeeds
-    == (readiness.can_be_checked(old db, question_id, inquiry)
+    == (readiness.can_be_checked(old db, question_id, inquiry, chosen_as)
       and old db.questions.row(question_id)?.corrections == corrections
       and (old db).checks_on(question_id).replies() == replies)
   claim if succeeds { db.checks.row(question_id)?.open?.inquiry == inquiry }
@@ -76,7 +78,7 @@ export mutation send(
   }
 
   lists = access.kitchen_behind(db, editor, question).ticks
-  if why_not_ask(db, question, lists, inquiry.ingredients) is some(reason) {
+  if why_not_ask(db, question, lists, inquiry.ingredients, chosen_as) is some(reason) {
     fail calls.invalid(reason, field: "ingredients")
   }
 
@@ -94,10 +96,17 @@ export mutation send(
   cook_mail.queue_check(edit tx, question.cook_id, question_id)
 }
 
-fn why_not_ask(db: State, question: Question, lists: Ticks, ids: [Text]) -> Text? {
+fn why_not_ask(
+  db: State,
+  question: Question,
+  lists: Ticks,
+  ids: [Text],
+  chosen_as: [Text],
+) -> Text? {
   if ids.size > max_ingredients { return "Ask about {max_ingredients} ingredients at most." }
   for i, id in ids {
     ingredient = db.ingredients.get(id)?.details else return "That ingredient isn't on the list."
+    if state.why_not_chosen(ingredient, chosen_as.get(i)) is some(reason) { return reason }
     name = ingredient.name
     if ids[..i].has(id) { return "{name} is in this check already." }
     if question.asked.subject == :listed(id) { return "{name} is what's being replaced." }

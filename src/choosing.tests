@@ -1,15 +1,21 @@
 // An ingredient is renamed after someone has chosen it, and before their choice is saved.
+import calls { Edit }
+import tasks
 import test_tabs { BrowserTab, css }
 import server/scenarios { TestClient, checkpoint, wait }
 import ../share/asking { Asked }
+import ../share/food { Ingredient }
 import ../share/ticks { Ticks }
+import ./ingredients { listed }
 import ./kitchen
 import ./library { type_part }
 import ./main { play }
 import ./people { invited }
 import ./questions
 import ./renaming { rename }
-import ./scenes { about_mirin, asking_for, cook_with, new_question, stocked_desk }
+import ./scenes {
+  about_mirin, asking_for, cook_with, names_of, new_question, new_tick, stocked_desk,
+}
 
 with scenarios, test_tabs
 
@@ -159,5 +165,38 @@ test "whatever is chosen, it's saved just if the ingredient still has the name t
     if not is_pressed_first { tab.click(chooser.button) }
     expect is_salt_saved(eri, ann) == keeps_name
     expect tab.has_text(css("body"), "Salt has been renamed") == not keeps_name
+  })
+}
+
+test "a pick that Escape has brought back is sent under its own name" {
+  play(() => {
+    (_, ann) = (stocked_desk(), cook_with("Ann", []))
+    tab = ann.open_tab("/ask")
+    tab.click("Thickening")
+    tab.type("Ingredient", "Kuz")
+    tab.press("enter")
+    tab.type("Ingredient", each("Sake", "Sak"))
+    for _ in 0..2 { tab.press("escape") }
+    expect tab.value("Ingredient") == "Kuzu"
+    tab.click("Send to the editors")
+    expect ann.send(Server.questions.mine()).map(it => it.name) == ["Kuzu"]
+  })
+}
+
+test "of a tick and a rename at the same moment, exactly one happens" {
+  play(() => {
+    (ken, ann) = (stocked_desk(), cook_with("Ann", []))
+    tahini = listed(ken, "Tahini").details
+    change = Edit.of(tahini, Ingredient { ..tahini, name: "Almond butter" })
+    results = simulate(only: [], () => tasks.map_index(2, i => {
+      if i == 0 {
+        ann.post_call(new_tick(:avoids("tahini"), true))
+      } else {
+        ken.post_call(Server.ingredients.update("tahini", change))
+      }
+    }))
+
+    expect results.count(it => it.status() == 200) == 1
+    expect names_of(ann, ann.send(Server.kitchen.mine()).avoids).all(name => name == "Tahini")
   })
 }

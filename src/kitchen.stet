@@ -3,7 +3,7 @@ import server/backend { User }
 import server/private_rows { Private }
 import ../share/ticks { Tick, Ticks }
 import ./access
-import ./readiness { kitchen_of }
+import ./readiness { is_still_called, kitchen_of }
 import ./state { State }
 
 export query mine(cook: User, db: State) -> Ticks {
@@ -13,7 +13,7 @@ export query mine(cook: User, db: State) -> Ticks {
 }
 
 // Each box is saved by itself, so ticks from two devices don't undo each other.
-export mutation set(cook: User, edit db: State, tick: Tick, is_ticked: Bool) {
+export mutation set(cook: User, edit db: State, tick: Tick, is_ticked: Bool, chosen_as: Text?) {
   spec before = kitchen_of(old db, cook.id).ticks
 
   // Drafts are judged by these lists, so a tick that's dropped could send what the cook avoids.
@@ -22,9 +22,9 @@ export mutation set(cook: User, edit db: State, tick: Tick, is_ticked: Bool) {
     other == tick or kitchen_of(db, cook.id).ticks.is_ticked(other) == before.is_ticked(other)
   }
 
-  claim fails == (tick is :has(id) | :avoids(id) and db.ingredients.row(id) is none)
+  claim fails == (tick is :has(id) | :avoids(id) and not is_still_called(old db, id, chosen_as))
 
-  if tick is :has(id) | :avoids(id) { _ = db.ingredient(id) }
+  if tick is :has(id) | :avoids(id) { db.check_name(id, chosen_as) }
   var kitchen = access.own_kitchen(db, cook)
 
   // A new revision stops the cook's drafts, so a tick that changes nothing mustn't make one.

@@ -5,6 +5,7 @@ import server/backend { Staff, Tx }
 import ../share/amounts { Amount }
 import ../share/recipes { Recipe }
 import ./account
+import ./readiness { is_still_called }
 import ./search { Candidate }
 import ./starter/foods { Food }
 import ./starter/substitutions
@@ -50,7 +51,30 @@ pub fn candidates(db: State) -> List<Candidate> {
   all.sorted_by(it => -times_sent(db, it.id))
 }
 
-export mutation add(_: Staff, edit db: State, edit tx: Tx, recipe: Recipe) -> Text {
+// `chosen_as` has the name that each ingredient was chosen by, beginning with the one replaced.
+export mutation add(
+  _: Staff,
+  edit db: State,
+  edit tx: Tx,
+  recipe: Recipe,
+  chosen_as: List<Text>,
+) -> Text {
+  claim if succeeds {
+    is_still_called(db, recipe.replaces.ingredient, chosen_as.get(0))
+      and every i, part in recipe.parts {
+        is_still_called(db, part.ingredient, chosen_as.get(i + 1))
+      }
+  }
+
+  db.check_name(recipe.replaces.ingredient, chosen_as.get(0), field: "replaces.ingredient")
+  for i, part in recipe.parts {
+    db.check_name(part.ingredient, chosen_as.get(i + 1), field: "parts[{i}].ingredient")
+  }
+
+  save(edit db, edit tx, recipe)
+}
+
+fn save(edit db: State, edit tx: Tx, recipe: Recipe) -> Text {
   check_recipe(db, recipe)
   id = tx.new_id()
   db.substitutions.insert(id, Substitution { recipe, author_id: tx.user_id })
@@ -58,11 +82,18 @@ export mutation add(_: Staff, edit db: State, edit tx: Tx, recipe: Recipe) -> Te
 }
 
 // Retires one substitution, and adds another in its place.
-export mutation revise(editor: Staff, edit db: State, edit tx: Tx, id: Text, recipe: Recipe) {
+export mutation revise(
+  editor: Staff,
+  edit db: State,
+  edit tx: Tx,
+  id: Text,
+  recipe: Recipe,
+  chosen_as: List<Text>,
+) {
   saved = in_use(db, id)
   if recipe == saved.recipe { return }
   db.substitutions.put(id, Substitution { ..saved, is_retired: true })
-  _ = add(editor, edit db, edit tx, recipe)
+  _ = add(editor, edit db, edit tx, recipe, chosen_as)
 }
 
 export mutation retire(_: Staff, edit db: State, id: Text) {
@@ -90,7 +121,7 @@ export mutation load_starter(editor: Staff, edit db: State, edit tx: Tx) {
           and state.is_well_measured(db.ingredients, added.recipe))
     }
 
-    _ = add(editor, edit db, edit tx, recipe)
+    _ = save(edit db, edit tx, recipe)
   }
 }
 

@@ -6,6 +6,7 @@ import ../share/recipes { Part }
 import ./account { joined, signed_in }
 import ./ingredients
 import ./main { play }
+import ./scenes { names_in, new_recipe }
 
 with scenarios
 
@@ -70,7 +71,7 @@ test "a substitution that makes no sense is refused, with the reason" {
       (kombu, "Kombu is measured by weight."),
       (Part { ..sugar, ingredient: "nonsense" }, "That ingredient isn't on the list."),
     ] {
-      adding = Server.library.add(Recipe { ..recipe, parts: [sugar, second] })
+      adding = new_recipe(editor, Recipe { ..recipe, parts: [sugar, second] })
       expect editor.send(adding) fails e and e.message == reason
     }
   })
@@ -80,11 +81,11 @@ test "of two revisions that are sent at once, only one is saved" {
   play(() => {
     editor = signed_in("admin")
     recipe = sugar_for_mirin(editor)
-    id = editor.send(Server.library.add(recipe))
-    replies = tasks.map_index(2, i => editor.post_call(Server.library.revise(id, Recipe {
-      ..recipe,
-      note: "Version {i}",
-    })))
+    id = editor.send(new_recipe(editor, recipe))
+    names = names_in(editor, recipe)
+    replies = tasks.map_index(2, i => {
+      editor.post_call(Server.library.revise(id, Recipe { ..recipe, note: "Version {i}" }, names))
+    })
 
     expect replies.count(reply => reply.contains("Someone has retired or revised")) == 1
     expect editor.send(Server.library.list()).size == 1
@@ -95,10 +96,11 @@ test "a cook can't read or change the saved substitutions" {
   play(() => {
     (editor, cook) = (signed_in("admin"), joined("ann"))
     recipe = sugar_for_mirin(editor)
-    id = editor.send(Server.library.add(recipe))
+    id = editor.send(new_recipe(editor, recipe))
     expect cook.send(Server.library.list()) fails e and e.kind is :forbidden
-    expect cook.send(Server.library.add(recipe)) fails e and e.kind is :forbidden
-    expect cook.send(Server.library.revise(id, recipe)) fails e and e.kind is :forbidden
+    expect cook.send(new_recipe(editor, recipe)) fails e and e.kind is :forbidden
+    expect cook.send(Server.library.revise(id, recipe, names_in(editor, recipe))) fails e
+      and e.kind is :forbidden
     expect cook.send(Server.library.retire(id)) fails e and e.kind is :forbidden
   })
 }

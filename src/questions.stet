@@ -8,6 +8,7 @@ import ./access
 import ./answers { ShownAnswer }
 import ./checks { ShownCheck }
 import ./library
+import ./readiness
 import ./state { Question, State }
 
 // How many unanswered questions a cook may have, so that one can't bury everyone else's.
@@ -68,7 +69,13 @@ pub fn name_of(db: State, subject: Subject) -> Text {
   }
 }
 
-export mutation ask(cook: User, edit db: State, edit tx: Tx, asked: Asked) -> Text {
+export mutation ask(
+  cook: User,
+  edit db: State,
+  edit tx: Tx,
+  asked: Asked,
+  chosen_as: Text?,
+) -> Text {
   // Editors get the question as it was asked, unless its ingredient was on the list after all.
   // With a `typed_name`, they could change an ingredient that the cook had chosen.
   claim if succeeds {
@@ -79,6 +86,11 @@ export mutation ask(cook: User, edit db: State, edit tx: Tx, asked: Asked) -> Te
         or (asked.subject is :unlisted(_) and saved.asked.subject is :listed(_)))
   }
 
+  claim if succeeds and asked.subject is :listed(id) {
+    readiness.is_still_called(db, id, chosen_as)
+  }
+
+  if asked.subject is :listed(id) { db.check_name(id, chosen_as, field: "subject.listed") }
   subject = recognized(db, asked.subject)
   if subject is :listed(ingredient) {
     library.check_unit(db, ingredient, asked.amount, field: "amount.unit")

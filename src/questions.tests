@@ -8,7 +8,7 @@ import ./account { joined, signed_in }
 import ./bench
 import ./ingredients
 import ./main { play }
-import ./scenes { about_mirin, asking_for, new_choice, new_question, stocked_desk }
+import ./scenes { about_mirin, asking_for, new_question, stocked_desk }
 
 with scenarios
 
@@ -139,13 +139,14 @@ test "any answered question can be asked again, just as it was" (drawn: Asked, m
     (editor, ann) = (signed_in("admin"), joined("Ann"))
     kinako = editor.send(Server.ingredients.add(Ingredient { name: "Kinako", measure }))
     is_listed = drawn.subject is :listed(_) and drawn.amount.unit.measure == measure
-    id = ann.send(new_question(Asked {
+    asked = Asked {
       ..drawn,
       subject: if is_listed { :listed(kinako) } else { :unlisted("Soybean flour") },
       details: "It's dusted on top.",
-    }))
+    }
 
-    if not is_listed { editor.send(new_choice(id, kinako)) }
+    id = ann.send(Server.questions.ask(asked, "Kinako"))
+    if not is_listed { editor.send(Server.bench.identify(id, kinako, "Kinako")) }
     reading = editor.send(Server.bench.open(id)).reading
     editor.send(Server.answers.explain(Seen.of(reading), "Sorry."))
     ann.open_tab("/questions/{id}").click("Ask again with my current lists")

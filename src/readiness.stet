@@ -3,6 +3,7 @@
 // rows themselves, so that a slip in one of the mutations' helpers can't change them too.
 import server/private_rows { Private }
 import ../share/checking { Inquiry, Reply }
+import ../share/names { plain_name }
 import ../share/recipes { Job, Part }
 import ../share/ticks { Ticks }
 import ./plan { Need, is_sound }
@@ -78,7 +79,19 @@ pub spec fn has_listed_ingredients(db: State, question_id: Text) -> Bool {
 
 spec fn is_in_use(db: State, id: Text) -> Bool { db.substitutions.row(id)?.is_retired == false }
 
-pub spec fn can_be_checked(db: State, question_id: Text, inquiry: Inquiry) -> Bool {
+// Whether an ingredient is on the list, under the name that someone chose it by.
+pub spec fn is_still_called(db: State, id: Text, chosen_as: Text?) -> Bool {
+  db.ingredients.row(id) is some(saved)
+    and chosen_as is some(name)
+    and plain_name(saved.details.name) == plain_name(name)
+}
+
+pub spec fn can_be_checked(
+  db: State,
+  question_id: Text,
+  inquiry: Inquiry,
+  chosen_as: List<Text>,
+) -> Bool {
   question = db.questions.row(question_id) else return false
   (lists, ids) = (kitchen_of(db, question.cook_id).ticks, inquiry.ingredients)
   db.answers.row(question_id) is none
@@ -88,7 +101,7 @@ pub spec fn can_be_checked(db: State, question_id: Text, inquiry: Inquiry) -> Bo
     and inquiry.job != :other
     and ids.size <= 5
     and every i, id in ids {
-      db.ingredients.row(id) is not none
+      is_still_called(db, id, chosen_as.get(i))
         and not ids[..i].has(id)
         and question.asked.subject != :listed(id)
         and not lists.has.has(id)

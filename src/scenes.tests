@@ -4,13 +4,14 @@ import server/scenarios { TestClient }
 import ../share/amounts { Amount, Number, Unit }
 import ../share/asking { Asked }
 import ../share/checking { Inquiry, Reply, Stocked, Verdict }
-import ../share/recipes { Job }
+import ../share/recipes { Job, Recipe }
 import ../share/ticks { Tick }
 import ./account { joined }
 import ./answers
 import ./bench
 import ./checks
 import ./drafts { ShownDraft }
+import ./ingredients
 import ./kitchen
 import ./library
 import ./people { invited }
@@ -30,15 +31,36 @@ pub fn cook_with(name: Str, at_home: [Food]) -> TestClient {
   cook
 }
 
+// These three choose an ingredient by its name in the starter set.
 pub fn new_tick(tick: Tick, is_ticked: Bool) -> ExportCall<()> {
-  Server.kitchen.set(tick, is_ticked)
+  name = if tick is :has(id) | :avoids(id) { some(starter_name(id)) } else { none }
+  Server.kitchen.set(tick, is_ticked, name)
 }
 
-pub fn new_question(asked: Asked) -> ExportCall<Text> { Server.questions.ask(asked) }
+pub fn new_question(asked: Asked) -> ExportCall<Text> {
+  name = if asked.subject is :listed(id) { some(starter_name(id)) } else { none }
+  Server.questions.ask(asked, name)
+}
 
 // The call that says which ingredient a cook meant.
 pub fn new_choice(question_id: Str, ingredient: Str) -> ExportCall<()> {
-  Server.bench.identify(question_id, ingredient)
+  Server.bench.identify(question_id, ingredient, starter_name(ingredient))
+}
+
+fn starter_name(id: Str) -> Text { Food.from_name(id)?.title else id }
+
+// The names that these ingredients have now.
+pub fn names_of(client: TestClient, ids: [Text]) -> List<Text> {
+  all = client.send(Server.ingredients.list())
+  ids.map(id => Text(all.first_where(it => it.id == id)?.details.name else id))
+}
+
+pub fn names_in(client: TestClient, recipe: Recipe) -> List<Text> {
+  names_of(client, ([recipe.replaces] + recipe.parts).map(part => part.ingredient))
+}
+
+pub fn new_recipe(editor: TestClient, recipe: Recipe) -> ExportCall<Text> {
+  Server.library.add(recipe, names_in(editor, recipe))
 }
 
 pub fn asking_for(number: Number, unit: Unit, food: Food, job: Job) -> Asked {
@@ -95,7 +117,8 @@ pub fn one_press(editor: TestClient, question_id: Str) -> ExportCall<Bool> {
 // The call that sends a check on a question as it is now.
 pub fn new_check(editor: TestClient, question_id: Str, inquiry: Inquiry) -> ExportCall<()> {
   reading = editor.send(Server.bench.open(question_id)).reading
-  Server.checks.send(question_id, reading.corrections, reading.replies, inquiry)
+  names = names_of(editor, inquiry.ingredients)
+  Server.checks.send(question_id, reading.corrections, reading.replies, names, inquiry)
 }
 
 pub fn do_you_have(foods: [Food]) -> Inquiry {

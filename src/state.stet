@@ -157,6 +157,20 @@ pub fn State.ingredient(self, id: Str) -> Ingredient {
   @ingredients.get(id)?.details else fail calls.not_found("That ingredient isn't on the list.")
 }
 
+// People choose an ingredient by its name, which may since have been changed to another food's. So
+// a call that's given an ingredient's id is also given that name, as `chosen_as`.
+pub fn State.check_name(self, id: Str, chosen_as: Text?, field: Str? = none) {
+  if why_not_chosen(@ingredient(id), chosen_as) is some(reason) {
+    fail calls.invalid(reason, field: field)
+  }
+}
+
+pub fn why_not_chosen(ingredient: Ingredient, chosen_as: Text?) -> Text? {
+  name = chosen_as else return "Choose an ingredient from the list."
+  if plain_name(name) == plain_name(ingredient.name) { return none }
+  "{name} has been renamed to {ingredient.name}, so nothing was saved."
+}
+
 // Returns the ids of those whose names read like this.
 pub fn State.ingredients_named(self, name: Str) -> List<Text> {
   @ingredients.all_with_key(it => it.plain_name, plain_name(name)).keys()

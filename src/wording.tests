@@ -7,11 +7,12 @@ import ../share/ticks { Tick }
 import ./answer_screen { screens_with }
 import ./drafts
 import ./ingredients
-import ./library
 import ./main { play }
 import ./questions
 import ./remaking { drafted, sent_totals, tick_salt }
-import ./scenes { asking_for, cook_with, new_question, new_tick, stocked_desk, substitution_id }
+import ./scenes {
+  asking_for, cook_with, new_question, new_recipe, new_tick, stocked_desk, substitution_id,
+}
 import ./starter/foods { Food }
 import ./starter/substitutions { part }
 
@@ -188,7 +189,7 @@ data Wording { message: Remark, notes: [Remark; 3], avoids_fish: Bool, avoids_ho
 // Returns the id of the first of three substitutions, which lead from miso to salt.
 fn save_chain(editor: TestClient, notes: [Remark; 3]) -> Text {
   chain = [Food.miso, :tamari, :ketchup, :salt].map(food => part(1, :tbsp, food, :texture))
-  ids = List.filled_by(3, level => editor.send(Server.library.add(Recipe {
+  ids = List.filled_by(3, level => editor.send(new_recipe(editor, Recipe {
     replaces: chain[level],
     parts: [chain[level + 1]],
     note: notes[level].words,

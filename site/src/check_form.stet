@@ -27,9 +27,9 @@ pub view CheckForm(question: Bench, all: List<ListedIngredient>, audience: Audie
           )
         }
 
-        reading = question.reading
+        (reading, names) = (question.reading, @chosen.map(it => it.label))
         // allow(unchecked-edit): This adds a check, and is refused if another is open.
-        await Server.checks.send(question.id, reading.corrections, reading.replies, form)
+        await Server.checks.send(question.id, reading.corrections, reading.replies, names, form)
         form.reset()
         toasts.show("Your check has been sent.", kind: :success)
       }

@@ -82,7 +82,9 @@ view ShelfCard(shelf: Shelf, items: List<ListedIngredient>, search: Str, mine: T
       if shelf is :basics {
         <button
           class="small end"
-          on.click={for item in items { Server.kitchen.set(:has(item.id), true) }}
+          on.click={
+            for item in items { Server.kitchen.set(:has(item.id), true, item.details.name) }
+          }
         >
           "I have all the basics"
         </button>
@@ -100,24 +102,41 @@ view ShelfRow(item: ListedIngredient, mine: Ticks) {
 
   <li class.avoided={mine.is_avoided(item.id, item.details)}>
     <div class="two-lines"><strong>{@name}</strong><small>{item.details.description}</small></div>
-    <TickBox mine={mine} tick={:has(item.id)} label="Have" aria-label="Have {@name}"/>
+    <TickBox
+      mine={mine}
+      tick={:has(item.id)}
+      chosen_as={@name}
+      label="Have"
+      aria-label="Have {@name}"
+    />
     if @avoided_kind is some(kind) {
       <label class="tick avoid">
         <input type="checkbox" aria-label="Avoid {@name}" checked disabled/>
         {kind.label}
       </label>
     } else {
-      <TickBox mine={mine} tick={:avoids(item.id)} label="Avoid" aria-label="Avoid {@name}"/>
+      <TickBox
+        mine={mine}
+        tick={:avoids(item.id)}
+        chosen_as={@name}
+        label="Avoid"
+        aria-label="Avoid {@name}"
+      />
     }
   </li>
 }
 
 // The box shows what's being saved until the server replies, and goes back if that fails.
-view TickBox(mine: Ticks, tick: Tick, label: Str, ...input) {
+view TickBox(mine: Ticks, tick: Tick, label: Str, chosen_as: Text? = none, ...input) {
   live is_ticked = Server.kitchen.set.pending_for(tick)?.is_ticked else mine.is_ticked(tick)
 
   <label class="tick" class.avoid={tick is not :has(_)}>
-    <input type="checkbox" checked={@is_ticked} on.change={Server.kitchen.set(tick, checked)} .../>
+    <input
+      type="checkbox"
+      checked={@is_ticked}
+      on.change={Server.kitchen.set(tick, checked, chosen_as)}
+      ...
+    />
     {label}
   </label>
 }

@@ -5,7 +5,8 @@ import ../../share/amounts { Amount, Measure, Unit }
 import ../../src/ingredients { ListedIngredient }
 import ./catalog { matching, name_of }
 
-// `on.choose` is given the ingredient's id.
+// `on.choose` is given the ingredient's id. The form also gets the name that it was chosen by, as
+// `chosen_as`, so that the server can tell if it has been renamed.
 pub view IngredientPicker(
   name: HtmlName,
   label: Str,
@@ -14,11 +15,15 @@ pub view IngredientPicker(
   on.choose: Text,
 ) {
   var search = ""
+  var chosen: Option? = none
+  live first = initial.map(id => Option { value: id, label: name_of(all, id) })
+  live options = options_for(all, @search, @chosen)
 
   // Typing a whole name chooses it, just as picking it from the list does.
   fn choose_by_name(typed: Str) {
     for listed in all {
-      if text_search.equals_no_case(listed.details.name.trim(), typed.trim()) {
+      if is_name(typed, listed.details.name) {
+        @chosen = Option { value: listed.id, label: listed.details.name }
         on.choose(listed.id)
       }
     }
@@ -30,8 +35,8 @@ pub view IngredientPicker(
     placeholder="Type an ingredient"
     required
     mode={:auto_highlight}
-    options={best_matches(all, @search)}
-    initial={initial.map(id => Option { value: id, label: name_of(all, id) })}
+    options={@options}
+    initial={@first}
     not_an_option="Choose an ingredient from the list."
     on.search={
       @search = value
@@ -39,7 +44,18 @@ pub view IngredientPicker(
     }
     on.change={choose_by_name(value)}
   />
+  <input type="hidden" name="chosen_as" form-value={@chosen?.label else @first?.label else ""}/>
 }
+
+// A name that was typed in full stays an option after a rename, so that the server can judge it.
+fn options_for(all: [ListedIngredient], search: Str, chosen: Option?) -> List<Option> {
+  found = best_matches(all, search)
+  earlier = chosen else return found
+  is_gone = is_name(search, earlier.label) and not found.any(it => is_name(search, it.label))
+  if is_gone { found + [earlier] } else { found }
+}
+
+fn is_name(typed: Str, name: Str) -> Bool { text_search.equals_no_case(name.trim(), typed.trim()) }
 
 // Enter picks the first, so "sugar" has to offer Sugar before Brown sugar.
 pub fn best_matches(all: [ListedIngredient], search: Str) -> List<Option> {

@@ -6,6 +6,8 @@ import ../../src/ingredients { ListedIngredient }
 import ./catalog
 import ./pickers { AmountFields, IngredientPicker }
 
+pub data Written { recipe: Recipe, chosen_as: List<Text> }
+
 // `replaces`, `parts` and `note` are what the form starts with.
 pub view RecipeDialog(
   title: Str,
@@ -13,15 +15,17 @@ pub view RecipeDialog(
   replaces: Part? = none,
   parts: List<Part> = [],
   note: Str = "",
-  on.save: Recipe,
+  on.save: Written,
   on.close,
   children: view(),
 ) {
+  fn save(recipe: Recipe, chosen_as: List<Text>) { await on.save(Written { recipe, chosen_as }) }
+
   <dialog.AlertDialog class="recipe-dialog" aria-label={title} on.close={on.close()}>
     <form
       on.submit={
         // allow(unchecked-edit): A revision is a new row, and is refused if the old one is retired.
-        await on.save(form)
+        await save(form)
         form.reset()
         on.close()
       }
