@@ -1,17 +1,21 @@
 // The warning that an editor's words mention something that the cook avoids.
+import calls { Seen }
 import test_tabs { BrowserTab, becomes_true, css }
-import server/scenarios { TestClient, wait }
+import server/scenarios { TestClient, kill, start, wait }
 import ../share/food { Ingredient }
 import ../share/recipes { Recipe }
 import ../share/ticks { Tick }
 import ./answer_screen { screens_with }
+import ./answers
 import ./drafts
 import ./ingredients
 import ./main { play }
 import ./questions
 import ./remaking { drafted, sent_totals, tick_salt }
+import ./renaming { rename }
 import ./scenes {
-  asking_for, cook_with, new_question, new_recipe, new_tick, stocked_desk, substitution_id,
+  asking_for, cook_with, draft_of, new_question, new_recipe, new_tick, stocked_desk,
+  substitution_id,
 }
 import ./starter/foods { Food }
 import ./starter/substitutions { part }
@@ -171,6 +175,36 @@ test "a tick that overtakes one press stops it just when there's a new warning t
     }
 
     expect di.send(Server.questions.one(id)).answer?.message == "Add some FISH  sauce."
+  })
+}
+
+test "a rename doesn't take the warning off an answer, or off words that use an earlier name" {
+  play(() => {
+    (eri, cy) = (stocked_desk(), cook_with("Cy", [:horseradish]))
+    cy.send(new_tick(:avoids_kind(:fish), true))
+    id = drafted(eri, cy, asking_for(1, :tsp, :wasabi, :heat))
+    eri.send(Server.answers.approve(Seen.of(draft_of(eri, id)), "Add fish sauce."))
+    for (from, to) in [
+      ("Fish sauce", "Fish sauce (nam pla)"),
+      ("Fish sauce (nam pla)", "Nam pla"),
+    ] {
+      rename(eri, from, to)
+      expect alerts(cy.open_tab("/questions/{id}")) == warning("you avoid", to)
+    }
+
+    kill()
+    start([])
+    expect alerts(cy.open_tab("/questions/{id}")) == warning("you avoid", "Nam pla")
+
+    desk = eri.open_tab("/desk/{drafted(eri, cy, asking_for(1, :tsp, :wasabi, :heat))}")
+    desk.click("Check with Cy first?")
+    for (field, within) in [("A word to Cy", "answer"), ("A note to Cy", "check")] {
+      desk.type(field, "fish sauce")
+      expect alerts(desk)
+        == ["The words of this {within} mention something that Cy avoids: Nam pla."]
+      desk.type(field, "anchovies")
+      expect alerts(desk) == []
+    }
   })
 }
 
