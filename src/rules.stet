@@ -49,6 +49,12 @@ pub State is saved_state.Stored {
     )
     proved require kept_meanings
 
+    kept_history = tx.keeps_rule(
+      "an ingredient is still known by every name that it has had",
+      names_are_remembered(before, after),
+    )
+    proved require kept_history
+
     kept_substitutions = tx.keeps_rule(
       "editors sign their substitutions, and can then only retire them",
       substitutions_stay(before, after, tx),
@@ -188,6 +194,18 @@ fn used_names_stay(before: State, after: State) -> Bool {
     (some(previous), some(edited)) = (was, now) else return true
     plain_name(previous.details.name) == plain_name(edited.details.name) or not after.refers_to(id)
   })
+}
+
+fn names_are_remembered(before: State, after: State) -> Bool {
+  after.ingredients.all_changes(before.ingredients, (_, was, now) => {
+    (some(previous), some(edited)) = (was, now) else return true
+    edited.has_had_name(previous.details.name)
+      and previous.earlier_names.all(name => edited.has_had_name(name))
+  })
+}
+
+fn SavedIngredient.has_had_name(self, name: Str) -> Bool {
+  plain_name(name) == plain_name(@details.name) or @earlier_names.any(it => it == name)
 }
 
 fn State.refers_to(self, ingredient: Str) -> Bool {

@@ -25,8 +25,13 @@ import ./search { Candidate }
 pub type UserName = Text
   where not it.is_blank() and it.char_count() <= 100, "Enter a name of up to 100 characters."
 
-// `editor_id` is whoever saved it last.
-pub data SavedIngredient { details: Ingredient, editor_id: Text }
+// `editor_id` is whoever saved it last. Words that were written before a rename may still use one
+// of its `earlier_names`.
+pub data SavedIngredient {
+  details: Ingredient,
+  editor_id: Text,
+  earlier_names: List<IngredientName> = [],
+}
 
 // A rule keeps `plain_name` unique. If the index did, a store that an earlier release had left with
 // two such names wouldn't open.

@@ -116,6 +116,25 @@ test "no rename changes which food a tick, a question, a check or an answer name
     == "no rename changes which food a tick, a question, a check or an answer names"
 }
 
+test "an ingredient is still known by every name that it has had" {
+  var before = State {}
+  before.ingredients.insert("kuzu", named("Kudzu", earlier_names: ["Kuzu"]))
+  (saved, is_remembered) = each(
+    (named("Arrowroot", earlier_names: ["Kuzu", "Kudzu"]), true),
+    (named("KUZU", earlier_names: ["Kudzu"]), true),
+    (named("Arrowroot", earlier_names: ["Kuzu"]), false),
+    (named("Arrowroot", earlier_names: ["Kudzu"]), false),
+    (named("Kudzu", earlier_names: []), false),
+  )
+  var after = copy before
+  after.ingredients.put("kuzu", saved)
+  expect names_are_remembered(before, after) == is_remembered
+}
+
+fn named(name: IngredientName, earlier_names: List<IngredientName>) -> SavedIngredient {
+  SavedIngredient { ..by_eri(Ingredient { name }), earlier_names }
+}
+
 const anns_lists: Ticks = Ticks {
   has: ["sake", "mirin", "honey", "dashi", "wine"],
   avoids: ["honey"],

@@ -7,8 +7,10 @@ import ../share/recipes { Recipe }
 import ../share/ticks { Tick }
 import ./answer_screen { screens_with }
 import ./answers
+import ./bench
 import ./drafts
 import ./ingredients
+import ./kitchen
 import ./main { play }
 import ./questions
 import ./remaking { drafted, sent_totals, tick_salt }
@@ -205,6 +207,47 @@ test "a rename doesn't take the warning off an answer, or off words that use an 
       desk.type(field, "anchovies")
       expect alerts(desk) == []
     }
+  })
+}
+
+table Alias | text: Str {
+  first     | "Fish sauce"
+  shouted   | "FISH SAUCE"
+  thai      | "Nam pla"
+  japanese  | "魚醤"
+}
+
+type Aliases = List<Alias> where it.size <= 4
+
+test "words mention an ingredient just if they hold a name that it has had" (renames: Aliases) {
+  set_time_limit(2m)
+  play(() => {
+    (eri, ann, written) = (stocked_desk(), cook_with("Ann", [:salt]), each(Alias.all))
+    (is_in_note, words) = (each(true, false), "Try {written.text}.")
+    parts = [Food.miso, :salt].map(food => part(1, :tbsp, food, :texture))
+    note = if is_in_note { words } else { "" }
+    _ = eri.send(new_recipe(eri, Recipe { replaces: parts[0], parts: [parts[1]], note }))
+    id = drafted(eri, ann, asking_for(1, :tbsp, :miso, :texture))
+    var name = Alias.first
+    for next in renames {
+      rename(eri, name.text, next.text)
+      name = next
+    }
+
+    // The first press is from a page that hasn't heard of the tick.
+    is_mentioned = written is :first | :shouted or renames.has(written)
+    unwarned = eri.send(Server.bench.open(id)).lists
+    ann.send(new_tick(:avoids_kind(:fish), true))
+    (seen, message) = (Seen.of(draft_of(eri, id)), if is_in_note { "" } else { words })
+    first_press = eri.post_call(Server.answers.remake_and_send(seen, unwarned, message))
+    expect first_press.contains("These words mention {name.text},") == is_mentioned
+    if is_mentioned {
+      _ = eri.send(Server.answers.remake_and_send(seen, ann.send(Server.kitchen.mine()), message))
+    }
+
+    tab = ann.open_tab("/questions/{id}")
+    expect alerts(tab) == if is_mentioned { warning("you avoid", name.text) } else { [] }
+    expect tab.is_visible("Mentions something to avoid") == (is_mentioned and is_in_note)
   })
 }
 
