@@ -20,7 +20,7 @@ Drafts and answers:
 - The "measure out" list has each ingredient that isn't swapped, once, and nothing else.
 - A substitution reaches a cook only when an editor approves that very draft, and it goes out in that editor's name.
 - Once a cook changes their lists, no draft from before the change can be sent, even if they change them back. It has to be made again, from their lists as they are at that moment.
-- A cook who reads words that mention something that they avoid is warned there.
+- A cook who reads words that mention something that they avoid is warned there, and no rename takes that warning away.
 - No rename changes which food a cook's tick, question, check or answer names, or which food someone has chosen and not yet sent.
 - After an editor corrects a question's ingredient, nothing that was made for the wrong one can be sent, even if they change it back.
 - A question keeps all that its cook wrote, even the job that they first gave.
@@ -56,8 +56,9 @@ Checks and replies:
 - A question whose job is "something else" has to say what that is. It's one job, so any substitution for "something else" is offered for it.
 - If nothing works, an editor can answer in words alone. That too is refused if the cook's lists or the question's draft have changed since the editor saw them.
 - Wherever a cook reads an answer, they're warned if it has them measure out something that they now avoid or no longer have.
-- Words mention an ingredient if they hold its listed name, compared as names are, even inside a longer word. That's checked in a message, in the reason of an answer in words alone, in a check's note, and in the note of each substitution that's used, at any level.
-- If those words mention anything that the cook avoids, by name or by kind, one warning names each such ingredient once, and each such note is flagged. The editor sees it before sending, and can still send. The cook's goes by their lists as they are now.
+- Words mention an ingredient if they hold its listed name or any earlier one, compared as names are, even inside a longer word. That's checked in a message, in the reason of an answer in words alone, in a check's note, and in the note of each substitution that's used, at any level.
+- An earlier name counts for good, even if it was a slip, or if another ingredient has it now. Words that hold it then mention both.
+- If those words mention anything that the cook avoids, by name or by kind, one warning gives each such ingredient's present name, once, and each such note is flagged. The editor sees it before sending, and can still send. The cook's goes by their lists as they are now.
 - A substitution that an editor writes for one question is saved at once, and is then offered for others.
 - A cook can ask about an ingredient that isn't listed, and an editor then says which it is. The cook's own name for it is kept, and shown to both. If the cook's unit doesn't fit it, the answer is for the substitution's own amount, and says so.
 - Any editor can choose again until the answer is sent, and the latest choice stands. A different choice discards the draft, and an answer that was begun before it is refused. Words that were being typed are cleared, and quoted on the page. The same choice changes nothing.

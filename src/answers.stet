@@ -1,7 +1,7 @@
 // Sending a question its answer.
 import calls { Seen }
 import server/backend { Staff, Tx }
-import ../share/names { plain_name }
+import ../share/names { mentions, plain_name }
 import ../share/recipes { LongText }
 import ../share/ticks { Ticks }
 import ./access
@@ -160,9 +160,9 @@ fn missed_warning(db: State, shown: Ticks, latest: Ticks, sent: Plan, message: T
   if unseen.is_empty() { return none }
   notes = sent.substitutions().map(id => Text(db.substitution(id).recipe.note))
   texts = (notes + [message]).map(text => plain_name(text))
-  unseen
-    .map(id => Text(db.ingredient(id).name))
-    .first_where(name => texts.any(text => text.contains(plain_name(name))))
+  mentioned =
+    try unseen.first_where(id => mentions(texts, db.names_of(id).map(it => plain_name(it))))
+  Text(db.ingredient(mentioned).name)
 }
 
 // Fails unless the question is waiting, with no correction or reply that the editor has missed.

@@ -1,17 +1,18 @@
 // The ingredients that cooks tick and that substitutions are made of. Editors keep the list.
 import calls { Edit }
 import server/backend { Staff, Tx, User }
-import ../share/food { Ingredient }
+import ../share/food { Ingredient, IngredientName }
 import ../share/names { plain_name }
 import ./access
 import ./state { SavedIngredient, State }
 
-pub data ListedIngredient { key id: Text, details: Ingredient }
+pub data ListedIngredient { key id: Text, details: Ingredient, earlier_names: List<IngredientName> }
 
 export query list(_: User, db: State) -> List<ListedIngredient> {
-  db.ingredients
-    .all_by(it => it.name)
-    .map(row => ListedIngredient { id: row.key(), details: row.value().details })
+  db.ingredients.all_by(it => it.name).map(row => {
+    SavedIngredient { details, earlier_names, .. } = row.value()
+    ListedIngredient { id: row.key(), details, earlier_names }
+  })
 }
 
 export mutation add(editor: Staff, edit db: State, edit tx: Tx, details: Ingredient) -> Text {
@@ -36,7 +37,8 @@ export mutation update(
     fail calls.invalid("Saved amounts depend on this, so it can't be changed.", field: "measure")
   }
 
-  db.ingredients.put(id, SavedIngredient { details, editor_id: editor.id })
+  earlier_names = db.names_of(id).filter(name => plain_name(name) != plain_name(details.name))
+  db.ingredients.put(id, SavedIngredient { details, editor_id: editor.id, earlier_names })
   details
 }
 

@@ -162,6 +162,12 @@ pub fn State.ingredient(self, id: Str) -> Ingredient {
   @ingredients.get(id)?.details else fail calls.not_found("That ingredient isn't on the list.")
 }
 
+// Every name that an ingredient has had, ending with its present one.
+pub fn State.names_of(self, id: Str) -> List<IngredientName> {
+  saved = @ingredients.get(id) else return []
+  saved.earlier_names + [saved.details.name]
+}
+
 // People choose an ingredient by its name, which may since have been changed to another food's. So
 // a call that's given an ingredient's id is also given that name, as `chosen_as`.
 pub fn State.check_name(self, id: Str, chosen_as: Text?, field: Str? = none) {

@@ -219,11 +219,14 @@ table Alias | text: Str {
 
 type Aliases = List<Alias> where it.size <= 4
 
-test "words mention an ingredient just if they hold a name that it has had" (renames: Aliases) {
+test "words mention an ingredient just if they hold a name that it has had" (
+  renames: Aliases,
+  written: Alias,
+  is_in_note: Bool,
+) {
   set_time_limit(2m)
   play(() => {
-    (eri, ann, written) = (stocked_desk(), cook_with("Ann", [:salt]), each(Alias.all))
-    (is_in_note, words) = (each(true, false), "Try {written.text}.")
+    (eri, ann, words) = (stocked_desk(), cook_with("Ann", [:salt]), "Try {written.text}.")
     parts = [Food.miso, :salt].map(food => part(1, :tbsp, food, :texture))
     note = if is_in_note { words } else { "" }
     _ = eri.send(new_recipe(eri, Recipe { replaces: parts[0], parts: [parts[1]], note }))

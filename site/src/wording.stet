@@ -1,27 +1,29 @@
 // A draft's lines never have what the cook avoids, but an editor's words may mention it. So this
 // warning goes wherever those words are written or read.
-import ../../share/names { plain_name }
+import ../../share/names { mentions, plain_name }
 import ../../share/ticks { Ticks }
 import ../../src/ingredients { ListedIngredient }
 import ../../src/outline { Outline }
 
-data Avoided { name: Text, plain_name: Text }
+// `plain_names` are all that it has had, since words may be older than a rename.
+data Avoided { name: Text, plain_names: List<Text> }
 
 // The cook whom the words are for. `cook` is their name, or none if they're the one who's reading.
 pub type Audience { cook: Text?, avoided: List<Avoided> }
 
 pub fn Audience.new(all: [ListedIngredient], lists: Ticks, cook: Text? = none) -> Audience {
-  avoided = all
-    .filter(it => lists.is_avoided(it.id, it.details))
-    .map(it => Avoided { name: it.details.name, plain_name: plain_name(it.details.name) })
+  avoided = all.filter(it => lists.is_avoided(it.id, it.details)).map(it => Avoided {
+    name: it.details.name,
+    plain_names: (it.earlier_names + [it.details.name]).map(name => plain_name(name)),
+  })
 
   Audience { cook, avoided }
 }
 
-// Returns the name of each avoided ingredient that any of the texts holds, even in a longer word.
+// Returns the present name of each avoided ingredient that any of the texts mentions.
 pub fn Audience.avoided_in(self, texts: [Text]) -> List<Text> {
   plain_texts = texts.map(text => plain_name(text))
-  @avoided.filter(it => plain_texts.any(text => text.contains(it.plain_name))).map(it => it.name)
+  @avoided.filter(it => mentions(plain_texts, it.plain_names)).map(it => it.name)
 }
 
 pub view WordsWarning(
