@@ -4,6 +4,7 @@ import server/backend { Staff, Tx, User }
 import ../share/food { Ingredient, IngredientName }
 import ../share/names { plain_name }
 import ./access
+import ./readiness
 import ./state { SavedIngredient, State }
 
 pub data ListedIngredient { key id: Text, details: Ingredient, earlier_names: List<IngredientName> }
@@ -28,6 +29,15 @@ export mutation update(
   id: Text,
   change: Edit<Ingredient>,
 ) -> Ingredient {
+  // Short of a rename, only a saved amount stands in the way of an edit, and only of a new measure.
+  claim if old db.ingredients.row(id) is some(row)
+      and change.over(row.details) returns edited
+      and edited.name == row.details.name {
+    succeeds
+        == (edited.measure == row.details.measure or not readiness.has_saved_amount(old db, id))
+      and if succeeds { db.ingredients.row(id)?.details == edited }
+  }
+
   saved = db.ingredient(id)
   details = change.over(saved)
   check_name_is_free(db, id, details.name)

@@ -1,6 +1,6 @@
-// When a draft has to be made, and when it or a check has to be sent. The store's rules only
-// forbid, so a server that refused everything would keep them. These definitions read the saved
-// rows themselves, so that a slip in one of the mutations' helpers can't change them too.
+// When a draft has to be made, and when it, a check or an edit has to go through. The store's rules
+// only forbid, so a server that refused everything would keep them. These definitions read the
+// saved rows themselves, so that a slip in one of the mutations' helpers can't change them too.
 import server/private_rows { Private }
 import ../share/checking { Inquiry, Reply }
 import ../share/names { plain_name }
@@ -84,6 +84,15 @@ pub spec fn is_still_called(db: State, id: Text, chosen_as: Text?) -> Bool {
   db.ingredients.row(id) is some(saved)
     and chosen_as is some(name)
     and plain_name(saved.details.name) == plain_name(name)
+}
+
+// Whether any substitution, retired or not, replaces or uses an ingredient.
+pub spec fn has_saved_amount(db: State, ingredient: Text) -> Bool {
+  any id: Text {
+    db.substitutions.row(id) is some(saved)
+      and (saved.recipe.replaces.ingredient == ingredient
+        or any part in saved.recipe.parts { part.ingredient == ingredient })
+  }
 }
 
 pub spec fn can_be_checked(
