@@ -22,6 +22,7 @@ Drafts and answers:
 - Once a cook changes their lists, no draft from before the change can be sent, even if they change them back. It has to be made again, from their lists as they are at that moment.
 - A cook who reads words that mention something that they avoid is warned there, and no rename takes that warning away.
 - No rename changes which food a cook's tick, question, check or answer names, or which food someone has chosen and not yet sent.
+- No saved amount ever changes its meaning.
 - After an editor corrects a question's ingredient, nothing that was made for the wrong one can be sent, even if they change it back.
 - A question keeps all that its cook wrote, even the job that they first gave.
 - A question gets one answer, which is never changed or taken back, and its cook gets one mail about it, however many editors press and however often.
@@ -63,7 +64,8 @@ Checks and replies:
 - A cook can ask about an ingredient that isn't listed, and an editor then says which it is. The cook's own name for it is kept, and shown to both. If the cook's unit doesn't fit it, the answer is for the substitution's own amount, and says so.
 - Any editor can choose again until the answer is sent, and the latest choice stands. A different choice discards the draft, and an answer that was begun before it is refused. Words that were being typed are cleared, and quoted on the page. The same choice changes nothing.
 - An ingredient that the cook picked, or that matched the name that they typed, can't be changed. Nor can one that was chosen before the app kept the cook's own word, since that looks the same.
-- An ingredient is never removed, no two share a name, and how it's measured can't change.
+- An ingredient is never removed, and no two share a name.
+- How an ingredient is measured can change until a saved substitution, retired or not, replaces or uses it. Ticks, checks and questions don't stop that, and stay as they are. If a question's unit no longer fits, its answer is for the substitution's own amount, and says so.
 - An ingredient can't be renamed while a cook has ticked Have or Avoid for it, a question is about it, any check lists it, or a sent answer uses it at any level. The form then saves nothing, and says why without naming the cook. Avoiding its kind doesn't count as a tick, and nor does a mention in a check's note, a reply or an answer's words. Its description, shelf and kinds can always change, and so can its spelling, if that's still the same name.
 - If an ingredient no longer has the name that it was chosen by, a question, a check, a tick, an editor's choice for an unlisted name or a substitution that's being written is refused, and says that it was renamed. Whatever else was typed stays. Each of "I have all the basics" is a tick of its own.
 - Names are the same if they differ only in case, extra spaces, width (ダシ and ﾀﾞｼ) or characters that aren't drawn. Accents and scripts count, so it's up to editors to see that だし is dashi.

@@ -32,3 +32,7 @@ pub data Recipe { replaces: Part, parts: Parts, note: LongText = "" }
 pub fn Recipe.is_for(self, ingredient: Str, job: Job) -> Bool {
   @replaces.ingredient == ingredient and @replaces.job == job
 }
+
+pub fn Recipe.has_amount_of(self, ingredient: Str) -> Bool {
+  @replaces.ingredient == ingredient or @parts.any(part => part.ingredient == ingredient)
+}

@@ -42,10 +42,7 @@ export mutation update(
   details = change.over(saved)
   check_name_is_free(db, id, details.name)
   if plain_name(details.name) != plain_name(saved.name) { check_name_is_unused(db, editor, id) }
-
-  if details.measure != saved.measure {
-    fail calls.invalid("Saved amounts depend on this, so it can't be changed.", field: "measure")
-  }
+  if details.measure != saved.measure { check_has_no_amounts(db, id) }
 
   earlier_names = db.names_of(id).filter(name => plain_name(name) != plain_name(details.name))
   db.ingredients.put(id, SavedIngredient { details, editor_id: editor.id, earlier_names })
@@ -75,4 +72,14 @@ fn check_name_is_unused(db: State, editor: Staff, id: Str) {
   }
 
   fail calls.invalid("{reason}, so it can't be renamed.", field: "name")
+}
+
+// A retired substitution counts, since answers that were built on it are still read.
+fn check_has_no_amounts(db: State, id: Str) {
+  if db.substitutions.all().values().any(saved => saved.recipe.has_amount_of(id)) {
+    fail calls.invalid(
+      "A saved substitution has an amount of this, so how it's measured can't be changed. Retired ones count too.",
+      field: "measure",
+    )
+  }
 }

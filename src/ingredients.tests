@@ -58,16 +58,6 @@ test "no two ingredients have the same name, however it's typed" {
   })
 }
 
-test "an ingredient's measure can't be changed" {
-  play(() => {
-    (editor, sake) = (signed_in("admin"), Ingredient { name: "Sake" })
-    id = editor.send(Server.ingredients.add(sake))
-    change = Edit.of(sake, Ingredient { ..sake, measure: :weight })
-    expect editor.send(Server.ingredients.update(id, change)) fails e
-      and e.message.contains("can't be changed")
-  })
-}
-
 test "a cook can read the ingredients but not change them, and a visitor can do neither" {
   play(() => {
     (cook, sake) = (joined("ann"), Ingredient { name: "Sake" })

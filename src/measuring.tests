@@ -1,7 +1,8 @@
 // When an editor may change how an ingredient is measured.
 import calls { Edit, ExportCall }
+import tasks
 import test_tabs { css }
-import server/scenarios { TestClient }
+import server/scenarios { TestClient, wait }
 import ../share/amounts { Amount, Measure }
 import ../share/asking { Asked }
 import ../share/food { Ingredient }
@@ -84,5 +85,36 @@ test "the form says until when a measure can be changed, and why it no longer ca
 
     expect tab.texts(css(".field-error")) == [is_fixed]
     expect ["Tofu", "Sugar"].map(name => listed(eri, name).details.measure) == [:weight, :volume]
+  })
+}
+
+test "of a new measure and a substitution in the old one at the same moment, exactly one is saved" {
+  play(() => {
+    (eri, spoon) = (stocked_desk(), part(1, :tbsp, :miso, :texture))
+    tofu = eri.send(Server.ingredients.add(Ingredient { name: "Tofu" }))
+    adding =
+      new_recipe(eri, Recipe { replaces: spoon, parts: [Part { ..spoon, ingredient: tofu }] })
+    weighing = remeasuring(eri, "Tofu", :weight)
+    results = simulate(only: [], () => tasks.map_index(2, i => {
+      if i == 0 { eri.post_call(adding) } else { eri.post_call(weighing) }
+    }))
+
+    expect results.count(it => it.status() == 200) == 1
+  })
+}
+
+test "a new measure doesn't change an amount that a cook has entered" {
+  play(() => {
+    (eri, ann) = (stocked_desk(), cook_with("Ann", []))
+    _ = eri.send(Server.ingredients.add(Ingredient { name: "Tofu" }))
+    tab = ann.open_tab("/ask")
+    tab.type("Ingredient", "Tofu")
+    tab.type("Amount", "2")
+    tab.click("Texture")
+    _ = eri.send(remeasuring(eri, "Tofu", :weight))
+    wait(20s)
+    tab.click("Send to the editors")
+    expect tab.texts(css(".field-error")) == ["Tofu is measured by weight."]
+    expect tab.value("Unit") == "tbsp" and ann.send(Server.questions.mine()).is_empty()
   })
 }

@@ -152,8 +152,9 @@ spec fn comes_from(total: Total, steps: [Step]) -> Bool {
   }
 }
 
-// A cook who asked about an unlisted ingredient may have given grams where the editors use spoons.
-// They get one batch, and the outline says how much that stands in for.
+// A cook may have given grams where the editors use spoons, if their ingredient wasn't listed or
+// its measure has since changed. They get one batch, and the outline says how much that stands in
+// for.
 fn batches(db: State, substitution_id: Str, wanted: Portion) -> F64 {
   wanted.ratio_to(one_batch(db, substitution_id)) else 1.0
 }

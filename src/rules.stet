@@ -33,7 +33,7 @@ pub State is saved_state.Stored {
     proved require kept_ingredients
 
     kept_measures = tx.keeps_rule(
-      "an ingredient stays on the list, and keeps its measure",
+      "an ingredient stays on the list, and no substitution's amount of it changes its meaning",
       measures_stay(before, after),
     )
     proved require kept_measures
@@ -176,8 +176,13 @@ fn ingredients_are_editors(before: State, after: State, tx: Tx) -> Bool {
 }
 
 fn measures_stay(before: State, after: State) -> Bool {
-  after.ingredients.all_changes(before.ingredients, (_, was, now) => {
-    was is none or was?.details.measure == now?.details.measure
+  after.ingredients.all_changes(before.ingredients, (id, was, now) => {
+    previous = was else return true
+    measure = now?.details.measure else return false
+    measure == previous.details.measure or after.substitutions.all().keys().all(key => {
+      recipe = after.substitutions.get(key)?.recipe else return true
+      recipe.replaces.ingredient != id and recipe.parts.all(part => part.ingredient != id)
+    })
   })
 }
 

@@ -76,11 +76,23 @@ test "only editors change the ingredients" {
     == "only editors change the ingredients"
 }
 
-test "an ingredient stays on the list, and keeps its measure" {
-  rule = "an ingredient stays on the list, and keeps its measure"
-  weighed = by_eri(Ingredient { name: "Sake", measure: :weight })
-  expect broken_rule("eri", db => db.ingredients.put("sake", weighed)) == rule
-  expect broken_rule("eri", db => db.ingredients.remove("sake")) == rule
+test "an ingredient stays on the list, and no substitution's amount of it changes its meaning" {
+  rule = "an ingredient stays on the list, and no substitution's amount of it changes its meaning"
+
+  // Mirin is only replaced, wine is only used, and honey is in no substitution.
+  id = each("sake", "mirin", "wine", "honey")
+  weighed = by_eri(Ingredient { name: id, measure: :weight })
+  expect broken_rule("eri", db => db.ingredients.put(id, weighed))
+    == if id == "honey" { none } else { some(rule) }
+  expect broken_rule("eri", db => db.ingredients.remove(id)) == rule
+  expect broken_rule("eri", db => {
+    db.substitutions.put("for sake", Substitution {
+      ..db.substitution("for sake"),
+      is_retired: true,
+    })
+
+    db.ingredients.put("wine", by_eri(Ingredient { name: "Wine", measure: :weight }))
+  }) == rule
 }
 
 test "no ingredient takes a name that reads like another's" {

@@ -20,7 +20,7 @@ pub view NewIngredientDialog(on.close) {
       }
     >
       <h2>"New ingredient"</h2>
-      <IngredientFields details={edit @draft} is_new={true} on.cancel={on.close()}/>
+      <IngredientFields details={edit @draft} on.cancel={on.close()}/>
     </form>
   </dialog.AlertDialog>
 }
@@ -41,12 +41,12 @@ pub view EditIngredientDialog(listed: ListedIngredient, on.close) {
       <p class="muted">
         "Its name is fixed while a cook's lists, a question, a check or an answer has it."
       </p>
-      <IngredientFields details={edit @draft} is_new={false} on.cancel={on.close()}/>
+      <IngredientFields details={edit @draft} on.cancel={on.close()}/>
     </form>
   </dialog.AlertDialog>
 }
 
-view IngredientFields(edit details: Draft<Ingredient>, is_new: Bool, on.cancel) {
+view IngredientFields(edit details: Draft<Ingredient>, on.cancel) {
   <Field label="Name" value={edit @details.name} required autofocus/>
   <Field label="What it is" value={edit @details.description} placeholder="Sweet rice wine"/>
   <div class="field-pair">
@@ -58,11 +58,14 @@ view IngredientFields(edit details: Draft<Ingredient>, is_new: Bool, on.cancel) 
     </label>
     <label>
       "How it's measured"
-      <select value={edit @details.measure} disabled={not is_new}>
+      <select value={edit @details.measure} aria-describedby="measure-hint">
         for measure in Measure.all { <option value={measure.name}>{measure.label}</option> }
       </select>
     </label>
   </div>
+  <small class="muted" id="measure-hint">
+    "How it's measured can only be changed until a saved substitution replaces or uses it."
+  </small>
   <fieldset>
     <legend>"It usually contains"</legend>
     <div class="chips">
