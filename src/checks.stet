@@ -103,6 +103,8 @@ fn why_not_ask(
   ids: [Text],
   chosen_as: [Text],
 ) -> Text? {
+  claim (result is none) == readiness.can_be_asked_for(db, question, lists, ids, chosen_as)
+
   if ids.size > max_ingredients { return "Ask about {max_ingredients} ingredients at most." }
   for i, id in ids {
     ingredient = db.ingredients.get(id)?.details else return "That ingredient isn't on the list."

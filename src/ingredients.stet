@@ -43,7 +43,6 @@ export mutation update(
   check_name_is_free(db, id, details.name)
   if plain_name(details.name) != plain_name(saved.name) { check_name_is_unused(db, editor, id) }
   if details.measure != saved.measure { check_has_no_amounts(db, id) }
-
   earlier_names = db.names_of(id).filter(name => plain_name(name) != plain_name(details.name))
   db.ingredients.put(id, SavedIngredient { details, editor_id: editor.id, earlier_names })
   details
@@ -58,6 +57,8 @@ fn check_name_is_free(db: State, id: Str, name: Str) {
 
 // Cooks know an ingredient only by its name, so a new one could make it another food to them.
 fn check_name_is_unused(db: State, editor: Staff, id: Str) {
+  claim if succeeds { not db.refers_to(id) }
+
   question_ids = access.question_ids(db, editor)
   reason = if question_ids.any(it => access.question(db, editor, it).asked.subject == :listed(id)) {
     "A question is about this"

@@ -8,7 +8,7 @@ import ../share/recipes { Job, Part }
 import ../share/ticks { Ticks }
 import ./plan { Need, is_sound }
 import ./search { Candidate }
-import ./state { Ingredients, Kitchen, State, Substitution }
+import ./state { Ingredients, Kitchen, Question, State, Substitution }
 
 // Whether the saved substitutions allow a draft that's built on `chosen`.
 pub spec fn can_be_drafted(
@@ -108,14 +108,23 @@ pub spec fn can_be_checked(
     and (ids.size > 0 or inquiry.job is not none or not inquiry.note.is_blank())
     and inquiry.job != question.asked.job
     and inquiry.job != :other
-    and ids.size <= 5
-    and every i, id in ids {
-      is_still_called(db, id, chosen_as.get(i))
-        and not ids[..i].has(id)
-        and question.asked.subject != :listed(id)
-        and not lists.has.has(id)
-        and not state.is_off_limits(db.ingredients, lists, id)
-    }
+    and can_be_asked_for(db, question, lists, ids, chosen_as)
+}
+
+pub spec fn can_be_asked_for(
+  db: State,
+  question: Question,
+  lists: Ticks,
+  ids: [Text],
+  chosen_as: [Text],
+) -> Bool {
+  ids.size <= 5 and every i, id in ids {
+    is_still_called(db, id, chosen_as.get(i))
+      and not ids[..i].has(id)
+      and question.asked.subject != :listed(id)
+      and not lists.has.has(id)
+      and not state.is_off_limits(db.ingredients, lists, id)
+  }
 }
 
 pub spec fn can_be_replied_to(

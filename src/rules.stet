@@ -213,7 +213,7 @@ fn SavedIngredient.has_had_name(self, name: Str) -> Bool {
   plain_name(name) == plain_name(@details.name) or @earlier_names.any(it => it == name)
 }
 
-fn State.refers_to(self, ingredient: Str) -> Bool {
+pub fn State.refers_to(self, ingredient: Str) -> Bool {
   @kitchens.all().keys().any(cook_id => {
     lists = @kitchen_for_rules(cook_id).ticks
     lists.has.has(ingredient) or lists.avoids.has(ingredient)
