@@ -38,6 +38,7 @@ h2 { font-family: var(--font-heading); font-size: 1.35rem }
 
 /* Words that were typed for a form that has since gone. */
 main > .draft { padding: 0.75rem 1rem; border-radius: var(--radius); background: color-mix(in srgb, var(--warning) 14%, var(--card)); overflow-wrap: anywhere }
+main > .draft button { background: var(--card) }
 
 .with-aside { display: grid; grid-template-columns: minmax(0, 1fr); gap: 1.5rem; align-items: start; overflow-wrap: anywhere }
 .lists { --gap: 0.5rem }

@@ -56,12 +56,14 @@ view IngredientFields(edit details: Draft<Ingredient>, on.cancel) {
         for shelf in Shelf.all { <option value={shelf.name}>{shelf.label}</option> }
       </select>
     </label>
-    <label>
-      "How it's measured"
-      <select value={edit @details.measure} aria-describedby="measure-hint">
-        for measure in Measure.all { <option value={measure.name}>{measure.label}</option> }
-      </select>
-    </label>
+    <div>
+      <label>
+        "How it's measured"
+        <select value={edit @details.measure} aria-describedby="measure-hint">
+          for measure in Measure.all { <option value={measure.name}>{measure.label}</option> }
+        </select>
+      </label>
+    </div>
   </div>
   <small class="muted" id="measure-hint">
     "How it's measured can only be changed until a saved substitution replaces or uses it."
