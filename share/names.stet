@@ -7,8 +7,7 @@ pub fn plain_name(name: Str) -> Text {
   unicode.name_key(unicode.words(unicode.nfkc(drawn)).join(" "))
 }
 
-// Whether any of the texts holds any of the names, even in a longer word. Both have been made
-// plain.
+// Whether any of the texts holds any of the names, even inside a longer word.
 pub fn mentions(plain_texts: [Text], plain_names: [Text]) -> Bool {
   plain_names.any(name => plain_texts.any(text => text.contains(name)))
 }
