@@ -177,6 +177,9 @@ pub fn State.check_name(self, id: Str, chosen_as: Text?, field: Str? = none) {
 }
 
 pub fn why_not_chosen(ingredient: Ingredient, chosen_as: Text?) -> Text? {
+  claim (result is none)
+    == (chosen_as is some(name) and plain_name(name) == plain_name(ingredient.name))
+
   name = chosen_as else return "Choose an ingredient from the list."
   if plain_name(name) == plain_name(ingredient.name) { return none }
   "{name} has been renamed to {ingredient.name}, so nothing was saved."
