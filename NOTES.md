@@ -1,8 +1,5 @@
 # Notes
 
-## Open questions
-None.
-
 ## Rules that always hold
 Who may see and do what:
 - A visitor can only join, sign in or reset a password. Whoever joins is a cook.
@@ -20,8 +17,8 @@ Drafts and answers:
 - The "measure out" list has each ingredient that isn't swapped, once, and nothing else.
 - A substitution reaches a cook only when an editor approves that very draft, and it goes out in that editor's name.
 - Once a cook changes their lists, no draft from before the change can be sent, even if they change them back. It has to be made again, from their lists as they are at that moment.
-- A cook who reads words that mention something that they avoid is warned there, and no rename takes that warning away.
-- No rename changes which food a cook's tick, question, check or answer names, or which food someone has chosen and not yet sent.
+- A cook who reads words that mention something that they avoid is warned there.
+- No rename takes such a warning away. Nor does it change which food a tick, a question, a check or an answer names, or which food someone has chosen and not yet sent.
 - No saved amount ever changes its meaning.
 - After an editor corrects a question's ingredient, nothing that was made for the wrong one can be sent, even if they change it back.
 - A question keeps all that its cook wrote, even the job that they first gave.
@@ -38,54 +35,60 @@ Checks and replies:
 - No answer of either kind that was begun before a reply goes out at the first press, wherever the editor has been. Nor does leaving or reloading get an answer or a check past a reply, a change of job or a correction.
 
 ## Other rules
-- Avoiding wins over having. A cook can tick both, and the ingredient isn't used.
+
+### A cook's lists
+- Nothing is taken for granted in a kitchen, not even water. A cook can tick both Have and Avoid, and avoiding wins.
 - A cook can avoid a whole kind of food, such as fish. That covers every ingredient that editors mark as containing it, now or later.
-- Avoiding one ingredient doesn't cover what's made from it, so avoiding katsuobushi doesn't rule out dashi. Wherever a cook ticks their lists, the page says so and points them to the kinds.
-- Traces from brewing don't count as alcohol, so the starter set's soy sauce isn't marked as containing it.
-- The offer of the starter set says that no expert has checked it, and that the editor should read what each ingredient is marked as containing. A desk that has loaded the set keeps its own marks, whatever a later release's set has.
-- Nothing is taken for granted in a kitchen, not even water.
-- Each part of a substitution has its own job, and a missing part is only replaced by a substitution for that job.
-- Where several saved substitutions would do, the app takes the one that needs the fewest further swaps, then the one that's been sent most often, then the oldest.
-- A saved substitution can't be edited. It's retired, or replaced by a revision, and a draft that uses a retired one can't be sent.
-- A substitution uses only listed ingredients, each in the way that it's measured.
-- A form never changes an amount that has been entered. If its unit doesn't fit the ingredient, it's refused, with the reason.
+- Avoiding one ingredient doesn't cover what's made from it. Wherever a cook ticks their lists, the page says so and points them to the kinds.
+- Traces from brewing don't count as alcohol, so the starter set's soy sauce isn't marked as containing it. The offer of that set says that no expert has checked it, and that the editor should read its marks.
+
+### Ingredients and their names
+- An ingredient is never removed, and no two share a name. Names are the same if they differ only in case, extra spaces, width (ダシ and ﾀﾞｼ) or characters that aren't drawn. Accents and scripts count, so it's up to editors to see that だし is dashi.
+- An ingredient's description, shelf, kinds and spelling can always change. How it's measured can change until a saved substitution, retired or not, replaces or uses it.
+- It can be renamed unless a cook has ticked Have or Avoid for it, a question is about it, any check lists it, or a sent answer uses it at any level. Avoiding its kind doesn't count, and nor does a mention in anyone's words. A refusal says why without naming the cook. After a rename:
+  - Whatever was chosen by the old name is refused, and says that it was renamed, while the rest of its form stays. That goes for a tick, a question, a check, an editor's choice for an unlisted name and a substitution. Each of "I have all the basics" is a tick of its own.
+  - Words that hold the old name still mention it. If another ingredient takes that name, they mention both.
+
+### Amounts
 - A teaspoon is 5 ml and a tablespoon is 15 ml. The smallest spoon is ⅛ tsp. There are no cups, since a Japanese cup and an American one differ.
+- An amount's unit has to fit how its ingredient is measured. A form refuses one that doesn't, with the reason, and never changes what was entered. A saved question's unit may stop fitting, when an editor says which ingredient it is or changes the measure. Its answer is then for the substitution's own amount, and says so.
 - A cook's own number and unit are shown as they were entered, wherever the question is, and in the heading of a draft or an answer for that amount at 1×.
 - Any other amount is only rounded when it's shown. A volume is then off by at most 0.7 ml, or 1/16 tsp below a teaspoon. A weight is off by at most 0.5 g, or 0.06 g below 10 g. A count is off by at most ⅛ piece, or 1/16 below one piece. From a teaspoon, a gram or a piece upward, none is off by more than an eighth of itself. What would round to nothing is "a tiny bit".
-- A cook can have ten questions waiting (the setting MAX_WAITING), counting those with an open check, and can withdraw one until it's answered. Editors can't remove a question.
-- "Ask again" makes a copy of a question, with any ingredient that an editor chose for it and the job that was agreed. It has no checks, and doesn't recall an earlier job.
+
+### Questions
+- A cook can have ten questions waiting (the setting MAX_WAITING), counting those with an open check, and can withdraw one until it's answered.
 - A question whose job is "something else" has to say what that is. It's one job, so any substitution for "something else" is offered for it.
-- If nothing works, an editor can answer in words alone. That too is refused if the cook's lists or the question's draft have changed since the editor saw them.
-- Wherever a cook reads an answer, they're warned if it has them measure out something that they now avoid or no longer have.
-- Words mention an ingredient if they hold its listed name or any earlier one, compared as names are, even inside a longer word. That's checked in a message, in the reason of an answer in words alone, in a check's note, and in the note of each substitution that's used, at any level.
-- An earlier name counts for good, even if it was a slip, or if another ingredient has it now. Words that hold it then mention both.
-- If those words mention anything that the cook avoids, by name or by kind, one warning gives each such ingredient's present name, once, and each such note is flagged. The editor sees it before sending, and can still send. The cook's goes by their lists as they are now.
-- A substitution that an editor writes for one question is saved at once, and is then offered for others.
-- A cook can ask about an ingredient that isn't listed, and an editor then says which it is. The cook's own name for it is kept, and shown to both. If the cook's unit doesn't fit it, the answer is for the substitution's own amount, and says so.
-- Any editor can choose again until the answer is sent, and the latest choice stands. A different choice discards the draft, and an answer that was begun before it is refused. Words that were being typed are cleared, and quoted on the page. The same choice changes nothing.
-- An ingredient that the cook picked, or that matched the name that they typed, can't be changed. Nor can one that was chosen before the app kept the cook's own word, since that looks the same.
-- An ingredient is never removed, and no two share a name.
-- How an ingredient is measured can change until a saved substitution, retired or not, replaces or uses it. Ticks, checks and questions don't stop that, and stay as they are. If a question's unit no longer fits, its answer is for the substitution's own amount, and says so.
-- An ingredient can't be renamed while a cook has ticked Have or Avoid for it, a question is about it, any check lists it, or a sent answer uses it at any level. The form then saves nothing, and says why without naming the cook. Avoiding its kind doesn't count as a tick, and nor does a mention in a check's note, a reply or an answer's words. Its description, shelf and kinds can always change, and so can its spelling, if that's still the same name.
-- If an ingredient no longer has the name that it was chosen by, a question, a check, a tick, an editor's choice for an unlisted name or a substitution that's being written is refused, and says that it was renamed. Whatever else was typed stays. Each of "I have all the basics" is a tick of its own.
-- Names are the same if they differ only in case, extra spaces, width (ダシ and ﾀﾞｼ) or characters that aren't drawn. Accents and scripts count, so it's up to editors to see that だし is dashi.
+- A cook can ask about an ingredient that isn't listed, and an editor then says which it is. The cook's own name for it is kept, and shown to both. Any editor can choose again until the answer is sent. A different choice is a *correction*, which discards the draft.
+- An ingredient that the cook picked, or that matched the name that they typed, can't be corrected. Nor can one that was chosen before the app kept the cook's own word, since that looks the same.
+- "Ask again" makes a copy of a question, with any ingredient that an editor chose for it and the job that was agreed. It has no checks, and doesn't recall an earlier job.
 - A cook is mailed a link when their answer is sent, and when a check is.
+
+### Substitutions and answers
+- A substitution uses only listed ingredients. One that an editor writes for one question is saved at once, and is then offered for others.
+- A saved substitution can't be edited. It's retired, or replaced by a revision, and a draft that uses a retired one can't be sent.
+- Each part of a substitution has its own job, and a missing part is only replaced by a substitution for that job. Where several would do, the app takes the one that needs the fewest further swaps, then the one that's been sent most often, then the oldest.
 - Each step of a method says what replaces its ingredient, by that substitution's own parts, in order.
-
-Sending an out-of-date draft with one press:
+- If nothing works, an editor can answer in words alone. That's refused if the cook's lists or the question's draft have changed since the editor saw them.
 - Wherever a draft offers "Make it again", and nowhere else, it offers "Make it again and send". That makes it afresh, from the same substitution and with the same swaps turned down.
-- If it comes out with just the same lines and swaps, it's sent as any answer is, with the typed words and in the name of the editor who pressed. Otherwise it replaces the old draft, and waits for "Approve and send". The editor is told so on the draft, until it's sent or goes out of date again. Their words stay, even through a reload.
-- The press is refused, with the reason, if the draft can't be made, or the question has been answered or withdrawn. As with an approval, it's also refused after a reply or a correction, or if a colleague has made a different draft. A refusal leaves the draft and the typed words as they were.
-- The warning about words is beside that button while it's offered. A press is refused if the words mention something that the cook has come to avoid since the editor's page last heard, so that the editor sees the warning first.
+  - If it comes out with just the same lines and swaps, it's sent as any answer is. Otherwise it replaces the old draft, and waits for "Approve and send". The editor is told so on the draft, until it's sent or goes out of date again.
+  - The press is refused, with the reason, if the draft can't be made, the question has been answered or withdrawn, or a colleague has made a different draft. The draft then stays.
 
-Checking with the cook:
+### Warnings
+- Wherever a cook reads an answer, they're warned if it has them measure out something that they now avoid or no longer have.
+- Words mention an ingredient if they hold its name, compared as names are, even inside a longer word. That's looked for in a message, in the reason of an answer in words alone, in a check's note, and in the note of each substitution that's used, at any level.
+- If those words mention anything that the cook avoids, by name or by kind, one warning gives each such ingredient's present name, once, and each such note is flagged. The cook's warning goes by their lists as they are now.
+- The editor sees that warning before sending, and can still send. It's beside "Make it again and send" while that's offered. That press is refused if the words mention something that the cook has come to avoid since the editor's page last heard.
+
+### Checking with the cook
 - Under each saved substitution that doesn't work, an editor sees every ingredient that would alone let a draft be made from it if the cook had it, alphabetically. They also see the ingredient's other jobs that have unretired substitutions, and whether a draft could be made for each.
 - A check has at least one of these: up to five different listed ingredients, one job, and a note of up to 1,000 characters. No ingredient may be the one being replaced, or one that the cook has or avoids. The job can't be the present one, or "something else". Anything else is refused, with the reason.
-- A check that was begun before a correction of the ingredient, or before a reply, is refused too.
 - A reply says Yes or No to every ingredient and to the job, and to nothing else. It may have up to 1,000 characters, which are required if there's nothing to say Yes or No to. Spaces alone count as no words, here and in a note.
-- Yes ticks Have, and No clears it. Older drafts are only stopped if that changes the lists.
+- Yes ticks Have, and No clears it. Older drafts are only stopped if that changes the lists. Yes to the job makes it the question's job, and discards the draft.
 - An ingredient that the cook has come to avoid is marked so and isn't asked, and its ticks stay. A reply from a page that still asks it is refused.
-- Yes to the job makes it the question's job and discards the draft. Words that an editor was typing are cleared, and quoted on the page. After any other reply the words of an answer are kept, and the next press that would send them is stopped once, even if they've been rewritten. An editor who had typed nothing is only stopped if their page was open.
-- An answer's words are kept on the editor's device until they're sent or discarded, or the editor signs out. If their form has gone, as after a colleague's answer, they're quoted at the top of the question's page.
 - A question with an open check is in the desk's tab "With the cook", and the cook's list says "Needs your reply". After the reply it's back in its old place in Waiting, marked "Cook replied" until an editor next makes a draft or sends a check.
-- Any editor can cancel an open check. An answer closes it too, and so does a different choice of ingredient, or the first one for an unlisted name. It then says that it needs no reply. A reply or a cancellation that's meant for it is refused, even if a newer check is open.
+- Any editor can cancel an open check. An answer closes it too, and so does a correction, or the first choice for an unlisted name. It then says that it needs no reply. A reply or a cancellation that's meant for it is refused, even if a newer check is open.
+
+### An editor's unsent words
+- An answer's words are kept on the editor's device until they're sent or discarded, or the editor signs out. They outlast a reload, a refusal and a draft that comes out differently. If their form has gone, as after a colleague's answer, they're quoted at the top of the question's page.
+- An answer or a check from a page that's behind on a correction or a reply is refused. A correction, or a Yes to the job, also clears the words that were being typed, and quotes them on the page.
+- After any other reply an answer's words are kept, and the next press that would send them is stopped once, even if they've been rewritten. An editor who had typed nothing is stopped once if their page was open, and may also be if they go Back to the question within a few minutes of leaving it.
