@@ -8,12 +8,12 @@ import ../share/checking { Inquiry, Stocked }
 import ../share/food { Ingredient, Kind }
 import ../share/recipes { Job, Part, Recipe }
 import ./account { joined, mailed_code, signed_in }
-import ./library { spoon_of }
+import ./library
 import ./main { play, play_with }
 import ./people { invited }
 import ./scenes {
-  about_mirin, approval, cook_with, names_in, new_check, new_question, new_recipe, new_tick,
-  one_press, stocked_desk, substitution_id,
+  about_mirin, add_spoonful, approval, cook_with, names_in, new_check, new_question, new_recipe,
+  new_tick, one_press, stocked_desk, substitution_id,
 }
 import ./questions
 import ./checks
@@ -146,8 +146,8 @@ fn play_without_quota(scene: fn()) { play_with(["MAX_WAITING=100000"], scene) }
 // see, so they mustn't have the cook's name in them.
 fn add_questions(cook: TestClient, editor: TestClient, name: Str) {
   number = cook.send(Server.ingredients.list()).size
-  mirin = spoon_of(editor, Ingredient { name: "Mirin {number}" })
-  sugar = spoon_of(editor, Ingredient { name: "Sugar {number}" })
+  mirin = add_spoonful(editor, Ingredient { name: "Mirin {number}" })
+  sugar = add_spoonful(editor, Ingredient { name: "Sugar {number}" })
   saved = editor.send(new_recipe(editor, Recipe { replaces: mirin, parts: [sugar] }))
 
   // The names have to fit the ids, so the access test can't make up the other kinds of recipe.
@@ -183,7 +183,7 @@ fn add_questions(cook: TestClient, editor: TestClient, name: Str) {
   editor.send(Server.answers.explain(Seen.of(hopeless.reading), "Sorry."))
 
   checked = cook.send(asking)
-  salt = spoon_of(editor, Ingredient { name: "Salt {number}" }).ingredient
+  salt = add_spoonful(editor, Ingredient { name: "Salt {number}" }).ingredient
   inquiry = Inquiry { ingredients: [salt], job: :aroma, note: "Is it for {name}?" }
   editor.send(new_check(editor, checked, inquiry))
   editor.send(Server.checks.cancel(checked, 0))
@@ -203,7 +203,7 @@ fn use_other_measures(cook: TestClient, editor: TestClient) {
   for unit in [Unit.g, Unit.piece] {
     parts = List.filled_by(3, i => {
       details = Ingredient { name: "Food {number} {unit.name} {i}", measure: unit.measure }
-      var part = spoon_of(editor, details)
+      var part = add_spoonful(editor, details)
       part.amount.unit = unit
       part
     })

@@ -5,9 +5,8 @@ import ../share/amounts { Measure, Unit }
 import ../share/food { Ingredient }
 import ../share/recipes { Recipe }
 import ./account { signed_in }
-import ./library { spoon_of }
 import ./main { play }
-import ./scenes { new_recipe }
+import ./scenes { add_spoonful, new_recipe }
 
 table Form | ingredient: Str          | number: Str          | unit: Str {
   asking   | "Ingredient"             | "Amount"             | "Unit"
@@ -18,8 +17,8 @@ table Form | ingredient: Str          | number: Str          | unit: Str {
 fn Form.open(self) -> BrowserTab {
   editor = signed_in("admin")
   foods =
-    Measure.all.map(measure => spoon_of(editor, Ingredient { name: food_by(measure), measure }))
-  sugar = spoon_of(editor, Ingredient { name: "Sugar" })
+    Measure.all.map(measure => add_spoonful(editor, Ingredient { name: food_by(measure), measure }))
+  sugar = add_spoonful(editor, Ingredient { name: "Sugar" })
   _ = editor.send(new_recipe(editor, Recipe { replaces: sugar, parts: [foods[0]] }))
   tab = editor.open_tab(if self is :asking { "/ask" } else { "/library" })
   if self is :writing { tab.click("Write a substitution") }

@@ -5,6 +5,7 @@ import ../share/amounts { Amount }
 import ../share/ticks { Tick }
 import ./drafts
 import ./main { play }
+import ./pages { screens_with }
 import ./scenes {
   approval, asking_for, cook_with, drafted_for_ann, identified_for_ann, new_question, new_tick,
   stocked_desk, substitution_id,
@@ -87,21 +88,6 @@ test "the list of questions warns of an avoided ingredient too" {
     expect ann.open_tab("/questions").texts(css(".question .alert"))
       == ["This answer uses something that you now avoid: White wine."]
   })
-}
-
-// Returns the text of each of a cook's screens that has `marker`. It follows the navigation, so a
-// screen that's added there is covered too.
-pub fn screens_with(cook: TestClient, question_id: Str, marker: Str) -> List<Text> {
-  tab = cook.open_tab("/questions/{question_id}")
-  var screens = tab.texts(css("main"))
-  for label in tab.texts(css("header nav a")) {
-    tab.click(css("header nav a", text: label))
-    screens += tab.texts(css("main"))
-  }
-
-  screens.retain(screen => screen.contains(marker))
-  expect not screens.is_empty()
-  screens
 }
 
 // How Ann's lists have changed since she was told to use wine, water and sugar.

@@ -5,14 +5,14 @@ import ../share/asking { Asked }
 import ../share/food { Ingredient }
 import ../share/recipes { Part, Recipe, max_parts }
 import ./account { joined, signed_in }
-import ./library { spoon_of }
+import ./library
 import ./kitchen
 import ./main { play, play_with }
 import ./people { invited }
 import ./questions
 import ./scenes {
-  about_mirin, approval, asking_for, cook_with, draft_of, drafted_for_ann, names_of, new_question,
-  new_recipe, new_tick, one_press, stocked_desk, substitution_id,
+  about_mirin, add_spoonful, approval, asking_for, cook_with, draft_of, drafted_for_ann, names_of,
+  new_question, new_recipe, new_tick, one_press, stocked_desk, substitution_id,
 }
 
 with scenarios
@@ -170,7 +170,7 @@ test "a draft is sent as it was read, whatever its amounts" (number: Number) {
 
 // Adds enough ingredients for the largest substitution, with the longest names.
 fn full_set(editor: TestClient, level: Int) -> List<Part> {
-  List.filled_by(max_parts, i => spoon_of(editor, Ingredient {
+  List.filled_by(max_parts, i => add_spoonful(editor, Ingredient {
     name: "{level}{i}{"🍶".repeat(58)}",
   }))
 }
@@ -179,7 +179,7 @@ test "a draft with the most lines, and the longest names and notes, is sent as i
   set_time_limit(2m)
   play(() => {
     (editor, ann) = (signed_in("admin"), joined("Ann"))
-    (mirin, note) = (spoon_of(editor, Ingredient { name: "Mirin" }), "🍶".repeat(1_000))
+    (mirin, note) = (add_spoonful(editor, Ingredient { name: "Mirin" }), "🍶".repeat(1_000))
     sets = List.filled_by(3, level => full_set(editor, level))
     chosen = editor.send(new_recipe(editor, Recipe { replaces: mirin, parts: sets[0], note }))
     for level in 0..2 {

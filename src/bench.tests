@@ -2,8 +2,9 @@
 import test_tabs { BrowserTab, becomes_true, css }
 import server/scenarios
 import ../share/amounts { Amount }
-import ./library { type_part }
+import ./library
 import ./main { play }
+import ./pages { type_part }
 import ./people { invited }
 import ./scenes {
   about_mirin, approval, asking_for, cook_with, drafted_for_ann, identified_for_ann, new_choice,

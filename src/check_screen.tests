@@ -3,10 +3,10 @@ import test_tabs { BrowserTab, becomes_true, css }
 import server/scenarios
 import ../share/checking { Inquiry, Reply }
 import ./main { play }
+import ./pages { exchanges, pick_for_check, send_check }
 import ./people { invited }
 import ./questions
 import ./replies
-import ./reply_screen { exchanges }
 import ./scenes {
   asking_for, cook_with, do_you_have, drafted_for_ann, new_check, new_question, saying,
   stocked_desk,
@@ -14,19 +14,12 @@ import ./scenes {
 
 with scenarios, test_tabs
 
-fn pick(tab: BrowserTab, name: Str) {
-  tab.type("Do you have…?", name)
-  tab.press("enter")
-}
-
 test "an editor checks for water, and the cook's Yes allows a draft" {
   play(() => {
     (eri, ann) = (stocked_desk(), cook_with("Ann", [:shiitake, :soy_sauce, :honey]))
     id = ann.send(new_question(asking_for(6, :tbsp, :mentsuyu, :seasoning)))
     desk = eri.open_tab("/desk/{id}")
-    desk.click("Check with Ann first?")
-    pick(desk, "water")
-    desk.click("Send the check")
+    send_check(desk, "Ann", "water")
     expect exchanges(desk) == "Do you have Water?" and not desk.is_visible("Check with Ann first?")
 
     tab = ann.open_tab("/questions/{id}")
@@ -80,8 +73,8 @@ test "an editor is told why a check is refused, is warned of its note, and can s
     desk.click("Check with Ann first?")
     desk.click("Send the check")
     expect desk.has_text(css("main"), "Ask about an ingredient or a job, or write a note.")
-    pick(desk, "honey")
-    pick(desk, "dashi powder")
+    pick_for_check(desk, "honey")
+    pick_for_check(desk, "dashi powder")
     desk.type("A note to Ann", "Or fish sauce?")
     warning = "The words of this check mention something that Ann avoids: Fish sauce."
     expect desk.texts(css(".alert")) == [warning]
@@ -108,7 +101,7 @@ test "a check isn't sent without an ingredient that was typed but not chosen" {
     desk.click("Send the check")
     expect desk.texts(css(".field-error")) == ["Choose an ingredient from the list, or clear this."]
     expect ann.send(Server.questions.one(id)).checks == []
-    pick(desk, "hon")
+    pick_for_check(desk, "hon")
     desk.click("Send the check")
     expect exchanges(desk) == "Do you have Honey?"
   })

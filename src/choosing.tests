@@ -6,15 +6,16 @@ import server/scenarios { TestClient, checkpoint, wait }
 import ../share/asking { Asked }
 import ../share/food { Ingredient }
 import ../share/ticks { Ticks }
-import ./ingredients { listed }
+import ./ingredients
 import ./kitchen
-import ./library { type_part }
+import ./library
 import ./main { play }
+import ./pages { type_part }
 import ./people { invited }
 import ./questions
-import ./renaming { rename }
 import ./scenes {
-  about_mirin, asking_for, cook_with, names_of, new_question, new_tick, stocked_desk,
+  about_mirin, asking_for, cook_with, listed, names_of, new_question, new_tick, rename,
+  stocked_desk,
 }
 
 with scenarios, test_tabs

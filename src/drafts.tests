@@ -2,10 +2,10 @@ import calls { Edit }
 import server/scenarios { TestClient }
 import ../share/food { Ingredient, Kind }
 import ../share/ticks { Tick }
-import ./ingredients { listed }
+import ./ingredients
 import ./main { play }
 import ./scenes {
-  about_mirin, asking_for, cook_with, draft_of, drafted_for_ann, new_question, new_tick,
+  about_mirin, asking_for, cook_with, draft_of, drafted_for_ann, listed, new_question, new_tick,
   stocked_desk, substitution_id,
 }
 

@@ -1,6 +1,6 @@
 import ../share/amounts { Amount }
 import ../share/recipes { Job }
-import ./search { saved, spoon_of }
+import ./samples { saved, spoon_of }
 import ./state { Substitution, empty_state }
 
 fn sample_table() -> Substitutions {

@@ -4,14 +4,9 @@ import ../share/asking { Asked }
 import ./account { joined, signed_in }
 import ./main { play }
 import ./questions
-import ./scenes { about_mirin, new_question }
+import ./scenes { about_mirin, listed, new_question }
 
 with scenarios
-
-pub fn listed(client: TestClient, name: Str) -> ListedIngredient {
-  all = client.send(Server.ingredients.list())
-  copy (all.first_where(it => it.details.name == name) else panic("no such ingredient"))
-}
 
 test "an editor adds ingredients and corrects one" with test_tabs {
   play(() => {

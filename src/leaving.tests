@@ -8,23 +8,16 @@ import ./account { sign_in_by_form }
 import ./bench
 import ./drafts
 import ./main { play }
+import ./pages { send_check }
 import ./people { invited }
 import ./questions
-import ./remaking { drafted, sent_totals, tick_salt }
 import ./replies
 import ./scenes {
-  asking_for, cook_with, do_you_have, drafted_for_ann, identified_for_ann, new_check, new_choice,
-  new_question, new_tick, saying, stocked_desk,
+  asking_for, cook_with, do_you_have, drafted, drafted_for_ann, identified_for_ann, new_check,
+  new_choice, new_question, new_tick, saying, sent_totals, stocked_desk, tick_salt,
 }
 
 with scenarios, test_tabs
-
-fn send_check(tab: BrowserTab, cook: Str, ingredient: Str) {
-  tab.click("Check with {cook} first?")
-  tab.type("Do you have…?", ingredient)
-  tab.press("enter")
-  tab.click("Send the check")
-}
 
 fn sent_words(cook: TestClient, id: Str) -> Text? {
   cook.send(Server.questions.one(id)).answer?.message

@@ -4,38 +4,26 @@ import server/scenarios { TestClient }
 import ../share/food { Ingredient }
 import ../share/recipes { Part }
 import ./account { joined, signed_in }
-import ./ingredients
 import ./main { play }
-import ./scenes { names_in, new_recipe }
+import ./pages { type_part }
+import ./scenes { add_spoonful, names_in, new_recipe }
 
 with scenarios
 
-// Fills in one row of the form, such as "Instead of" or "Part 2".
-pub fn type_part(tab: BrowserTab, row: Str, number: Str, unit: Str, name: Str, job: Str) {
-  tab.type("{row}: ingredient", name)
-  tab.press("enter")
-  tab.type("{row}: amount", number)
-  tab.type("{row}: unit", unit)
-  tab.type("{row}: job", job)
-}
-
-// Adds an ingredient, and returns a tablespoon of it.
-pub fn spoon_of(editor: TestClient, details: Ingredient) -> Part {
-  ingredient = editor.send(Server.ingredients.add(details))
-  Part { ingredient, job: :sweetness, amount: Amount { number: 1, unit: :tbsp } }
-}
-
 fn sugar_for_mirin(editor: TestClient) -> Recipe {
   Recipe {
-    replaces: spoon_of(editor, Ingredient { name: "Mirin" }),
-    parts: [spoon_of(editor, Ingredient { name: "Sugar" })],
+    replaces: add_spoonful(editor, Ingredient { name: "Mirin" }),
+    parts: [add_spoonful(editor, Ingredient { name: "Sugar" })],
   }
 }
 
 test "an editor writes a substitution, revises it and retires it" with test_tabs {
   play(() => {
     editor = signed_in("admin")
-    _ = (sugar_for_mirin(editor), spoon_of(editor, Ingredient { name: "Dates", measure: :weight }))
+    _ = (
+      sugar_for_mirin(editor),
+      add_spoonful(editor, Ingredient { name: "Dates", measure: :weight }),
+    )
     tab = editor.open_tab("/library")
     tab.click("Write a substitution")
     type_part(tab, "Instead of", "2", "tbsp", "Mirin", "Sweetness")
@@ -64,7 +52,7 @@ test "a substitution that makes no sense is refused, with the reason" {
     editor = signed_in("admin")
     recipe = sugar_for_mirin(editor)
     (mirin, sugar) = (recipe.replaces, recipe.parts[0])
-    kombu = spoon_of(editor, Ingredient { name: "Kombu", measure: :weight })
+    kombu = add_spoonful(editor, Ingredient { name: "Kombu", measure: :weight })
     for (second, reason) in [
       (mirin, "An ingredient can't stand in for itself."),
       (sugar, "That's in this substitution already."),

@@ -8,12 +8,12 @@ import ../share/asking { Asked }
 import ../share/food { Ingredient }
 import ../share/recipes { Part, Recipe }
 import ./drafts
-import ./ingredients { listed }
+import ./ingredients
 import ./kitchen
 import ./library
 import ./main { play }
 import ./questions
-import ./scenes { approval, cook_with, new_recipe, stocked_desk }
+import ./scenes { approval, cook_with, listed, new_recipe, stocked_desk }
 import ./starter/substitutions { part }
 
 with scenarios, test_tabs

@@ -5,11 +5,10 @@ import ./drafts
 import ./main { play }
 import ./people { invited }
 import ./questions
-import ./remaking { drafted, sent_totals, tick_salt }
 import ./replies
 import ./scenes {
-  about_mirin, asking_for, cook_with, do_you_have, drafted_for_ann, new_check, new_question,
-  new_tick, one_press, saying, stocked_desk, substitution_id,
+  about_mirin, asking_for, cook_with, do_you_have, drafted, drafted_for_ann, new_check,
+  new_question, new_tick, one_press, saying, sent_totals, stocked_desk, substitution_id, tick_salt,
 }
 
 with scenarios, test_tabs

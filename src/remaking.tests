@@ -2,11 +2,9 @@
 import tasks
 import server/scenarios { TestClient, anonymous, checkpoint, wait }
 import ../share/amounts { Amount }
-import ../share/asking { Asked }
 import ../share/recipes { Recipe }
 import ../share/ticks { Tick }
 import ./account { joined }
-import ./bench
 import ./drafts { ShownDraft }
 import ./library
 import ./main { play }
@@ -14,29 +12,12 @@ import ./people { invited }
 import ./questions
 import ./replies
 import ./scenes {
-  about_mirin, approval, asking_for, cook_with, do_you_have, draft_of, draft_totals,
+  about_mirin, approval, asking_for, cook_with, do_you_have, draft_of, draft_totals, drafted,
   drafted_for_ann, identified_for_ann, names_in, new_check, new_choice, new_question, new_tick,
-  one_press, saying, stocked_desk, substitution_id,
+  one_press, saying, sent_totals, stocked_desk, substitution_id, tick_salt,
 }
 
 with scenarios
-
-// Asks a question, and has the editor make a draft from the first substitution that works.
-pub fn drafted(editor: TestClient, cook: TestClient, asked: Asked) -> Text {
-  id = cook.send(new_question(asked))
-  editor.send(
-    Server.drafts.make(id, editor.send(Server.bench.open(id)).suggestions[0].saved.id, [])
-  )
-  id
-}
-
-// What a cook's answer has them measure out, such as "1 tbsp Sake, 1 tsp Sugar".
-pub fn sent_totals(cook: TestClient, id: Str) -> Text? {
-  sent = try cook.send(Server.questions.one(id)).answer?.outline
-  sent.totals.map(it => "{it.portion.text()} {it.name}").join(", ")
-}
-
-pub fn tick_salt(cook: TestClient) { cook.send(new_tick(:has("salt"), true)) }
 
 test "a draft is sent in the name of the editor who pressed, and counts as sent" {
   play(() => {

@@ -6,21 +6,15 @@ import ../share/food { Ingredient }
 import ../share/ticks { Tick }
 import ./checks
 import ./drafts
-import ./ingredients { listed }
+import ./ingredients
 import ./main { play }
 import ./questions
 import ./scenes {
-  approval, asking_for, cook_with, do_you_have, new_check, new_question, new_tick, stocked_desk,
-  substitution_id,
+  approval, asking_for, cook_with, do_you_have, listed, new_check, new_question, new_tick, rename,
+  stocked_desk, substitution_id,
 }
 
 with scenarios
-
-pub fn rename(editor: TestClient, from: Str, to: Str) {
-  saved = listed(editor, from)
-  change = Edit.of(saved.details, Ingredient { ..saved.details, name: to })
-  _ = editor.send(Server.ingredients.update(saved.id, change))
-}
 
 const is_ticked = "A cook has ticked this, so it can't be renamed."
 const is_asked_about = "A question is about this, so it can't be renamed."

@@ -8,6 +8,7 @@ import ./bench
 import ./checks
 import ./kitchen
 import ./main { play }
+import ./pages { exchanges }
 import ./questions
 import ./replies
 import ./starter/foods { Food }
@@ -17,9 +18,6 @@ import ./scenes {
 }
 
 with scenarios, test_tabs
-
-// What each check on the screen asked, with whatever is said beside that.
-pub fn exchanges(tab: BrowserTab) -> Text { tab.texts(css(".exchange li > span")).join(" ") }
 
 test "a cook has to say Yes or No to everything, and then reads back their reply" {
   play(() => {

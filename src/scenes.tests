@@ -1,22 +1,26 @@
-// What the scenes about questions and answers have in common.
-import calls { ExportCall, Seen }
+// What the scenes about questions and answers have in common. Steps on the page are in pages.tests,
+// and people come from account.tests and people.tests.
+import calls { Edit, ExportCall, Seen }
 import server/scenarios { TestClient }
 import ../share/amounts { Amount, Number, Unit }
 import ../share/asking { Asked }
 import ../share/checking { Inquiry, Reply, Stocked, Verdict }
-import ../share/recipes { Job, Recipe }
+import ../share/food { Ingredient }
+import ../share/recipes { Job, Part, Recipe }
 import ../share/ticks { Tick }
 import ./account { joined }
 import ./answers
 import ./bench
 import ./checks
 import ./drafts { ShownDraft }
-import ./ingredients
+import ./ingredients { ListedIngredient }
 import ./kitchen
 import ./library
 import ./people { invited }
 import ./questions
 import ./starter/foods { Food }
+
+// ## Setting up
 
 // Returns Eri, an editor who has loaded the starter set.
 pub fn stocked_desk() -> TestClient {
@@ -31,51 +35,13 @@ pub fn cook_with(name: Str, at_home: [Food]) -> TestClient {
   cook
 }
 
-// These three choose an ingredient by its name in the starter set.
-pub fn new_tick(tick: Tick, is_ticked: Bool) -> ExportCall<()> {
-  name = if tick is :has(id) | :avoids(id) { some(starter_name(id)) } else { none }
-  Server.kitchen.set(tick, is_ticked, name)
-}
-
-pub fn new_question(asked: Asked) -> ExportCall<Text> {
-  name = if asked.subject is :listed(id) { some(starter_name(id)) } else { none }
-  Server.questions.ask(asked, name)
-}
-
-// The call that says which ingredient a cook meant.
-pub fn new_choice(question_id: Str, ingredient: Str) -> ExportCall<()> {
-  Server.bench.identify(question_id, ingredient, starter_name(ingredient))
-}
-
-fn starter_name(id: Str) -> Text { Food.from_name(id)?.title else id }
-
-// The names that these ingredients have now.
-pub fn names_of(client: TestClient, ids: [Text]) -> List<Text> {
-  all = client.send(Server.ingredients.list())
-  ids.map(id => Text(all.first_where(it => it.id == id)?.details.name else id))
-}
-
-pub fn names_in(client: TestClient, recipe: Recipe) -> List<Text> {
-  names_of(client, ([recipe.replaces] + recipe.parts).map(part => part.ingredient))
-}
-
-pub fn new_recipe(editor: TestClient, recipe: Recipe) -> ExportCall<Text> {
-  Server.library.add(recipe, names_in(editor, recipe))
-}
-
-pub fn asking_for(number: Number, unit: Unit, food: Food, job: Job) -> Asked {
-  Asked { subject: :listed(food.name), job, amount: Amount { number, unit } }
-}
-
-pub fn about_mirin() -> Asked { asking_for(3, :tbsp, :mirin, :sweetness) }
-
-// Finds a saved substitution by what it replaces, and by its first part.
-pub fn substitution_id(editor: TestClient, replaced: Food, first: Food) -> Text {
-  found = editor.send(Server.library.list()).filter(it => {
-    it.recipe.replaces.ingredient == replaced.name and it.recipe.parts[0].ingredient == first.name
-  })
-
-  found[0].id
+// Asks a question, and has the editor make a draft from the first substitution that works.
+pub fn drafted(editor: TestClient, cook: TestClient, asked: Asked) -> Text {
+  id = cook.send(new_question(asked))
+  editor.send(
+    Server.drafts.make(id, editor.send(Server.bench.open(id)).suggestions[0].saved.id, [])
+  )
+  id
 }
 
 // Returns Eri, Ann, and the id of Ann's question about mirin. Its draft is sake and sugar, with
@@ -99,8 +65,60 @@ pub fn identified_for_ann(amount: Amount) -> (TestClient, TestClient, Text) {
   (eri, ann, id)
 }
 
-pub fn draft_of(editor: TestClient, question_id: Str) -> ShownDraft {
-  editor.send(Server.drafts.current(question_id)) else panic("there's no draft")
+pub fn tick_salt(cook: TestClient) { cook.send(new_tick(:has("salt"), true)) }
+
+// Adds an ingredient, and returns a tablespoon of it.
+pub fn add_spoonful(editor: TestClient, details: Ingredient) -> Part {
+  ingredient = editor.send(Server.ingredients.add(details))
+  Part { ingredient, job: :sweetness, amount: Amount { number: 1, unit: :tbsp } }
+}
+
+pub fn rename(editor: TestClient, from: Str, to: Str) {
+  saved = listed(editor, from)
+  change = Edit.of(saved.details, Ingredient { ..saved.details, name: to })
+  _ = editor.send(Server.ingredients.update(saved.id, change))
+}
+
+// ## What to ask and reply
+
+pub fn asking_for(number: Number, unit: Unit, food: Food, job: Job) -> Asked {
+  Asked { subject: :listed(food.name), job, amount: Amount { number, unit } }
+}
+
+pub fn about_mirin() -> Asked { asking_for(3, :tbsp, :mirin, :sweetness) }
+
+pub fn do_you_have(foods: [Food]) -> Inquiry {
+  Inquiry { ingredients: foods.map(food => Text(food.name)) }
+}
+
+pub fn saying(verdicts: [(Food, Verdict)]) -> Reply {
+  Reply {
+    ingredients: verdicts.map(((food, verdict)) => Stocked { ingredient: food.name, verdict }),
+  }
+}
+
+// ## Calls, which a scene can send at once or keep for later
+
+// These three choose an ingredient by its name in the starter set.
+pub fn new_tick(tick: Tick, is_ticked: Bool) -> ExportCall<()> {
+  name = if tick is :has(id) | :avoids(id) { some(starter_name(id)) } else { none }
+  Server.kitchen.set(tick, is_ticked, name)
+}
+
+pub fn new_question(asked: Asked) -> ExportCall<Text> {
+  name = if asked.subject is :listed(id) { some(starter_name(id)) } else { none }
+  Server.questions.ask(asked, name)
+}
+
+// The call that says which ingredient a cook meant.
+pub fn new_choice(question_id: Str, ingredient: Str) -> ExportCall<()> {
+  Server.bench.identify(question_id, ingredient, starter_name(ingredient))
+}
+
+fn starter_name(id: Str) -> Text { Food.from_name(id)?.title else id }
+
+pub fn new_recipe(editor: TestClient, recipe: Recipe) -> ExportCall<Text> {
+  Server.library.add(recipe, names_in(editor, recipe))
 }
 
 // The call that approves a question's draft as it is now.
@@ -121,17 +139,43 @@ pub fn new_check(editor: TestClient, question_id: Str, inquiry: Inquiry) -> Expo
   Server.checks.send(question_id, reading.corrections, reading.replies, names, inquiry)
 }
 
-pub fn do_you_have(foods: [Food]) -> Inquiry {
-  Inquiry { ingredients: foods.map(food => Text(food.name)) }
+// ## Reading back
+
+pub fn listed(client: TestClient, name: Str) -> ListedIngredient {
+  all = client.send(Server.ingredients.list())
+  copy (all.first_where(it => it.details.name == name) else panic("no such ingredient"))
 }
 
-pub fn saying(verdicts: [(Food, Verdict)]) -> Reply {
-  Reply {
-    ingredients: verdicts.map(((food, verdict)) => Stocked { ingredient: food.name, verdict }),
-  }
+// The names that these ingredients have now.
+pub fn names_of(client: TestClient, ids: [Text]) -> List<Text> {
+  all = client.send(Server.ingredients.list())
+  ids.map(id => Text(all.first_where(it => it.id == id)?.details.name else id))
+}
+
+pub fn names_in(client: TestClient, recipe: Recipe) -> List<Text> {
+  names_of(client, ([recipe.replaces] + recipe.parts).map(part => part.ingredient))
+}
+
+// Finds a saved substitution by what it replaces, and by its first part.
+pub fn substitution_id(editor: TestClient, replaced: Food, first: Food) -> Text {
+  found = editor.send(Server.library.list()).filter(it => {
+    it.recipe.replaces.ingredient == replaced.name and it.recipe.parts[0].ingredient == first.name
+  })
+
+  found[0].id
+}
+
+pub fn draft_of(editor: TestClient, question_id: Str) -> ShownDraft {
+  editor.send(Server.drafts.current(question_id)) else panic("there's no draft")
 }
 
 // Gives a text such as "8 g Dried porcini, 550 ml Water".
 pub fn draft_totals(editor: TestClient, question_id: Str) -> Text {
   draft_of(editor, question_id).outline.totals.map(it => "{it.portion.text()} {it.name}").join(", ")
+}
+
+// What a cook's answer has them measure out, such as "1 tbsp Sake, 1 tsp Sugar".
+pub fn sent_totals(cook: TestClient, id: Str) -> Text? {
+  sent = try cook.send(Server.questions.one(id)).answer?.outline
+  sent.totals.map(it => "{it.portion.text()} {it.name}").join(", ")
 }

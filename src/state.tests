@@ -4,6 +4,7 @@ import ../share/amounts { Amount }
 import ../share/recipes { Part }
 import ../share/ticks { Tick }
 import ./plan { Line }
+import ./samples { spoon_of }
 
 pub fn empty_state() -> State { State {} }
 
@@ -169,10 +170,6 @@ test "each change to a cook's lists makes a new revision" {
   emptied = Private("ann", Kitchen { revision: each(0, 1) })
   expect broken_rule("ann", db => db.kitchens.put("ann", emptied))
     == "each change to a cook's lists makes a new revision"
-}
-
-fn spoon_of(ingredient: Str) -> Part {
-  Part { ingredient, job: :aroma, amount: Amount { number: 1, unit: :tbsp } }
 }
 
 fn sake_for_mirin(author_id: Str = "eri", is_retired: Bool = false) -> Substitution {

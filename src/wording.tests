@@ -5,19 +5,17 @@ import server/scenarios { TestClient, kill, start, wait }
 import ../share/food { Ingredient }
 import ../share/recipes { Recipe }
 import ../share/ticks { Tick }
-import ./answer_screen { screens_with }
 import ./answers
 import ./bench
 import ./drafts
 import ./ingredients
 import ./kitchen
 import ./main { play }
+import ./pages { screens_with }
 import ./questions
-import ./remaking { drafted, sent_totals, tick_salt }
-import ./renaming { rename }
 import ./scenes {
-  asking_for, cook_with, draft_of, new_question, new_recipe, new_tick, stocked_desk,
-  substitution_id,
+  asking_for, cook_with, draft_of, drafted, new_question, new_recipe, new_tick, rename, sent_totals,
+  stocked_desk, substitution_id, tick_salt,
 }
 import ./starter/foods { Food }
 import ./starter/substitutions { part }
