@@ -1,4 +1,4 @@
-import calls { Seen }
+import calls
 import server/access_test { Customer }
 import server/scenarios { Reply, TestClient, anonymous, checkpoint }
 import server/two_worlds
@@ -12,8 +12,8 @@ import ./library
 import ./main { play, play_with }
 import ./people { invited }
 import ./scenes {
-  about_mirin, add_spoonful, approval, cook_with, names_in, new_check, new_question, new_recipe,
-  new_tick, one_press, stocked_desk, substitution_id,
+  about_mirin, add_spoonful, approval, cook_with, explanation, names_in, new_check, new_question,
+  new_recipe, new_tick, one_press, stocked_desk, substitution_id,
 }
 import ./questions
 import ./checks
@@ -21,7 +21,6 @@ import ./drafts
 import ./kitchen
 import ./ingredients
 import ./bench
-import ./answers
 import ./replies
 import ./reset
 import ./starter/substitutions
@@ -179,8 +178,7 @@ fn add_questions(cook: TestClient, editor: TestClient, name: Str) {
   _ = cook.send(new_question(Asked { ..asked, subject: :unlisted("Amazake") }))
   identified = cook.send(new_question(Asked { ..asked, subject: :unlisted("Hon-mirin") }))
   editor.send(Server.bench.identify(identified, mirin.ingredient, "Mirin {number}"))
-  hopeless = editor.send(Server.bench.open(cook.send(asking)))
-  editor.send(Server.answers.explain(Seen.of(hopeless.reading), "Sorry."))
+  editor.send(explanation(editor, cook.send(asking)))
 
   checked = cook.send(asking)
   salt = add_spoonful(editor, Ingredient { name: "Salt {number}" }).ingredient

@@ -1,6 +1,6 @@
 // What a cook sees of an answer.
 import test_tabs { becomes_true, css }
-import server/scenarios { TestClient }
+import server/scenarios
 import ../share/amounts { Amount }
 import ../share/ticks { Tick }
 import ./drafts

@@ -1,4 +1,3 @@
-import tasks
 import server/scenarios { TestClient, anonymous, kill, start }
 import ../share/amounts { Number }
 import ../share/asking { Asked }
@@ -11,23 +10,19 @@ import ./main { play, play_with }
 import ./people { invited }
 import ./questions
 import ./scenes {
-  about_mirin, add_spoonful, approval, asking_for, cook_with, draft_of, drafted_for_ann, names_of,
-  new_question, new_recipe, new_tick, one_press, stocked_desk, substitution_id,
+  about_mirin, add_spoonful, approval, asking_for, cook_with, draft_of, drafted_for_ann,
+  expect_one_winner, names_of, new_question, new_recipe, new_tick, one_press, sent_totals,
+  sent_words, stocked_desk, substitution_id,
 }
 
 with scenarios
 
-// The ingredients in the answer that a cook has been sent.
-fn received(cook: TestClient, id: Str) -> List<Text>? {
-  cook.send(Server.questions.one(id)).answer?.outline?.totals.map(total => total.name)
-}
-
 test "a cook gets a draft once it's approved, in the name of the editor who approved it" {
   play(() => {
     ((_, ann, id), (ken, _)) = (drafted_for_ann(), invited("Ken", :editor))
-    expect received(ann, id) is none
+    expect sent_totals(ann, id) is none
     ken.send(approval(ken, id))
-    expect received(ann, id) == ["White wine", "Water", "Sugar"]
+    expect sent_totals(ann, id) == "2 tbsp White wine, 1 tbsp Water, 1 tbsp Sugar"
     expect ann.send(Server.questions.one(id)).answer?.editor == "Ken"
   })
 }
@@ -48,7 +43,7 @@ test "changing their lists stops an older draft, even after a restart, until it'
     eri.send(Server.drafts.make(id, substitution_id(eri, :mirin, :sake), []))
     expect eri.send(from_old_screen) fails e and e.message.contains("changed since you read it")
     eri.send(approval(eri, id))
-    expect received(ann, id) == ["Sake", "Sugar"]
+    expect sent_totals(ann, id) == "3 tbsp Sake, 1 tbsp Sugar"
   })
 }
 
@@ -63,13 +58,11 @@ test "a draft that uses a retired substitution isn't sent" {
 test "of two approvals and a withdrawal at the same moment, exactly one happens" {
   play(() => {
     ((eri, ann, id), (ken, _)) = (drafted_for_ann(), invited("Ken", :editor))
-    racing = [
-      (ken, approval(eri, id)),
-      (copy eri, approval(eri, id)),
-      (copy ann, Server.questions.withdraw(id)),
-    ]
-    replies = simulate(only: [], () => tasks.map_index(3, i => racing[i].0.post_call(racing[i].1)))
-    expect replies.count(reply => reply.status() == 200) == 1
+    _ = expect_one_winner([
+      ken.new_call(approval(eri, id)),
+      eri.new_call(approval(eri, id)),
+      ann.new_call(Server.questions.withdraw(id)),
+    ])
     expect ann.send(Server.questions.mine()).all(question => question.answer is not none)
   })
 }
@@ -80,7 +73,7 @@ test "an answer is sent once, even if the server crashes or its disk fails" {
     (same_call, approving) = (eri.with_header("idempotency-key", "first"), approval(eri, id))
     _ = simulate(() => same_call.post_call(approving))
     same_call.send(approving)
-    expect received(ann, id) == ["White wine", "Water", "Sugar"]
+    expect sent_totals(ann, id) == "2 tbsp White wine, 1 tbsp Water, 1 tbsp Sugar"
   })
 }
 
@@ -98,7 +91,7 @@ test "an answer is final, and outlasts the substitutions that it came from" {
     }
 
     eri.send(Server.library.retire(chosen))
-    expect received(ann, id) == ["White wine", "Water", "Sugar"]
+    expect sent_totals(ann, id) == "2 tbsp White wine, 1 tbsp Water, 1 tbsp Sugar"
   })
 }
 
@@ -117,8 +110,7 @@ test "saying that nothing works takes a reason, and the cook's latest lists" {
     expect ann.send(Server.answers.explain(Seen.of(latest), "Sorry.")) fails e
       and e.kind is :forbidden
     eri.send(Server.answers.explain(Seen.of(latest), "Sorry."))
-    expect ann.send(Server.questions.one(id)).answer?.message == "Sorry."
-      and received(ann, id) is none
+    expect sent_words(ann, id) == "Sorry." and sent_totals(ann, id) is none
   })
 }
 
@@ -138,7 +130,7 @@ test "a substitution that has been sent is preferred to an older one that hasn't
     id = bo.send(new_question(about_mirin()))
     eri.send(Server.drafts.make(id, substitution_id(eri, :mirin, :sake), []))
     eri.send(approval(eri, id))
-    expect received(bo, id) == ["White wine", "Water", "Sugar"]
+    expect sent_totals(bo, id) == "2 tbsp White wine, 1 tbsp Water, 1 tbsp Sugar"
   })
 }
 

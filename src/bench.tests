@@ -8,7 +8,7 @@ import ./pages { type_part }
 import ./people { invited }
 import ./scenes {
   about_mirin, approval, asking_for, cook_with, drafted_for_ann, identified_for_ann, new_choice,
-  new_question, new_tick, stocked_desk, substitution_id,
+  new_question, new_tick, sent_words, stocked_desk, substitution_id,
 }
 import ./drafts
 
@@ -160,7 +160,7 @@ test "a tick that overtakes an approval stops it, and the editor's words are kep
     tab.click("Make it again")
     expect tab.texts(css(".totals dt")) == ["Sake", "Sugar"]
     tab.click("Approve and send")
-    expect ann.send(Server.questions.one(id)).answer?.message == "Simmer it well."
+    expect sent_words(ann, id) == "Simmer it well."
   })
 }
 

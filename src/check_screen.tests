@@ -1,14 +1,14 @@
 // An editor checks with a cook through the page.
-import test_tabs { BrowserTab, becomes_true, css }
+import test_tabs { becomes_true, css }
 import server/scenarios
-import ../share/checking { Inquiry, Reply }
+import ../share/checking { Reply }
 import ./main { play }
 import ./pages { exchanges, pick_for_check, send_check }
 import ./people { invited }
 import ./questions
 import ./replies
 import ./scenes {
-  asking_for, cook_with, do_you_have, drafted_for_ann, new_check, new_question, saying,
+  asking_for, cook_with, do_you_have, drafted_for_ann, new_check, new_question, saying, sent_words,
   stocked_desk,
 }
 
@@ -122,6 +122,6 @@ test "an answer that was being written when the cook replied is stopped once, an
     desk.click(button)
     expect ann.send(Server.questions.one(id)).answer is none and desk.is_visible("Replied")
     desk.click(button)
-    expect ann.send(Server.questions.one(id)).answer?.message == "Good luck!"
+    expect sent_words(ann, id) == "Good luck!"
   })
 }

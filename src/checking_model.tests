@@ -1,12 +1,8 @@
 // Compares checks and replies with a plain model of the rules, and races them against each other.
-import calls { Seen }
-import tasks
 import extra/data_table { Query }
 import server/scenarios { TestClient }
 import ../share/checking { Inquiry, Reply, Stocked, Verdict }
 import ../share/recipes { Job }
-import ./answers
-import ./bench
 import ./checks
 import ./desk { Pile }
 import ./drafts
@@ -16,8 +12,8 @@ import ./people { invited }
 import ./questions
 import ./replies
 import ./scenes {
-  approval, asking_for, cook_with, do_you_have, drafted_for_ann, new_check, new_question, new_tick,
-  one_press, saying, stocked_desk,
+  approval, asking_for, cook_with, do_you_have, drafted_for_ann, expect_one_winner, explanation,
+  new_check, new_draft, new_question, new_tick, one_press, saying, stocked_desk,
 }
 
 with scenarios
@@ -101,7 +97,7 @@ fn Model.play(edit self, eri: TestClient, di: TestClient, id: Text, step: Step) 
       (@open, @is_replied) = (none, true)
     }
     :draft => {
-      eri.send(Server.drafts.make(id, eri.send(Server.bench.open(id)).suggestions[0].saved.id, []))
+      eri.send(new_draft(eri, id))
       (@draft_is_current, @is_replied) = (true, false)
     }
   }
@@ -157,18 +153,12 @@ test "of a reply and whatever would close its check at the same moment, exactly 
     eri.send(new_check(eri, id, Inquiry { ..do_you_have([:honey]), job: :aroma }))
     replying = Server.replies.send(id, 0, Reply { ..saying([(:honey, :yes)]), job: :yes })
     rival = each(
-      (copy eri, approval(eri, id)),
-      (
-        copy eri,
-        Server.answers.explain(Seen.of(eri.send(Server.bench.open(id)).reading), "Sorry."),
-      ),
-      (copy eri, Server.checks.cancel(id, 0)),
-      (copy ann, Server.replies.send(id, 0, Reply { ..saying([(:honey, :no)]), job: :no })),
+      eri.new_call(approval(eri, id)),
+      eri.new_call(explanation(eri, id)),
+      eri.new_call(Server.checks.cancel(id, 0)),
+      ann.new_call(Server.replies.send(id, 0, Reply { ..saying([(:honey, :no)]), job: :no })),
     )
-    racing = [(copy ann, replying), rival]
-    results = simulate(only: [], () => tasks.map_index(2, i => racing[i].0.post_call(racing[i].1)))
-    expect results.count(it => it.status() == 200) == 1
-    is_saved = results[0].status() == 200
+    is_saved = expect_one_winner([ann.new_call(replying), rival]) == 0
     expect ann.send(Server.kitchen.mine()).has.has("honey") == is_saved
     expect (ann.send(Server.questions.one(id)).asked.job is :aroma) == is_saved
   })
@@ -177,10 +167,8 @@ test "of a reply and whatever would close its check at the same moment, exactly 
 test "of two editors' checks at the same moment, exactly one is sent" {
   play(() => {
     ((eri, ann, id), (ken, _)) = (drafted_for_ann(), invited("Ken", :editor))
-    racing = [eri, ken].map(editor => (copy editor, new_check(editor, id, do_you_have([:honey]))))
-    results = simulate(only: [], () => tasks.map_index(2, i => racing[i].0.post_call(racing[i].1)))
-    expect results.count(it => it.status() == 200) == 1
-    expect ann.send(Server.questions.one(id)).checks.map(it => it.editor)
-      == [if results[0].status() == 200 { "Eri" } else { "Ken" }]
+    racing = [eri, ken].map(editor => editor.new_call(new_check(editor, id, do_you_have([:honey]))))
+    winner = ["Eri", "Ken"][expect_one_winner(racing)]
+    expect ann.send(Server.questions.one(id)).checks.map(it => it.editor) == [winner]
   })
 }

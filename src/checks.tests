@@ -1,14 +1,12 @@
-import calls { Seen }
 import server/scenarios { TestClient }
 import ../share/asking { Asked }
-import ./answers
 import ./bench
 import ./main { play }
 import ./people { invited }
 import ./questions
 import ./scenes {
-  about_mirin, approval, asking_for, cook_with, do_you_have, drafted_for_ann, new_check, new_choice,
-  new_question, new_tick, stocked_desk,
+  about_mirin, approval, asking_for, cook_with, do_you_have, drafted_for_ann, explanation,
+  new_check, new_choice, new_question, new_tick, stocked_desk,
 }
 
 with scenarios
@@ -76,8 +74,7 @@ test "any editor can cancel an open check, but a late cancellation leaves a newe
 test "an answer of either kind closes the open check, and no more can be sent" {
   play(() => {
     (eri, ann, id) = drafted_for_ann()
-    explaining = Server.answers.explain(Seen.of(eri.send(Server.bench.open(id)).reading), "Sorry.")
-    answering = each(approval(eri, id), explaining)
+    answering = each(approval(eri, id), explanation(eri, id))
     eri.send(new_check(eri, id, do_you_have([:honey])))
     eri.send(answering)
     expect openness(eri, ann, id) == [false]

@@ -1,12 +1,8 @@
 // An ingredient is renamed after someone has chosen it, and before their choice is saved.
-import calls { Edit }
-import tasks
 import test_tabs { BrowserTab, css }
 import server/scenarios { TestClient, checkpoint, wait }
 import ../share/asking { Asked }
-import ../share/food { Ingredient }
 import ../share/ticks { Ticks }
-import ./ingredients
 import ./kitchen
 import ./library
 import ./main { play }
@@ -14,8 +10,8 @@ import ./pages { type_part }
 import ./people { invited }
 import ./questions
 import ./scenes {
-  about_mirin, asking_for, cook_with, listed, names_of, new_question, new_tick, rename,
-  stocked_desk,
+  about_mirin, asking_for, cook_with, expect_one_winner, names_of, new_name, new_question, new_tick,
+  rename, stocked_desk,
 }
 
 with scenarios, test_tabs
@@ -187,17 +183,10 @@ test "a pick that Escape has brought back is sent under its own name" {
 test "of a tick and a rename at the same moment, exactly one happens" {
   play(() => {
     (ken, ann) = (stocked_desk(), cook_with("Ann", []))
-    tahini = listed(ken, "Tahini").details
-    change = Edit.of(tahini, Ingredient { ..tahini, name: "Almond butter" })
-    results = simulate(only: [], () => tasks.map_index(2, i => {
-      if i == 0 {
-        ann.post_call(new_tick(:avoids("tahini"), true))
-      } else {
-        ken.post_call(Server.ingredients.update("tahini", change))
-      }
-    }))
-
-    expect results.count(it => it.status() == 200) == 1
+    _ = expect_one_winner([
+      ann.new_call(new_tick(:avoids("tahini"), true)),
+      ken.new_call(new_name(ken, "Tahini", "Almond butter")),
+    ])
     expect names_of(ann, ann.send(Server.kitchen.mine()).avoids).all(name => name == "Tahini")
   })
 }

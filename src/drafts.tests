@@ -5,8 +5,8 @@ import ../share/ticks { Tick }
 import ./ingredients
 import ./main { play }
 import ./scenes {
-  about_mirin, asking_for, cook_with, draft_of, drafted_for_ann, listed, new_question, new_tick,
-  stocked_desk, substitution_id,
+  about_mirin, asking_for, cook_with, draft_of, draft_totals, drafted_for_ann, listed, new_question,
+  new_tick, stocked_desk, substitution_id,
 }
 
 with scenarios
@@ -26,8 +26,8 @@ test "amounts are scaled at every level, and added up" {
       "125 ml Soy sauce", "125 ml Tamari",
       "125 ml Mirin", "125 ml Sake", "83 ml White wine", "42 ml Water", "42 ml Sugar",
     ]
-    expect draft_of(eri, id).outline.totals.map(it => "{it.portion.text()} {it.name}")
-      == ["8 g Dried porcini", "592 ml Water", "125 ml Tamari", "83 ml White wine", "42 ml Sugar"]
+    expect draft_totals(eri, id)
+      == "8 g Dried porcini, 592 ml Water, 125 ml Tamari, 83 ml White wine, 42 ml Sugar"
   })
 }
 

@@ -1,18 +1,14 @@
 // An editor corrects their choice of which ingredient a cook meant.
-import calls { Seen }
-import tasks
 import test_tabs { becomes_true, css }
 import server/scenarios { TestClient }
 import ../share/asking { Asked, Subject }
-import ./answers
-import ./bench
 import ./drafts
 import ./main { play }
 import ./people { invited }
 import ./questions
 import ./scenes {
-  approval, asking_for, cook_with, draft_of, new_choice, new_question, stocked_desk,
-  substitution_id,
+  approval, asking_for, cook_with, draft_of, draft_totals, expect_one_winner, explanation,
+  new_choice, new_question, sent_words, stocked_desk, substitution_id,
 }
 
 with scenarios
@@ -36,7 +32,7 @@ test "a wrong choice can be corrected until the answer is sent, and takes its dr
     (eri, ken, gus, id) = mistaken_for_sake()
     draft_sherry(eri, id)
     (read, approving) = (draft_of(eri, id), approval(eri, id))
-    expect read.outline.totals.map(it => "{it.portion.text()} {it.name}") == ["1 tbsp Dry sherry"]
+    expect draft_totals(eri, id) == "1 tbsp Dry sherry"
     eri.send(new_choice(id, "sake"))
     expect draft_of(eri, id) == read
 
@@ -49,7 +45,7 @@ test "a wrong choice can be corrected until the answer is sent, and takes its dr
     expect gus.open_tab("/questions/{id}")
       .is_visible("Asked about “hon-mirin”, which an editor took to be Mirin.")
 
-    ken.send(Server.answers.explain(Seen.of(ken.send(Server.bench.open(id)).reading), "Sorry."))
+    ken.send(explanation(ken, id))
     expect eri.send(new_choice(id, "sake")) fails e
       and e.message == "That question has already been answered."
   })
@@ -60,8 +56,7 @@ test "an answer that was begun before a correction is refused, even if that's ch
     (eri, ken, gus, id) = mistaken_for_sake()
     is_drafted = each(true, false)
     if is_drafted { draft_sherry(eri, id) }
-    reading = Seen.of(eri.send(Server.bench.open(id)).reading)
-    var begun = [Server.answers.explain(reading, "Nothing is like sake.")].list()
+    var begun = [explanation(eri, id)].list()
     if is_drafted { begun.push(approval(eri, id)) }
     for choice in ["mirin", "sake"] {
       ken.send(new_choice(id, choice))
@@ -73,7 +68,7 @@ test "an answer that was begun before a correction is refused, even if that's ch
 
     draft_sherry(eri, id)
     eri.send(approval(eri, id))
-    expect gus.send(Server.questions.one(id)).answer?.message == "Enjoy!"
+    expect sent_words(gus, id) == "Enjoy!"
   })
 }
 
@@ -102,9 +97,7 @@ test "of a correction and an approval at the same moment, exactly one happens" {
   play(() => {
     (eri, ken, gus, id) = mistaken_for_sake()
     draft_sherry(eri, id)
-    racing = [(copy eri, approval(eri, id)), (ken, new_choice(id, "mirin"))]
-    replies = simulate(only: [], () => tasks.map_index(2, i => racing[i].0.post_call(racing[i].1)))
-    expect replies.count(reply => reply.status() == 200) == 1
+    _ = expect_one_winner([eri.new_call(approval(eri, id)), ken.new_call(new_choice(id, "mirin"))])
     shown = gus.send(Server.questions.one(id))
     expect shown.name == if shown.answer is none { "Mirin" } else { "Sake" }
   })

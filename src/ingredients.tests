@@ -1,5 +1,5 @@
 import test_tabs { css }
-import server/scenarios { TestClient, anonymous }
+import server/scenarios { anonymous }
 import ../share/asking { Asked }
 import ./account { joined, signed_in }
 import ./main { play }

@@ -6,7 +6,6 @@ import ../share/checking { Inquiry, Reply }
 import ../share/recipes { Job }
 import ./account { sign_in_by_form }
 import ./bench
-import ./drafts
 import ./main { play }
 import ./pages { send_check }
 import ./people { invited }
@@ -14,14 +13,11 @@ import ./questions
 import ./replies
 import ./scenes {
   asking_for, cook_with, do_you_have, drafted, drafted_for_ann, identified_for_ann, new_check,
-  new_choice, new_question, new_tick, saying, sent_totals, stocked_desk, tick_salt,
+  new_choice, new_draft, new_question, new_tick, saying, sent_totals, sent_words, stocked_desk,
+  tick_salt,
 }
 
 with scenarios, test_tabs
-
-fn sent_words(cook: TestClient, id: Str) -> Text? {
-  cook.send(Server.questions.one(id)).answer?.message
-}
 
 fn is_on_device(tab: BrowserTab, words: Str) -> Bool {
   tab.stored_keys(:unsent).any(key => tab.stored(:unsent, key)?.contains(words) == true)
@@ -198,7 +194,7 @@ fn News.happen(self, ken: TestClient, ann: TestClient, id: Text) {
     }
   }
 
-  ken.send(Server.drafts.make(id, ken.send(Server.bench.open(id)).suggestions[0].saved.id, []))
+  ken.send(new_draft(ken, id))
 }
 
 // Returns the tab that the editor ends up in.

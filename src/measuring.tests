@@ -1,6 +1,5 @@
 // When an editor may change how an ingredient is measured.
 import calls { Edit, ExportCall }
-import tasks
 import test_tabs { css }
 import server/scenarios { TestClient, wait }
 import ../share/amounts { Amount, Measure }
@@ -13,7 +12,7 @@ import ./kitchen
 import ./library
 import ./main { play }
 import ./questions
-import ./scenes { approval, cook_with, listed, new_recipe, stocked_desk }
+import ./scenes { approval, cook_with, expect_one_winner, listed, new_recipe, stocked_desk }
 import ./starter/substitutions { part }
 
 with scenarios, test_tabs
@@ -94,12 +93,7 @@ test "of a new measure and a substitution in the old one at the same moment, exa
     tofu = eri.send(Server.ingredients.add(Ingredient { name: "Tofu" }))
     adding =
       new_recipe(eri, Recipe { replaces: spoon, parts: [Part { ..spoon, ingredient: tofu }] })
-    weighing = remeasuring(eri, "Tofu", :weight)
-    results = simulate(only: [], () => tasks.map_index(2, i => {
-      if i == 0 { eri.post_call(adding) } else { eri.post_call(weighing) }
-    }))
-
-    expect results.count(it => it.status() == 200) == 1
+    _ = expect_one_winner([eri.new_call(adding), eri.new_call(remeasuring(eri, "Tofu", :weight))])
   })
 }
 

@@ -1,4 +1,3 @@
-import calls { Seen }
 import tasks
 import test_tabs { BrowserTab, css }
 import server/scenarios { wait }
@@ -8,7 +7,7 @@ import ./account { joined, signed_in }
 import ./bench
 import ./ingredients
 import ./main { play }
-import ./scenes { about_mirin, asking_for, new_question, stocked_desk }
+import ./scenes { about_mirin, asking_for, explanation, new_question, stocked_desk }
 
 with scenarios
 
@@ -147,8 +146,7 @@ test "any answered question can be asked again, just as it was" (drawn: Asked, m
 
     id = ann.send(Server.questions.ask(asked, "Kinako"))
     if not is_listed { editor.send(Server.bench.identify(id, kinako, "Kinako")) }
-    reading = editor.send(Server.bench.open(id)).reading
-    editor.send(Server.answers.explain(Seen.of(reading), "Sorry."))
+    editor.send(explanation(editor, id))
     ann.open_tab("/questions/{id}").click("Ask again with my current lists")
     mine = ann.send(Server.questions.mine())
     expect mine.size == 2

@@ -8,7 +8,8 @@ import ./questions
 import ./replies
 import ./scenes {
   about_mirin, asking_for, cook_with, do_you_have, drafted, drafted_for_ann, new_check,
-  new_question, new_tick, one_press, saying, sent_totals, stocked_desk, substitution_id, tick_salt,
+  new_question, new_tick, one_press, saying, sent_totals, sent_words, stocked_desk, substitution_id,
+  tick_salt,
 }
 
 with scenarios, test_tabs
@@ -98,7 +99,7 @@ test "a press that's overtaken by an answer or a withdrawal is refused, with the
   })
 }
 
-test "a draft that comes out differently is shown, with the words, for the editor to approve" {
+test "a draft that comes out differently keeps its words, and its notice goes once it's sent" {
   play(() => {
     (eri, ann, id) = drafted_for_ann()
     ann.send(new_tick(:has("sake"), true))
@@ -108,19 +109,6 @@ test "a draft that comes out differently is shown, with the words, for the edito
     expect tab.has_text(css("body"), "The draft came out differently, so it wasn't sent.")
     expect not tab.is_visible("Your answer has been sent.") and sent_totals(ann, id) is none
     expect tab.texts(css(".totals dt")) == ["Sake", "Sugar"] and offered(tab) == []
-    tab.click("Approve and send")
-    expect sent_totals(ann, id) == "3 tbsp Sake, 1 tbsp Sugar"
-    expect ann.send(Server.questions.one(id)).answer?.message == "Simmer it well."
-  })
-}
-
-test "words outlast a draft that comes out differently, and its notice doesn't outlast the answer" {
-  play(() => {
-    (eri, ann, id) = drafted_for_ann()
-    ann.send(new_tick(:has("sake"), true))
-    tab = eri.open_tab("/desk/{id}")
-    tab.type("A word to Ann", "Simmer it well.")
-    tab.click(button)
     match each("reload", "back", "stay") {
       "reload" => tab.reload()
       "back" => {
@@ -133,7 +121,7 @@ test "words outlast a draft that comes out differently, and its notice doesn't o
     expect tab.value(role(:field, "A word to Ann")) == "Simmer it well."
     tab.click("Approve and send")
     expect sent_totals(ann, id) == "3 tbsp Sake, 1 tbsp Sugar"
-    expect ann.send(Server.questions.one(id)).answer?.message == "Simmer it well."
+    expect sent_words(ann, id) == "Simmer it well."
     expect tab.is_visible("Your answer has been sent.")
     expect not tab.has_text(css("body"), "wasn't sent")
   })
@@ -151,7 +139,7 @@ test "the press is stopped once after a reply, even if it's the reply that broug
     tab.click(button)
     expect sent_totals(ann, id) is none and tab.has_text(css("body"), "has changed since")
     tab.click(button)
-    expect ann.send(Server.questions.one(id)).answer?.message == "Good luck!"
+    expect sent_words(ann, id) == "Good luck!"
   })
 }
 

@@ -1,6 +1,5 @@
 // Making an out-of-date draft again and sending it, in one call.
-import tasks
-import server/scenarios { TestClient, anonymous, checkpoint, wait }
+import server/scenarios { anonymous, checkpoint, wait }
 import ../share/amounts { Amount }
 import ../share/recipes { Recipe }
 import ../share/ticks { Tick }
@@ -13,8 +12,8 @@ import ./questions
 import ./replies
 import ./scenes {
   about_mirin, approval, asking_for, cook_with, do_you_have, draft_of, draft_totals, drafted,
-  drafted_for_ann, identified_for_ann, names_in, new_check, new_choice, new_question, new_tick,
-  one_press, saying, sent_totals, stocked_desk, substitution_id, tick_salt,
+  drafted_for_ann, expect_one_winner, identified_for_ann, names_in, new_check, new_choice,
+  new_question, new_tick, one_press, saying, sent_totals, stocked_desk, substitution_id, tick_salt,
 }
 
 with scenarios
@@ -43,8 +42,8 @@ test "of two presses at the same moment one is refused, and the cook gets one an
     tick_salt(ed)
     wait(1m)
     (racing, since) = ([eri, ken].map(it => (copy it, one_press(it, id))), checkpoint())
-    results = simulate(only: [], () => tasks.map_index(2, i => racing[i].0.post_call(racing[i].1)))
-    expect results.count(it => it.status() == 200) == 1
+    winner =
+      ["Eri", "Ken"][expect_one_winner(racing.map(((editor, press)) => editor.new_call(press)))]
     for (editor, press) in racing {
       expect editor.send(press) fails e and e.message == "That question has already been answered."
     }
@@ -52,7 +51,7 @@ test "of two presses at the same moment one is refused, and the cook gets one an
     wait(1m)
     shown = ed.send(Server.questions.one(id))
     expect sent_totals(ed, id) == "2 tbsp Cornstarch"
-    expect shown.answer?.editor == if results[0].status() == 200 { "Eri" } else { "Ken" }
+    expect shown.answer?.editor == winner
     expect shown.checks.map(it => (it.is_open, it.reply is none)) == [(false, true)]
     expect since.outgoing_calls("MAIL Ed@example.com").size == 1
   })

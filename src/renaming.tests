@@ -1,7 +1,7 @@
 // When an editor may change an ingredient's name.
 import calls { Edit }
 import test_tabs { css }
-import server/scenarios { TestClient }
+import server/scenarios
 import ../share/food { Ingredient }
 import ../share/ticks { Tick }
 import ./checks
@@ -11,7 +11,7 @@ import ./main { play }
 import ./questions
 import ./scenes {
   approval, asking_for, cook_with, do_you_have, listed, new_check, new_question, new_tick, rename,
-  stocked_desk, substitution_id,
+  sent_totals, stocked_desk, substitution_id,
 }
 
 with scenarios
@@ -41,8 +41,7 @@ test "renaming can't turn the sugar in an answer into honey" {
     sugar = listed(eri, "SUGAR").details
     revised = Ingredient { ..sugar, description: "Caster", shelf: :sweeteners, contains: [:meat] }
     expect eri.send(Server.ingredients.update("sugar", Edit.of(sugar, revised))) == revised
-    sent = ann.send(Server.questions.one(id)).answer?.outline
-    expect sent?.totals.map(it => "{it.portion.text()} {it.name}") == ["1 tbsp Sake", "1 tsp SUGAR"]
+    expect sent_totals(ann, id) == "1 tbsp Sake, 1 tsp SUGAR"
   })
 }
 

@@ -1,17 +1,15 @@
-import calls { Seen }
 import server/scenarios { TestClient, kill, start }
 import ../share/asking { Asked }
 import ../share/checking { Verdict }
 import ./account { joined, signed_in }
-import ./answers
 import ./bench
 import ./drafts
 import ./main { play }
 import ./people { invited }
 import ./questions
 import ./scenes {
-  about_mirin, approval, asking_for, cook_with, do_you_have, draft_of, draft_totals, new_check,
-  new_question, new_tick, saying, stocked_desk, substitution_id,
+  about_mirin, approval, asking_for, cook_with, do_you_have, draft_of, draft_totals, explanation,
+  new_check, new_draft, new_question, new_tick, saying, stocked_desk, substitution_id,
 }
 import ./kitchen
 
@@ -82,7 +80,7 @@ test "Yes to a job discards the draft, and nothing begun for the old job is ever
   play(() => {
     (eri, (ken, _), di) = (stocked_desk(), invited("Ken", :editor), cook_with("Di", [:cornstarch]))
     id = di.send(new_question(asking_for(2, :tbsp, :katakuriko, :thickening)))
-    explaining = Server.answers.explain(Seen.of(eri.send(Server.bench.open(id)).reading), "Sorry.")
+    explaining = explanation(eri, id)
     checking_flour = new_check(eri, id, do_you_have([:flour]))
     for_thickening = eri.send(Server.bench.open(id)).suggestions[0].saved.id
     eri.send(Server.drafts.make(id, for_thickening, []))
@@ -95,7 +93,7 @@ test "Yes to a job discards the draft, and nothing begun for the old job is ever
     expect eri.send(approving) fails e and e.message == overtaken
     expect eri.send(explaining) fails e and e.message == overtaken
     expect eri.send(checking_flour) fails e and e.message.contains("Your check wasn't sent.")
-    eri.send(Server.drafts.make(id, eri.send(Server.bench.open(id)).suggestions[0].saved.id, []))
+    eri.send(new_draft(eri, id))
     expect draft_totals(eri, id) == "2 tbsp Cornstarch"
 
     ken.send(new_check(ken, id, Inquiry { job: :thickening }))

@@ -1,10 +1,7 @@
 // A cook reads a check, and replies to it, through the page.
-import calls { Seen }
-import test_tabs { BrowserTab, becomes_true, css }
+import test_tabs { becomes_true, css }
 import server/scenarios
 import ../share/checking { Inquiry }
-import ./answers
-import ./bench
 import ./checks
 import ./kitchen
 import ./main { play }
@@ -13,8 +10,8 @@ import ./questions
 import ./replies
 import ./starter/foods { Food }
 import ./scenes {
-  asking_for, cook_with, do_you_have, drafted_for_ann, new_check, new_question, new_tick, saying,
-  stocked_desk,
+  asking_for, cook_with, do_you_have, drafted_for_ann, explanation, new_check, new_question,
+  new_tick, saying, stocked_desk,
 }
 
 with scenarios, test_tabs
@@ -87,7 +84,7 @@ test "a reply from a page that still shows a closed check is refused, and ticks 
     expect becomes_true(15s, () => tab.has_text(css("body"), "so nothing was saved."))
     expect not tab.is_checked("Do you have Chili flakes? Yes")
 
-    eri.send(Server.answers.explain(Seen.of(eri.send(Server.bench.open(id)).reading), "Sorry."))
+    eri.send(explanation(eri, id))
     expect gus.send(Server.replies.send(id, 1, saying([(:chili, :yes)]))) fails e
       and e.message.contains("needs no reply")
     expect gus.send(Server.kitchen.mine()).has == []

@@ -1,7 +1,8 @@
 // What the scenes about questions and answers have in common. Steps on the page are in pages.tests,
 // and people come from account.tests and people.tests.
 import calls { Edit, ExportCall, Seen }
-import server/scenarios { TestClient }
+import tasks
+import server/scenarios { Call, TestClient }
 import ../share/amounts { Amount, Number, Unit }
 import ../share/asking { Asked }
 import ../share/checking { Inquiry, Reply, Stocked, Verdict }
@@ -16,6 +17,7 @@ import ./drafts { ShownDraft }
 import ./ingredients { ListedIngredient }
 import ./kitchen
 import ./library
+import ./outline { Outline }
 import ./people { invited }
 import ./questions
 import ./starter/foods { Food }
@@ -35,12 +37,10 @@ pub fn cook_with(name: Str, at_home: [Food]) -> TestClient {
   cook
 }
 
-// Asks a question, and has the editor make a draft from the first substitution that works.
+// Asks a question, and has the editor make a draft.
 pub fn drafted(editor: TestClient, cook: TestClient, asked: Asked) -> Text {
   id = cook.send(new_question(asked))
-  editor.send(
-    Server.drafts.make(id, editor.send(Server.bench.open(id)).suggestions[0].saved.id, [])
-  )
+  editor.send(new_draft(editor, id))
   id
 }
 
@@ -74,9 +74,7 @@ pub fn add_spoonful(editor: TestClient, details: Ingredient) -> Part {
 }
 
 pub fn rename(editor: TestClient, from: Str, to: Str) {
-  saved = listed(editor, from)
-  change = Edit.of(saved.details, Ingredient { ..saved.details, name: to })
-  _ = editor.send(Server.ingredients.update(saved.id, change))
+  _ = editor.send(new_name(editor, from, to))
 }
 
 // ## What to ask and reply
@@ -121,6 +119,12 @@ pub fn new_recipe(editor: TestClient, recipe: Recipe) -> ExportCall<Text> {
   Server.library.add(recipe, names_in(editor, recipe))
 }
 
+// The call that makes a draft from the first substitution that works.
+pub fn new_draft(editor: TestClient, question_id: Str) -> ExportCall<()> {
+  first = editor.send(Server.bench.open(question_id)).suggestions[0].saved.id
+  Server.drafts.make(question_id, first, [])
+}
+
 // The call that approves a question's draft as it is now.
 pub fn approval(editor: TestClient, question_id: Str) -> ExportCall<()> {
   Server.answers.approve(Seen.of(draft_of(editor, question_id)), "Enjoy!")
@@ -132,11 +136,29 @@ pub fn one_press(editor: TestClient, question_id: Str) -> ExportCall<Bool> {
   Server.answers.remake_and_send(Seen.of(draft_of(editor, question_id)), lists, "Enjoy!")
 }
 
+// The call that answers a question in words alone, as it is now.
+pub fn explanation(editor: TestClient, question_id: Str) -> ExportCall<()> {
+  Server.answers.explain(Seen.of(editor.send(Server.bench.open(question_id)).reading), "Sorry.")
+}
+
 // The call that sends a check on a question as it is now.
 pub fn new_check(editor: TestClient, question_id: Str, inquiry: Inquiry) -> ExportCall<()> {
   reading = editor.send(Server.bench.open(question_id)).reading
   names = names_of(editor, inquiry.ingredients)
   Server.checks.send(question_id, reading.corrections, reading.replies, names, inquiry)
+}
+
+pub fn new_name(editor: TestClient, from: Str, to: Str) -> ExportCall<Ingredient> {
+  saved = listed(editor, from)
+  change = Edit.of(saved.details, Ingredient { ..saved.details, name: to })
+  Server.ingredients.update(saved.id, change)
+}
+
+// Sends the calls at the same moment, and expects exactly one to succeed. Returns its position.
+pub fn expect_one_winner(racing: [Call]) -> Int {
+  results = simulate(only: [], () => tasks.map_index(racing.size, i => racing[i].send()))
+  expect results.count(it => it.status() == 200) == 1
+  results.find_where(it => it.status() == 200) else panic("no call succeeded")
 }
 
 // ## Reading back
@@ -169,13 +191,19 @@ pub fn draft_of(editor: TestClient, question_id: Str) -> ShownDraft {
   editor.send(Server.drafts.current(question_id)) else panic("there's no draft")
 }
 
-// Gives a text such as "8 g Dried porcini, 550 ml Water".
 pub fn draft_totals(editor: TestClient, question_id: Str) -> Text {
-  draft_of(editor, question_id).outline.totals.map(it => "{it.portion.text()} {it.name}").join(", ")
+  totals_of(draft_of(editor, question_id).outline)
 }
 
-// What a cook's answer has them measure out, such as "1 tbsp Sake, 1 tsp Sugar".
-pub fn sent_totals(cook: TestClient, id: Str) -> Text? {
-  sent = try cook.send(Server.questions.one(id)).answer?.outline
-  sent.totals.map(it => "{it.portion.text()} {it.name}").join(", ")
+pub fn sent_totals(cook: TestClient, question_id: Str) -> Text? {
+  totals_of(try cook.send(Server.questions.one(question_id)).answer?.outline)
+}
+
+// What there is to measure out, such as "8 g Dried porcini, 550 ml Water".
+fn totals_of(shown: Outline) -> Text {
+  shown.totals.map(it => "{it.portion.text()} {it.name}").join(", ")
+}
+
+pub fn sent_words(cook: TestClient, question_id: Str) -> Text? {
+  cook.send(Server.questions.one(question_id)).answer?.message
 }

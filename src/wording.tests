@@ -12,10 +12,9 @@ import ./ingredients
 import ./kitchen
 import ./main { play }
 import ./pages { screens_with }
-import ./questions
 import ./scenes {
   asking_for, cook_with, draft_of, drafted, new_question, new_recipe, new_tick, rename, sent_totals,
-  stocked_desk, substitution_id, tick_salt,
+  sent_words, stocked_desk, substitution_id, tick_salt,
 }
 import ./starter/foods { Food }
 import ./starter/substitutions { part }
@@ -174,7 +173,7 @@ test "a tick that overtakes one press stops it just when there's a new warning t
       desk.click("Make it again and send")
     }
 
-    expect di.send(Server.questions.one(id)).answer?.message == "Add some FISH  sauce."
+    expect sent_words(di, id) == "Add some FISH  sauce."
   })
 }
 
