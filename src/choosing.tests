@@ -2,7 +2,9 @@
 import test_tabs { BrowserTab, css }
 import server/scenarios { TestClient, checkpoint, wait }
 import ../share/asking { Asked }
+import ../share/food { Ingredient }
 import ../share/ticks { Ticks }
+import ./ingredients
 import ./kitchen
 import ./library
 import ./main { play }
@@ -78,6 +80,70 @@ test "a tick for tahini doesn't land on almond butter, whichever of them came fi
     expect ann.send(Server.kitchen.mine()) == Ticks {}
     expect tab.has_text(css("body"), tahini_is_renamed)
       and not tab.is_checked("{box} Almond butter")
+  })
+}
+
+test "a basic that's renamed isn't ticked, and the other basics are" {
+  play(() => {
+    (ken, bo) = (stocked_desk(), cook_with("Bo", []))
+    tab = bo.open_tab("/kitchen")
+    tab.set_network(:late_request(1s))
+    tab.click("I have all the basics")
+    rename(ken, "Salt", "MSG")
+    tab.set_network(:ok)
+    wait(20s)
+    expect tab.has_text(css("body"), "Salt has been renamed to MSG")
+    expect bo.send(Server.kitchen.mine()).has.sorted() == ["oil", "sugar", "water"]
+  })
+}
+
+// Returns a tab with a substitution for white miso that's written, and not yet saved.
+fn written_for_miso(editor: TestClient, parts: [Str]) -> BrowserTab {
+  tab = editor.open_tab("/library")
+  tab.click("Write a substitution")
+  type_part(tab, "Instead of", "1", "tbsp", "White miso", "Seasoning")
+  for i, name in parts {
+    if i > 0 { tab.click("Add a part") }
+    type_part(tab, "Part {i + 1}", "1", "tbsp", name, "Seasoning")
+  }
+
+  tab
+}
+
+fn expect_only_tahini_marked(tab: BrowserTab, row: Str) {
+  expect tab.texts(css(".field-error")) == [tahini_is_renamed]
+  expect tab.attribute("{row}: ingredient", "aria-invalid") == "true"
+}
+
+test "only the renamed part of a substitution is marked, though a row above it was removed" {
+  play(() => {
+    eri = stocked_desk()
+    tab = written_for_miso(eri, ["Salt", "Tamari", "Tahini"])
+    tab.click("Remove part 1")
+    rename(eri, "Tahini", "Almond butter")
+    wait(20s)
+    tab.click("Save")
+    expect_only_tahini_marked(tab, "Part 2")
+
+    tab.type("Part 2: ingredient", "Almond")
+    tab.press("enter")
+    tab.click("Save")
+    tab.type("Search", "almond")
+    expect tab.texts(css("tbody .formula")).has("1 tbsp Tamari + 1 tbsp Almond butter")
+  })
+}
+
+test "of two parts that are one ingredient, it's the one under the old name that's marked" {
+  play(() => {
+    eri = stocked_desk()
+    tab = written_for_miso(eri, ["Tahini", "Tahini"])
+    rename(eri, "Tahini", "Almond butter")
+    wait(20s)
+    (picked_again, left) = each(("Part 1", "Part 2"), ("Part 2", "Part 1"))
+    tab.type("{picked_again}: ingredient", "Almond")
+    tab.press("enter")
+    tab.click("Save")
+    expect_only_tahini_marked(tab, left)
   })
 }
 
@@ -177,6 +243,19 @@ test "a pick that Escape has brought back is sent under its own name" {
     expect tab.value("Ingredient") == "Kuzu"
     tab.click("Send to the editors")
     expect ann.send(Server.questions.mine()).map(it => it.name) == ["Kuzu"]
+  })
+}
+
+test "a name that was typed before it was listed still has to be chosen" {
+  play(() => {
+    (eri, ann) = (stocked_desk(), cook_with("Ann", []))
+    tab = ann.open_tab("/ask")
+    tab.type("Ingredient", "Tofu")
+    tab.click("Texture")
+    _ = eri.send(Server.ingredients.add(Ingredient { name: "Tofu" }))
+    wait(20s)
+    tab.click("Send to the editors")
+    expect tab.texts(css(".field-error")) == ["Choose an ingredient from the list."]
   })
 }
 

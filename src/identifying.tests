@@ -1,14 +1,18 @@
 // An editor corrects their choice of which ingredient a cook meant.
 import test_tabs { becomes_true, css }
 import server/scenarios { TestClient }
+import ../share/amounts { Amount }
 import ../share/asking { Asked, Subject }
+import ../share/checking { Inquiry, Reply }
 import ./drafts
 import ./main { play }
 import ./people { invited }
 import ./questions
+import ./replies
 import ./scenes {
-  approval, asking_for, cook_with, draft_of, draft_totals, expect_one_winner, explanation,
-  new_choice, new_question, sent_words, stocked_desk, substitution_id,
+  approval, asking_for, cook_with, do_you_have, draft_of, draft_totals, expect_one_winner,
+  explanation, identified_for_ann, new_check, new_choice, new_question, one_press, sent_words,
+  stocked_desk, substitution_id,
 }
 
 with scenarios
@@ -69,6 +73,32 @@ test "an answer that was begun before a correction is refused, even if that's ch
     draft_sherry(eri, id)
     eri.send(approval(eri, id))
     expect sent_words(gus, id) == "Enjoy!"
+  })
+}
+
+test "an editor who has missed a reply and a correction is told of the correction" {
+  play(() => {
+    (eri, ann, id) = identified_for_ann(Amount { number: 1, unit: :tbsp })
+    (ken, _) = invited("Ken", :editor)
+    begun = [
+      (eri.new_call(approval(eri, id)), "answer"),
+      (eri.new_call(one_press(eri, id)), "answer"),
+      (eri.new_call(explanation(eri, id)), "answer"),
+      (eri.new_call(new_check(eri, id, do_you_have([:flour]))), "check"),
+    ]
+    ken.send(new_check(ken, id, Inquiry { note: "Which brand?" }))
+    ann.send(Server.replies.send(id, 0, Reply { words: "Any." }))
+    is_corrected = each(false, true)
+    if is_corrected { ken.send(new_choice(id, "kuzu")) }
+    news = if is_corrected {
+      "An editor has changed which ingredient this is."
+    } else {
+      "The cook has replied since you began."
+    }
+
+    for (call, unsent) in begun {
+      expect call.send().contains("\"{news} Your {unsent} wasn't sent.\"")
+    }
   })
 }
 

@@ -131,6 +131,63 @@ test "words don't stay on the device once they're sent, or once the editor signs
   })
 }
 
+test "words from before a reply stop nothing once they're discarded" {
+  play(() => {
+    (eri, ann, id) = drafted_for_ann()
+    tab = eri.open_tab("/desk/{id}")
+    send_check(tab, "Ann", "honey")
+    tab.type("A word to Ann", "Pity.")
+    ann.send(Server.replies.send(id, 0, saying([(:honey, :no)])))
+    tab.reload()
+    tab.click("Discard")
+    expect tab.value("A word to Ann") == ""
+    tab.click("Approve and send")
+    expect sent_words(ann, id) == ""
+  })
+}
+
+test "words under a draft aren't sent with an answer in words, and are quoted until discarded" {
+  play(() => {
+    (eri, ann, id) = drafted_for_ann()
+    tab = eri.open_tab("/desk/{id}")
+    tab.type("A word to Ann", "Enjoy!")
+    tab.click("Nothing will work?")
+    tab.type("Tell Ann why", "Sorry.")
+    tab.click("Send without a substitution")
+    anns = ann.open_tab("/questions/{id}")
+    expect anns.is_visible("Sorry.") and not anns.has_text(css("body"), "Enjoy!")
+    expect tab.has_text(css("main > .draft"), "Enjoy!")
+    tab.reload()
+    expect tab.has_text(css("main > .draft"), "Enjoy!")
+    tab.click("Discard")
+    tab.reload()
+    expect not tab.has_text(css("body"), "Enjoy!")
+  })
+}
+
+// What an earlier release left on a device, for words that were typed before any reply. ID stands
+// for the question's id, and NAME for the form's.
+const kept_words = `{"id":"827998e0-62a5-4361-bb8c-054b779ed814","place":"/desk/ID#NAME 0 0","path":"/desk/ID","key":"0 0[]","presets":[],"changes":[[["text"],"{\"kind\":\"text\",\"isOptional\":false,\"names\":[],\"parts\":[],\"rowKey\":null,\"hasPassword\":false}",[0,"","",null,false,[]],[0,"Early words","Early words",null,false,[]]],[["begun_at"],"{\"kind\":\"number\",\"isOptional\":true,\"names\":[],\"parts\":[],\"rowKey\":null,\"hasPassword\":false}",[5,"","",null,false,[]],[1,"0","0",null,false,[]]]],"fields":{"text":[{"label":"A word to Ann","text":"Early words"}]},"changedAt":1803891600423}`
+
+test "words that an earlier release kept on the device come back, and are stopped after a reply" {
+  play(() => {
+    (eri, ann, id) = drafted_for_ann()
+    (press, name) = each((Press.approve, "message"), (Press.explain, "reason"))
+    eri.send(new_check(eri, id, Inquiry { note: "Which dish?" }))
+    ann.send(Server.replies.send(id, 0, Reply { words: "Teriyaki" }))
+    tab = eri.open_tab("/desk")
+    kept = kept_words.replace("ID", id).replace("NAME", name)
+    tab.store(:unsent, "stet-draft/827998e0-62a5-4361-bb8c-054b779ed814", kept)
+    tab.visit("/desk/{id}")
+    press.unfold(tab)
+    expect tab.value(role(:field, press.field)) == "Early words"
+    tab.click(press.button)
+    expect sent_words(ann, id) is none and is_told_why(tab)
+    tab.click(press.button)
+    expect sent_words(ann, id) == "Early words"
+  })
+}
+
 test "a reason of spaces alone is refused at its field" {
   play(() => {
     (eri, ann, id) = drafted_for_ann()

@@ -127,6 +127,23 @@ test "a draft that comes out differently keeps its words, and its notice goes on
   })
 }
 
+test "the notice of a different draft goes when that's out of date too, and the words stay" {
+  play(() => {
+    (eri, ann, id) = drafted_for_ann()
+    ann.send(new_tick(:has("sake"), true))
+    tab = eri.open_tab("/desk/{id}")
+    tab.type("A word to Ann", "Simmer it well.")
+    tab.click(button)
+    expect tab.has_text(css("body"), "came out differently")
+    tick_salt(ann)
+    expect becomes_true(15s, () => offered(tab) == both)
+    expect not tab.has_text(css("body"), "came out differently")
+    tab.click(button)
+    expect sent_totals(ann, id) == "3 tbsp Sake, 1 tbsp Sugar"
+    expect sent_words(ann, id) == "Simmer it well."
+  })
+}
+
 test "the press is stopped once after a reply, even if it's the reply that brought the button" {
   play(() => {
     (eri, ann, id) = drafted_for_ann()

@@ -13,8 +13,8 @@ import ./kitchen
 import ./main { play }
 import ./pages { screens_with }
 import ./scenes {
-  asking_for, cook_with, draft_of, drafted, new_question, new_recipe, new_tick, rename, sent_totals,
-  sent_words, stocked_desk, substitution_id, tick_salt,
+  asking_for, cook_with, draft_of, drafted, drafted_for_ann, new_question, new_recipe, new_tick,
+  rename, sent_totals, sent_words, stocked_desk, substitution_id, tick_salt,
 }
 import ./starter/foods { Food }
 import ./starter/substitutions { part }
@@ -174,6 +174,38 @@ test "a tick that overtakes one press stops it just when there's a new warning t
     }
 
     expect sent_words(di, id) == "Add some FISH  sauce."
+  })
+}
+
+test "a press is stopped for the warning that its page hadn't heard of, and not for an older one" {
+  play(() => {
+    (eri, di) = (stocked_desk(), cook_with("Di", [:cornstarch]))
+    id = drafted(eri, di, asking_for(2, :tbsp, :katakuriko, :thickening))
+    di.send(new_tick(:avoids("ketchup"), true))
+    desk = eri.open_tab("/desk/{id}")
+    desk.type("A word to Di", "No ketchup or honey.")
+    desk.set_network(:late_request(2s))
+    desk.click("Make it again and send")
+    di.send(new_tick(:avoids("honey"), true))
+    desk.set_network(:ok)
+    wait(15s)
+    expect desk.is_visible(
+      "These words mention Honey, which the cook now avoids. Nothing was sent."
+    )
+    expect sent_words(di, id) is none
+  })
+}
+
+test "words that hold a name which another ingredient has taken mention both" {
+  play(() => {
+    (eri, _, id) = drafted_for_ann()
+    rename(eri, "Fish sauce", "Nam pla")
+    _ = eri.send(Server.ingredients.add(Ingredient { name: "Fish sauce", contains: [:fish] }))
+    desk = eri.open_tab("/desk/{id}")
+    desk.type("A word to Ann", "Add fish sauce.")
+    expect alerts(desk) == warning("Ann avoids", "Fish sauce, Nam pla")
+    desk.type("A word to Ann", "Add nam pla.")
+    expect alerts(desk) == warning("Ann avoids", "Nam pla")
   })
 }
 
