@@ -1,4 +1,3 @@
-import calls
 import server/access_test { Customer }
 import server/scenarios { Reply, TestClient, anonymous, checkpoint }
 import server/two_worlds
@@ -10,6 +9,7 @@ import ../share/recipes { Job, Part, Recipe }
 import ./account { joined, mailed_code, signed_in }
 import ./library
 import ./main { play, play_with }
+import ./missed { Tally }
 import ./people { invited }
 import ./scenes {
   about_mirin, add_spoonful, approval, cook_with, explanation, names_in, new_check, new_question,
@@ -55,7 +55,7 @@ test "only editors can tell what a cook's email address is" with scenarios {
     for outsider in [bo, anonymous()] {
       _ = outsider.post_call(Server.drafts.can_make("question", "substitution", []))
       _ = outsider.post_call(Server.drafts.make("question", "substitution", []))
-      _ = outsider.post_call(Server.checks.send("question", 0, 0, [], Inquiry { note: "Why?" }))
+      _ = outsider.post_call(Server.checks.send("question", Tally {}, [], Inquiry { note: "Why?" }))
       _ = outsider.post_call(Server.checks.cancel("question", 0))
       _ = outsider.post_call(Server.bench.identify("question", "sake", "Sake"))
       _ = outsider.post_call(Server.library.add(substitutions.all[0], []))

@@ -8,10 +8,11 @@ import ./access
 import ./account
 import ./cook_mail
 import ./drafts { ShownDraft }
+import ./missed { Tally }
 import ./outline { Outline }
 import ./plan { Plan }
 import ./readiness
-import ./state { Answer, Draft, Question, State }
+import ./state { Answer, Question, State }
 
 // There's no outline if the editor found nothing that would work.
 pub data ShownAnswer { outline: Outline?, message: Text, editor: Text, sent_at: Moment }
@@ -25,15 +26,15 @@ pub fn ShownAnswer.new(db: State, question: Question, answer: Answer) -> ShownAn
   }
 }
 
-// `seen` comes from the browser, so it's only compared. What's sent is the saved draft. `begun_at`
-// is how many replies there were when the words were begun, which may have been on an earlier page.
+// `seen` comes from the browser, so it's only compared. What's sent is the saved draft.
+// `replies_known` is how many replies there were when the words were begun, if there are any words.
 export mutation approve(
   editor: Staff,
   edit db: State,
   edit tx: Tx,
   seen: Seen<ShownDraft>,
   message: LongText,
-  begun_at: Int? = none,
+  replies_known: Int? = none,
 ) {
   // A draft is sent if it's current and the editor has read it as it is now, and never otherwise.
   spec is_current = readiness.has_current_draft(old db, seen.value.question_id)
@@ -42,16 +43,20 @@ export mutation approve(
     succeeds
       == (is_current
         and shown == seen.value
-        and has_no_reply_since(old db, seen.value.question_id, begun_at))
+        and has_no_reply_since(old db, seen.value.question_id, replies_known))
   }
 
   // The cook is shown the outline that the editor read, down to each amount and note.
   claim if succeeds { is_sent_as_read(db, seen.value, message) }
-  claim if succeeds { has_no_reply_since(db, seen.value.question_id, begun_at) }
+  claim if succeeds {
+    has_no_reply_since(db, seen.value.question_id, replies_known)
+  }
+
   claim db.answers.differs_only_at(old db.answers, seen.value.question_id)
 
   id = seen.value.question_id
-  (question, draft) = awaiting_approval(db, editor, seen, begun_at)
+  question = missed.question_to_answer(db, editor, id, seen.value.tally, replies_known)
+  draft = access.draft(db, editor, id) else fail calls.invalid(has_no_draft)
   if drafts.why_outdated(db, editor, question, draft) is some(outdated) {
     fail calls.invalid("{outdated.reason} It wasn't sent.")
   }
@@ -74,18 +79,21 @@ export mutation remake_and_send(
   seen: Seen<ShownDraft>,
   shown_lists: Ticks,
   message: LongText,
-  begun_at: Int? = none,
+  replies_known: Int? = none,
 ) -> Bool {
   spec asked_id = seen.value.question_id
   spec chosen = seen.value.outline.credit.id
   spec can_be_made = readiness.can_be_drafted(old db, asked_id, chosen, seen.value.passed_over)
 
   // A press goes through if the editor's page is up to date and the draft can be made again.
-  claim if succeeds { can_be_made and has_no_reply_since(db, asked_id, begun_at) }
+  claim if succeeds {
+    can_be_made and has_no_reply_since(db, asked_id, replies_known)
+  }
+
   claim if can_be_made
       and drafts.current(editor, old db, asked_id) returns shown
       and shown == seen.value
-      and has_no_reply_since(old db, asked_id, begun_at)
+      and has_no_reply_since(old db, asked_id, replies_known)
       and old db.questions.row(asked_id) is some(waiting)
       and readiness.kitchen_of(old db, waiting.cook_id).ticks == shown_lists {
     succeeds
@@ -112,7 +120,8 @@ export mutation remake_and_send(
   claim cook_mail.queue_answer.calls.size == if succeeds and result { 1 } else { 0 }
 
   id = seen.value.question_id
-  (question, draft) = awaiting_approval(db, editor, seen, begun_at)
+  question = missed.question_to_answer(db, editor, id, seen.value.tally, replies_known)
+  draft = access.draft(db, editor, id) else fail calls.invalid(has_no_draft)
 
   // It doesn't matter which lists the saved draft was for, or who made it, since it's replaced.
   outline = Outline(db, draft.plan, question.asked.amount)
@@ -138,8 +147,8 @@ export mutation remake_and_send(
 spec fn is_sent_as_read(db: State, read: ShownDraft, message: Text) -> Bool {
   db.questions.row(read.question_id) is some(answered)
     and db.answers.row(read.question_id) is some(answer)
-    and answered.corrections == read.corrections
-    and db.checks_on(read.question_id).replies() == read.replies
+    and answered.corrections == read.tally.corrections
+    and db.checks_on(read.question_id).replies() == read.tally.replies
     and answer.message == message
     and answer.plan is some(sent)
     and Outline(db, sent, answered.asked.amount) returns outline
@@ -147,8 +156,8 @@ spec fn is_sent_as_read(db: State, read: ShownDraft, message: Text) -> Bool {
     and read.outline.shows(sent)
 }
 
-spec fn has_no_reply_since(db: State, question_id: Text, begun_at: Int?) -> Bool {
-  begun_at is none or begun_at == db.checks_on(question_id).replies()
+spec fn has_no_reply_since(db: State, question_id: Text, replies_known: Int?) -> Bool {
+  replies_known is none or replies_known == db.checks_on(question_id).replies()
 }
 
 // Names something that an answer's words mention, and that the cook has only just come to avoid.
@@ -165,30 +174,11 @@ fn missed_warning(db: State, shown: Ticks, latest: Ticks, sent: Plan, message: T
   Text(db.ingredient(mentioned).name)
 }
 
-// Fails unless the question is waiting, with no correction or reply that the editor has missed.
-fn awaiting_approval(
-  db: State,
-  editor: Staff,
-  seen: Seen<ShownDraft>,
-  begun_at: Int?,
-) -> (Question, Draft) {
-  id = seen.value.question_id
-  question = access.waiting_question(db, editor, id)
-  check_uncorrected(question, seen.value.corrections)
-  replies = access.checks(db, editor, id).replies()
-  seen.check_unchanged(ShownDraft { ..seen.value, replies }, message: has_replied)
-  check_begun_at(replies, begun_at)
-  draft = access.draft(db, editor, id) else fail calls.invalid("That question has no draft.")
-  (question, draft)
-}
-
-// Which of the cook's lists an editor was looking at, which choice of ingredient, how many replies,
-// and which draft.
+// Which state of the question an editor was looking at, with which of its cook's lists and draft.
 pub data Reading {
   question_id: Text,
   kitchen_revision: Int,
-  corrections: Int = 0,
-  replies: Int = 0,
+  tally: Tally = Tally {},
   draft: ShownDraft? = none,
 }
 
@@ -196,8 +186,7 @@ pub fn Reading.new(db: State, editor: Staff, question_id: Text, question: Questi
   Reading {
     question_id,
     kitchen_revision: access.kitchen_behind(db, editor, question).revision,
-    corrections: question.corrections,
-    replies: access.checks(db, editor, question_id).replies(),
+    tally: Tally(db, editor, question_id, question),
     draft: drafts.current(editor, db, question_id),
   }
 }
@@ -209,7 +198,7 @@ export mutation explain(
   edit tx: Tx,
   seen: Seen<Reading>,
   reason: LongText,
-  begun_at: Int? = none,
+  replies_known: Int? = none,
 ) {
   // This is no way to send a draft, or to answer without the latest ingredient, lists and reply.
   claim if succeeds {
@@ -217,9 +206,9 @@ export mutation explain(
       and answer.plan is none
       and answer.message == reason
       and db.questions.row(seen.value.question_id) is some(answered)
-      and answered.corrections == seen.value.corrections
-      and db.checks_on(seen.value.question_id).replies() == seen.value.replies
-      and has_no_reply_since(db, seen.value.question_id, begun_at)
+      and answered.corrections == seen.value.tally.corrections
+      and db.checks_on(seen.value.question_id).replies() == seen.value.tally.replies
+      and has_no_reply_since(db, seen.value.question_id, replies_known)
       and access.kitchen_behind(db, editor, answered).revision == seen.value.kitchen_revision
   }
 
@@ -232,11 +221,7 @@ export mutation explain(
   claim db.answers.differs_only_at(old db.answers, seen.value.question_id)
 
   id = seen.value.question_id
-  question = access.waiting_question(db, editor, id)
-  check_uncorrected(question, seen.value.corrections)
-  replies = access.checks(db, editor, id).replies()
-  seen.check_unchanged(Reading { ..seen.value, replies }, message: has_replied)
-  check_begun_at(replies, begun_at)
+  question = missed.question_to_answer(db, editor, id, seen.value.tally, replies_known)
   if reason.is_blank() { fail calls.invalid("Tell the cook why.", field: "reason") }
   latest = Reading(db, editor, id, question)
   news = if latest.kitchen_revision == seen.value.kitchen_revision {
@@ -249,20 +234,7 @@ export mutation explain(
   send(edit db, edit tx, id, question, none, reason)
 }
 
-fn check_uncorrected(question: Question, seen_corrections: Int) {
-  if question.corrections != seen_corrections {
-    fail calls.invalid("An editor has changed which ingredient this is. Your answer wasn't sent.")
-  }
-}
-
-// The code is the one that `check_unchanged` gives, so that the page can treat them alike.
-fn check_begun_at(replies: Int, begun_at: Int?) {
-  if begun_at is not none and begun_at != replies {
-    fail calls.invalid(has_replied).with_code("changed_elsewhere")
-  }
-}
-
-const has_replied = "The cook has replied since you began. Your answer wasn't sent."
+const has_no_draft = "That question has no draft."
 const has_changed = "The draft has changed since you read it. Check it again before you send it."
 
 fn send(edit db: State, edit tx: Tx, id: Str, question: Question, sent: Plan?, message: LongText) {

@@ -6,6 +6,7 @@ import ../share/ticks { Ticks }
 import ./access
 import ./account
 import ./cook_mail
+import ./missed { Tally }
 import ./readiness
 import ./state { Check, Checks, Question, State }
 
@@ -41,38 +42,23 @@ fn ShownCheck.new(db: State, number: Int, sent: Check) -> ShownCheck {
   }
 }
 
-// `corrections` and `replies` are how many the question had had when the editor began the check.
 // `chosen_as` has the name that each of its ingredients was chosen by.
 export mutation send(
   editor: Staff,
   edit db: State,
   edit tx: Tx,
   question_id: Text,
-  corrections: Int,
-  replies: Int,
+  seen: Tally,
   chosen_as: List<Text>,
   inquiry: Inquiry,
 ) {
   claim succeeds
     == (readiness.can_be_checked(old db, question_id, inquiry, chosen_as)
-      and old db.questions.row(question_id)?.corrections == corrections
-      and (old db).checks_on(question_id).replies() == replies)
+      and old db.questions.row(question_id)?.corrections == seen.corrections
+      and (old db).checks_on(question_id).replies() == seen.replies)
   claim if succeeds { db.checks.row(question_id)?.open?.inquiry == inquiry }
 
-  question = access.waiting_question(db, editor, question_id)
-  var all = access.checks(db, editor, question_id)
-  if all.open is not none {
-    fail calls.invalid("This question already has an open check.")
-  }
-
-  if question.corrections != corrections {
-    fail calls.invalid("An editor has changed which ingredient this is. Your check wasn't sent.")
-  }
-
-  if all.replies() != replies {
-    fail calls.invalid("The cook has replied since you began. Your check wasn't sent.")
-  }
-
+  question = missed.question_to_check(db, editor, question_id, seen)
   if inquiry.ingredients.is_empty() and inquiry.job is none and inquiry.note.is_blank() {
     fail calls.invalid("Ask about an ingredient or a job, or write a note.")
   }
@@ -90,8 +76,8 @@ export mutation send(
     fail calls.invalid("Ask about a particular job, or ask in the note.", field: "job")
   }
 
-  all.open = Check { inquiry, editor_id: tx.user_id, sent_at: tx.now }
-  db.checks.put(question_id, all)
+  open = Check { inquiry, editor_id: tx.user_id, sent_at: tx.now }
+  db.checks.put(question_id, Checks { ..access.checks(db, editor, question_id), open })
   db.new_replies.remove(question_id)
   cook_mail.queue_check(edit tx, question.cook_id, question_id)
 }

@@ -6,6 +6,7 @@ import ./access
 import ./account
 import ./fidelity
 import ./library
+import ./missed { Tally }
 import ./outline { Outline }
 import ./readiness { Terms }
 import ./search { Candidate }
@@ -23,8 +24,7 @@ pub data ShownDraft {
   question_id: Text,
   outline: Outline,
   kitchen_revision: Int,
-  corrections: Int,
-  replies: Int,
+  tally: Tally,
   passed_over: List<Text>,
   editor: Text,
   outdated: Outdated?,
@@ -55,8 +55,7 @@ pub fn ShownDraft.new(
     question_id,
     outline: Outline(db, draft.plan, question.asked.amount),
     kitchen_revision: draft.kitchen_revision,
-    corrections: question.corrections,
-    replies: access.checks(db, editor, question_id).replies(),
+    tally: Tally(db, editor, question_id, question),
     passed_over: draft.passed_over,
     editor: account.name_of(db, draft.editor_id),
     outdated: why_outdated(db, editor, question, draft),

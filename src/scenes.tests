@@ -145,7 +145,7 @@ pub fn explanation(editor: TestClient, question_id: Str) -> ExportCall<()> {
 pub fn new_check(editor: TestClient, question_id: Str, inquiry: Inquiry) -> ExportCall<()> {
   reading = editor.send(Server.bench.open(question_id)).reading
   names = names_of(editor, inquiry.ingredients)
-  Server.checks.send(question_id, reading.corrections, reading.replies, names, inquiry)
+  Server.checks.send(question_id, reading.tally, names, inquiry)
 }
 
 pub fn new_name(editor: TestClient, from: Str, to: Str) -> ExportCall<Ingredient> {

@@ -3,15 +3,20 @@
 import calls { CallError }
 import editing { Draft }
 import ../../share/recipes { LongText }
+import ../../share/refusals
 import ../../src/bench
 
-// `begun_at` is how many replies the question had had at the first word, or at the last warning.
+// A device keeps each field under its name, so renaming one would lose the words that are kept now.
+// That's why `replies_known` is stored as `begun_at`.
 pub data Words { text: LongText = "", begun_at: Int? = none }
+
+// How many replies the question had had at the first word, or when a press was last stopped.
+pub fn Words.replies_known(self) -> Int? { @begun_at }
 
 pub view WordsField(edit words: Draft<Words>, label: Str, replies: Int, ...textarea) {
   // Rewriting old words doesn't make them new, since the editor may not have noticed the reply.
   fn note_beginning() {
-    if @words.begun_at.value() is some(begun_at) and begun_at != replies { return }
+    if @words.begun_at.value() is some(replies_known) and replies_known != replies { return }
     @words.begun_at.set(if @words.text.text().is_blank() { none } else { replies })
   }
 
@@ -23,9 +28,9 @@ pub view WordsField(edit words: Draft<Words>, label: Str, replies: Int, ...texta
   </div>
 }
 
-// Gives `begun_at` as it should be after a refusal. Once a press has been stopped to say that the
-// question has changed, the next may go through. The page itself may not have the reply yet.
-pub fn begun_after(refusal: CallError, question_id: Text, begun_at: Int?) -> Int? {
-  if refusal.code != "changed_elsewhere" or begun_at is none { return begun_at }
-  (await Server.bench.open(question_id)).reading.replies
+// Gives `replies_known` as it should be after a refusal. Once a press has been stopped to say that
+// the question has changed, the next may go through. The page itself may not have the reply yet.
+pub fn begun_after(refusal: CallError, question_id: Text, replies_known: Int?) -> Int? {
+  if not refusals.stops_once(refusal) or replies_known is none { return replies_known }
+  (await Server.bench.open(question_id)).reading.tally.replies
 }

@@ -24,7 +24,7 @@ view BenchScreen(id: Text) at "/desk/{id}" in Shell {
   live question = await Server.bench.open(id)
   live draft = await Server.drafts.current(id)
   live all = await Server.ingredients.list()
-  live corrections = @question.reading.corrections
+  live corrections = @question.reading.tally.corrections
   live job_changes = @question.checks.count(it => it.reply?.job == :yes)
   live subject = "{@corrections} {@job_changes}"
   live audience = Audience(@all, @question.lists, cook: @question.cook)
@@ -81,7 +81,7 @@ view BenchScreen(id: Text) at "/desk/{id}" in Shell {
         }
         if not @question.checks.any(it => it.is_open) {
           <CheckForm
-            key="{@corrections} {@question.reading.replies}"
+            key="{@corrections} {@question.reading.tally.replies}"
             question={@question}
             all={@all}
             audience={@audience}
@@ -114,7 +114,7 @@ view ExplainForm(question: Bench, subject: Str, audience: Audience) {
     await Server.answers.explain(
       @decision.seen,
       typed.text,
-      begun_at: typed.begun_at,
+      replies_known: typed.replies_known(),
     ) catch refusal {
       fail CallError { ..refusal, field: refusal.field.map(_ => "text") }  // as Words calls it
     }
@@ -127,8 +127,8 @@ view ExplainForm(question: Bench, subject: Str, audience: Audience) {
       key={subject}
       on.submit={
         await send(form) catch refusal {
-          begun_at = await begun_after(refusal, question.id, @words.begun_at.value())
-          @words.begun_at.set(begun_at)
+          replies_known = await begun_after(refusal, question.id, @words.begun_at.value())
+          @words.begun_at.set(replies_known)
           fail refusal
         }
 
@@ -139,7 +139,7 @@ view ExplainForm(question: Bench, subject: Str, audience: Audience) {
       <WordsField
         words={edit @words}
         label="Tell {question.cook} why"
-        replies={question.reading.replies}
+        replies={question.reading.tally.replies}
         required
       />
       <unsent.Autosave name="reason {subject}"/>

@@ -27,9 +27,9 @@ pub view CheckForm(question: Bench, all: List<ListedIngredient>, audience: Audie
           )
         }
 
-        (reading, names) = (question.reading, @chosen.map(it => it.label))
+        names = @chosen.map(it => it.label)
         // allow(unchecked-edit): This adds a check, and is refused if another is open.
-        await Server.checks.send(question.id, reading.corrections, reading.replies, names, form)
+        await Server.checks.send(question.id, question.reading.tally, names, form)
         form.reset()
         toasts.show("Your check has been sent.", kind: :success)
       }

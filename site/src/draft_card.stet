@@ -31,12 +31,17 @@ pub view DraftCard(question: Bench, subject: Str, draft: ShownDraft, audience: A
 
   // Returns false if the draft came out differently.
   fn send(typed: Words, is_remade: Bool = false) -> Bool {
-    (seen, text, begun_at) = (@decision.seen, typed.text, typed.begun_at)
+    (seen, text, replies_known) = (@decision.seen, typed.text, typed.replies_known())
     if is_remade {
-      return await Server.answers.remake_and_send(seen, question.lists, text, begun_at: begun_at)
+      return await Server.answers.remake_and_send(
+        seen,
+        question.lists,
+        text,
+        replies_known: replies_known,
+      )
     }
 
-    await Server.answers.approve(seen, text, begun_at: begun_at)
+    await Server.answers.approve(seen, text, replies_known: replies_known)
     true
   }
 
@@ -101,8 +106,8 @@ pub view DraftCard(question: Bench, subject: Str, draft: ShownDraft, audience: A
       key={subject}
       on.submit={
         is_sent = await send(form) catch refusal {
-          begun_at = await begun_after(refusal, question.id, @words.begun_at.value())
-          @words.begun_at.set(begun_at)
+          replies_known = await begun_after(refusal, question.id, @words.begun_at.value())
+          @words.begun_at.set(replies_known)
           Window.scroll_to("send-draft")  // The reason goes here, and the button may be far above.
           fail refusal
         }
@@ -122,7 +127,7 @@ pub view DraftCard(question: Bench, subject: Str, draft: ShownDraft, audience: A
       <WordsField
         words={edit @words}
         label="A word to {question.cook}"
-        replies={draft.replies}
+        replies={draft.tally.replies}
         placeholder="Optional"
       />
       <unsent.Autosave name="message {subject}"/>

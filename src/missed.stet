@@ -1,0 +1,62 @@
+// What stops an editor's press because they may have missed something. An answer of any kind and a
+// check are both stopped by the first of these that applies:
+//
+// 1. The question has been answered or withdrawn.
+// 2. For a check, another is open.
+// 3. Its ingredient has been corrected since the editor's page heard.
+// 4. The cook has replied since that page heard, or since an answer's words were begun.
+//
+// An answer is then also stopped if the draft or the lists that it goes by aren't those that the
+// editor read. That differs for each way of answering, so it's in answers.stet.
+import calls
+import server/backend { Staff }
+import ../share/refusals
+import ./access
+import ./state { Question, State }
+
+// How often a question has been corrected and replied to. The page sends back the one that it has.
+pub data Tally { corrections: Int = 0, replies: Int = 0 }
+
+pub fn Tally.new(db: State, editor: Staff, question_id: Str, question: Question) -> Tally {
+  Tally {
+    corrections: question.corrections,
+    replies: access.checks(db, editor, question_id).replies(),
+  }
+}
+
+table News   | reason: Str {
+  correction | "An editor has changed which ingredient this is."
+  reply      | "The cook has replied since you began."
+}
+
+// Words may have been begun on an earlier page, so they bring their own count of the replies.
+fn Tally.news_since(self, seen: Tally, replies_known: Int? = none) -> News? {
+  if @corrections != seen.corrections { return :correction }
+  if @replies != seen.replies { return :reply }
+  if replies_known is not none and replies_known != @replies { return :reply }
+  none
+}
+
+pub fn question_to_answer(
+  db: State,
+  editor: Staff,
+  id: Str,
+  seen: Tally,
+  replies_known: Int?,
+) -> Question {
+  question = access.waiting_question(db, editor, id)
+  news = Tally(db, editor, id, question).news_since(seen, replies_known: replies_known)
+    else return question
+  message = "{news.reason} Your answer wasn't sent."
+  fail if news is :reply { refusals.stop_once(message) } else { calls.invalid(message) }
+}
+
+pub fn question_to_check(db: State, editor: Staff, id: Str, seen: Tally) -> Question {
+  question = access.waiting_question(db, editor, id)
+  if access.checks(db, editor, id).open is not none {
+    fail calls.invalid("This question already has an open check.")
+  }
+
+  news = Tally(db, editor, id, question).news_since(seen) else return question
+  fail calls.invalid("{news.reason} Your check wasn't sent.")
+}
