@@ -1,32 +1,26 @@
 // Where an editor answers one question.
-import calls { CallError }
-import drafts as unsent
-import editing { Draft }
 import widgets/relative_time { RelativeTime }
-import widgets/toasts
-import ../../src/answers
 import ../../src/bench { Bench }
 import ../../src/checks
 import ../../src/drafts
 import ../../src/ingredients { ListedIngredient }
 import ./answer_card { AnswerCard }
-import ./answer_words { Words, WordsField, begun_after }
 import ./check_card { CheckCard, Exchange }
 import ./check_form { CheckForm }
 import ./draft_card { DraftCard }
+import ./explain_form { ExplainForm }
 import ./identify_form { IdentifyForm }
 import ./layout { Shell }
 import ./question_parts { FirstJob, JobIcon, KitchenSummary, TypedName, summary }
 import ./suggestions { Suggestions }
-import ./wording { Audience, WordsWarning }
+import ./unsent_words { words_key }
+import ./wording { Audience }
 
 view BenchScreen(id: Text) at "/desk/{id}" in Shell {
   live question = await Server.bench.open(id)
   live draft = await Server.drafts.current(id)
   live all = await Server.ingredients.list()
-  live corrections = @question.reading.tally.corrections
-  live job_changes = @question.checks.count(it => it.reply?.job == :yes)
-  live subject = "{@corrections} {@job_changes}"
+  live tally = @question.reading.tally
   live audience = Audience(@all, @question.lists, cook: @question.cook)
 
   <title>"Instead of {@question.name}"</title>
@@ -61,9 +55,8 @@ view BenchScreen(id: Text) at "/desk/{id}" in Shell {
         // The keys clear whatever was typed for an ingredient or a job that has since changed.
         if @draft is some(draft) {
           <DraftCard
-            key={@subject}
+            key={words_key(@question)}
             question={@question}
-            subject={@subject}
             draft={draft}
             audience={@audience}
           />
@@ -74,20 +67,20 @@ view BenchScreen(id: Text) at "/desk/{id}" in Shell {
           <IdentifyForm question={@question} all={@all}/>
         }
         if @question.typed_name is not none {
-          <details key={@corrections}>
+          <details key={@tally.corrections}>
             <summary>"Wrong ingredient?"</summary>
             <IdentifyForm question={@question} all={@all}/>
           </details>
         }
         if not @question.checks.any(it => it.is_open) {
           <CheckForm
-            key="{@corrections} {@question.reading.tally.replies}"
+            key="{@tally.corrections} {@tally.replies}"
             question={@question}
             all={@all}
             audience={@audience}
           />
         }
-        <ExplainForm key={@subject} question={@question} subject={@subject} audience={@audience}/>
+        <ExplainForm key={words_key(@question)} question={@question} audience={@audience}/>
       }
     </div>
   </div>
@@ -104,47 +97,4 @@ view CookCard(question: Bench, all: List<ListedIngredient>) {
     if not question.asked.details.is_blank() { <p class="typed">{question.asked.details}</p> }
     <KitchenSummary lists={question.lists} all={all}/>
   </aside>
-}
-
-view ExplainForm(question: Bench, subject: Str, audience: Audience) {
-  live decision = calls.deciding_on(question.reading)
-  var words = Draft<Words>.blank()
-
-  fn send(typed: Words) {
-    await Server.answers.explain(
-      @decision.seen,
-      typed.text,
-      replies_known: typed.replies_known(),
-    ) catch refusal {
-      fail CallError { ..refusal, field: refusal.field.map(_ => "text") }  // as Words calls it
-    }
-  }
-
-  <details>
-    <summary>"Nothing will work?"</summary>
-    <form
-      edits={edit @words}
-      key={subject}
-      on.submit={
-        await send(form) catch refusal {
-          replies_known = await begun_after(refusal, question.id, @words.begun_at.value())
-          @words.begun_at.set(replies_known)
-          fail refusal
-        }
-
-        form.reset()
-        toasts.show("Your answer has been sent.", kind: :success)
-      }
-    >
-      <WordsField
-        words={edit @words}
-        label="Tell {question.cook} why"
-        replies={question.reading.tally.replies}
-        required
-      />
-      <unsent.Autosave name="reason {subject}"/>
-      <WordsWarning audience={audience} message={@words.text.text()}/>
-      <div><button>"Send without a substitution"</button></div>
-    </form>
-  </details>
 }
