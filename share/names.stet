@@ -6,8 +6,3 @@ pub fn plain_name(name: Str) -> Text {
   drawn = unicode.split_where(name, unicode.is_default_ignorable).join("")
   unicode.name_key(unicode.words(unicode.nfkc(drawn)).join(" "))
 }
-
-// Whether any of the texts holds any of the names, even inside a longer word.
-pub fn mentions(plain_texts: [Text], plain_names: [Text]) -> Bool {
-  plain_names.any(name => plain_texts.any(text => text.contains(name)))
-}

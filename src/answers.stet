@@ -1,7 +1,6 @@
 // Sending a question its answer.
 import calls { Seen }
 import server/backend { Staff, Tx }
-import ../share/names { mentions, plain_name }
 import ../share/recipes { LongText }
 import ../share/ticks { Ticks }
 import ./access
@@ -134,10 +133,7 @@ export mutation remake_and_send(
   drafts.make(editor, edit db, id, draft.plan.substitution, draft.passed_over)
   if access.draft(db, editor, id)?.plan != draft.plan { return false }
   lists = access.kitchen_behind(db, editor, question).ticks
-  if missed_warning(db, shown_lists, lists, draft.plan, message) is some(name) {
-    fail calls.invalid("These words mention {name}, which the cook now avoids. Nothing was sent.")
-  }
-
+  missed.check_warned(db, shown_lists, lists, outline, message)
   spec read_plan = draft.plan
   send(edit db, edit tx, id, question, draft.plan, message)
   prove Outline(db, read_plan, question.asked.amount) returns sent and sent == seen.value.outline
@@ -158,20 +154,6 @@ spec fn is_sent_as_read(db: State, read: ShownDraft, message: Text) -> Bool {
 
 spec fn has_no_reply_since(db: State, question_id: Text, replies_known: Int?) -> Bool {
   replies_known is none or replies_known == db.checks_on(question_id).replies()
-}
-
-// Names something that an answer's words mention, and that the cook has only just come to avoid.
-fn missed_warning(db: State, shown: Ticks, latest: Ticks, sent: Plan, message: Text) -> Text? {
-  claim if shown == latest { succeeds and result is none }
-
-  warned_of = state.avoided_ids(db.ingredients, shown)
-  unseen = state.avoided_ids(db.ingredients, latest).filter(id => not warned_of.has(id))
-  if unseen.is_empty() { return none }
-  notes = sent.substitutions().map(id => Text(db.substitution(id).recipe.note))
-  texts = (notes + [message]).map(text => plain_name(text))
-  mentioned =
-    try unseen.first_where(id => mentions(texts, db.names_of(id).map(it => plain_name(it))))
-  Text(db.ingredient(mentioned).name)
 }
 
 // Which state of the question an editor was looking at, with which of its cook's lists and draft.

@@ -38,12 +38,13 @@ export mutation update(
       and if succeeds { db.ingredients.row(id)?.details == edited }
   }
 
-  saved = db.ingredient(id)
+  SavedIngredient { details: saved, earlier_names: known_as, .. } = db.saved_ingredient(id)
   details = change.over(saved)
   check_name_is_free(db, id, details.name)
   if plain_name(details.name) != plain_name(saved.name) { check_name_is_unused(db, editor, id) }
   if details.measure != saved.measure { check_has_no_amounts(db, id) }
-  earlier_names = db.names_of(id).filter(name => plain_name(name) != plain_name(details.name))
+  earlier_names =
+    (known_as + [saved.name]).filter(name => plain_name(name) != plain_name(details.name))
   db.ingredients.put(id, SavedIngredient { details, editor_id: editor.id, earlier_names })
   details
 }

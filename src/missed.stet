@@ -7,11 +7,15 @@
 // 4. The cook has replied since that page heard, or since an answer's words were begun.
 //
 // An answer is then also stopped if the draft or the lists that it goes by aren't those that the
-// editor read. That differs for each way of answering, so it's in answers.stet.
+// editor read. That differs for each way of answering, so it's in answers.stet. "Make it again and
+// send" can go by newer lists, so it's stopped if they bring a warning that the page hasn't shown.
 import calls
 import server/backend { Staff }
+import ../share/mentions { Names, Wording, notes_of }
 import ../share/refusals
+import ../share/ticks { Ticks }
 import ./access
+import ./outline { Outline }
 import ./state { Question, State }
 
 // How often a question has been corrected and replied to. The page sends back the one that it has.
@@ -59,4 +63,23 @@ pub fn question_to_check(db: State, editor: Staff, id: Str, seen: Tally) -> Ques
 
   news = Tally(db, editor, id, question).news_since(seen) else return question
   fail calls.invalid("{news.reason} Your check wasn't sent.")
+}
+
+// Fails if an answer's words mention something that the cook has only just come to avoid.
+pub fn check_warned(db: State, shown: Ticks, latest: Ticks, sent: Outline, message: Text) {
+  claim if shown == latest { succeeds }
+
+  warned_of = state.avoided_ids(db.ingredients, shown)
+  unseen = state.avoided_ids(db.ingredients, latest).filter(id => not warned_of.has(id))
+  if unseen.is_empty() { return }
+  wording = Wording(notes_of(sent.credit, sent.steps) + [message])
+  for id in unseen {
+    saved = db.saved_ingredient(id)
+    names = Names(saved.details.name, saved.earlier_names)
+    if wording.mentions(names) {
+      fail calls.invalid(
+        "These words mention {names.present}, which the cook now avoids. Nothing was sent."
+      )
+    }
+  }
 }

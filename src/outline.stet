@@ -1,21 +1,9 @@
 // A plan as people read it, with names, and with amounts that are scaled to the cook's dish.
 import ../share/amounts { Amount, Portion }
-import ../share/recipes { Job }
+import ../share/steps { Credit, Step }
 import ./account
 import ./plan { Line, Plan }
 import ./state { State }
-
-// The saved substitution that a part of the plan came from.
-pub data Credit { id: Text, note: Text, author: Text }
-
-pub data Step {
-  depth: Int,
-  ingredient: Text,
-  name: Text,
-  job: Job,
-  portion: Portion,
-  swap: Credit?,
-}
 
 pub data Total { key ingredient: Text, name: Text, portion: Portion }
 

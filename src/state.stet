@@ -158,15 +158,11 @@ pub type State {
 
 pub State is store.Tables
 
-pub fn State.ingredient(self, id: Str) -> Ingredient {
-  @ingredients.get(id)?.details else fail calls.not_found("That ingredient isn't on the list.")
+pub fn State.saved_ingredient(self, id: Str) -> SavedIngredient {
+  @ingredients.get(id) else fail calls.not_found("That ingredient isn't on the list.")
 }
 
-// Every name that an ingredient has had, ending with its present one.
-pub fn State.names_of(self, id: Str) -> List<IngredientName> {
-  saved = @ingredients.get(id) else return []
-  saved.earlier_names + [saved.details.name]
-}
+pub fn State.ingredient(self, id: Str) -> Ingredient { @saved_ingredient(id).details }
 
 // People choose an ingredient by its name, which may since have been changed to another food's. So
 // a call that's given an ingredient's id is also given that name, as `chosen_as`.

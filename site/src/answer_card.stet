@@ -2,9 +2,10 @@
 import icons { Icon }
 import widgets/relative_time { RelativeTime }
 import ../../share/amounts { Amount }
+import ../../share/mentions { notes_of }
 import ../../src/answers { ShownAnswer }
 import ./outline_view { OutlineView }
-import ./wording { Audience, WordsWarning, notes_of }
+import ./words_warning { Audience, WordsWarning }
 
 table Batch | label: Str | factor: F64 {
   half      | "½×"       | 0.5
@@ -34,7 +35,7 @@ pub view AnswerCard(name: Str, asked: Amount, answer: ShownAnswer, audience: Aud
     <WordsWarning
       audience={audience}
       message={answer.message}
-      notes={answer.outline.map(it => notes_of(it)) else []}
+      notes={answer.outline.map(it => notes_of(it.credit, it.steps)) else []}
     />
     if answer.outline is some(shown) {
       <OutlineView

@@ -4,11 +4,12 @@ import drafts as unsent
 import editing { Draft }
 import icons { Icon }
 import widgets/toasts
+import ../../share/mentions { notes_of }
 import ../../src/answers
 import ../../src/bench { Bench }
 import ../../src/drafts { ShownDraft }
 import ./unsent_words { Words, WordsField, words_key }
-import ./wording { Audience, WordsWarning, notes_of }
+import ./words_warning { Audience, WordsWarning }
 
 const form_id: HtmlName = "send-draft"
 
@@ -32,7 +33,7 @@ pub view ApprovalForm(
 ) {
   var words = Draft<Words>.blank()
   live message = Text(@words.text.text())
-  live notes = notes_of(draft.outline)
+  live notes = notes_of(draft.outline.credit, draft.outline.steps)
   var came_out_differently = false
 
   task forget_difference {

@@ -14,7 +14,7 @@ import ./layout { Shell }
 import ./question_parts { FirstJob, JobIcon, KitchenSummary, TypedName, summary }
 import ./suggestions { Suggestions }
 import ./unsent_words { words_key }
-import ./wording { Audience }
+import ./words_warning { Audience }
 
 view BenchScreen(id: Text) at "/desk/{id}" in Shell {
   live question = await Server.bench.open(id)

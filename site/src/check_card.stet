@@ -6,7 +6,7 @@ import ../../share/ticks { Ticks }
 import ../../src/checks { ShownCheck }
 import ../../src/ingredients { ListedIngredient }
 import ./catalog
-import ./wording { Audience, WordsWarning }
+import ./words_warning { Audience, WordsWarning }
 
 // `children` follow the editor's note.
 pub view CheckCard(shown: ShownCheck, audience: Audience, children: view()) {

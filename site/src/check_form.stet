@@ -8,7 +8,7 @@ import ../../src/bench { Bench }
 import ../../src/checks
 import ../../src/ingredients { ListedIngredient }
 import ./pickers { best_matches }
-import ./wording { Audience, WordsWarning }
+import ./words_warning { Audience, WordsWarning }
 
 pub view CheckForm(question: Bench, all: List<ListedIngredient>, audience: Audience) {
   var chosen: List<Option> = []

@@ -5,7 +5,7 @@ import ../../src/bench { Bench }
 import ../../src/drafts { ShownDraft }
 import ./approval_form { ApprovalForm, RemakeAndSendButton }
 import ./outline_view { OutlineView }
-import ./wording { Audience }
+import ./words_warning { Audience }
 
 pub view DraftCard(question: Bench, draft: ShownDraft, audience: Audience) {
   // Going out of date disables approving, so it needn't also stop the draft that's made next.

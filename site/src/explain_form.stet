@@ -6,7 +6,7 @@ import widgets/toasts
 import ../../src/answers
 import ../../src/bench { Bench }
 import ./unsent_words { Words, WordsField, words_key }
-import ./wording { Audience, WordsWarning }
+import ./words_warning { Audience, WordsWarning }
 
 pub view ExplainForm(question: Bench, audience: Audience) {
   live decision = calls.deciding_on(question.reading)

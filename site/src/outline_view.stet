@@ -1,8 +1,9 @@
 // Draws a draft or an answer, which look the same to the editor and the cook.
 import icons { Icon }
 import ../../share/amounts { Amount }
-import ../../src/outline { Credit, Outline, Step }
-import ./wording { Audience }
+import ../../share/steps { Credit, Step }
+import ../../src/outline { Outline }
+import ./words_warning { Audience }
 
 // `name` is the ingredient being replaced, `asked` is the cook's amount of it, and `factor`
 // multiplies every amount. `buttons` goes beside each substitution that the app looked up.

@@ -11,8 +11,8 @@ import ./check_card { CheckCard, Exchange }
 import ./layout { Shell }
 import ./question_parts { FirstJob, JobIcon, TypedName, summary }
 import ./reply_form { ReplyForm }
-import ./warnings { Warnings }
-import ./wording { Audience }
+import ./kitchen_warnings { KitchenWarnings }
+import ./words_warning { Audience }
 
 view QuestionScreen(id: Text) at "/questions/{id}" in Shell {
   live question = await Server.questions.one(id)
@@ -28,7 +28,9 @@ view QuestionScreen(id: Text) at "/questions/{id}" in Shell {
   <div class="with-aside">
     <div class="stack">
       if @question.answer is some(answer) {
-        if answer.outline is some(shown) { <Warnings shown={shown} all={@all} mine={@mine}/> }
+        if answer.outline is some(shown) {
+          <KitchenWarnings shown={shown} all={@all} mine={@mine}/>
+        }
         <AnswerCard
           name={@question.name}
           asked={@question.asked.amount}

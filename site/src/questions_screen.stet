@@ -8,7 +8,7 @@ import ../../src/questions { OwnQuestion }
 import ./layout { Shell }
 import ./outline_view { in_short }
 import ./question_parts { JobIcon, summary }
-import ./warnings { Warnings }
+import ./kitchen_warnings { KitchenWarnings }
 
 view QuestionsScreen() at "/questions" in Shell {
   live mine = await Server.questions.mine()
@@ -41,7 +41,7 @@ view QuestionCard(question: OwnQuestion, all: List<ListedIngredient>, lists: Tic
       <div class="two-lines"><h2>{question.name}</h2><small>{summary(question.asked)}</small></div>
     </div>
     if question.answer?.outline is some(shown) {
-      <Warnings shown={shown} all={all} mine={lists}/>
+      <KitchenWarnings shown={shown} all={all} mine={lists}/>
       <p>{in_short(shown, question.name, question.asked.amount)}</p>
     } else if question.answer is not none {
       <p>"No substitute this time"</p>

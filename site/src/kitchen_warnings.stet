@@ -4,7 +4,7 @@ import ../../share/ticks { Ticks }
 import ../../src/ingredients { ListedIngredient }
 import ../../src/outline { Outline }
 
-pub view Warnings(shown: Outline, all: List<ListedIngredient>, mine: Ticks) {
+pub view KitchenWarnings(shown: Outline, all: List<ListedIngredient>, mine: Ticks) {
   live used = all.filter(it => shown.totals.any(total => total.ingredient == it.id))
   live avoided = @used.filter(it => mine.is_avoided(it.id, it.details))
   live missing = @used.filter(it => not mine.has.has(it.id))
