@@ -12,15 +12,13 @@ import ./main { play, play_with }
 import ./missed { Tally }
 import ./people { invited }
 import ./scenes {
-  about_mirin, add_spoonful, approval, cook_with, explanation, names_in, new_check, new_question,
-  new_recipe, new_tick, one_press, stocked_desk, substitution_id,
+  about_mirin, add_spoonful, approval, chosen_recipe, cook_with, explanation, new_check, new_choice,
+  new_question, new_recipe, new_revision, new_tick, one_press, present_name, stocked_desk,
+  substitution_id,
 }
-import ./questions
 import ./checks
 import ./drafts
-import ./kitchen
 import ./ingredients
-import ./bench
 import ./replies
 import ./reset
 import ./starter/substitutions
@@ -34,9 +32,10 @@ test "each route keeps users apart" with scenarios {
     :shared("/_calls/reset/*"),
     // The ingredients are one catalog, so any cook may tick or ask about any of them.
     :shared("/_calls/ingredients/list"),
-    :shared_input("POST /_calls/kitchen/set", "has"),
-    :shared_input("POST /_calls/kitchen/set", "avoids"),
-    :shared_input("POST /_calls/questions/ask", "listed"),
+    :shared_input("POST /_calls/kitchen/set", "id"),
+    :shared_input("POST /_calls/kitchen/set", "name"),
+    :shared_input("POST /_calls/questions/ask", "id"),
+    :shared_input("POST /_calls/questions/ask", "name"),
   ])
 }
 
@@ -55,10 +54,10 @@ test "only editors can tell what a cook's email address is" with scenarios {
     for outsider in [bo, anonymous()] {
       _ = outsider.post_call(Server.drafts.can_make("question", "substitution", []))
       _ = outsider.post_call(Server.drafts.make("question", "substitution", []))
-      _ = outsider.post_call(Server.checks.send("question", Tally {}, [], Inquiry { note: "Why?" }))
+      _ = outsider.post_call(Server.checks.send("question", Tally {}, [], note: "Why?"))
       _ = outsider.post_call(Server.checks.cancel("question", 0))
-      _ = outsider.post_call(Server.bench.identify("question", "sake", "Sake"))
-      _ = outsider.post_call(Server.library.add(substitutions.all[0], []))
+      _ = outsider.post_call(new_choice("question", "sake"))
+      _ = outsider.post_call(Server.library.add(chosen_recipe([], substitutions.all[0])))
       _ = outsider.post_call(Server.library.load_starter())
     }
   })
@@ -73,12 +72,14 @@ test "no cook can tell whether a question has a draft, not even the one who aske
     drafting = Server.drafts.make(id, chosen, [])
     _ = worlds.secretly(owner: eri, outsiders: [ann, bo], () => eri.post_call(drafting))
     eri.send(new_check(eri, id, Inquiry { job: :aroma }))
+    recipe = chosen_recipe([], substitutions.all[0])
     for cook in [bo, ann] {
       _ = cook.post_call(Server.replies.send(id, 0, checking.Reply { job: :no }))
       _ = cook.post_call(drafting)
       _ = cook.post_call(Server.drafts.can_make(id, chosen, []))
-      _ = cook.post_call(Server.bench.identify(id, "sake", "Sake"))
-      _ = cook.post_call(Server.library.revise(chosen, substitutions.all[0], []))
+      _ = cook.post_call(new_choice(id, "sake"))
+      _ = cook.post_call(Server.library.add(recipe))
+      _ = cook.post_call(Server.library.revise(chosen, recipe))
       _ = cook.post_call(Server.checks.cancel(id, 0))
     }
   })
@@ -160,14 +161,14 @@ fn add_questions(cook: TestClient, editor: TestClient, name: Str) {
     _ = editor.send(new_recipe(editor, recipe))
   }
 
-  cook.send(Server.kitchen.set(:has(sugar.ingredient), true, "Sugar {number}"))
-  cook.send(Server.kitchen.set(:avoids(mirin.ingredient), true, "Mirin {number}"))
+  cook.send(new_tick(:has(sugar.ingredient), true, name: "Sugar {number}"))
+  cook.send(new_tick(:avoids(mirin.ingredient), true, name: "Mirin {number}"))
 
   asked = Asked { ..about_mirin(), subject: :listed(mirin.ingredient), dish: "{name}'s stew" }
-  asking = Server.questions.ask(asked, "Mirin {number}")
+  asking = new_question(asked, name: "Mirin {number}")
   remade = cook.send(asking)
   editor.send(Server.drafts.make(remade, saved, []))
-  cook.send(Server.kitchen.set(:has(mirin.ingredient), true, "Mirin {number}"))
+  cook.send(new_tick(:has(mirin.ingredient), true, name: "Mirin {number}"))
   expect editor.send(one_press(editor, remade))
   for is_answered in [true, false] {
     id = cook.send(asking)
@@ -177,7 +178,7 @@ fn add_questions(cook: TestClient, editor: TestClient, name: Str) {
 
   _ = cook.send(new_question(Asked { ..asked, subject: :unlisted("Amazake") }))
   identified = cook.send(new_question(Asked { ..asked, subject: :unlisted("Hon-mirin") }))
-  editor.send(Server.bench.identify(identified, mirin.ingredient, "Mirin {number}"))
+  editor.send(new_choice(identified, mirin.ingredient, name: "Mirin {number}"))
   editor.send(explanation(editor, cook.send(asking)))
 
   checked = cook.send(asking)
@@ -208,8 +209,7 @@ fn use_other_measures(cook: TestClient, editor: TestClient) {
 
     recipe = Recipe { replaces: parts[0], parts: [parts[1], parts[2]] }
     id = editor.send(new_recipe(editor, recipe))
-    names = names_in(editor, recipe)
-    editor.send(Server.library.revise(id, Recipe { ..recipe, note: "Chop them." }, names))
+    editor.send(new_revision(editor, id, Recipe { ..recipe, note: "Chop them." }))
     asked = Asked {
       subject: :listed(parts[0].ingredient),
       job: :other,
@@ -217,6 +217,6 @@ fn use_other_measures(cook: TestClient, editor: TestClient) {
       details: "It's a garnish.",
     }
 
-    _ = cook.send(Server.questions.ask(asked, names[0]))
+    _ = cook.send(new_question(asked, name: present_name(cook, parts[0].ingredient)))
   }
 }

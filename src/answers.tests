@@ -5,13 +5,12 @@ import ../share/food { Ingredient }
 import ../share/recipes { Part, Recipe, max_parts }
 import ./account { joined, signed_in }
 import ./library
-import ./kitchen
 import ./main { play, play_with }
 import ./people { invited }
 import ./questions
 import ./scenes {
   about_mirin, add_spoonful, approval, asking_for, cook_with, draft_of, drafted_for_ann,
-  expect_one_winner, names_of, new_question, new_recipe, new_tick, one_press, sent_totals,
+  expect_one_winner, new_question, new_recipe, new_tick, one_press, present_name, sent_totals,
   sent_words, stocked_desk, substitution_id,
 }
 
@@ -180,12 +179,12 @@ test "a draft with the most lines, and the longest names and notes, is sent as i
       }
     }
 
-    for i, name in names_of(ann, sets[2].map(it => it.ingredient)) {
-      ann.send(Server.kitchen.set(:has(sets[2][i].ingredient), true, name))
+    for part in sets[2] {
+      ann.send(new_tick(:has(part.ingredient), true, name: present_name(ann, part.ingredient)))
     }
 
     asked = Asked { ..about_mirin(), subject: :listed(mirin.ingredient) }
-    id = ann.send(Server.questions.ask(asked, "Mirin"))
+    id = ann.send(new_question(asked, name: "Mirin"))
 
     editor.send(Server.drafts.make(id, chosen, []))
     expect draft_of(editor, id).outline.steps.size == 8 + 64 + 512

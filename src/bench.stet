@@ -3,6 +3,7 @@ import calls
 import text_search
 import server/backend { Staff }
 import ../share/asking { Asked }
+import ../share/choices { Choice }
 import ../share/recipes { Job, Part }
 import ../share/ticks { Ticks }
 import ./access
@@ -97,13 +98,7 @@ fn other_jobs(asked_job: Job, need: Need, all: [Candidate]) -> List<OtherJob> {
 }
 
 // Says which ingredient a cook meant, when they asked about one that wasn't on the list.
-export mutation identify(
-  editor: Staff,
-  edit db: State,
-  id: Text,
-  ingredient: Text,
-  chosen_as: Text,
-) {
+export mutation identify(editor: Staff, edit db: State, id: Text, ingredient: Choice) {
   spec earlier = old db.questions.row(id)
 
   // Editors may choose until the answer is sent, but never in place of the cook's own choice.
@@ -111,13 +106,16 @@ export mutation identify(
     == (earlier is some(saved)
       and saved.as_written().subject is :unlisted(_)
       and old db.answers.row(id) is none
-      and readiness.is_still_called(old db, ingredient, chosen_as))
-  claim if succeeds { db.questions.row(id)?.asked.subject == :listed(ingredient) }
-  claim if earlier?.asked.subject == :listed(ingredient) { identical(db, old db) }
+      and readiness.is_still_called(old db, ingredient))
+  claim if succeeds {
+    db.questions.row(id)?.asked.subject == :listed(ingredient.id)
+  }
+
+  claim if earlier?.asked.subject == :listed(ingredient.id) { identical(db, old db) }
 
   // An answer is refused unless it was begun at the latest count, which never comes round again.
   claim if succeeds and earlier is some(saved) and saved.asked.subject is :listed(mistaken) {
-    mistaken == ingredient or db.questions.row(id)?.corrections == saved.corrections + 1
+    mistaken == ingredient.id or db.questions.row(id)?.corrections == saved.corrections + 1
   }
 
   question = access.waiting_question(db, editor, id)
@@ -125,9 +123,9 @@ export mutation identify(
     fail calls.invalid("The cook chose this question's ingredient, so it can't be changed.")
   }
 
-  db.check_name(ingredient, chosen_as, field: "ingredient")
-  if question.asked.subject == :listed(ingredient) { return }
-  db.questions.put(id, question.about(ingredient))
+  db.check_not_renamed(ingredient, field: "ingredient.id")
+  if question.asked.subject == :listed(ingredient.id) { return }
+  db.questions.put(id, question.about(ingredient.id))
   db.drafts.remove(id)
   db.close_check(id)
 }

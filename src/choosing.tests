@@ -12,8 +12,8 @@ import ./pages { type_part }
 import ./people { invited }
 import ./questions
 import ./scenes {
-  about_mirin, asking_for, cook_with, expect_one_winner, names_of, new_name, new_question, new_tick,
-  rename, stocked_desk,
+  about_mirin, asking_for, cook_with, expect_one_winner, new_name, new_question, new_tick,
+  present_name, rename, stocked_desk,
 }
 
 with scenarios, test_tabs
@@ -266,6 +266,6 @@ test "of a tick and a rename at the same moment, exactly one happens" {
       ann.new_call(new_tick(:avoids("tahini"), true)),
       ken.new_call(new_name(ken, "Tahini", "Almond butter")),
     ])
-    expect names_of(ann, ann.send(Server.kitchen.mine()).avoids).all(name => name == "Tahini")
+    expect ann.send(Server.kitchen.mine()).avoids.all(id => present_name(ann, id) == "Tahini")
   })
 }

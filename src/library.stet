@@ -3,7 +3,8 @@
 import calls
 import server/backend { Staff, Tx }
 import ../share/amounts { Amount }
-import ../share/recipes { Recipe }
+import ../share/choices { ChosenPart, ChosenRecipe }
+import ../share/recipes { Part, Recipe }
 import ./account
 import ./readiness { is_still_called }
 import ./search { Candidate }
@@ -51,27 +52,24 @@ pub fn candidates(db: State) -> List<Candidate> {
   all.sorted_by(it => -times_sent(db, it.id))
 }
 
-// `chosen_as` has the name that each ingredient was chosen by, beginning with the one replaced.
-export mutation add(
-  _: Staff,
-  edit db: State,
-  edit tx: Tx,
-  recipe: Recipe,
-  chosen_as: List<Text>,
-) -> Text {
+export mutation add(_: Staff, edit db: State, edit tx: Tx, chosen: ChosenRecipe) -> Text {
   claim if succeeds {
-    is_still_called(db, recipe.replaces.ingredient, chosen_as.get(0))
-      and every i, part in recipe.parts {
-        is_still_called(db, part.ingredient, chosen_as.get(i + 1))
-      }
+    db.substitutions.row(result)?.recipe is some(saved)
+      and is_as_chosen(db, saved.replaces, chosen.replaces)
+      and saved.parts.size == chosen.parts.size
+      and every i, part in saved.parts { is_as_chosen(db, part, chosen.parts[i]) }
   }
 
-  db.check_name(recipe.replaces.ingredient, chosen_as.get(0), field: "replaces.ingredient")
-  for i, part in recipe.parts {
-    db.check_name(part.ingredient, chosen_as.get(i + 1), field: "parts[{i}].ingredient")
+  db.check_not_renamed(chosen.replaces.ingredient, field: "replaces.ingredient.id")
+  for i, part in chosen.parts {
+    db.check_not_renamed(part.ingredient, field: "parts[{i}].ingredient.id")
   }
 
-  save(edit db, edit tx, recipe)
+  save(edit db, edit tx, chosen.recipe())
+}
+
+spec fn is_as_chosen(db: State, saved: Part, chosen: ChosenPart) -> Bool {
+  saved.ingredient == chosen.ingredient.id and is_still_called(db, chosen.ingredient)
 }
 
 fn save(edit db: State, edit tx: Tx, recipe: Recipe) -> Text {
@@ -82,18 +80,11 @@ fn save(edit db: State, edit tx: Tx, recipe: Recipe) -> Text {
 }
 
 // Retires one substitution, and adds another in its place.
-export mutation revise(
-  editor: Staff,
-  edit db: State,
-  edit tx: Tx,
-  id: Text,
-  recipe: Recipe,
-  chosen_as: List<Text>,
-) {
+export mutation revise(editor: Staff, edit db: State, edit tx: Tx, id: Text, chosen: ChosenRecipe) {
   saved = in_use(db, id)
-  if recipe == saved.recipe { return }
+  if chosen.recipe() == saved.recipe { return }
   db.substitutions.put(id, Substitution { ..saved, is_retired: true })
-  _ = add(editor, edit db, edit tx, recipe, chosen_as)
+  _ = add(editor, edit db, edit tx, chosen)
 }
 
 export mutation retire(_: Staff, edit db: State, id: Text) {
@@ -142,11 +133,14 @@ fn check_recipe(db: State, recipe: Recipe) {
   for i, part in recipe.parts {
     check_unit(db, part.ingredient, part.amount, field: "parts[{i}].amount.unit")
     if part.ingredient == replaced {
-      fail calls.invalid("An ingredient can't stand in for itself.", field: "parts[{i}].ingredient")
+      fail calls.invalid(
+        "An ingredient can't stand in for itself.",
+        field: "parts[{i}].ingredient.id",
+      )
     }
 
     if recipe.parts[..i].any(earlier => earlier.ingredient == part.ingredient) {
-      fail calls.invalid("That's in this substitution already.", field: "parts[{i}].ingredient")
+      fail calls.invalid("That's in this substitution already.", field: "parts[{i}].ingredient.id")
     }
   }
 }

@@ -6,7 +6,7 @@ import ../share/recipes { Part }
 import ./account { joined, signed_in }
 import ./main { play }
 import ./pages { type_part }
-import ./scenes { add_spoonful, names_in, new_recipe }
+import ./scenes { add_spoonful, new_recipe, new_revision }
 
 with scenarios
 
@@ -70,10 +70,9 @@ test "of two revisions that are sent at once, only one is saved" {
     editor = signed_in("admin")
     recipe = sugar_for_mirin(editor)
     id = editor.send(new_recipe(editor, recipe))
-    names = names_in(editor, recipe)
-    replies = tasks.map_index(2, i => {
-      editor.post_call(Server.library.revise(id, Recipe { ..recipe, note: "Version {i}" }, names))
-    })
+    racing =
+      List.filled_by(2, i => new_revision(editor, id, Recipe { ..recipe, note: "Version {i}" }))
+    replies = tasks.map_index(2, i => editor.post_call(racing[i]))
 
     expect replies.count(reply => reply.contains("Someone has retired or revised")) == 1
     expect editor.send(Server.library.list()).size == 1
@@ -87,8 +86,7 @@ test "a cook can't read or change the saved substitutions" {
     id = editor.send(new_recipe(editor, recipe))
     expect cook.send(Server.library.list()) fails e and e.kind is :forbidden
     expect cook.send(new_recipe(editor, recipe)) fails e and e.kind is :forbidden
-    expect cook.send(Server.library.revise(id, recipe, names_in(editor, recipe))) fails e
-      and e.kind is :forbidden
+    expect cook.send(new_revision(editor, id, recipe)) fails e and e.kind is :forbidden
     expect cook.send(Server.library.retire(id)) fails e and e.kind is :forbidden
   })
 }

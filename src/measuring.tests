@@ -12,7 +12,9 @@ import ./kitchen
 import ./library
 import ./main { play }
 import ./questions
-import ./scenes { approval, cook_with, expect_one_winner, listed, new_recipe, stocked_desk }
+import ./scenes {
+  approval, cook_with, expect_one_winner, listed, new_question, new_recipe, new_tick, stocked_desk,
+}
 import ./starter/substitutions { part }
 
 with scenarios, test_tabs
@@ -31,19 +33,19 @@ test "tofu that was added by the spoon can be weighed, until a substitution has 
   play(() => {
     (eri, ann, bo) = (stocked_desk(), cook_with("Ann", [:turnip]), cook_with("Bo", [:turnip]))
     tofu = eri.send(Server.ingredients.add(Ingredient { name: "Tofu" }))
-    ann.send(Server.kitchen.set(:has(tofu), true, "Tofu"))
+    ann.send(new_tick(:has(tofu), true, name: "Tofu"))
     spoons = Asked {
       subject: :listed(tofu),
       job: :texture,
       amount: Amount { number: 2, unit: :tbsp },
     }
 
-    anns = ann.send(Server.questions.ask(spoons, "Tofu"))
+    anns = ann.send(new_question(spoons, name: "Tofu"))
     expect ann.send(remeasuring(ann, "Tofu", :weight)) fails e and e.kind is :forbidden
     expect eri.send(remeasuring(eri, "Tofu", :weight)) succeeds
 
     grams = Asked { ..spoons, amount: Amount { number: 300, unit: :g } }
-    bos = bo.send(Server.questions.ask(grams, "Tofu"))
+    bos = bo.send(new_question(grams, name: "Tofu"))
     turnip = part(100, :g, :turnip, :texture)
     recipe = Recipe { replaces: Part { ..turnip, ingredient: tofu }, parts: [turnip] }
     saved = eri.send(new_recipe(eri, recipe))

@@ -5,9 +5,9 @@ import settings { Given }
 import server/backend { Tx, User }
 import server/private_rows { Private }
 import server/store
-import ../share/asking { Asked }
 import ../share/checking
-import ../share/ticks { Tick, Ticks }
+import ../share/choices { ChosenQuestion, ChosenTick }
+import ../share/ticks { Ticks }
 import ./account { Me }
 import ./ingredients { ListedIngredient }
 import ./kitchen
@@ -21,8 +21,8 @@ pub type Read = me | ingredients | lists | questions | question(id: Text)
 
 pub type Write =
   | rename(Edit<UserName>)
-  | tick(Tick, Bool, chosen_as: Text?)
-  | ask(Asked, chosen_as: Text?)
+  | tick(ChosenTick, Bool)
+  | ask(ChosenQuestion)
   | ask_again(id: Text)
   | withdraw(id: Text)
 
@@ -60,9 +60,9 @@ fn reply_to_read(db: State, cook: User, read: Read) -> Reply {
 fn reply_to_write(edit db: State, edit tx: Tx, cook: User, write: Write) -> Reply {
   match write {
     :rename(change) => return :text(account.rename(cook, edit db, change))
-    :ask(asked, chosen_as) => return :text(questions.ask(cook, edit db, edit tx, asked, chosen_as))
+    :ask(asked) => return :text(questions.ask(cook, edit db, edit tx, asked))
     :ask_again(id) => return :text(questions.ask_again(cook, edit db, edit tx, id))
-    :tick(tick, is_ticked, chosen_as) => kitchen.set(cook, edit db, tick, is_ticked, chosen_as)
+    :tick(tick, is_ticked) => kitchen.set(cook, edit db, tick, is_ticked)
     :withdraw(id) => questions.withdraw(cook, edit db, id)
   }
 

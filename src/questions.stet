@@ -3,6 +3,7 @@ import calls
 import settings { Given }
 import server/backend { Tx, User }
 import ../share/asking { Asked, Subject }
+import ../share/choices { ChosenQuestion }
 import ../share/recipes { Job }
 import ./access
 import ./answers { ShownAnswer }
@@ -69,28 +70,27 @@ pub fn name_of(db: State, subject: Subject) -> Text {
   }
 }
 
-export mutation ask(
-  cook: User,
-  edit db: State,
-  edit tx: Tx,
-  asked: Asked,
-  chosen_as: Text?,
-) -> Text {
+export mutation ask(cook: User, edit db: State, edit tx: Tx, chosen: ChosenQuestion) -> Text {
   // Editors get the question as it was asked, unless its ingredient was on the list after all.
   // With a `typed_name`, they could change an ingredient that the cook had chosen.
   claim if succeeds {
     db.questions.row(result) is some(saved)
       and saved.typed_name is none
-      and saved.asked == Asked { ..asked, subject: saved.asked.subject }
-      and (saved.asked.subject == asked.subject
-        or (asked.subject is :unlisted(_) and saved.asked.subject is :listed(_)))
+      and saved.asked.job == chosen.job
+      and saved.asked.amount == chosen.amount
+      and saved.asked.dish == chosen.dish
+      and saved.asked.details == chosen.details
+      and match chosen.subject {
+        :listed(choice) => saved.asked.subject == :listed(choice.id)
+        :unlisted(name) =>
+          saved.asked.subject == :unlisted(name) or saved.asked.subject is :listed(_)
+      }
   }
 
-  claim if succeeds and asked.subject is :listed(id) {
-    readiness.is_still_called(db, id, chosen_as)
-  }
+  claim if succeeds and chosen.subject is :listed(choice) { readiness.is_still_called(db, choice) }
 
-  if asked.subject is :listed(id) { db.check_name(id, chosen_as, field: "subject.listed") }
+  if chosen.subject is :listed(choice) { db.check_not_renamed(choice, field: "subject.listed.id") }
+  asked = chosen.asked()
   subject = recognized(db, asked.subject)
   if subject is :listed(ingredient) {
     library.check_unit(db, ingredient, asked.amount, field: "amount.unit")

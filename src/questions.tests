@@ -4,10 +4,9 @@ import server/scenarios { wait }
 import ../share/amounts { Measure }
 import ../share/food { Ingredient }
 import ./account { joined, signed_in }
-import ./bench
 import ./ingredients
 import ./main { play }
-import ./scenes { about_mirin, asking_for, explanation, new_question, stocked_desk }
+import ./scenes { about_mirin, asking_for, explanation, new_choice, new_question, stocked_desk }
 
 with scenarios
 
@@ -144,8 +143,8 @@ test "any answered question can be asked again, just as it was" (drawn: Asked, m
       details: "It's dusted on top.",
     }
 
-    id = ann.send(Server.questions.ask(asked, "Kinako"))
-    if not is_listed { editor.send(Server.bench.identify(id, kinako, "Kinako")) }
+    id = ann.send(new_question(asked, name: "Kinako"))
+    if not is_listed { editor.send(new_choice(id, kinako, name: "Kinako")) }
     editor.send(explanation(editor, id))
     ann.open_tab("/questions/{id}").click("Ask again with my current lists")
     mine = ann.send(Server.questions.mine())

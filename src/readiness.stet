@@ -3,6 +3,7 @@
 // saved rows themselves, so that a slip in one of the mutations' helpers can't change them too.
 import server/private_rows { Private }
 import ../share/checking { Inquiry, Reply }
+import ../share/choices { Choice }
 import ../share/names { plain_name }
 import ../share/recipes { Job, Part }
 import ../share/ticks { Ticks }
@@ -80,10 +81,10 @@ pub spec fn has_listed_ingredients(db: State, question_id: Text) -> Bool {
 spec fn is_in_use(db: State, id: Text) -> Bool { db.substitutions.row(id)?.is_retired == false }
 
 // Whether an ingredient is on the list, under the name that someone chose it by.
-pub spec fn is_still_called(db: State, id: Text, chosen_as: Text?) -> Bool {
-  db.ingredients.row(id) is some(saved)
-    and chosen_as is some(name)
-    and plain_name(saved.details.name) == plain_name(name)
+pub spec fn is_still_called(db: State, choice: Choice) -> Bool {
+  db.ingredients.row(choice.id) is some(saved)
+    and not choice.name.is_empty()
+    and plain_name(saved.details.name) == plain_name(choice.name)
 }
 
 // Whether any substitution, retired or not, replaces or uses an ingredient.
@@ -98,32 +99,31 @@ pub spec fn has_saved_amount(db: State, ingredient: Text) -> Bool {
 pub spec fn can_be_checked(
   db: State,
   question_id: Text,
-  inquiry: Inquiry,
-  chosen_as: List<Text>,
+  ingredients: List<Choice>,
+  job: Job?,
+  note: Text,
 ) -> Bool {
   question = db.questions.row(question_id) else return false
-  (lists, ids) = (kitchen_of(db, question.cook_id).ticks, inquiry.ingredients)
   db.answers.row(question_id) is none
     and db.checks.row(question_id)?.open is none
-    and (ids.size > 0 or inquiry.job is not none or not inquiry.note.is_blank())
-    and inquiry.job != question.asked.job
-    and inquiry.job != :other
-    and can_be_asked_for(db, question, lists, ids, chosen_as)
+    and (ingredients.size > 0 or job is not none or not note.is_blank())
+    and job != question.asked.job
+    and job != :other
+    and can_be_asked_for(db, question, kitchen_of(db, question.cook_id).ticks, ingredients)
 }
 
 pub spec fn can_be_asked_for(
   db: State,
   question: Question,
   lists: Ticks,
-  ids: [Text],
-  chosen_as: [Text],
+  chosen: [Choice],
 ) -> Bool {
-  ids.size <= 5 and every i, id in ids {
-    is_still_called(db, id, chosen_as.get(i))
-      and not ids[..i].has(id)
-      and question.asked.subject != :listed(id)
-      and not lists.has.has(id)
-      and not state.is_off_limits(db.ingredients, lists, id)
+  chosen.size <= 5 and every i, choice in chosen {
+    is_still_called(db, choice)
+      and (every earlier in chosen[..i] { earlier.id != choice.id })
+      and question.asked.subject != :listed(choice.id)
+      and not lists.has.has(choice.id)
+      and not state.is_off_limits(db.ingredients, lists, choice.id)
   }
 }
 

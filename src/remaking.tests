@@ -12,8 +12,8 @@ import ./questions
 import ./replies
 import ./scenes {
   about_mirin, approval, asking_for, cook_with, do_you_have, draft_of, draft_totals, drafted,
-  drafted_for_ann, expect_one_winner, identified_for_ann, names_in, new_check, new_choice,
-  new_question, new_tick, one_press, saying, sent_totals, stocked_desk, substitution_id, tick_salt,
+  drafted_for_ann, expect_one_winner, identified_for_ann, new_check, new_choice, new_question,
+  new_revision, new_tick, one_press, saying, sent_totals, stocked_desk, substitution_id, tick_salt,
 }
 
 with scenarios
@@ -106,13 +106,7 @@ test "a swap whose note was revised has to be read, though the amounts are the s
     (eri, ann, id) = drafted_for_ann()
     (before, swap) = (draft_totals(eri, id), substitution_id(eri, :sake, :wine))
     recipe = eri.send(Server.library.list()).filter(it => it.id == swap)[0].recipe
-    eri.send(
-      Server.library.revise(
-        swap,
-        Recipe { ..recipe, note: "Boil it first." },
-        names_in(eri, recipe),
-      )
-    )
+    eri.send(new_revision(eri, swap, Recipe { ..recipe, note: "Boil it first." }))
     expect not eri.send(one_press(eri, id))
     expect draft_totals(eri, id) == before and sent_totals(ann, id) is none
   })

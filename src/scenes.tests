@@ -6,6 +6,9 @@ import server/scenarios { Call, TestClient }
 import ../share/amounts { Amount, Number, Unit }
 import ../share/asking { Asked }
 import ../share/checking { Inquiry, Reply, Stocked, Verdict }
+import ../share/choices {
+  Choice, ChosenPart, ChosenQuestion, ChosenRecipe, ChosenSubject, ChosenTick,
+}
 import ../share/food { Ingredient }
 import ../share/recipes { Job, Part, Recipe }
 import ../share/ticks { Tick }
@@ -97,26 +100,56 @@ pub fn saying(verdicts: [(Food, Verdict)]) -> Reply {
 
 // ## Calls, which a scene can send at once or keep for later
 
-// These three choose an ingredient by its name in the starter set.
-pub fn new_tick(tick: Tick, is_ticked: Bool) -> ExportCall<()> {
-  name = if tick is :has(id) | :avoids(id) { some(starter_name(id)) } else { none }
-  Server.kitchen.set(tick, is_ticked, name)
+// These three choose an ingredient by its name in the starter set, unless they're given another.
+pub fn new_tick(tick: Tick, is_ticked: Bool, name: Text? = none) -> ExportCall<()> {
+  chosen: ChosenTick = match tick {
+    :has(id) => :has(choice_by(id, name))
+    :avoids(id) => :avoids(choice_by(id, name))
+    :avoids_kind(kind) => :avoids_kind(kind)
+  }
+
+  Server.kitchen.set(chosen, is_ticked)
 }
 
-pub fn new_question(asked: Asked) -> ExportCall<Text> {
-  name = if asked.subject is :listed(id) { some(starter_name(id)) } else { none }
-  Server.questions.ask(asked, name)
+pub fn new_question(asked: Asked, name: Text? = none) -> ExportCall<Text> {
+  subject: ChosenSubject = match asked.subject {
+    :listed(id) => :listed(choice_by(id, name))
+    :unlisted(typed) => :unlisted(typed)
+  }
+
+  Asked { job, amount, dish, details, .. } = asked
+  Server.questions.ask(ChosenQuestion { subject, job, amount, dish, details })
 }
 
 // The call that says which ingredient a cook meant.
-pub fn new_choice(question_id: Str, ingredient: Str) -> ExportCall<()> {
-  Server.bench.identify(question_id, ingredient, starter_name(ingredient))
+pub fn new_choice(question_id: Str, ingredient: Str, name: Text? = none) -> ExportCall<()> {
+  Server.bench.identify(question_id, choice_by(ingredient, name))
 }
 
-fn starter_name(id: Str) -> Text { Food.from_name(id)?.title else id }
+fn choice_by(id: Str, name: Text?) -> Choice {
+  Choice { id, name: name else Text(Food.from_name(id)?.title else id) }
+}
 
 pub fn new_recipe(editor: TestClient, recipe: Recipe) -> ExportCall<Text> {
-  Server.library.add(recipe, names_in(editor, recipe))
+  Server.library.add(chosen_recipe(editor.send(Server.ingredients.list()), recipe))
+}
+
+pub fn new_revision(editor: TestClient, id: Str, recipe: Recipe) -> ExportCall<()> {
+  Server.library.revise(id, chosen_recipe(editor.send(Server.ingredients.list()), recipe))
+}
+
+// Chooses each ingredient by its name in `all`.
+pub fn chosen_recipe(all: [ListedIngredient], recipe: Recipe) -> ChosenRecipe {
+  parts = recipe.parts.map(part => chosen_part(all, part))
+  ChosenRecipe { replaces: chosen_part(all, recipe.replaces), parts, note: recipe.note }
+}
+
+fn chosen_part(all: [ListedIngredient], part: Part) -> ChosenPart {
+  ChosenPart { ingredient: choice_in(all, part.ingredient), job: part.job, amount: part.amount }
+}
+
+fn choice_in(all: [ListedIngredient], id: Str) -> Choice {
+  Choice { id, name: all.first_where(it => it.id == id)?.details.name else id }
 }
 
 // The call that makes a draft from the first substitution that works.
@@ -144,8 +177,9 @@ pub fn explanation(editor: TestClient, question_id: Str) -> ExportCall<()> {
 // The call that sends a check on a question as it is now.
 pub fn new_check(editor: TestClient, question_id: Str, inquiry: Inquiry) -> ExportCall<()> {
   reading = editor.send(Server.bench.open(question_id)).reading
-  names = names_of(editor, inquiry.ingredients)
-  Server.checks.send(question_id, reading.tally, names, inquiry)
+  all = editor.send(Server.ingredients.list())
+  chosen = inquiry.ingredients.map(id => choice_in(all, id))
+  Server.checks.send(question_id, reading.tally, chosen, job: inquiry.job, note: inquiry.note)
 }
 
 pub fn new_name(editor: TestClient, from: Str, to: Str) -> ExportCall<Ingredient> {
@@ -168,14 +202,8 @@ pub fn listed(client: TestClient, name: Str) -> ListedIngredient {
   copy (all.first_where(it => it.details.name == name) else panic("no such ingredient"))
 }
 
-// The names that these ingredients have now.
-pub fn names_of(client: TestClient, ids: [Text]) -> List<Text> {
-  all = client.send(Server.ingredients.list())
-  ids.map(id => Text(all.first_where(it => it.id == id)?.details.name else id))
-}
-
-pub fn names_in(client: TestClient, recipe: Recipe) -> List<Text> {
-  names_of(client, ([recipe.replaces] + recipe.parts).map(part => part.ingredient))
+pub fn present_name(client: TestClient, id: Str) -> Text {
+  choice_in(client.send(Server.ingredients.list()), id).name
 }
 
 // Finds a saved substitution by what it replaces, and by its first part.

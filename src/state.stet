@@ -11,6 +11,7 @@ import server/saved_state { Tx }
 import server/store
 import ../share/asking { Asked }
 import ../share/checking { Inquiry, Reply }
+import ../share/choices { Choice }
 import ../share/food { Ingredient, IngredientName }
 import ../share/names { plain_name }
 import ../share/recipes { Job, LongText, Part, Recipe }
@@ -164,21 +165,19 @@ pub fn State.saved_ingredient(self, id: Str) -> SavedIngredient {
 
 pub fn State.ingredient(self, id: Str) -> Ingredient { @saved_ingredient(id).details }
 
-// People choose an ingredient by its name, which may since have been changed to another food's. So
-// a call that's given an ingredient's id is also given that name, as `chosen_as`.
-pub fn State.check_name(self, id: Str, chosen_as: Text?, field: Str? = none) {
-  if why_not_chosen(@ingredient(id), chosen_as) is some(reason) {
+pub fn State.check_not_renamed(self, choice: Choice, field: Str? = none) {
+  if why_not_chosen(@ingredient(choice.id), choice) is some(reason) {
     fail calls.invalid(reason, field: field)
   }
 }
 
-pub fn why_not_chosen(ingredient: Ingredient, chosen_as: Text?) -> Text? {
+pub fn why_not_chosen(ingredient: Ingredient, choice: Choice) -> Text? {
   claim (result is none)
-    == (chosen_as is some(name) and plain_name(name) == plain_name(ingredient.name))
+    == (not choice.name.is_empty() and plain_name(choice.name) == plain_name(ingredient.name))
 
-  name = chosen_as else return "Choose an ingredient from the list."
-  if plain_name(name) == plain_name(ingredient.name) { return none }
-  "{name} has been renamed to {ingredient.name}, so nothing was saved."
+  if choice.name.is_empty() { return "Choose an ingredient from the list." }
+  if plain_name(choice.name) == plain_name(ingredient.name) { return none }
+  "{choice.name} has been renamed to {ingredient.name}, so nothing was saved."
 }
 
 // Returns the ids of those whose names read like this.

@@ -1,5 +1,6 @@
 // Finding ingredients in the list that the server sends.
 import text_search
+import ../../share/choices { Choice }
 import ../../share/food { Ingredient }
 import ../../share/recipes { Part }
 import ../../share/ticks { Ticks }
@@ -13,6 +14,10 @@ pub fn matching(catalog: [ListedIngredient], search: Str) -> List<ListedIngredie
 
 pub fn find(catalog: [ListedIngredient], id: Str) -> Ingredient? {
   catalog.first_where(it => it.id == id)?.details
+}
+
+pub fn choice_of(listed: ListedIngredient) -> Choice {
+  Choice { id: listed.id, name: listed.details.name }
 }
 
 pub fn is_avoided(catalog: [ListedIngredient], lists: Ticks, id: Str) -> Bool {

@@ -3,6 +3,7 @@ import calls
 import widgets/combobox { MultiSelect, Option }
 import widgets/toasts
 import ../../share/checking { max_ingredients }
+import ../../share/choices { Choice }
 import ../../share/recipes { Job }
 import ../../src/bench { Bench }
 import ../../src/checks
@@ -27,9 +28,9 @@ pub view CheckForm(question: Bench, all: List<ListedIngredient>, audience: Audie
           )
         }
 
-        names = @chosen.map(it => it.label)
+        choices = @chosen.map(it => Choice { id: it.value, name: it.label })
         // allow(unchecked-edit): This adds a check, and is refused if another is open.
-        await Server.checks.send(question.id, question.reading.tally, names, form)
+        await Server.checks.send(question.id, question.reading.tally, choices, form)
         form.reset()
         toasts.show("Your check has been sent.", kind: :success)
       }

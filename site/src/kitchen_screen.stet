@@ -1,10 +1,11 @@
 // Where a cook ticks what they have and what they avoid.
 import icons { Icon }
+import ../../share/choices { ChosenTick }
 import ../../share/food { Kind, Shelf }
-import ../../share/ticks { Tick, Ticks }
+import ../../share/ticks { Ticks }
 import ../../src/ingredients { ListedIngredient }
 import ../../src/kitchen
-import ./catalog { matching }
+import ./catalog { choice_of, matching }
 import ./layout { Shell }
 
 view KitchenScreen() at "/kitchen" in Shell {
@@ -33,7 +34,7 @@ pub view KitchenEditor(all: List<ListedIngredient>, mine: Ticks) {
     <h2>"I avoid anything with…"</h2>
     <div class="chips">
       for kind in Kind.all {
-        <TickBox mine={mine} tick={:avoids_kind(kind)} label={kind.label}/>
+        <TickBox mine={mine} box={:avoids_kind(kind)} label={kind.label}/>
       }
     </div>
     <p>
@@ -82,9 +83,7 @@ view ShelfCard(shelf: Shelf, items: List<ListedIngredient>, search: Str, mine: T
       if shelf is :basics {
         <button
           class="small end"
-          on.click={
-            for item in items { Server.kitchen.set(:has(item.id), true, item.details.name) }
-          }
+          on.click={for item in items { Server.kitchen.set(:has(choice_of(item)), true) }}
         >
           "I have all the basics"
         </button>
@@ -102,41 +101,24 @@ view ShelfRow(item: ListedIngredient, mine: Ticks) {
 
   <li class.avoided={mine.is_avoided(item.id, item.details)}>
     <div class="two-lines"><strong>{@name}</strong><small>{item.details.description}</small></div>
-    <TickBox
-      mine={mine}
-      tick={:has(item.id)}
-      chosen_as={@name}
-      label="Have"
-      aria-label="Have {@name}"
-    />
+    <TickBox mine={mine} box={:has(choice_of(item))} label="Have" aria-label="Have {@name}"/>
     if @avoided_kind is some(kind) {
       <label class="tick avoid">
         <input type="checkbox" aria-label="Avoid {@name}" checked disabled/>
         {kind.label}
       </label>
     } else {
-      <TickBox
-        mine={mine}
-        tick={:avoids(item.id)}
-        chosen_as={@name}
-        label="Avoid"
-        aria-label="Avoid {@name}"
-      />
+      <TickBox mine={mine} box={:avoids(choice_of(item))} label="Avoid" aria-label="Avoid {@name}"/>
     }
   </li>
 }
 
 // The box shows what's being saved until the server replies, and goes back if that fails.
-view TickBox(mine: Ticks, tick: Tick, label: Str, chosen_as: Text? = none, ...input) {
-  live is_ticked = Server.kitchen.set.pending_for(tick)?.is_ticked else mine.is_ticked(tick)
+view TickBox(mine: Ticks, box: ChosenTick, label: Str, ...input) {
+  live is_ticked = Server.kitchen.set.pending_for(box)?.is_ticked else mine.is_ticked(box.tick())
 
-  <label class="tick" class.avoid={tick is not :has(_)}>
-    <input
-      type="checkbox"
-      checked={@is_ticked}
-      on.change={Server.kitchen.set(tick, checked, chosen_as)}
-      ...
-    />
+  <label class="tick" class.avoid={box is not :has(_)}>
+    <input type="checkbox" checked={@is_ticked} on.change={Server.kitchen.set(box, checked)} .../>
     {label}
   </label>
 }

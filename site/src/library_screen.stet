@@ -87,7 +87,7 @@ view LibraryScreen() at "/library" in Shell {
     <RecipeDialog
       title="New substitution"
       all={@all}
-      on.save={_ = await Server.library.add(value.recipe, value.chosen_as)}
+      on.save={_ = await Server.library.add(value)}
       on.close={@is_writing = false}
     />
   }
@@ -98,7 +98,7 @@ view LibraryScreen() at "/library" in Shell {
       replaces={revised.recipe.replaces}
       parts={revised.recipe.parts}
       note={revised.recipe.note}
-      on.save={await Server.library.revise(revised.id, value.recipe, value.chosen_as)}
+      on.save={await Server.library.revise(revised.id, value)}
       on.close={@revised = none}
     />
   }

@@ -5,8 +5,7 @@ import ../../share/amounts { Amount, Measure, Unit }
 import ../../src/ingredients { ListedIngredient }
 import ./catalog { matching, name_of }
 
-// `on.choose` is given the ingredient's id. The form also gets the name that it was chosen by, as
-// `chosen_as`, so that the server can tell if it has been renamed.
+// The form is given a Choice, and `on.choose` just the ingredient's id.
 pub view IngredientPicker(
   name: HtmlName,
   label: Str,
@@ -30,7 +29,7 @@ pub view IngredientPicker(
   }
 
   <SearchableSelect
-    name={name}
+    name="{name}.id"
     aria-label={label}
     placeholder="Type an ingredient"
     required
@@ -44,7 +43,7 @@ pub view IngredientPicker(
     }
     on.change={choose_by_name(value)}
   />
-  <input type="hidden" name="chosen_as" form-value={@chosen?.label else @first?.label else ""}/>
+  <input type="hidden" name="{name}.name" form-value={@chosen?.label else @first?.label else ""}/>
 }
 
 // A name that was typed in full stays an option after a rename, so that the server can judge it.

@@ -1,12 +1,11 @@
 // The dialog in which an editor writes or revises a substitution.
 import icons { Icon }
 import widgets/dialog
-import ../../share/recipes { Job, Part, Recipe, max_parts }
+import ../../share/choices { ChosenRecipe }
+import ../../share/recipes { Job, Part, max_parts }
 import ../../src/ingredients { ListedIngredient }
 import ./catalog
 import ./pickers { AmountFields, IngredientPicker }
-
-pub data Written { recipe: Recipe, chosen_as: List<Text> }
 
 // `replaces`, `parts` and `note` are what the form starts with.
 pub view RecipeDialog(
@@ -15,17 +14,15 @@ pub view RecipeDialog(
   replaces: Part? = none,
   parts: List<Part> = [],
   note: Str = "",
-  on.save: Written,
+  on.save: ChosenRecipe,
   on.close,
   children: view(),
 ) {
-  fn save(recipe: Recipe, chosen_as: List<Text>) { await on.save(Written { recipe, chosen_as }) }
-
   <dialog.AlertDialog class="recipe-dialog" aria-label={title} on.close={on.close()}>
     <form
       on.submit={
         // allow(unchecked-edit): A revision is a new row, and is refused if the old one is retired.
-        await save(form)
+        await on.save(form)
         form.reset()
         on.close()
       }

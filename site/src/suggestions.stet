@@ -47,7 +47,7 @@ pub view Suggestions(
       title="New substitution"
       all={all}
       replaces={part}
-      on.save={_ = await Server.library.add(value.recipe, value.chosen_as)}
+      on.save={_ = await Server.library.add(value)}
       on.close={@writing_for = none}
     >
       <details open>
