@@ -5,7 +5,7 @@ import settings { Given }
 import server/backend { Tx, User }
 import server/private_rows { Private }
 import server/store
-import ../share/checking
+import ../share/checking { Reply }
 import ../share/choices { ChosenQuestion, ChosenTick }
 import ../share/ticks { Ticks }
 import ./account { Me }
@@ -26,7 +26,7 @@ pub type Write =
   | ask_again(id: Text)
   | withdraw(id: Text)
 
-type Reply =
+type Response =
   | me(Me)
   | ingredients(List<ListedIngredient>)
   | lists(Ticks)
@@ -36,10 +36,10 @@ type Reply =
   | done
 
 // A refusal could give a draft away too.
-type Outcome = replied(Reply) | refused(CallError) | failed(error.Error)
+type Outcome = responded(Response) | refused(CallError) | failed(error.Error)
 
-fn outcome(call: fn() -> Reply fails CallError | error.Error) -> Outcome {
-  Outcome.replied(call()) catch failure {
+fn outcome(call: fn() -> Response fails CallError | error.Error) -> Outcome {
+  Outcome.responded(call()) catch failure {
     match failure {
       CallError(refusal) => :refused(refusal)
       error.Error(fault) => :failed(fault)
@@ -47,7 +47,7 @@ fn outcome(call: fn() -> Reply fails CallError | error.Error) -> Outcome {
   }
 }
 
-fn reply_to_read(db: State, cook: User, read: Read) -> Reply {
+fn respond_to_read(db: State, cook: User, read: Read) -> Response {
   match read {
     :me => :me(account.me(cook, db))
     :ingredients => :ingredients(ingredients.list(cook, db))
@@ -57,7 +57,7 @@ fn reply_to_read(db: State, cook: User, read: Read) -> Reply {
   }
 }
 
-fn reply_to_write(edit db: State, edit tx: Tx, cook: User, write: Write) -> Reply {
+fn respond_to_write(edit db: State, edit tx: Tx, cook: User, write: Write) -> Response {
   match write {
     :rename(change) => return :text(account.rename(cook, edit db, change))
     :ask(asked) => return :text(questions.ask(cook, edit db, edit tx, asked))
@@ -71,8 +71,8 @@ fn reply_to_write(edit db: State, edit tx: Tx, cook: User, write: Write) -> Repl
 
 fn try_write(take db: State, take tx: Tx, cook: User, write: Write) -> (Outcome, State) {
   // allow(lost-edit): this is a dry run.
-  reply = outcome(() => reply_to_write(edit db, edit tx, cook, write))
-  (reply, db)
+  response = outcome(() => respond_to_write(edit db, edit tx, cook, write))
+  (response, db)
 }
 
 // All that making a draft changes.
@@ -87,15 +87,15 @@ pub fn drafts_change_no_read(
 ) -> ProofOnly<Bool> fails nothing {
   claim result
 
-  before = outcome(() => reply_to_read(db, cook, read))
+  before = outcome(() => respond_to_read(db, cook, read))
   db.drafts = others.drafts
   db.new_replies = others.new_replies
-  after = outcome(() => reply_to_read(db, cook, read))
+  after = outcome(() => respond_to_read(db, cook, read))
   proof_only(identical(before, after))
 }
 
-// A cook's write gets the same reply too, and saves the same in every other table. So no series of
-// calls can tell them more.
+// A cook's write gets the same response too, and saves the same in every other table. So no series
+// of calls can tell them more.
 pub fn drafts_change_no_write(
   edit db: State,
   tx: Tx,
@@ -107,11 +107,11 @@ pub fn drafts_change_no_write(
   // The prover doesn't know that a setting stays the same while the server runs.
   claim if every Given<Quota>.get() returned given { given == quota } { result }
 
-  (reply, saved) = try_write(copy db, copy tx, cook, write)
+  (response, saved) = try_write(copy db, copy tx, cook, write)
   db.drafts = others.drafts
   db.new_replies = others.new_replies
-  (other_reply, other_saved) = try_write(copy db, copy tx, cook, write)
-  proof_only(identical(reply, other_reply) and saved.differs_only_in_drafting(other_saved))
+  (other_response, other_saved) = try_write(copy db, copy tx, cook, write)
+  proof_only(identical(response, other_response) and saved.differs_only_in_drafting(other_saved))
 }
 
 pub fn drafts_change_no_reply(
@@ -119,16 +119,16 @@ pub fn drafts_change_no_reply(
   cook: User,
   id: Text,
   number: Int,
-  said: checking.Reply,
+  said: Reply,
   take others: Drafting,
 ) -> ProofOnly<Bool> fails nothing {
   claim result
 
-  (reply, saved) = try_reply(copy db, cook, id, number, said)
+  (response, saved) = try_reply(copy db, cook, id, number, said)
   db.drafts = others.drafts
   db.new_replies = others.new_replies
-  (other_reply, other_saved) = try_reply(copy db, cook, id, number, said)
-  proof_only(identical(reply, other_reply) and saved.differs_only_in_drafting(other_saved))
+  (other_response, other_saved) = try_reply(copy db, cook, id, number, said)
+  proof_only(identical(response, other_response) and saved.differs_only_in_drafting(other_saved))
 }
 
 fn try_reply(
@@ -136,15 +136,15 @@ fn try_reply(
   cook: User,
   id: Text,
   number: Int,
-  said: checking.Reply,
+  said: Reply,
 ) -> (Outcome, State) {
   // allow(lost-edit): this is a dry run.
-  reply = outcome(() => {
+  response = outcome(() => {
     replies.send(cook, edit db, id, number, said)
     :done
   })
 
-  (reply, db)
+  (response, db)
 }
 
 // Nor does anything that a cook reads depend on another cook's lists.
@@ -158,8 +158,8 @@ pub fn other_lists_change_no_read(
   claim result
 
   if other_id == cook.id { return proof_only(true) }
-  before = outcome(() => reply_to_read(db, cook, read))
+  before = outcome(() => respond_to_read(db, cook, read))
   db.kitchens.put(other_id, lists)
-  after = outcome(() => reply_to_read(db, cook, read))
+  after = outcome(() => respond_to_read(db, cook, read))
   proof_only(identical(before, after))
 }

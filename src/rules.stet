@@ -32,11 +32,11 @@ pub State is saved_state.Stored {
     )
     proved require kept_ingredients
 
-    kept_measures = tx.keeps_rule(
+    kept_amounts = tx.keeps_rule(
       "an ingredient stays on the list, and no substitution's amount of it changes its meaning",
-      measures_stay(before, after),
+      amounts_keep_their_meaning(before, after),
     )
-    proved require kept_measures
+    proved require kept_amounts
 
     tx.guard_rule(
       "no ingredient takes a name that reads like another's",
@@ -95,9 +95,11 @@ pub State is saved_state.Stored {
     )
     proved require kept_jobs
 
-    kept_words =
-      tx.keeps_rule("a question keeps all that its cook wrote", words_stay(before, after))
-    proved require kept_words
+    kept_writing = tx.keeps_rule(
+      "a question keeps all that its cook wrote",
+      questions_keep_what_was_written(before, after),
+    )
+    proved require kept_writing
 
     kept_drafts = tx.keeps_rule(
       "a draft is the editors' own, and suits the cook's lists",
@@ -128,8 +130,8 @@ pub State is saved_state.Stored {
     proved require kept_senders
 
     kept_sending = tx.keeps_rule(
-      "only a draft for the cook's latest lists is sent",
-      answers_are_current_drafts(before, after),
+      "only a draft that's current, or that comes out the same when it's made again, is sent",
+      answers_are_current_or_remade_drafts(before, after),
     )
     proved require kept_sending
 
@@ -175,7 +177,8 @@ fn ingredients_are_editors(before: State, after: State, tx: Tx) -> Bool {
   after.ingredients.all_changes(before.ingredients, (_, _, _) => is_editor(tx))
 }
 
-fn measures_stay(before: State, after: State) -> Bool {
+// An amount would lose its meaning if its ingredient were removed, too.
+fn amounts_keep_their_meaning(before: State, after: State) -> Bool {
   after.ingredients.all_changes(before.ingredients, (id, was, now) => {
     previous = was else return true
     measure = now?.details.measure else return false
@@ -303,7 +306,7 @@ fn new_reply(before: State, after: State, question_id: Str) -> Reply? {
   after.checks.get(question_id)?.closed.get(number)?.reply
 }
 
-fn words_stay(before: State, after: State) -> Bool {
+fn questions_keep_what_was_written(before: State, after: State) -> Bool {
   after.questions.all_changes(before.questions, (_, was, now) => {
     (some(previous), some(edited)) = (was, now) else return true
     edited.as_written() == previous.as_written()
@@ -350,7 +353,7 @@ fn answers_are_signed(before: State, after: State, tx: Tx) -> Bool {
   })
 }
 
-fn answers_are_current_drafts(before: State, after: State) -> Bool {
+fn answers_are_current_or_remade_drafts(before: State, after: State) -> Bool {
   after.answers.all_changes(before.answers, (id, _, now) => {
     sent = now?.plan else return true
     stored = before.drafts.get(id) else return false

@@ -242,13 +242,13 @@ test "a question keeps all that its cook wrote" {
   before = sample_state()
   var after = copy before
   after.questions.put("unlisted", question_by("ann"))
-  expect not words_stay(before, after)
+  expect not questions_keep_what_was_written(before, after)
   after.questions.put("unlisted", Question { ..question_by("ann"), typed_name: "Hon-mirin" })
-  expect words_stay(before, after)
+  expect questions_keep_what_was_written(before, after)
   after.questions.put("waiting", Question { ..question_by("ann").for_job(:heat), first_job: none })
-  expect not words_stay(before, after)
+  expect not questions_keep_what_was_written(before, after)
   after.questions.put("waiting", question_by("ann").for_job(:heat).for_job(:stock))
-  expect words_stay(before, after)
+  expect questions_keep_what_was_written(before, after)
 }
 
 fn plan_with(ingredient: Str) -> Plan {
@@ -316,8 +316,8 @@ test "only an editor sends an answer, and in their own name" {
     == "only an editor sends an answer, and in their own name"
 }
 
-test "only a draft for the cook's latest lists is sent" {
-  rule = "only a draft for the cook's latest lists is sent"
+test "only a draft that's current, or that comes out the same when it's made again, is sent" {
+  rule = "only a draft that's current, or that comes out the same when it's made again, is sent"
   (sake, dashi) = (answer_with(plan_with("sake")), answer_with(plan_with("dashi")))
   expect broken_rule("eri", db => db.answers.put("drafted", sake)) is none
   expect broken_rule("eri", db => db.answers.put(each("waiting", "withdrawn"), sake)) == rule
@@ -328,7 +328,7 @@ test "only a draft for the cook's latest lists is sent" {
 }
 
 test "an out-of-date draft's plan is only sent if making it again gives that very plan" {
-  rule = "only a draft for the cook's latest lists is sent"
+  rule = "only a draft that's current, or that comes out the same when it's made again, is sent"
   expect broken_rule("eri", db => db.answers.put("outdated", answer_with(plan_with("sake"))))
     is none
   expect broken_rule("eri", db => db.answers.put("outgrown", answer_with(swapped_plan()))) == rule
