@@ -38,8 +38,7 @@ Checks and replies:
 
 ### A cook's lists
 - Nothing is taken for granted in a kitchen, not even water. A cook can tick both Have and Avoid, and avoiding wins.
-- A cook can avoid a whole kind of food, such as fish. That covers every ingredient that editors mark as containing it, now or later.
-- Avoiding one ingredient doesn't cover what's made from it. Wherever a cook ticks their lists, the page says so and points them to the kinds.
+- A cook can avoid a whole kind of food, such as fish. That covers every ingredient that editors mark as containing it, now or later. Wherever they tick their lists, the page says that only a kind covers what's made from a food.
 - Traces from brewing don't count as alcohol, so the starter set's soy sauce isn't marked as containing it. The offer of that set says that no expert has checked it, and that the editor should read its marks.
 
 ### Ingredients and their names
@@ -56,19 +55,18 @@ Checks and replies:
 - Any other amount is only rounded when it's shown. A volume is then off by at most 0.7 ml, or 1/16 tsp below a teaspoon. A weight is off by at most 0.5 g, or 0.06 g below 10 g. A count is off by at most ⅛ piece, or 1/16 below one piece. From a teaspoon, a gram or a piece upward, none is off by more than an eighth of itself. What would round to nothing is "a tiny bit".
 
 ### Questions
-- A cook can have ten questions waiting (the setting MAX_WAITING), counting those with an open check, and can withdraw one until it's answered.
+- A question counts toward MAX_WAITING, and can be withdrawn, until it's answered, even while it has an open check.
 - A question whose job is "something else" has to say what that is. It's one job, so any substitution for "something else" is offered for it.
 - A cook can ask about an ingredient that isn't listed, and an editor then says which it is. The cook's own name for it is kept, and shown to both. Any editor can choose again until the answer is sent. A different choice is a *correction*, which discards the draft.
 - An ingredient that the cook picked, or that matched the name that they typed, can't be corrected. Nor can one that was chosen before the app kept the cook's own word, since that looks the same.
 - "Ask again" makes a copy of a question, with any ingredient that an editor chose for it and the job that was agreed. It has no checks, and doesn't recall an earlier job.
-- A cook is mailed a link when their answer is sent, and when a check is.
 
 ### Substitutions and answers
 - A substitution uses only listed ingredients. One that an editor writes for one question is saved at once, and is then offered for others.
 - A saved substitution can't be edited. It's retired, or replaced by a revision, and a draft that uses a retired one can't be sent.
 - Each part of a substitution has its own job, and a missing part is only replaced by a substitution for that job. Where several would do, the app takes the one that needs the fewest further swaps, then the one that's been sent most often, then the oldest.
 - Each step of a method says what replaces its ingredient, by that substitution's own parts, in order.
-- If nothing works, an editor can answer in words alone. That's refused if the cook's lists or the question's draft have changed since the editor saw them.
+- An answer in words alone is refused if the cook's lists or the question's draft have changed since the editor saw them.
 - Wherever a draft offers "Make it again", and nowhere else, it offers "Make it again and send". That makes it afresh, from the same substitution and with the same swaps turned down.
   - If it comes out with just the same lines and swaps, it's sent as any answer is. Otherwise it replaces the old draft, and waits for "Approve and send". The editor is told so on the draft, until it's sent or goes out of date again.
   - The press is refused, with the reason, if the draft can't be made, the question has been answered or withdrawn, or a colleague has made a different draft. The draft then stays.
@@ -81,7 +79,7 @@ Checks and replies:
 
 ### Checking with the cook
 - Under each saved substitution that doesn't work, an editor sees every ingredient that would alone let a draft be made from it if the cook had it, alphabetically. They also see the ingredient's other jobs that have unretired substitutions, and whether a draft could be made for each.
-- A check has at least one of these: up to five different listed ingredients, one job, and a note of up to 1,000 characters. No ingredient may be the one being replaced, or one that the cook has or avoids. The job can't be the present one, or "something else". Anything else is refused, with the reason.
+- A check has at least one of these: up to five different listed ingredients, one job, and a note of up to 1,000 characters. No ingredient may be the one being replaced, or one that the cook has or avoids. The job can't be the present one, or "something else". Anything else is refused, with the reason. The cook is mailed a link to it.
 - A reply says Yes or No to every ingredient and to the job, and to nothing else. It may have up to 1,000 characters, which are required if there's nothing to say Yes or No to. Spaces alone count as no words, here and in a note.
 - Yes ticks Have, and No clears it. Older drafts are only stopped if that changes the lists. Yes to the job makes it the question's job, and discards the draft.
 - An ingredient that the cook has come to avoid is marked so and isn't asked, and its ticks stay. A reply from a page that still asks it is refused.

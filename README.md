@@ -1,98 +1,81 @@
 # What Can I Use Instead
 
-The question desk of a Japanese recipe site. A cook says which ingredient they're missing and what it's there for, and ticks what they have and avoid. An editor picks or writes a substitution. The app replaces whatever the cook lacks with other saved substitutions, two levels deep, and scales the amounts to their dish. The editor reads that draft and sends it. If it has gone out of date, one press makes it again, and sends it if it comes out the same. If the cook is one ingredient short, or may have meant another job, the editor can first send them a check, which they reply to with Yes or No.
+This web app is the question desk of a Japanese recipe site, for home cooks who can't get an ingredient. A cook says what they're missing and what job it does in the dish, and ticks what they have and what they avoid. An editor picks or writes a substitution. If the cook lacks a part of that too, the app swaps in another saved substitution, up to two levels deep, and scales the amounts. The result is a *draft*, which the cook only sees once an editor has read and approved it.
 
-[NOTES.md](NOTES.md) has the rules, and [REVIEWS.md](REVIEWS.md) has the known bugs.
+An editor can first send the cook a *check*, such as "Do you have honey?", which takes a Yes or a No. If nothing will work, the editor answers in words alone. [NOTES.md](NOTES.md) has the rules in full.
 
-## Starting it
-    ADMIN_EMAIL=you@example.com ADMIN_PASSWORD=… stet run --watch
+## Answering a first question
+You need Stet, and Node 22.15 or later. Start the server from this folder:
 
-That needs Node 22.15 or later. Open http://127.0.0.1:8081, sign in, and press "Load the starter set" for some common ingredients and substitutions. No expert has reviewed those, so have an editor read them, and what each is marked as containing. On a desk that's stocked already, see that White bread is marked as dairy and soy.
+    ADMIN_EMAIL=eri@example.com ADMIN_PASSWORD=miso-soup-for-two stet run --watch
 
-Anyone can join as a cook, with a mailed code, which `stet run` prints. On the People screen, editors invite and disable cooks, and admins give roles. Any admin can demote or disable another.
+1. Open http://127.0.0.1:8081, and sign in with that address and password. You're an admin, which makes you an editor too. Press "Load the starter set" to get some common ingredients and substitutions.
+2. Open the same address in a private window, where you'll be the cook. Press "Create an account", enter ann@example.com, the name Ann and a long password, and press "Join". The server prints its mail in the terminal, so copy the code from there and press "Join" again.
+3. As Ann, go to "My kitchen", and tick "Have" for White wine, Water and Sugar.
+4. Go to "Ask". Choose Mirin, enter 3 tbsp, pick "Sweetness", and press "Send to the editors".
+5. As the editor, go to "Desk" and open Mirin. One saved substitution is sake and sugar. Ann has no sake, so the app has swapped in wine and water. Press "Make a draft".
+6. Read the draft, type "Simmer it well." under it, and press "Approve and send".
 
-To check it, run `stet prove --thorough` and `stet test --thorough --scripts`. A few tests need Chromium.
+Ann is mailed a link to her question, whose page now shows your words, a method and these amounts:
+
+| For 3 tbsp Mirin, measure out | |
+|-|-|
+| White wine | 2 tbsp |
+| Water | 1 tbsp |
+| Sugar | 1 tbsp |
+
+If Ann had changed her lists before step 6, the draft couldn't have been approved. You'd be offered "Make it again and send", which only sends it if it comes out the same.
+
+Anyone can join as a cook. On the People screen, editors invite and disable cooks, and admins give out roles.
 
 ## What's proved
-**For every change to the saved data, even by code that's added later** (src/rules.stet, with suitability.stet and fidelity.stet). These are also checked at each change.
-- When a draft is saved, and again when it's sent, it ends only in ingredients that the cook has. None of its ingredients is the one being replaced, or one that they avoid by name or by kind. None of its substitutions is retired.
-- When a draft is saved, it's built on a substitution for the ingredient and the job that were asked about. It has just that substitution's parts, in order, with their jobs and amounts. A swap, which stands in for a missing part, is for that part's ingredient and job, and has just its own parts too.
-- The only substitution that can be sent is the one in the question's saved draft. If the cook's lists have changed since that was saved, making it again from their present lists has to give just the same parts and swaps.
-- Only an editor sends an answer, in their own name. A saved answer is never edited or removed.
-- Only a cook changes their own lists, and asks or withdraws their own questions. A question keeps all that its cook wrote.
-- A question's ingredient only changes if the cook typed a name that wasn't listed, and its job only when its own cook says Yes to a check of that very job. Either change leaves it with no draft and no open check, and neither can happen once it's answered.
-- Only an editor sends a check, in their own name, and it lists no ingredient that the cook then avoids by name or by kind. A question has one open at most, and none once it's answered.
-- Only a question's own cook replies, and only to its open check. That changes none of their ticks but Have, and only for ingredients that the check listed. No check or reply is edited, and none is removed unless its question is withdrawn.
-- An ingredient keeps its name, apart from such things as capitals and spacing, while a cook has ticked it, a question is about it, a check lists it or a sent answer has it at any level. After any rename, it still has a record of each earlier name.
-- Only editors change ingredients and substitutions, or save drafts. A substitution uses listed ingredients, each in its own measure. It can be retired, but not edited. An ingredient's measure can't change once any substitution, retired or not, replaces or uses it.
+`stet prove --thorough` proves these things about the server, for every input.
 
-**For what a cook saves** (src/kitchen.stet and questions.stet):
-- A tick is saved unless its ingredient isn't on the list under the name that came with the tick, and it changes none of their other ticks. They read back the lists that drafts are judged by.
-- A new question that's accepted has the job, amount, dish and details that were sent, and the ingredient if it was chosen from the list, which no editor can then change. That ingredient still has the name that came with the question. Matching a typed name to the list, and asking again, are only tested.
+- **A draft suits its cook.** When it's saved, and again when it's sent, it ends only in ingredients that they have. It never uses one that they avoid, the one being replaced or a retired substitution. It follows saved substitutions for what was asked, and an editor can make one whenever those allow it.
+- **Only an approved draft is sent.** It goes out in the editor's name, exactly as their page had it, and is never changed afterward. If the cook's lists have changed, it's only sent if making it again gives the same parts and swaps.
+- **Nothing is sent from a page that has missed news.** An answer or a check is refused if the editor's page is behind on the cook's reply, or on a correction of which ingredient was meant. An approval does go through if the draft, the page and the editor's words are all up to date.
+- **Drafts are private.** A draft makes no difference to what a cook is told when they read, tick, ask, withdraw or reply. They're shown only their own questions, and another cook's lists make no difference to what they read.
+- **A cook's lists and questions are their own.** Nobody else can change their lists, or ask, withdraw or reply for them. A question keeps all that they wrote, and its job only changes when they say Yes to a check. No check is sent that lists an ingredient which they avoid, and a reply only changes the Have ticks that it was asked about.
+- **Editing an ingredient doesn't change what was saved about it.** It keeps its name, apart from such things as capitals and spacing, while a tick, a question, a check or an answer names it, and its measure is fixed once a substitution has an amount of it. A tick, a question, a check or a new substitution is refused if its ingredient no longer has the name that the page sent.
+- **The list to measure out is complete.** It has each ingredient that isn't swapped, once, and nothing else. Rounding moves an amount of up to a billion by at most 0.7 ml, 0.5 g or ⅛ piece, give or take a thousandth.
 
-**For what an editor saves** (src/ingredients.stet and library.stet):
-- An edit that keeps an ingredient's name, and that doesn't clash with a colleague's, is saved unless it changes the measure of one that a substitution replaces or uses.
-- A substitution that they add is only saved if each of its ingredients still has the name that came with it. That a revision is held to this too is only tested.
-
-**For making and sending a draft** (src/drafts.stet and answers.stet, with readiness.stet):
-- A draft is made exactly when the question is waiting, the editor's substitution is in use and is for what was asked, and the cook can come by each of its parts within two lookups. Those may use any saved substitution that isn't retired or turned down.
-- A new draft is current: it's for the cook's latest lists, suits them, and uses nothing retired. An editor can read a current draft, given that its ingredients are on the list, which the rules above see to.
-- "Approve and send" goes through exactly when the draft is current and is the one that the editor's page has, and the page doesn't say that its words were begun before a reply.
-- "Make it again and send" is refused if the question is answered or the draft can't be made again. Otherwise it goes through if the editor's page and words are up to date, and makes just what "Make it again" would. That's sent if it has the old draft's parts and swaps. If not, it's only saved as the draft.
-- With either button, the answer that's saved is the draft on the editor's page, down to each amount and note, with their words.
-- "Make it again and send" asks for one mail if it sends an answer, and for none if it doesn't. The rest of the mail is only tested.
-- An answer in words alone carries no substitution. It's refused if the editor's page is behind on the cook's lists or the draft. That it goes through otherwise is only tested.
-- Only those three ways send an answer, and the server can't approve a draft by itself. Each sends nothing if the editor's page is behind on a reply or on a correction of the ingredient, or if it says that the words were begun before a reply.
-- For a name that wasn't listed, an editor can choose any listed ingredient, by the name that it then has, until the answer is sent, and the same choice again changes nothing (src/bench.stet). Changing that choice is a correction. The first choice isn't one, so it stops no answer in words.
-
-**For checks and replies** (src/checks.stet, replies.stet and search.stet, with readiness.stet):
-- A check is saved, as it was written, exactly when its question is waiting and has none open, it asks only what NOTES.md allows, its ingredients still have the names that came with it, and the editor's page isn't behind on a reply or a correction. A cancellation goes through exactly when that very check is open.
-- A reply goes through exactly when it's the cook's own, that very check is open, and it says Yes or No to just what's still asked, or has words if nothing is. One that's refused changes nothing.
-- Yes ticks Have and No clears it, and whatever the cook avoids keeps its ticks. A reply that changes their lists puts their drafts out of date, and one that only confirms them doesn't. Yes to the job makes it the question's job, and otherwise the question and its draft stay.
-- The search behind "Any one of these would do" finds each ingredient that would alone let the cook make a substitution, and no other. That it's given the right lists, and the names and order on the screen, are only tested.
-
-**These proofs go by what the page sends, and not by what a person has read.** It's the page's job to say when an answer's words were begun, to drop words that were for another job or ingredient, and to send the name that an ingredient was chosen by. That's only tested.
-
-**For what a cook is told** (src/privacy.stet and questions.stet):
-- They're shown only their own questions. Each has the answer that was sent, with its message, ingredients and swaps, or has none if none was. That they read the right amounts, notes and editor's name is only tested.
-- Drafts make no difference to any result or refusal when they read, tick, ask, withdraw, reply to a check or change their name. Making a draft changes nothing else but the desk's mark "Cook replied", which makes no difference to them either.
-- Another cook's lists make no difference to anything that they read.
-
-The last two cover the calls that privacy.stet lists. Those are all that a cook can make, apart from joining, signing in and out, and passwords. They say nothing of how long a call takes, or of the time that's in a new question's id.
-
-**For the "measure out" list** (src/outline.stet and share/amounts.stet):
-- It has each of the draft's ingredients that isn't swapped, once, under its own name, and nothing else. The steps below it have the draft's ingredients, jobs and swaps, in order.
-- Rounding never changes how an amount is measured, and moves it by at most 0.7 ml, 0.5 g or ⅛ piece, with a thousandth to spare for floats. From a teaspoon, a gram or a piece upward, it moves it by at most an eighth of itself. That's for amounts up to a billion ml, grams or pieces. Scaling them, adding them up and writing them out are only tested.
-
-All of these proofs trust Stet's store and its sign-in, and say nothing of a call that panics. They stop before a result is encoded and drawn. The rules are about changes, so they don't look again at rows that an earlier release saved.
+The proofs trust Stet's store and its sign-in. They say nothing of a call that panics, of how long a call takes, or of rows that an earlier release saved. They go by what the page sends, and not by what a person has read.
 
 ## What's only tested
-- The amounts, including those for a question whose unit no longer fits. Each step and total of drawn plans is compared with exact fractions. The text of drawn amounts is read back, and has to be within the limits in NOTES.md, which are tighter for small amounts than the proved ones. A cook's own amount has to be on each screen as it was entered.
-- That cooks learn nothing of each other's questions or checks, or of each other's lists by a write, and that editors' exports refuse them. src/access.tests finds each export by itself, so it also looks for a draft's leak through one that privacy.stet doesn't list.
-- That the page approves the draft that's on the editor's screen, and that a draft survives the trip there and back, even the largest.
-- What becomes of an editor's unsent words. Each button is tried after a reply, a change of job and a correction, with the editor staying, reloading, going Back, following a link or closing the tab, and after drawn series of those.
-- That each control sends the name that its ingredient was chosen by. All are tried against renames and new spellings, before and after the press.
-- When the page offers "Make it again and send", and that the typed words stay until they're sent. Also what that press does from a page that's behind the cook's lists, such as stopping for a new warning about words. Drawn changes to the lists compare it with "Make it again", and two editors' presses are raced.
-- That both sides read back each check and reply, oldest first, and the desk's tabs and marks. Drawn series of ticks, checks, replies and drafts are compared with a plain model, and a reply is raced against an answer, a cancellation and another reply.
-- The warning that an editor's words mention something that the cook avoids. Drawn messages and substitutions' notes are read back from each screen that shows them. A check's note is tried with examples, and earlier names with drawn series of renames.
-- Which of several substitutions is preferred, the suggestions, obstacles and other jobs that an editor is shown, and the wording of a method.
-- Accounts and roles, the mail, the limit on waiting questions, and everything else on the page.
+`stet test --thorough --scripts` runs the tests, a few of which need Chromium. Whatever isn't listed above is only tested, and these matter most.
 
-The store checks at each change that no ingredient takes a name that reads like another's. Which names read alike is only tested, and so is that other renames go through.
+- The amounts are scaled, added up and written out correctly. Generated drafts are compared with exact fractions.
+- A cook reads the amounts, notes and editor's name that were sent.
+- The page shows what the server gave it, approves the draft that's on the screen, and sends each ingredient under the name that it was chosen by.
+- An editor's unsent words outlast a reload, and are stopped once if the cook has replied since they were begun.
+- Both people are warned when an editor's words mention something that the cook avoids.
+- The editors' calls refuse a cook, and cooks learn nothing of each other's questions or checks.
+- The right substitution is preferred when several would do, and an editor is shown the right suggestions.
+- No two ingredients get names that read alike. The server also checks that at each change.
+- Accounts, roles, the mail and the limit on waiting questions work as described.
 
-The warning about an editor's words only looks for each ingredient's present name and its earlier ones. **Names that it never had aren't noticed,** so "nam pla" gives no warning of Fish sauce unless it was once listed as that, and nor does the bare word "fish". Nor are names that it lost under a release that didn't yet keep them.
-
-Nothing checks whether an ingredient is rightly marked as containing fish, gluten and so on. The proofs go by ingredients' ids, so they don't notice if an editor chooses the wrong one for a name that a cook typed.
+## Limits
+- No expert has reviewed the starter set, and nothing checks whether an ingredient is rightly marked as containing fish, gluten and so on, so have an editor read them. A desk keeps the marks that it loaded, so on an older one see that White bread is marked as dairy and soy.
+- Avoiding an ingredient doesn't cover what's made from it, so a cook who avoids Katsuobushi can be sent Dashi powder unless they avoid all fish.
+- The warning about an editor's words only knows the names that an ingredient has been listed under, so "nam pla" or a bare "fish" gives no warning of Fish sauce. An earlier name counts for good, even a slip, but the first releases didn't record them.
+- Nothing notices if an editor chooses the wrong ingredient for a name that a cook typed.
+- A colleague's first choice of that ingredient doesn't stop an answer in words, so a cook can be told that nothing works when a draft could have been made.
+- Revising a substitution, even just its note, forgets how often it was sent, so drafts may then prefer another.
+- A mail that the relay refuses is never sent, and only the log says so.
+- A check's mail can still go out after the check is cancelled, if the relay had put it off.
+- A disabled cook's questions stay on the desk with no mark, and an answer to one is never mailed, even if the cook is enabled again.
+- An editor can take a colleague's name, and the answers that they've already sent then show it too.
+- Any admin can demote or disable another.
 
 ## Finding your way
-- share/ has the types that the server and the page both use, such as amounts and a cook's ticks.
-- src/ is the server. Begin with plan.stet, search.stet, state.stet, rules.stet and access.stet. routes.stet lists the files that export what the page calls. readiness.stet and privacy.stet are only for the proofs.
+- share/ has what the server and the page both use, such as amounts and a cook's ticks.
+- src/ is the server. Begin with plan.stet, search.stet, state.stet and access.stet. rules.stet has the rules for every change to the saved data, missed.stet says what stops an editor's press, and routes.stet lists the files that the page calls. readiness.stet and privacy.stet are only for the proofs.
 - site/ is the page, which starts in site/src/app.stet.
 
 The page uses Stet's look, data tables, combobox, dialogs, menus, tabs, toasts, icons and Autosave. It leaves two parts that might seem to fit. A draft isn't a tree_view, since that folds and selects, and an editor has to see every line that they approve. A check's ingredients are a MultiSelect, but a cook's lists aren't, since it's easier to tick off a shelf than to remember what to type.
 
 ## Putting it online
-Stet's pages are experimental, and `stet doc KNOWN.pages` lists their known bugs.
+Stet's pages are experimental, and `stet doc KNOWN.pages` lists their known bugs. A page that's left open while you deploy may need a reload before it can save.
 
 For a hosting service, run `stet release --verify --target x86_64-linux-gnu` and then `stet deploy docker`, which adds a Dockerfile and out/backup. Ship everything in out/, and give it these settings. `stet doc DEPLOY BACKUPS` has the rest.
 - HOST=0.0.0.0 serves other machines, and PORT is 8080 by default. HOSTS lists the names that people call it by, separated by commas, such as notes.example.com or a router's nas.lan or nas.fritz.box. The server refuses any other, apart from an address or a local name such as localhost.

@@ -2,6 +2,7 @@
 import test_tabs { BrowserTab, becomes_true, css }
 import server/scenarios
 import ../share/amounts { Amount }
+import ./account { joined, signed_in }
 import ./library
 import ./main { play }
 import ./pages { type_part }
@@ -13,6 +14,30 @@ import ./scenes {
 import ./drafts
 
 with scenarios, test_tabs
+
+test "the example in README.md goes as it says" {
+  play(() => {
+    (desk, tab) = (signed_in("admin").open_tab("/"), joined("Ann").open_tab("/"))
+    desk.click("Load the starter set")
+    tab.click("My kitchen")
+    for name in ["White wine", "Water", "Sugar"] { tab.click("Have {name}") }
+    tab.click("Ask")
+    tab.type("Ingredient", "Mirin")
+    tab.type("Amount", "3")
+    tab.click("Sweetness")
+    tab.click("Send to the editors")
+
+    expect becomes_true(15s, () => desk.is_visible("Mirin"))
+    desk.click("Mirin")
+    desk.click(css("button", text: "Make a draft"))
+    desk.type("A word to Ann", "Simmer it well.")
+    desk.click("Approve and send")
+    expect becomes_true(15s, () => tab.is_visible("Simmer it well."))
+    expect tab.is_visible("For 3 tbsp Mirin, measure out")
+    expect tab.texts(css(".totals dt, .totals dd"))
+      == ["White wine", "2 tbsp", "Water", "1 tbsp", "Sugar", "1 tbsp"]
+  })
+}
 
 test "an editor sees which saved substitutions work for this cook, and why the others don't" {
   play(() => {
