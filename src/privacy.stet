@@ -131,13 +131,7 @@ pub fn drafts_change_no_reply(
   proof_only(identical(response, other_response) and saved.differs_only_in_drafting(other_saved))
 }
 
-fn try_reply(
-  take db: State,
-  cook: User,
-  id: Text,
-  number: Int,
-  said: Reply,
-) -> (Outcome, State) {
+fn try_reply(take db: State, cook: User, id: Text, number: Int, said: Reply) -> (Outcome, State) {
   // allow(lost-edit): this is a dry run.
   response = outcome(() => {
     replies.send(cook, edit db, id, number, said)
